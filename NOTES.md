@@ -1,0 +1,46 @@
+# Notes
+
+## Open questions
+The brief leaves these open. Each says what the app does today.
+
+1. **What is an award worth?** A gold is 2 points and a silver 1. The secretary can't change that.
+2. **Can a judge recognize a second try?** Results name makers, so an old result would give a second try away. Its maker is therefore hidden again, in every old result, until the new meeting closes. A judge may still remember it. The app allows a second try before the same judge, and warns the maker.
+3. **When are two prints the same picture?** When one maker gives them the same title, apart from case and spacing. The app can't tell that a picture has come back under a new title, or that two judges' accounts are one person.
+4. **What about members who had a grade before the app?** The secretary can set a member's starting grade until their first award. It's the only way up that isn't earned here, and their page says so.
+5. **May the secretary compete?** Yes, so they see no more of makers or marks than any other member does.
+
+## Rules that always hold
+Who may do what:
+- Someone who has just joined sees nothing of the club until the secretary lets them in, as a member or as a judge.
+- Members see the meetings, the results, the grades and everyone's progress. They enter and withdraw only their own prints.
+- A judge sees only the meetings that they're booked for, and enters nothing.
+- Only the secretary plans, starts and closes meetings, sets the grades, and gives roles.
+- Only a meeting's judge marks its prints, and only while it's being judged. Nobody judges their own print.
+
+What stays hidden:
+- While a print waits for a meeting to close, nobody but its maker is told whose it is.
+- Nobody but the judge sees a mark until the meeting closes.
+- A judge's remark is only for that judge and the print's maker.
+
+Prints:
+- A print that has won, or has been shown twice, is never entered again. One that won nothing may be tried once more.
+- A print is in one meeting at a time, and its first result is known before it's entered again.
+- A result is what the judge marked, and never changes once the meeting has closed.
+
+Grades:
+- An award counts only toward the grade that its maker held on the night. Spare points never carry upward.
+- Promotion takes the next grade's points, and awards from at least two judges, all won in the present grade.
+- Whoever has those is promoted at once, by one grade. Nobody loses a promotion.
+- Meetings are judged one at a time, in date order, and no grade or target changes while one is being judged.
+
+## Other rules
+- The club has at most one meeting on a date. A new date can't be in the past, or before a meeting that has been judged.
+- A meeting takes entries until its date is over, by the server's time zone, or until the secretary starts the judging, which they may do early.
+- The secretary sets how many prints each member may bring to a meeting. Lowering that removes no entry.
+- Prints are numbered in the order of their titles, so a number says nothing about who entered it, or when.
+- A judge can mark a print "Not here". That doesn't use up a try.
+- A meeting closes only when every print has a mark.
+- Until it closes, the secretary can go back to taking entries, which wipes the marks and remarks. Only then can the meeting be edited or canceled. Canceling gives its prints back untried.
+- Lowering a grade's points promotes whoever then has enough, and the secretary is shown who before it's saved. Raising them demotes nobody.
+- A grade can be added or removed only at the top, and one that somebody holds can't be removed.
+- Someone who is disabled, or is no longer a member, leaves the standings. Their results stay.
