@@ -8,3 +8,13 @@ pub table Award | points: Size | label: Str {
 
 // A promotion takes awards from this many different judges.
 pub const judges_for_promotion = 2
+
+// What a judge can say of a print. One that's absent wasn't shown, so it keeps its try.
+pub type Mark = gold | silver | nothing | absent
+
+pub table Mark.award(self) -> Award? {
+  :gold    => some(:gold)
+  :silver  => some(:silver)
+  :nothing => some(:nothing)
+  :absent  => none
+}

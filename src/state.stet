@@ -1,9 +1,13 @@
 // What the server saves. Rows are held in memory, and each change is synced to a log on disk before
 // the reply is sent.
+part state/print_rules
+
 import time { Date }
 import server/members
 import server/saved_state
 import server/store
+import ./prints { Entry, Print }
+import ./promotion { Showing }
 import ./roles { Role }
 
 // A form shows the message that follows each `where`.
@@ -23,13 +27,46 @@ pub data Meeting {
   stage: Stage = :entering,
 }
 
+// `meeting_id` is none if it came from a change to the grades.
+pub data Promotion { date: Date, meeting_id: Text? }
+
+// A grade is never stored, but counted from these, so that none can be skipped.
+pub data Career { starting_grade: Size = 0, promotions: List<Promotion> = [] }
+
+pub fn Career.grade(self) -> Size { @starting_grade + @promotions.size }
+
+pub data PrintIndexes {
+  maker: store.Index<Text>,
+  title: store.Index<(Text, Text)>,  // the maker's id, and the title's key
+  entered_in: store.Index<Text>,
+  shown_in: store.Index<Text>,
+}
+
+pub PrintIndexes is store.Indexes<Text, Print> {
+  fn add_keys(edit self, _id: Text, print: Print) {
+    @maker.add(print.maker_id)
+    @title.add_unique((print.maker_id, prints.title_key(print.title)))
+    if print.entry is some(entry) { @entered_in.add(entry.meeting_id) }
+    if print.showings.get(0) is some(first) { @shown_in.add(first.meeting_id) }
+    if print.showings.get(1) is some(second) { @shown_in.add(second.meeting_id) }
+  }
+}
+
 pub type State {
   // By user id. Show these to others, and not email addresses.
   pub names: store.Table<Text, UserName> = store.Table(),
   pub meetings: store.Table<Text, Meeting> = store.Table(),  // by id
+  pub careers: store.Table<Text, Career> = store.Table(),    // by user id, once they've moved up
+
+  // This says who made what, so it's private to this module and its parts.
+  prints: store.Table<Text, Print, store.InMemory, PrintIndexes> = store.Table(),  // by id
 }
 
 pub State is store.Tables
+
+pub fn State.career_of(self, member_id: Str) -> Career { @careers.get(member_id) else Career {} }
+pub fn State.grade_of(self, member_id: Str) -> Size { @career_of(member_id).grade() }
+fn State.stage_of(self, meeting_id: Str) -> Stage? { @meetings.get(meeting_id)?.stage }
 
 pub const database = saved_state.Database<State>.new()
 
@@ -51,7 +88,7 @@ pub State is saved_state.Stored {
   // This runs after every change, whichever mutation, job or sign-up made it. If a rule is broken,
   // nothing is saved.
   fn rules(before: State, after: State, edit tx: saved_state.Tx) {
-    State { names, meetings } = after
+    State { names, meetings, careers: _, prints: _ } = after
     is_secretary = roles.is_secretary(tx.role)
 
     only_own_name = names.all_changes(before.names, (id, _, _) => id == tx.user_id)
@@ -59,5 +96,7 @@ pub State is saved_state.Stored {
 
     secretary_runs_meetings = meetings.all_changes(before.meetings, (_, _, _) => is_secretary)
     tx.guard_rule("only the secretary changes a meeting", secretary_runs_meetings)
+
+    check_print_rules(before, after, edit tx)
   }
 }

@@ -1,25 +1,144 @@
 // These tests break each rule in `State.rules` on purpose. The mutations never do, so nothing else
 // would notice if a rule were weakened or removed.
+import ../share/awards { Award, Mark }
 
-fn day(text: Str) -> Date { Date.parse(text) else panic("not a date") }
+fn meeting_on(date: Str, judge_id: Str, stage: Stage) -> Meeting {
+  day = Date.parse(date) else panic("not a date")
+  Meeting { date: day, theme: "", judge_id: judge_id, prints_each: 3, stage }
+}
 
-// Returns the name of the rule that this edit breaks, if it breaks one.
-fn broken_rule(user_id: Str, role: Role, make_edit: fn(edit State)) -> Text? {
-  before = State {}
+fn anns(title: prints.Title, showings: List<Showing> = [], entry: Entry? = none) -> Print {
+  Print { maker_id: "ann", title, showings, entry }
+}
+
+fn in_march(award: Award) -> Showing {
+  Showing { meeting_id: "march", judge_id: "jo", grade: 0, award }
+}
+
+const in_april = Showing { meeting_id: "april", judge_id: "kit", grade: 0, award: :gold }
+const in_may = Entry { meeting_id: "may" }
+
+// March has closed, Kit is judging April, and May is taking entries. Ann has two golds from Jo, and
+// Kit has marked a third.
+fn sample_state() -> State {
+  var db = State {}
+  db.meetings.put("march", meeting_on("2027-03-10", "jo", :closed))
+  db.meetings.put("april", meeting_on("2027-04-14", "kit", :judging))
+  db.meetings.put("may", meeting_on("2027-05-12", "jo", :entering))
+  db.prints.put("owl", anns("Owl", [in_march(:gold)]))
+  db.prints.put("fox", anns("Fox", [in_march(:gold)]))
+  db.prints.put("fog", anns("Fog", [in_march(:nothing)]))
+  db.prints.put("pier", anns("Pier", entry: Entry { meeting_id: "april", mark: :gold }))
+  db.prints.put("barn", anns("Barn", entry: in_may))
+  db
+}
+
+// Returns the name of the rule that this edit breaks, or "" if it breaks none.
+fn broken_rule(user_id: Str, make_edit: fn(edit State)) -> Text {
+  role: Role = match user_id {
+    "sue" => :secretary
+    "jo" | "kit" => :judge
+    else => :member
+  }
+
+  before = sample_state()
   var after = copy before, tx = saved_state.fake_tx(user_id, Moment.epoch(), role.rank())
   make_edit(edit after)
   saved_state.run_rules(before, after, edit tx)
-  tx.broken_rule.map(rule => "{rule.text()}")
+  tx.broken_rule.map(rule => "{rule.text()}") else ""
+}
+
+fn set_stage(edit db: State, id: Str, stage: Stage) {
+  _ = db.meetings.update(id, meeting => { meeting.stage = stage })
+}
+
+fn close_april(edit db: State, showing: Showing = in_april) {
+  set_stage(edit db, "april", :closed)
+  db.prints.put("pier", anns("Pier", [showing]))
+}
+
+fn mark(edit db: State, id: Str, given: Mark?) {
+  _ = db.prints.update(id, print => {
+    print.entry = print.entry.map(entry => Entry { ..entry, mark: given })
+  })
 }
 
 test "only the secretary sets someone else's name" {
-  expect broken_rule("ann", :member, db => db.names.put("ann", "Ann")) is none
-  expect broken_rule("sue", :secretary, db => db.names.put("ann", "Ann")) is none
-  expect broken_rule("bo", :member, db => db.names.put("ann", "Ann")) is not none
+  expect broken_rule(each("ann", "sue"), db => db.names.put("ann", "Ann")) == ""
+  expect broken_rule("bo", db => db.names.put("ann", "Ann")).contains("someone else's name")
 }
 
 test "only the secretary changes a meeting" {
-  june = Meeting { date: day("2027-06-10"), theme: "", judge_id: none, prints_each: 3 }
-  expect broken_rule("sue", :secretary, db => db.meetings.put("june", june)) is none
-  expect broken_rule("ann", each(:member, :judge), db => db.meetings.put("june", june)) is not none
+  june = meeting_on("2027-06-09", "jo", :entering)
+  expect broken_rule("sue", db => db.meetings.put("june", june)) == ""
+  expect broken_rule(each("ann", "jo"), db => db.meetings.put("june", june)).contains("secretary")
+}
+
+// ## Prints
+
+test "a result never changes" {
+  changed = each(
+    anns("Owl", [in_march(:silver)]),
+    anns("Owl"),
+    anns("Barn owl", [in_march(:gold)]),
+    Print { ..anns("Owl", [in_march(:gold)]), maker_id: "sue" },
+  )
+  expect broken_rule("sue", db => db.prints.put("owl", changed)) == "a result never changes"
+  expect broken_rule("ann", db => db.prints.remove("fog")) == "a result never changes"
+}
+
+test "a result is the judge's mark, in the grade held that night" {
+  expect broken_rule("sue", db => close_april(edit db)) == ""
+  wrong = each(
+    Showing { ..in_april, award: :silver },
+    Showing { ..in_april, judge_id: "jo" },
+    Showing { ..in_april, grade: 1 },
+    Showing { ..in_april, meeting_id: "may" },
+  )
+  expect broken_rule("sue", db => close_april(edit db, wrong)).contains("the judge's mark")
+  too_soon = anns("Pier", [in_april])
+  expect broken_rule("sue", db => db.prints.put("pier", too_soon)).contains("the judge's mark")
+  made_up = anns("Hare", [in_april])
+  expect broken_rule("ann", db => db.prints.put("hare", made_up)).contains("the judge's mark")
+}
+
+test "only its maker enters a print, before the judging" {
+  hare = anns("Hare", entry: in_may)
+  expect broken_rule("ann", db => db.prints.put("hare", hare)) == ""
+  expect broken_rule(each("bo", "sue"), db => db.prints.put("hare", hare)).contains("maker enters")
+
+  entry = each(
+    Entry { meeting_id: "march" },
+    Entry { meeting_id: "april" },
+    Entry { meeting_id: "nowhere" },
+    Entry { meeting_id: "may", mark: :gold },
+  )
+  expect broken_rule("ann", db => db.prints.put("hare", anns("Hare", entry: entry)))
+    .contains("maker enters")
+}
+
+test "only its maker withdraws a print, before the judging" {
+  expect broken_rule("ann", db => db.prints.remove("barn")) == ""
+  expect broken_rule("sue", db => db.prints.remove("barn")).contains("maker withdraws")
+  expect broken_rule("ann", db => db.prints.remove("pier")).contains("maker withdraws")
+  loses_a_gold = broken_rule("sue", db => {
+    set_stage(edit db, "april", :closed)
+    db.prints.remove("pier")
+  })
+
+  expect loses_a_gold.contains("maker withdraws")
+}
+
+test "only the judge marks a print, during the judging" {
+  expect broken_rule("kit", db => mark(edit db, "pier", :silver)) == ""
+  expect broken_rule(
+    each("jo", "ann", "sue"),
+    db => mark(edit db, "pier", each(some(Mark.silver), none)),
+  ).contains("only the judge")
+  expect broken_rule("jo", db => mark(edit db, "barn", :gold)).contains("only the judge")
+}
+
+test "nobody judges their own print" {
+  expect is_not_self_judged(anns("Owl", [in_march(:gold)]))
+  expect not is_not_self_judged(Print { ..anns("Owl", [in_march(:gold)]), maker_id: "jo" })
 }

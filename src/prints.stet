@@ -1,0 +1,50 @@
+// A print and its tries. The type has no room for a third showing, or for a second after a win, so
+// neither can be saved.
+import unicode
+import ../share/awards { Mark }
+import ./promotion { Showing }
+
+pub type Title = Text
+  where not it.is_blank() and it.char_count() <= 80, "Enter a title of up to 80 characters."
+
+// A print's place in a meeting that hasn't closed. Closing turns it into a Showing.
+pub data Entry { meeting_id: Text, mark: Mark? = none }
+
+pub data Print { maker_id: Text, title: Title, showings: List<Showing> = [], entry: Entry? = none }
+  where (showings.size < 2 or (showings.size == 2 and showings[0].award is :nothing))
+    and (entry is none or has_a_try_left(showings))
+
+pub fn has_a_try_left(showings: [Showing]) -> Bool {
+  claim result == (showings.size < 2 and every it in showings { it.award is not :gold | :silver })
+
+  match showings {
+    [] => true
+    [first] => first.award is :nothing
+    else => false
+  }
+}
+
+// These are the harms that the type is meant to rule out.
+pub proof fn no_print_is_used_again(print: Print) {
+  claim print.showings.size + (if print.entry is none { 0 } else { 1 }) <= 2
+  claim every i, showing in print.showings {
+    if showing.award.points > 0 { i == print.showings.size - 1 and print.entry is none }
+  }
+}
+
+pub fn Print.is_entered_in(self, meeting_id: Str) -> Bool {
+  @entry is some(entry) and entry.meeting_id == meeting_id
+}
+
+// Trims a title, and leaves one space between its words.
+pub fn tidy(title: Str) -> Text {
+  spaced = title.chars.list().map(c => if c.is_space() { " " } else { "{c}" }).join("")
+  unicode.trim(spaced).words().list().join(" ")
+}
+
+// Two of a maker's titles are the same print if they have the same key.
+pub fn title_key(title: Str) -> Text { unicode.name_key(tidy(title)) }
+
+expect tidy(" Low \t tide\u{a0}") == "Low tide"
+expect title_key("ÉTÉ  à\u{a0}Paris ") == title_key("été à paris")
+expect title_key("Heron") != title_key("Heron II")

@@ -1,0 +1,115 @@
+// How a print may change. Each rule is given one print's row as it was and as it's about to be
+// saved, which is none if it didn't exist or no longer will.
+part of state
+
+fn check_print_rules(before: State, after: State, edit tx: saved_state.Tx) {
+  holds = after.prints.all_changes(before.prints, (_, was, now) => keeps_its_record(was, now))
+  tx.guard_rule("a result never changes", holds)
+
+  true_results = after.prints.all_changes(
+    before.prints,
+    (_, was, now) => has_only_true_results(before, after, was, now),
+  )
+  tx.guard_rule("a result is the judge's mark, in the grade held that night", true_results)
+
+  by_maker = after.prints.all_changes(
+    before.prints,
+    (_, was, now) => is_entered_by_maker(before, tx.user_id, was, now),
+  )
+  tx.guard_rule("only its maker enters a print, before the judging", by_maker)
+
+  stays_in = after.prints.all_changes(
+    before.prints,
+    (_, was, now) => leaves_properly(after, tx.user_id, was, now),
+  )
+  tx.guard_rule("only its maker withdraws a print, before the judging", stays_in)
+
+  by_judge = after.prints.all_changes(
+    before.prints,
+    (_, was, now) => is_marked_by_judge(after, tx.user_id, was, now),
+  )
+  tx.guard_rule("only the judge marks a print, during the judging", by_judge)
+
+  impartial = after.prints.all_changes(before.prints, (_, _, now) => is_not_self_judged(now))
+  tx.guard_rule("nobody judges their own print", impartial)
+}
+
+fn showings_in(print: Print?) -> List<Showing> { print?.showings else [] }
+fn entry_in(print: Print?) -> Entry? { (try print).entry }
+fn meeting_in(print: Print?) -> Text? { entry_in(print)?.meeting_id }
+
+// A print keeps its maker, its title and its results. One that was never shown may be removed.
+fn keeps_its_record(old_print: Print?, new_print: Print?) -> Bool {
+  was = old_print else return true
+  now = new_print else return was.showings.is_empty()
+  now.maker_id == was.maker_id
+    and now.title == was.title
+    and now.showings.size >= was.showings.size
+    and now.showings[..was.showings.size] == was.showings
+}
+
+// A new result is the mark that the print had as its meeting closed, under that meeting's judge and
+// the grade that its maker held before any promotion that night.
+fn has_only_true_results(
+  before: State,
+  after: State,
+  old_print: Print?,
+  new_print: Print?,
+) -> Bool {
+  (earlier, showings) = (showings_in(old_print), showings_in(new_print))
+  if showings.size <= earlier.size { return true }
+  was = old_print else return false
+  entry = was.entry else return false
+  meeting = before.meetings.get(entry.meeting_id) else return false
+  showing = showings[earlier.size]
+  showings.size == earlier.size + 1
+    and meeting.stage is :judging
+    and after.stage_of(entry.meeting_id) == :closed
+    and showing.meeting_id == entry.meeting_id
+    and meeting.judge_id == showing.judge_id
+    and entry.mark is some(mark)
+    and mark.award() == showing.award
+    and showing.grade == before.grade_of(was.maker_id)
+}
+
+fn is_entered_by_maker(before: State, user_id: Str, old_print: Print?, new_print: Print?) -> Bool {
+  now = new_print else return true
+  entry = now.entry else return old_print is not none
+  if meeting_in(old_print) == entry.meeting_id { return true }
+  now.maker_id == user_id
+    and meeting_in(old_print) is none
+    and entry.mark is none
+    and before.stage_of(entry.meeting_id) == :entering
+}
+
+// Its maker can withdraw a print until the judging starts. Otherwise it stays in until the meeting
+// is canceled, or closes with its mark.
+fn leaves_properly(after: State, user_id: Str, old_print: Print?, new_print: Print?) -> Bool {
+  was = old_print else return true
+  entry = was.entry else return true
+  if meeting_in(new_print) == entry.meeting_id { return true }
+  match after.stage_of(entry.meeting_id) {
+    none => true
+    some(:entering) => was.maker_id == user_id
+    some(:judging) => false
+    some(:closed) => entry.mark == :absent or showings_in(new_print).size > was.showings.size
+  }
+}
+
+// Marks are wiped if a meeting goes back to taking entries.
+fn is_marked_by_judge(after: State, user_id: Str, old_print: Print?, new_print: Print?) -> Bool {
+  was = entry_in(old_print) else return true
+  entry = entry_in(new_print) else return true
+  if entry == was { return true }
+  meeting = after.meetings.get(entry.meeting_id) else return false
+  match meeting.stage {
+    :entering => entry == Entry { meeting_id: entry.meeting_id }
+    :judging => meeting.judge_id == user_id
+    :closed => false
+  }
+}
+
+fn is_not_self_judged(print: Print?) -> Bool {
+  now = print else return true
+  now.showings.all(showing => showing.judge_id != now.maker_id)
+}
