@@ -1,11 +1,14 @@
 // What the server saves. Rows are held in memory, and each change is synced to a log on disk before
 // the reply is sent.
+part state/grade_rules
+part state/meeting_rules
 part state/print_rules
 
 import time { Date }
 import server/members
 import server/saved_state
 import server/store
+import ../share/ladder { Ladder }
 import ./prints { Entry, Print }
 import ./promotion { Showing }
 import ./roles { Role }
@@ -25,6 +28,12 @@ pub data Meeting {
   judge_id: Text?,
   prints_each: PrintLimit,
   stage: Stage = :entering,
+}
+
+pub data MeetingIndexes { stage: store.Index<Int> }
+
+pub MeetingIndexes is store.Indexes<Text, Meeting> {
+  fn add_keys(edit self, _id: Text, meeting: Meeting) { @stage.add(Int(meeting.stage)) }
 }
 
 // `meeting_id` is none if it came from a change to the grades.
@@ -53,10 +62,13 @@ pub PrintIndexes is store.Indexes<Text, Print> {
 }
 
 pub type State {
+  pub ladder: Ladder = ladder.usual(),
+
   // By user id. Show these to others, and not email addresses.
   pub names: store.Table<Text, UserName> = store.Table(),
-  pub meetings: store.Table<Text, Meeting> = store.Table(),  // by id
-  pub careers: store.Table<Text, Career> = store.Table(),    // by user id, once they've moved up
+  // by id
+  pub meetings: store.Table<Text, Meeting, store.InMemory, MeetingIndexes> = store.Table(),
+  pub careers: store.Table<Text, Career> = store.Table(),  // by user id, once they've moved up
 
   // This says who made what, so it's private to this module and its parts.
   prints: store.Table<Text, Print, store.InMemory, PrintIndexes> = store.Table(),  // by id
@@ -67,6 +79,21 @@ pub State is store.Tables
 pub fn State.career_of(self, member_id: Str) -> Career { @careers.get(member_id) else Career {} }
 pub fn State.grade_of(self, member_id: Str) -> Size { @career_of(member_id).grade() }
 fn State.stage_of(self, meeting_id: Str) -> Stage? { @meetings.get(meeting_id)?.stage }
+
+pub fn State.is_judging(self) -> Bool { @meetings.count_by(it => it.stage, Int(Stage.judging)) > 0 }
+
+pub fn State.entry_count(self, meeting_id: Str) -> Int {
+  @prints.count_by(it => it.entered_in, meeting_id)
+}
+
+// All of a member's results. These have no titles, so they give away nothing about a second try.
+pub fn State.showings_by(self, member_id: Str) -> List<Showing> {
+  @prints.all_with_key(it => it.maker, member_id).values().flat_map(print => print.showings)
+}
+
+pub fn State.has_won(self, member_id: Str) -> Bool {
+  @showings_by(member_id).any(showing => showing.award is not :nothing)
+}
 
 pub const database = saved_state.Database<State>.new()
 
@@ -88,15 +115,17 @@ pub State is saved_state.Stored {
   // This runs after every change, whichever mutation, job or sign-up made it. If a rule is broken,
   // nothing is saved.
   fn rules(before: State, after: State, edit tx: saved_state.Tx) {
-    State { names, meetings, careers: _, prints: _ } = after
-    is_secretary = roles.is_secretary(tx.role)
+    // A new table won't compile until it's listed here, as a reminder to give it rules.
+    State { names, ladder: _, meetings: _, careers: _, prints: _ } = after
 
     only_own_name = names.all_changes(before.names, (id, _, _) => id == tx.user_id)
-    tx.guard_rule("only the secretary sets someone else's name", only_own_name or is_secretary)
+    tx.guard_rule(
+      "only the secretary sets someone else's name",
+      only_own_name or roles.is_secretary(tx.role),
+    )
 
-    secretary_runs_meetings = meetings.all_changes(before.meetings, (_, _, _) => is_secretary)
-    tx.guard_rule("only the secretary changes a meeting", secretary_runs_meetings)
-
+    check_meeting_rules(before, after, edit tx)
     check_print_rules(before, after, edit tx)
+    check_grade_rules(before, after, edit tx)
   }
 }

@@ -68,10 +68,38 @@ test "only the secretary sets someone else's name" {
   expect broken_rule("bo", db => db.names.put("ann", "Ann")).contains("someone else's name")
 }
 
+// ## Meetings
+
 test "only the secretary changes a meeting" {
   june = meeting_on("2027-06-09", "jo", :entering)
   expect broken_rule("sue", db => db.meetings.put("june", june)) == ""
   expect broken_rule(each("ann", "jo"), db => db.meetings.put("june", june)).contains("secretary")
+}
+
+test "a meeting is fixed while it's judged, and for good once it closes" {
+  expect broken_rule("sue", db => set_stage(edit db, "april", :entering)) == ""
+  for id in ["march", "april"] {
+    expect broken_rule("sue", db => db.meetings.remove(id)).contains("is fixed")
+    new_judge = broken_rule("sue", db => {
+      _ = db.meetings.update(id, it => { it.judge_id = "lee" })
+    })
+
+    expect new_judge.contains("is fixed")
+  }
+
+  expect broken_rule("sue", db => set_stage(edit db, "march", :judging)).contains("is fixed")
+  expect broken_rule("sue", db => set_stage(edit db, "may", :closed)).contains("is fixed")
+}
+
+test "meetings are judged one at a time, in date order" {
+  expect broken_rule("sue", db => set_stage(edit db, "may", :judging)).contains("date order")
+  extra = meeting_on(each("2027-02-10", "2027-04-01", "2027-05-12"), "jo", :entering)
+  expect broken_rule("sue", db => db.meetings.put("extra", extra)).contains("date order")
+}
+
+test "no print is left waiting for a meeting that's over" {
+  expect broken_rule("sue", db => db.meetings.remove("may")).contains("left waiting")
+  expect broken_rule("sue", db => set_stage(edit db, "april", :closed)).contains("left waiting")
 }
 
 // ## Prints
@@ -141,4 +169,47 @@ test "only the judge marks a print, during the judging" {
 test "nobody judges their own print" {
   expect is_not_self_judged(anns("Owl", [in_march(:gold)]))
   expect not is_not_self_judged(Print { ..anns("Owl", [in_march(:gold)]), maker_id: "jo" })
+}
+
+// ## Grades
+
+fn promote(edit db: State, member_id: Str, times: Size = 1) {
+  promotion = Promotion { date: time.date(Moment.epoch()), meeting_id: "april" }
+  db.careers.put(member_id, Career { promotions: List.filled(times, promotion) })
+}
+
+// The same as `broken_rule`, for an edit that the secretary makes as April closes.
+fn broken_at_close(make_edit: fn(edit State)) -> Text {
+  broken_rule("sue", db => {
+    close_april(edit db)
+    make_edit(edit db)
+  })
+}
+
+test "only the secretary changes grades, and not during the judging" {
+  expect broken_rule("ann", db => promote(edit db, "ann")) == "only the secretary changes grades"
+  expect broken_rule("ann", db => { db.ladder.steps[0].points = 1 }).contains("only the secretary")
+  expect broken_rule("sue", db => { db.ladder.steps[0].points = 1 }).contains("during the judging")
+  placed = Career { starting_grade: 1 }
+  expect broken_rule("sue", db => db.careers.put("bo", placed)).contains("during the judging")
+}
+
+test "a promotion is earned, and is never taken back" {
+  expect broken_at_close(db => promote(edit db, "ann")) == ""
+  expect broken_at_close(db => promote(edit db, "ann", times: 2)).contains("is earned")
+  expect broken_at_close(db => promote(edit db, "bo")).contains("is earned")
+
+  expect broken_at_close(db => db.careers.put("bo", Career { starting_grade: 2 })) == ""
+  expect broken_at_close(db => db.careers.put("ann", Career { starting_grade: 2 }))
+    .contains("is earned")
+
+  var promoted = sample_state()
+  promote(edit promoted, "ann")
+  expect not has_moved_fairly(promoted, sample_state(), "ann")
+}
+
+test "everyone's grade is one of the club's" {
+  expect broken_at_close(db => db.careers.put("bo", Career { starting_grade: 4 })) == ""
+  expect broken_at_close(db => db.careers.put("bo", Career { starting_grade: 5 }))
+    .contains("the club's")
 }

@@ -1,0 +1,29 @@
+// How the club's grades, and each member's, may change.
+part of state
+
+fn check_grade_rules(before: State, after: State, edit tx: saved_state.Tx) {
+  is_untouched =
+    after.ladder == before.ladder and after.careers.all_changes(before.careers, (_, _, _) => false)
+  tx.guard_rule("only the secretary changes grades", roles.is_secretary(tx.role) or is_untouched)
+
+  // So the grade that someone holds as a meeting closes is the one that they held on the night.
+  tx.guard_rule("no grade changes during the judging", is_untouched or not after.is_judging())
+
+  earned =
+    after.careers.all_changes(before.careers, (id, _, _) => has_moved_fairly(before, after, id))
+  tx.guard_rule("a promotion is earned, and is never taken back", earned)
+
+  grades_exist = after.careers.all().values().all(career => career.grade() <= after.ladder.top())
+  tx.guard_rule("everyone's grade is one of the club's", is_untouched or grades_exist)
+}
+
+fn has_moved_fairly(before: State, after: State, member_id: Str) -> Bool {
+  (was, now) = (before.career_of(member_id), after.career_of(member_id))
+  if now.starting_grade != was.starting_grade {
+    return was.promotions.is_empty() and now.promotions.is_empty() and not after.has_won(member_id)
+  }
+
+  if now.promotions.size != was.promotions.size + 1 { return now == was }
+  now.promotions[..was.promotions.size] == was.promotions
+    and promotion.is_earned(after.ladder, was.grade(), after.showings_by(member_id))
+}

@@ -1,0 +1,42 @@
+// How the calendar may change.
+part of state
+
+fn check_meeting_rules(before: State, after: State, edit tx: saved_state.Tx) {
+  by_secretary =
+    after.meetings.all_changes(before.meetings, (_, _, _) => roles.is_secretary(tx.role))
+  tx.guard_rule("only the secretary changes a meeting", by_secretary)
+
+  by_stages =
+    after.meetings.all_changes(before.meetings, (_, was, now) => moves_by_stages(was, now))
+  tx.guard_rule("a meeting is fixed while it's judged, and for good once it closes", by_stages)
+
+  in_order =
+    after.meetings.all_changes(before.meetings, (id, _, now) => is_in_date_order(after, id, now))
+  tx.guard_rule("meetings are judged one at a time, in date order", in_order)
+
+  none_stranded = after.meetings.all_changes(before.meetings, (id, _, now) => {
+    now?.stage is some(:entering | :judging) or after.entry_count(id) == 0
+  })
+
+  tx.guard_rule("no print is left waiting for a meeting that's over", none_stranded)
+}
+
+fn moves_by_stages(old_meeting: Meeting?, new_meeting: Meeting?) -> Bool {
+  was = old_meeting else return new_meeting?.stage == :entering
+  now = new_meeting else return was.stage is :entering
+  match was.stage {
+    :entering => now.stage is not :closed
+    :judging => now == Meeting { ..was, stage: now.stage }
+    :closed => now == was
+  }
+}
+
+// Of any two meetings, the later one is still taking entries unless the earlier one has closed.
+fn is_in_date_order(db: State, id: Str, meeting: Meeting?) -> Bool {
+  one = meeting else return true
+  db.meetings.all().to_list().all(((other_id, other)) => {
+    other_id == id
+      or (one.date < other.date and (one.stage is :closed or other.stage is :entering))
+      or (other.date < one.date and (other.stage is :closed or one.stage is :entering))
+  })
+}
