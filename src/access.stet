@@ -1,20 +1,39 @@
 // Who may see and do what. Queries and mutations get their rows from these functions, and don't
-// test the user themselves.
-import calls
-import server/backend { User }
-import ./roles
-import ./state { Meeting, State }
+// test the user themselves. What's only for the secretary takes `Staff` instead.
+part of state
 
-fn check_let_in(user: User) {
+// Someone who has been let in, as a member or as a judge. Only this module can make one, so a query
+// can't skip the check, or ask as someone else.
+pub check Viewer { pub readonly id: Text, is_member: Bool }
+
+pub fn viewer(user: User) -> Viewer {
   if not roles.is_member(user.role) and not roles.is_judge(user.role) {
     fail calls.forbidden("The secretary hasn't let you in yet.")
   }
+
+  Viewer { id: user.id, is_member: roles.is_member(user.role) }
 }
 
-// The meetings that the user may see, by id. A judge sees only their own.
-pub fn meetings(db: State, user: User) -> List<(Text, Meeting)> {
-  check_let_in(user)
-  db.meetings.all()
-    .to_list()
-    .filter(((_, meeting)) => roles.is_member(user.role) or meeting.judge_id == user.id)
+// ## Meetings
+
+// A judge sees only their own.
+fn Viewer.may_see(self, meeting: Meeting) -> Bool { @is_member or meeting.judge_id == @id }
+
+// By id, in date order.
+pub fn State.meetings_for(self, who: Viewer) -> List<(Text, Meeting)> {
+  visible = @meetings.all().to_list().filter(((_, meeting)) => who.may_see(meeting))
+  visible.sorted_by(((_, meeting)) => meeting.date)
+}
+
+pub fn State.meeting_for(self, who: Viewer, id: Str) -> Meeting {
+  if @meetings.get(id) is some(meeting) and who.may_see(meeting) { return meeting }
+  fail no_such_meeting()
+}
+
+pub fn State.meeting_to_run(self, _staff: Staff, id: Str) -> Meeting {
+  @meetings.get(id) else fail no_such_meeting()
+}
+
+fn no_such_meeting() -> calls.CallError {
+  calls.not_found("That meeting isn't on your calendar. It may have been canceled.")
 }

@@ -1,27 +1,49 @@
-// The club's calendar.
+// The club's calendar, as members and judges see it.
 import time { Date }
-import server/backend { User }
-import ./access
+import server/backend { Now, ServerZone, User }
 import ./account
-import ./state { Meeting, State }
+import ./state { Meeting, State, viewer }
 
-pub type Stage = state.Stage
+// A meeting is overdue if its date has passed and its judging hasn't started.
+pub type Status = open | overdue | judging | closed
 
-pub data Summary { key id: Text, date: Date, theme: Text, judge: Text?, stage: Stage }
+// What the secretary goes by in starting, closing or canceling a meeting.
+pub data Heading { id: Text, date: Date, theme: Text, judge: Text?, status: Status }
 
-fn summary(db: State, id: Str, meeting: Meeting) -> Summary {
-  Summary {
+pub data Summary { heading: Heading, prints_each: Int, print_count: Int }
+
+pub fn today(now: Moment, zone: ServerZone) -> Date { zone.to_local(now).date }
+
+pub table status_of(stage: state.Stage, is_past: Bool) -> Status {
+  :entering | false => :open
+  :entering | true  => :overdue
+  :judging  | _     => :judging
+  :closed   | _     => :closed
+}
+
+pub fn heading(db: State, id: Str, meeting: Meeting, day: Date) -> Heading {
+  Heading {
     id,
     date: meeting.date,
     theme: meeting.theme,
     judge: meeting.judge_id.map(judge_id => account.name_of(db, judge_id)),
-    stage: meeting.stage,
+    status: status_of(meeting.stage, is_past: meeting.date < day),
+  }
+}
+
+fn summary(db: State, id: Str, meeting: Meeting, day: Date) -> Summary {
+  Summary {
+    heading: heading(db, id, meeting, day),
+    prints_each: meeting.prints_each,
+    print_count: if meeting.stage is :closed { db.shown_count(id) } else { db.entry_count(id) },
   }
 }
 
 // In date order.
-export query list(user: User, db: State) -> List<Summary> {
-  access.meetings(db, user)
-    .map(((id, meeting)) => summary(db, id, meeting))
-    .sorted_by(it => it.date)
+export query list(user: User, db: State, now: Now, zone: ServerZone) -> List<Summary> {
+  db.meetings_for(viewer(user)).map(((id, meeting)) => summary(db, id, meeting, today(now, zone)))
+}
+
+export query one(user: User, db: State, now: Now, zone: ServerZone, id: Text) -> Summary {
+  summary(db, id, db.meeting_for(viewer(user), id), today(now, zone))
 }

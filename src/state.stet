@@ -1,10 +1,14 @@
 // What the server saves. Rows are held in memory, and each change is synced to a log on disk before
 // the reply is sent.
+part access
 part state/grade_rules
 part state/meeting_rules
+part state/print_changes
 part state/print_rules
 
+import calls
 import time { Date }
+import server/backend { Staff, User }
 import server/members
 import server/saved_state
 import server/store
@@ -84,6 +88,14 @@ pub fn State.is_judging(self) -> Bool { @meetings.count_by(it => it.stage, Int(S
 
 pub fn State.entry_count(self, meeting_id: Str) -> Int {
   @prints.count_by(it => it.entered_in, meeting_id)
+}
+
+pub fn State.shown_count(self, meeting_id: Str) -> Int {
+  @prints.count_by(it => it.shown_in, meeting_id)
+}
+
+pub fn State.entries_by(self, member_id: Str, meeting_id: Str) -> Int {
+  @prints.all_with_key(it => it.maker, member_id).values().count(it => it.is_entered_in(meeting_id))
 }
 
 // All of a member's results. These have no titles, so they give away nothing about a second try.

@@ -1,0 +1,52 @@
+// A small club for scenes to use.
+import calls { Seen }
+import time { Date }
+import server/scenarios { TestClient }
+import ./account { signed_in }
+import ./meetings { Heading }
+import ./people { id_of, invited }
+import ./planning { Plan }
+import ./roles { Role }
+
+pub data Someone { client: TestClient, id: Text }
+
+// Sue is the secretary, Ann and Bo are members, and Jo and Kit are judges.
+pub data Club { sue: Someone, ann: Someone, bo: Someone, jo: Someone, kit: Someone }
+
+pub fn someone(name: Str, role: Role = :member) -> Someone {
+  (client, id) = invited(name, role)
+  Someone { client, id }
+}
+
+pub fn new_club() -> Club {
+  secretary = signed_in("admin")
+  Club {
+    sue: Someone { id: id_of(secretary, "admin"), client: secretary },
+    ann: someone("Ann"),
+    bo: someone("Bo"),
+    jo: someone("Jo", :judge),
+    kit: someone("Kit", :judge),
+  }
+}
+
+pub fn Someone.send<T: Owned>(self, call: calls.ExportCall<T>) -> T { @client.send(call) }
+
+// Returns what they're told when a call is refused, or "" if it isn't.
+pub fn Someone.refusal<T: Owned>(self, call: calls.ExportCall<T>) -> Text {
+  _ = @client.send(call) catch e { return e.message }
+  ""
+}
+
+// A scene starts on 2027-03-01.
+pub fn in_2027(month: Int, day: Int = 10) -> Date {
+  Date.of(2027, month, day) else panic("no such date")
+}
+
+// Plans a meeting on the tenth of that month, and returns its id.
+pub fn Club.plan(self, month: Int, judge: Someone) -> Text {
+  @sue.send(Server.planning.schedule(Plan { date: in_2027(month), judge_id: judge.id }))
+}
+
+pub fn Club.seen(self, meeting_id: Str) -> Seen<Heading> {
+  Seen.of(@sue.send(Server.meetings.one(meeting_id)).heading)
+}
