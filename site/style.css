@@ -44,3 +44,21 @@ fieldset[name=code] { display: contents }
   padding: 0.875rem 1.125rem; border-radius: var(--radius); background: var(--muted);
 }
 .desk > p { flex: 1 1 18rem }
+
+/* Prints. The app has only their titles, so each is drawn as a title in a window mount. */
+cite { font-family: var(--font-heading); overflow-wrap: anywhere }
+.wall {
+  display: grid; grid-template-columns: repeat(auto-fill, minmax(min(11.5rem, 45%), 1fr)); gap: 1.25rem;
+  margin: 0; padding: 0; list-style: none;
+}
+.wall > li { display: grid; align-content: start; gap: 0.375rem; min-width: 0 }
+.mount {
+  position: relative; display: grid; place-items: center; min-height: 8.5rem; padding: 1.5rem 1.375rem;
+  border: 0.7rem solid #faf6ee; border-radius: 2px; outline: 1px solid var(--border);
+  background: radial-gradient(circle at 30% 20%, #57504a, #1f1b19 85%); color: #f6efe4;
+  box-shadow: 0 3px 10px rgb(0 0 0 / 0.16); text-align: center; print-color-adjust: exact;
+}
+.mount cite { font-size: 1.1rem; line-height: 1.25 }
+.caption { display: flex; align-items: center; justify-content: space-between; gap: 0.5rem; font-size: 0.9rem }
+.entry-form { display: flex; flex-flow: row nowrap; align-items: start; gap: 0.5rem; max-width: 30rem }
+.entry-form > div { flex: 1; min-width: 0 }

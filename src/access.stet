@@ -30,10 +30,26 @@ pub fn State.meeting_for(self, who: Viewer, id: Str) -> Meeting {
   fail no_such_meeting()
 }
 
+pub fn State.meeting_to_enter(self, who: Viewer, id: Str) -> Meeting {
+  if not who.is_member { fail calls.forbidden("Only members enter prints.") }
+  @meeting_for(who, id)
+}
+
 pub fn State.meeting_to_run(self, _staff: Staff, id: Str) -> Meeting {
   @meetings.get(id) else fail no_such_meeting()
 }
 
 fn no_such_meeting() -> calls.CallError {
   calls.not_found("That meeting isn't on your calendar. It may have been canceled.")
+}
+
+// ## Prints
+
+// The viewer's own prints, by id, in the order of their titles.
+pub fn State.own_prints(self, who: Viewer) -> List<(Text, Print)> {
+  by_title(@prints.all_with_key(it => it.maker, who.id).to_list())
+}
+
+fn by_title(rows: [(Text, Print)]) -> List<(Text, Print)> {
+  rows.sorted_by(((_, print)) => text_order.sort_key(print.title))
 }

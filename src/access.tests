@@ -2,8 +2,11 @@ import server/access_test { Customer }
 import server/scenarios { anonymous }
 import server/two_worlds
 import ./account { joined, signed_in }
+import ./club { in_2027 }
 import ./main { play }
 import ./people { invited }
+import ./planning { Plan }
+import ./entries
 
 // This fails if a user can see or change what's another's, or use what's only for the
 // secretary. It finds each export by itself. What the whole club is meant to share is listed here.
@@ -13,6 +16,7 @@ test "each route keeps users apart" with scenarios {
     :shared("/_calls/account/join"),
     :shared("/_calls/reset/*"),
     :shared("/_calls/meetings/*"),
+    :shared_input("/_calls/entries/*", "meeting_id"),
   ])
 }
 
@@ -42,6 +46,9 @@ fn set_up_users(name: Str) -> Customer {
   (admin, newcomer, signed_out) = (signed_in("admin"), joined("new-{name}"), joined("old-{name}"))
   expect signed_out.post("/_calls/sign_out", "").status() == 204
   ((member, _), (leaver, leaver_id)) = (invited(name), invited("left-{name}", :secretary))
+  month = if name == access_test.names[0] { 4 } else { 5 }
+  meeting_id = admin.send(Server.planning.schedule(Plan { date: in_2027(month) }))
+  member.send(Server.entries.enter(meeting_id, "A study of the {name}"))
   Customer {
     people: [member],
     staff: [copy admin],

@@ -3,6 +3,7 @@ import calls { Seen }
 import time { Date }
 import server/scenarios { TestClient }
 import ./account { signed_in }
+import ./entries
 import ./meetings { Heading }
 import ./people { id_of, invited }
 import ./planning { Plan }
@@ -49,4 +50,8 @@ pub fn Club.plan(self, month: Int, judge: Someone) -> Text {
 
 pub fn Club.seen(self, meeting_id: Str) -> Seen<Heading> {
   Seen.of(@sue.send(Server.meetings.one(meeting_id)).heading)
+}
+
+pub fn Someone.enter(self, meeting_id: Str, titles: [entries.Title]) {
+  for title in titles { @send(Server.entries.enter(meeting_id, title)) }
 }

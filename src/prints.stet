@@ -37,14 +37,20 @@ pub fn Print.is_entered_in(self, meeting_id: Str) -> Bool {
 }
 
 // Trims a title, and leaves one space between its words.
-pub fn tidy(title: Str) -> Text {
+pub fn tidy(title: Title) -> Title {
   spaced = title.chars.list().map(c => if c.is_space() { " " } else { "{c}" }).join("")
-  unicode.trim(spaced).words().list().join(" ")
+  Title.of(unicode.trim(spaced).words().list().join(" ")) else panic("only spaces were removed")
 }
 
 // Two of a maker's titles are the same print if they have the same key.
-pub fn title_key(title: Str) -> Text { unicode.name_key(tidy(title)) }
+pub fn title_key(title: Title) -> Text { unicode.name_key(tidy(title)) }
 
 expect tidy(" Low \t tide\u{a0}") == "Low tide"
 expect title_key("ÉTÉ  à\u{a0}Paris ") == title_key("été à paris")
 expect title_key("Heron") != title_key("Heron II")
+
+test "a title is the same print once it has been tidied" (title: Title) {
+  expect title_key(tidy(title)) == title_key(title)
+}
+
+expect title_key("\u{feff} \u{feff}Heron") == title_key("Heron")

@@ -8,12 +8,13 @@ part state/print_rules
 
 import calls
 import time { Date }
+import extra/text_order
 import server/backend { Staff, User }
 import server/members
 import server/saved_state
 import server/store
 import ../share/ladder { Ladder }
-import ./prints { Entry, Print }
+import ./prints { Entry, Print, Title }
 import ./promotion { Showing }
 import ./roles { Role }
 

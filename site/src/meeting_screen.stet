@@ -2,6 +2,7 @@
 import locale
 import ../../src/account
 import ../../src/meetings
+import ./entry_panel { EntryPanel }
 import ./layout { Shell }
 import ./meeting_parts { DateTile, judge_line, meeting_name, StatusBadge }
 import ./secretary_desk { SecretaryDesk }
@@ -22,5 +23,11 @@ view MeetingScreen(id: Text) at "/meetings/{id}" in Shell {
   </header>
   if @me.role is :secretary and @heading.status is not :closed {
     <SecretaryDesk meeting={@meeting}/>
+  }
+  if @me.role is not :judge and @heading.status is :open | :overdue {
+    <section>
+      <h2>"Your prints"</h2>
+      <EntryPanel meeting={@meeting}/>
+    </section>
   }
 }

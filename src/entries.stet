@@ -1,0 +1,70 @@
+// How members enter their prints in a meeting, and withdraw them.
+import calls
+import server/backend { Now, ServerZone, Tx, User }
+import ./meetings { today }
+import ./prints { Print }
+import ./state { Meeting, State, viewer }
+
+pub type Title = prints.Title
+
+// `is_known_to_judge` says that this meeting's judge saw its first try, and may remember whose it
+// is.
+pub data OwnPrint { key id: Text, title: Title, is_second_try: Bool, is_known_to_judge: Bool }
+
+// `second_tries` are the prints that won nothing, and may be entered once more.
+pub data OwnEntries { entered: List<OwnPrint>, second_tries: List<OwnPrint>, places_left: Int }
+
+fn OwnPrint.new(id: Str, print: Print, meeting: Meeting) -> OwnPrint {
+  OwnPrint {
+    id,
+    title: print.title,
+    is_second_try: not print.showings.is_empty(),
+    is_known_to_judge: print.showings.any(showing => meeting.judge_id == showing.judge_id),
+  }
+}
+
+export query mine(user: User, db: State, meeting_id: Text) -> OwnEntries {
+  who = viewer(user)
+  meeting = db.meeting_to_enter(who, meeting_id)
+  var entered = List<OwnPrint>(), second_tries = List<OwnPrint>()
+  for (id, print) in db.own_prints(who) {
+    if print.is_entered_in(meeting_id) {
+      entered.push(OwnPrint(id, print, meeting))
+    } else if print.entry is none and prints.has_a_try_left(print.showings) {
+      second_tries.push(OwnPrint(id, print, meeting))
+    }
+  }
+
+  OwnEntries { places_left: max(0, meeting.prints_each - entered.size), entered, second_tries }
+}
+
+// A title that the member has used before is that same print.
+export mutation enter(
+  user: User,
+  edit db: State,
+  edit tx: Tx,
+  now: Now,
+  zone: ServerZone,
+  meeting_id: Text,
+  title: Title,
+) {
+  meeting = db.meeting_to_enter(viewer(user), meeting_id)
+  if meeting.stage is :entering and meeting.date < today(now, zone) {
+    fail calls.invalid("That meeting's date has passed, so it takes no more entries.")
+  }
+
+  db.enter(edit tx, meeting_id, prints.tidy(title))
+}
+
+// This names the meeting too, since a screen that's out of date may show the print in an earlier
+// one.
+export mutation withdraw(
+  user: User,
+  edit db: State,
+  edit tx: Tx,
+  meeting_id: Text,
+  print_id: Text,
+) {
+  _ = db.meeting_to_enter(viewer(user), meeting_id)
+  db.withdraw(tx, meeting_id, print_id)
+}

@@ -1,0 +1,124 @@
+import tasks
+import test_tabs { css }
+import server/scenarios { kill, start, wait }
+import ./club { in_2027, new_club }
+import ./main { play }
+import ./planning { Plan }
+import ./people
+
+with scenarios
+
+test "a member enters prints up to the meeting's limit, and withdraws one" with test_tabs {
+  play(() => {
+    club = new_club()
+    march = club.plan(3, club.jo)
+    club.bo.enter(march, ["Not Ann's"])
+    tab = club.ann.client.open_tab("/meetings/{march}")
+    for title in ["  Low   tide ", "Heron"] {
+      tab.type("Title of a print", title)
+      tab.click("Enter")
+    }
+
+    expect tab.texts(css("#own-entries cite")) == ["Heron", "Low tide"]
+    expect tab.has_text(css("#places-left"), "room for 1 more print.")
+    tab.type("Title of a print", "Pier")
+    tab.click("Enter")
+    expect not tab.is_visible("Enter")
+    expect club.ann.refusal(Server.entries.enter(march, "Barn"))
+      == "You've entered as many prints as this meeting allows."
+
+    tab.click("Withdraw Heron")
+    expect tab.texts(css("#own-entries cite")) == ["Low tide", "Pier"] and tab.is_visible("Enter")
+  })
+}
+
+test "a print is in one meeting at a time, however its title is typed" {
+  play(() => {
+    club = new_club()
+    (march, april) = (club.plan(3, club.jo), club.plan(4, club.kit))
+    club.ann.enter(march, ["Low tide"])
+    expect club.ann.refusal(Server.entries.enter(march, "LOW  TIDE "))
+      == "You've already entered “Low tide” in this meeting."
+    expect club.ann.refusal(Server.entries.enter(april, "low tide"))
+      == "“Low tide” is entered in another meeting."
+
+    // Someone else's print may have the same title.
+    club.bo.enter(march, ["Low tide"])
+    club.sue.send(Server.planning.cancel(club.seen(march)))
+    club.ann.enter(april, ["Low tide"])
+    expect not club.ann.send(Server.entries.mine(april)).entered[0].is_second_try
+  })
+}
+
+test "a meeting takes entries until its day is over" {
+  play(() => {
+    club = new_club()
+    tonight = club.sue.send(Server.planning.schedule(Plan { date: in_2027(3, 1) }))
+    wait(14h)
+    club.ann.enter(tonight, ["Just in time"])
+    wait(1h)
+    expect club.ann.refusal(Server.entries.enter(tonight, "Too late")).contains("date has passed")
+  })
+}
+
+test "a judge enters nothing, and nobody withdraws someone else's print" {
+  play(() => {
+    club = new_club()
+    march = club.plan(3, club.jo)
+    club.ann.enter(march, ["Heron"])
+    withdrawing =
+      Server.entries.withdraw(march, club.ann.send(Server.entries.mine(march)).entered[0].id)
+    expect club.jo.send(Server.entries.enter(march, "Mine")) fails e and e.kind is :forbidden
+    expect club.bo.send(withdrawing) fails e and e.kind is :not_found
+    expect club.sue.send(withdrawing) fails e and e.kind is :not_found
+  })
+}
+
+test "a change of role doesn't let anyone judge their own print" {
+  play(() => {
+    club = new_club()
+    march = club.plan(3, club.jo)
+    club.ann.enter(march, ["Heron"])
+    club.sue.send(Server.people.set_role(club.ann.id, :judge))
+    was = club.sue.send(Server.planning.plan(march))
+    booking =
+      Server.planning.change(march, calls.Edit.of(was, Plan { ..was, judge_id: club.ann.id }))
+    expect club.sue.refusal(booking) == "They have a print in this meeting, so they can't judge it."
+
+    club.sue.send(Server.people.set_role(club.jo.id, :member))
+    expect club.jo.refusal(Server.entries.enter(march, "Mine")).contains("booked to judge")
+  })
+}
+
+test "entries that are sent at the same time keep to the limit, and to one of each print" {
+  play(() => {
+    simulate(only: [], () => {
+      club = new_club()
+      march = club.plan(3, club.jo)
+      titles: List<Title> = ["Owl", "owl", "OWL", "Fox", "Hare", "Stag"]
+      replies = tasks.map_index(
+        titles.size,
+        i => club.ann.client.post_call(Server.entries.enter(march, titles[i])),
+      )
+      entered = club.ann.send(Server.entries.mine(march)).entered
+      expect replies.count(reply => reply.status() == 200) == 3
+      expect entered.size == 3 and entered.count(print => print.title.lower_ascii() == "owl") <= 1
+    })
+  })
+}
+
+test "a print is entered once whatever the network does, and outlasts a restart" with test_tabs {
+  play(() => {
+    club = new_club()
+    march = club.plan(3, club.jo)
+    tab = club.ann.client.open_tab("/meetings/{march}")
+    tab.type("Title of a print", "Heron")
+    tab.set_network(each(:lost_request(1), :lost_reply(1), :repeat(5s)))
+    tab.click("Enter")
+    wait(45s)
+    expect tab.value("Title of a print") == "" and not tab.has_text(css("body"), "already")
+    kill()
+    start([])
+    expect club.ann.send(Server.entries.mine(march)).entered.map(print => print.title) == ["Heron"]
+  })
+}
