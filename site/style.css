@@ -44,6 +44,7 @@ fieldset[name=code] { display: contents }
   padding: 0.875rem 1.125rem; border-radius: var(--radius); background: var(--muted);
 }
 .desk > p { flex: 1 1 18rem }
+.desk progress { display: block; max-width: 20rem; margin-top: 0.375rem }
 
 /* Prints. The app has only their titles, so each is drawn as a title in a window mount. */
 cite { font-family: var(--font-heading); overflow-wrap: anywhere }
@@ -62,3 +63,26 @@ cite { font-family: var(--font-heading); overflow-wrap: anywhere }
 .caption { display: flex; align-items: center; justify-content: space-between; gap: 0.5rem; font-size: 0.9rem }
 .entry-form { display: flex; flex-flow: row nowrap; align-items: start; gap: 0.5rem; max-width: 30rem }
 .entry-form > div { flex: 1; min-width: 0 }
+.titles { display: flex; flex-wrap: wrap; gap: 0.5rem; margin: 0; padding: 0; list-style: none }
+.titles > li { padding: 0.25rem 0.75rem; border: 1px solid var(--border); border-radius: 2px; background: var(--card) }
+
+/* Awards */
+.gold { --metal: #d9a521; --shine: #fbe9a6 }
+.silver { --metal: #a3abb5; --shine: #f1f4f7 }
+.mount.gold, .mount.silver { outline: 4px solid var(--metal) }
+.award { display: inline-flex; align-items: center; gap: 0.375rem; white-space: nowrap }
+.award:is(.gold, .silver)::before {
+  content: ""; flex: none; width: 1em; height: 1em; border-radius: 50%; print-color-adjust: exact;
+  background: radial-gradient(circle at 35% 30%, var(--shine), var(--metal) 70%);
+  box-shadow: inset 0 0 0 1px rgb(0 0 0 / 0.2);
+}
+
+/* The judge's sheet */
+.wall.sheet { grid-template-columns: repeat(auto-fill, minmax(19rem, 1fr)); gap: 1.75rem 1.5rem }
+.print-number { position: absolute; top: 0.25rem; left: 0.5rem; font-size: 0.95rem }
+.marks { display: grid; grid-template-columns: repeat(4, auto); gap: 0.25rem; margin-top: 0.25rem }
+.marks > button { min-height: 2.5rem; padding-inline: 0.25rem }
+.marks > [aria-pressed=true] { background: var(--foreground); color: var(--background) }
+.marks > [aria-pressed=true]:is(.gold, .silver) {
+  background: linear-gradient(var(--shine), var(--metal)); color: #1f1b19; border-color: var(--metal);
+}

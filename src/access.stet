@@ -17,7 +17,9 @@ pub fn viewer(user: User) -> Viewer {
 // ## Meetings
 
 // A judge sees only their own.
-fn Viewer.may_see(self, meeting: Meeting) -> Bool { @is_member or meeting.judge_id == @id }
+fn Viewer.may_see(self, meeting: Meeting) -> Bool { @is_member or @judges(meeting) }
+
+fn Viewer.judges(self, meeting: Meeting) -> Bool { not @is_member and meeting.judge_id == @id }
 
 // By id, in date order.
 pub fn State.meetings_for(self, who: Viewer) -> List<(Text, Meeting)> {
@@ -48,6 +50,43 @@ fn no_such_meeting() -> calls.CallError {
 // The viewer's own prints, by id, in the order of their titles.
 pub fn State.own_prints(self, who: Viewer) -> List<(Text, Print)> {
   by_title(@prints.all_with_key(it => it.maker, who.id).to_list())
+}
+
+// A print in a meeting that hasn't closed. It has nothing that leads to its maker, and not even an
+// id, since ids show the order in which prints were entered.
+pub data Hung { key number: Int, title: Text, is_mine: Bool, mark: Mark? }
+
+pub fn State.wall_for(self, who: Viewer, meeting_id: Str) -> List<Hung> {
+  meeting = @meeting_for(who, meeting_id)
+  var wall = List<Hung>()
+  for i, (_, print) in @running_order(meeting_id) { wall.push(who.hung(meeting, i + 1, print)) }
+  wall
+}
+
+fn Viewer.hung(self, meeting: Meeting, number: Int, print: Print) -> Hung {
+  claim if result.mark is not none { meeting.judge_id == @id }
+
+  mark = if @judges(meeting) { print.entry?.mark } else { none }
+  Hung { number, title: print.title, is_mine: print.maker_id == @id, mark }
+}
+
+// Returns the id of the print that has this number and title.
+pub fn State.print_to_judge(self, who: Viewer, meeting_id: Str, number: Int, title: Str) -> Text {
+  meeting = @meeting_for(who, meeting_id)
+  if not who.judges(meeting) {
+    fail calls.forbidden("Only this meeting's judge can mark its prints.")
+  }
+
+  if meeting.stage is not :judging { fail calls.invalid("This meeting isn't being judged now.") }
+  for i, (id, print) in @running_order(meeting_id) {
+    if i + 1 == number and print.title == title { return id }
+  }
+
+  fail calls.invalid("The prints have changed since you saw them. Check the numbers again.")
+}
+
+fn State.running_order(self, meeting_id: Str) -> List<(Text, Print)> {
+  by_title(@prints.all_with_key(it => it.entered_in, meeting_id).to_list())
 }
 
 fn by_title(rows: [(Text, Print)]) -> List<(Text, Print)> {

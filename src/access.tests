@@ -16,6 +16,7 @@ test "each route keeps users apart" with scenarios {
     :shared("/_calls/account/join"),
     :shared("/_calls/reset/*"),
     :shared("/_calls/meetings/*"),
+    :shared("/_calls/judging/wall"),
     :shared_input("/_calls/entries/*", "meeting_id"),
   ])
 }
@@ -52,7 +53,7 @@ fn set_up_users(name: Str) -> Customer {
   Customer {
     people: [member],
     staff: [copy admin],
-    staff_only: ["/_calls/people/*", "/_calls/planning/*"],
+    staff_only: ["/_calls/people/*", "/_calls/planning/*", "/_calls/night/*"],
     refused: [(signed_out, "/_calls/account/me"), (newcomer, not_for_newcomers)],
     leavers: [(leaver, admin.new_call(Server.people.set_disabled(leaver_id, true)))],
   }

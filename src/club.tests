@@ -2,9 +2,12 @@
 import calls { Seen }
 import time { Date }
 import server/scenarios { TestClient }
+import ../share/awards { Mark }
 import ./account { signed_in }
 import ./entries
+import ./judging { Place }
 import ./meetings { Heading }
+import ./night
 import ./people { id_of, invited }
 import ./planning { Plan }
 import ./roles { Role }
@@ -54,4 +57,23 @@ pub fn Club.seen(self, meeting_id: Str) -> Seen<Heading> {
 
 pub fn Someone.enter(self, meeting_id: Str, titles: [entries.Title]) {
   for title in titles { @send(Server.entries.enter(meeting_id, title)) }
+}
+
+pub fn Club.start(self, meeting_id: Str) {
+  @sue.send(Server.night.start_judging(@seen(meeting_id)))
+}
+
+pub fn Someone.place_of(self, meeting_id: Str, title: Str) -> Place {
+  wall = @send(Server.judging.wall(meeting_id))
+  print = wall.first_where(it => it.title == title) else panic("that isn't on the wall")
+  Place { meeting_id, number: print.number, title }
+}
+
+pub fn Someone.mark(self, meeting_id: Str, title: Str, given: Mark) {
+  @send(Server.judging.mark(@place_of(meeting_id, title), given))
+}
+
+// The marks that they can see, in the order of the wall.
+pub fn Someone.marks(self, meeting_id: Str) -> List<Mark?> {
+  @send(Server.judging.wall(meeting_id)).map(print => print.mark)
 }

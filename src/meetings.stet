@@ -10,7 +10,7 @@ pub type Status = open | overdue | judging | closed
 // What the secretary goes by in starting, closing or canceling a meeting.
 pub data Heading { id: Text, date: Date, theme: Text, judge: Text?, status: Status }
 
-pub data Summary { heading: Heading, prints_each: Int, print_count: Int }
+pub data Summary { heading: Heading, prints_each: Int, print_count: Int, marked_count: Int }
 
 pub fn today(now: Moment, zone: ServerZone) -> Date { zone.to_local(now).date }
 
@@ -36,6 +36,7 @@ fn summary(db: State, id: Str, meeting: Meeting, day: Date) -> Summary {
     heading: heading(db, id, meeting, day),
     prints_each: meeting.prints_each,
     print_count: if meeting.stage is :closed { db.shown_count(id) } else { db.entry_count(id) },
+    marked_count: db.marked_count(id),
   }
 }
 

@@ -4,7 +4,9 @@ import server/http
 import ./account
 import ./account_mail
 import ./entries
+import ./judging
 import ./meetings
+import ./night
 import ./people
 import ./planning
 import ./reset
@@ -21,7 +23,9 @@ pub fn config() -> http.Config {
 pub fn add(edit router: backend.Router) {
   account.add_routes(edit router)
   entries.add_routes(edit router)
+  judging.add_routes(edit router)
   meetings.add_routes(edit router)
+  night.add_routes(edit router)
   people.add_routes(edit router)
   planning.add_routes(edit router)
   reset.add_routes(edit router)

@@ -13,6 +13,7 @@ import server/backend { Staff, User }
 import server/members
 import server/saved_state
 import server/store
+import ../share/awards { Mark }
 import ../share/ladder { Ladder }
 import ./prints { Entry, Print, Title }
 import ./promotion { Showing }
@@ -93,6 +94,13 @@ pub fn State.entry_count(self, meeting_id: Str) -> Int {
 
 pub fn State.shown_count(self, meeting_id: Str) -> Int {
   @prints.count_by(it => it.shown_in, meeting_id)
+}
+
+pub fn State.marked_count(self, meeting_id: Str) -> Int {
+  @prints
+    .all_with_key(it => it.entered_in, meeting_id)
+    .values()
+    .count(it => it.entry?.mark is not none)
 }
 
 pub fn State.entries_by(self, member_id: Str, meeting_id: Str) -> Int {

@@ -1,15 +1,18 @@
 // One meeting. What it shows depends on how far the meeting has got, and on who is looking.
 import locale
 import ../../src/account
+import ../../src/judging
 import ../../src/meetings
 import ./entry_panel { EntryPanel }
 import ./layout { Shell }
 import ./meeting_parts { DateTile, judge_line, meeting_name, StatusBadge }
 import ./secretary_desk { SecretaryDesk }
+import ./wall { JudgingSheet, RunningOrder, TitlesSoFar }
 
 view MeetingScreen(id: Text) at "/meetings/{id}" in Shell {
   live me = await Server.account.me()
   live meeting = await Server.meetings.one(id)
+  live wall = await Server.judging.wall(id)
   live heading = @meeting.heading
 
   <title>{meeting_name(@heading)}</title>
@@ -24,10 +27,25 @@ view MeetingScreen(id: Text) at "/meetings/{id}" in Shell {
   if @me.role is :secretary and @heading.status is not :closed {
     <SecretaryDesk meeting={@meeting}/>
   }
-  if @me.role is not :judge and @heading.status is :open | :overdue {
-    <section>
-      <h2>"Your prints"</h2>
-      <EntryPanel meeting={@meeting}/>
-    </section>
+  match @heading.status {
+    :open | :overdue => {
+      if @me.role is :judge {
+        <p class="alert">
+          "You can give your marks here as soon as the secretary starts the judging."
+        </p>
+      } else {
+        <section>
+          <h2>"Your prints"</h2>
+          <EntryPanel meeting={@meeting}/>
+        </section>
+      }
+      <TitlesSoFar prints={@wall}/>
+    }
+    :judging => if @me.role is :judge {
+      <JudgingSheet meeting={@meeting} prints={@wall}/>
+    } else {
+      <RunningOrder prints={@wall}/>
+    }
+    :closed => {}
   }
 }

@@ -1,13 +1,22 @@
 // The secretary's buttons for a meeting that hasn't closed.
 import calls
+import locale
 import router
+import time
 import widgets/dialog
 import ../../src/meetings { Summary }
+import ../../src/night
 import ../../src/planning
 import ./plan_dialogs { EditMeetingDialog }
 
 pub view SecretaryDesk(meeting: Summary) {
-  <aside class="desk" aria-label="Secretary's desk"><BeforeJudging meeting={meeting}/></aside>
+  <aside class="desk" aria-label="Secretary's desk">
+    if meeting.heading.status is :judging {
+      <DuringJudging meeting={meeting}/>
+    } else {
+      <BeforeJudging meeting={meeting}/>
+    }
+  </aside>
 }
 
 view BeforeJudging(meeting: Summary) {
@@ -28,11 +37,69 @@ view BeforeJudging(meeting: Summary) {
     }
   }
 
+  fn start() {
+    if await dialog.confirm(
+      "Start the judging?",
+      detail: start_warning(meeting.heading.date),
+      accept: "Start",
+    ) {
+      await Server.night.start_judging(@decision.seen)
+    }
+  }
+
+  <p>
+    if meeting.heading.judge is none {
+      "This meeting needs a judge. Edit it to book one."
+    } else {
+      "On the night, start the judging to close the entries and number the prints."
+    }
+  </p>
   <div class="row">
     <button class="ghost" on.click={await cancel()}>"Cancel meeting"</button>
     <button on.click={@is_editing = true}>"Edit"</button>
+    <button disabled={meeting.heading.judge is none} on.click={await start()}>
+      "Start the judging"
+    </button>
   </div>
   if @is_editing {
     <EditMeetingDialog id={meeting.heading.id} on.close={@is_editing = false}/>
   }
+}
+
+fn start_warning(date: time.Date) -> Text {
+  effect = "Members will no longer be able to enter or withdraw prints."
+  is_early = locale.local_date(Clock.now()) is some(today) and today < date
+  if is_early {
+    "This meeting isn't until {locale.date(date, :long)}. {effect}"
+  } else {
+    effect
+  }
+}
+
+view DuringJudging(meeting: Summary) {
+  live decision = calls.deciding_on(meeting.heading)
+
+  fn reopen() {
+    detail = "The judge's marks will be wiped, and the prints may get new numbers."
+    if await dialog.confirm(
+      "Reopen the entries?",
+      detail: detail,
+      accept: "Reopen",
+      is_destructive: true,
+    ) {
+      await Server.night.reopen(@decision.seen)
+    }
+  }
+
+  <p>
+    "{meeting.heading.judge else "The judge"} has marked {meeting.marked_count} of {meeting.print_count.with_noun("print", "prints")}."
+    <progress
+      aria-label="Prints marked"
+      value={meeting.marked_count}
+      max={meeting.print_count}
+    ></progress>
+  </p>
+  <div class="row">
+    <button class="ghost" on.click={await reopen()}>"Reopen entries"</button>
+  </div>
 }

@@ -70,3 +70,17 @@ pub fn State.cancel_meeting(edit self, meeting_id: Str) {
 
   @meetings.remove(meeting_id)
 }
+
+pub fn State.set_mark(edit self, id: Str, given: Mark?) {
+  print = @prints.get(id) else fail calls.not_found()
+  entry = print.entry else fail calls.not_found()
+  @prints.put(id, Print { ..print, entry: Entry { ..entry, mark: given } })
+}
+
+pub fn State.wipe_marks(edit self, meeting_id: Str) {
+  for id in @prints.all_with_key(it => it.entered_in, meeting_id).keys() {
+    if @prints.get(id) is some(print) and print.is_entered_in(meeting_id) {
+      @prints.put(id, Print { ..print, entry: Entry { meeting_id } })
+    }
+  }
+}

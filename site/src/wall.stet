@@ -1,0 +1,101 @@
+// The prints of a meeting that hasn't closed, by title alone.
+import ../../share/awards { Mark }
+import ../../src/judging { Place }
+import ../../src/meetings { Summary }
+import ../../src/state { Hung }
+
+table mark_label(mark: Mark) -> Str {
+  :gold    => "Gold"
+  :silver  => "Silver"
+  :nothing => "No award"
+  :absent  => "Not here"
+}
+
+// Until the judging starts, the numbers aren't settled, so they aren't shown.
+pub view TitlesSoFar(prints: List<Hung>) {
+  <section>
+    <h2>"Entered so far"</h2>
+    if prints.is_empty() { <p class="empty">"Nobody has entered a print yet."</p> }
+    <ul class="titles">
+      for print in prints { <li><cite>{print.title}</cite></li> }
+    </ul>
+  </section>
+}
+
+pub view RunningOrder(prints: List<Hung>) {
+  <section>
+    <hgroup>
+      <h2>"On the wall"</h2>
+      <p>
+        "Label each of your prints with its number. Makers and awards are shown once the meeting closes."
+      </p>
+    </hgroup>
+    <ul class="wall" id="wall">
+      for print in prints {
+        <li>
+          <div class="mount"><cite>{print.title}</cite></div>
+          <div class="caption">
+            <b>"No. {print.number}"</b>
+            if print.is_mine { <span class="badge primary">"Yours"</span> }
+          </div>
+        </li>
+      }
+    </ul>
+  </section>
+}
+
+pub view JudgingSheet(meeting: Summary, prints: List<Hung>) {
+  live unmarked = prints.count(print => print.mark is none)
+
+  <aside class="desk" aria-label="Your marks so far">
+    <p role="status">
+      if @unmarked == 0 {
+        "Every print has a mark. You can change them until the secretary closes the meeting."
+      } else {
+        "{@unmarked.with_noun("print", "prints")} left to mark. Each mark is saved as you give it."
+      }
+    </p>
+    <span class="row" id="given">
+      for mark in [Mark.gold, Mark.silver] key mark {
+        <span class="award {mark.name}">
+          "{prints.count(print => print.mark == mark)} {mark.name}"
+        </span>
+      }
+    </span>
+  </aside>
+  <ul class="wall sheet">
+    for print in prints {
+      <PrintToJudge meeting_id={meeting.heading.id} print={print}/>
+    }
+  </ul>
+}
+
+view PrintToJudge(meeting_id: Text, print: Hung) {
+  live place = Place { meeting_id, number: print.number, title: print.title }
+
+  // A mark shows at once, and goes back if it can't be saved.
+  live shown = if Server.judging.mark.pending_for(@place) is some(call) {
+    call.given
+  } else {
+    print.mark
+  }
+
+  <li>
+    <div class="mount" class.gold={@shown == :gold} class.silver={@shown == :silver}>
+      <b class="print-number">{print.number}</b>
+      <cite>{print.title}</cite>
+    </div>
+    <div class="marks" role="group" aria-label="Mark for number {print.number}">
+      for mark in Mark.all key mark {
+        <button
+          class="small {mark.name}"
+          aria-label="{mark_label(mark)}: number {print.number}"
+          aria-pressed={@shown == mark}
+          on.click={Server.judging.mark(@place, if @shown == mark { none } else { some(mark) })}
+        >
+          {mark_label(mark)}
+        </button>
+      }
+    </div>
+  </li>
+}

@@ -1,0 +1,19 @@
+// The prints as they hang on the night, and the judge's marks.
+import calls
+import server/backend { User }
+import ../share/awards { Mark }
+import ./state { Hung, State, viewer }
+
+// Which print the judge means. Numbers can change if the entries are reopened, so this has the
+// title that they saw too.
+pub data Place { meeting_id: Text, number: Int, title: Text }
+
+export query wall(user: User, db: State, meeting_id: Text) -> List<Hung> {
+  db.wall_for(viewer(user), meeting_id)
+}
+
+// A mark of none takes back the one that was given.
+export mutation mark(user: User, edit db: State, place: Place, given: Mark?) {
+  id = db.print_to_judge(viewer(user), place.meeting_id, place.number, place.title)
+  db.set_mark(id, given)
+}

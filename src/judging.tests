@@ -1,0 +1,138 @@
+import test_tabs { css }
+import server/scenarios { wait }
+import ./club { Club, in_2027, new_club }
+import ./main { play }
+import ./night
+import ./planning { Plan }
+import ./entries
+import ./people
+
+with scenarios
+
+// Jo is judging Ann's Pier and Barn and Bo's Heron. Returns the meeting's id.
+fn march_under_way(club: Club) -> Text {
+  march = club.plan(3, club.jo)
+  club.ann.enter(march, ["Pier", "barn"])
+  club.bo.enter(march, ["Heron"])
+  club.start(march)
+  march
+}
+
+test "the judge marks numbered titles, and can change their mind" with test_tabs {
+  play(() => {
+    club = new_club()
+    march = march_under_way(club)
+    tab = club.jo.client.open_tab("/")
+    tab.click("March meeting")
+    expect tab.texts(css(".mount cite")) == ["barn", "Heron", "Pier"]
+    expect tab.texts(css(".print-number")) == ["1", "2", "3"]
+    expect not tab.screen().contains("Ann") and not tab.screen().contains("Bo")
+
+    for button in ["Gold: number 1", "Gold: number 2", "Gold: number 3", "Silver: number 2"] {
+      tab.click(button)
+    }
+
+    expect tab.texts(css("#given .award")) == ["2 gold", "1 silver"]
+    expect tab.has_text(css(".desk"), "Every print has a mark.")
+    tab.click("Gold: number 1")
+    expect tab.has_text(css(".desk"), "1 print left to mark.")
+    expect club.jo.marks(march) == [none, :silver, :gold]
+  })
+}
+
+test "a mark that can't be saved doesn't stay on the screen" with test_tabs {
+  play(() => {
+    club = new_club()
+    tab = club.jo.client.open_tab("/meetings/{march_under_way(club)}")
+    tab.set_network(:offline)
+    tab.click("Gold: number 1")
+    expect tab.attribute("Gold: number 1", "aria-pressed") == "true"
+    wait(1m)
+    expect tab.attribute("Gold: number 1", "aria-pressed") == "false"
+    expect tab.has_text(css("body"), "The server can't be reached")
+  })
+}
+
+test "a member sees the numbers of their own prints, and nobody's marks" with test_tabs {
+  play(() => {
+    club = new_club()
+    march = march_under_way(club)
+    club.jo.mark(march, "Pier", :gold)
+    tab = club.ann.client.open_tab("/meetings/{march}")
+    expect tab.texts(css("#wall li:has(.badge) b")) == ["No. 1", "No. 3"]
+    expect club.ann.marks(march) == [none, none, none]
+      and club.sue.marks(march) == [none, none, none]
+  })
+}
+
+test "only the meeting's judge marks, and only while it's being judged" {
+  play(() => {
+    club = new_club()
+    (march, april) = (march_under_way(club), club.plan(4, club.jo))
+    gold = Server.judging.mark(Place { meeting_id: march, number: 3, title: "Pier" }, :gold)
+    expect club.ann.refusal(gold) == "Only this meeting's judge can mark its prints."
+    expect club.sue.refusal(gold) == "Only this meeting's judge can mark its prints."
+    expect club.kit.send(gold) fails e and e.kind is :not_found
+    expect club.kit.send(Server.judging.wall(march)) fails e and e.kind is :not_found
+
+    club.ann.enter(april, ["Fog"])
+    early = Server.judging.mark(Place { meeting_id: april, number: 1, title: "Fog" }, :gold)
+    expect club.jo.refusal(early) == "This meeting isn't being judged now."
+  })
+}
+
+test "once the judging starts, the entries and the meeting are fixed" {
+  play(() => {
+    club = new_club()
+    march = march_under_way(club)
+    barn = club.ann.send(Server.entries.mine(march)).entered[0].id
+    was = club.sue.send(Server.planning.plan(march))
+    expect club.bo.refusal(Server.entries.enter(march, "Late"))
+      == "Entries for this meeting have closed."
+    expect club.ann.refusal(Server.entries.withdraw(march, barn)).contains("too late to withdraw")
+    expect club.sue.refusal(Server.planning.cancel(club.seen(march))).contains("is being judged")
+    new_judge =
+      Server.planning.change(march, calls.Edit.of(was, Plan { ..was, judge_id: club.kit.id }))
+    expect club.sue.refusal(new_judge).contains("is being judged")
+    expect club.sue.refusal(Server.planning.schedule(Plan { date: in_2027(3, 5) }))
+      .contains("after the last meeting")
+  })
+}
+
+test "reopening wipes the marks, and a late mark doesn't land on another print" with test_tabs {
+  play(() => {
+    club = new_club()
+    march = march_under_way(club)
+    club.jo.mark(march, "barn", :gold)
+    tab = club.sue.client.open_tab("/meetings/{march}")
+    expect tab.has_text(css(".desk"), "Jo has marked 1 of 3 prints.")
+    tab.click("Reopen entries")
+    tab.click("Reopen")
+    club.bo.enter(march, ["Acorn"])
+    tab.click("Start the judging")
+    expect tab.has_text(css("dialog"), "This meeting isn't until March 10, 2027.")
+    tab.click("Start")
+
+    late = Server.judging.mark(Place { meeting_id: march, number: 1, title: "barn" }, :gold)
+    expect club.jo.refusal(late).contains("The prints have changed")
+    expect club.jo.marks(march) == [none, none, none, none]
+  })
+}
+
+test "the judging needs a judge and a print, and waits for earlier meetings" {
+  play(() => {
+    club = new_club()
+    march = club.sue.send(Server.planning.schedule(Plan { date: in_2027(3) }))
+    april = club.plan(4, club.jo)
+    expect club.sue.refusal(Server.night.start_judging(club.seen(march))) == "Book a judge first."
+    expect club.sue.refusal(Server.night.start_judging(club.seen(april))).contains("date order")
+
+    club.sue.send(Server.planning.cancel(club.seen(march)))
+    starting = Server.night.start_judging(club.seen(april))
+    expect club.sue.refusal(starting) == "Nobody has entered a print yet."
+    club.ann.enter(april, ["Fog"])
+    expect club.jo.send(starting) fails e and e.kind is :forbidden
+    club.sue.send(Server.people.set_disabled(club.jo.id, true))
+    expect club.sue.refusal(starting).contains("no longer a judge")
+  })
+}

@@ -1,0 +1,56 @@
+// How the secretary runs a meeting on the night.
+import calls { Seen }
+import time
+import server/backend { Now, ServerZone, Staff, Tx }
+import ./meetings { Heading, today }
+import ./planning
+import ./state { Meeting, State }
+
+// Returns the meeting, if it's still as the secretary saw it.
+fn as_seen(db: State, staff: Staff, seen: Seen<Heading>, day: time.Date) -> Meeting {
+  meeting = db.meeting_to_run(staff, seen.value.id)
+  seen.check_unchanged(meetings.heading(db, seen.value.id, meeting, day))
+  meeting
+}
+
+fn check_is_judging(meeting: Meeting) {
+  if meeting.stage is not :judging { fail calls.invalid("This meeting isn't being judged.") }
+}
+
+export mutation start_judging(
+  staff: Staff,
+  edit db: State,
+  edit tx: Tx,
+  now: Now,
+  zone: ServerZone,
+  seen: Seen<Heading>,
+) {
+  id = seen.value.id
+  meeting = as_seen(db, staff, seen, today(now, zone))
+  if meeting.stage is not :entering { fail calls.invalid("The judging has already started.") }
+  if db.meetings.all().values().any(it => it.date < meeting.date and it.stage is not :closed) {
+    fail calls.invalid("Meetings are judged in date order. Close or cancel the earlier ones first.")
+  }
+
+  judge_id = meeting.judge_id else fail calls.invalid("Book a judge first.")
+  if not planning.can_judge(tx.members.get(judge_id)) {
+    fail calls.invalid("The person who is booked is no longer a judge. Book another.")
+  }
+
+  if db.entry_count(id) == 0 { fail calls.invalid("Nobody has entered a print yet.") }
+  db.meetings.put(id, Meeting { ..meeting, stage: :judging })
+}
+
+// This is the way out if the judging was started by mistake, or the judge can't finish.
+export mutation reopen(
+  staff: Staff,
+  edit db: State,
+  now: Now,
+  zone: ServerZone,
+  seen: Seen<Heading>,
+) {
+  meeting = as_seen(db, staff, seen, today(now, zone))
+  check_is_judging(meeting)
+  db.wipe_marks(seen.value.id)
+  db.meetings.put(seen.value.id, Meeting { ..meeting, stage: :entering })
+}
