@@ -76,6 +76,13 @@ cite { font-family: var(--font-heading); overflow-wrap: anywhere }
   background: radial-gradient(circle at 35% 30%, var(--shine), var(--metal) 70%);
   box-shadow: inset 0 0 0 1px rgb(0 0 0 / 0.2);
 }
+.credit:not(.muted) { font-weight: 600; overflow-wrap: anywhere }
+.caption + small { margin-top: -0.375rem }
+.promotions { display: grid; gap: 0.5rem; margin-inline: 0; padding: 0; list-style: none }
+.promotions > li {
+  display: flex; align-items: center; gap: 0.75rem; padding: 0.875rem 1.125rem; border-radius: var(--radius);
+  font: 1.15rem var(--font-heading); background: linear-gradient(100deg, #fbe9a6, #e9c45a); color: #1f1b19;
+}
 
 /* The judge's sheet */
 .wall.sheet { grid-template-columns: repeat(auto-fill, minmax(19rem, 1fr)); gap: 1.75rem 1.5rem }

@@ -85,6 +85,38 @@ pub fn State.print_to_judge(self, who: Viewer, meeting_id: Str, number: Int, tit
   fail calls.invalid("The prints have changed since you saw them. Check the numbers again.")
 }
 
+// Whose a print is, and the grade that they held when it was shown.
+pub data Credit { maker_id: Text, grade: Size }
+
+// A print's result at one meeting.
+pub data Shown { title: Text, award: Award, is_second_try: Bool, credit: Credit? }
+
+// In the order of their titles. There are none until the meeting has closed.
+pub fn State.results_for(self, who: Viewer, meeting_id: Str) -> List<Shown> {
+  _ = @meeting_for(who, meeting_id)
+  rows = by_title(@prints.all_with_key(it => it.shown_in, meeting_id).to_list())
+  rows.filter_map(((_, print)) => who.shown(print, meeting_id))
+}
+
+fn Viewer.shown(self, print: Print, meeting_id: Str) -> Shown? {
+  claim if result?.credit is not none { print.entry is none or print.maker_id == @id }
+
+  position = try print.showings.find_where(it => it.meeting_id == meeting_id)
+  Showing { award, grade, .. } = print.showings[position]
+  credit = if @may_know_maker(print) {
+    some(Credit { maker_id: print.maker_id, grade })
+  } else {
+    none
+  }
+
+  Shown { title: print.title, award, is_second_try: position > 0, credit }
+}
+
+// A second try has the same title as the first, so the first one's result would give it away.
+fn Viewer.may_know_maker(self, print: Print) -> Bool {
+  print.entry is none or print.maker_id == @id
+}
+
 fn State.running_order(self, meeting_id: Str) -> List<(Text, Print)> {
   by_title(@prints.all_with_key(it => it.entered_in, meeting_id).to_list())
 }

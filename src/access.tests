@@ -2,11 +2,9 @@ import server/access_test { Customer }
 import server/scenarios { anonymous }
 import server/two_worlds
 import ./account { joined, signed_in }
-import ./club { in_2027 }
+import ./club { Club, secretary, someone }
 import ./main { play }
 import ./people { invited }
-import ./planning { Plan }
-import ./entries
 
 // This fails if a user can see or change what's another's, or use what's only for the
 // secretary. It finds each export by itself. What the whole club is meant to share is listed here.
@@ -16,6 +14,7 @@ test "each route keeps users apart" with scenarios {
     :shared("/_calls/account/join"),
     :shared("/_calls/reset/*"),
     :shared("/_calls/meetings/*"),
+    :shared("/_calls/results/*"),
     :shared("/_calls/judging/wall"),
     :shared_input("/_calls/entries/*", "meeting_id"),
   ])
@@ -41,20 +40,34 @@ const not_for_newcomers = """
   /_calls/* except /_calls/account/* /_calls/reset/* /_calls/session /_calls/sign_out
   """
 
+const not_for_judges = """
+  /_calls/* except /_calls/account/* /_calls/reset/* /_calls/session /_calls/sign_out
+  /_calls/meetings/* /_calls/judging/* /_calls/results/*
+  """
+
 // This is called for each of two users, on one server. If the test can't make an export work, it
 // prints a line to add here, and a release waits for that.
 fn set_up_users(name: Str) -> Customer {
-  (admin, newcomer, signed_out) = (signed_in("admin"), joined("new-{name}"), joined("old-{name}"))
+  (sue, member, judge) = (secretary(), someone(name), someone("judge-{name}", :judge))
+  (newcomer, signed_out) = (joined("new-{name}"), joined("old-{name}"))
   expect signed_out.post("/_calls/sign_out", "").status() == 204
-  ((member, _), (leaver, leaver_id)) = (invited(name), invited("left-{name}", :secretary))
-  month = if name == access_test.names[0] { 4 } else { 5 }
-  meeting_id = admin.send(Server.planning.schedule(Plan { date: in_2027(month) }))
-  member.send(Server.entries.enter(meeting_id, "A study of the {name}"))
+  leaver = someone("left-{name}", :secretary)
+
+  // Each member has a result, and a print in a meeting to come.
+  club = Club { sue, ann: member, bo: member, jo: judge, kit: judge }
+  turn = if name == access_test.names[0] { 0 } else { 1 }
+  _ = club.hold(3 + turn, judge, member, [("A study of the {name}", :silver)])
+  member.enter(club.plan(8 + turn, judge), ["The {name} at dawn"])
+
   Customer {
-    people: [member],
-    staff: [copy admin],
+    people: [member.client, judge.client],
+    staff: [sue.client],
     staff_only: ["/_calls/people/*", "/_calls/planning/*", "/_calls/night/*"],
-    refused: [(signed_out, "/_calls/account/me"), (newcomer, not_for_newcomers)],
-    leavers: [(leaver, admin.new_call(Server.people.set_disabled(leaver_id, true)))],
+    refused: [
+      (signed_out, "/_calls/account/me"),
+      (newcomer, not_for_newcomers),
+      (judge.client, not_for_judges),
+    ],
+    leavers: [(leaver.client, sue.client.new_call(Server.people.set_disabled(leaver.id, true)))],
   }
 }

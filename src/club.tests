@@ -22,10 +22,14 @@ pub fn someone(name: Str, role: Role = :member) -> Someone {
   Someone { client, id }
 }
 
+pub fn secretary() -> Someone {
+  client = signed_in("admin")
+  Someone { id: id_of(client, "admin"), client }
+}
+
 pub fn new_club() -> Club {
-  secretary = signed_in("admin")
   Club {
-    sue: Someone { id: id_of(secretary, "admin"), client: secretary },
+    sue: secretary(),
     ann: someone("Ann"),
     bo: someone("Bo"),
     jo: someone("Jo", :judge),
@@ -76,4 +80,25 @@ pub fn Someone.mark(self, meeting_id: Str, title: Str, given: Mark) {
 // The marks that they can see, in the order of the wall.
 pub fn Someone.marks(self, meeting_id: Str) -> List<Mark?> {
   @send(Server.judging.wall(meeting_id)).map(print => print.mark)
+}
+
+pub type Marks = [(entries.Title, Mark)]
+
+pub fn Someone.mark_all(self, meeting_id: Str, marks: Marks) {
+  for (title, given) in marks { @mark(meeting_id, title, given) }
+}
+
+// Takes a meeting whose prints have been entered from the start of its judging to its close.
+pub fn Club.judge(self, meeting_id: Str, judge: Someone, marks: Marks) {
+  @start(meeting_id)
+  judge.mark_all(meeting_id, marks)
+  @sue.send(Server.night.close(@seen(meeting_id)))
+}
+
+// Holds a whole meeting at which one member shows these prints, and returns its id.
+pub fn Club.hold(self, month: Int, judge: Someone, maker: Someone, marks: Marks) -> Text {
+  id = @plan(month, judge)
+  maker.enter(id, marks.map(((title, _)) => title))
+  @judge(id, judge, marks)
+  id
 }

@@ -13,10 +13,6 @@ fn as_seen(db: State, staff: Staff, seen: Seen<Heading>, day: time.Date) -> Meet
   meeting
 }
 
-fn check_is_judging(meeting: Meeting) {
-  if meeting.stage is not :judging { fail calls.invalid("This meeting isn't being judged.") }
-}
-
 export mutation start_judging(
   staff: Staff,
   edit db: State,
@@ -50,7 +46,18 @@ export mutation reopen(
   seen: Seen<Heading>,
 ) {
   meeting = as_seen(db, staff, seen, today(now, zone))
-  check_is_judging(meeting)
+  if meeting.stage is not :judging { fail calls.invalid("This meeting isn't being judged.") }
   db.wipe_marks(seen.value.id)
   db.meetings.put(seen.value.id, Meeting { ..meeting, stage: :entering })
+}
+
+export mutation close(
+  staff: Staff,
+  edit db: State,
+  now: Now,
+  zone: ServerZone,
+  seen: Seen<Heading>,
+) {
+  _ = as_seen(db, staff, seen, today(now, zone))
+  db.close_meeting(seen.value.id)
 }

@@ -1,6 +1,7 @@
 // What the server saves. Rows are held in memory, and each change is synced to a log on disk before
 // the reply is sent.
 part access
+part state/closing
 part state/grade_rules
 part state/meeting_rules
 part state/print_changes
@@ -13,7 +14,7 @@ import server/backend { Staff, User }
 import server/members
 import server/saved_state
 import server/store
-import ../share/awards { Mark }
+import ../share/awards { Award, Mark }
 import ../share/ladder { Ladder }
 import ./prints { Entry, Print, Title }
 import ./promotion { Showing }

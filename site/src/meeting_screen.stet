@@ -6,6 +6,7 @@ import ../../src/meetings
 import ./entry_panel { EntryPanel }
 import ./layout { Shell }
 import ./meeting_parts { DateTile, judge_line, meeting_name, StatusBadge }
+import ./results_view { ResultsView }
 import ./secretary_desk { SecretaryDesk }
 import ./wall { JudgingSheet, RunningOrder, TitlesSoFar }
 
@@ -46,6 +47,6 @@ view MeetingScreen(id: Text) at "/meetings/{id}" in Shell {
     } else {
       <RunningOrder prints={@wall}/>
     }
-    :closed => {}
+    :closed => <ResultsView meeting_id={id} links_makers={@me.role is not :judge}/>
   }
 }

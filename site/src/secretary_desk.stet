@@ -79,6 +79,13 @@ fn start_warning(date: time.Date) -> Text {
 view DuringJudging(meeting: Summary) {
   live decision = calls.deciding_on(meeting.heading)
 
+  fn close() {
+    detail = "Check that the judge has finished. Everyone will see the makers, awards and promotions, and this can't be undone."
+    if await dialog.confirm("Close the meeting?", detail: detail, accept: "Close it") {
+      await Server.night.close(@decision.seen)
+    }
+  }
+
   fn reopen() {
     detail = "The judge's marks will be wiped, and the prints may get new numbers."
     if await dialog.confirm(
@@ -101,5 +108,12 @@ view DuringJudging(meeting: Summary) {
   </p>
   <div class="row">
     <button class="ghost" on.click={await reopen()}>"Reopen entries"</button>
+    <button
+      class="primary"
+      disabled={meeting.marked_count < meeting.print_count}
+      on.click={await close()}
+    >
+      "Close the meeting"
+    </button>
   </div>
 }

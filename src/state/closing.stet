@@ -1,0 +1,45 @@
+// Closing a meeting, which turns its marks into results and promotes whoever has earned it.
+part of state
+
+pub fn State.close_meeting(edit self, meeting_id: Str) {
+  meeting = @meetings.get(meeting_id) else fail no_such_meeting()
+  if meeting.stage is not :judging { fail calls.invalid("This meeting isn't being judged.") }
+  judge_id = meeting.judge_id else panic("the judging doesn't start without a judge")
+
+  // Every result is recorded before anyone is promoted, so that all of tonight's awards count
+  // toward tonight's grade.
+  for id in @prints.all_with_key(it => it.entered_in, meeting_id).keys() {
+    @record_result(id, meeting_id, judge_id)
+  }
+
+  @meetings.put(meeting_id, Meeting { ..meeting, stage: :closed })
+  @promote_all(Promotion { date: meeting.date, meeting_id })
+}
+
+fn State.record_result(edit self, id: Str, meeting_id: Str, judge_id: Str) {
+  print = @prints.get(id) else return
+  if not print.is_entered_in(meeting_id) { return }
+  mark = print.entry?.mark else fail calls.invalid("The judge hasn't marked every print yet.")
+  award = mark.award() else return @drop_entry(id, print)
+  showing = Showing { meeting_id, judge_id, grade: @grade_of(print.maker_id), award }
+  @prints.put(id, Print { ..print, showings: print.showings + [showing], entry: none })
+}
+
+// The ids of the members who have earned their next grade, if the club's grades are these.
+pub fn State.due_promotion(self, grades: Ladder) -> List<Text> {
+  makers = Set.of(@prints.all().values().map(print => print.maker_id))
+  var due = List<Text>()
+  for id in makers {
+    if promotion.is_earned(grades, @grade_of(id), @showings_by(id)) { due.push(id) }
+  }
+
+  due.sorted()
+}
+
+fn State.promote_all(edit self, occasion: Promotion) {
+  for id in @due_promotion(@ladder) {
+    var career = @career_of(id)
+    career.promotions.push(occasion)
+    @careers.put(id, career)
+  }
+}
