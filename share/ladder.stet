@@ -1,4 +1,5 @@
 // The club's grades, from the lowest up. A grade is known by its position, so everyone starts at 0.
+import json { Json }
 
 pub type GradeName = Text
   where not it.is_blank() and it.char_count() <= 30, "Enter a name of up to 30 characters."
@@ -12,6 +13,10 @@ pub const max_steps = 11
 
 pub data Ladder { lowest: GradeName, steps: List<Step> }
   where 1 <= steps.size <= max_steps, "A club has from 2 to 12 grades."
+
+// Members see the whole of a Ladder, and the secretary sets the whole of it.
+pub Ladder is Json
+pub Step is Json
 
 // What a new club starts with.
 pub fn usual() -> Ladder {

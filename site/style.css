@@ -93,3 +93,34 @@ cite { font-family: var(--font-heading); overflow-wrap: anywhere }
 .marks > [aria-pressed=true]:is(.gold, .silver) {
   background: linear-gradient(var(--shine), var(--metal)); color: #1f1b19; border-color: var(--metal);
 }
+
+/* Progress */
+.progress-card { overflow: hidden; border-radius: calc(var(--radius) * 1.5); background: #1f1b19; color: #f6efe4 }
+.film {
+  --holes: repeating-linear-gradient(90deg, transparent 0 8px, #5a524b 8px 18px, transparent 18px 26px);
+  display: flex; flex-wrap: wrap; gap: 6px; margin: 0; padding: 22px 12px; list-style: none;
+  background: var(--holes) 0 7px / 100% 8px no-repeat, var(--holes) 0 calc(100% - 7px) / 100% 8px no-repeat, #0d0b0a;
+}
+.film > li {
+  display: grid; place-items: center; flex: 1 1 6rem; min-height: 4.75rem; margin: 0; padding: 0.25rem; border-radius: 3px;
+  font: 1.1rem var(--font-heading); text-align: center; overflow-wrap: anywhere; background: #292421; color: #b3a99e;
+}
+.film > .passed { background: #6b3a22; color: #f6efe4 }
+.film > [aria-current] { background: linear-gradient(140deg, #ffd98a, #ee8a3a); color: #1f1b19; font-weight: 700 }
+.goal { display: flex; flex-wrap: wrap; gap: 1.25rem 2.5rem; padding: 1.375rem 1.5rem 1.5rem }
+.goal > :first-child { flex: 1 1 18rem }
+.goal small { display: block; margin-bottom: 0.375rem; color: #c4baae }
+.needs { font: 1.45rem/1.25 var(--font-heading) }
+.points { display: inline-flex; align-items: center; gap: 0.625rem; white-space: nowrap }
+.points .number { min-width: 3.75rem }
+.bar { width: 6.5rem; height: 0.5rem; overflow: hidden; border-radius: 1rem; background: rgb(128 118 108 / 0.3) }
+.bar > span { display: block; height: 100%; background: #ee8a3a }
+.goal .points { min-height: 1.9rem }
+.judge-slots { display: flex; flex-wrap: wrap; gap: 0.375rem; margin: 0; padding: 0; list-style: none }
+.judge-slots > li { margin: 0; padding: 0.2rem 0.75rem; border: 1px solid #ee8a3a; border-radius: 1rem }
+.judge-slots > .vacant { border: 1px dashed #857a6f; color: #b3a99e }
+.who { display: inline-flex; align-items: center; gap: 0.625rem }
+
+@media (width < 40rem) {
+  .film > li { min-height: 2.75rem; font-size: 0.95rem }
+}

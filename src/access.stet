@@ -14,6 +14,10 @@ pub fn viewer(user: User) -> Viewer {
   Viewer { id: user.id, is_member: roles.is_member(user.role) }
 }
 
+pub fn Viewer.check_is_member(self) {
+  if not @is_member { fail calls.forbidden("That's only for the club's members.") }
+}
+
 // ## Meetings
 
 // A judge sees only their own.
@@ -33,7 +37,7 @@ pub fn State.meeting_for(self, who: Viewer, id: Str) -> Meeting {
 }
 
 pub fn State.meeting_to_enter(self, who: Viewer, id: Str) -> Meeting {
-  if not who.is_member { fail calls.forbidden("Only members enter prints.") }
+  who.check_is_member()
   @meeting_for(who, id)
 }
 

@@ -4,6 +4,7 @@ import ../../src/account
 import ../../src/meetings
 import ./layout { Shell }
 import ./meetings_screen { Calendar }
+import ./member_home { MemberHome }
 
 view HomeScreen() at "/" in Shell {
   live me = await Server.account.me()
@@ -11,7 +12,7 @@ view HomeScreen() at "/" in Shell {
   match @me.role {
     :waiting => <WaitingRoom name={@me.name}/>
     :judge => <JudgeHome name={@me.name}/>
-    :member | :secretary => <h1>"Welcome, {@me.name}"</h1>
+    :member | :secretary => <MemberHome name={@me.name}/>
   }
 }
 

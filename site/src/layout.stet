@@ -38,6 +38,7 @@ pub view Shell(children: view()) in Layout {
         <NavLink section=""><Icon name={icons.house}/>"Home"</NavLink>
         if @me.role is :member | :secretary {
           <NavLink section="meetings"><Icon name={icons.calendar_days}/>"Meetings"</NavLink>
+          <NavLink section="standings"><Icon name={icons.trophy}/>"Standings"</NavLink>
         }
       </nav>
       <AccountMenu me={@me}/>

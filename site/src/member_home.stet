@@ -1,0 +1,54 @@
+// A member's first screen: how far they've got, and the next meeting.
+import locale
+import ../../src/grades
+import ../../src/meetings { Summary }
+import ../../src/standings
+import ./entry_panel { EntryPanel }
+import ./meeting_parts { DateTile, judge_line, meeting_name, MeetingList }
+import ./progress { ProgressCard }
+
+pub view MemberHome(name: Str) {
+  live standing = Server.standings.mine()
+  live ladder = Server.grades.all()
+  live calendar = Server.meetings.list()
+
+  if @standing is some(standing) and @ladder is some(ladder) and @calendar is some(calendar) {
+    <hgroup><h1>"Hello, {name}"</h1><p>"Your grade is {standing.grade_name}."</p></hgroup>
+    <ProgressCard standing={standing} grades={ladder}/>
+    <Meetings calendar={calendar}/>
+  }
+}
+
+view Meetings(calendar: List<Summary>) {
+  live under_way = calendar.filter(it => it.heading.status is :judging | :overdue)
+
+  if not @under_way.is_empty() {
+    <section>
+      <h2>"Awaiting results"</h2><MeetingList meetings={@under_way} id="under-way"/>
+    </section>
+  }
+  <section id="next">
+    if calendar.first_where(it => it.heading.status is :open) is some(next) {
+      <NextMeeting meeting={next}/>
+    } else {
+      <h2>"Next meeting"</h2>
+      <p class="empty">"No meeting is taking entries. The secretary plans them under Meetings."</p>
+    }
+  </section>
+  if calendar.last_where(it => it.heading.status is :closed) is some(latest) {
+    <section><h2>"Latest results"</h2><MeetingList meetings={[latest]} id="latest"/></section>
+  }
+}
+
+view NextMeeting(meeting: Summary) {
+  live heading = meeting.heading
+
+  <header class="meeting-header">
+    <DateTile date={@heading.date}/>
+    <hgroup>
+      <h2>"Your prints for " <a href="/meetings/{@heading.id}">{meeting_name(@heading)}</a></h2>
+      <p>"{locale.date(@heading.date, :full)} · {judge_line(@heading)}"</p>
+    </hgroup>
+  </header>
+  <EntryPanel meeting={meeting}/>
+}

@@ -1,0 +1,112 @@
+import test_tabs { BrowserTab, css }
+import server/scenarios
+import ./account { joined }
+import ./club { new_club, someone }
+import ./entries
+import ./main { play }
+import ./people
+
+with scenarios
+
+// What the card on a member's home says: their grade, what they need, their points and their
+// judges.
+fn card(tab: BrowserTab) -> List<Text> {
+  tab.reload()
+  tab.texts(css(".film [aria-current], .needs, .points .number, .judge-slots li"))
+}
+
+test "a member's home follows them from their first print to their promotion" with test_tabs {
+  play(() => {
+    club = new_club()
+    tab = club.ann.client.open_tab("/")
+    expect card(tab) == [
+      "Novice",
+      "6 points, with awards from two judges",
+      "0 of 6",
+      "A first judge",
+      "A second judge",
+    ]
+    expect tab.has_text(css("#next"), "No meeting is taking entries.")
+
+    _ = club.hold(3, club.jo, club.ann, [("Owl", :gold), ("Fox", :silver), ("Fog", :nothing)])
+    expect card(tab) == [
+      "Novice",
+      "3 more points, with an award from a second judge",
+      "3 of 6",
+      "Jo",
+      "A second judge",
+    ]
+    expect tab.attribute(css(".bar > span"), "style")?.contains("50%") == true
+
+    // One judge's golds aren't enough, however many there are.
+    _ = club.hold(4, club.jo, club.ann, [("Hare", :gold), ("Stag", :gold), ("Wren", :gold)])
+    _ = club.hold(5, club.kit, club.ann, [("Fog", :nothing)])
+    expect card(tab) == ["Novice", "An award from a second judge", "9 of 6", "Jo", "A second judge"]
+
+    // The seven spare points are left behind, though four of them were won on the same night.
+    _ = club.hold(6, club.kit, club.ann, [("Barn", :gold), ("Pier", :gold)])
+    expect card(tab) == [
+      "Intermediate",
+      "8 points, with awards from two judges",
+      "0 of 8",
+      "A first judge",
+      "A second judge",
+    ]
+    expect tab.texts(css(".film .passed")) == ["Novice"]
+    expect tab.texts(css("#latest a")) == ["June meeting"]
+  })
+}
+
+test "an award counts toward the grade held on the night, and not when the print was entered" {
+  play(() => {
+    club = new_club()
+    _ = club.hold(3, club.jo, club.ann, [("Owl", :gold), ("Fox", :gold)])
+    may = club.plan(5, club.jo)
+    club.ann.enter(may, ["Early bird"])
+    _ = club.hold(4, club.kit, club.ann, [("Pier", :gold)])
+    club.judge(may, club.jo, [("Early bird", :gold)])
+    mine = club.ann.send(Server.standings.mine())
+    expect (mine.grade_name, mine.points, mine.judges) == ("Intermediate", 2, ["Jo"])
+  })
+}
+
+test "the home screen takes entries for the soonest meeting that's open" with test_tabs {
+  play(() => {
+    club = new_club()
+    (_, april, march) = (club.plan(5, club.jo), club.plan(4, club.kit), club.plan(3, club.jo))
+    club.bo.enter(march, ["Barn"])
+    club.start(march)
+    tab = club.ann.client.open_tab("/")
+    expect tab.texts(css("#under-way a")) == ["March meeting"]
+    tab.type("Title of a print", "Heron")
+    tab.click("Enter")
+    expect club.ann.send(Server.entries.mine(april)).entered.map(it => it.title) == ["Heron"]
+  })
+}
+
+test "the standings show each present member's grade, points, judges and needs" with test_tabs {
+  play(() => {
+    club = new_club()
+    (cy, gone, _) = (someone("Cy"), someone("Gone"), joined("newcomer"))
+    club.sue.send(Server.people.set_disabled(gone.id, true))
+    _ = club.hold(3, club.jo, club.bo, [("Owl", :gold), ("Fox", :gold)])
+    _ = club.hold(4, club.kit, club.bo, [("Pier", :gold)])
+    _ = club.hold(5, club.jo, cy, [("Barn", :gold), ("Hay", :silver)])
+    _ = club.hold(6, club.kit, cy, [("Wren", :gold)])
+    _ = club.hold(7, club.kit, club.ann, [("Fog", :silver)])
+
+    tab = club.ann.client.open_tab("/standings")
+    expect tab.texts(css("td .row-link")) == ["Bo", "Cy", "Ann", "Club Secretary"]
+    expect tab.texts(css("td .badge:not(.primary)"))
+      == ["Intermediate", "Novice", "Novice", "Novice"]
+    expect tab.texts(css("td .points .number")) == ["0 of 8", "5 of 6", "1 of 6", "0 of 6"]
+    expect tab.texts(css(".judges-cell")) == ["0", "2", "1", "0"]
+    expect tab.texts(css(".needs-cell")) == [
+      "8 points, with awards from two judges",
+      "1 more point",
+      "5 more points, with an award from a second judge",
+      "6 points, with awards from two judges",
+    ]
+    expect club.jo.refusal(Server.standings.everyone()) == "That's only for the club's members."
+  })
+}
