@@ -116,6 +116,19 @@ fn Viewer.shown(self, print: Print, meeting_id: Str) -> Shown? {
   Shown { title: print.title, award, is_second_try: position > 0, credit }
 }
 
+// The prints that a member has shown, apart from any whose maker the viewer mustn't know.
+pub fn State.prints_on_record(self, who: Viewer, member_id: Str) -> List<Print> {
+  claim if succeeds {
+    every print in result { print.entry is none or print.maker_id == who.id }
+  }
+
+  who.check_is_member()
+  if not @names.has(member_id) { fail calls.not_found("There's no such member.") }
+  made =
+    by_title(@prints.all_with_key(it => it.maker, member_id).to_list()).map(((_, print)) => print)
+  made.filter(print => who.may_know_maker(print) and not print.showings.is_empty())
+}
+
 // A second try has the same title as the first, so the first one's result would give it away.
 fn Viewer.may_know_maker(self, print: Print) -> Bool {
   print.entry is none or print.maker_id == @id

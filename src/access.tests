@@ -15,6 +15,7 @@ test "each route keeps users apart" with scenarios {
     :shared("/_calls/reset/*"),
     :shared("/_calls/meetings/*"),
     :shared("/_calls/results/*"),
+    :shared("/_calls/careers/of_member"),
     :shared("/_calls/standings/everyone"),
     :shared("/_calls/grades/all"),
     :shared("/_calls/judging/wall"),

@@ -7,6 +7,7 @@ import ./account_screen
 import ./home_screen
 import ./meeting_screen
 import ./meetings_screen
+import ./member_screen
 import ./people_screen
 import ./reset_screens
 import ./sign_in { SignInForm }

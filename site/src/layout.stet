@@ -35,10 +35,11 @@ pub view Shell(children: view()) in Layout {
     <header>
       <a class="brand" href="/"><Icon name={icons.aperture}/>"Camera Club"</a>
       <nav>
-        <NavLink section=""><Icon name={icons.house}/>"Home"</NavLink>
+        <NavLink to="/"><Icon name={icons.house}/>"Home"</NavLink>
         if @me.role is :member | :secretary {
-          <NavLink section="meetings"><Icon name={icons.calendar_days}/>"Meetings"</NavLink>
-          <NavLink section="standings"><Icon name={icons.trophy}/>"Standings"</NavLink>
+          <NavLink to="/meetings"><Icon name={icons.calendar_days}/>"Meetings"</NavLink>
+          <NavLink to="/standings"><Icon name={icons.trophy}/>"Standings"</NavLink>
+          <NavLink to="/members/{@me.id}"><Icon name={icons.images}/>"My prints"</NavLink>
         }
       </nav>
       <AccountMenu me={@me}/>
@@ -47,10 +48,11 @@ pub view Shell(children: view()) in Layout {
   </div>
 }
 
-view NavLink(section: Str, children: view()) {
-  live is_here = (router.segments().first() else "") == section
+view NavLink(to: Href, children: view()) {
+  live path = "/{router.segments().join("/")}"
+  live is_here = @path == "{to}" or @path.starts_with("{to}/")
 
-  <a href="/{section}" aria-current={if @is_here { "page" }}>
+  <a href={to} aria-current={if @is_here { "page" }}>
     children()
   </a>
 }

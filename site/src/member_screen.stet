@@ -1,0 +1,78 @@
+// One member's progress, promotions and prints.
+import locale
+import extra/data_table
+import ../../src/careers { Future, Milestone, Outing }
+import ../../src/grades
+import ./layout { Shell }
+import ./progress { ProgressCard }
+import ./results_view { AwardLabel }
+
+view MemberScreen(id: Text) at "/members/{id}" in Shell {
+  live record = await Server.careers.of_member(id)
+  live ladder = await Server.grades.all()
+
+  <title>{@record.standing.name}</title>
+  <header>
+    <hgroup>
+      <h1>{@record.standing.name}</h1><p id="milestones">{story(@record.milestones)}</p>
+    </hgroup>
+  </header>
+  <ProgressCard standing={@record.standing} grades={@ladder}/>
+  <section>
+    <h2>"Prints shown"</h2>
+    <Outings outings={@record.outings}/>
+  </section>
+}
+
+fn story(milestones: [Milestone]) -> Text {
+  milestones
+    .map(it => match it.date {
+      none => "Started as {it.grade_name}"
+      some(date) => "{it.grade_name} on {locale.date(date)}"
+    })
+    .join(" → ")
+}
+
+table future_text(future: Future?) -> Str {
+  some(:may_try_again)    => "Has one try left"
+  some(:is_entered_again) => "Entered again"
+  some(:is_retired)       => "Retired"
+  none                    => "Tried again later"
+}
+
+view Outings(outings: List<Outing>) {
+  live columns = [
+    data_table.column("title", "Print", cell_class: "wrap"),
+    data_table.column("date", "Meeting"),
+    data_table.column("judge", "Judge"),
+    data_table.column("award", "Award"),
+    data_table.column("counts_now", "Points", sortable: false),
+    data_table.column("future", "Status", sortable: false),
+  ]
+  live table = data_table.table(outings, outing => outing.id, @columns, is_paged: false)
+
+  <data_table.Table table={@table} label="Prints shown" empty="No prints have been judged yet.">
+    view cell(outing, field) {
+      match field {
+        "title" => <cite>{outing.title}</cite>
+        "date" => <a href="/meetings/{outing.meeting_id}">{locale.date(outing.date)}</a>
+        "award" => <AwardLabel award={outing.award}/>
+        "counts_now" => <Worth outing={outing}/>
+        "future" => <span class="muted future">{future_text(outing.future)}</span>
+        else => "{@table.cell_text(outing, field)}"
+      }
+    }
+  </data_table.Table>
+}
+
+view Worth(outing: Outing) {
+  <span class="worth" class.muted={not outing.counts_now}>
+    if outing.award is :nothing {
+      "0"
+    } else if outing.counts_now {
+      <b>"+{outing.award.points}"</b>
+    } else {
+      "{outing.award.points}, as {outing.grade_name}"
+    }
+  </span>
+}

@@ -1,0 +1,79 @@
+// One member's way up the grades, and every print that they've shown.
+import fields
+import time { Date }
+import server/backend { User }
+import ../share/awards { Award }
+import ./account
+import ./prints { Print }
+import ./promotion { Showing }
+import ./standings { Standing }
+import ./state { State, viewer }
+
+// `date` is none for the grade that they started in.
+pub data Milestone { grade_name: Text, date: Date? }
+
+// What can still be done with a print.
+pub type Future = may_try_again | is_entered_again | is_retired
+
+// One showing of a print. `future` is none if a later showing has it.
+pub data Outing {
+  key id: Text,
+  title: Text,
+  meeting_id: Text,
+  date: Date,
+  judge: Text,
+  award: Award,
+  grade_name: Text,
+  counts_now: Bool,
+  future: Future?,
+}
+
+pub Outing is fields.Fields
+
+pub data Record { standing: Standing, milestones: List<Milestone>, outings: List<Outing> }
+
+export query of_member(user: User, db: State, member_id: Text) -> Record {
+  var outings = List<Outing>()
+  for print in db.prints_on_record(viewer(user), member_id) {
+    for position, _ in print.showings { outings.push(outing(db, print, position)) }
+  }
+
+  Record {
+    standing: standings.standing(db, member_id),
+    milestones: milestones(db, member_id),
+    outings: outings.sorted_by(it => (-it.date.day_number(), -it.award.points)),
+  }
+}
+
+fn outing(db: State, print: Print, position: Size) -> Outing {
+  Showing { meeting_id, judge_id, grade, award } = print.showings[position]
+  meeting = db.meetings.get(meeting_id) else panic("a closed meeting is never removed")
+  Outing {
+    id: "{meeting_id} {print.title}",
+    title: print.title,
+    meeting_id,
+    date: meeting.date,
+    judge: account.name_of(db, judge_id),
+    award,
+    grade_name: db.ladder.name_of(grade),
+    counts_now: award is not :nothing and grade == db.grade_of(print.maker_id),
+    future: if position == print.showings.size - 1 { some(future_of(print)) } else { none },
+  }
+}
+
+fn future_of(print: Print) -> Future {
+  if print.entry is not none { return :is_entered_again }
+  if prints.has_a_try_left(print.showings) { :may_try_again } else { :is_retired }
+}
+
+fn milestones(db: State, member_id: Str) -> List<Milestone> {
+  career = db.career_of(member_id)
+  var reached = List<Milestone>()
+  reached.push(Milestone { grade_name: db.ladder.name_of(career.starting_grade), date: none })
+  for earlier, promotion in career.promotions {
+    grade_name = db.ladder.name_of(career.starting_grade + earlier + 1)
+    reached.push(Milestone { grade_name, date: promotion.date })
+  }
+
+  reached
+}
