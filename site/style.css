@@ -121,6 +121,15 @@ cite { font-family: var(--font-heading); overflow-wrap: anywhere }
 .judge-slots > .vacant { border: 1px dashed #857a6f; color: #b3a99e }
 .who { display: inline-flex; align-items: center; gap: 0.625rem }
 
+/* Grades */
+.rung {
+  display: grid; place-items: center; flex: none; width: 2.25rem; height: 2.25rem; border-radius: 50%;
+  font: 600 1.05rem var(--font-heading); background: #1f1b19; color: #ffd98a;
+}
+.rungs b { font: 600 1.1rem var(--font-heading) }
+.how { display: grid; gap: 0.75rem; margin-inline: 0; padding: 0; list-style: none }
+.grade-fields { display: grid; grid-template-columns: 1fr 11rem; align-items: start; gap: 0.75rem }
+
 @media (width < 40rem) {
   .film > li { min-height: 2.75rem; font-size: 0.95rem }
 }

@@ -65,7 +65,12 @@ fn set_up_users(name: Str) -> Customer {
   Customer {
     people: [member.client, judge.client],
     staff: [sue.client],
-    staff_only: ["/_calls/people/*", "/_calls/planning/*", "/_calls/night/*"],
+    staff_only: [
+      "/_calls/people/*",
+      "/_calls/planning/*",
+      "/_calls/night/*",
+      "/_calls/grades/* except /_calls/grades/all",
+    ],
     refused: [
       (signed_out, "/_calls/account/me"),
       (newcomer, not_for_newcomers),

@@ -1,9 +1,74 @@
 // The club's grades, and the points that each of them takes.
-import server/backend { User }
+import calls { Edit, Seen }
+import unicode
+import server/backend { Now, ServerZone, Staff, User }
 import ../share/ladder { Ladder }
+import ./account
+import ./meetings { today }
 import ./state { State, viewer }
 
 export query all(user: User, db: State) -> Ladder {
   viewer(user).check_is_member()
   db.ladder
+}
+
+// Someone whom a change to the grades would promote.
+pub data Mover { id: Text, name: Text, grade_name: Text }
+
+// allow(mass-assignment): this only tries the ladder out.
+export query would_promote(_: Staff, db: State, proposed: Ladder) -> List<Mover> {
+  movers(db, proposed)
+}
+
+fn movers(db: State, proposed: Ladder) -> List<Mover> {
+  db.due_promotion(proposed).map(id => Mover {
+    id,
+    name: account.name_of(db, id),
+    grade_name: proposed.name_of(db.grade_of(id) + 1),
+  })
+}
+
+// A promotion can't be undone, so this is refused unless the secretary has seen who it promotes.
+// allow(mass-assignment): the secretary sets the whole ladder.
+export mutation set(
+  _: Staff,
+  edit db: State,
+  now: Now,
+  zone: ServerZone,
+  promoting: Seen<List<Mover>>,
+  change: Edit<Ladder>,
+) -> Ladder {
+  check_not_judging(db)
+  proposed = change.over(db.ladder)
+  check_ladder(db, proposed)
+  promoting.check_unchanged(
+    movers(db, proposed),
+    message: "Who this would promote has changed. Save again to see.",
+  )
+  db.set_ladder(proposed, today(now, zone))
+  proposed
+}
+
+fn check_not_judging(db: State) {
+  if db.is_judging() {
+    fail calls.invalid("Grades can't change while a meeting is being judged. Close it first.")
+  }
+}
+
+fn check_ladder(db: State, proposed: Ladder) {
+  var names = Set<Text>()
+  for grade in 0..=proposed.top() {
+    name = proposed.name_of(grade)
+    if not names.add(unicode.name_key(name)) {
+      fail calls.invalid("Two grades are called “{name}”.")
+    }
+  }
+
+  for career in db.careers.all().values() {
+    if career.grade() > proposed.top() {
+      fail calls.invalid(
+        "“{db.ladder.name_of(career.grade())}” can't be removed, since someone holds it."
+      )
+    }
+  }
 }

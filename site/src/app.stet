@@ -4,6 +4,7 @@ import calls { CallError }
 import site
 import ./layout { Lobby }
 import ./account_screen
+import ./grades_screen
 import ./home_screen
 import ./meeting_screen
 import ./meetings_screen

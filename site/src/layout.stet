@@ -39,6 +39,7 @@ pub view Shell(children: view()) in Layout {
         if @me.role is :member | :secretary {
           <NavLink to="/meetings"><Icon name={icons.calendar_days}/>"Meetings"</NavLink>
           <NavLink to="/standings"><Icon name={icons.trophy}/>"Standings"</NavLink>
+          <NavLink to="/grades"><Icon name={icons.film}/>"Grades"</NavLink>
           <NavLink to="/members/{@me.id}"><Icon name={icons.images}/>"My prints"</NavLink>
         }
       </nav>

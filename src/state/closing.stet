@@ -25,6 +25,11 @@ fn State.record_result(edit self, id: Str, meeting_id: Str, judge_id: Str) {
   @prints.put(id, Print { ..print, showings: print.showings + [showing], entry: none })
 }
 
+pub fn State.set_ladder(edit self, take grades: Ladder, day: Date) {
+  @ladder = grades
+  @promote_all(Promotion { date: day, meeting_id: none })
+}
+
 // The ids of the members who have earned their next grade, if the club's grades are these.
 pub fn State.due_promotion(self, grades: Ladder) -> List<Text> {
   makers = Set.of(@prints.all().values().map(print => print.maker_id))

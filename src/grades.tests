@@ -1,0 +1,119 @@
+import test_tabs { css }
+import server/scenarios
+import ../share/ladder { Step }
+import ./club { Club, new_club }
+import ./main { play }
+import ./standings
+
+with scenarios
+
+fn two_grades(points: ladder.Target) -> Ladder {
+  Ladder { lowest: "Novice", steps: [Step { name: "Expert", points }] }
+}
+
+// The call that the secretary's page makes once they've seen who would be promoted.
+pub fn setting(club: Club, proposed: Ladder) -> calls.ExportCall<Ladder> {
+  promoting = Seen.of(club.sue.send(Server.grades.would_promote(proposed)))
+  Server.grades.set(promoting, Edit.of(club.sue.send(Server.grades.all()), proposed))
+}
+
+// Ann has 3 points from two judges, and Bo has 4 from one.
+fn club_with_awards() -> Club {
+  club = new_club()
+  _ = club.hold(3, club.jo, club.ann, [("Owl", :gold)])
+  _ = club.hold(4, club.kit, club.ann, [("Fox", :silver)])
+  _ = club.hold(5, club.kit, club.bo, [("Pier", :gold), ("Barn", :gold)])
+  club
+}
+
+test "the secretary renames a grade, sets its points and adds another" with test_tabs {
+  play(() => {
+    club = new_club()
+    tab = club.sue.client.open_tab("/grades")
+    tab.click("Change the grades")
+    tab.type("Grade 1", "Beginner")
+    tab.type("Points to reach grade 2", "0")
+    tab.click("Save")
+    expect tab.is_visible("Choose a number from 1 to 999.")
+    tab.type("Points to reach grade 2", "5")
+    for _ in 0..3 { tab.click("Remove the highest") }
+    tab.click("Add a higher grade")
+    tab.type("Grade 3", "beginner")
+    tab.type("Points to reach grade 3", "1")
+    tab.click("Save")
+    expect tab.has_text(css("form"), "Two grades are called “beginner”.")
+    tab.type("Grade 3", "Fellow")
+    tab.click("Save")
+    expect tab.texts(css(".rungs b")) == ["Beginner", "Intermediate", "Fellow"]
+
+    member = club.ann.client.open_tab("/grades")
+    expect member.texts(css(".rungs small")) == [
+      "Where everyone starts",
+      "5 points won as Beginner, from at least two judges",
+      "1 point won as Intermediate, from at least two judges",
+    ]
+    expect not member.is_visible("Change the grades")
+    expect club.ann.send(setting(club, two_grades(1))) fails e and e.kind is :forbidden
+  })
+}
+
+test "lowering the points asks first, and still takes two judges" with test_tabs {
+  play(() => {
+    club = club_with_awards()
+    tab = club.sue.client.open_tab("/grades")
+    tab.click("Change the grades")
+    tab.type("Points to reach grade 2", "3")
+    tab.click("Save")
+    expect tab.has_text(css("dialog"), "These points would promote Ann to Intermediate at once.")
+    tab.press("escape")
+    expect club.ann.send(Server.standings.mine()).grade == 0
+
+    tab.click("Save")
+    tab.click("Save and promote")
+    expect tab.texts(css(".holders"))
+      == ["2 members", "1 member", "0 members", "0 members", "0 members"]
+    expect club.ann.send(Server.standings.mine()).points == 0
+  })
+}
+
+test "nobody is promoted unseen, and raising the points demotes nobody" {
+  play(() => {
+    club = club_with_awards()
+    stale = setting(club, two_grades(3))
+    _ = club.hold(6, club.jo, club.bo, [("Wren", :silver)])
+    expect club.sue.refusal(stale).contains("Who this would promote has changed.")
+    _ = club.sue.send(setting(club, two_grades(3)))
+    _ = club.sue.send(setting(club, two_grades(50)))
+    expect club.sue.send(Server.standings.everyone()).map(it => it.grade_name)
+      == ["Expert", "Expert", "Novice"]
+  })
+}
+
+test "the highest grade has nothing to need, and can't be removed from under its holder"
+    with test_tabs {
+  play(() => {
+    club = club_with_awards()
+    _ = club.sue.send(setting(club, two_grades(3)))
+    _ = club.hold(6, club.jo, club.ann, [("Wren", :gold)])
+    _ = club.hold(7, club.kit, club.ann, [("Hare", :silver)])
+    expect club.ann.client.open_tab("/").texts(css(".needs")) == ["3 points won as Expert"]
+
+    // What she won at the top counts, once there's a grade above it.
+    var taller = two_grades(3)
+    taller.steps.push(Step { name: "Fellow", points: 3 })
+    _ = club.sue.send(setting(club, taller))
+    expect club.sue.refusal(setting(club, two_grades(3)))
+      == "“Fellow” can't be removed, since someone holds it."
+  })
+}
+
+test "the grades don't change while a meeting is being judged" {
+  play(() => {
+    club = new_club()
+    march = club.plan(3, club.jo)
+    club.ann.enter(march, ["Owl"])
+    club.start(march)
+    expect club.sue.refusal(setting(club, two_grades(1)))
+      .contains("while a meeting is being judged")
+  })
+}
