@@ -30,7 +30,12 @@ pub data Outing {
 
 pub Outing is fields.Fields
 
-pub data Record { standing: Standing, milestones: List<Milestone>, outings: List<Outing> }
+pub data Record {
+  standing: Standing,
+  has_won: Bool,
+  milestones: List<Milestone>,
+  outings: List<Outing>,
+}
 
 export query of_member(user: User, db: State, member_id: Text) -> Record {
   var outings = List<Outing>()
@@ -40,6 +45,7 @@ export query of_member(user: User, db: State, member_id: Text) -> Record {
 
   Record {
     standing: standings.standing(db, member_id),
+    has_won: db.has_won(member_id),
     milestones: milestones(db, member_id),
     outings: outings.sorted_by(it => (-it.date.day_number(), -it.award.points)),
   }

@@ -1,11 +1,12 @@
 // The club's grades, and the points that each of them takes.
 import calls { Edit, Seen }
 import unicode
-import server/backend { Now, ServerZone, Staff, User }
+import server/backend { Now, ServerZone, Staff, Tx, User }
 import ../share/ladder { Ladder }
 import ./account
 import ./meetings { today }
-import ./state { State, viewer }
+import ./roles
+import ./state { Career, State, viewer }
 
 export query all(user: User, db: State) -> Ladder {
   viewer(user).check_is_member()
@@ -47,6 +48,33 @@ export mutation set(
   )
   db.set_ladder(proposed, today(now, zone))
   proposed
+}
+
+// For a member who earned a grade before the club used this app.
+export mutation set_starting_grade(
+  _: Staff,
+  edit db: State,
+  edit tx: Tx,
+  member_id: Text,
+  grade: Edit<Int>,
+) -> Int {
+  check_not_judging(db)
+  if not roles.is_member(tx.members.get(member_id)?.role else 0) {
+    fail calls.not_found("There's no such member.")
+  }
+
+  if db.has_won(member_id) {
+    fail calls.invalid("They've won an award, so their grade now changes only by promotion.")
+  }
+
+  career = db.career_of(member_id)
+  chosen = grade.over(career.starting_grade)
+  if not (0 <= chosen <= db.ladder.top()) {
+    fail calls.invalid("That isn't one of the club's grades.")
+  }
+
+  db.careers.put(member_id, Career { ..career, starting_grade: chosen })
+  chosen
 }
 
 fn check_not_judging(db: State) {

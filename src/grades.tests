@@ -117,3 +117,40 @@ test "the grades don't change while a meeting is being judged" {
       .contains("while a meeting is being judged")
   })
 }
+
+test "the secretary sets a member's starting grade, until their first award" with test_tabs {
+  play(() => {
+    club = new_club()
+    tab = club.sue.client.open_tab("/members/{club.ann.id}")
+    tab.click("Set starting grade")
+    tab.type("Ann starts as", "Advanced")
+    tab.click("Save")
+    expect tab.texts(css("#milestones, .points .number")) == ["Started as Advanced", "0 of 12"]
+
+    _ = club.hold(3, club.jo, club.ann, [("Owl", :silver)])
+    tab.reload()
+    expect tab.texts(css(".points .number")) == ["1 of 12"]
+      and not tab.is_visible("Set starting grade")
+    expect club.sue.refusal(Server.grades.set_starting_grade(club.ann.id, Edit.of(2, 3)))
+      .contains("only by promotion")
+  })
+}
+
+test "a starting grade is one of the club's, for a member, and isn't set during the judging" {
+  play(() => {
+    club = new_club()
+    for grade in [-1, 5] {
+      expect club.sue.refusal(Server.grades.set_starting_grade(club.ann.id, Edit.of(0, grade)))
+        == "That isn't one of the club's grades."
+    }
+
+    expect club.sue.refusal(Server.grades.set_starting_grade(club.jo.id, Edit.of(0, 1)))
+      == "There's no such member."
+    placing = Server.grades.set_starting_grade(club.ann.id, Edit.of(0, 4))
+    expect club.ann.send(placing) fails e and e.kind is :forbidden
+    march = club.plan(3, club.jo)
+    club.ann.enter(march, ["Owl"])
+    club.start(march)
+    expect club.sue.refusal(placing).contains("while a meeting is being judged")
+  })
+}

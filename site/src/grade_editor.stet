@@ -17,6 +17,8 @@ pub view GradeEditor(saved: Ladder, on.close) {
     proposed = @draft.value() else return
     movers = await Server.grades.would_promote(proposed)
     if not movers.is_empty() and not await confirm_promoting(movers) { return }
+
+    // allow(unchecked-edit): no refresh changes `movers`, which is the list that was just shown.
     await Server.grades.set(Seen.of(movers), change)
     await on.close()
   }

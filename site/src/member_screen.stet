@@ -1,22 +1,36 @@
 // One member's progress, promotions and prints.
 import locale
 import extra/data_table
+import ../../src/account
 import ../../src/careers { Future, Milestone, Outing }
 import ../../src/grades
 import ./layout { Shell }
 import ./progress { ProgressCard }
 import ./results_view { AwardLabel }
+import ./starting_grade { StartingGradeDialog }
 
 view MemberScreen(id: Text) at "/members/{id}" in Shell {
   live record = await Server.careers.of_member(id)
   live ladder = await Server.grades.all()
+  live me = await Server.account.me()
+  var is_placing = false
 
   <title>{@record.standing.name}</title>
   <header>
     <hgroup>
       <h1>{@record.standing.name}</h1><p id="milestones">{story(@record.milestones)}</p>
     </hgroup>
+    if @me.role is :secretary and not @record.has_won {
+      <button on.click={@is_placing = true}>"Set starting grade"</button>
+    }
   </header>
+  if @is_placing {
+    <StartingGradeDialog
+      member={@record.standing}
+      club_ladder={@ladder}
+      on.close={@is_placing = false}
+    />
+  }
   <ProgressCard standing={@record.standing} grades={@ladder}/>
   <section>
     <h2>"Prints shown"</h2>
