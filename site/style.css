@@ -86,6 +86,8 @@ cite { font-family: var(--font-heading); overflow-wrap: anywhere }
 
 /* The judge's sheet */
 .wall.sheet { grid-template-columns: repeat(auto-fill, minmax(19rem, 1fr)); gap: 1.75rem 1.5rem }
+.remark { display: block; font-size: 0.9rem; color: var(--muted-foreground); overflow-wrap: anywhere; white-space: pre-line }
+.remark-button { justify-self: start }
 .print-number { position: absolute; top: 0.25rem; left: 0.5rem; font-size: 0.95rem }
 .marks { display: grid; grid-template-columns: repeat(4, auto); gap: 0.25rem; margin-top: 0.25rem }
 .marks > button { min-height: 2.5rem; padding-inline: 0.25rem }

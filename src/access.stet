@@ -58,7 +58,7 @@ pub fn State.own_prints(self, who: Viewer) -> List<(Text, Print)> {
 
 // A print in a meeting that hasn't closed. It has nothing that leads to its maker, and not even an
 // id, since ids show the order in which prints were entered.
-pub data Hung { key number: Int, title: Text, is_mine: Bool, mark: Mark? }
+pub data Hung { key number: Int, title: Text, is_mine: Bool, mark: Mark?, remark: Remark }
 
 pub fn State.wall_for(self, who: Viewer, meeting_id: Str) -> List<Hung> {
   meeting = @meeting_for(who, meeting_id)
@@ -68,10 +68,16 @@ pub fn State.wall_for(self, who: Viewer, meeting_id: Str) -> List<Hung> {
 }
 
 fn Viewer.hung(self, meeting: Meeting, number: Int, print: Print) -> Hung {
-  claim if result.mark is not none { meeting.judge_id == @id }
+  claim if result.mark is not none or result.remark != "" { meeting.judge_id == @id }
 
-  mark = if @judges(meeting) { print.entry?.mark } else { none }
-  Hung { number, title: print.title, is_mine: print.maker_id == @id, mark }
+  entry = if @judges(meeting) { print.entry } else { none }
+  Hung {
+    number,
+    title: print.title,
+    is_mine: print.maker_id == @id,
+    mark: entry?.mark,
+    remark: entry?.remark else "",
+  }
 }
 
 // Returns the id of the print that has this number and title.
@@ -93,7 +99,7 @@ pub fn State.print_to_judge(self, who: Viewer, meeting_id: Str, number: Int, tit
 pub data Credit { maker_id: Text, grade: Size }
 
 // A print's result at one meeting.
-pub data Shown { title: Text, award: Award, is_second_try: Bool, credit: Credit? }
+pub data Shown { title: Text, award: Award, is_second_try: Bool, credit: Credit?, remark: Text }
 
 // In the order of their titles. There are none until the meeting has closed.
 pub fn State.results_for(self, who: Viewer, meeting_id: Str) -> List<Shown> {
@@ -106,17 +112,24 @@ fn Viewer.shown(self, print: Print, meeting_id: Str) -> Shown? {
   claim if result?.credit is not none { print.entry is none or print.maker_id == @id }
 
   position = try print.showings.find_where(it => it.meeting_id == meeting_id)
-  Showing { award, grade, .. } = print.showings[position]
+  Showing { award, grade, judge_id, remark, .. } = print.showings[position]
   credit = if @may_know_maker(print) {
     some(Credit { maker_id: print.maker_id, grade })
   } else {
     none
   }
 
-  Shown { title: print.title, award, is_second_try: position > 0, credit }
+  Shown {
+    title: print.title,
+    award,
+    is_second_try: position > 0,
+    credit,
+    remark: if @id == print.maker_id or @id == judge_id { remark } else { "" },
+  }
 }
 
 // The prints that a member has shown, apart from any whose maker the viewer mustn't know.
+// Only the maker gets their remarks.
 pub fn State.prints_on_record(self, who: Viewer, member_id: Str) -> List<Print> {
   claim if succeeds {
     every print in result { print.entry is none or print.maker_id == who.id }
@@ -126,7 +139,9 @@ pub fn State.prints_on_record(self, who: Viewer, member_id: Str) -> List<Print> 
   if not @names.has(member_id) { fail calls.not_found("There's no such member.") }
   made =
     by_title(@prints.all_with_key(it => it.maker, member_id).to_list()).map(((_, print)) => print)
-  made.filter(print => who.may_know_maker(print) and not print.showings.is_empty())
+  made
+    .filter(print => who.may_know_maker(print) and not print.showings.is_empty())
+    .map(print => if print.maker_id == who.id { print } else { print.without_remarks() })
 }
 
 // A second try has the same title as the first, so the first one's result would give it away.

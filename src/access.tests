@@ -3,7 +3,10 @@ import server/scenarios { anonymous }
 import server/two_worlds
 import ./account { joined, signed_in }
 import ./club { Club, secretary, someone }
+import ./entries
+import ./judging
 import ./main { play }
+import ./night
 import ./people { invited }
 
 // This fails if a user can see or change what's another's, or use what's only for the
@@ -59,7 +62,7 @@ fn set_up_users(name: Str) -> Customer {
   // Each member has a result, and a print in a meeting to come.
   club = Club { sue, ann: member, bo: member, jo: judge, kit: judge }
   turn = if name == access_test.names[0] { 0 } else { 1 }
-  _ = club.hold(3 + turn, judge, member, [("A study of the {name}", :silver)])
+  hold_with_remark(club, 3 + turn, "A study of the {name}")
   member.enter(club.plan(8 + turn, judge), ["The {name} at dawn"])
 
   Customer {
@@ -78,4 +81,15 @@ fn set_up_users(name: Str) -> Customer {
     ],
     leavers: [(leaver.client, sue.client.new_call(Server.people.set_disabled(leaver.id, true)))],
   }
+}
+
+fn hold_with_remark(club: Club, month: Int, title: entries.Title) {
+  id = club.plan(month, club.jo)
+  club.ann.enter(id, [title])
+  club.start(id)
+  _ = club.jo.send(
+    Server.judging.remark(club.jo.place_of(id, title), calls.Edit.of("", "Well seen."))
+  )
+  club.jo.mark(id, title, :silver)
+  club.sue.send(Server.night.close(club.seen(id)))
 }

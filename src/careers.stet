@@ -23,6 +23,7 @@ pub data Outing {
   date: Date,
   judge: Text,
   award: Award,
+  remark: Text,
   grade_name: Text,
   counts_now: Bool,
   future: Future?,
@@ -52,7 +53,7 @@ export query of_member(user: User, db: State, member_id: Text) -> Record {
 }
 
 fn outing(db: State, print: Print, position: Size) -> Outing {
-  Showing { meeting_id, judge_id, grade, award } = print.showings[position]
+  Showing { meeting_id, judge_id, grade, award, remark } = print.showings[position]
   meeting = db.meetings.get(meeting_id) else panic("a closed meeting is never removed")
   Outing {
     id: "{meeting_id} {print.title}",
@@ -61,6 +62,7 @@ fn outing(db: State, print: Print, position: Size) -> Outing {
     date: meeting.date,
     judge: account.name_of(db, judge_id),
     award,
+    remark,
     grade_name: db.ladder.name_of(grade),
     counts_now: award is not :nothing and grade == db.grade_of(print.maker_id),
     future: if position == print.showings.size - 1 { some(future_of(print)) } else { none },

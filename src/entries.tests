@@ -3,8 +3,8 @@ import test_tabs { css }
 import server/scenarios { kill, start, wait }
 import ./club { in_2027, new_club }
 import ./main { play }
-import ./planning { Plan }
 import ./people
+import ./planning { Plan }
 
 with scenarios
 

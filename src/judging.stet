@@ -1,8 +1,11 @@
 // The prints as they hang on the night, and the judge's marks.
-import calls
+import calls { Edit }
 import server/backend { User }
 import ../share/awards { Mark }
+import ./prints
 import ./state { Hung, State, viewer }
+
+pub type Remark = prints.Remark
 
 // Which print the judge means. Numbers can change if the entries are reopened, so this has the
 // title that they saw too.
@@ -16,4 +19,9 @@ export query wall(user: User, db: State, meeting_id: Text) -> List<Hung> {
 export mutation mark(user: User, edit db: State, place: Place, given: Mark?) {
   id = db.print_to_judge(viewer(user), place.meeting_id, place.number, place.title)
   db.set_mark(id, given)
+}
+
+export mutation remark(user: User, edit db: State, place: Place, change: Edit<Remark>) -> Remark {
+  id = db.print_to_judge(viewer(user), place.meeting_id, place.number, place.title)
+  db.set_remark(id, change)
 }

@@ -1,11 +1,13 @@
 import test_tabs { css }
 import server/scenarios { wait }
+import ./careers
 import ./club { Club, in_2027, new_club }
+import ./entries
 import ./main { play }
 import ./night
-import ./planning { Plan }
-import ./entries
 import ./people
+import ./planning { Plan }
+import ./results
 
 with scenarios
 
@@ -134,5 +136,29 @@ test "the judging needs a judge and a print, and waits for earlier meetings" {
     expect club.jo.send(starting) fails e and e.kind is :forbidden
     club.sue.send(Server.people.set_disabled(club.jo.id, true))
     expect club.sue.refusal(starting).contains("no longer a judge")
+  })
+}
+
+test "a remark reaches the maker when the meeting closes, and nobody else" with test_tabs {
+  play(() => {
+    club = new_club()
+    march = march_under_way(club)
+    tab = club.jo.client.open_tab("/meetings/{march}")
+    tab.click("Remark on number 3")
+    tab.type("For the maker's eyes only", "The horizon tilts.")
+    tab.click("Save")
+    club.jo.mark_all(march, [("barn", :gold), ("Heron", :silver), ("Pier", :nothing)])
+    expect tab.texts(css(".remark")) == ["The horizon tilts."]
+    expect club.ann.send(Server.judging.wall(march)).all(print => print.remark == "")
+    forged = Server.judging.remark(club.ann.place_of(march, "barn"), Edit.of("", "A triumph."))
+    expect club.ann.send(forged) fails e and e.kind is :forbidden
+
+    club.sue.send(Server.night.close(club.seen(march)))
+    for address in ["/meetings/{march}", "/members/{club.ann.id}"] {
+      expect club.ann.client.open_tab(address).texts(css(".remark")) == ["The horizon tilts."]
+    }
+
+    expect club.bo.send(Server.results.of_meeting(march)).placings.all(it => it.remark == "")
+    expect club.sue.send(Server.careers.of_member(club.ann.id)).outings.all(it => it.remark == "")
   })
 }

@@ -7,8 +7,11 @@ import ./promotion { Showing }
 pub type Title = Text
   where not it.is_blank() and it.char_count() <= 80, "Enter a title of up to 80 characters."
 
+// What the judge has to say to a print's maker.
+pub type Remark = Text where it.char_count() <= 500, "Keep the remark to 500 characters."
+
 // A print's place in a meeting that hasn't closed. Closing turns it into a Showing.
-pub data Entry { meeting_id: Text, mark: Mark? = none }
+pub data Entry { meeting_id: Text, mark: Mark? = none, remark: Remark = "" }
 
 pub data Print { maker_id: Text, title: Title, showings: List<Showing> = [], entry: Entry? = none }
   where (showings.size < 2 or (showings.size == 2 and showings[0].award is :nothing))
@@ -34,6 +37,10 @@ pub proof fn no_print_is_used_again(print: Print) {
 
 pub fn Print.is_entered_in(self, meeting_id: Str) -> Bool {
   @entry is some(entry) and entry.meeting_id == meeting_id
+}
+
+pub fn Print.without_remarks(self) -> Print {
+  Print { ..self, showings: @showings.map(showing => Showing { ..showing, remark: "" }) }
 }
 
 // Trims a title, and leaves one space between its words.

@@ -3,7 +3,7 @@ import ../share/awards { Award, judges_for_promotion }
 import ../share/ladder { Ladder }
 
 // One print's result at one meeting. `grade` is the one that its maker held that night.
-pub data Showing { meeting_id: Text, judge_id: Text, grade: Size, award: Award }
+pub data Showing { meeting_id: Text, judge_id: Text, grade: Size, award: Award, remark: Text = "" }
 
 // What a member has won in their grade. `judge_ids` has each judge once.
 pub data Tally { points: Int, judge_ids: List<Text> }

@@ -9,7 +9,7 @@ import ./state { Shown, State, viewer }
 pub data Maker { key id: Text, name: Text, grade: Text }
 
 // `maker` is none while the print waits for its second try to be judged.
-pub data Placing { title: Text, award: Award, is_second_try: Bool, maker: Maker? }
+pub data Placing { title: Text, award: Award, is_second_try: Bool, maker: Maker?, remark: Text }
 
 // The golds come first, and then the silvers.
 pub data Results { placings: List<Placing>, promoted: List<Maker> }
@@ -32,6 +32,7 @@ fn placing(db: State, shown: Shown) -> Placing {
     award: shown.award,
     is_second_try: shown.is_second_try,
     maker: shown.credit.map(credit => maker(db, credit.maker_id, credit.grade)),
+    remark: shown.remark,
   }
 }
 

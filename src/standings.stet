@@ -22,7 +22,7 @@ pub data Standing {
 
 pub fn standing(db: State, member_id: Str) -> Standing {
   grade = db.grade_of(member_id)
-  tally = promotion.tally(db.showings_by(member_id), grade)
+  tally = db.tally_of(member_id)
   goal: Goal? = if db.ladder.step_from(grade) is some(step)
       and tally.needs(db.ladder, grade) is some(needs) {
     Goal { grade_name: step.name, points: step.points, needs }

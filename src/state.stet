@@ -16,7 +16,7 @@ import server/saved_state
 import server/store
 import ../share/awards { Award, Mark }
 import ../share/ladder { Ladder }
-import ./prints { Entry, Print, Title }
+import ./prints { Entry, Print, Remark, Title }
 import ./promotion { Showing }
 import ./roles { Role }
 
@@ -108,9 +108,13 @@ pub fn State.entries_by(self, member_id: Str, meeting_id: Str) -> Int {
   @prints.all_with_key(it => it.maker, member_id).values().count(it => it.is_entered_in(meeting_id))
 }
 
-// All of a member's results. These have no titles, so they give away nothing about a second try.
-pub fn State.showings_by(self, member_id: Str) -> List<Showing> {
+// All of a member's results. They have remarks, so other modules get only a tally of them.
+fn State.showings_by(self, member_id: Str) -> List<Showing> {
   @prints.all_with_key(it => it.maker, member_id).values().flat_map(print => print.showings)
+}
+
+pub fn State.tally_of(self, member_id: Str) -> promotion.Tally {
+  promotion.tally(@showings_by(member_id), @grade_of(member_id))
 }
 
 pub fn State.has_won(self, member_id: Str) -> Bool {

@@ -2,10 +2,10 @@
 // import that file here.
 import calls { CallError }
 import site
-import ./layout { Lobby }
 import ./account_screen
 import ./grades_screen
 import ./home_screen
+import ./layout { Lobby }
 import ./meeting_screen
 import ./meetings_screen
 import ./member_screen

@@ -68,7 +68,10 @@ view Outings(outings: List<Outing>) {
   <data_table.Table table={@table} label="Prints shown" empty="No prints have been judged yet.">
     view cell(outing, field) {
       match field {
-        "title" => <cite>{outing.title}</cite>
+        "title" => <div>
+          <cite>{outing.title}</cite>
+          if not outing.remark.is_blank() { <q class="remark">{outing.remark}</q> }
+        </div>
         "date" => <a href="/meetings/{outing.meeting_id}">{locale.date(outing.date)}</a>
         "award" => <AwardLabel award={outing.award}/>
         "counts_now" => <Worth outing={outing}/>

@@ -45,6 +45,7 @@ view Placings(heading: Str, placings: List<Placing>, links_makers: Bool, ...sect
               {maker.grade} if placing.is_second_try { " · second try" }
             </small>
           }
+          if not placing.remark.is_blank() { <q class="remark">{placing.remark}</q> }
         </li>
       }
     </ul>

@@ -87,7 +87,7 @@ view DuringJudging(meeting: Summary) {
   }
 
   fn reopen() {
-    detail = "The judge's marks will be wiped, and the prints may get new numbers."
+    detail = "The judge's marks and remarks will be wiped, and the prints may get new numbers."
     if await dialog.confirm(
       "Reopen the entries?",
       detail: detail,

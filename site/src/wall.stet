@@ -3,6 +3,7 @@ import ../../share/awards { Mark }
 import ../../src/judging { Place }
 import ../../src/meetings { Summary }
 import ../../src/state { Hung }
+import ./remark_editor { RemarkEditor }
 
 table mark_label(mark: Mark) -> Str {
   :gold    => "Gold"
@@ -97,5 +98,6 @@ view PrintToJudge(meeting_id: Text, print: Hung) {
         </button>
       }
     </div>
+    <RemarkEditor place={@place} remark={print.remark}/>
   </li>
 }

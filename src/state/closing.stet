@@ -18,10 +18,18 @@ pub fn State.close_meeting(edit self, meeting_id: Str) {
 
 fn State.record_result(edit self, id: Str, meeting_id: Str, judge_id: Str) {
   print = @prints.get(id) else return
-  if not print.is_entered_in(meeting_id) { return }
-  mark = print.entry?.mark else fail calls.invalid("The judge hasn't marked every print yet.")
+  entry = print.entry else return
+  if entry.meeting_id != meeting_id { return }
+  mark = entry.mark else fail calls.invalid("The judge hasn't marked every print yet.")
   award = mark.award() else return @drop_entry(id, print)
-  showing = Showing { meeting_id, judge_id, grade: @grade_of(print.maker_id), award }
+  showing = Showing {
+    meeting_id,
+    judge_id,
+    grade: @grade_of(print.maker_id),
+    award,
+    remark: entry.remark,
+  }
+
   @prints.put(id, Print { ..print, showings: print.showings + [showing], entry: none })
 }
 

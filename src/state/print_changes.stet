@@ -72,9 +72,21 @@ pub fn State.cancel_meeting(edit self, meeting_id: Str) {
 }
 
 pub fn State.set_mark(edit self, id: Str, given: Mark?) {
-  print = @prints.get(id) else fail calls.not_found()
-  entry = print.entry else fail calls.not_found()
+  (print, entry) = @entered_print(id)
   @prints.put(id, Print { ..print, entry: Entry { ..entry, mark: given } })
+}
+
+// Returns the remark as it's saved.
+pub fn State.set_remark(edit self, id: Str, change: calls.Edit<Remark>) -> Remark {
+  (print, entry) = @entered_print(id)
+  remark = change.over(entry.remark)
+  @prints.put(id, Print { ..print, entry: Entry { ..entry, remark } })
+  remark
+}
+
+fn State.entered_print(self, id: Str) -> (Print, Entry) {
+  print = @prints.get(id) else fail calls.not_found()
+  (print, print.entry else fail calls.not_found())
 }
 
 pub fn State.wipe_marks(edit self, meeting_id: Str) {
