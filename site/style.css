@@ -43,7 +43,11 @@ fieldset[name=code] { display: contents }
   display: flex; flex-wrap: wrap; align-items: center; justify-content: space-between; gap: 0.75rem 1.5rem;
   padding: 0.875rem 1.125rem; border-radius: var(--radius); background: var(--muted);
 }
-.desk > p { flex: 1 1 18rem }
+.desk > p { flex: 1 1 18rem; margin: 0 }
+.desk :is(button, .button):not(.primary, .ghost) { background: var(--card); box-shadow: 0 0 0 1px var(--border) }
+.tasks { display: grid; gap: 0.375rem; margin-inline: 0; padding: 0; list-style: none }
+.tasks:empty { display: none }
+.tasks > .desk { margin: 0; padding-block: 0.5rem; border-inline-start: 3px solid var(--primary) }
 .desk progress { display: block; max-width: 20rem; margin-top: 0.375rem }
 
 /* Prints. The app has only their titles, so each is drawn as a title in a window mount. */

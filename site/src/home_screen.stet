@@ -12,7 +12,7 @@ view HomeScreen() at "/" in Shell {
   match @me.role {
     :waiting => <WaitingRoom name={@me.name}/>
     :judge => <JudgeHome name={@me.name}/>
-    :member | :secretary => <MemberHome name={@me.name}/>
+    :member | :secretary => <MemberHome me={@me}/>
   }
 }
 

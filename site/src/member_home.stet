@@ -1,19 +1,22 @@
 // A member's first screen: how far they've got, and the next meeting.
 import locale
+import ../../src/account
 import ../../src/grades
 import ../../src/meetings { Summary }
 import ../../src/standings
 import ./entry_panel { EntryPanel }
 import ./meeting_parts { DateTile, judge_line, meeting_name, MeetingList }
 import ./progress { ProgressCard }
+import ./secretary_tasks { SecretaryTasks }
 
-pub view MemberHome(name: Str) {
+pub view MemberHome(me: account.Me) {
   live standing = Server.standings.mine()
   live ladder = Server.grades.all()
   live calendar = Server.meetings.list()
 
   if @standing is some(standing) and @ladder is some(ladder) and @calendar is some(calendar) {
-    <hgroup><h1>"Hello, {name}"</h1><p>"Your grade is {standing.grade_name}."</p></hgroup>
+    <hgroup><h1>"Hello, {me.name}"</h1><p>"Your grade is {standing.grade_name}."</p></hgroup>
+    if me.role is :secretary { <SecretaryTasks calendar={calendar}/> }
     <ProgressCard standing={standing} grades={ladder}/>
     <Meetings calendar={calendar}/>
   }
@@ -32,7 +35,7 @@ view Meetings(calendar: List<Summary>) {
       <NextMeeting meeting={next}/>
     } else {
       <h2>"Next meeting"</h2>
-      <p class="empty">"No meeting is taking entries. The secretary plans them under Meetings."</p>
+      <p class="empty">"No meeting is taking entries."</p>
     }
   </section>
   if calendar.last_where(it => it.heading.status is :closed) is some(latest) {
