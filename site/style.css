@@ -5,15 +5,20 @@
 
 :root {
   --font-heading: "Iowan Old Style", "Palatino Linotype", Palatino, Georgia, serif;
+  --font-size: 15px;
   --radius: 0.5rem;
 }
 
 .brand { font-family: var(--font-heading); font-size: 1.2rem }
-.shell > main.flow { max-width: 66rem }
 h1 { font-size: 2rem }
-h2 { font-size: 1.3rem }
+h2 { font-family: var(--font-heading); font-size: 1.4rem }
 
 /* Signing in */
+.welcome { display: flex; flex-wrap: wrap; align-items: center; gap: 2rem 4rem; min-height: 80dvh; align-content: center }
+.welcome > :first-child { flex: 1 1 24rem }
+.welcome h1 { font-size: clamp(2.25rem, 6vw, 3.5rem) }
+.welcome hgroup p { margin-top: 0.5rem; font-size: 1.15rem }
+.welcome .wall { grid-template-columns: repeat(3, 1fr); margin-top: 1.5rem }
 .sign-in { width: 100%; max-width: 24rem; margin-inline: auto }
 .signed-out { visibility: hidden }
 .sign-in-again { width: 26rem; border: 0; background: none; box-shadow: none }
@@ -32,7 +37,8 @@ fieldset[name=code] { display: contents }
   background: var(--primary); color: var(--primary-foreground);
 }
 .date-tile > b { font: 600 1.35rem/1.5 var(--font-heading) }
-.meetings > li { position: relative }
+.meetings > li { position: relative; align-items: center }
+.meetings small { white-space: normal }
 .meetings a { font: 600 1.1rem var(--font-heading); color: inherit; text-decoration: none }
 .meetings a::after { content: ""; position: absolute; inset: 0 }
 .meetings > li:hover a { color: var(--primary-text) }
@@ -50,7 +56,7 @@ fieldset[name=code] { display: contents }
 .tasks > .desk { margin: 0; padding-block: 0.5rem; border-inline-start: 3px solid var(--primary) }
 .desk progress { display: block; max-width: 20rem; margin-top: 0.375rem }
 
-/* Prints. The app has only their titles, so each is drawn as a title in a window mount. */
+/* Prints */
 cite { font-family: var(--font-heading); overflow-wrap: anywhere }
 .wall {
   display: grid; grid-template-columns: repeat(auto-fill, minmax(min(11.5rem, 45%), 1fr)); gap: 1.25rem;
@@ -60,12 +66,21 @@ cite { font-family: var(--font-heading); overflow-wrap: anywhere }
 .mount {
   position: relative; display: grid; place-items: center; min-height: 8.5rem; padding: 1.5rem 1.375rem;
   border: 0.7rem solid #faf6ee; border-radius: 2px; outline: 1px solid var(--border);
-  background: radial-gradient(circle at 30% 20%, #57504a, #1f1b19 85%); color: #f6efe4;
+  background: radial-gradient(circle at 30% 20%, var(--tone), #1f1b19 95%); color: #f6efe4;
   box-shadow: 0 3px 10px rgb(0 0 0 / 0.16); text-align: center; print-color-adjust: exact;
 }
+/* These are the tones of plain silver, sepia, cyanotype and selenium prints. */
+.tone-0 { --tone: #625b54 }
+.tone-1 { --tone: #7d5630 }
+.tone-2 { --tone: #2b5a80 }
+.tone-3 { --tone: #664653 }
 .mount cite { font-size: 1.1rem; line-height: 1.25 }
 .caption { display: flex; align-items: center; justify-content: space-between; gap: 0.5rem; font-size: 0.9rem }
-.entry-form { display: flex; flex-flow: row nowrap; align-items: start; gap: 0.5rem; max-width: 30rem }
+.entry-panel { display: grid; gap: 1.25rem; margin-top: 0.25rem }
+.entry-panel .columns { column-gap: 3rem }
+.entry-panel .stack { --gap: 0.5rem }
+#second-tries cite { font-size: 1.1rem }
+.entry-form { display: flex; flex-flow: row nowrap; align-items: start; gap: 0.5rem }
 .entry-form > div { flex: 1; min-width: 0 }
 .titles { display: flex; flex-wrap: wrap; gap: 0.5rem; margin: 0; padding: 0; list-style: none }
 .titles > li { padding: 0.25rem 0.75rem; border: 1px solid var(--border); border-radius: 2px; background: var(--card) }
@@ -74,9 +89,10 @@ cite { font-family: var(--font-heading); overflow-wrap: anywhere }
 .gold { --metal: #d9a521; --shine: #fbe9a6 }
 .silver { --metal: #a3abb5; --shine: #f1f4f7 }
 .mount.gold, .mount.silver { outline: 4px solid var(--metal) }
-.award { display: inline-flex; align-items: center; gap: 0.375rem; white-space: nowrap }
+.award { white-space: nowrap }
 .award:is(.gold, .silver)::before {
-  content: ""; flex: none; width: 1em; height: 1em; border-radius: 50%; print-color-adjust: exact;
+  content: ""; display: inline-block; width: 1em; height: 1em; margin-inline-end: 0.375em;
+  vertical-align: -0.15em; border-radius: 50%; print-color-adjust: exact;
   background: radial-gradient(circle at 35% 30%, var(--shine), var(--metal) 70%);
   box-shadow: inset 0 0 0 1px rgb(0 0 0 / 0.2);
 }
@@ -114,17 +130,20 @@ cite { font-family: var(--font-heading); overflow-wrap: anywhere }
 .film > .passed { background: #6b3a22; color: #f6efe4 }
 .film > [aria-current] { background: linear-gradient(140deg, #ffd98a, #ee8a3a); color: #1f1b19; font-weight: 700 }
 .goal { display: flex; flex-wrap: wrap; gap: 1.25rem 2.5rem; padding: 1.375rem 1.5rem 1.5rem }
-.goal > :first-child { flex: 1 1 18rem }
+.goal > :first-child { flex: 1 1 20rem }
 .goal small { display: block; margin-bottom: 0.375rem; color: #c4baae }
 .needs { font: 1.45rem/1.25 var(--font-heading) }
 .points { display: inline-flex; align-items: center; gap: 0.625rem; white-space: nowrap }
-.points .number { min-width: 3.75rem }
-.bar { width: 6.5rem; height: 0.5rem; overflow: hidden; border-radius: 1rem; background: rgb(128 118 108 / 0.3) }
+.points .number { min-width: 3.75rem; text-align: end }
+.bar { width: 5.5rem; height: 0.5rem; overflow: hidden; border-radius: 1rem; background: rgb(128 118 108 / 0.3) }
 .bar > span { display: block; height: 100%; background: #ee8a3a }
 .goal .points { min-height: 1.9rem }
+.goal .number { text-align: start }
 .judge-slots { display: flex; flex-wrap: wrap; gap: 0.375rem; margin: 0; padding: 0; list-style: none }
 .judge-slots > li { margin: 0; padding: 0.2rem 0.75rem; border: 1px solid #ee8a3a; border-radius: 1rem }
 .judge-slots > .vacant { border: 1px dashed #857a6f; color: #b3a99e }
+.standings td { padding-block: 0.5rem }
+.standings-search { max-width: 16rem }
 .who { display: inline-flex; align-items: center; gap: 0.625rem }
 
 /* Grades */
@@ -137,5 +156,7 @@ cite { font-family: var(--font-heading); overflow-wrap: anywhere }
 .grade-fields { display: grid; grid-template-columns: 1fr 11rem; align-items: start; gap: 0.75rem }
 
 @media (width < 40rem) {
+  .welcome .wall { display: none }
+  .sheet .mount { min-height: 6rem }
   .film > li { min-height: 2.75rem; font-size: 0.95rem }
 }

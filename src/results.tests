@@ -78,7 +78,7 @@ test "a print that won nothing gets one more try, and one that won gets none" wi
     expect tab.texts(css("#second-tries cite")) == ["Barn", "Fog"]
     tab.click("Try Fog again")
     expect tab.texts(css("#second-tries cite")) == ["Barn"]
-    expect tab.has_text(css("#own-entries"), "Second and last try")
+    expect tab.has_text(css("#own-entries"), "Second try")
     expect tab.has_text(css("#own-entries"), "This judge has seen it before.")
     tab.type("Title of a print", "OWL")
     tab.click("Enter")

@@ -5,13 +5,13 @@ import site
 import ./account_screen
 import ./grades_screen
 import ./home_screen
-import ./layout { Lobby }
+import ./layout { Layout }
 import ./meeting_screen
 import ./meetings_screen
 import ./member_screen
 import ./people_screen
 import ./reset_screens
-import ./sign_in { SignInForm }
+import ./sign_in { Welcome }
 import ./standings_screen
 
 // The page's settings, which an ordinary app leaves as they are.
@@ -19,12 +19,14 @@ const config = site.Config {}
 
 // This takes a screen's place if there's no such address, or if a query that the screen awaits is
 // refused.
-view ErrorPage(error: CallError) at else in Lobby {
+view ErrorPage(error: CallError) at else in Layout {
   // If a session has just ended, the layout is already offering a sign-in.
   if error.kind is :signed_out and not Server.session_ended {
-    <SignInForm/>
+    <Welcome/>
   } else {
-    <h1>{error.message}</h1>
-    <a href="/">"Go to the home page"</a>
+    <main class="flow narrow">
+      <h1>{error.message}</h1>
+      <a href="/">"Go to the home page"</a>
+    </main>
   }
 }

@@ -1,13 +1,14 @@
 // Where a member enters their prints in a meeting. It's on the meeting's screen, and on their home.
 import icons { Icon }
-import ../../src/entries { OwnEntries, OwnPrint }
+import ../../src/entries { OwnPrint }
 import ../../src/meetings { Summary }
+import ./mount { Mount }
 
 pub view EntryPanel(meeting: Summary) {
   live own = Server.entries.mine(meeting.heading.id)
 
   if @own is some(own) {
-    <div class="stack">
+    <div class="entry-panel">
       if not own.entered.is_empty() {
         <ul class="wall" id="own-entries">
           for print in own.entered {
@@ -20,7 +21,10 @@ pub view EntryPanel(meeting: Summary) {
       } else if own.places_left == 0 {
         <p class="muted">"You've entered as many prints as this meeting allows."</p>
       } else {
-        <EntryForm meeting_id={meeting.heading.id} own={own}/>
+        <div class="columns">
+          <EntryForm meeting_id={meeting.heading.id} places_left={own.places_left}/>
+          <SecondTries meeting_id={meeting.heading.id} prints={own.second_tries}/>
+        </div>
       }
     </div>
   }
@@ -28,10 +32,10 @@ pub view EntryPanel(meeting: Summary) {
 
 view EnteredPrint(meeting_id: Text, print: OwnPrint) {
   <li tabindex="-1">
-    <div class="mount"><cite>{print.title}</cite></div>
+    <Mount title={print.title}/>
     <div class="caption">
       <span class="muted">
-        if print.is_second_try { "Second and last try" } else { "First try" }
+        if print.is_second_try { "Second try" } else { "First try" }
       </span>
       <button
         class="ghost small"
@@ -51,44 +55,52 @@ view KnownToJudge(print: OwnPrint) {
   }
 }
 
-view EntryForm(meeting_id: Text, own: OwnEntries) {
-  <form
-    class="entry-form"
-    key={meeting_id}
-    on.submit={
-      await Server.entries.enter(meeting_id, form)
-      form.reset()
-    }
-  >
-    <div>
-      <input
-        name="title"
-        aria-label="Title of a print"
-        placeholder="Title of a print"
-        required
-        autocomplete="off"
-      />
-    </div>
-    <button class="primary"><Icon name={icons.plus}/> "Enter"</button>
-  </form>
-  <small class="muted" id="places-left">
-    "You have room for {own.places_left.with_noun("more print", "more prints")}. The judge sees only the title."
-  </small>
-  if not own.second_tries.is_empty() {
-    <h3>"These may be tried once more"</h3>
-    <ul class="list" id="second-tries">
-      for print in own.second_tries {
-        <li tabindex="-1">
-          <div><cite>{print.title}</cite> <KnownToJudge print={print}/></div>
-          <button
-            class="small"
-            aria-label="Try {print.title} again"
-            on.click={await Server.entries.enter(meeting_id, print.title)}
-          >
-            "Try again"
-          </button>
-        </li>
+view EntryForm(meeting_id: Text, places_left: Int) {
+  <div class="stack">
+    <h3>"Enter a print"</h3>
+    <form
+      class="entry-form"
+      key={meeting_id}
+      on.submit={
+        await Server.entries.enter(meeting_id, form)
+        form.reset()
       }
-    </ul>
-  }
+    >
+      <div>
+        <input
+          name="title"
+          aria-label="Title of a print"
+          placeholder="Title of a print"
+          required
+          autocomplete="off"
+        />
+      </div>
+      <button class="primary"><Icon name={icons.plus}/> "Enter"</button>
+    </form>
+    <small class="muted" id="places-left">
+      "You have room for {places_left.with_noun("more print", "more prints")}. The judge sees only the title."
+    </small>
+  </div>
+}
+
+view SecondTries(meeting_id: Text, prints: List<OwnPrint>) {
+  <div class="stack">
+    if not prints.is_empty() {
+      <h3>"Or give one a second try"</h3>
+      <ul class="list" id="second-tries">
+        for print in prints {
+          <li tabindex="-1">
+            <div><cite>{print.title}</cite> <KnownToJudge print={print}/></div>
+            <button
+              class="small"
+              aria-label="Try {print.title} again"
+              on.click={await Server.entries.enter(meeting_id, print.title)}
+            >
+              "Try again"
+            </button>
+          </li>
+        }
+      </ul>
+    }
+  </div>
 }

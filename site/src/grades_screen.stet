@@ -7,7 +7,7 @@ import ../../src/grades
 import ../../src/standings { Standing }
 import ./grade_editor { GradeEditor }
 import ./layout { Shell }
-import ./results_view { AwardLabel }
+import ./mount { AwardLabel }
 
 view GradesScreen() at "/grades" in Shell {
   live me = await Server.account.me()

@@ -34,32 +34,39 @@ pub view Shell(children: view()) in Layout {
   <div class="shell">
     <header>
       <a class="brand" href="/"><Icon name={icons.aperture}/>"Camera Club"</a>
-      <nav>
-        <NavLink to="/"><Icon name={icons.house}/>"Home"</NavLink>
-        if @me.role is :member | :secretary {
-          <NavLink to="/meetings"><Icon name={icons.calendar_days}/>"Meetings"</NavLink>
-          <NavLink to="/standings"><Icon name={icons.trophy}/>"Standings"</NavLink>
-          <NavLink to="/grades"><Icon name={icons.film}/>"Grades"</NavLink>
-          <NavLink to="/members/{@me.id}"><Icon name={icons.images}/>"My prints"</NavLink>
-        }
-      </nav>
+      if @me.role is :member | :secretary { <Navigation me={@me}/> }
       <AccountMenu me={@me}/>
     </header>
     <main class="flow">children()</main>
   </div>
 }
 
-view NavLink(to: Href, children: view()) {
+// A judge has none, since their home lists all that they can open.
+view Navigation(me: account.Me) {
+  <nav>
+    <NavLink to="/"><Icon name={icons.house}/> "Home"</NavLink>
+    <NavLink to="/meetings"><Icon name={icons.calendar_days}/> "Meetings"</NavLink>
+    <NavLink to="/standings"><Icon name={icons.trophy}/> "Standings"</NavLink>
+    <NavLink to="/members/{me.id}"><Icon name={icons.images}/> "My prints"</NavLink>
+    <NavLink to="/grades"><Icon name={icons.film}/> "Grades"</NavLink>
+    if me.role is :secretary {
+      // A phone has room for this only in the account menu.
+      <NavLink to="/people" class="wide-only"><Icon name={icons.users}/> "People"</NavLink>
+    }
+  </nav>
+}
+
+view NavLink(to: Href, children: view(), ...a) {
   live path = "/{router.segments().join("/")}"
   live is_here = @path == "{to}" or @path.starts_with("{to}/")
 
-  <a href={to} aria-current={if @is_here { "page" }}>
+  <a href={to} aria-current={if @is_here { "page" }} ...>
     children()
   </a>
 }
 
 view AccountMenu(me: account.Me) {
-  <menus.Menu class="ghost" aria-label="Account menu">
+  <menus.Menu class="ghost end" aria-label="Account menu">
     view label() {
       <Avatar name={me.name}/>
       <span class="wide-only">{me.name}</span>

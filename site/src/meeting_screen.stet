@@ -17,6 +17,7 @@ view MeetingScreen(id: Text) at "/meetings/{id}" in Shell {
   live heading = @meeting.heading
 
   <title>{meeting_name(@heading)}</title>
+  if @me.role is :judge { <p><a href="/">"All your meetings"</a></p> }
   <header class="meeting-header">
     <DateTile date={@heading.date}/>
     <hgroup>

@@ -5,8 +5,8 @@ import ../../src/account
 import ../../src/careers { Future, Milestone, Outing }
 import ../../src/grades
 import ./layout { Shell }
+import ./mount { AwardLabel }
 import ./progress { ProgressCard }
-import ./results_view { AwardLabel }
 import ./starting_grade { StartingGradeDialog }
 
 view MemberScreen(id: Text) at "/members/{id}" in Shell {
@@ -57,11 +57,11 @@ table future_text(future: Future?) -> Str {
 view Outings(outings: List<Outing>) {
   live columns = [
     data_table.column("title", "Print", cell_class: "wrap"),
-    data_table.column("date", "Meeting"),
-    data_table.column("judge", "Judge"),
-    data_table.column("award", "Award"),
-    data_table.column("counts_now", "Points", sortable: false),
-    data_table.column("future", "Status", sortable: false),
+    data_table.column("date", "Meeting", width: 130),
+    data_table.column("judge", "Judge", width: 170),
+    data_table.column("award", "Award", width: 110),
+    data_table.column("counts_now", "Points", sortable: false, width: 170),
+    data_table.column("future", "Status", sortable: false, width: 140),
   ]
   live table = data_table.table(outings, outing => outing.id, @columns, is_paged: false)
 

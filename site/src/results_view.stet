@@ -1,7 +1,7 @@
 // A closed meeting's promotions and awards.
 import icons { Icon }
-import ../../share/awards { Award }
 import ../../src/results { Maker, Placing }
+import ./mount { AwardLabel, Mount }
 
 // A judge can't open a member's page, so `links_makers` is false for them.
 pub view ResultsView(meeting_id: Text, links_makers: Bool) {
@@ -35,7 +35,7 @@ view Placings(heading: Str, placings: List<Placing>, links_makers: Bool, ...sect
     <ul class="wall">
       for i, placing in placings key i {
         <li>
-          <div class="mount {placing.award.name}"><cite>{placing.title}</cite></div>
+          <Mount title={placing.title} award={placing.award}/>
           <div class="caption">
             <Credit maker={placing.maker} is_linked={links_makers}/>
             if placing.award is not :nothing { <AwardLabel award={placing.award}/> }
@@ -59,5 +59,3 @@ view Credit(maker: Maker?, is_linked: Bool) {
     none => <span class="credit muted">"Unnamed until its second try is judged"</span>
   }
 }
-
-pub view AwardLabel(award: Award) { <span class="award {award.name}">{award.label}</span> }

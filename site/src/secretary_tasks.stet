@@ -8,9 +8,12 @@ pub view SecretaryTasks(calendar: List<Summary>) {
 
   everyone = @accounts else return
   waiting = everyone.count(person => person.role is :waiting and not person.is_disabled)
+
   <ul class="tasks" aria-label="For the secretary">
     if waiting > 0 {
-      <Task href="/people" label="Let them in">"{waiting.with_noun("person is", "people are")} waiting to join."</Task>
+      <Task href="/people" label="Let them in">
+        "{waiting.with_noun("person is", "people are")} waiting to join."
+      </Task>
     }
     if not everyone.any(person => person.role is :judge and not person.is_disabled) {
       <Task href="/people" label="Invite a judge">"The club has no judges yet."</Task>
@@ -26,6 +29,7 @@ view MeetingTask(meeting: Summary) {
   heading = meeting.heading
   day = locale.date(heading.date, :month_and_day)
   link: Href = "/meetings/{heading.id}"
+
   if heading.judge is none {
     <Task href={link} label="Book one">"The meeting on {day} has no judge."</Task>
   } else if heading.status is :overdue {

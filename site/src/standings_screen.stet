@@ -39,10 +39,10 @@ view StandingsScreen() at "/standings" in Shell {
   live everyone = await Server.standings.everyone()
   live rows = @everyone.map(standing => Row(standing))
   live columns = [
-    data_table.column("name", "Member"),
-    data_table.column("grade", "Grade", also_shows: ["grade_name"]),
-    data_table.column("points", "Points"),
-    data_table.column("judges", "Judges"),
+    data_table.column("name", "Member", width: 270),
+    data_table.column("grade", "Grade", width: 140, also_shows: ["grade_name"]),
+    data_table.column("points", "Points", width: 200),
+    data_table.column("judges", "Judges", width: 110),
     data_table.column(
       "needs",
       "Still needs",
@@ -59,7 +59,7 @@ view StandingsScreen() at "/standings" in Shell {
       <h1>"Standings"</h1>
       <p>"Points and judges count only within a member's present grade."</p>
     </hgroup>
-    <data_table.Search table={@table}/>
+    <div class="standings-search"><data_table.Search table={@table}/></div>
   </header>
   <data_table.Table table={@table} label="Standings" class="standings">
     view cell(row, field) {

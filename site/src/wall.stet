@@ -3,6 +3,7 @@ import ../../share/awards { Mark }
 import ../../src/judging { Place }
 import ../../src/meetings { Summary }
 import ../../src/state { Hung }
+import ./mount { Mount }
 import ./remark_editor { RemarkEditor }
 
 table mark_label(mark: Mark) -> Str {
@@ -34,7 +35,7 @@ pub view RunningOrder(prints: List<Hung>) {
     <ul class="wall" id="wall">
       for print in prints {
         <li>
-          <div class="mount"><cite>{print.title}</cite></div>
+          <Mount title={print.title}/>
           <div class="caption">
             <b>"No. {print.number}"</b>
             if print.is_mine { <span class="badge primary">"Yours"</span> }
@@ -82,10 +83,7 @@ view PrintToJudge(meeting_id: Text, print: Hung) {
   }
 
   <li>
-    <div class="mount" class.gold={@shown == :gold} class.silver={@shown == :silver}>
-      <b class="print-number">{print.number}</b>
-      <cite>{print.title}</cite>
-    </div>
+    <Mount title={print.title} award={@shown?.award()} number={print.number}/>
     <div class="marks" role="group" aria-label="Mark for number {print.number}">
       for mark in Mark.all key mark {
         <button
