@@ -1,16 +1,19 @@
 import server/access_test { Customer }
-import server/scenarios { anonymous }
-import server/two_worlds
+import server/request_search
+import server/scenarios
 import ./account { joined, signed_in }
-import ./club { Club, secretary, someone }
+import ./club { Club, in_2027, secretary, someone }
 import ./entries
+import ./grades
 import ./judging
 import ./main { play }
 import ./night
 import ./people { invited }
+import ./planning
 
 // This fails if a user can see or change what's another's, or use what's only for the
-// secretary. It finds each export by itself. What the whole club is meant to share is listed here.
+// secretary. It finds each export by itself. What the whole club is meant to share is listed here,
+// and secrets.tests checks that those routes give nothing else away.
 test "each route keeps users apart" with scenarios {
   set_time_limit(5m)
   access_test.run(play, set_up_users, [
@@ -26,19 +29,10 @@ test "each route keeps users apart" with scenarios {
   ])
 }
 
-// The test above lets a `:shared` route send anything. This one plays a scene twice, changing only
-// a secret, and fails if any route then sends an outsider something different.
-test "only the secretary can tell what a member's email address is" with scenarios {
-  set_time_limit(5m)
-  two_worlds.run(play, worlds => {
-    (admin, (bo, _)) = (signed_in("admin"), invited("bo"))
-    _ = worlds.secretly_either(
-      owner: admin,
-      outsiders: [bo, anonymous()],
-      () => admin.post_call(Server.people.invite("Ann", "ann@example.com", :member)),
-      () => admin.post_call(Server.people.invite("Ann", "amy@example.com", :member)),
-    )
-  })
+// This sends thousands of generated requests, and fails if one breaks a rule or gets a 500.
+test "no request breaks a rule" (seed: request_search.Seed) with scenarios {
+  set_time_limit(20m)
+  request_search.run(play, seed, set_up_users)
 }
 
 // What a role may use is listed after `except`, so that a route that's added later is refused too.
@@ -59,11 +53,16 @@ fn set_up_users(name: Str) -> Customer {
   expect signed_out.post("/_calls/sign_out", "").status() == 204
   leaver = someone("left-{name}", :secretary)
 
-  // Each member has a result, and a print in a meeting to come.
+  // Each member has a result, and a print in a meeting to come. Meetings are judged in date order,
+  // so these take the first days, ahead of any that the test plans by itself.
   club = Club { sue, ann: member, bo: member, jo: judge, kit: judge }
   turn = if name == access_test.names[0] { 0 } else { 1 }
-  hold_with_remark(club, 3 + turn, "A study of the {name}")
-  member.enter(club.plan(8 + turn, judge), ["The {name} at dawn"])
+  _ = sue.send(Server.grades.set_starting_grade(member.id, calls.Edit.of(0, 1)))
+  hold_with_remark(club, in_2027(3, 1 + 2 * turn), "A study of the {name}")
+  next = club.plan(8 + turn, judge)
+  member.enter(next, ["The {name} at dawn"])
+  make_and_undo_mistakes(club, in_2027(3, 2 + 2 * turn))
+  _ = member.send(Server.entries.mine(next))
 
   Customer {
     people: [member.client, judge.client],
@@ -83,8 +82,8 @@ fn set_up_users(name: Str) -> Customer {
   }
 }
 
-fn hold_with_remark(club: Club, month: Int, title: entries.Title) {
-  id = club.plan(month, club.jo)
+fn hold_with_remark(club: Club, date: time.Date, title: entries.Title) {
+  id = club.plan_on(date, club.jo)
   club.ann.enter(id, [title])
   club.start(id)
   _ = club.jo.send(
@@ -92,4 +91,20 @@ fn hold_with_remark(club: Club, month: Int, title: entries.Title) {
   )
   club.jo.mark(id, title, :silver)
   club.sue.send(Server.night.close(club.seen(id)))
+}
+
+// The search finds these calls only if the set-up has made them.
+fn make_and_undo_mistakes(club: Club, date: time.Date) {
+  id = club.plan_on(date, club.jo)
+  was = club.sue.send(Server.planning.plan(id))
+  _ = club.sue.send(Server.planning.change(id, calls.Edit.of(was, planning.Plan {
+    ..was,
+    theme: "Water",
+  })))
+
+  club.ann.enter(id, ["Owl", "Fox"])
+  club.start(id)
+  club.sue.send(Server.night.reopen(club.seen(id)))
+  club.ann.send(Server.entries.withdraw(id, club.ann.send(Server.entries.mine(id)).entered[0].id))
+  club.sue.send(Server.planning.cancel(club.seen(id)))
 }

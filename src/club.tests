@@ -51,8 +51,10 @@ pub fn in_2027(month: Int, day: Int = 10) -> Date {
 }
 
 // Plans a meeting on the tenth of that month, and returns its id.
-pub fn Club.plan(self, month: Int, judge: Someone) -> Text {
-  @sue.send(Server.planning.schedule(Plan { date: in_2027(month), judge_id: judge.id }))
+pub fn Club.plan(self, month: Int, judge: Someone) -> Text { @plan_on(in_2027(month), judge) }
+
+pub fn Club.plan_on(self, date: Date, judge: Someone) -> Text {
+  @sue.send(Server.planning.schedule(Plan { date, judge_id: judge.id }))
 }
 
 pub fn Club.seen(self, meeting_id: Str) -> Seen<Heading> {
