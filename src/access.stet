@@ -110,6 +110,10 @@ pub fn State.results_for(self, who: Viewer, meeting_id: Str) -> List<Shown> {
 
 fn Viewer.shown(self, print: Print, meeting_id: Str) -> Shown? {
   claim if result?.credit is not none { print.entry is none or print.maker_id == @id }
+  claim if result is some(seen) and seen.remark != "" {
+    print.maker_id == @id
+      or any it in print.showings { it.meeting_id == meeting_id and it.judge_id == @id }
+  }
 
   position = try print.showings.find_where(it => it.meeting_id == meeting_id)
   Showing { award, grade, judge_id, remark, .. } = print.showings[position]

@@ -63,11 +63,11 @@ export mutation set_starting_grade(
     fail calls.not_found("There's no such member.")
   }
 
-  if db.has_won(member_id) {
+  career = db.career_of(member_id)
+  if db.has_won(member_id) or not career.promotions.is_empty() {
     fail calls.invalid("They've won an award, so their grade now changes only by promotion.")
   }
 
-  career = db.career_of(member_id)
   chosen = grade.over(career.starting_grade)
   if not (0 <= chosen <= db.ladder.top()) {
     fail calls.invalid("That isn't one of the club's grades.")

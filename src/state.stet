@@ -84,7 +84,14 @@ pub type State {
 pub State is store.Tables
 
 pub fn State.career_of(self, member_id: Str) -> Career { @careers.get(member_id) else Career {} }
-pub fn State.grade_of(self, member_id: Str) -> Size { @career_of(member_id).grade() }
+
+pub fn State.grade_of(self, member_id: Str) -> Size {
+  // The rules and the code both call this, so only this claim would notice a mistake in it.
+  claim result == (@careers.row(member_id).map(it => it.starting_grade + it.promotions.size) else 0)
+
+  @career_of(member_id).grade()
+}
+
 fn State.stage_of(self, meeting_id: Str) -> Stage? { @meetings.get(meeting_id)?.stage }
 
 pub fn State.is_judging(self) -> Bool { @meetings.count_by(it => it.stage, Int(Stage.judging)) > 0 }
@@ -145,10 +152,11 @@ pub State is saved_state.Stored {
     State { names, ladder: _, meetings: _, careers: _, prints: _ } = after
 
     only_own_name = names.all_changes(before.names, (id, _, _) => id == tx.user_id)
-    tx.guard_rule(
+    kept_names = tx.keeps_rule(
       "only the secretary sets someone else's name",
       only_own_name or roles.is_secretary(tx.role),
     )
+    proved require kept_names
 
     check_meeting_rules(before, after, edit tx)
     check_print_rules(before, after, edit tx)

@@ -8,16 +8,15 @@ pub fn State.close_meeting(edit self, meeting_id: Str) {
 
   // Every result is recorded before anyone is promoted, so that all of tonight's awards count
   // toward tonight's grade.
-  for id in @prints.all_with_key(it => it.entered_in, meeting_id).keys() {
-    @record_result(id, meeting_id, judge_id)
+  for (id, print) in @prints.all_with_key(it => it.entered_in, meeting_id).to_list() {
+    @record_result(id, print, meeting_id, judge_id)
   }
 
   @meetings.put(meeting_id, Meeting { ..meeting, stage: :closed })
   @promote_all(Promotion { date: meeting.date, meeting_id })
 }
 
-fn State.record_result(edit self, id: Str, meeting_id: Str, judge_id: Str) {
-  print = @prints.get(id) else return
+fn State.record_result(edit self, id: Str, print: Print, meeting_id: Str, judge_id: Str) {
   entry = print.entry else return
   if entry.meeting_id != meeting_id { return }
   mark = entry.mark else fail calls.invalid("The judge hasn't marked every print yet.")
@@ -40,19 +39,21 @@ pub fn State.set_ladder(edit self, take grades: Ladder, day: Date) {
 
 // The ids of the members who have earned their next grade, if the club's grades are these.
 pub fn State.due_promotion(self, grades: Ladder) -> List<Text> {
-  makers = Set.of(@prints.all().values().map(print => print.maker_id))
-  var due = List<Text>()
-  for id in makers {
-    if promotion.is_earned(grades, @grade_of(id), @showings_by(id)) { due.push(id) }
-  }
+  claim every id in result { promotion.is_earned(grades, @grade_of(id), @showings_by(id)) }
 
-  due.sorted()
+  makers = Set.of(@prints.all().values().map(print => print.maker_id))
+  makers.keys().sorted().filter(id => promotion.is_earned(grades, @grade_of(id), @showings_by(id)))
 }
 
 fn State.promote_all(edit self, occasion: Promotion) {
+  claim every id: Text { has_moved_fairly(old self, self, id) }
+
+  // Starting from a copy means that nobody can go up twice.
+  earlier = copy @careers
   for id in @due_promotion(@ladder) {
-    var career = @career_of(id)
-    career.promotions.push(occasion)
-    @careers.put(id, career)
+    invariant every other: Text { has_moved_fairly(old self, self, other) }
+
+    career = earlier.get(id) else Career {}
+    @careers.put(id, Career { ..career, promotions: career.promotions + [occasion] })
   }
 }

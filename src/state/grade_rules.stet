@@ -4,14 +4,17 @@ part of state
 fn check_grade_rules(before: State, after: State, edit tx: saved_state.Tx) {
   is_untouched =
     after.ladder == before.ladder and after.careers.all_changes(before.careers, (_, _, _) => false)
-  tx.guard_rule("only the secretary changes grades", roles.is_secretary(tx.role) or is_untouched)
+  kept_by_secretary =
+    tx.keeps_rule("only the secretary changes grades", roles.is_secretary(tx.role) or is_untouched)
+  proved require kept_by_secretary
 
   // So the grade that someone holds as a meeting closes is the one that they held on the night.
   tx.guard_rule("no grade changes during the judging", is_untouched or not after.is_judging())
 
   earned =
     after.careers.all_changes(before.careers, (id, _, _) => has_moved_fairly(before, after, id))
-  tx.guard_rule("a promotion is earned, and is never taken back", earned)
+  kept_earned = tx.keeps_rule("a promotion is earned, and is never taken back", earned)
+  proved require kept_earned
 
   grades_exist = after.careers.all().values().all(career => career.grade() <= after.ladder.top())
   tx.guard_rule("everyone's grade is one of the club's", is_untouched or grades_exist)

@@ -4,11 +4,14 @@ part of state
 fn check_meeting_rules(before: State, after: State, edit tx: saved_state.Tx) {
   by_secretary =
     after.meetings.all_changes(before.meetings, (_, _, _) => roles.is_secretary(tx.role))
-  tx.guard_rule("only the secretary changes a meeting", by_secretary)
+  kept_by_secretary = tx.keeps_rule("only the secretary changes a meeting", by_secretary)
+  proved require kept_by_secretary
 
   by_stages =
     after.meetings.all_changes(before.meetings, (_, was, now) => moves_by_stages(was, now))
-  tx.guard_rule("a meeting is fixed while it's judged, and for good once it closes", by_stages)
+  kept_by_stages =
+    tx.keeps_rule("a meeting is fixed while it's judged, and for good once it closes", by_stages)
+  proved require kept_by_stages
 
   in_order =
     after.meetings.all_changes(before.meetings, (id, _, now) => is_in_date_order(after, id, now))

@@ -3,32 +3,38 @@
 part of state
 
 fn check_print_rules(before: State, after: State, edit tx: saved_state.Tx) {
-  holds = after.prints.all_changes(before.prints, (_, was, now) => keeps_its_record(was, now))
-  tx.guard_rule("a result never changes", holds)
+  is_fixed = after.prints.all_changes(before.prints, (_, was, now) => keeps_its_record(was, now))
+  kept_fixed = tx.keeps_rule("a result never changes", is_fixed)
+  proved require kept_fixed
 
   true_results = after.prints.all_changes(
     before.prints,
     (_, was, now) => has_only_true_results(before, after, was, now),
   )
-  tx.guard_rule("a result is the judge's mark, in the grade held that night", true_results)
+  kept_true_results =
+    tx.keeps_rule("a result is the judge's mark, in the grade held that night", true_results)
+  proved require kept_true_results
 
   by_maker = after.prints.all_changes(
     before.prints,
     (_, was, now) => is_entered_by_maker(before, tx.user_id, was, now),
   )
-  tx.guard_rule("only its maker enters a print, before the judging", by_maker)
+  kept_by_maker = tx.keeps_rule("only its maker enters a print, before the judging", by_maker)
+  proved require kept_by_maker
 
   stays_in = after.prints.all_changes(
     before.prints,
     (_, was, now) => leaves_properly(after, tx.user_id, was, now),
   )
-  tx.guard_rule("only its maker withdraws a print, before the judging", stays_in)
+  kept_stays_in = tx.keeps_rule("only its maker withdraws a print, before the judging", stays_in)
+  proved require kept_stays_in
 
   by_judge = after.prints.all_changes(
     before.prints,
     (_, was, now) => is_marked_by_judge(after, tx.user_id, was, now),
   )
-  tx.guard_rule("only the judge marks a print, during the judging", by_judge)
+  kept_by_judge = tx.keeps_rule("only the judge marks a print, during the judging", by_judge)
+  proved require kept_by_judge
 
   impartial = after.prints.all_changes(before.prints, (_, _, now) => is_not_self_judged(now))
   tx.guard_rule("nobody judges their own print", impartial)
