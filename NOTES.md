@@ -42,5 +42,6 @@ Grades:
 - A meeting closes only when every print has a mark.
 - Until it closes, the secretary can go back to taking entries, which wipes the marks and remarks. Only then can the meeting be edited or canceled. Canceling gives its prints back untried.
 - Lowering a grade's points promotes whoever then has enough, and the secretary is shown who before it's saved. Raising them demotes nobody.
-- A grade can be added or removed only at the top, and one that somebody holds can't be removed.
+- A grade can be added or removed only at the top, and one can't be removed if somebody holds it or has shown a print in it.
+- The grades can't be changed while a past meeting is still waiting to be judged.
 - Someone who is disabled, or is no longer a member, leaves the standings. Their results stay.

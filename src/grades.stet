@@ -1,5 +1,6 @@
 // The club's grades, and the points that each of them takes.
 import calls { Edit, Seen }
+import time { Date }
 import unicode
 import server/backend { Now, ServerZone, Staff, Tx, User }
 import ../share/ladder { Ladder }
@@ -40,6 +41,7 @@ export mutation set(
   change: Edit<Ladder>,
 ) -> Ladder {
   check_not_judging(db)
+  check_nothing_overdue(db, today(now, zone))
   proposed = change.over(db.ladder)
   check_ladder(db, proposed)
   promoting.check_unchanged(
@@ -77,9 +79,16 @@ export mutation set_starting_grade(
   chosen
 }
 
-fn check_not_judging(db: State) {
+pub fn check_not_judging(db: State) {
   if db.is_judging() {
     fail calls.invalid("Grades can't change while a meeting is being judged. Close it first.")
+  }
+}
+
+// A promotion now would make that night's awards count toward a grade that wasn't held then.
+fn check_nothing_overdue(db: State, day: Date) {
+  if db.meetings.all().values().any(meeting => meeting.stage is :entering and meeting.date < day) {
+    fail calls.invalid("A past meeting hasn't been judged. Close, move or cancel it first.")
   }
 }
 
@@ -92,11 +101,9 @@ fn check_ladder(db: State, proposed: Ladder) {
     }
   }
 
-  for career in db.careers.all().values() {
-    if career.grade() > proposed.top() {
-      fail calls.invalid(
-        "“{db.ladder.name_of(career.grade())}” can't be removed, since someone holds it."
-      )
-    }
+  used = db.highest_grade_used()
+  if used > proposed.top() {
+    name = db.ladder.name_of(used)
+    fail calls.invalid("“{name}” can't be removed. Someone holds it, or has shown a print in it.")
   }
 }

@@ -1,7 +1,7 @@
 import test_tabs { css }
-import server/scenarios
+import server/scenarios { wait }
 import ../share/ladder { Step }
-import ./club { Club, new_club }
+import ./club { Club, in_2027, new_club }
 import ./main { play }
 import ./standings
 
@@ -103,7 +103,7 @@ test "the highest grade has nothing to need, and can't be removed from under its
     taller.steps.push(Step { name: "Fellow", points: 3 })
     _ = club.sue.send(setting(club, taller))
     expect club.sue.refusal(setting(club, two_grades(3)))
-      == "“Fellow” can't be removed, since someone holds it."
+      == "“Fellow” can't be removed. Someone holds it, or has shown a print in it."
   })
 }
 
@@ -152,5 +152,26 @@ test "a starting grade is one of the club's, for a member, and isn't set during 
     club.ann.enter(march, ["Owl"])
     club.start(march)
     expect club.sue.refusal(placing).contains("while a meeting is being judged")
+  })
+}
+
+test "a grade that a result refers to isn't removed, even if nobody holds it now" {
+  play(() => {
+    club = new_club()
+    _ = club.sue.send(Server.grades.set_starting_grade(club.ann.id, Edit.of(0, 4)))
+    _ = club.hold(3, club.jo, club.ann, [("Fog", :nothing)])
+    _ = club.sue.send(Server.grades.set_starting_grade(club.ann.id, Edit.of(4, 0)))
+    expect club.sue.refusal(setting(club, two_grades(3))).starts_with("“Master” can't be removed.")
+  })
+}
+
+test "the grades don't change between a meeting's night and its results" {
+  play(() => {
+    club = new_club()
+    _ = club.plan_on(in_2027(3, 1), club.jo)
+    _ = club.sue.send(setting(club, two_grades(9)))
+    wait(16h)
+    expect club.sue.refusal(setting(club, two_grades(1)))
+      .contains("A past meeting hasn't been judged.")
   })
 }

@@ -124,6 +124,13 @@ pub fn State.tally_of(self, member_id: Str) -> promotion.Tally {
   promotion.tally(@showings_by(member_id), @grade_of(member_id))
 }
 
+// The highest grade that anyone holds, or that a result refers to.
+pub fn State.highest_grade_used(self) -> Size {
+  held = @careers.all().values().map(career => career.grade())
+  shown_in = @prints.all().values().flat_map(print => print.showings).map(showing => showing.grade)
+  (held + shown_in).max() else 0
+}
+
 pub fn State.has_won(self, member_id: Str) -> Bool {
   @showings_by(member_id).any(showing => showing.award is not :nothing)
 }

@@ -208,7 +208,7 @@ test "a promotion is earned, and is never taken back" {
   expect not has_moved_fairly(promoted, sample_state(), "ann")
 }
 
-test "everyone's grade is one of the club's" {
+test "every grade that's in use is one of the club's" {
   expect broken_at_close(db => db.careers.put("bo", Career { starting_grade: 4 })) == ""
   expect broken_at_close(db => db.careers.put("bo", Career { starting_grade: 5 }))
     .contains("the club's")

@@ -16,8 +16,8 @@ fn check_grade_rules(before: State, after: State, edit tx: saved_state.Tx) {
   kept_earned = tx.keeps_rule("a promotion is earned, and is never taken back", earned)
   proved require kept_earned
 
-  grades_exist = after.careers.all().values().all(career => career.grade() <= after.ladder.top())
-  tx.guard_rule("everyone's grade is one of the club's", is_untouched or grades_exist)
+  grades_exist = is_untouched or after.highest_grade_used() <= after.ladder.top()
+  tx.guard_rule("every grade that's in use is one of the club's", grades_exist)
 }
 
 fn has_moved_fairly(before: State, after: State, member_id: Str) -> Bool {
