@@ -44,4 +44,5 @@ Grades:
 - Lowering a grade's points promotes whoever then has enough, and the secretary is shown who before it's saved. Raising them demotes nobody.
 - A grade can be added or removed only at the top, and one can't be removed if somebody holds it or has shown a print in it.
 - The grades can't be changed while a past meeting is still waiting to be judged.
+- A judge's invitation can't be withdrawn while they're booked.
 - Someone who is disabled, or is no longer a member, leaves the standings. Their results stay.

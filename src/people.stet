@@ -3,6 +3,7 @@
 //
 // Nothing here sets a password or an address, since whoever can do that can sign in as anyone, and
 // read what's private to them. People choose their own passwords, by a link that's mailed to them.
+import calls
 import fields
 import server/backend { After, Staff, Tx }
 import server/members
@@ -10,6 +11,7 @@ import server/password_reset
 import ./account
 import ./account { UserName }
 import ./account_mail
+import ./grades
 import ./roles
 import ./roles { Role }
 import ./state { database, State }
@@ -71,6 +73,16 @@ Invitation is backend.Change {
 // Removes someone who hasn't accepted, which ends their link and frees their address.
 export mutation withdraw(staff: Staff, edit db: State, edit tx: Tx, id: Text) {
   members.withdraw_invitation(edit tx, id, members.as_staff(staff), database)
+  if db.meetings.all().values().any(meeting => meeting.judge_id == id) {
+    fail calls.invalid("They're booked to judge a meeting. Book someone else first.")
+  }
+
+  // They may have been given a starting grade.
+  if db.careers.has(id) {
+    grades.check_not_judging(db)
+    db.careers.remove(id)
+  }
+
   db.names.remove(id)
 }
 

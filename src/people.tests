@@ -1,8 +1,11 @@
 import test_tabs { open_tab }
 import server/scenarios { TestClient, anonymous, checkpoint }
+import ../share/ladder
 import ./account { mailed_code, signed_in }
+import ./club
 import ./main { play }
 import ./people
+import ./planning
 import ./reset
 import ./roles { Role }
 
@@ -58,5 +61,22 @@ test "a secretary can disable another, even the first, but not themselves" with 
     ann.send(Server.people.set_disabled(id_of(ann, "admin"), true))
     expect first.send(Server.people.list()) fails e and e.kind is :signed_out
     expect ann.send(Server.people.set_disabled(ann_id, true)) fails e and e.kind is :forbidden
+  })
+}
+
+test "withdrawing an invitation leaves no meeting or grade with a nameless person" with scenarios {
+  play(() => {
+    sue = club.secretary()
+    sue.send(Server.people.invite("Jo", "jo@example.com", :judge))
+    sue.send(Server.people.invite("Cy", "cy@example.com", :member))
+    (jo_id, cy_id) = (id_of(sue.client, "jo"), id_of(sue.client, "cy"))
+    _ = sue.send(Server.planning.schedule(planning.Plan { date: club.in_2027(3), judge_id: jo_id }))
+    expect sue.refusal(Server.people.withdraw(jo_id)).contains("booked to judge")
+
+    _ = sue.send(Server.grades.set_starting_grade(cy_id, calls.Edit.of(0, 4)))
+    sue.send(Server.people.withdraw(cy_id))
+    shorter = ladder.Ladder { lowest: "Novice", steps: [ladder.Step { name: "Expert", points: 5 }] }
+    expect sue.refusal(Server.grades.set(calls.Seen.of([]), calls.Edit.of(ladder.usual(), shorter)))
+      == ""
   })
 }
