@@ -7,7 +7,7 @@ The brief leaves these open. Each says what the app does today.
 2. **Can a judge recognize a second try?** Results name makers, so an old result would give a second try away. Its maker is therefore hidden again, in every old result, until the new meeting closes. A judge may still remember it. The app allows a second try before the same judge, and warns the maker.
 3. **When are two prints the same picture?** When one maker gives them the same title, apart from case and spacing. The app can't tell that a picture has come back under a new title, or that two judges' accounts are one person.
 4. **What about members who had a grade before the app?** The secretary can set a member's starting grade until their first award. It's the only way up that isn't earned here, and their page says so.
-5. **May the secretary compete?** Yes, so they see no more of makers or marks than any other member does.
+5. **May the secretary compete?** Yes, so they see no more of makers or marks than any other member does. The one exception is that if they make a member a judge and try to book them, they're told if that person has a print in the meeting.
 
 ## Rules that always hold
 Who may do what:
@@ -31,10 +31,10 @@ Grades:
 - An award counts only toward the grade that its maker held on the night. Spare points never carry upward.
 - Promotion takes the next grade's points, and awards from at least two judges, all won in the present grade.
 - Whoever has those is promoted at once, by one grade. Nobody loses a promotion.
-- Meetings are judged one at a time, in date order, and no grade or target changes while one is being judged.
+- Meetings are judged one at a time, each only once every earlier one has closed. No grade or target changes while one is being judged.
 
 ## Other rules
-- The club has at most one meeting on a date. A new date can't be in the past, or before a meeting that has been judged.
+- The club has at most one meeting on a date. A new date can't be in the past, or before a meeting that's being judged.
 - A meeting takes entries until its date is over, by the server's time zone, or until the secretary starts the judging, which they may do early.
 - The secretary sets how many prints each member may bring to a meeting. Lowering that removes no entry.
 - Prints are numbered in the order of their titles, so a number says nothing about who entered it, or when.

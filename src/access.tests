@@ -58,10 +58,10 @@ fn set_up_users(name: Str) -> Customer {
   club = Club { sue, ann: member, bo: member, jo: judge, kit: judge }
   turn = if name == access_test.names[0] { 0 } else { 1 }
   _ = sue.send(Server.grades.set_starting_grade(member.id, calls.Edit.of(0, 1)))
-  hold_with_remark(club, in_2027(3, 1 + 2 * turn), "A study of the {name}")
+  make_and_undo_mistakes(club, in_2027(3, 1 + turn))
+  hold_with_remark(club, in_2027(3, 1 + turn), "A study of the {name}")
   next = club.plan(8 + turn, judge)
   member.enter(next, ["The {name} at dawn"])
-  make_and_undo_mistakes(club, in_2027(3, 2 + 2 * turn))
   _ = member.send(Server.entries.mine(next))
 
   Customer {

@@ -97,7 +97,7 @@ test "once the judging starts, the entries and the meeting are fixed" {
       Server.planning.change(march, calls.Edit.of(was, Plan { ..was, judge_id: club.kit.id }))
     expect club.sue.refusal(new_judge).contains("is being judged")
     expect club.sue.refusal(Server.planning.schedule(Plan { date: in_2027(3, 5) }))
-      .contains("after the last meeting")
+      .contains("after the meeting that's being judged")
   })
 }
 

@@ -102,8 +102,8 @@ fn check_date(db: State, date: Date, day: Date) {
       fail calls.invalid("There's already a meeting on that date.", field: "date")
     }
 
-    if other.date > date and other.stage is not :entering {
-      fail calls.invalid("Choose a date after the last meeting that was judged.", field: "date")
+    if other.date > date and other.stage is :judging {
+      fail calls.invalid("Choose a date after the meeting that's being judged.", field: "date")
     }
   }
 }

@@ -84,3 +84,14 @@ test "a screen that's out of date neither overwrites a meeting nor cancels it" {
     expect club.sue.send(Server.planning.cancel(seen)) fails e and e.code == "changed_elsewhere"
   })
 }
+
+test "a meeting that was judged under a mistyped year doesn't block the calendar" {
+  play(() => {
+    club = new_club()
+    mistyped = club.plan_on(Date.of(2072, 3, 1) else never, club.jo)
+    club.ann.enter(mistyped, ["Owl"])
+    club.judge(mistyped, club.jo, [("Owl", :gold)])
+    april = club.hold(4, club.kit, club.ann, [("Fox", :gold)])
+    expect club.seen(april).value.status is :closed
+  })
+}

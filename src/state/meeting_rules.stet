@@ -34,12 +34,14 @@ fn moves_by_stages(old_meeting: Meeting?, new_meeting: Meeting?) -> Bool {
   }
 }
 
-// Of any two meetings, the later one is still taking entries unless the earlier one has closed.
+// No two meetings share a date, and one is only judged once every earlier one has closed.
 fn is_in_date_order(db: State, id: Str, meeting: Meeting?) -> Bool {
   one = meeting else return true
   db.meetings.all().to_list().all(((other_id, other)) => {
-    other_id == id
-      or (one.date < other.date and (one.stage is :closed or other.stage is :entering))
-      or (other.date < one.date and (other.stage is :closed or one.stage is :entering))
+    other_id == id or may_precede(one, other) or may_precede(other, one)
   })
+}
+
+fn may_precede(earlier: Meeting, later: Meeting) -> Bool {
+  earlier.date < later.date and (earlier.stage is :closed or later.stage is not :judging)
 }
