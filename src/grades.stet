@@ -65,11 +65,11 @@ export mutation set_starting_grade(
     fail calls.not_found("There's no such member.")
   }
 
-  career = db.career_of(member_id)
-  if db.has_won(member_id) or not career.promotions.is_empty() {
+  if not is_just_starting(db, member_id) {
     fail calls.invalid("They've won an award, so their grade now changes only by promotion.")
   }
 
+  career = db.career_of(member_id)
   chosen = grade.over(career.starting_grade)
   if not (0 <= chosen <= db.ladder.top()) {
     fail calls.invalid("That isn't one of the club's grades.")
@@ -79,7 +79,19 @@ export mutation set_starting_grade(
   chosen
 }
 
-pub fn check_not_judging(db: State) {
+// For someone whose invitation is withdrawn.
+pub fn forget_starting_grade(edit db: State, member_id: Str) {
+  if db.careers.has(member_id) and is_just_starting(db, member_id) {
+    check_not_judging(db)
+    db.careers.remove(member_id)
+  }
+}
+
+fn is_just_starting(db: State, member_id: Str) -> Bool {
+  not db.has_won(member_id) and db.career_of(member_id).promotions.is_empty()
+}
+
+fn check_not_judging(db: State) {
   if db.is_judging() {
     fail calls.invalid("Grades can't change while a meeting is being judged. Close it first.")
   }

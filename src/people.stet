@@ -77,12 +77,7 @@ export mutation withdraw(staff: Staff, edit db: State, edit tx: Tx, id: Text) {
     fail calls.invalid("They're booked to judge a meeting. Book someone else first.")
   }
 
-  // They may have been given a starting grade.
-  if db.careers.has(id) {
-    grades.check_not_judging(db)
-    db.careers.remove(id)
-  }
-
+  grades.forget_starting_grade(edit db, id)
   db.names.remove(id)
 }
 
