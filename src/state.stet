@@ -73,7 +73,8 @@ pub type State {
 
   // By user id. Show these to others, and not email addresses.
   pub names: store.Table<Text, UserName> = store.Table(),
-  // by id
+
+  // By id.
   pub meetings: store.Table<Text, Meeting, store.InMemory, MeetingIndexes> = store.Table(),
   pub careers: store.Table<Text, Career> = store.Table(),  // by user id, once they've moved up
 
