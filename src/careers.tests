@@ -1,7 +1,10 @@
+import calls
 import test_tabs { css }
-import server/scenarios
+import server/scenarios { becomes_true }
 import ./club { new_club }
+import ./grades
 import ./main { play }
+import ./results
 
 with scenarios
 
@@ -37,5 +40,25 @@ test "a member's page is only for members, and only for someone who exists" {
     club = new_club()
     expect club.jo.send(Server.careers.of_member(club.ann.id)) fails e and e.kind is :forbidden
     expect club.ann.refusal(Server.careers.of_member("nobody")) == "There's no such member."
+  })
+}
+
+test "promotions from a later starting grade are named rightly, on screens that are already open"
+    with test_tabs {
+  play(() => {
+    club = new_club()
+    _ = club.sue.send(Server.grades.set_starting_grade(club.ann.id, calls.Edit.of(0, 1)))
+    _ = club.hold(3, club.jo, club.ann, [("Owl", :gold), ("Fox", :gold), ("Hare", :gold)])
+    (page, table) =
+      (club.ann.client.open_tab("/members/{club.ann.id}"), club.bo.client.open_tab("/standings"))
+    april = club.hold(4, club.kit, club.ann, [("Pier", :gold)])
+
+    expect club.bo.send(Server.results.of_meeting(april)).promoted.map(it => it.grade)
+      == ["Advanced"]
+    expect becomes_true(
+      15s,
+      () => page.is_visible("Started as Intermediate → Advanced on Apr 10, 2027"),
+    )
+    expect becomes_true(15s, () => table.is_visible("Advanced"))
   })
 }

@@ -2,7 +2,7 @@ import tasks
 import test_tabs { css }
 import server/scenarios { kill, start, wait }
 import ./club { in_2027, new_club }
-import ./main { play }
+import ./main { play, play_in }
 import ./people
 import ./planning { Plan }
 
@@ -20,6 +20,7 @@ test "a member enters prints up to the meeting's limit, and withdraws one" with 
     }
 
     expect tab.texts(css("#own-entries cite")) == ["Heron", "Low tide"]
+    expect tab.texts(css(".titles cite")) == ["Heron", "Low tide", "Not Ann's"]
     expect tab.has_text(css("#places-left"), "room for 1 more print.")
     tab.type("Title of a print", "Pier")
     tab.click("Enter")
@@ -42,6 +43,8 @@ test "a print is in one meeting at a time, however its title is typed" {
     expect club.ann.refusal(Server.entries.enter(april, "low tide"))
       == "“Low tide” is entered in another meeting."
 
+    expect club.ann.send(Server.entries.mine(april)).second_tries.is_empty()
+
     // Someone else's print may have the same title.
     club.bo.enter(march, ["Low tide"])
     club.sue.send(Server.planning.cancel(club.seen(march)))
@@ -55,6 +58,17 @@ test "a meeting takes entries until its day is over" {
     club = new_club()
     tonight = club.sue.send(Server.planning.schedule(Plan { date: in_2027(3, 1) }))
     wait(14h)
+    club.ann.enter(tonight, ["Just in time"])
+    wait(1h)
+    expect club.ann.refusal(Server.entries.enter(tonight, "Too late")).contains("date has passed")
+  })
+}
+
+test "that day is the club's, and not Greenwich's" {
+  play_in("EST5", () => {
+    club = new_club()
+    tonight = club.plan_on(in_2027(3, 1), club.jo)
+    wait(19h)
     club.ann.enter(tonight, ["Just in time"])
     wait(1h)
     expect club.ann.refusal(Server.entries.enter(tonight, "Too late")).contains("date has passed")

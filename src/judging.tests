@@ -39,6 +39,9 @@ test "the judge marks numbered titles, and can change their mind" with test_tabs
     tab.click("Gold: number 1")
     expect tab.has_text(css(".desk"), "1 print left to mark.")
     expect club.jo.marks(march) == [none, :silver, :gold]
+    for button in ["No award: number 1", "Not here: number 3"] { tab.click(button) }
+    expect tab.texts(css("#given .award")) == ["0 gold", "1 silver"]
+    expect tab.has_text(css(".desk"), "Every print has a mark.")
   })
 }
 
