@@ -18,13 +18,13 @@ Any secretary can demote or disable any other.
 ## What's proved, and what's tested
 
 These are proved for every mutation, including any that's added later (`State.rules`):
-- Only a print's maker enters or withdraws it, and only before the judging. Only the meeting's judge gives a mark or a remark, and only during the judging.
+- Only a print's maker enters or withdraws it, and only before the judging, unless its meeting is canceled. Only the meeting's judge gives a mark or a remark, and only during the judging. Reopening the entries can only wipe them.
 - A result has the judge's mark, and the grade that its maker held just before the meeting closed. It never changes afterward, and neither does a closed meeting.
-- A promotion is by one grade, takes that grade's points and awards from two judges, all won in the grade below, and is never taken back. Finding a member's results to add up is only tested, and so is that everyone who has earned a promotion gets it.
+- A promotion is by one grade, takes that grade's points and awards from two judges, all won in the grade below, and is never taken back. The only other change to a member's grade is to their starting one, before their first award. Finding a member's results to add up is only tested, and so is that everyone who has earned a promotion gets it.
 - Only the secretary changes meetings and grades.
 
 These are proved of single functions and types:
-- A saved print can't be entered again once it has won or been shown twice. Telling from a title that it's the same print is only tested.
+- The type of a saved print has no room for an entry once it has won or been shown twice, and a second try is otherwise allowed if the print isn't in another meeting. Telling from a title that it's the same print is only tested.
 - A gold is 2 points and a silver 1, and awards from other grades add nothing.
 - The functions that hand out a print's past results leave out its maker while it's entered again, except to that maker. Those for a meeting's wall and results give a pending mark only to the judge, and a remark only to the judge or the maker.
 

@@ -18,3 +18,6 @@ pub table Mark.award(self) -> Award? {
   :nothing => some(:nothing)
   :absent  => none
 }
+
+// Closing a meeting and the rule that checks it both use that table, so it has a claim of its own.
+claim every mark: Mark { (mark.award()?.name else "absent") == mark.name }

@@ -12,6 +12,7 @@
 .brand { font-family: var(--font-heading); font-size: 1.2rem }
 h1 { font-size: 2rem }
 h2 { font-family: var(--font-heading); font-size: 1.4rem }
+form.card { align-content: start }
 
 /* Signing in */
 .welcome { display: flex; flex-wrap: wrap; align-items: center; gap: 2rem 4rem; min-height: 80dvh; align-content: center }

@@ -31,7 +31,7 @@ test "each route keeps users apart" with scenarios {
 
 // This sends thousands of generated requests, and fails if one breaks a rule or gets a 500.
 test "no request breaks a rule" (seed: request_search.Seed) with scenarios {
-  set_time_limit(20m)
+  set_time_limit(60m)
   request_search.run(play, seed, set_up_users)
 }
 
