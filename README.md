@@ -24,7 +24,7 @@ These are proved for every mutation, including any that's added later (`State.ru
 - Only the secretary changes meetings and grades.
 
 These are proved of single functions and types:
-- The type of a saved print has no room for an entry once it has won or been shown twice, and a second try is otherwise allowed if the print isn't in another meeting. Telling from a title that it's the same print is only tested.
+- The type of a saved print has no room for an entry once it has won or been shown twice. The check on a second try passes any other print that isn't already entered. Telling from a title that it's the same print is only tested.
 - A gold is 2 points and a silver 1, and awards from other grades add nothing.
 - The functions that hand out a print's past results leave out its maker while it's entered again, except to that maker. Those for a meeting's wall and results give a pending mark only to the judge, and a remark only to the judge or the maker.
 
