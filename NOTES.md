@@ -37,7 +37,7 @@ Grades:
 - The club has at most one meeting on a date. A new date can't be in the past, or before a meeting that's being judged.
 - A meeting takes entries until its date is over, by the server's time zone, or until the secretary starts the judging, which they may do early.
 - The secretary sets how many prints each member may bring to a meeting. Lowering that removes no entry.
-- Prints are numbered in the order of their titles, so a number says nothing about who entered it, or when.
+- Prints are numbered in the order of their titles, and each meeting draws lots for those that tie. So a number says nothing about who entered a print, or when.
 - A judge can mark a print "Not here". That doesn't use up a try.
 - A meeting closes only when every print has a mark.
 - Until it closes, the secretary can go back to taking entries, which wipes the marks and remarks. Only then can the meeting be edited or canceled. Canceling gives its prints back untried.

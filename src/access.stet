@@ -104,7 +104,7 @@ pub data Shown { title: Text, award: Award, is_second_try: Bool, credit: Credit?
 // In the order of their titles. There are none until the meeting has closed.
 pub fn State.results_for(self, who: Viewer, meeting_id: Str) -> List<Shown> {
   _ = @meeting_for(who, meeting_id)
-  rows = by_title(@prints.all_with_key(it => it.shown_in, meeting_id).to_list())
+  rows = as_hung(meeting_id, @prints.all_with_key(it => it.shown_in, meeting_id).to_list())
   rows.filter_map(((_, print)) => who.shown(print, meeting_id))
 }
 
@@ -154,8 +154,18 @@ fn Viewer.may_know_maker(self, print: Print) -> Bool {
 }
 
 fn State.running_order(self, meeting_id: Str) -> List<(Text, Print)> {
-  by_title(@prints.all_with_key(it => it.entered_in, meeting_id).to_list())
+  as_hung(meeting_id, @prints.all_with_key(it => it.entered_in, meeting_id).to_list())
 }
+
+// A meeting's prints hang in the order of their titles, and lots are drawn for a tie. Left as they
+// come, they'd be in the order that they were entered.
+fn as_hung(meeting_id: Str, rows: [(Text, Print)]) -> List<(Text, Print)> {
+  rows.sorted_by(((id, print)) => (text_order.sort_key(print.title), lot(meeting_id, id)))
+}
+
+// Part of a print's id is random, and only its maker is told it, so nobody can work out a draw.
+// Each meeting has a new one, or a first try's result would say which of two second tries is whose.
+fn lot(meeting_id: Str, print_id: Str) -> [u8; 32] { sha256.sha256("{meeting_id} {print_id}") }
 
 fn by_title(rows: [(Text, Print)]) -> List<(Text, Print)> {
   rows.sorted_by(((_, print)) => text_order.sort_key(print.title))

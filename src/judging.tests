@@ -70,6 +70,67 @@ test "a member sees the numbers of their own prints, and nobody's marks" with te
   })
 }
 
+// The numbers that Ann's Fog gets in 20 meetings, in each of which she enters just before Bo.
+fn anns_numbers(club: Club, bos_title: entries.Title) -> List<Int> {
+  var numbers = Set<Int>()
+  for day in 1..=20 {
+    id = club.plan_on(in_2027(4, day), club.jo)
+    club.ann.enter(id, ["Fog"])
+    club.bo.enter(id, [bos_title])
+    for print in club.ann.send(Server.judging.wall(id)) {
+      if print.is_mine { _ = numbers.add(print.number) }
+    }
+
+    club.sue.send(Server.planning.cancel(club.seen(id)))
+  }
+
+  numbers.keys().sorted()
+}
+
+test "of two prints whose titles tie, the first to be entered may get either number" {
+  bos_title: entries.Title = each("Fog", "fóg")
+  play(() => { expect anns_numbers(new_club(), bos_title) == [1, 2] })
+}
+
+test "two second tries whose titles tie don't keep the order of their first" {
+  play(() => {
+    club = new_club()
+    march = club.plan(3, club.jo)
+    for maker in [copy club.ann, copy club.bo] { maker.enter(march, ["Fog"]) }
+    club.start(march)
+    for number in 1..=2 {
+      club.jo.send(Server.judging.mark(Place { meeting_id: march, number, title: "Fog" }, :nothing))
+    }
+
+    club.sue.send(Server.night.close(club.seen(march)))
+    expect anns_numbers(club, "Fog") == [1, 2]
+  })
+}
+
+test "a mark goes to the print whose maker was told that number, though others have its title" {
+  play(() => {
+    club = new_club()
+    march = club.plan(3, club.jo)
+    awards = [
+      (copy club.ann, Mark.gold),
+      (copy club.bo, Mark.silver),
+      (copy club.sue, Mark.nothing),
+    ]
+    for (maker, _) in awards { maker.enter(march, ["Fog"]) }
+    club.start(march)
+    for (maker, given) in awards {
+      own = maker.send(Server.judging.wall(march)).filter(print => print.is_mine)
+      expect own.size == 1
+      place = Place { meeting_id: march, number: own[0].number, title: "Fog" }
+      club.jo.send(Server.judging.mark(place, given))
+    }
+
+    club.sue.send(Server.night.close(club.seen(march)))
+    expect club.jo.send(Server.results.of_meeting(march)).placings.map(it => it.maker?.name)
+      == ["Ann", "Bo", "Club Secretary"]
+  })
+}
+
 test "only the meeting's judge marks, and only while it's being judged" {
   play(() => {
     club = new_club()

@@ -8,6 +8,7 @@ part state/print_changes
 part state/print_rules
 
 import calls
+import sha256
 import time { Date }
 import extra/text_order
 import server/backend { Staff, User }
