@@ -32,6 +32,7 @@ Grades:
 - Promotion takes the next grade's points, and awards from at least two judges, all won in the present grade.
 - Whoever has those is promoted at once, by one grade. Nobody loses a promotion.
 - Meetings are judged one at a time, each only once every earlier one has closed. No grade or target changes while one is being judged.
+- Nor does one change once a meeting's date is over and until it closes, apart from the promotions won at an earlier meeting that's closed meanwhile.
 
 ## Other rules
 - The club has at most one meeting on a date. A new date can't be in the past, or before a meeting that's being judged.
@@ -43,6 +44,5 @@ Grades:
 - Until it closes, the secretary can go back to taking entries, which wipes the marks and remarks. Only then can the meeting be edited or canceled. Canceling gives its prints back untried.
 - Lowering a grade's points promotes whoever then has enough, and the secretary is shown who before it's saved. Raising them demotes nobody.
 - A grade can be added or removed only at the top, and one can't be removed if somebody holds it or has shown a print in it.
-- The grades can't be changed while a past meeting is still waiting to be judged.
-- A judge's invitation can't be withdrawn while they're booked.
+- A judge's invitation can't be withdrawn while they're booked. Nor can that of a member who has been given a starting grade, while grades can't change.
 - Someone who is disabled, or is no longer a member, leaves the standings. Their results stay.

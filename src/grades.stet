@@ -40,8 +40,7 @@ export mutation set(
   promoting: Seen<List<Mover>>,
   change: Edit<Ladder>,
 ) -> Ladder {
-  check_not_judging(db)
-  check_nothing_overdue(db, today(now, zone))
+  check_no_results_awaited(db, today(now, zone))
   proposed = change.over(db.ladder)
   check_ladder(db, proposed)
   promoting.check_unchanged(
@@ -57,10 +56,12 @@ export mutation set_starting_grade(
   _: Staff,
   edit db: State,
   edit tx: Tx,
+  now: Now,
+  zone: ServerZone,
   member_id: Text,
   grade: Edit<Int>,
 ) -> Int {
-  check_not_judging(db)
+  check_no_results_awaited(db, today(now, zone))
   if not roles.is_member(tx.members.get(member_id)?.role else 0) {
     fail calls.not_found("There's no such member.")
   }
@@ -80,9 +81,9 @@ export mutation set_starting_grade(
 }
 
 // For someone whose invitation is withdrawn.
-pub fn forget_starting_grade(edit db: State, member_id: Str) {
+pub fn forget_starting_grade(edit db: State, member_id: Str, day: Date) {
   if db.careers.has(member_id) and is_just_starting(db, member_id) {
-    check_not_judging(db)
+    check_no_results_awaited(db, day)
     db.careers.remove(member_id)
   }
 }
@@ -91,14 +92,13 @@ fn is_just_starting(db: State, member_id: Str) -> Bool {
   not db.has_won(member_id) and db.career_of(member_id).promotions.is_empty()
 }
 
-fn check_not_judging(db: State) {
+// A change now would make that night's awards count toward a grade that wasn't held then. This goes
+// for every member alike, or a refusal would tell the secretary who has a print in the meeting.
+fn check_no_results_awaited(db: State, day: Date) {
   if db.is_judging() {
     fail calls.invalid("Grades can't change while a meeting is being judged. Close it first.")
   }
-}
 
-// A promotion now would make that night's awards count toward a grade that wasn't held then.
-fn check_nothing_overdue(db: State, day: Date) {
   if db.meetings.all().values().any(meeting => meeting.stage is :entering and meeting.date < day) {
     fail calls.invalid("A past meeting hasn't been judged. Close, move or cancel it first.")
   }

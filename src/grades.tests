@@ -2,7 +2,8 @@ import test_tabs { css }
 import server/scenarios { wait }
 import ../share/ladder { Step }
 import ./club { Club, in_2027, new_club }
-import ./main { play }
+import ./main { play, play_in }
+import ./results
 import ./standings
 
 with scenarios
@@ -173,5 +174,40 @@ test "the grades don't change between a meeting's night and its results" {
     wait(16h)
     expect club.sue.refusal(setting(club, two_grades(1)))
       .contains("A past meeting hasn't been judged.")
+  })
+}
+
+test "a starting grade doesn't change between a meeting's night and its results" {
+  play(() => {
+    club = new_club()
+    tonight = club.plan_on(in_2027(3, 1), club.jo)
+    club.ann.enter(tonight, ["Owl"])
+    wait(16h)
+
+    // Bo has no print in it, but to treat him differently would tell the secretary who has.
+    for member_id in [club.ann.id, club.bo.id] {
+      expect club.sue.refusal(Server.grades.set_starting_grade(member_id, Edit.of(0, 2)))
+        == "A past meeting hasn't been judged. Close, move or cancel it first."
+    }
+
+    club.judge(tonight, club.jo, [("Owl", :gold)])
+    expect club.bo.send(Server.results.of_meeting(tonight)).placings[0].maker?.grade == "Novice"
+    expect club.sue.refusal(Server.grades.set_starting_grade(club.bo.id, Edit.of(0, 2))) == ""
+  })
+}
+
+// Scenes start at 09:00 UTC, which is 23:00 in the first zone and 01:00 in the second.
+test "the grades are fixed from the club's midnight, and not from Greenwich's" {
+  (time_zone, until_midnight) = each(("LINT-14", 1h), ("PST8", 23h))
+  play_in(time_zone, () => {
+    club = new_club()
+    _ = club.plan_on(in_2027(3, 1), club.jo)
+    wait(until_midnight - 10m)
+    _ = club.sue.send(setting(club, two_grades(9)))
+    _ = club.sue.send(Server.grades.set_starting_grade(club.ann.id, Edit.of(0, 1)))
+    wait(10m)
+    expect club.sue.refusal(setting(club, two_grades(1))).starts_with("A past meeting")
+    expect club.sue.refusal(Server.grades.set_starting_grade(club.ann.id, Edit.of(1, 0)))
+      .starts_with("A past meeting")
   })
 }

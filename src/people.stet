@@ -5,13 +5,14 @@
 // read what's private to them. People choose their own passwords, by a link that's mailed to them.
 import calls
 import fields
-import server/backend { After, Staff, Tx }
+import server/backend { After, Now, ServerZone, Staff, Tx }
 import server/members
 import server/password_reset
 import ./account
 import ./account { UserName }
 import ./account_mail
 import ./grades
+import ./meetings { today }
 import ./roles
 import ./roles { Role }
 import ./state { database, State }
@@ -71,13 +72,20 @@ Invitation is backend.Change {
 }
 
 // Removes someone who hasn't accepted, which ends their link and frees their address.
-export mutation withdraw(staff: Staff, edit db: State, edit tx: Tx, id: Text) {
+export mutation withdraw(
+  staff: Staff,
+  edit db: State,
+  edit tx: Tx,
+  now: Now,
+  zone: ServerZone,
+  id: Text,
+) {
   members.withdraw_invitation(edit tx, id, members.as_staff(staff), database)
   if db.meetings.all().values().any(meeting => meeting.judge_id == id) {
     fail calls.invalid("They're booked to judge a meeting. Book someone else first.")
   }
 
-  grades.forget_starting_grade(edit db, id)
+  grades.forget_starting_grade(edit db, id, today(now, zone))
   db.names.remove(id)
 }
 

@@ -1,5 +1,5 @@
 import test_tabs { open_tab }
-import server/scenarios { TestClient, anonymous, checkpoint }
+import server/scenarios { TestClient, anonymous, checkpoint, wait }
 import ../share/ladder
 import ./account { mailed_code, signed_in }
 import ./club
@@ -78,5 +78,22 @@ test "withdrawing an invitation leaves no meeting or grade with a nameless perso
     shorter = ladder.Ladder { lowest: "Novice", steps: [ladder.Step { name: "Expert", points: 5 }] }
     expect sue.refusal(Server.grades.set(calls.Seen.of([]), calls.Edit.of(ladder.usual(), shorter)))
       == ""
+  })
+}
+
+test "an invitation that has a grade isn't withdrawn while a past meeting awaits its results"
+    with scenarios {
+  play(() => {
+    sue = club.secretary()
+    for name in ["cy", "di"] {
+      sue.send(Server.people.invite("Someone", "{name}@example.com", :member))
+    }
+
+    (cy_id, di_id) = (id_of(sue.client, "cy"), id_of(sue.client, "di"))
+    _ = sue.send(Server.grades.set_starting_grade(cy_id, calls.Edit.of(0, 4)))
+    _ = sue.send(Server.planning.schedule(planning.Plan { date: club.in_2027(3, 1) }))
+    wait(16h)
+    expect sue.refusal(Server.people.withdraw(cy_id)).starts_with("A past meeting")
+    expect sue.refusal(Server.people.withdraw(di_id)) == ""
   })
 }
