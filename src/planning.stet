@@ -93,6 +93,14 @@ fn check_not_started(meeting: Meeting) {
 }
 
 fn check_date(db: State, date: Date, day: Date) {
+  claim if succeeds {
+    every id: Text {
+      if db.meetings.row(id) is some(other) {
+        other.date < date or (other.date > date and other.stage is not :judging)
+      }
+    }
+  }
+
   if date < day {
     fail calls.invalid("That date has already passed.", field: "date")
   }

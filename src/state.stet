@@ -96,7 +96,11 @@ pub fn State.grade_of(self, member_id: Str) -> Size {
 
 fn State.stage_of(self, meeting_id: Str) -> Stage? { @meetings.get(meeting_id)?.stage }
 
-pub fn State.is_judging(self) -> Bool { @meetings.count_by(it => it.stage, Int(Stage.judging)) > 0 }
+pub fn State.is_judging(self) -> Bool {
+  claim result == any id: Text { @meetings.row(id)?.stage == :judging }
+
+  @meetings.count_by(it => it.stage, Int(Stage.judging)) > 0
+}
 
 pub fn State.entry_count(self, meeting_id: Str) -> Int {
   @prints.count_by(it => it.entered_in, meeting_id)
@@ -170,5 +174,16 @@ pub State is saved_state.Stored {
     check_meeting_rules(before, after, edit tx)
     check_print_rules(before, after, edit tx)
     check_grade_rules(before, after, edit tx)
+  }
+
+  // This runs after `rules`, and at a start, on the rows that another build saved.
+  fn invariants(before: State, after: State, edit checks: saved_state.Checks) {
+    // Other proofs rely on an orderly calendar. Every change is proved to keep one, so all that's
+    // left to test is one that another build saved, which is when `before` is empty.
+    in_order = before.meetings.size() > 0 or after.is_calendar_in_order()
+    checks.guard_rule("the saved meetings are in date order", in_order)
+    proved require if before.has_orderly_calendar() and in_order and checks.have_passed() {
+      after.has_orderly_calendar()
+    }
   }
 }

@@ -97,6 +97,20 @@ test "meetings are judged one at a time, in date order" {
   expect broken_rule("sue", db => db.meetings.put("extra", extra)).contains("date order")
 }
 
+test "a start refuses a saved calendar that's out of order" {
+  var db = sample_state()
+  expect db.is_calendar_in_order()
+  db.meetings.put(
+    "extra",
+    each(
+      meeting_on("2027-04-01", "jo", :entering),
+      meeting_on("2027-05-12", "jo", :entering),
+      meeting_on("2027-04-20", "jo", :judging),
+    ),
+  )
+  expect not db.is_calendar_in_order()
+}
+
 test "no print is left waiting for a meeting that's over" {
   expect broken_rule("sue", db => db.meetings.remove("may")).contains("left waiting")
   expect broken_rule("sue", db => set_stage(edit db, "april", :closed)).contains("left waiting")

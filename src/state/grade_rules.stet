@@ -9,7 +9,11 @@ fn check_grade_rules(before: State, after: State, edit tx: saved_state.Tx) {
   proved require kept_by_secretary
 
   // So the grade that someone holds as a meeting closes is the one that they held on the night.
-  tx.guard_rule("no grade changes during the judging", is_untouched or not after.is_judging())
+  not_mid_judging = is_untouched or not after.is_judging()
+  tx.guard_rule("no grade changes during the judging", not_mid_judging)
+  if not tx.skips_proof {
+    proved require if before.has_orderly_calendar() { not_mid_judging }
+  }
 
   earned =
     after.careers.all_changes(before.careers, (id, _, _) => has_moved_fairly(before, after, id))

@@ -16,12 +16,40 @@ fn check_meeting_rules(before: State, after: State, edit tx: saved_state.Tx) {
   in_order =
     after.meetings.all_changes(before.meetings, (id, _, now) => is_in_date_order(after, id, now))
   tx.guard_rule("meetings are judged one at a time, in date order", in_order)
+  if not tx.skips_proof {
+    proved require if before.has_orderly_calendar() { after.has_orderly_calendar() }
+  }
 
   none_stranded = after.meetings.all_changes(before.meetings, (id, _, now) => {
     now?.stage is some(:entering | :judging) or after.entry_count(id) == 0
   })
 
   tx.guard_rule("no print is left waiting for a meeting that's over", none_stranded)
+}
+
+// No two meetings share a date, and every meeting before one that's being judged has closed.
+spec fn State.has_orderly_calendar(self) -> Bool {
+  every one_id: Text {
+    every other_id: Text {
+      if one_id != other_id
+          and @meetings.row(one_id) is some(one)
+          and @meetings.row(other_id) is some(other) {
+        one.date != other.date
+          and (if one.date < other.date and other.stage is :judging { one.stage is :closed })
+      }
+    }
+  }
+}
+
+pub proof fn new_calendar_is_orderly() { claim State {}.has_orderly_calendar() }
+
+fn State.is_calendar_in_order(self) -> Bool {
+  claim if result { @has_orderly_calendar() }
+
+  rows = @meetings.all().to_list()
+  rows.all(((one_id, one)) => rows.all(((other_id, other)) => {
+    other_id == one_id or may_precede(one, other) or may_precede(other, one)
+  }))
 }
 
 fn moves_by_stages(old_meeting: Meeting?, new_meeting: Meeting?) -> Bool {
