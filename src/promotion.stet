@@ -32,6 +32,12 @@ spec fn has_two_judges(showings: [Showing], grade: Size) -> Bool {
   }
 }
 
+pub spec fn has_earned(grades: Ladder, grade: Size, showings: [Showing]) -> Bool {
+  grade < grades.steps.size
+    and points_in(showings, grade) >= grades.steps[grade].points
+    and has_two_judges(showings, grade)
+}
+
 pub fn tally(showings: [Showing], grade: Size) -> Tally {
   claim result.points == points_in(showings, grade)
   claim (result.judge_ids.size >= 2) == has_two_judges(showings, grade)
@@ -67,10 +73,7 @@ pub fn Tally.needs(self, grades: Ladder, grade: Size) -> Needs? {
 }
 
 pub fn is_earned(grades: Ladder, grade: Size, showings: [Showing]) -> Bool {
-  claim result
-    == (grade < grades.steps.size
-      and points_in(showings, grade) >= grades.steps[grade].points
-      and has_two_judges(showings, grade))
+  claim result == has_earned(grades, grade, showings)
 
   // However generous one judge is, they can't promote anyone alone.
   claim if result {

@@ -5,6 +5,7 @@ part state/closing
 part state/grade_rules
 part state/meeting_rules
 part state/print_changes
+part state/print_lookups
 part state/print_rules
 
 import calls
@@ -121,11 +122,6 @@ pub fn State.entries_by(self, member_id: Str, meeting_id: Str) -> Int {
   @prints.all_with_key(it => it.maker, member_id).values().count(it => it.is_entered_in(meeting_id))
 }
 
-// All of a member's results. They have remarks, so other modules get only a tally of them.
-fn State.showings_by(self, member_id: Str) -> List<Showing> {
-  @prints.all_with_key(it => it.maker, member_id).values().flat_map(print => print.showings)
-}
-
 pub fn State.tally_of(self, member_id: Str) -> promotion.Tally {
   promotion.tally(@showings_by(member_id), @grade_of(member_id))
 }
@@ -138,6 +134,8 @@ pub fn State.highest_grade_used(self) -> Size {
 }
 
 pub fn State.has_won(self, member_id: Str) -> Bool {
+  claim result == any it in @results_of(member_id) { it.award is :gold | :silver }
+
   @showings_by(member_id).any(showing => showing.award is not :nothing)
 }
 

@@ -35,15 +35,20 @@ fn sample_state() -> State {
 
 // Returns the name of the rule that this edit breaks, or "" if it breaks none.
 fn broken_rule(user_id: Str, make_edit: fn(edit State)) -> Text {
+  before = sample_state()
+  var after = copy before
+  make_edit(edit after)
+  broken_between(before, after, user_id)
+}
+
+fn broken_between(before: State, after: State, user_id: Str) -> Text {
   role: Role = match user_id {
     "sue" => :secretary
     "jo" | "kit" => :judge
     else => :member
   }
 
-  before = sample_state()
-  var after = copy before, tx = saved_state.fake_tx(user_id, Moment.epoch(), role.rank())
-  make_edit(edit after)
+  var tx = saved_state.fake_tx(user_id, Moment.epoch(), role.rank())
   saved_state.run_rules(before, after, edit tx)
   tx.broken_rule.map(rule => "{rule.text()}") else ""
 }
@@ -52,9 +57,11 @@ fn set_stage(edit db: State, id: Str, stage: Stage) {
   _ = db.meetings.update(id, meeting => { meeting.stage = stage })
 }
 
+// The third gold earns Ann her promotion.
 fn close_april(edit db: State, showing: Showing = in_april) {
   set_stage(edit db, "april", :closed)
   db.prints.put("pier", anns("Pier", [showing]))
+  promote(edit db, "ann")
 }
 
 fn mark(edit db: State, id: Str, given: Mark?) {
@@ -220,6 +227,21 @@ test "a promotion is earned, and is never taken back" {
   var promoted = sample_state()
   promote(edit promoted, "ann")
   expect not has_moved_fairly(promoted, sample_state(), "ann")
+}
+
+test "whoever has earned a promotion gets it, at a meeting or when a target is lowered" {
+  expect broken_at_close(db => db.careers.remove("ann")).contains("gets it")
+
+  // With 7 points to get, Ann stays a Novice as April closes.
+  var before = sample_state()
+  before.ladder.steps[0].points = 7
+  before.close_meeting("april")
+  is_promoted = each(true, false)
+  var after = copy before
+  after.ladder.steps[0].points = 6
+  if is_promoted { promote(edit after, "ann") }
+  expect broken_between(before, after, "sue")
+    == if is_promoted { "" } else { "whoever has earned a promotion gets it" }
 }
 
 test "every grade that's in use is one of the club's" {

@@ -39,19 +39,27 @@ pub fn State.set_ladder(edit self, take grades: Ladder, day: Date) {
 
 // The ids of the members who have earned their next grade, if the club's grades are these.
 pub fn State.due_promotion(self, grades: Ladder) -> List<Text> {
-  claim every id in result { promotion.is_earned(grades, @grade_of(id), @showings_by(id)) }
+  claim every id: Text {
+    result.has(id) == promotion.has_earned(grades, @grade_of(id), @results_of(id))
+  }
 
-  makers = Set.of(@prints.all().values().map(print => print.maker_id))
-  makers.keys().sorted().filter(id => promotion.is_earned(grades, @grade_of(id), @showings_by(id)))
+  @maker_ids().filter(id => promotion.is_earned(grades, @grade_of(id), @showings_by(id)))
 }
 
 fn State.promote_all(edit self, occasion: Promotion) {
   claim every id: Text { has_moved_fairly(old self, self, id) }
+  claim every id: Text {
+    if promotion.has_earned(@ladder, (old self).grade_of(id), @results_of(id)) {
+      @grade_of(id) == (old self).grade_of(id) + 1
+    }
+  }
 
   // Starting from a copy means that nobody can go up twice.
   earlier = copy @careers
-  for id in @due_promotion(@ladder) {
+  due = @due_promotion(@ladder)
+  for done, id in due {
     invariant every other: Text { has_moved_fairly(old self, self, other) }
+    invariant every other in due[..done] { @grade_of(other) == (old self).grade_of(other) + 1 }
 
     career = earlier.get(id) else Career {}
     @careers.put(id, Career { ..career, promotions: career.promotions + [occasion] })

@@ -20,6 +20,12 @@ fn check_grade_rules(before: State, after: State, edit tx: saved_state.Tx) {
   kept_earned = tx.keeps_rule("a promotion is earned, and is never taken back", earned)
   proved require kept_earned
 
+  // Only these give a member new results, or a new target.
+  is_reckoning = closes_a_meeting(before, after) or after.ladder != before.ladder
+  none_passed_over = not is_reckoning or passes_nobody_over(before, after)
+  kept_none_passed_over = tx.keeps_rule("whoever has earned a promotion gets it", none_passed_over)
+  proved require kept_none_passed_over
+
   grades_exist = is_untouched or after.highest_grade_used() <= after.ladder.top()
   tx.guard_rule("every grade that's in use is one of the club's", grades_exist)
 }
@@ -33,4 +39,22 @@ fn has_moved_fairly(before: State, after: State, member_id: Str) -> Bool {
   if now.promotions.size != was.promotions.size + 1 { return now == was }
   now.promotions[..was.promotions.size] == was.promotions
     and promotion.is_earned(after.ladder, was.grade(), after.showings_by(member_id))
+}
+
+fn closes_a_meeting(before: State, after: State) -> Bool {
+  not after.meetings.all_changes(before.meetings, (_, _, now) => now?.stage != :closed)
+}
+
+fn passes_nobody_over(before: State, after: State) -> Bool {
+  claim result == every id: Text {
+    if promotion.has_earned(after.ladder, before.grade_of(id), after.results_of(id)) {
+      after.grade_of(id) == before.grade_of(id) + 1
+    }
+  }
+
+  after.maker_ids().all(id => {
+    held = before.grade_of(id)
+    after.grade_of(id) == held + 1
+      or not promotion.is_earned(after.ladder, held, after.showings_by(id))
+  })
 }
