@@ -39,6 +39,8 @@ pub data Record {
 }
 
 export query of_member(user: User, db: State, member_id: Text) -> Record {
+  claim if succeeds { result.standing.is_true_of(db, member_id) }
+
   var outings = List<Outing>()
   for print in db.prints_on_record(viewer(user), member_id) {
     for position, _ in print.showings { outings.push(outing(db, print, position)) }

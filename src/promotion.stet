@@ -16,7 +16,7 @@ spec fn counts(showing: Showing, grade: Size) -> Bool {
   showing.grade == grade and showing.award is :gold | :silver
 }
 
-spec fn points_in(showings: [Showing], grade: Size) -> Int {
+pub spec fn points_in(showings: [Showing], grade: Size) -> Int {
   showings.sum(showing => match showing.award {
     :gold if showing.grade == grade => 2
     :silver if showing.grade == grade => 1
@@ -32,6 +32,12 @@ spec fn has_two_judges(showings: [Showing], grade: Size) -> Bool {
   }
 }
 
+// How many more judges have to give an award.
+pub spec fn judges_lacking(showings: [Showing], grade: Size) -> Int {
+  if has_two_judges(showings, grade) { return 0 }
+  if any it in showings { counts(it, grade) } { 1 } else { 2 }
+}
+
 pub spec fn has_earned(grades: Ladder, grade: Size, showings: [Showing]) -> Bool {
   grade < grades.steps.size
     and points_in(showings, grade) >= grades.steps[grade].points
@@ -41,6 +47,11 @@ pub spec fn has_earned(grades: Ladder, grade: Size, showings: [Showing]) -> Bool
 pub fn tally(showings: [Showing], grade: Size) -> Tally {
   claim result.points == points_in(showings, grade)
   claim (result.judge_ids.size >= 2) == has_two_judges(showings, grade)
+  claim every id: Text {
+    result.judge_ids.has(id) == any it in showings { counts(it, grade) and it.judge_id == id }
+  }
+
+  claim max(0, 2 - result.judge_ids.size) == judges_lacking(showings, grade)
 
   var points = 0, judge_ids = List<Text>()
   for done, showing in showings {
