@@ -35,12 +35,15 @@ fn movers(db: State, proposed: Ladder) -> List<Mover> {
 export mutation set(
   _: Staff,
   edit db: State,
+  edit tx: Tx,
   now: Now,
   zone: ServerZone,
   promoting: Seen<List<Mover>>,
   change: Edit<Ladder>,
 ) -> Ladder {
-  check_no_results_awaited(db, today(now, zone))
+  claim if succeeds { not (old db).awaits_results(zone.to_local(now).date) }
+
+  db.check_grades_may_change(tx, today(now, zone))
   proposed = change.over(db.ladder)
   check_ladder(db, proposed)
   promoting.check_unchanged(
@@ -61,7 +64,9 @@ export mutation set_starting_grade(
   member_id: Text,
   grade: Edit<Int>,
 ) -> Int {
-  check_no_results_awaited(db, today(now, zone))
+  claim if succeeds { not (old db).awaits_results(zone.to_local(now).date) }
+
+  db.check_grades_may_change(tx, today(now, zone))
   if not roles.is_member(tx.members.get(member_id)?.role else 0) {
     fail calls.not_found("There's no such member.")
   }
@@ -81,27 +86,15 @@ export mutation set_starting_grade(
 }
 
 // For someone whose invitation is withdrawn.
-pub fn forget_starting_grade(edit db: State, member_id: Str, day: Date) {
+pub fn forget_starting_grade(edit db: State, tx: Tx, member_id: Str, day: Date) {
   if db.careers.has(member_id) and is_just_starting(db, member_id) {
-    check_no_results_awaited(db, day)
+    db.check_grades_may_change(tx, day)
     db.careers.remove(member_id)
   }
 }
 
 fn is_just_starting(db: State, member_id: Str) -> Bool {
   not db.has_won(member_id) and db.career_of(member_id).promotions.is_empty()
-}
-
-// A change now would make that night's awards count toward a grade that wasn't held then. This goes
-// for every member alike, or a refusal would tell the secretary who has a print in the meeting.
-fn check_no_results_awaited(db: State, day: Date) {
-  if db.is_judging() {
-    fail calls.invalid("Grades can't change while a meeting is being judged. Close it first.")
-  }
-
-  if db.meetings.all().values().any(meeting => meeting.stage is :entering and meeting.date < day) {
-    fail calls.invalid("A past meeting hasn't been judged. Close, move or cancel it first.")
-  }
 }
 
 fn check_ladder(db: State, proposed: Ladder) {

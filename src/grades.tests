@@ -211,3 +211,18 @@ test "the grades are fixed from the club's midnight, and not from Greenwich's" {
       .starts_with("A past meeting")
   })
 }
+
+test "if two meetings are overdue, a promotion at the first counts for the second" {
+  play(() => {
+    club = new_club()
+    _ = club.hold(3, club.jo, club.ann, [("Owl", :gold), ("Fox", :gold)])
+    (first, second) = (club.plan_on(in_2027(3, 1), club.kit), club.plan_on(in_2027(3, 2), club.jo))
+    club.ann.enter(first, ["Pier"])
+    club.ann.enter(second, ["Barn"])
+    wait(52h)
+    club.judge(first, club.kit, [("Pier", :gold)])
+    club.judge(second, club.jo, [("Barn", :silver)])
+    mine = club.ann.send(Server.standings.mine())
+    expect (mine.grade_name, mine.points) == ("Intermediate", 1)
+  })
+}

@@ -85,7 +85,7 @@ export mutation withdraw(
     fail calls.invalid("They're booked to judge a meeting. Book someone else first.")
   }
 
-  grades.forget_starting_grade(edit db, id, today(now, zone))
+  grades.forget_starting_grade(edit db, tx, id, today(now, zone))
   db.names.remove(id)
 }
 

@@ -41,14 +41,14 @@ fn broken_rule(user_id: Str, make_edit: fn(edit State)) -> Text {
   broken_between(before, after, user_id)
 }
 
-fn broken_between(before: State, after: State, user_id: Str) -> Text {
+fn broken_between(before: State, after: State, user_id: Str, now: Moment = Moment.epoch()) -> Text {
   role: Role = match user_id {
     "sue" => :secretary
     "jo" | "kit" => :judge
     else => :member
   }
 
-  var tx = saved_state.fake_tx(user_id, Moment.epoch(), role.rank())
+  var tx = saved_state.fake_tx(user_id, now, role.rank())
   saved_state.run_rules(before, after, edit tx)
   tx.broken_rule.map(rule => "{rule.text()}") else ""
 }
@@ -213,6 +213,35 @@ test "only the secretary changes grades, and not during the judging" {
   expect broken_rule("sue", db => { db.ladder.steps[0].points = 1 }).contains("during the judging")
   placed = Career { starting_grade: 1 }
   expect broken_rule("sue", db => db.careers.put("bo", placed)).contains("during the judging")
+}
+
+// May 12 is over everywhere by then.
+const after_may: Moment = time.parse("2027-05-13T12:00:00Z") else panic("not a time")
+
+fn change_a_grade(edit db: State, is_target: Bool) {
+  if is_target {
+    db.ladder.steps[3].points = 1
+  } else {
+    db.careers.put("bo", Career { starting_grade: 1 })
+  }
+}
+
+test "no grade changes while a past meeting awaits its judging" {
+  var before = sample_state()
+  close_april(edit before)
+  var after = copy before
+  change_a_grade(edit after, is_target: each(true, false))
+  expect broken_between(before, after, "sue", now: after_may - 1s) == ""
+  expect broken_between(before, after, "sue", now: after_may).contains("awaits its judging")
+}
+
+test "closing an earlier meeting promotes even then, but can't change a grade in any other way" {
+  before = sample_state()
+  var after = copy before
+  close_april(edit after)
+  expect broken_between(before, after, "sue", now: after_may) == ""
+  change_a_grade(edit after, is_target: each(true, false))
+  expect broken_between(before, after, "sue", now: after_may).contains("awaits its judging")
 }
 
 test "a promotion is earned, and is never taken back" {

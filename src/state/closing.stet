@@ -49,6 +49,10 @@ pub fn State.due_promotion(self, grades: Ladder) -> List<Text> {
 fn State.promote_all(edit self, occasion: Promotion) {
   claim every id: Text { has_moved_fairly(old self, self, id) }
   claim every id: Text {
+    @career_of(id).starting_grade == (old self).career_of(id).starting_grade
+  }
+
+  claim every id: Text {
     if promotion.has_earned(@ladder, (old self).grade_of(id), @results_of(id)) {
       @grade_of(id) == (old self).grade_of(id) + 1
     }
@@ -59,6 +63,10 @@ fn State.promote_all(edit self, occasion: Promotion) {
   due = @due_promotion(@ladder)
   for done, id in due {
     invariant every other: Text { has_moved_fairly(old self, self, other) }
+    invariant every other: Text {
+      @career_of(other).starting_grade == (old self).career_of(other).starting_grade
+    }
+
     invariant every other in due[..done] { @grade_of(other) == (old self).grade_of(other) + 1 }
 
     career = earlier.get(id) else Career {}

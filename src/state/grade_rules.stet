@@ -8,12 +8,20 @@ fn check_grade_rules(before: State, after: State, edit tx: saved_state.Tx) {
     tx.keeps_rule("only the secretary changes grades", roles.is_secretary(tx.role) or is_untouched)
   proved require kept_by_secretary
 
-  // So the grade that someone holds as a meeting closes is the one that they held on the night.
+  // By these two, the grade that someone holds as a meeting closes is the one that they held on the
+  // night.
   not_mid_judging = is_untouched or not after.is_judging()
   tx.guard_rule("no grade changes during the judging", not_mid_judging)
   if not tx.skips_proof {
     proved require if before.has_orderly_calendar() { not_mid_judging }
   }
+
+  not_overdue = is_untouched
+    or not after.has_overdue_meeting(earliest_date(tx.now))
+    or only_promotes_at_close(before, after)
+  kept_not_overdue =
+    tx.keeps_rule("no grade changes while a past meeting awaits its judging", not_overdue)
+  proved require kept_not_overdue
 
   earned =
     after.careers.all_changes(before.careers, (id, _, _) => has_moved_fairly(before, after, id))
@@ -43,6 +51,50 @@ fn has_moved_fairly(before: State, after: State, member_id: Str) -> Bool {
 
 fn closes_a_meeting(before: State, after: State) -> Bool {
   not after.meetings.all_changes(before.meetings, (_, _, now) => now?.stage != :closed)
+}
+
+// If several meetings are overdue, what was won at the first counts from its own night.
+fn only_promotes_at_close(before: State, after: State) -> Bool {
+  closes_a_meeting(before, after)
+    and after.ladder == before.ladder
+    and after.careers.all_changes(
+      before.careers,
+      (_, was, now) => (was?.starting_grade else 0) == (now?.starting_grade else 0),
+    )
+}
+
+// The rules aren't given the club's time zone, so they go by the one whose day ends last.
+fn earliest_date(now: Moment) -> Date { time.date(now - 12h) }
+
+fn State.has_overdue_meeting(self, day: Date) -> Bool {
+  claim result == any id: Text {
+    @meetings.row(id) is some(it) and it.stage is :entering and it.date < day
+  }
+
+  @meetings.all().values().any(meeting => meeting.stage is :entering and meeting.date < day)
+}
+
+// Whether a meeting has had its night, and has still to close.
+pub spec fn State.awaits_results(self, day: Date) -> Bool {
+  any id: Text {
+    @meetings.row(id) is some(it)
+      and (it.stage is :judging or (it.stage is :entering and it.date < day))
+  }
+}
+
+// A change now would make that night's awards count toward a grade that wasn't held then. This goes
+// for every member alike, or a refusal would tell the secretary who has a print in the meeting.
+pub fn State.check_grades_may_change(self, tx: saved_state.Tx, day: Date) {
+  claim fails == (@awaits_results(day) or @awaits_results(earliest_date(tx.now)))
+
+  if @is_judging() {
+    fail calls.invalid("Grades can't change while a meeting is being judged. Close it first.")
+  }
+
+  // No real time zone is behind `earliest_date`, but TZ can name any.
+  if @has_overdue_meeting(max(day, earliest_date(tx.now))) {
+    fail calls.invalid("A past meeting hasn't been judged. Close, move or cancel it first.")
+  }
 }
 
 fn passes_nobody_over(before: State, after: State) -> Bool {
