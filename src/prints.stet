@@ -45,12 +45,20 @@ pub fn Print.without_remarks(self) -> Print {
 
 // Trims a title, and leaves one space between its words.
 pub fn tidy(title: Title) -> Title {
-  spaced = title.chars.list().map(c => if c.is_space() { " " } else { "{c}" }).join("")
-  Title.of(unicode.trim(spaced).words().list().join(" ")) else panic("only spaces were removed")
+  Title.of(single_spaced(title.chars.list())) else panic("only spaces were removed")
 }
 
-// Two of a maker's titles are the same print if they have the same key.
-pub fn title_key(title: Title) -> Text { unicode.name_key(tidy(title)) }
+// Two of a maker's titles are the same print if they have the same key. It leaves out characters
+// that can't be seen, such as a zero-width space, which a pasted title may bring along.
+pub fn title_key(title: Title) -> Text {
+  seen = title.chars.list().filter(c => not unicode.is_default_ignorable(c))
+  unicode.name_key(single_spaced(seen))
+}
+
+fn single_spaced(chars: [Char]) -> Text {
+  spaced = chars.map(c => if c.is_space() { " " } else { "{c}" }).join("")
+  unicode.trim(spaced).words().list().join(" ")
+}
 
 expect tidy(" Low \t tide\u{a0}") == "Low tide"
 expect title_key("ÉTÉ  à\u{a0}Paris ") == title_key("été à paris")

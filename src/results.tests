@@ -83,6 +83,7 @@ test "a print that won nothing gets one more try, and one that won gets none" wi
     tab.type("Title of a print", "OWL")
     tab.click("Enter")
     expect tab.is_visible("“Owl” has already won an award, so it can't be entered again.")
+    expect club.ann.refusal(Server.entries.enter(april, "Owl\u{200b}")).contains("already won")
 
     club.judge(april, club.jo, [("Fog", :nothing)])
     may = club.plan(5, club.kit)

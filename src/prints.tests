@@ -1,0 +1,57 @@
+// A title is built from words, and then typed again in other ways that leave it the same title.
+
+// Each word as it may be typed: in lower case, in capitals, and in some third way.
+table Word | spellings: [Str; 3] {
+  fog      | ["fog", "FOG", "fOg"]
+  summer   | ["été", "ÉTÉ", "E\u{301}te\u{301}"]
+  ete      | ["ete", "ETE", "Ete"]
+  street   | ["straße", "STRASSE", "Strasse"]
+  road     | ["οδος", "ΟΔΟΣ", "Οδος"]
+  second   | ["ii", "II", "Ii"]
+  two      | ["2", "2", "2"]
+  question | ["?", "?", "?"]
+}
+
+table Gap     | text: Str {
+  space       | " "
+  spaces      | "  "
+  tab         | "\t"
+  line_break  | "\r\n"
+  no_break    | "\u{a0}"
+  thin        | " \u{2009}"
+  ideographic | "\u{3000}"
+}
+
+// These come along unseen when a title is pasted.
+table Unseen       | text: Str {
+  nothing          | ""
+  zero_width_space | "\u{200b}"
+  word_joiner      | "\u{2060}"
+  byte_order_mark  | "\u{feff}"
+  direction_mark   | "\u{200e}"
+  soft_hyphen      | "\u{ad}"
+}
+
+type Spelling = Int where 0 <= it <= 2
+data Typed { word: Word, spelling: Spelling, unseen: Unseen, gap: Gap }
+type Typing = List<Typed> where 1 <= it.size <= 6
+
+fn typed_out(typing: Typing) -> Title {
+  parts = typing.map(it => "{it.unseen.text}{it.gap.text}{it.word.spellings[it.spelling]}")
+  Title.of(parts.join("") + typing[0].unseen.text) else panic("six words fit in a title")
+}
+
+test "case, spacing and unseen characters don't make a title another print" (typing: Typing) {
+  plain = Title.of(typing.map(it => it.word.spellings[0]).join(" ")) else never
+  expect title_key(typed_out(typing)) == title_key(plain)
+  expect title_key(tidy(typed_out(typing))) == title_key(plain)
+}
+
+test "titles are the same print only if they have the same words" (one: Typing, other: Typing) {
+  expect (title_key(typed_out(one)) == title_key(typed_out(other)))
+    == (one.map(it => it.word) == other.map(it => it.word))
+}
+
+test "a title that was pasted with a zero-width space is the same print" {
+  expect title_key(each("Heron\u{200b}", "\u{200b}Heron", "He\u{200b}ron")) == title_key("Heron")
+}
