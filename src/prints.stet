@@ -39,6 +39,10 @@ pub fn Print.is_entered_in(self, meeting_id: Str) -> Bool {
   @entry is some(entry) and entry.meeting_id == meeting_id
 }
 
+pub spec fn Print.is_titled(self, maker_id: Str, title: Title) -> Bool {
+  @maker_id == maker_id and title_key(@title) == title_key(title)
+}
+
 pub fn Print.without_remarks(self) -> Print {
   Print { ..self, showings: @showings.map(showing => Showing { ..showing, remark: "" }) }
 }

@@ -119,7 +119,13 @@ pub fn State.marked_count(self, meeting_id: Str) -> Int {
 }
 
 pub fn State.entries_by(self, member_id: Str, meeting_id: Str) -> Int {
-  @prints.all_with_key(it => it.maker, member_id).values().count(it => it.is_entered_in(meeting_id))
+  claim result == @entries_of(member_id, meeting_id)
+
+  @made_by(member_id).count(((_, print)) => print.is_entered_in(meeting_id))
+}
+
+spec fn State.entries_of(self, member_id: Str, meeting_id: Str) -> Int {
+  @rows_made_by(member_id).count(((_, print)) => print.entry?.meeting_id == meeting_id)
 }
 
 pub fn State.tally_of(self, member_id: Str) -> promotion.Tally {

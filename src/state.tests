@@ -136,6 +136,12 @@ test "a result never changes" {
   expect broken_rule("ann", db => db.prints.remove("fog")) == "a result never changes"
 }
 
+test "a maker's title is never given to a second print" {
+  twin = anns(each("Owl", " OWL", "Fog"), entry: in_may)
+  expect broken_rule("ann", db => db.prints.put("twin", twin)).contains("a second print")
+  expect broken_rule("bo", db => db.prints.put("twin", Print { ..twin, maker_id: "bo" })) == ""
+}
+
 test "a result is the judge's mark, in the grade held that night" {
   expect broken_rule("sue", db => close_april(edit db)) == ""
   wrong = each(

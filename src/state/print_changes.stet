@@ -2,13 +2,33 @@
 part of state
 
 pub fn State.enter(edit self, edit tx: saved_state.Tx, meeting_id: Str, title: Title) {
+  // The rules would all hold if every entry were refused, so this says when one is accepted.
+  claim succeeds == (old self).takes_entry(tx.user_id, meeting_id, title)
+
+  // The entry goes on the row that has the print's past, if there is one.
+  claim if succeeds {
+    every id: Text {
+      if (old @prints).row(id) is some(print) and print.is_titled(tx.user_id, title) {
+        @prints.row(id) == Print { ..print, entry: Entry { meeting_id } }
+      }
+    }
+  }
+
+  claim if succeeds {
+    any id: Text {
+      @prints.row(id) is some(print)
+        and print.is_titled(tx.user_id, title)
+        and print.is_entered_in(meeting_id)
+    }
+  }
+
   meeting = @meetings.get(meeting_id) else fail no_such_meeting()
   if meeting.stage is not :entering { fail calls.invalid("Entries for this meeting have closed.") }
   if meeting.judge_id == tx.user_id {
     fail calls.forbidden("You're booked to judge this meeting, so you can't enter it.")
   }
 
-  found = @prints.find(it => it.title, (tx.user_id, prints.title_key(title)))
+  found = @print_titled(tx.user_id, title)
   if found is some((_, print)) { check_can_try_again(print, meeting_id) }
   if @entries_by(tx.user_id, meeting_id) >= meeting.prints_each {
     fail calls.invalid("You've entered as many prints as this meeting allows.")
@@ -21,8 +41,21 @@ pub fn State.enter(edit self, edit tx: saved_state.Tx, meeting_id: Str, title: T
   }
 }
 
+spec fn State.takes_entry(self, member_id: Str, meeting_id: Str, title: Title) -> Bool {
+  meeting = @meetings.row(meeting_id) else return false
+  meeting.stage is :entering
+    and meeting.judge_id != member_id
+    and @entries_of(member_id, meeting_id) < meeting.prints_each
+    and every id: Text {
+      if @prints.row(id) is some(print) and print.is_titled(member_id, title) {
+        print.entry is none
+          and print.showings.size < 2
+          and every it in print.showings { it.award is :nothing }
+      }
+    }
+}
+
 fn check_can_try_again(print: Print, meeting_id: Str) {
-  // The rules would all hold if every second try were refused, so this says when one is accepted.
   claim succeeds == (print.entry is none and prints.has_a_try_left(print.showings))
 
   reason: Text = if print.is_entered_in(meeting_id) {

@@ -14,6 +14,21 @@ spec fn State.rows_made_by(self, member_id: Str) -> [(Text, Print)] {
   @prints.entries().filter(((_, print)) => print.maker_id == member_id)
 }
 
+// Returns the member's print that has this title, and its id.
+fn State.print_titled(self, member_id: Str, title: Title) -> (Text, Print)? {
+  claim if result is some((id, print)) {
+    @prints.row(id) == print and print.is_titled(member_id, title)
+  }
+
+  claim every id: Text {
+    if @prints.row(id) is some(print) and print.is_titled(member_id, title) {
+      result == (id, print)
+    }
+  }
+
+  @prints.find(it => it.title, (member_id, prints.title_key(title)))
+}
+
 // Every result that a member has had. Claims may use this, and code can't.
 pub spec fn State.results_of(self, member_id: Str) -> [Showing] {
   @rows_made_by(member_id).flat_map(((_, print)) => print.showings)

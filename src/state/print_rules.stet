@@ -7,6 +7,12 @@ fn check_print_rules(before: State, after: State, edit tx: saved_state.Tx) {
   kept_fixed = tx.keeps_rule("a result never changes", is_fixed)
   proved require kept_fixed
 
+  // A second row would start with no past, and so give a picture two more tries.
+  no_twin =
+    after.prints.all_changes(before.prints, (_, was, now) => has_a_new_title(before, was, now))
+  kept_no_twin = tx.keeps_rule("a maker's title is never given to a second print", no_twin)
+  proved require kept_no_twin
+
   true_results = after.prints.all_changes(
     before.prints,
     (_, was, now) => has_only_true_results(before, after, was, now),
@@ -52,6 +58,11 @@ fn keeps_its_record(old_print: Print?, new_print: Print?) -> Bool {
     and now.title == was.title
     and now.showings.size >= was.showings.size
     and now.showings[..was.showings.size] == was.showings
+}
+
+fn has_a_new_title(before: State, old_print: Print?, new_print: Print?) -> Bool {
+  now = new_print else return true
+  old_print is not none or before.print_titled(now.maker_id, now.title) is none
 }
 
 // A new result is the mark that the print had as its meeting closed, under that meeting's judge and
