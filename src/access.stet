@@ -52,27 +52,54 @@ fn no_such_meeting() -> calls.CallError {
 // ## Prints
 
 // The viewer's own prints, by id, in the order of their titles.
-pub fn State.own_prints(self, who: Viewer) -> List<(Text, Print)> {
-  by_title(@prints.all_with_key(it => it.maker, who.id).to_list())
-}
+pub fn State.own_prints(self, who: Viewer) -> List<(Text, Print)> { by_title(@made_by(who.id)) }
 
 // A print in a meeting that hasn't closed. It has nothing that leads to its maker, and not even an
 // id, since ids show the order in which prints were entered.
 pub data Hung { key number: Int, title: Text, is_mine: Bool, mark: Mark?, remark: Remark }
 
 pub fn State.wall_for(self, who: Viewer, meeting_id: Str) -> List<Hung> {
-  meeting = @meeting_for(who, meeting_id)
+  claim if succeeds { result.size == @rows_entered_in(meeting_id).size }
+  claim if succeeds {
+    every i, hung in result { hung.number == i + 1 }
+  }
+
+  claim if succeeds {
+    every hung in result {
+      any (_, print) in @rows_entered_in(meeting_id) {
+        hung.title == print.title and hung.is_mine == (print.maker_id == who.id)
+      }
+    }
+  }
+
+  numbered(@running_order(who, meeting_id, @meeting_for(who, meeting_id)))
+}
+
+fn numbered(order: [Glimpse]) -> List<Hung> {
   var wall = List<Hung>()
-  for i, (_, print) in @running_order(meeting_id) { wall.push(who.hung(meeting, i + 1, print)) }
+  for i, print in order {
+    Glimpse { title, is_mine, mark, remark, .. } = print
+    wall.push(Hung { number: i + 1, title, is_mine, mark, remark })
+  }
+
   wall
 }
 
-fn Viewer.hung(self, meeting: Meeting, number: Int, print: Print) -> Hung {
+// All that a viewer may know of a print that's entered, and its id.
+data Glimpse { id: Text, title: Text, is_mine: Bool, mark: Mark?, remark: Remark }
+
+// The makers are left out before the prints are put in order, so a number can't depend on one.
+fn State.running_order(self, who: Viewer, meeting_id: Str, meeting: Meeting) -> List<Glimpse> {
+  as_hung(meeting_id, @entered_in(meeting_id).map(((id, print)) => who.glimpse(meeting, id, print)))
+}
+
+fn Viewer.glimpse(self, meeting: Meeting, id: Str, print: Print) -> Glimpse {
+  claim result.title == print.title and result.is_mine == (print.maker_id == @id)
   claim if result.mark is not none or result.remark != "" { meeting.judge_id == @id }
 
   entry = if @judges(meeting) { print.entry } else { none }
-  Hung {
-    number,
+  Glimpse {
+    id,
     title: print.title,
     is_mine: print.maker_id == @id,
     mark: entry?.mark,
@@ -80,18 +107,34 @@ fn Viewer.hung(self, meeting: Meeting, number: Int, print: Print) -> Hung {
   }
 }
 
+fn as_hung(meeting_id: Str, glimpses: [Glimpse]) -> List<Glimpse> {
+  glimpses.sorted_by(print => place_on_wall(meeting_id, print.id, print.title))
+}
+
+// Prints hang in the order of their titles, and lots are drawn for a tie, which would otherwise be
+// in the order that they were entered. Part of a print's id is random, and only its maker is told
+// it, so nobody can work out a draw. Each meeting has a new one, or a first try's result would say
+// which of two second tries is whose.
+fn place_on_wall(meeting_id: Str, print_id: Str, title: Str) -> (Text, [u8; 32]) {
+  (text_order.sort_key(title), sha256.sha256("{meeting_id} {print_id}"))
+}
+
 // Returns the id of the print that has this number and title.
 pub fn State.print_to_judge(self, who: Viewer, meeting_id: Str, number: Int, title: Str) -> Text {
+  claim if succeeds {
+    @prints.row(result) is some(print)
+      and print.entry?.meeting_id == meeting_id
+      and print.title == title
+  }
+
   meeting = @meeting_for(who, meeting_id)
   if not who.judges(meeting) {
     fail calls.forbidden("Only this meeting's judge can mark its prints.")
   }
 
   if meeting.stage is not :judging { fail calls.invalid("This meeting isn't being judged now.") }
-  for i, (id, print) in @running_order(meeting_id) {
-    if i + 1 == number and print.title == title { return id }
-  }
-
+  order = @running_order(who, meeting_id, meeting)
+  if 1 <= number <= order.size and order[number - 1].title == title { return order[number - 1].id }
   fail calls.invalid("The prints have changed since you saw them. Check the numbers again.")
 }
 
@@ -104,8 +147,16 @@ pub data Shown { title: Text, award: Award, is_second_try: Bool, credit: Credit?
 // In the order of their titles. There are none until the meeting has closed.
 pub fn State.results_for(self, who: Viewer, meeting_id: Str) -> List<Shown> {
   _ = @meeting_for(who, meeting_id)
-  rows = as_hung(meeting_id, @prints.all_with_key(it => it.shown_in, meeting_id).to_list())
-  rows.filter_map(((_, print)) => who.shown(print, meeting_id))
+  as_shown(
+    meeting_id,
+    @shown_in(meeting_id).map(((id, print)) => (id, who.shown(print, meeting_id))),
+  )
+}
+
+fn as_shown(meeting_id: Str, rows: [(Text, Shown?)]) -> List<Shown> {
+  rows
+    .sorted_by(((id, shown)) => place_on_wall(meeting_id, id, shown?.title else ""))
+    .filter_map(row => row.1)
 }
 
 fn Viewer.shown(self, print: Print, meeting_id: Str) -> Shown? {
@@ -141,8 +192,7 @@ pub fn State.prints_on_record(self, who: Viewer, member_id: Str) -> List<Print> 
 
   who.check_is_member()
   if not @names.has(member_id) { fail calls.not_found("There's no such member.") }
-  made =
-    by_title(@prints.all_with_key(it => it.maker, member_id).to_list()).map(((_, print)) => print)
+  made = by_title(@made_by(member_id)).map(((_, print)) => print)
   made
     .filter(print => who.may_know_maker(print) and not print.showings.is_empty())
     .map(print => if print.maker_id == who.id { print } else { print.without_remarks() })
@@ -152,20 +202,6 @@ pub fn State.prints_on_record(self, who: Viewer, member_id: Str) -> List<Print> 
 fn Viewer.may_know_maker(self, print: Print) -> Bool {
   print.entry is none or print.maker_id == @id
 }
-
-fn State.running_order(self, meeting_id: Str) -> List<(Text, Print)> {
-  as_hung(meeting_id, @prints.all_with_key(it => it.entered_in, meeting_id).to_list())
-}
-
-// A meeting's prints hang in the order of their titles, and lots are drawn for a tie. Left as they
-// come, they'd be in the order that they were entered.
-fn as_hung(meeting_id: Str, rows: [(Text, Print)]) -> List<(Text, Print)> {
-  rows.sorted_by(((id, print)) => (text_order.sort_key(print.title), lot(meeting_id, id)))
-}
-
-// Part of a print's id is random, and only its maker is told it, so nobody can work out a draw.
-// Each meeting has a new one, or a first try's result would say which of two second tries is whose.
-fn lot(meeting_id: Str, print_id: Str) -> [u8; 32] { sha256.sha256("{meeting_id} {print_id}") }
 
 fn by_title(rows: [(Text, Print)]) -> List<(Text, Print)> {
   rows.sorted_by(((_, print)) => text_order.sort_key(print.title))

@@ -7,6 +7,8 @@ part state/meeting_rules
 part state/print_changes
 part state/print_lookups
 part state/print_rules
+part state/privacy
+part state/privacy_lemmas
 
 import calls
 import sha256
@@ -112,10 +114,13 @@ pub fn State.shown_count(self, meeting_id: Str) -> Int {
 }
 
 pub fn State.marked_count(self, meeting_id: Str) -> Int {
-  @prints
-    .all_with_key(it => it.entered_in, meeting_id)
-    .values()
-    .count(it => it.entry?.mark is not none)
+  claim result == @marks_given(meeting_id)
+
+  @entered_in(meeting_id).count(((_, print)) => print.entry?.mark is not none)
+}
+
+spec fn State.marks_given(self, meeting_id: Str) -> Int {
+  @rows_entered_in(meeting_id).count(((_, print)) => print.entry?.mark is not none)
 }
 
 pub fn State.entries_by(self, member_id: Str, meeting_id: Str) -> Int {

@@ -14,6 +14,34 @@ spec fn State.rows_made_by(self, member_id: Str) -> [(Text, Print)] {
   @prints.entries().filter(((_, print)) => print.maker_id == member_id)
 }
 
+fn State.entered_in(self, meeting_id: Str) -> List<(Text, Print)> {
+  claim identical(result[..], @rows_entered_in(meeting_id))
+
+  rows = @prints.all_with_key(it => it.entered_in, meeting_id).to_list()
+  proof same_rows(rows, @prints.entries(), print => print.entry?.meeting_id == meeting_id)
+  rows
+}
+
+spec fn State.rows_entered_in(self, meeting_id: Str) -> [(Text, Print)] {
+  @prints.entries().filter(((_, print)) => print.entry?.meeting_id == meeting_id)
+}
+
+fn State.shown_in(self, meeting_id: Str) -> List<(Text, Print)> {
+  claim identical(result[..], @rows_shown_in(meeting_id))
+
+  rows = @prints.all_with_key(it => it.shown_in, meeting_id).to_list()
+  proof same_rows(
+    rows,
+    @prints.entries(),
+    print => print.showings.any(it => it.meeting_id == meeting_id),
+  )
+  rows
+}
+
+spec fn State.rows_shown_in(self, meeting_id: Str) -> [(Text, Print)] {
+  @prints.entries().filter(((_, print)) => print.showings.any(it => it.meeting_id == meeting_id))
+}
+
 // Returns the member's print that has this title, and its id.
 fn State.print_titled(self, member_id: Str, title: Title) -> (Text, Print)? {
   claim if result is some((id, print)) {

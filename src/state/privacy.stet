@@ -1,0 +1,180 @@
+// Proves that what a user is sent doesn't depend on anything that's kept from them. Each proof asks
+// the same question of the club and of a twin, in which a print has other secrets, and compares the
+// replies or the refusals. Nothing calls this code. Add a proof for each new query that reads
+// prints.
+part of state
+
+import server/backend { Now, ServerZone }
+import ../judging { Place }
+import ../meetings
+import ../results
+
+// Whether two versions of a print differ only in what's kept from this user. While it's entered,
+// that's its maker, and the grade that they held at its first try. Others may know that it has a
+// mark, but not which.
+spec fn State.differ_in_secret(self, user_id: Str, one: Print, other: Print) -> Bool {
+  is_anonymous = one.entry is not none and one.maker_id != user_id and other.maker_id != user_id
+  one.title == other.title
+    and (is_anonymous or one.maker_id == other.maker_id)
+    and match (one.entry, other.entry) {
+      (some(a), some(b)) => a.meeting_id == b.meeting_id
+        and (a.mark is none) == (b.mark is none)
+        and (@meetings.row(a.meeting_id)?.judge_id != user_id or a == b)
+      (a, b) => a == b
+    }
+    and one.showings.size == other.showings.size
+    and every i, a in one.showings {
+      b = other.showings[i]
+      a.meeting_id == b.meeting_id
+        and a.judge_id == b.judge_id
+        and a.award == b.award
+        and (is_anonymous or a.grade == b.grade)
+        and (a.remark == b.remark or (user_id != one.maker_id and user_id != a.judge_id))
+    }
+}
+
+// A definition that let nothing differ would make every proof below pass.
+pub proof fn makers_marks_and_remarks_are_secret(
+  db: State,
+  user_id: Str,
+  one: Print,
+  other: Print,
+) {
+  spec is_secret = db.differ_in_secret(user_id, one, other)
+  spec is_outsider = user_id != one.maker_id and user_id != other.maker_id
+  claim if is_outsider
+      and one.entry is not none
+      and other == Print { ..one, maker_id: other.maker_id } {
+    is_secret
+  }
+
+  claim if one.entry is some(a) and other.entry is some(b) and other == Print { ..one, entry: b } {
+    if a.meeting_id == b.meeting_id and a.mark is not none and b.mark is not none {
+      is_secret or db.meetings.row(a.meeting_id)?.judge_id == user_id
+    }
+  }
+
+  claim if is_outsider and other == one.without_remarks() {
+    is_secret or any it in one.showings { it.judge_id == user_id }
+  }
+}
+
+// Another version of the print that has this id.
+pub data Swap { id: Text, print: Print }
+
+spec fn State.hides(self, user: User, swap: Swap) -> Bool {
+  @prints.row(swap.id) is some(print) and @differ_in_secret(user.id, print, swap.print)
+}
+
+type Outcome<T, E> = replied(T) | refused(E)
+
+fn outcome<T, E>(ask: fn() -> T fails E) -> Outcome<T, E> {
+  :replied(ask() catch failure { return :refused(failure) })
+}
+
+pub fn wall_keeps_secrets(db: State, user: User, swap: Swap, meeting_id: Text) -> ProofOnly<Bool>
+    fails nothing {
+  proved require db.hides(user, swap)
+  claim result
+
+  twin = db.twin(user, swap)
+  proof same_glimpses(db, twin, as_viewer(user), meeting_id)
+  real = outcome(() => judging.wall(user, db, meeting_id))
+  other = outcome(() => judging.wall(user, twin, meeting_id))
+  proof_only(identical(real, other))
+}
+
+pub fn marking_keeps_secrets(
+  db: State,
+  user: User,
+  swap: Swap,
+  place: Place,
+  given: Mark?,
+) -> ProofOnly<Bool> fails nothing {
+  proved require db.hides(user, swap)
+  claim result
+
+  var club = copy db, twin = db.twin(user, swap)
+  proof same_glimpses(db, twin, as_viewer(user), place.meeting_id)
+
+  // allow(lost-edit): only the reply is compared.
+  real = outcome(() => judging.mark(user, edit club, place, given))
+
+  // allow(lost-edit): only the reply is compared.
+  other = outcome(() => judging.mark(user, edit twin, place, given))
+  proof_only(identical(real, other))
+}
+
+pub fn remarking_keeps_secrets(
+  db: State,
+  user: User,
+  swap: Swap,
+  place: Place,
+  change: calls.Edit<Remark>,
+) -> ProofOnly<Bool> fails nothing {
+  proved require db.hides(user, swap)
+  claim result
+
+  var club = copy db, twin = db.twin(user, swap)
+  proof same_glimpses(db, twin, as_viewer(user), place.meeting_id)
+
+  // allow(lost-edit): only the reply is compared.
+  real = outcome(() => judging.remark(user, edit club, place, change))
+
+  // allow(lost-edit): only the reply is compared.
+  other = outcome(() => judging.remark(user, edit twin, place, change))
+  proof_only(identical(real, other))
+}
+
+pub fn results_keep_secrets(db: State, user: User, swap: Swap, meeting_id: Text) -> ProofOnly<Bool>
+    fails nothing {
+  proved require db.hides(user, swap)
+  claim result
+
+  twin = db.twin(user, swap)
+  proof same_results(db, twin, as_viewer(user), meeting_id)
+  shown = outcome(() => db.results_for(viewer(user), meeting_id))
+  shown_in_twin = outcome(() => twin.results_for(viewer(user), meeting_id))
+  prove identical(shown, shown_in_twin)
+  real = outcome(() => results.of_meeting(user, db, meeting_id))
+  other = outcome(() => results.of_meeting(user, twin, meeting_id))
+  proof_only(identical(real, other))
+}
+
+pub fn meeting_keeps_secrets(
+  db: State,
+  user: User,
+  swap: Swap,
+  now: Now,
+  zone: ServerZone,
+  meeting_id: Text,
+) -> ProofOnly<Bool> fails nothing {
+  proved require db.hides(user, swap)
+  claim result
+
+  twin = db.twin(user, swap)
+  proof same_marks_given(db, twin, user.id, meeting_id)
+  real = outcome(() => meetings.one(user, db, now, zone, meeting_id))
+  other = outcome(() => meetings.one(user, twin, now, zone, meeting_id))
+  proof_only(identical(real, other))
+}
+
+pub fn calendar_keeps_secrets(
+  db: State,
+  user: User,
+  swap: Swap,
+  now: Now,
+  zone: ServerZone,
+) -> ProofOnly<Bool> fails nothing {
+  proved require db.hides(user, swap)
+  claim result
+
+  twin = db.twin(user, swap)
+  prove every id: Text { db.marks_given(id) == twin.marks_given(id) } by {
+    same_marks_given(db, twin, user.id, id)
+  }
+
+  real = outcome(() => meetings.list(user, db, now, zone))
+  other = outcome(() => meetings.list(user, twin, now, zone))
+  proof_only(identical(real, other))
+}

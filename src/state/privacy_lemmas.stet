@@ -1,0 +1,107 @@
+// The steps that the proofs in privacy.stet share.
+part of state
+
+// A copy of the club, with the other version of the print.
+fn State.twin(self, user: User, swap: Swap) -> State {
+  proved require @hides(user, swap)
+  claim identical(result, State { ..self, prints: result.prints })
+  claim result.prints.row(swap.id) == swap.print and result.prints.differs_only_at(@prints, swap.id)
+  claim @looks_like(result, user.id)
+  claim every id: Text {
+    if @entry_count(id) returns a and result.entry_count(id) returns b { a == b }
+  }
+
+  claim every id: Text {
+    if @shown_count(id) returns a and result.shown_count(id) returns b { a == b }
+  }
+
+  print = @prints.get(swap.id) else never
+  prove print.entry?.meeting_id == swap.print.entry?.meeting_id
+  prove print.showings.get(0)?.meeting_id == swap.print.showings.get(0)?.meeting_id
+  prove print.showings.get(1)?.meeting_id == swap.print.showings.get(1)?.meeting_id
+  var twin = copy self
+  twin.prints.put(swap.id, swap.print)
+  spec a = @prints.entries()
+  spec b = twin.prints.entries()
+  prove a.size == b.size
+  prove every i in 0..a.size { a[i].0 == b[i].0 }
+  twin
+}
+
+spec fn State.looks_like(self, twin: State, user_id: Str) -> Bool {
+  (a, b) = (@prints.entries(), twin.prints.entries())
+  a.size == b.size and every i in 0..a.size {
+    a[i].0 == b[i].0 and @differ_in_secret(user_id, a[i].1, b[i].1)
+  }
+}
+
+spec fn as_viewer(user: User) -> Viewer {
+  Viewer { id: user.id, is_member: roles.is_member(user.role) }
+}
+
+proof fn same_glimpses(db: State, twin: State, who: Viewer, meeting_id: Str) {
+  require db.looks_like(twin, who.id)
+  claim if db.meetings.row(meeting_id) is some(meeting) {
+    identical(
+      db.rows_entered_in(meeting_id).map(((id, print)) => who.glimpse(meeting, id, print)),
+      twin.rows_entered_in(meeting_id).map(((id, print)) => who.glimpse(meeting, id, print)),
+    )
+  }
+
+  if db.meetings.row(meeting_id) is some(meeting) {
+    same_view(
+      db.prints.entries(),
+      twin.prints.entries(),
+      print => print.entry?.meeting_id == meeting_id,
+      (id, print) => who.glimpse(meeting, id, print),
+    )
+  }
+}
+
+proof fn same_results(db: State, twin: State, who: Viewer, meeting_id: Str) {
+  require db.looks_like(twin, who.id)
+  claim identical(
+    db.rows_shown_in(meeting_id).map(((id, print)) => (id, who.shown(print, meeting_id))),
+    twin.rows_shown_in(meeting_id).map(((id, print)) => (id, who.shown(print, meeting_id))),
+  )
+
+  same_view(
+    db.prints.entries(),
+    twin.prints.entries(),
+    print => print.showings.any(it => it.meeting_id == meeting_id),
+    (id, print) => (id, who.shown(print, meeting_id)),
+  )
+}
+
+proof fn same_marks_given(db: State, twin: State, user_id: Str, meeting_id: Str) {
+  require db.looks_like(twin, user_id)
+  claim db.marks_given(meeting_id) == twin.marks_given(meeting_id)
+
+  same_view(
+    db.prints.entries(),
+    twin.prints.entries(),
+    print => print.entry?.meeting_id == meeting_id and print.entry?.mark is not none,
+    (id, _) => id,
+  )
+}
+
+// Two tables give the same list, if row by row the same ones are wanted, and those look the same.
+proof fn same_view<T: Exact>(
+  a: [(Text, Print)],
+  b: [(Text, Print)],
+  is_wanted: fn(Print) -> Bool,
+  see: fn(Text, Print) -> T,
+) {
+  require a.size == b.size
+  require every i in 0..a.size {
+    is_wanted(a[i].1) == is_wanted(b[i].1)
+      and if is_wanted(a[i].1) { identical(see(a[i].0, a[i].1), see(b[i].0, b[i].1)) }
+  }
+
+  claim identical(
+    a.filter(((_, print)) => is_wanted(print)).map(((id, print)) => see(id, print)),
+    b.filter(((_, print)) => is_wanted(print)).map(((id, print)) => see(id, print)),
+  )
+
+  if a.size > 0 { same_view(a[..a.size - 1], b[..b.size - 1], is_wanted, see) }
+}
