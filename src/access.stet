@@ -52,7 +52,9 @@ fn no_such_meeting() -> calls.CallError {
 // ## Prints
 
 // The viewer's own prints, by id, in the order of their titles.
-pub fn State.own_prints(self, who: Viewer) -> List<(Text, Print)> { by_title(@made_by(who.id)) }
+pub fn State.own_prints(self, who: Viewer) -> List<(Text, Print)> {
+  by_title(@known_prints(who, who.id))
+}
 
 // A print in a meeting that hasn't closed. It has nothing that leads to its maker, and not even an
 // id, since ids show the order in which prints were entered.
@@ -192,10 +194,40 @@ pub fn State.prints_on_record(self, who: Viewer, member_id: Str) -> List<Print> 
 
   who.check_is_member()
   if not @names.has(member_id) { fail calls.not_found("There's no such member.") }
-  made = by_title(@made_by(member_id)).map(((_, print)) => print)
-  made
-    .filter(print => who.may_know_maker(print) and not print.showings.is_empty())
-    .map(print => if print.maker_id == who.id { print } else { print.without_remarks() })
+  shown_only(@known_prints(who, member_id))
+}
+
+fn shown_only(rows: [(Text, Print)]) -> List<Print> {
+  by_title(rows).map(((_, print)) => print).filter(print => not print.showings.is_empty())
+}
+
+// A member's prints, by id, as far as the viewer may know them.
+fn State.known_prints(self, who: Viewer, member_id: Str) -> List<(Text, Print)> {
+  claim identical(result[..], @rows_known_to(who, member_id))
+
+  rows = @made_by(member_id).filter(((_, print)) => who.may_know_maker(print))
+  proof same_rows(
+    rows,
+    @prints.entries(),
+    print => print.maker_id == member_id and who.may_know_maker(print),
+  )
+  rows.map(((id, print)) => (id, who.known(print)))
+}
+
+spec fn State.rows_known_to(self, who: Viewer, member_id: Str) -> [(Text, Print)] {
+  @prints.entries()
+    .filter(((_, print)) => print.maker_id == member_id and who.may_know_maker(print))
+    .map(((id, print)) => (id, who.known(print)))
+}
+
+// Not even its maker gets a mark or a remark before the meeting closes.
+fn Viewer.known(self, print: Print) -> Print {
+  unmarked = Print {
+    ..print,
+    entry: print.entry.map(entry => Entry { meeting_id: entry.meeting_id }),
+  }
+
+  if print.maker_id == @id { unmarked } else { unmarked.without_remarks() }
 }
 
 // A second try has the same title as the first, so the first one's result would give it away.

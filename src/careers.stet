@@ -41,17 +41,23 @@ pub data Record {
 export query of_member(user: User, db: State, member_id: Text) -> Record {
   claim if succeeds { result.standing.is_true_of(db, member_id) }
 
-  var outings = List<Outing>()
-  for print in db.prints_on_record(viewer(user), member_id) {
-    for position, _ in print.showings { outings.push(outing(db, print, position)) }
-  }
-
+  shown = db.prints_on_record(viewer(user), member_id)
   Record {
     standing: standings.standing(db, member_id),
     has_won: db.has_won(member_id),
     milestones: milestones(db, member_id),
-    outings: outings.sorted_by(it => (-it.date.day_number(), -it.award.points)),
+    outings: outings(db, shown),
   }
+}
+
+// The latest come first.
+fn outings(db: State, shown: [Print]) -> List<Outing> {
+  var all = List<Outing>()
+  for print in shown {
+    for position, _ in print.showings { all.push(outing(db, print, position)) }
+  }
+
+  all.sorted_by(it => (-it.date.day_number(), -it.award.points))
 }
 
 fn outing(db: State, print: Print, position: Size) -> Outing {

@@ -26,8 +26,12 @@ fn OwnPrint.new(id: Str, print: Print, meeting: Meeting) -> OwnPrint {
 export query mine(user: User, db: State, meeting_id: Text) -> OwnEntries {
   who = viewer(user)
   meeting = db.meeting_to_enter(who, meeting_id)
+  own_entries(db.own_prints(who), meeting_id, meeting)
+}
+
+fn own_entries(own: [(Text, Print)], meeting_id: Str, meeting: Meeting) -> OwnEntries {
   var entered = List<OwnPrint>(), second_tries = List<OwnPrint>()
-  for (id, print) in db.own_prints(who) {
+  for (id, print) in own {
     if print.is_entered_in(meeting_id) {
       entered.push(OwnPrint(id, print, meeting))
     } else if print.entry is none and prints.has_a_try_left(print.showings) {

@@ -134,7 +134,7 @@ spec fn State.entries_of(self, member_id: Str, meeting_id: Str) -> Int {
 }
 
 pub fn State.tally_of(self, member_id: Str) -> promotion.Tally {
-  promotion.tally(@showings_by(member_id), @grade_of(member_id))
+  promotion.tally(@awards_won_by(member_id), @grade_of(member_id))
 }
 
 // The highest grade that anyone holds, or that a result refers to.
@@ -147,7 +147,7 @@ pub fn State.highest_grade_used(self) -> Size {
 pub fn State.has_won(self, member_id: Str) -> Bool {
   claim result == any it in @results_of(member_id) { it.award is :gold | :silver }
 
-  @showings_by(member_id).any(showing => showing.award is not :nothing)
+  not @awards_won_by(member_id).is_empty()
 }
 
 pub const database = saved_state.Database<State>.new()

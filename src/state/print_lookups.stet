@@ -69,6 +69,19 @@ fn State.showings_by(self, member_id: Str) -> List<Showing> {
   @made_by(member_id).flat_map(((_, print)) => print.showings)
 }
 
+// The results that won something, without their remarks. Nothing in these is secret.
+fn State.awards_won_by(self, member_id: Str) -> List<Showing> {
+  claim identical(result[..], awards_in(@results_of(member_id)))
+
+  @showings_by(member_id)
+    .filter(it => it.award is not :nothing)
+    .map(it => Showing { ..it, remark: "" })
+}
+
+spec fn awards_in(showings: [Showing]) -> [Showing] {
+  showings.filter(it => it.award is not :nothing).map(it => Showing { ..it, remark: "" })
+}
+
 // Everyone who has a print, in the order of their ids.
 fn State.maker_ids(self) -> List<Text> {
   claim every id: Text {

@@ -5,9 +5,12 @@
 part of state
 
 import server/backend { Now, ServerZone }
+import ../careers
+import ../entries
 import ../judging { Place }
 import ../meetings
 import ../results
+import ../standings
 
 // Whether two versions of a print differ only in what's kept from this user. While it's entered,
 // that's its maker, and the grade that they held at its first try. Others may know that it has a
@@ -176,5 +179,56 @@ pub fn calendar_keeps_secrets(
 
   real = outcome(() => meetings.list(user, db, now, zone))
   other = outcome(() => meetings.list(user, twin, now, zone))
+  proof_only(identical(real, other))
+}
+
+pub fn own_entries_keep_secrets(
+  db: State,
+  user: User,
+  swap: Swap,
+  meeting_id: Text,
+) -> ProofOnly<Bool> fails nothing {
+  proved require db.hides(user, swap)
+  claim result
+
+  twin = db.twin(user, swap)
+  proof same_known_prints(db, twin, as_viewer(user), user.id)
+  real = outcome(() => entries.mine(user, db, meeting_id))
+  other = outcome(() => entries.mine(user, twin, meeting_id))
+  proof_only(identical(real, other))
+}
+
+pub fn member_page_keeps_secrets(
+  db: State,
+  user: User,
+  swap: Swap,
+  member_id: Text,
+) -> ProofOnly<Bool> fails nothing {
+  proved require db.hides(user, swap)
+  claim result
+
+  twin = db.twin(user, swap)
+  proof same_known_prints(db, twin, as_viewer(user), member_id)
+  proof same_awards(db, twin, user.id, member_id)
+  shown = outcome(() => db.prints_on_record(viewer(user), member_id))
+  shown_in_twin = outcome(() => twin.prints_on_record(viewer(user), member_id))
+  prove identical(shown, shown_in_twin)
+  (s1, s2) = (standings.standing(db, member_id), standings.standing(twin, member_id))
+  prove identical(s1, s2)
+  real = outcome(() => careers.of_member(user, db, member_id))
+  other = outcome(() => careers.of_member(user, twin, member_id))
+  proof_only(identical(real, other))
+}
+
+// This is a row of the standings, which are made from nothing else but the list of members.
+pub fn standing_keeps_secrets(db: State, user: User, swap: Swap, member_id: Text) -> ProofOnly<Bool>
+    fails nothing {
+  proved require db.hides(user, swap)
+  claim result
+
+  twin = db.twin(user, swap)
+  proof same_awards(db, twin, user.id, member_id)
+  real = standings.standing(db, member_id)
+  other = standings.standing(twin, member_id)
   proof_only(identical(real, other))
 }

@@ -85,6 +85,50 @@ proof fn same_marks_given(db: State, twin: State, user_id: Str, meeting_id: Str)
   )
 }
 
+proof fn same_known_prints(db: State, twin: State, who: Viewer, member_id: Str) {
+  require db.looks_like(twin, who.id)
+  claim identical(db.rows_known_to(who, member_id), twin.rows_known_to(who, member_id))
+
+  same_view(
+    db.prints.entries(),
+    twin.prints.entries(),
+    print => print.maker_id == member_id and who.may_know_maker(print),
+    (id, print) => (id, who.known(print)),
+  )
+}
+
+proof fn same_awards(db: State, twin: State, user_id: Str, member_id: Str) {
+  require db.looks_like(twin, user_id)
+  claim identical(awards_in(db.results_of(member_id)), awards_in(twin.results_of(member_id)))
+
+  same_awards_in(db, db.prints.entries(), twin.prints.entries(), user_id, member_id)
+}
+
+proof fn same_awards_in(
+  db: State,
+  a: [(Text, Print)],
+  b: [(Text, Print)],
+  user_id: Str,
+  member_id: Str,
+) {
+  require a.size == b.size and every i in 0..a.size { db.differ_in_secret(user_id, a[i].1, b[i].1) }
+  claim identical(
+    awards_in(
+      a.filter(((_, print)) => print.maker_id == member_id).flat_map(((_, print)) => print.showings)
+    ),
+    awards_in(
+      b.filter(((_, print)) => print.maker_id == member_id).flat_map(((_, print)) => print.showings)
+    ),
+  )
+
+  if a.size > 0 {
+    (one, other) = (a[a.size - 1].1, b[a.size - 1].1)
+    prove identical(awards_in(one.showings), awards_in(other.showings))
+    prove one.maker_id == other.maker_id or awards_in(one.showings).is_empty()
+    same_awards_in(db, a[..a.size - 1], b[..b.size - 1], user_id, member_id)
+  }
+}
+
 // Two tables give the same list, if row by row the same ones are wanted, and those look the same.
 proof fn same_view<T: Exact>(
   a: [(Text, Print)],
