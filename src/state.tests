@@ -198,6 +198,21 @@ test "nobody judges their own print" {
   expect not is_not_self_judged(Print { ..anns("Owl", [in_march(:gold)]), maker_id: "jo" })
 }
 
+test "a start refuses a saved print that's stranded, or is before its own maker as judge" {
+  var db = sample_state()
+  expect db.are_prints_sound()
+  db.prints.put(
+    "hare",
+    each(
+      anns("Hare", entry: Entry { meeting_id: "march" }),
+      anns("Hare", entry: Entry { meeting_id: "nowhere" }),
+      Print { ..anns("Hare", entry: in_may), maker_id: "jo" },
+      Print { ..anns("Hare", [in_march(:gold)]), maker_id: "jo" },
+    ),
+  )
+  expect not db.are_prints_sound()
+}
+
 // ## Grades
 
 fn promote(edit db: State, member_id: Str, times: Size = 1) {

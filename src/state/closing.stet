@@ -2,13 +2,23 @@
 part of state
 
 pub fn State.close_meeting(edit self, meeting_id: Str) {
+  claim if succeeds and (old self).has_sound_prints() { @has_sound_prints() }
+
   meeting = @meetings.get(meeting_id) else fail no_such_meeting()
   if meeting.stage is not :judging { fail calls.invalid("This meeting isn't being judged.") }
   judge_id = meeting.judge_id else panic("the judging doesn't start without a judge")
 
   // Every result is recorded before anyone is promoted, so that all of tonight's awards count
   // toward tonight's grade.
-  for (id, print) in @prints.all_with_key(it => it.entered_in, meeting_id).to_list() {
+  rows = @entered_in(meeting_id)
+  for done, (id, print) in rows {
+    invariant if (old self).has_sound_prints() { @has_sound_prints() }
+    invariant every other: Text {
+      if meeting_in(@prints.row(other)) == meeting_id {
+        any row in rows[done..] { row.0 == other }
+      }
+    }
+
     @record_result(id, print, meeting_id, judge_id)
   }
 

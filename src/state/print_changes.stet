@@ -97,7 +97,15 @@ fn State.drop_entry(edit self, id: Str, take print: Print) {
 }
 
 pub fn State.cancel_meeting(edit self, meeting_id: Str) {
-  for id in @prints.all_with_key(it => it.entered_in, meeting_id).keys() {
+  claim if (old self).has_sound_prints() { @has_sound_prints() }
+
+  ids = @prints.all_with_key(it => it.entered_in, meeting_id).keys()
+  for done, id in ids {
+    invariant if (old self).has_sound_prints() { @has_sound_prints() }
+    invariant every other: Text {
+      if meeting_in(@prints.row(other)) == meeting_id { ids[done..].has(other) }
+    }
+
     if @prints.get(id) is some(print) { @drop_entry(id, print) }
   }
 

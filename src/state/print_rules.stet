@@ -44,6 +44,38 @@ fn check_print_rules(before: State, after: State, edit tx: saved_state.Tx) {
 
   impartial = after.prints.all_changes(before.prints, (_, _, now) => is_not_self_judged(now))
   tx.guard_rule("nobody judges their own print", impartial)
+  if not tx.skips_proof {
+    proved require if before.has_sound_prints() { after.has_sound_prints() }
+  }
+}
+
+// No print has been judged by its maker, and each one that's entered is in a meeting that's still
+// to close, under some other judge.
+spec fn State.has_sound_prints(self) -> Bool {
+  every id: Text {
+    if @prints.row(id) is some(print) {
+      (every it in print.showings { it.judge_id != print.maker_id })
+        and if print.entry is some(entry) {
+          @meetings.row(entry.meeting_id) is some(meeting)
+            and meeting.stage is not :closed
+            and meeting.judge_id != print.maker_id
+        }
+    }
+  }
+}
+
+pub proof fn new_prints_are_sound() { claim State {}.has_sound_prints() }
+
+fn State.are_prints_sound(self) -> Bool {
+  claim if result { @has_sound_prints() }
+
+  @prints.all().values().all(print => is_not_self_judged(print) and @may_wait(print))
+}
+
+fn State.may_wait(self, print: Print) -> Bool {
+  entry = print.entry else return true
+  meeting = @meetings.get(entry.meeting_id) else return false
+  meeting.stage is not :closed and meeting.judge_id != print.maker_id
 }
 
 fn showings_in(print: Print?) -> List<Showing> { print?.showings else [] }
