@@ -7,6 +7,11 @@ part of state
 pub check Viewer { pub readonly id: Text, is_member: Bool }
 
 pub fn viewer(user: User) -> Viewer {
+  claim succeeds == (user.role > Role.waiting.rank())
+  claim if succeeds {
+    result.id == user.id and result.is_member == (user.role > Role.judge.rank())
+  }
+
   if not roles.is_member(user.role) and not roles.is_judge(user.role) {
     fail calls.forbidden("The secretary hasn't let you in yet.")
   }
@@ -27,11 +32,16 @@ fn Viewer.judges(self, meeting: Meeting) -> Bool { not @is_member and meeting.ju
 
 // By id, in date order.
 pub fn State.meetings_for(self, who: Viewer) -> List<(Text, Meeting)> {
+  claim every (_, meeting) in result { who.is_member or meeting.judge_id == who.id }
+
   visible = @meetings.all().to_list().filter(((_, meeting)) => who.may_see(meeting))
   visible.sorted_by(((_, meeting)) => meeting.date)
 }
 
 pub fn State.meeting_for(self, who: Viewer, id: Str) -> Meeting {
+  claim succeeds == (@meetings.row(id) is some(it) and (who.is_member or it.judge_id == who.id))
+  claim if succeeds { identical(@meetings.row(id), some(result)) }
+
   if @meetings.get(id) is some(meeting) and who.may_see(meeting) { return meeting }
   fail no_such_meeting()
 }
@@ -92,7 +102,17 @@ data Glimpse { id: Text, title: Text, is_mine: Bool, mark: Mark?, remark: Remark
 
 // The makers are left out before the prints are put in order, so a number can't depend on one.
 fn State.running_order(self, who: Viewer, meeting_id: Str, meeting: Meeting) -> List<Glimpse> {
-  as_hung(meeting_id, @entered_in(meeting_id).map(((id, print)) => who.glimpse(meeting, id, print)))
+  as_hung(meeting_id, @glimpses(who, meeting_id, meeting))
+}
+
+fn State.glimpses(self, who: Viewer, meeting_id: Str, meeting: Meeting) -> List<Glimpse> {
+  claim identical(result[..], @rows_glimpsed(who, meeting_id, meeting))
+
+  @entered_in(meeting_id).map(((id, print)) => who.glimpse(meeting, id, print))
+}
+
+spec fn State.rows_glimpsed(self, who: Viewer, meeting_id: Str, meeting: Meeting) -> [Glimpse] {
+  @rows_entered_in(meeting_id).map(((id, print)) => who.glimpse(meeting, id, print))
 }
 
 fn Viewer.glimpse(self, meeting: Meeting, id: Str, print: Print) -> Glimpse {

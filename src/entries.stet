@@ -3,6 +3,7 @@ import calls
 import server/backend { Now, ServerZone, Tx, User }
 import ./meetings { today }
 import ./prints { Print }
+import ./roles
 import ./state { Meeting, State, viewer }
 
 pub type Title = prints.Title
@@ -52,6 +53,12 @@ export mutation enter(
   meeting_id: Text,
   title: Title,
 ) {
+  claim if succeeds {
+    roles.is_member(user.role)
+      and db.meetings.row(meeting_id) is some(it)
+      and it.date >= zone.to_local(now).date
+  }
+
   meeting = db.meeting_to_enter(viewer(user), meeting_id)
   if meeting.stage is :entering and meeting.date < today(now, zone) {
     fail calls.invalid("That meeting's date has passed, so it takes no more entries.")

@@ -43,8 +43,8 @@ proof fn same_glimpses(db: State, twin: State, who: Viewer, meeting_id: Str) {
   require db.looks_like(twin, who.id)
   claim if db.meetings.row(meeting_id) is some(meeting) {
     identical(
-      db.rows_entered_in(meeting_id).map(((id, print)) => who.glimpse(meeting, id, print)),
-      twin.rows_entered_in(meeting_id).map(((id, print)) => who.glimpse(meeting, id, print)),
+      db.rows_glimpsed(who, meeting_id, meeting),
+      twin.rows_glimpsed(who, meeting_id, meeting),
     )
   }
 
