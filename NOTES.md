@@ -43,6 +43,7 @@ Grades:
 - A meeting closes only when every print has a mark.
 - Until it closes, the secretary can go back to taking entries, which wipes the marks and remarks. Only then can the meeting be edited or canceled. Canceling gives its prints back untried.
 - Lowering a grade's points promotes whoever then has enough, and the secretary is shown who before it's saved. Raising them demotes nobody.
+- Moving a past meeting to a later date makes that its night, so the grades can change again until that's over.
 - A grade can be added or removed only at the top, and one can't be removed if somebody holds it or has shown a print in it.
 - A judge's invitation can't be withdrawn while they're booked. Nor can that of a member who has been given a starting grade, while grades can't change.
 - Someone who is disabled, or is no longer a member, leaves the standings. Their results stay.

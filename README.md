@@ -17,20 +17,37 @@ Any secretary can demote or disable any other.
 
 ## What's proved, and what's tested
 
-These are proved for every mutation, including any that's added later (`State.rules`):
+The proofs take Stet's word for how its store and sign-in work, and say nothing of a call that panics.
+
+**Proved for every mutation,** including any that's added later (`State.rules`). No change may skip these proofs.
 - Only a print's maker enters or withdraws it, and only before the judging, unless its meeting is canceled. Only the meeting's judge gives a mark or a remark, and only during the judging. Reopening the entries can only wipe them.
+- Nobody judges their own print, and no print is left waiting for a meeting that has closed or been canceled.
+- No two meetings share a date, and one is only judged while every earlier one has closed. So they're judged one at a time.
 - A result has the judge's mark, and the grade that its maker held just before the meeting closed. It never changes afterward, and neither does a closed meeting.
-- A promotion is by one grade, takes that grade's points and awards from two judges, all won in the grade below, and is never taken back. The only other change to a member's grade is to their starting one, before their first award. Finding a member's results to add up is only tested, and so is that everyone who has earned a promotion gets it.
+- No grade or target changes while a meeting is being judged. Nor does one change while a past meeting awaits its judging, except by a promotion as an earlier one closes. These rules don't know the club's time zone, so here a date is past from noon UTC on the next day.
+- A promotion is by one grade, takes that grade's points and awards from two judges, all won in the grade below, and is never taken back. The only other change to a member's grade is to their starting one, before their first award.
+- When a meeting closes or the targets change, everyone who has earned a promotion gets it. Every result of theirs is counted, and nobody else's.
+- A new print never has the title of one that its maker has already. The type of a saved print has no room for an entry once it has won or been shown twice.
 - Only the secretary changes meetings and grades.
 
-These are proved of single functions and types:
-- The type of a saved print has no room for an entry once it has won or been shown twice. The check on a second try passes any other print that isn't already entered. Telling from a title that it's the same print is only tested.
-- A gold is 2 points and a silver 1, and awards from other grades add nothing.
-- The functions that hand out a print's past results leave out its maker while it's entered again, except to that maker. Those for a meeting's wall and results give a pending mark only to the judge, and a remark only to the judge or the maker.
+Some of those proofs build on the rows that are there. So the server tests what another build saved, and doesn't start if the meetings are out of order, or a print is stranded or has its own maker as judge.
 
-These are checked on every change, but not proved: nobody judges their own print, meetings are judged one at a time, no grade changes during the judging, no print is left in a meeting that's over, and no grade that's in use is removed.
+**Proved of today's code:**
+- The secretary's changes to the targets and to a starting grade are refused from the club's own midnight after a meeting's date, until it closes.
+- An entry comes from a member, before the meeting's date is over. Past those checks, it's accepted exactly when the meeting takes entries, the member isn't its judge and has a place left, and any print of theirs with that title has a try left and isn't entered. It then goes on that same print.
+- "The same title" in these proofs means the same `title_key`. That this ignores case, spacing and unseen characters, and still tells different words apart, is only tested, on generated spellings.
+- A member's standing has their grade, all of their points in it, and just the points and the number of judges that they still lack. A gold is 2 points and a silver 1. The names in it, who is listed, and the page's wording are only tested.
+- The wall has as many prints as are entered, numbered from 1, and calls one "yours" only if a print of that title is. That the numbers follow the titles, that a tie is drawn by lot, and that a mark goes to the print whose maker was told that number, are only tested.
+- The functions that hand out meetings give a judge only those that they're booked for, and someone who is waiting to be let in can't call them. That each export asks them is only tested.
 
-The rest is only tested, including everything about the page. That no reply gives away a maker or a mark is tested by playing a scene twice with a different secret, and comparing what others are sent (src/secrets.tests). That leaves out a few writes, which `stet test` names. Generated seasons are compared with a plain model, and scenes cover stale screens, races, lost replies and crashes.
+**Proved about secrets** (src/state/privacy.stet). A reply or a refusal stays exactly the same if a print has another maker while it's entered, or another mark or remark, unless the user may know that.
+- That covers the calendar, a meeting, its wall with its numbers, its results, giving a mark or a remark, a member's own entries, a member's page, and each row of the standings.
+- It doesn't cover entering, withdrawing, the secretary's own calls, or a query that's added later. Nor does it cover how long a reply takes, or what someone remembers from an earlier one. How many prints have a mark isn't secret.
+- Those calls are tested instead, by playing a scene twice with a different maker, mark or remark, and comparing all that others are sent (src/secrets.tests). Each write is sent there, but during the judging, closing and the changes to grades are only seen to be refused. NOTES.md has the one thing that a secretary can find out.
+
+**Checked on every change,** but not proved: no grade that's in use is removed, and one change doesn't add two prints with the same maker and title.
+
+**The rest is only tested,** including everything about the page. Generated seasons are compared with a plain model, and scenes cover stale screens, races, lost replies and crashes. The search for a request that breaks a rule can't make up the calls that run a meeting, which `stet test` lists.
 
 ## Working on it
 
@@ -39,7 +56,7 @@ The rest is only tested, including everything about the page. That no reply give
     stet accept   # records the stored types, after they change
     stet release  # writes a release of the server, with the page in it, to out/
 
-- Start at src/state.stet, which has the saved data. The rules, and every change to a print, are in src/state/. src/access.stet says who may see what, and is the only way for a query to get at a print.
+- Start at src/state.stet, which has the saved data. The rules, every change to a print, and the proofs about secrets are in src/state/. src/access.stet says who may see what, and is the only way for a query to get at a print.
 - src/promotion.stet and src/prints.stet have the contest's rules as plain functions. Most other files in src/ export what the screens in site/src/ call.
 - The page uses Stet's look, data table, dialogs, menus, toasts, avatars and icons. It leaves out the combobox, since a club has few enough judges for a plain select, and sortable lists, since results refer to grades by position and prints hang in the order of their titles.
 

@@ -188,15 +188,16 @@ pub State is saved_state.Stored {
   // This runs after `rules`, and at a start, on the rows that another build saved.
   fn invariants(before: State, after: State, edit checks: saved_state.Checks) {
     // Every change is proved to keep these, so all that's left to test is what another build saved,
-    // which is when `before` is empty.
-    is_start = before.meetings.size() == 0
-    in_order = not is_start or after.is_calendar_in_order()
+    // which is when `before` is empty. Each proof names its test, since the prover doesn't get that
+    // from `have_passed`.
+    was_empty = before.meetings.size() == 0
+    in_order = not was_empty or after.is_calendar_in_order()
     checks.guard_rule("the saved meetings are in date order", in_order)
     proved require if before.has_orderly_calendar() and in_order and checks.have_passed() {
       after.has_orderly_calendar()
     }
 
-    are_sound = not is_start or after.are_prints_sound()
+    are_sound = not was_empty or after.are_prints_sound()
     checks.guard_rule("no saved print is stranded, or before its own maker as judge", are_sound)
     proved require if before.has_sound_prints() and are_sound and checks.have_passed() {
       after.has_sound_prints()
