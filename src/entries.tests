@@ -64,6 +64,26 @@ test "a meeting takes entries until its day is over" {
   })
 }
 
+test "a print isn't withdrawn after its night, so that night still uses up a try" with test_tabs {
+  play(() => {
+    club = new_club()
+    tonight = club.plan_on(in_2027(3, 1), club.jo)
+    club.ann.enter(tonight, ["Fog", "Owl"])
+    own = club.ann.send(Server.entries.mine(tonight)).entered
+    wait(14h)
+    club.ann.send(Server.entries.withdraw(tonight, own[1].id))
+    wait(1h)
+    expect club.ann.refusal(Server.entries.withdraw(tonight, own[0].id)).contains("date has passed")
+    tab = club.ann.client.open_tab("/meetings/{tonight}")
+    expect tab.texts(css("#own-entries cite")) == ["Fog"] and not tab.is_visible("Withdraw Fog")
+
+    club.judge(tonight, club.jo, [("Fog", :nothing)])
+    april = club.plan(4, club.kit)
+    club.ann.enter(april, ["Fog"])
+    expect club.ann.send(Server.entries.mine(april)).entered[0].is_second_try
+  })
+}
+
 test "that day is the club's, and not Greenwich's" {
   play_in("EST5", () => {
     club = new_club()
