@@ -18,6 +18,9 @@ fn in_march(award: Award) -> Showing {
 const in_april = Showing { meeting_id: "april", judge_id: "kit", grade: 0, award: :gold }
 const in_may = Entry { meeting_id: "may" }
 
+// May 12 is over everywhere by then.
+const after_may: Moment = time.parse("2027-05-13T12:00:00Z") else panic("not a time")
+
 // March has closed, Kit is judging April, and May is taking entries. Ann has two golds from Jo, and
 // Kit has marked a third.
 fn sample_state() -> State {
@@ -184,6 +187,19 @@ test "only its maker withdraws a print, before the judging" {
   expect loses_a_gold.contains("maker withdraws")
 }
 
+test "a past meeting keeps the prints that it had on the night" {
+  before = sample_state()
+  var after = copy before
+  if each(true, false) {
+    after.prints.remove("barn")
+  } else {
+    after.prints.put("hare", anns("Hare", entry: in_may))
+  }
+
+  expect broken_between(before, after, "ann", now: after_may - 1s) == ""
+  expect broken_between(before, after, "ann", now: after_may).contains("on the night")
+}
+
 test "only the judge marks a print, during the judging" {
   expect broken_rule("kit", db => mark(edit db, "pier", :silver)) == ""
   expect broken_rule(
@@ -235,9 +251,6 @@ test "only the secretary changes grades, and not during the judging" {
   placed = Career { starting_grade: 1 }
   expect broken_rule("sue", db => db.careers.put("bo", placed)).contains("during the judging")
 }
-
-// May 12 is over everywhere by then.
-const after_may: Moment = time.parse("2027-05-13T12:00:00Z") else panic("not a time")
 
 fn change_a_grade(edit db: State, is_target: Bool) {
   if is_target {

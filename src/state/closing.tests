@@ -66,7 +66,8 @@ fn change(
 }
 
 fn hold(edit db: State, edit model: Model, number: Int, night: Night) {
-  (id, date) = ("meeting {number}", Date.from_day_number(20_000 + number))
+  today = time.date(Clock.now())
+  (id, date) = ("meeting {number}", Date.from_day_number(today.day_number() + 7 + number))
   meeting = Meeting { date, theme: "", judge_id: night.judge.name, prints_each: 20 }
   db.meetings.insert(id, meeting)
 

@@ -35,6 +35,13 @@ fn check_print_rules(before: State, after: State, edit tx: saved_state.Tx) {
   kept_stays_in = tx.keeps_rule("only its maker withdraws a print, before the judging", stays_in)
   proved require kept_stays_in
 
+  // Otherwise a print that won nothing on the night could be taken out before its mark is put in.
+  day = earliest_date(tx.now)
+  in_time =
+    after.prints.all_changes(before.prints, (_, was, now) => moves_in_time(after, day, was, now))
+  kept_in_time = tx.keeps_rule("a past meeting keeps the prints that it had on the night", in_time)
+  proved require kept_in_time
+
   by_judge = after.prints.all_changes(
     before.prints,
     (_, was, now) => is_marked_by_judge(after, tx.user_id, was, now),
@@ -143,6 +150,16 @@ fn leaves_properly(after: State, user_id: Str, old_print: Print?, new_print: Pri
     some(:judging) => false
     some(:closed) => entry.mark == :absent or showings_in(new_print).size > was.showings.size
   }
+}
+
+fn moves_in_time(after: State, day: Date, old_print: Print?, new_print: Print?) -> Bool {
+  (left, joined) = (meeting_in(old_print), meeting_in(new_print))
+  left == joined or not (after.is_overdue(left, day) or after.is_overdue(joined, day))
+}
+
+fn State.is_overdue(self, meeting_id: Text?, day: Date) -> Bool {
+  id = meeting_id else return false
+  @meetings.get(id) is some(meeting) and meeting.stage is :entering and meeting.date < day
 }
 
 // Marks are wiped if a meeting goes back to taking entries.
