@@ -24,6 +24,7 @@ What stays hidden:
 
 Prints:
 - A print that has won, or has been shown twice, is never entered again. One that won nothing may be tried once more.
+- Once a meeting's date is over, nobody enters a print in it or withdraws one.
 - A print is in one meeting at a time, and its first result is known before it's entered again.
 - A result is what the judge marked, and never changes once the meeting has closed.
 
@@ -36,7 +37,7 @@ Grades:
 
 ## Other rules
 - The club has at most one meeting on a date. A new date can't be in the past, or before a meeting that's being judged.
-- A meeting takes entries until its date is over, by the server's time zone, or until the secretary starts the judging, which they may do early.
+- Prints can be entered and withdrawn until a meeting's date is over, by the server's time zone, or until the secretary starts the judging, which they may do early. After that, a print that didn't come is marked "Not here".
 - The secretary sets how many prints each member may bring to a meeting. Lowering that removes no entry.
 - Prints are numbered in the order of their titles, and each meeting draws lots for those that tie. So a number says nothing about who entered a print, or when.
 - A judge can mark a print "Not here". That doesn't use up a try.

@@ -21,10 +21,11 @@ The proofs take Stet's word for how its store and sign-in work, and say nothing 
 
 **Proved for every mutation,** including any that's added later (`State.rules`). No change may skip these proofs.
 - Only a print's maker enters or withdraws it, and only before the judging, unless its meeting is canceled. Only the meeting's judge gives a mark or a remark, and only during the judging. Reopening the entries can only wipe them.
+- No print is entered in a past meeting, or withdrawn from one.
 - Nobody judges their own print, and no print is left waiting for a meeting that has closed or been canceled.
 - No two meetings share a date, and one is only judged while every earlier one has closed. So they're judged one at a time.
 - A result has the judge's mark, and the grade that its maker held just before the meeting closed. It never changes afterward, and neither does a closed meeting.
-- No grade or target changes while a meeting is being judged. Nor does one change while a past meeting awaits its judging, except by a promotion as an earlier one closes. These rules don't know the club's time zone, so here a date is past from noon UTC on the next day.
+- No grade or target changes while a meeting is being judged. Nor does one change while a past meeting awaits its judging, except by a promotion as an earlier one closes. The rules don't know the club's time zone, so in this list a date is past from noon UTC on the next day.
 - A promotion is by one grade, takes that grade's points and awards from two judges, all won in the grade below, and is never taken back. The only other change to a member's grade is to their starting one, before their first award.
 - When a meeting closes or the targets change, everyone who has earned a promotion gets it. Every result of theirs is counted, and nobody else's.
 - A new print never has the title of one that its maker has already. The type of a saved print has no room for an entry once it has won or been shown twice.
@@ -34,7 +35,7 @@ Some of those proofs build on the rows that are there. So the server tests what 
 
 **Proved of today's code:**
 - The secretary's changes to the targets and to a starting grade are refused from the club's own midnight after a meeting's date, until it closes.
-- An entry comes from a member, before the meeting's date is over. Past those checks, it's accepted exactly when the meeting takes entries, the member isn't its judge and has a place left, and any print of theirs with that title has a try left and isn't entered. It then goes on that same print.
+- Entering and withdrawing are refused from that same midnight, and an entry comes from a member. Past those checks, it's accepted exactly when the meeting takes entries, the member isn't its judge and has a place left, and any print of theirs with that title has a try left and isn't entered. It then goes on that same print.
 - "The same title" in these proofs means the same `title_key`. That this ignores case, spacing and unseen characters, and still tells different words apart, is only tested, on generated spellings.
 - A member's standing has their grade, all of their points in it, and just the points and the number of judges that they still lack. A gold is 2 points and a silver 1. The names in it, who is listed, and the page's wording are only tested.
 - The wall has as many prints as are entered, numbered from 1, and calls one "yours" only if a print of that title is. That the numbers follow the titles, that a tie is drawn by lot, and that a mark goes to the print whose maker was told that number, are only tested.

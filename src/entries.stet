@@ -60,10 +60,7 @@ export mutation enter(
   }
 
   meeting = db.meeting_to_enter(viewer(user), meeting_id)
-  if meeting.stage is :entering and meeting.date < today(now, zone) {
-    fail calls.invalid("That meeting's date has passed, so it takes no more entries.")
-  }
-
+  meeting.check_not_overdue(tx, today(now, zone))
   db.enter(edit tx, meeting_id, prints.tidy(title))
 }
 
@@ -73,9 +70,16 @@ export mutation withdraw(
   user: User,
   edit db: State,
   edit tx: Tx,
+  now: Now,
+  zone: ServerZone,
   meeting_id: Text,
   print_id: Text,
 ) {
-  _ = db.meeting_to_enter(viewer(user), meeting_id)
+  claim if succeeds {
+    db.meetings.row(meeting_id) is some(it) and it.date >= zone.to_local(now).date
+  }
+
+  meeting = db.meeting_to_enter(viewer(user), meeting_id)
+  meeting.check_not_overdue(tx, today(now, zone))
   db.withdraw(tx, meeting_id, print_id)
 }

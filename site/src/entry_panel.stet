@@ -1,7 +1,7 @@
 // Where a member enters their prints in a meeting. It's on the meeting's screen, and on their home.
 import icons { Icon }
 import ../../src/entries { OwnPrint }
-import ../../src/meetings { Summary }
+import ../../src/meetings { Heading, Summary }
 import ./mount { Mount }
 
 pub view EntryPanel(meeting: Summary) {
@@ -12,12 +12,12 @@ pub view EntryPanel(meeting: Summary) {
       if not own.entered.is_empty() {
         <ul class="wall" id="own-entries">
           for print in own.entered {
-            <EnteredPrint meeting_id={meeting.heading.id} print={print}/>
+            <EnteredPrint meeting={meeting.heading} print={print}/>
           }
         </ul>
       }
       if meeting.heading.status is :overdue {
-        <p class="muted">"This meeting's date has passed, so it takes no more entries."</p>
+        <p class="muted">"This meeting's date has passed, so its entries can't change."</p>
       } else if own.places_left == 0 {
         <p class="muted">"You've entered as many prints as this meeting allows."</p>
       } else {
@@ -30,20 +30,22 @@ pub view EntryPanel(meeting: Summary) {
   }
 }
 
-view EnteredPrint(meeting_id: Text, print: OwnPrint) {
+view EnteredPrint(meeting: Heading, print: OwnPrint) {
   <li tabindex="-1">
     <Mount title={print.title}/>
     <div class="caption">
       <span class="muted">
         if print.is_second_try { "Second try" } else { "First try" }
       </span>
-      <button
-        class="ghost small"
-        aria-label="Withdraw {print.title}"
-        on.click={await Server.entries.withdraw(meeting_id, print.id)}
-      >
-        "Withdraw"
-      </button>
+      if meeting.status is :open {
+        <button
+          class="ghost small"
+          aria-label="Withdraw {print.title}"
+          on.click={await Server.entries.withdraw(meeting.id, print.id)}
+        >
+          "Withdraw"
+        </button>
+      }
     </div>
     <KnownToJudge print={print}/>
   </li>

@@ -3,6 +3,7 @@ part of state
 
 pub fn State.close_meeting(edit self, meeting_id: Str) {
   claim if succeeds and (old self).has_sound_prints() { @has_sound_prints() }
+  claim if succeeds { @only_empties(old self, meeting_id) }
 
   meeting = @meetings.get(meeting_id) else fail no_such_meeting()
   if meeting.stage is not :judging { fail calls.invalid("This meeting isn't being judged.") }
@@ -13,6 +14,7 @@ pub fn State.close_meeting(edit self, meeting_id: Str) {
   rows = @entered_in(meeting_id)
   for done, (id, print) in rows {
     invariant if (old self).has_sound_prints() { @has_sound_prints() }
+    invariant @only_empties(old self, meeting_id)
     invariant every other: Text {
       if meeting_in(@prints.row(other)) == meeting_id {
         any row in rows[done..] { row.0 == other }

@@ -1,6 +1,15 @@
 // Every change to the table of prints. Each function refuses what it may not do, in a user's words.
 part of state
 
+// Its prints have been shown by then, though their marks may still be on paper.
+pub fn Meeting.check_not_overdue(self, tx: saved_state.Tx, day: Date) {
+  claim fails == (@stage is :entering and (@date < day or @date < earliest_date(tx.now)))
+
+  if @stage is :entering and @date < max(day, earliest_date(tx.now)) {
+    fail calls.invalid("That meeting's date has passed, so its entries can't change.")
+  }
+}
+
 pub fn State.enter(edit self, edit tx: saved_state.Tx, meeting_id: Str, title: Title) {
   // The rules would all hold if every entry were refused, so this says when one is accepted.
   claim succeeds == (old self).takes_entry(tx.user_id, meeting_id, title)
@@ -96,12 +105,22 @@ fn State.drop_entry(edit self, id: Str, take print: Print) {
   }
 }
 
+// No print has joined a meeting since then, or left any but this one.
+spec fn State.only_empties(self, before: State, meeting_id: Str) -> Bool {
+  every id: Text {
+    (was, now) = (meeting_in(before.prints.row(id)), meeting_in(@prints.row(id)))
+    now == was or (was == meeting_id and now is none)
+  }
+}
+
 pub fn State.cancel_meeting(edit self, meeting_id: Str) {
   claim if (old self).has_sound_prints() { @has_sound_prints() }
+  claim @only_empties(old self, meeting_id)
 
   ids = @prints.all_with_key(it => it.entered_in, meeting_id).keys()
   for done, id in ids {
     invariant if (old self).has_sound_prints() { @has_sound_prints() }
+    invariant @only_empties(old self, meeting_id)
     invariant every other: Text {
       if meeting_in(@prints.row(other)) == meeting_id { ids[done..].has(other) }
     }
@@ -131,7 +150,15 @@ fn State.entered_print(self, id: Str) -> (Print, Entry) {
 }
 
 pub fn State.wipe_marks(edit self, meeting_id: Str) {
+  claim every id: Text {
+    meeting_in(@prints.row(id)) == meeting_in((old @prints).row(id))
+  }
+
   for id in @prints.all_with_key(it => it.entered_in, meeting_id).keys() {
+    invariant every other: Text {
+      meeting_in(@prints.row(other)) == meeting_in((old @prints).row(other))
+    }
+
     if @prints.get(id) is some(print) and print.is_entered_in(meeting_id) {
       @prints.put(id, Print { ..print, entry: Entry { meeting_id } })
     }
