@@ -185,6 +185,24 @@ test "reopening wipes the marks, and a late mark doesn't land on another print" 
   })
 }
 
+test "a late mark doesn't land on another member's print that has the same title and number" {
+  play(() => {
+    club = new_club()
+    march = club.plan(3, club.jo)
+    club.ann.enter(march, ["Fog"])
+    club.start(march)
+    late = Server.judging.mark(club.jo.place_of(march, "Fog"), :gold)
+    club.sue.send(Server.night.reopen(club.seen(march)))
+    club.ann.send(
+      Server.entries.withdraw(march, club.ann.send(Server.entries.mine(march)).entered[0].id)
+    )
+    club.bo.enter(march, ["Fog"])
+    club.start(march)
+    expect club.jo.refusal(late).contains("The prints have changed")
+    expect club.jo.marks(march) == [none]
+  })
+}
+
 test "the judging needs a judge and a print, and waits for earlier meetings" {
   play(() => {
     club = new_club()
