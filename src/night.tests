@@ -1,7 +1,10 @@
+import calls { Edit }
 import test_tabs { BrowserTab, css }
 import server/scenarios { wait }
 import ./account { joined }
-import ./club { in_2027, new_club, secretary }
+import ./club { Club, in_2027, new_club, secretary }
+import ./entries
+import ./judging
 import ./main { play }
 import ./planning { Plan }
 
@@ -43,5 +46,66 @@ test "the secretary is reminded of what the next meeting needs" with test_tabs {
     club.jo.mark(id, "Owl", :gold)
     expect reminders(next_day) == ["Every print at the meeting on Mar 1 has a mark."]
     expect reminders(club.ann.client.open_tab("/")).is_empty()
+  })
+}
+
+// Everything that the judge or the secretary can ask for during the judging.
+type Request = mark | remark | reopen | close
+
+// Sends each of those as it would be made now, but only after `meanwhile`. Returns the refusal.
+fn ask_after(club: Club, meeting_id: Str, request: Request, meanwhile: fn()) -> Text {
+  (place, seen) = (club.jo.place_of(meeting_id, "Fog"), club.seen(meeting_id))
+  meanwhile()
+  match request {
+    :mark => club.jo.refusal(Server.judging.mark(place, :gold))
+    :remark => club.jo.refusal(Server.judging.remark(place, Edit.of("", "Sharp.")))
+    :reopen => club.sue.refusal(Server.night.reopen(seen))
+    :close => club.sue.refusal(Server.night.close(seen))
+  }
+}
+
+// What may happen while the entries are open again.
+type Interlude = same_title_entered | later_title_entered | theme_changed | false_start
+type Interludes = List<Interlude> where it.size <= 3
+
+fn act_out(club: Club, meeting_id: Str, interlude: Interlude) {
+  match interlude {
+    :same_title_entered => _ = club.bo.refusal(Server.entries.enter(meeting_id, "Fog"))
+    :later_title_entered => _ = club.bo.refusal(Server.entries.enter(meeting_id, "Owl"))
+    :theme_changed => for theme in ["Water", ""] {
+      was = club.sue.send(Server.planning.plan(meeting_id))
+      _ = club.sue.send(Server.planning.change(meeting_id, Edit.of(was, Plan { ..was, theme })))
+    }
+    :false_start => {
+      club.start(meeting_id)
+      club.sue.send(Server.night.reopen(club.seen(meeting_id)))
+    }
+  }
+}
+
+test "a request works in the judging that it was made in, and in no later one" (
+  request: Request,
+  interludes: Interludes,
+) {
+  set_time_limit(5m)
+  play(() => {
+    club = new_club()
+    march = club.plan(3, club.jo)
+    club.ann.enter(march, ["Fog"])
+    club.start(march)
+    late = ask_after(club, march, request, () => {
+      club.sue.send(Server.night.reopen(club.seen(march)))
+      for interlude in interludes { act_out(club, march, interlude) }
+      club.start(march)
+      for print in club.jo.send(Server.judging.wall(march)) {
+        place = judging.Place { meeting_id: march, number: print.number, title: print.title }
+        club.jo.send(Server.judging.mark(place, :silver))
+      }
+    })
+
+    expect late != ""
+    expect club.jo.send(Server.judging.wall(march))
+      .all(it => it.mark == :silver and it.remark == "")
+    expect ask_after(club, march, request, () => {}) == ""
   })
 }
