@@ -42,7 +42,7 @@ Grades:
 - Prints are numbered in the order of their titles, and each meeting draws lots for those that tie. So a number says nothing about who entered a print, or when.
 - A judge can mark a print "Not here". That doesn't use up a try.
 - A meeting closes only when every print has a mark.
-- Until it closes, the secretary can go back to taking entries, which wipes the marks and remarks. Only then can the meeting be edited or canceled. Canceling gives its prints back untried.
+- Until it closes, the secretary can go back to taking entries, which wipes the marks and remarks. A mark, a remark or a decision from a screen that still shows the earlier judging is then refused. Only then can the meeting be edited or canceled. Canceling gives its prints back untried.
 - Lowering a grade's points promotes whoever then has enough, and the secretary is shown who before it's saved. Raising them demotes nobody.
 - Moving a past meeting to a later date makes that its night, so the grades can change again until that's over.
 - A grade can be added or removed only at the top, and one can't be removed if somebody holds it or has shown a print in it.

@@ -39,6 +39,7 @@ Some of those proofs build on the rows that are there. So the server tests what 
 - "The same title" in these proofs means the same `title_key`. That this ignores case, spacing and unseen characters, and still tells different words apart, is only tested, on generated spellings.
 - A member's standing has their grade, all of their points in it, and just the points and the number of judges that they still lack. A gold is 2 points and a silver 1. The names in it, who is listed, and the page's wording are only tested.
 - The wall has as many prints as are entered, numbered from 1, and calls one "yours" only if a print of that title is. That the numbers follow the titles, that a tie is drawn by lot, and that a mark goes to the print whose maker was told that number, are only tested.
+- A mark or a remark is refused unless it names the meeting's present round, and every reopening starts a new one. That the page sends the round that it showed, and that a stale Close or Reopen is refused, are only tested.
 - The functions that hand out meetings give a judge only those that they're booked for, and someone who is waiting to be let in can't call them. That each export asks them is only tested.
 
 **Proved about secrets** (src/state/privacy.stet). A reply or a refusal stays exactly the same if a print has another maker while it's entered, or another mark or remark, unless the user may know that.

@@ -68,7 +68,17 @@ pub fn State.own_prints(self, who: Viewer) -> List<(Text, Print)> {
 
 // A print in a meeting that hasn't closed. It has nothing that leads to its maker, and not even an
 // id, since ids show the order in which prints were entered.
-pub data Hung { key number: Int, title: Text, is_mine: Bool, mark: Mark?, remark: Remark }
+pub data Hung {
+  key number: Int,
+  round: Int,
+  title: Text,
+  is_mine: Bool,
+  mark: Mark?,
+  remark: Remark,
+}
+
+// Which print the judge means. A number is only one print's for as long as the round lasts.
+pub data Place { meeting_id: Text, round: Int, number: Int, title: Text }
 
 pub fn State.wall_for(self, who: Viewer, meeting_id: Str) -> List<Hung> {
   claim if succeeds { result.size == @rows_entered_in(meeting_id).size }
@@ -84,14 +94,15 @@ pub fn State.wall_for(self, who: Viewer, meeting_id: Str) -> List<Hung> {
     }
   }
 
-  numbered(@running_order(who, meeting_id, @meeting_for(who, meeting_id)))
+  meeting = @meeting_for(who, meeting_id)
+  numbered(@running_order(who, meeting_id, meeting), meeting.round)
 }
 
-fn numbered(order: [Glimpse]) -> List<Hung> {
+fn numbered(order: [Glimpse], round: Int) -> List<Hung> {
   var wall = List<Hung>()
   for i, print in order {
     Glimpse { title, is_mine, mark, remark, .. } = print
-    wall.push(Hung { number: i + 1, title, is_mine, mark, remark })
+    wall.push(Hung { number: i + 1, round, title, is_mine, mark, remark })
   }
 
   wall
@@ -141,14 +152,16 @@ fn place_on_wall(meeting_id: Str, print_id: Str, title: Str) -> (Text, [u8; 32])
   (text_order.sort_key(title), sha256.sha256("{meeting_id} {print_id}"))
 }
 
-// Returns the id of the print that has this number and title.
-pub fn State.print_to_judge(self, who: Viewer, meeting_id: Str, number: Int, title: Str) -> Text {
+// Returns the id of the print that's in this place.
+pub fn State.print_to_judge(self, who: Viewer, place: Place) -> Text {
   claim if succeeds {
     @prints.row(result) is some(print)
-      and print.entry?.meeting_id == meeting_id
-      and print.title == title
+      and print.entry?.meeting_id == place.meeting_id
+      and print.title == place.title
+      and @meetings.row(place.meeting_id)?.round == place.round
   }
 
+  Place { meeting_id, round, number, title } = place
   meeting = @meeting_for(who, meeting_id)
   if not who.judges(meeting) {
     fail calls.forbidden("Only this meeting's judge can mark its prints.")
@@ -156,7 +169,10 @@ pub fn State.print_to_judge(self, who: Viewer, meeting_id: Str, number: Int, tit
 
   if meeting.stage is not :judging { fail calls.invalid("This meeting isn't being judged now.") }
   order = @running_order(who, meeting_id, meeting)
-  if 1 <= number <= order.size and order[number - 1].title == title { return order[number - 1].id }
+  if round == meeting.round and 1 <= number <= order.size and order[number - 1].title == title {
+    return order[number - 1].id
+  }
+
   fail calls.invalid("The prints have changed since you saw them. Check the numbers again.")
 }
 

@@ -72,7 +72,7 @@ pub fn Club.start(self, meeting_id: Str) {
 pub fn Someone.place_of(self, meeting_id: Str, title: Str) -> Place {
   wall = @send(Server.judging.wall(meeting_id))
   print = wall.first_where(it => it.title == title) else panic("that isn't on the wall")
-  Place { meeting_id, number: print.number, title }
+  Place { meeting_id, round: print.round, number: print.number, title }
 }
 
 pub fn Someone.mark(self, meeting_id: Str, title: Str, given: Mark) {

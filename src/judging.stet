@@ -5,11 +5,8 @@ import ../share/awards { Mark }
 import ./prints
 import ./state { Hung, State, viewer }
 
+pub type Place = state.Place
 pub type Remark = prints.Remark
-
-// Which print the judge means. Numbers can change if the entries are reopened, so this has the
-// title that they saw too.
-pub data Place { meeting_id: Text, number: Int, title: Text }
 
 export query wall(user: User, db: State, meeting_id: Text) -> List<Hung> {
   db.wall_for(viewer(user), meeting_id)
@@ -17,11 +14,11 @@ export query wall(user: User, db: State, meeting_id: Text) -> List<Hung> {
 
 // A mark of none takes back the one that was given.
 export mutation mark(user: User, edit db: State, place: Place, given: Mark?) {
-  id = db.print_to_judge(viewer(user), place.meeting_id, place.number, place.title)
+  id = db.print_to_judge(viewer(user), place)
   db.set_mark(id, given)
 }
 
 export mutation remark(user: User, edit db: State, place: Place, change: Edit<Remark>) -> Remark {
-  id = db.print_to_judge(viewer(user), place.meeting_id, place.number, place.title)
+  id = db.print_to_judge(viewer(user), place)
   db.set_remark(id, change)
 }

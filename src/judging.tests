@@ -99,7 +99,9 @@ test "two second tries whose titles tie don't keep the order of their first" {
     for maker in [copy club.ann, copy club.bo] { maker.enter(march, ["Fog"]) }
     club.start(march)
     for number in 1..=2 {
-      club.jo.send(Server.judging.mark(Place { meeting_id: march, number, title: "Fog" }, :nothing))
+      club.jo.send(
+        Server.judging.mark(Place { meeting_id: march, round: 0, number, title: "Fog" }, :nothing)
+      )
     }
 
     club.sue.send(Server.night.close(club.seen(march)))
@@ -121,7 +123,7 @@ test "a mark goes to the print whose maker was told that number, though others h
     for (maker, given) in awards {
       own = maker.send(Server.judging.wall(march)).filter(print => print.is_mine)
       expect own.size == 1
-      place = Place { meeting_id: march, number: own[0].number, title: "Fog" }
+      place = Place { meeting_id: march, round: 0, number: own[0].number, title: "Fog" }
       club.jo.send(Server.judging.mark(place, given))
     }
 
@@ -135,14 +137,16 @@ test "only the meeting's judge marks, and only while it's being judged" {
   play(() => {
     club = new_club()
     (march, april) = (march_under_way(club), club.plan(4, club.jo))
-    gold = Server.judging.mark(Place { meeting_id: march, number: 3, title: "Pier" }, :gold)
+    gold =
+      Server.judging.mark(Place { meeting_id: march, round: 0, number: 3, title: "Pier" }, :gold)
     expect club.ann.refusal(gold) == "Only this meeting's judge can mark its prints."
     expect club.sue.refusal(gold) == "Only this meeting's judge can mark its prints."
     expect club.kit.send(gold) fails e and e.kind is :not_found
     expect club.kit.send(Server.judging.wall(march)) fails e and e.kind is :not_found
 
     club.ann.enter(april, ["Fog"])
-    early = Server.judging.mark(Place { meeting_id: april, number: 1, title: "Fog" }, :gold)
+    early =
+      Server.judging.mark(Place { meeting_id: april, round: 0, number: 1, title: "Fog" }, :gold)
     expect club.jo.refusal(early) == "This meeting isn't being judged now."
   })
 }
@@ -179,9 +183,15 @@ test "reopening wipes the marks, and a late mark doesn't land on another print" 
     expect tab.has_text(css("dialog"), "This meeting isn't until March 10, 2027.")
     tab.click("Start")
 
-    late = Server.judging.mark(Place { meeting_id: march, number: 1, title: "barn" }, :gold)
-    expect club.jo.refusal(late).contains("The prints have changed")
+    for round in 0..=1 {
+      late =
+        Server.judging.mark(Place { meeting_id: march, round, number: 1, title: "barn" }, :gold)
+      expect club.jo.refusal(late).contains("The prints have changed")
+    }
+
     expect club.jo.marks(march) == [none, none, none, none]
+    club.jo.client.open_tab("/meetings/{march}").click("Silver: number 2")
+    expect club.jo.marks(march) == [none, :silver, none, none]
   })
 }
 

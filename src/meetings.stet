@@ -7,8 +7,8 @@ import ./state { Meeting, State, viewer }
 // A meeting is overdue if its date has passed and its judging hasn't started.
 pub type Status = open | overdue | judging | closed
 
-// What the secretary goes by in starting, closing or canceling a meeting.
-pub data Heading { id: Text, date: Date, theme: Text, judge: Text?, status: Status }
+// What the secretary goes by in starting, reopening, closing or canceling a meeting.
+pub data Heading { id: Text, date: Date, theme: Text, judge: Text?, status: Status, round: Int }
 
 pub data Summary { heading: Heading, prints_each: Int, print_count: Int, marked_count: Int }
 
@@ -28,6 +28,7 @@ pub fn heading(db: State, id: Str, meeting: Meeting, day: Date) -> Heading {
     theme: meeting.theme,
     judge: meeting.judge_id.map(judge_id => account.name_of(db, judge_id)),
     status: status_of(meeting.stage, is_past: meeting.date < day),
+    round: meeting.round,
   }
 }
 

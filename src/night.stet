@@ -48,7 +48,7 @@ export mutation reopen(
   meeting = as_seen(db, staff, seen, today(now, zone))
   if meeting.stage is not :judging { fail calls.invalid("This meeting isn't being judged.") }
   db.wipe_marks(seen.value.id)
-  db.meetings.put(seen.value.id, Meeting { ..meeting, stage: :entering })
+  db.meetings.put(seen.value.id, Meeting { ..meeting, stage: :entering, round: meeting.round + 1 })
 }
 
 export mutation close(

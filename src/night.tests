@@ -98,7 +98,13 @@ test "a request works in the judging that it was made in, and in no later one" (
       for interlude in interludes { act_out(club, march, interlude) }
       club.start(march)
       for print in club.jo.send(Server.judging.wall(march)) {
-        place = judging.Place { meeting_id: march, number: print.number, title: print.title }
+        place = judging.Place {
+          meeting_id: march,
+          round: print.round,
+          number: print.number,
+          title: print.title,
+        }
+
         club.jo.send(Server.judging.mark(place, :silver))
       }
     })

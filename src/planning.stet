@@ -17,8 +17,8 @@ fn Plan.new(meeting: Meeting) -> Plan {
   Plan { date, theme, judge_id, prints_each }
 }
 
-fn Plan.to_meeting(self) -> Meeting {
-  Meeting { date: @date, theme: @theme, judge_id: @judge_id, prints_each: @prints_each }
+fn Plan.to_meeting(self, round: Int = 0) -> Meeting {
+  Meeting { date: @date, theme: @theme, judge_id: @judge_id, prints_each: @prints_each, round }
 }
 
 pub fn can_judge(person: Member?) -> Bool {
@@ -66,7 +66,7 @@ export mutation change(
   changed = plan.over(Plan(saved))
   if changed.date != saved.date { check_date(db, changed.date, today(now, zone)) }
   if changed.judge_id != saved.judge_id { check_judge(db, tx, id, changed.judge_id) }
-  db.meetings.put(id, changed.to_meeting())
+  db.meetings.put(id, changed.to_meeting(round: saved.round))
   changed
 }
 

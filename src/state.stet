@@ -33,12 +33,15 @@ pub type PrintLimit = Int where 1 <= it <= 20, "Choose a number from 1 to 20."
 
 pub type Stage = entering | judging | closed
 
+// `round` counts the times that its entries have been reopened. It tells one judging from the next,
+// in which a number may be another print's.
 pub data Meeting {
   date: Date,
   theme: Theme,
   judge_id: Text?,
   prints_each: PrintLimit,
   stage: Stage = :entering,
+  round: Int = 0,
 }
 
 pub data MeetingIndexes { stage: store.Index<Int> }

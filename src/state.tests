@@ -67,6 +67,11 @@ fn close_april(edit db: State, showing: Showing = in_april) {
   promote(edit db, "ann")
 }
 
+fn reopen_april(edit db: State) {
+  set_stage(edit db, "april", :entering)
+  _ = db.meetings.update("april", meeting => { meeting.round += 1 })
+}
+
 fn mark(edit db: State, id: Str, given: Mark?) {
   _ = db.prints.update(id, print => {
     print.entry = print.entry.map(entry => Entry { ..entry, mark: given })
@@ -87,7 +92,7 @@ test "only the secretary changes a meeting" {
 }
 
 test "a meeting is fixed while it's judged, and for good once it closes" {
-  expect broken_rule("sue", db => set_stage(edit db, "april", :entering)) == ""
+  expect broken_rule("sue", db => reopen_april(edit db)) == ""
   for id in ["march", "april"] {
     expect broken_rule("sue", db => db.meetings.remove(id)).contains("is fixed")
     new_judge = broken_rule("sue", db => {
@@ -99,6 +104,16 @@ test "a meeting is fixed while it's judged, and for good once it closes" {
 
   expect broken_rule("sue", db => set_stage(edit db, "march", :judging)).contains("is fixed")
   expect broken_rule("sue", db => set_stage(edit db, "may", :closed)).contains("is fixed")
+}
+
+test "a meeting gets a new round when it's reopened, and only then" {
+  expect broken_rule("sue", db => set_stage(edit db, "april", :entering)).contains("is fixed")
+  (id, round) = (each("april", "may"), each(-1, 1))
+  renumbered = broken_rule("sue", db => {
+    _ = db.meetings.update(id, meeting => { meeting.round = round })
+  })
+
+  expect renumbered.contains("is fixed")
 }
 
 test "meetings are judged one at a time, in date order" {

@@ -26,7 +26,7 @@ view RemarkForm(place: Place, remark: Remark, on.close) {
 
   <form
     edits={edit @draft}
-    key="{place.meeting_id} {place.number} {place.title}"
+    key="{place.meeting_id} {place.round} {place.number}"
     on.submit={
       await Server.judging.remark(place, form)
       await on.close()

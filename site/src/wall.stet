@@ -73,7 +73,7 @@ pub view JudgingSheet(meeting: Summary, prints: List<Hung>) {
 }
 
 view PrintToJudge(meeting_id: Text, print: Hung) {
-  live place = Place { meeting_id, number: print.number, title: print.title }
+  live place = Place { meeting_id, round: print.round, number: print.number, title: print.title }
 
   // A mark shows at once, and goes back if it can't be saved.
   live shown = if Server.judging.mark.pending_for(@place) is some(call) {

@@ -56,7 +56,9 @@ fn moves_by_stages(old_meeting: Meeting?, new_meeting: Meeting?) -> Bool {
   was = old_meeting else return new_meeting?.stage == :entering
   now = new_meeting else return was.stage is :entering
   match was.stage {
-    :entering => now.stage is not :closed
+    :entering => now.stage is not :closed and now.round == was.round
+    :judging if now.stage is :entering =>
+      now == Meeting { ..was, stage: :entering, round: now.round } and now.round > was.round
     :judging => now == Meeting { ..was, stage: now.stage }
     :closed => now == was
   }

@@ -7,7 +7,7 @@ part of state
 import server/backend { Now, ServerZone }
 import ../careers
 import ../entries
-import ../judging { Place }
+import ../judging
 import ../meetings
 import ../results
 import ../standings
