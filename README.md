@@ -20,11 +20,11 @@ Any secretary can demote or disable any other.
 The proofs take Stet's word for how its store and sign-in work, and say nothing of a call that panics.
 
 **Proved for every mutation,** including any that's added later (`State.rules`). No change may skip these proofs.
-- Only a print's maker enters or withdraws it, and only before the judging, unless its meeting is canceled. Only the meeting's judge gives a mark or a remark, and only during the judging. Reopening the entries can only wipe them.
+- Only a print's maker enters or withdraws it, and only before the judging, unless its meeting is canceled. Only the meeting's judge gives a mark or a remark, and only during the judging. Reopening the entries wipes them all.
 - No print is entered in a past meeting, or withdrawn from one.
 - Nobody judges their own print, and no print is left waiting for a meeting that has closed or been canceled.
 - No two meetings share a date, and one is only judged while every earlier one has closed. So they're judged one at a time.
-- A result has the judge's mark, and the grade that its maker held just before the meeting closed. It never changes afterward, and neither does a closed meeting.
+- A result has the judge's mark and remark, and the grade that its maker held just before the meeting closed. It never changes afterward, and neither does a closed meeting.
 - No grade or target changes while a meeting is being judged. Nor does one change while a past meeting awaits its judging, except by a promotion as an earlier one closes. The rules don't know the club's time zone, so in this list a date is past from noon UTC on the next day.
 - A promotion is by one grade, takes that grade's points and awards from two judges, all won in the grade below, and is never taken back. The only other change to a member's grade is to their starting one, before their first award.
 - When a meeting closes or the targets change, everyone who has earned a promotion gets it. Every result of theirs is counted, and nobody else's.

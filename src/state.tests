@@ -70,6 +70,7 @@ fn close_april(edit db: State, showing: Showing = in_april) {
 fn reopen_april(edit db: State) {
   set_stage(edit db, "april", :entering)
   _ = db.meetings.update("april", meeting => { meeting.round += 1 })
+  mark(edit db, "pier", none)
 }
 
 fn mark(edit db: State, id: Str, given: Mark?) {
@@ -167,6 +168,7 @@ test "a result is the judge's mark, in the grade held that night" {
     Showing { ..in_april, judge_id: "jo" },
     Showing { ..in_april, grade: 1 },
     Showing { ..in_april, meeting_id: "may" },
+    Showing { ..in_april, remark: "The secretary's words." },
   )
   expect broken_rule("sue", db => close_april(edit db, wrong)).contains("the judge's mark")
   too_soon = anns("Pier", [in_april])
@@ -185,6 +187,7 @@ test "only its maker enters a print, before the judging" {
     Entry { meeting_id: "april" },
     Entry { meeting_id: "nowhere" },
     Entry { meeting_id: "may", mark: :gold },
+    Entry { meeting_id: "may", remark: "The maker's words." },
   )
   expect broken_rule("ann", db => db.prints.put("hare", anns("Hare", entry: entry)))
     .contains("maker enters")
@@ -222,6 +225,19 @@ test "only the judge marks a print, during the judging" {
     db => mark(edit db, "pier", each(some(Mark.silver), none)),
   ).contains("only the judge")
   expect broken_rule("jo", db => mark(edit db, "barn", :gold)).contains("only the judge")
+}
+
+test "no mark or remark outlasts a reopening" {
+  left = each(
+    Entry { meeting_id: "april", mark: :gold },
+    Entry { meeting_id: "april", remark: "Sharp." },
+  )
+  var before = sample_state()
+  before.prints.put("pier", anns("Pier", entry: left))
+  var after = copy before
+  reopen_april(edit after)
+  after.prints.put("pier", anns("Pier", entry: left))
+  expect broken_between(before, after, "sue").contains("outlasts a reopening")
 }
 
 test "nobody judges their own print" {

@@ -154,7 +154,14 @@ pub fn State.wipe_marks(edit self, meeting_id: Str) {
     meeting_in(@prints.row(id)) == meeting_in((old @prints).row(id))
   }
 
-  for id in @prints.all_with_key(it => it.entered_in, meeting_id).keys() {
+  claim every id: Text { is_blank_if_in(@prints.row(id), meeting_id) }
+
+  ids = @prints.all_with_key(it => it.entered_in, meeting_id).keys()
+  for done, id in ids {
+    invariant every other: Text {
+      is_blank_if_in(@prints.row(other), meeting_id) or ids[done..].has(other)
+    }
+
     invariant every other: Text {
       meeting_in(@prints.row(other)) == meeting_in((old @prints).row(other))
     }

@@ -49,6 +49,14 @@ fn check_print_rules(before: State, after: State, edit tx: saved_state.Tx) {
   kept_by_judge = tx.keeps_rule("only the judge marks a print, during the judging", by_judge)
   proved require kept_by_judge
 
+  // Another judge may be booked then, and would be credited with the first one's marks.
+  starts_afresh = after.meetings.all_changes(before.meetings, (id, was, now) => {
+    was?.stage != :judging or now?.stage != :entering or after.is_unmarked(id)
+  })
+
+  kept_afresh = tx.keeps_rule("no mark or remark outlasts a reopening", starts_afresh)
+  proved require kept_afresh
+
   impartial = after.prints.all_changes(before.prints, (_, _, now) => is_not_self_judged(now))
   tx.guard_rule("nobody judges their own print", impartial)
   if not tx.skips_proof {
@@ -104,8 +112,8 @@ fn has_a_new_title(before: State, old_print: Print?, new_print: Print?) -> Bool 
   old_print is not none or before.print_titled(now.maker_id, now.title) is none
 }
 
-// A new result is the mark that the print had as its meeting closed, under that meeting's judge and
-// the grade that its maker held before any promotion that night.
+// A new result is the mark and remark that the print had as its meeting closed, under that
+// meeting's judge and the grade that its maker held before any promotion that night.
 fn has_only_true_results(
   before: State,
   after: State,
@@ -125,6 +133,7 @@ fn has_only_true_results(
     and meeting.judge_id == showing.judge_id
     and entry.mark is some(mark)
     and mark.award() == showing.award
+    and entry.remark == showing.remark
     and showing.grade == before.grade_of(was.maker_id)
 }
 
@@ -134,7 +143,7 @@ fn is_entered_by_maker(before: State, user_id: Str, old_print: Print?, new_print
   if meeting_in(old_print) == entry.meeting_id { return true }
   now.maker_id == user_id
     and meeting_in(old_print) is none
-    and entry.mark is none
+    and entry == Entry { meeting_id: entry.meeting_id }
     and before.stage_of(entry.meeting_id) == :entering
 }
 
@@ -173,6 +182,16 @@ fn is_marked_by_judge(after: State, user_id: Str, old_print: Print?, new_print: 
     :judging => meeting.judge_id == user_id
     :closed => false
   }
+}
+
+fn State.is_unmarked(self, meeting_id: Str) -> Bool {
+  claim result == every id: Text { is_blank_if_in(@prints.row(id), meeting_id) }
+
+  @entered_in(meeting_id).all(((_, print)) => print.entry == Entry { meeting_id })
+}
+
+spec fn is_blank_if_in(print: Print?, meeting_id: Str) -> Bool {
+  meeting_in(print) != meeting_id or entry_in(print) == Entry { meeting_id }
 }
 
 fn is_not_self_judged(print: Print?) -> Bool {
