@@ -161,6 +161,11 @@ test "a maker's title is never given to a second print" {
   expect broken_rule("bo", db => db.prints.put("twin", Print { ..twin, maker_id: "bo" })) == ""
 }
 
+test "a start accepts two titles that an earlier build told apart" {
+  twin = anns("Owl\u{200b}", [in_march(:silver)])
+  expect not sample_state().prints.has_conflict("twin", twin)
+}
+
 test "a result is the judge's mark, in the grade held that night" {
   expect broken_rule("sue", db => close_april(edit db)) == ""
   wrong = each(
