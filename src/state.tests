@@ -166,6 +166,29 @@ test "a start accepts two titles that an earlier build told apart" {
   expect not sample_state().prints.has_conflict("twin", twin)
 }
 
+// However title_key changes, the rows that it comes to call one picture must load, and share its
+// tries.
+test "saved rows with one title are all loaded, and have two tries between them" (
+  pasts: List<Award>,
+) {
+  var db = sample_state()
+  for i, award in pasts {
+    row = anns("Heron", [in_march(award)])
+    expect not db.prints.has_conflict("heron {i}", row)
+    db.prints.put("heron {i}", row)
+  }
+
+  var tx = saved_state.fake_tx("ann", Moment.epoch(), Role.member.rank())
+  is_accepted = {
+    db.enter(edit tx, "may", "Heron")
+    true
+  } catch _ {
+    false
+  }
+
+  expect is_accepted == (pasts.size < 2 and pasts.all(award => award is :nothing))
+}
+
 test "a result is the judge's mark, in the grade held that night" {
   expect broken_rule("sue", db => close_april(edit db)) == ""
   wrong = each(
