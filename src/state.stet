@@ -58,9 +58,10 @@ pub data Career { starting_grade: Size = 0, promotions: List<Promotion> = [] }
 
 pub fn Career.grade(self) -> Size { @starting_grade + @promotions.size }
 
+// Titles have no unique index, since an earlier build's `title_key` may have told two saved ones
+// apart, and the server then wouldn't start.
 pub data PrintIndexes {
   maker: store.Index<Text>,
-  title: store.Index<(Text, Text)>,  // the maker's id, and the title's key
   entered_in: store.Index<Text>,
   shown_in: store.Index<Text>,
 }
@@ -68,7 +69,6 @@ pub data PrintIndexes {
 pub PrintIndexes is store.Indexes<Text, Print> {
   fn add_keys(edit self, _id: Text, print: Print) {
     @maker.add(print.maker_id)
-    @title.add_unique((print.maker_id, prints.title_key(print.title)))
     if print.entry is some(entry) { @entered_in.add(entry.meeting_id) }
     if print.showings.get(0) is some(first) { @shown_in.add(first.meeting_id) }
     if print.showings.get(1) is some(second) { @shown_in.add(second.meeting_id) }

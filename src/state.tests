@@ -159,6 +159,11 @@ test "a maker's title is never given to a second print" {
   twin = anns(each("Owl", " OWL", "Fog"), entry: in_may)
   expect broken_rule("ann", db => db.prints.put("twin", twin)).contains("a second print")
   expect broken_rule("bo", db => db.prints.put("twin", Print { ..twin, maker_id: "bo" })) == ""
+  both_at_once = broken_rule("ann", db => {
+    for id in ["hare", "twin"] { db.prints.put(id, anns("Hare", entry: in_may)) }
+  })
+
+  expect both_at_once.contains("a second print")
 }
 
 test "a start accepts two titles that an earlier build told apart" {

@@ -87,8 +87,7 @@ fn hold(edit db: State, edit model: Model, number: Int, night: Night) {
 
   db.meetings.put(id, Meeting { ..meeting, stage: :judging })
   for attempt in shown {
-    (print_id, _) =
-      db.prints.find(it => it.title, (attempt.maker.name, title_of(attempt))) else never
+    (print_id, _) = db.titled(attempt.maker.name, title_of(attempt))[0]
     expect change(
       edit db,
       night.judge.name,

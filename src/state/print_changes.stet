@@ -37,14 +37,23 @@ pub fn State.enter(edit self, edit tx: saved_state.Tx, meeting_id: Str, title: T
     fail calls.forbidden("You're booked to judge this meeting, so you can't enter it.")
   }
 
-  found = @print_titled(tx.user_id, title)
-  if found is some((_, print)) { check_can_try_again(print, meeting_id) }
+  found = @titled(tx.user_id, title)
+  if found.first() is some((_, print)) { check_can_try_again(print, meeting_id) }
+
+  // Each of them has had a try, or is having one.
+  if found.size > 1 {
+    fail calls.invalid(
+      "“{title}” has had its two tries, so it can't be entered again.",
+      field: "title",
+    )
+  }
+
   if @entries_by(tx.user_id, meeting_id) >= meeting.prints_each {
     fail calls.invalid("You've entered as many prints as this meeting allows.")
   }
 
   entry = Entry { meeting_id }
-  match found {
+  match found.first() {
     some((id, print)) => @prints.put(id, Print { ..print, entry })
     none => @prints.insert(tx.new_id(), Print { maker_id: tx.user_id, title, entry })
   }
@@ -55,6 +64,7 @@ spec fn State.takes_entry(self, member_id: Str, meeting_id: Str, title: Title) -
   meeting.stage is :entering
     and meeting.judge_id != member_id
     and @entries_of(member_id, meeting_id) < meeting.prints_each
+    and @rows_titled(member_id, title).size <= 1
     and every id: Text {
       if @prints.row(id) is some(print) and print.is_titled(member_id, title) {
         print.entry is none

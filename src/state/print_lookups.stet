@@ -42,19 +42,18 @@ spec fn State.rows_shown_in(self, meeting_id: Str) -> [(Text, Print)] {
   @prints.entries().filter(((_, print)) => print.showings.any(it => it.meeting_id == meeting_id))
 }
 
-// Returns the member's print that has this title, and its id.
-fn State.print_titled(self, member_id: Str, title: Title) -> (Text, Print)? {
-  claim if result is some((id, print)) {
-    @prints.row(id) == print and print.is_titled(member_id, title)
-  }
+// There's more than one only if an earlier build told their titles apart.
+fn State.titled(self, member_id: Str, title: Title) -> List<(Text, Print)> {
+  claim identical(result[..], @rows_titled(member_id, title))
 
-  claim every id: Text {
-    if @prints.row(id) is some(print) and print.is_titled(member_id, title) {
-      result == (id, print)
-    }
-  }
+  key = prints.title_key(title)
+  rows = @made_by(member_id).filter(((_, print)) => prints.title_key(print.title) == key)
+  proof same_rows(rows, @prints.entries(), print => print.is_titled(member_id, title))
+  rows
+}
 
-  @prints.find(it => it.title, (member_id, prints.title_key(title)))
+spec fn State.rows_titled(self, member_id: Str, title: Title) -> [(Text, Print)] {
+  @prints.entries().filter(((_, print)) => print.is_titled(member_id, title))
 }
 
 // Every result that a member has had. Claims may use this, and code can't.

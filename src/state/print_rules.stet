@@ -13,6 +13,12 @@ fn check_print_rules(before: State, after: State, edit tx: saved_state.Tx) {
   kept_no_twin = tx.keeps_rule("a maker's title is never given to a second print", no_twin)
   proved require kept_no_twin
 
+  one_each = after.prints.all_changes(before.prints, (_, was, now) => {
+    was is not none or (now is some(print) and after.titled(print.maker_id, print.title).size == 1)
+  })
+
+  tx.guard_rule("one change doesn't add a print and a second print with its title", one_each)
+
   true_results = after.prints.all_changes(
     before.prints,
     (_, was, now) => has_only_true_results(before, after, was, now),
@@ -109,7 +115,7 @@ fn keeps_its_record(old_print: Print?, new_print: Print?) -> Bool {
 
 fn has_a_new_title(before: State, old_print: Print?, new_print: Print?) -> Bool {
   now = new_print else return true
-  old_print is not none or before.print_titled(now.maker_id, now.title) is none
+  old_print is not none or before.titled(now.maker_id, now.title).is_empty()
 }
 
 // A new result is the mark and remark that the print had as its meeting closed, under that
