@@ -94,6 +94,18 @@ test "a print that won nothing gets one more try, and one that won gets none" wi
   })
 }
 
+test "a winner isn't entered again because a phone typed its title differently" {
+  play(() => {
+    club = new_club()
+    _ = club.hold(3, club.jo, club.ann, [("Winter's End", :gold)])
+    april = club.plan(4, club.kit)
+    retyped: List<entries.Title> = ["Winter’s End", "Winter's End\u{fffc}"]
+    for title in retyped {
+      expect club.ann.refusal(Server.entries.enter(april, title)).contains("already won")
+    }
+  })
+}
+
 test "being absent or withdrawn doesn't use up a try, or give one back" {
   play(() => {
     club = new_club()
