@@ -10,6 +10,14 @@ table Word | spellings: [Str; 3] {
   second   | ["ii", "II", "Ii"]
   two      | ["2", "2", "2"]
   question | ["?", "?", "?"]
+  its      | ["its", "ITS", "Its"]
+  it_is    | ["it's", "IT’S", "It\u{2bc}s"]
+  single   | ["'a'", "‘A’", "‚a‘"]
+  double   | ["\"a\"", "“A”", "„a“"]
+  hyphen   | ["x-ray", "X\u{2010}RAY", "X\u{2011}ray"]
+  dash     | ["-", "–", "—"]
+  no_end   | ["so...", "SO…", "So…"]
+  aside    | ["a--b", "A—B", "a-b"]
 }
 
 table Gap     | text: Str {
@@ -30,6 +38,10 @@ table Unseen       | text: Str {
   byte_order_mark  | "\u{feff}"
   direction_mark   | "\u{200e}"
   soft_hyphen      | "\u{ad}"
+  lost_picture     | "\u{fffc}"
+  control          | "\u{1}"
+  delete           | "\u{7f}"
+  high_control     | "\u{9d}"
 }
 
 type Spelling = Int where 0 <= it <= 2
