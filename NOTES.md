@@ -5,7 +5,7 @@ The brief leaves these open. Each says what the app does today.
 
 1. **What is an award worth?** A gold is 2 points and a silver 1. The secretary can't change that.
 2. **Can a judge recognize a second try?** Results name makers, so an old result would give a second try away. Its maker is therefore hidden again, in every old result, until the new meeting closes. A judge may still remember it. The app allows a second try before the same judge, and warns the maker.
-3. **When are two prints the same picture?** When one maker gives them the same title, apart from case, spacing and characters that can't be seen. The app can't tell that a picture has come back under a new title, or that two judges' accounts are one person.
+3. **When are two prints the same picture?** When one maker gives them the same title, apart from case, spacing, the style of quotes, dashes and dots, and characters that can't be seen. The app can't tell that a picture has come back under a new title, or that two judges' accounts are one person.
 4. **What about members who had a grade before the app?** The secretary can set a member's starting grade until their first award. It's the only way up that isn't earned here, and their page says so.
 5. **May the secretary compete?** Yes, so they see no more of makers or marks than any other member does. The one exception is that if they make a member a judge and try to book them, they're told if that person has a print in the meeting.
 

@@ -53,10 +53,27 @@ pub fn tidy(title: Title) -> Title {
 }
 
 // Two of a maker's titles are the same print if they have the same key. It leaves out characters
-// that can't be seen, such as a zero-width space, which a pasted title may bring along.
+// that can't be seen, which a pasted title may bring along, and undoes a keyboard's smart
+// punctuation.
 pub fn title_key(title: Title) -> Text {
-  seen = title.chars.list().filter(c => not unicode.is_default_ignorable(c))
-  unicode.name_key(single_spaced(seen))
+  seen = single_spaced(title.chars.list().filter(c => not is_unseen(c)))
+  unicode.name_key(seen.chars.list().map(c => plainly_typed(c)).join("").replace("--", "-"))
+}
+
+// U+FFFC is left where a picture or a dictation was.
+fn is_unseen(c: Char) -> Bool {
+  is_control = unicode.category(c) is :control and not c.is_space()
+  is_control or unicode.is_default_ignorable(c) or c == '\u{fffc}'
+}
+
+fn plainly_typed(c: Char) -> Text {
+  match c {
+    '‘' | '’' | '‚' | '\u{2bc}' => "'"
+    '“' | '”' | '„' => "\""
+    '\u{2010}'..='\u{2015}' => "-"  // hyphens and dashes
+    '…' => "..."
+    else => "{c}"
+  }
 }
 
 fn single_spaced(chars: [Char]) -> Text {

@@ -53,7 +53,9 @@ fn typed_out(typing: Typing) -> Title {
   Title.of(parts.join("") + typing[0].unseen.text) else panic("six words fit in a title")
 }
 
-test "case, spacing and unseen characters don't make a title another print" (typing: Typing) {
+test "case, spacing, smart punctuation and unseen characters don't make another print" (
+  typing: Typing,
+) {
   plain = Title.of(typing.map(it => it.word.spellings[0]).join(" ")) else never
   expect title_key(typed_out(typing)) == title_key(plain)
   expect title_key(tidy(typed_out(typing))) == title_key(plain)
