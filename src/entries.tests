@@ -53,6 +53,18 @@ test "a print is in one meeting at a time, however its title is typed" {
   })
 }
 
+test "a title has something in it that can be seen" {
+  play(() => {
+    club = new_club()
+    march = club.plan(3, club.jo)
+    unseen: List<Title> = ["\u{200e}", "\u{ad} \u{fffc}"]
+    for title in unseen {
+      expect club.ann.refusal(Server.entries.enter(march, title))
+        == "Enter a title that can be seen."
+    }
+  })
+}
+
 test "a meeting takes entries until its day is over" {
   play(() => {
     club = new_club()
