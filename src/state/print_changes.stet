@@ -62,6 +62,7 @@ pub fn State.enter(edit self, edit tx: saved_state.Tx, meeting_id: Str, title: T
 spec fn State.takes_entry(self, member_id: Str, meeting_id: Str, title: Title) -> Bool {
   meeting = @meetings.row(meeting_id) else return false
   meeting.stage is :entering
+    and prints.title_key(title) != ""
     and meeting.judge_id != member_id
     and @entries_of(member_id, meeting_id) < meeting.prints_each
     and @rows_titled(member_id, title).size <= 1
