@@ -37,6 +37,11 @@ pub fn State.enter(edit self, edit tx: saved_state.Tx, meeting_id: Str, title: T
     fail calls.forbidden("You're booked to judge this meeting, so you can't enter it.")
   }
 
+  // Title's own `where` can't say this, since saved titles have to go on passing it.
+  if prints.title_key(title) == "" {
+    fail calls.invalid("Enter a title that can be seen.", field: "title")
+  }
+
   found = @titled(tx.user_id, title)
   if found.first() is some((_, print)) { check_can_try_again(print, meeting_id) }
 
