@@ -4,10 +4,13 @@
 The brief leaves these open. Each says what the app does today.
 
 1. **What is an award worth?** A gold is 2 points and a silver 1. The secretary can't change that.
-2. **Can a judge recognize a second try?** Results name makers, so an old result would give a second try away. Its maker is therefore hidden again, in every old result, until the new meeting closes. A judge may still remember it. The app allows a second try before the same judge, and warns the maker.
+2. **Can a judge recognize a second try?** Results name makers, so an old result would give a second try away. Its maker is therefore hidden again, in every old result, until the new meeting closes. A judge may still remember it. The app allows a second try before the same judge, who was told its maker after the first, and warns the maker. Refusing that would close the gap, but a club with few judges would wait longer for second tries.
 3. **When are two prints the same picture?** When one maker gives them the same title, apart from case, spacing, the style of quotes, dashes and dots, and characters that can't be seen. The app can't tell that a picture has come back under a new title, or that two judges' accounts are one person.
 4. **What about members who had a grade before the app?** The secretary can set a member's starting grade until their first award. It's the only way up that isn't earned here, and their page says so.
-5. **May the secretary compete?** Yes, so they see no more of makers or marks than any other member does. The one exception is that if they make a member a judge and try to book them, they're told if that person has a print in the meeting.
+5. **May the secretary compete?** Yes, so they see no more of makers or marks than any other member does. There are two exceptions. If they make a member a judge and try to book them, they're told if that person has a print in the meeting. And a grade that can't be removed may tell them that an unnamed print was once shown in it. A secretary can also invite a second address of their own as a judge, so the club has to trust them.
+6. **What is the night of a meeting that's judged early?** The secretary can judge and close a meeting before its date, and it keeps that date. Awards count toward the grade held as it closed, so if an earlier meeting is then added, a March award can count toward a grade that's shown as reached in May. A mistyped year stays the "latest results" for good. The alternative is to allow judging only from the meeting's date.
+7. **May the secretary undo a night?** They can move or cancel a past meeting that hasn't closed, or reopen one on the night, since the app can't tell whether it took place. If it did, prints that won nothing can then be withdrawn with their tries unused, and grades can change before the marks are put in. The alternative is to need a second secretary's agreement.
+8. **Can a grade be added below or between others?** No. Grades go by position, so retyping the names to make room renames everyone's grade, in old results too, with no warning. The alternative is a step that inserts a grade and leaves members in theirs.
 
 ## Rules that always hold
 Who may do what:

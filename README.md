@@ -21,7 +21,7 @@ The proofs take Stet's word for how its store and sign-in work, and say nothing 
 
 **Proved for every mutation,** including any that's added later (`State.rules`). No change may skip these proofs.
 - Only a print's maker enters or withdraws it, and only before the judging, unless its meeting is canceled. Only the meeting's judge gives a mark or a remark, and only during the judging. Reopening the entries wipes them all.
-- No print is entered in a past meeting, or withdrawn from one.
+- No print is entered in a past meeting, or withdrawn from one, though the secretary can move or cancel it.
 - Nobody judges their own print, and no print is left waiting for a meeting that has closed or been canceled.
 - No two meetings share a date, and one is only judged while every earlier one has closed. So they're judged one at a time.
 - A result has the judge's mark and remark, and the grade that its maker held just before the meeting closed. It never changes afterward, and neither does a closed meeting.
@@ -45,7 +45,7 @@ Some of those proofs build on the rows that are there. So the server tests what 
 **Proved about secrets** (src/state/privacy.stet). A reply or a refusal stays exactly the same if a print has another maker while it's entered, or another mark or remark, unless the user may know that.
 - That covers the calendar, a meeting, its wall with its numbers, its results, giving a mark or a remark, a member's own entries, a member's page, and each row of the standings.
 - It doesn't cover entering, withdrawing, the secretary's own calls, or a query that's added later. Nor does it cover how long a reply takes, or what someone remembers from an earlier one. How many prints have a mark isn't secret.
-- Those calls are tested instead, by playing a scene twice with a different maker, mark or remark, and comparing all that others are sent (src/secrets.tests). Each write is sent there, but during the judging, closing and the changes to grades are only seen to be refused. NOTES.md has the one thing that a secretary can find out.
+- Those calls are tested instead, by playing a scene twice with a different maker, mark or remark, and comparing all that others are sent (src/secrets.tests). Each write is sent there, but during the judging, closing and the changes to grades are only seen to be refused. NOTES.md says what a secretary can find out.
 
 **Checked on every change,** but not proved: no grade that's in use is removed, and one change doesn't add two prints with the same maker and title.
 
