@@ -1,7 +1,7 @@
 import calls
 import test_tabs { css }
 import server/scenarios { becomes_true }
-import ./club { new_club }
+import ./club { in_2027, new_club }
 import ./grades
 import ./main { play }
 import ./results
@@ -10,9 +10,11 @@ with scenarios
 
 test "a member's page lists each showing, and which of them still count" with test_tabs {
   play(() => {
-    club = new_club()
+    var club = new_club()
     _ = club.hold(3, club.jo, club.ann, [("Fog", :nothing), ("Owl", :gold), ("Fox", :gold)])
+    club.skip_to(in_2027(4))
     _ = club.hold(4, club.kit, club.ann, [("Fog", :gold)])
+    club.skip_to(in_2027(5))
     _ = club.hold(5, club.jo, club.ann, [("Barn", :nothing), ("Wren", :silver), ("Hay", :nothing)])
     club.ann.enter(club.plan(6, club.kit), ["Hay", "Secret"])
 
@@ -46,9 +48,10 @@ test "a member's page is only for members, and only for someone who exists" {
 test "promotions from a later starting grade are named rightly, on screens that are already open"
     with test_tabs {
   play(() => {
-    club = new_club()
+    var club = new_club()
     _ = club.sue.send(Server.grades.set_starting_grade(club.ann.id, calls.Edit.of(0, 1)))
     _ = club.hold(3, club.jo, club.ann, [("Owl", :gold), ("Fox", :gold), ("Hare", :gold)])
+    club.skip_to(in_2027(4))
     (page, table) =
       (club.ann.client.open_tab("/members/{club.ann.id}"), club.bo.client.open_tab("/standings"))
     april = club.hold(4, club.kit, club.ann, [("Pier", :gold)])

@@ -1,7 +1,7 @@
 // A small club for scenes to use.
 import calls { Seen }
 import time { Date }
-import server/scenarios { TestClient }
+import server/scenarios { checkpoint, move_clock, TestClient }
 import ../share/awards { Mark }
 import ./account { signed_in }
 import ./entries
@@ -48,6 +48,17 @@ pub fn Someone.refusal<T: Owned>(self, call: calls.ExportCall<T>) -> Text {
 // A scene starts on 2027-03-01.
 pub fn in_2027(month: Int, day: Int = 10) -> Date {
   Date.of(2027, month, day) else panic("no such date")
+}
+
+// Sets the clock to that long after the date begins in UTC. A session lasts 30 days, so everyone
+// signs in again.
+pub fn Club.skip_to(edit self, date: Date, time_of_day: Duration = 9h) {
+  move_clock(date.start_of_day() + time_of_day - (Moment.epoch() + Duration.from_ms(checkpoint().at)))
+  @sue.client = signed_in("admin")
+  @ann.client = signed_in("Ann")
+  @bo.client = signed_in("Bo")
+  @jo.client = signed_in("Jo")
+  @kit.client = signed_in("Kit")
 }
 
 // Plans a meeting on the tenth of that month, and returns its id.

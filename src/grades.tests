@@ -216,10 +216,10 @@ test "if two meetings are overdue, a promotion at the first counts for the secon
   play(() => {
     club = new_club()
     _ = club.hold(3, club.jo, club.ann, [("Owl", :gold), ("Fox", :gold)])
-    (first, second) = (club.plan_on(in_2027(3, 1), club.kit), club.plan_on(in_2027(3, 2), club.jo))
+    (first, second) = (club.plan_on(in_2027(3, 2), club.kit), club.plan_on(in_2027(3, 3), club.jo))
     club.ann.enter(first, ["Pier"])
     club.ann.enter(second, ["Barn"])
-    wait(52h)
+    wait(76h)
     club.judge(first, club.kit, [("Pier", :gold)])
     club.judge(second, club.jo, [("Barn", :silver)])
     mine = club.ann.send(Server.standings.mine())

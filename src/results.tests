@@ -2,7 +2,7 @@ import tasks
 import test_tabs { css }
 import server/scenarios
 import ../share/awards { Mark }
-import ./club { new_club }
+import ./club { in_2027, new_club }
 import ./entries
 import ./judging
 import ./main { play }
@@ -13,8 +13,10 @@ with scenarios
 
 test "closing a meeting names the makers, and announces the promotions" with test_tabs {
   play(() => {
-    club = new_club()
+    var club = new_club()
+    club.skip_to(in_2027(3))
     _ = club.hold(3, club.jo, club.ann, [("Owl", :gold), ("Fox", :gold), ("Fog", :nothing)])
+    club.skip_to(in_2027(4))
     april = club.plan(4, club.kit)
     club.ann.enter(april, ["Fog"])
     club.bo.enter(april, ["Barn", "Acorn", "Lost"])

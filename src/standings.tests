@@ -1,7 +1,7 @@
 import test_tabs { BrowserTab, css }
 import server/scenarios
 import ./account { joined }
-import ./club { new_club, someone }
+import ./club { in_2027, new_club, someone }
 import ./entries
 import ./main { play }
 import ./people
@@ -17,7 +17,7 @@ fn card(tab: BrowserTab) -> List<Text> {
 
 test "a member's home follows them from their first print to their promotion" with test_tabs {
   play(() => {
-    club = new_club()
+    var club = new_club()
     tab = club.ann.client.open_tab("/")
     expect card(tab) == [
       "Novice",
@@ -44,16 +44,18 @@ test "a member's home follows them from their first print to their promotion" wi
     expect card(tab) == ["Novice", "An award from a second judge", "9 of 6", "Jo", "A second judge"]
 
     // The seven spare points are left behind, though four of them were won on the same night.
+    club.skip_to(in_2027(6))
     _ = club.hold(6, club.kit, club.ann, [("Barn", :gold), ("Pier", :gold)])
-    expect card(tab) == [
+    in_june = club.ann.client.open_tab("/", browser: "phone")
+    expect card(in_june) == [
       "Intermediate",
       "8 points, with awards from two judges",
       "0 of 8",
       "A first judge",
       "A second judge",
     ]
-    expect tab.texts(css(".film .passed")) == ["Novice"]
-    expect tab.texts(css("#latest a")) == ["June meeting"]
+    expect in_june.texts(css(".film .passed")) == ["Novice"]
+    expect in_june.texts(css("#latest a")) == ["June meeting"]
   })
 }
 
