@@ -138,3 +138,67 @@ test "a meeting that's closed already keeps its date, and so does its promotion"
       == [none, in_2027(5)]
   })
 }
+
+type DaysAhead = Int where 0 <= it <= 4
+type Event = plan(DaysAhead) | plan_a_year_late(DaysAhead) | next_day | hold_the_next
+type Events = List<Event> where it.size <= 12
+
+data Planned { id: Text, date: Date }
+
+// The club's diary, as on paper. `held` is only ever added to at its end.
+data Diary { today: Date, coming: List<Planned> = [], held: List<Planned> = [] }
+
+fn Diary.plan(edit self, club: Club, days_ahead: Int) {
+  date = @today.plus_days(days_ahead) else never
+  judge = if days_ahead % 2 == 0 { copy club.jo } else { copy club.kit }
+  if (@coming + @held).any(it => it.date == date) {
+    expect club.sue.refusal(Server.planning.schedule(Plan { date })).contains("already a meeting")
+    return
+  }
+
+  id = club.plan_on(date, judge)
+  club.ann.enter(id, [entries.Title.of(id) else never])
+  @coming.push(Planned { id, date })
+  @coming.sort_by(it => it.date)
+}
+
+fn Diary.hold_the_next(edit self, club: Club) {
+  if @coming.is_empty() { return }
+  Planned { id, date } = @coming.remove(0)
+  judge = if club.seen(id).value.judge == "Jo" { copy club.jo } else { copy club.kit }
+  club.judge(id, judge, [(entries.Title.of(id) else never, :gold)])
+  @held.push(Planned { id, date: if @today < date { @today } else { date } })
+}
+
+test "whenever meetings are planned and closed, the record reads in the order that they were held" (
+  events: Events,
+) {
+  set_time_limit(5m)
+  play(() => {
+    var club = new_club(), diary = Diary { today: in_2027(3, 1) }
+    for event in events {
+      match event {
+        :plan(days) => diary.plan(club, days)
+        :plan_a_year_late(days) => diary.plan(club, 366 + days)
+        :hold_the_next => diary.hold_the_next(club)
+        :next_day => {
+          diary.today = diary.today.plus_days(1) else never
+          club.skip_to(diary.today)
+        }
+      }
+    }
+
+    while not diary.coming.is_empty() { diary.hold_the_next(club) }
+    calendar = club.ann.send(Server.meetings.list()).map(it => it.heading)
+    expect calendar.map(it => Planned { id: it.id, date: it.date }) == diary.held
+    record = club.ann.send(Server.careers.of_member(club.ann.id))
+    expect record.outings.reversed().map(it => Planned { id: it.meeting_id, date: it.date })
+      == diary.held
+
+    // She's promoted on the date of her last award in the grade below.
+    for grade, reached in record.milestones[1..] {
+      below = record.milestones[grade].grade_name
+      expect reached.date == record.outings.first_where(it => it.grade_name == below)?.date
+    }
+  })
+}

@@ -58,6 +58,13 @@ export mutation close(
   zone: ServerZone,
   seen: Seen<Heading>,
 ) {
+  claim if succeeds {
+    (old db).meetings.row(seen.value.id) is some(was)
+      and db.meetings.row(seen.value.id) is some(closed)
+      and closed.stage is :closed
+      and closed.date == min(was.date, zone.to_local(now).date)
+  }
+
   _ = as_seen(db, staff, seen, today(now, zone))
   db.close_meeting(seen.value.id)
 }

@@ -18,6 +18,8 @@ fn in_march(award: Award) -> Showing {
 const in_april = Showing { meeting_id: "april", judge_id: "kit", grade: 0, award: :gold }
 const in_may = Entry { meeting_id: "may" }
 
+const april_night: Moment = time.parse("2027-04-14T20:00:00Z") else panic("not a time")
+
 // May 12 is over everywhere by then.
 const after_may: Moment = time.parse("2027-05-13T12:00:00Z") else panic("not a time")
 
@@ -44,7 +46,7 @@ fn broken_rule(user_id: Str, make_edit: fn(edit State)) -> Text {
   broken_between(before, after, user_id)
 }
 
-fn broken_between(before: State, after: State, user_id: Str, now: Moment = Moment.epoch()) -> Text {
+fn broken_between(before: State, after: State, user_id: Str, now: Moment = april_night) -> Text {
   role: Role = match user_id {
     "sue" => :secretary
     "jo" | "kit" => :judge
@@ -115,6 +117,16 @@ test "a meeting gets a new round when it's reopened, and only then" {
   })
 
   expect renumbered.contains("is fixed")
+}
+
+test "no meeting closes under a date that's still to come" {
+  var after = sample_state()
+  close_april(edit after)
+
+  // April 14 begins somewhere at 10:00 UTC on the day before.
+  expect broken_between(sample_state(), after, "sue", now: april_night - 34h) == ""
+  expect broken_between(sample_state(), after, "sue", now: april_night - 34h - 1s)
+    .contains("closes under its date")
 }
 
 test "meetings are judged one at a time, in date order" {
@@ -296,7 +308,7 @@ test "a start refuses a saved print that's stranded, or is before its own maker 
 // ## Grades
 
 fn promote(edit db: State, member_id: Str, times: Size = 1) {
-  promotion = Promotion { date: time.date(Moment.epoch()), meeting_id: "april" }
+  promotion = Promotion { date: time.date(april_night), meeting_id: "april" }
   db.careers.put(member_id, Career { promotions: List.filled(times, promotion) })
 }
 
@@ -340,6 +352,12 @@ test "closing an earlier meeting promotes even then, but can't change a grade in
   expect broken_between(before, after, "sue", now: after_may) == ""
   change_a_grade(edit after, is_target: each(true, false))
   expect broken_between(before, after, "sue", now: after_may).contains("awaits its judging")
+}
+
+test "a promotion has the date of its meeting" {
+  misdated = Promotion { date: time.date(after_may), meeting_id: "april" }
+  expect broken_at_close(db => db.careers.put("ann", Career { promotions: [misdated] }))
+    .contains("the date of its meeting")
 }
 
 test "a promotion is earned, and is never taken back" {

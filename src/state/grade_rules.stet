@@ -28,6 +28,13 @@ fn check_grade_rules(before: State, after: State, edit tx: saved_state.Tx) {
   kept_earned = tx.keeps_rule("a promotion is earned, and is never taken back", earned)
   proved require kept_earned
 
+  dated_alike = after.careers.all_changes(before.careers, (id, _, _) => {
+    has_its_meetings_date(before, after, id)
+  })
+
+  kept_dated_alike = tx.keeps_rule("a promotion has the date of its meeting", dated_alike)
+  proved require kept_dated_alike
+
   // Only these give a member new results, or a new target.
   is_reckoning = closes_a_meeting(before, after) or after.ladder != before.ladder
   none_passed_over = not is_reckoning or passes_nobody_over(before, after)
@@ -49,6 +56,13 @@ fn has_moved_fairly(before: State, after: State, member_id: Str) -> Bool {
     and promotion.is_earned(after.ladder, was.grade(), after.showings_by(member_id))
 }
 
+fn has_its_meetings_date(before: State, after: State, member_id: Str) -> Bool {
+  earlier = before.career_of(member_id).promotions.size
+  promotion = after.career_of(member_id).promotions.get(earlier) else return true
+  meeting_id = promotion.meeting_id else return true
+  after.meetings.get(meeting_id)?.date == promotion.date
+}
+
 fn closes_a_meeting(before: State, after: State) -> Bool {
   not after.meetings.all_changes(before.meetings, (_, _, now) => now?.stage != :closed)
 }
@@ -63,8 +77,9 @@ fn only_promotes_at_close(before: State, after: State) -> Bool {
     )
 }
 
-// The rules aren't given the club's time zone, so they go by the one whose day ends last.
+// The rules aren't given the club's time zone, so they only know that its date is between these.
 fn earliest_date(now: Moment) -> Date { time.date(now - 12h) }
+fn latest_date(now: Moment) -> Date { time.date(now + 14h) }
 
 fn State.has_overdue_meeting(self, day: Date) -> Bool {
   claim result == any id: Text {

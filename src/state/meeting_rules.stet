@@ -13,6 +13,12 @@ fn check_meeting_rules(before: State, after: State, edit tx: saved_state.Tx) {
     tx.keeps_rule("a meeting is fixed while it's judged, and for good once it closes", by_stages)
   proved require kept_by_stages
 
+  truly_dated =
+    after.meetings.all_changes(before.meetings, (_, was, now) => is_truly_dated(was, now, tx.now))
+  kept_dated =
+    tx.keeps_rule("a meeting closes under its date, or today's if that's sooner", truly_dated)
+  proved require kept_dated
+
   in_order =
     after.meetings.all_changes(before.meetings, (id, _, now) => is_in_date_order(after, id, now))
   tx.guard_rule("meetings are judged one at a time, in date order", in_order)
@@ -62,6 +68,15 @@ fn moves_by_stages(old_meeting: Meeting?, new_meeting: Meeting?) -> Bool {
     :judging => now == Meeting { ..was, stage: now.stage }
     :closed => now == was
   }
+}
+
+fn is_truly_dated(old_meeting: Meeting?, new_meeting: Meeting?, time_of_change: Moment) -> Bool {
+  was = old_meeting else return true
+  now = new_meeting else return true
+  if was.stage is :closed or now.stage is not :closed { return true }
+  min(was.date, earliest_date(time_of_change))
+    <= now.date
+    <= min(was.date, latest_date(time_of_change))
 }
 
 // No two meetings share a date, and one is only judged once every earlier one has closed.
