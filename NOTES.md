@@ -8,7 +8,6 @@ The brief leaves these open. Each says what the app does today.
 3. **When are two prints the same picture?** When one maker gives them the same title, apart from case, spacing, the style of quotes, dashes and dots, and characters that can't be seen. The app can't tell that a picture has come back under a new title, or that two judges' accounts are one person.
 4. **What about members who had a grade before the app?** The secretary can set a member's starting grade until their first award. It's the only way up that isn't earned here, and their page says so.
 5. **May the secretary compete?** Yes, so they see no more of makers or marks than any other member does. There are two exceptions. If they make a member a judge and try to book them, they're told if that person has a print in the meeting. And a grade that can't be removed may tell them that an unnamed print was once shown in it. A secretary can also invite a second address of their own as a judge, so the club has to trust them.
-6. **What is the night of a meeting that's judged early?** The secretary can judge and close a meeting before its date, and it keeps that date. Awards count toward the grade held as it closed, so if an earlier meeting is then added, a March award can count toward a grade that's shown as reached in May. A mistyped year stays the "latest results" for good. The alternative is to allow judging only from the meeting's date.
 7. **May the secretary undo a night?** They can move or cancel a past meeting that hasn't closed, or reopen one on the night, since the app can't tell whether it took place. If it did, prints that won nothing can then be withdrawn with their tries unused, and grades can change before the marks are put in. The alternative is to need a second secretary's agreement.
 8. **Can a grade be added below or between others?** No. Grades go by position, so retyping the names to make room renames everyone's grade, in old results too, with no warning. The alternative is a step that inserts a grade and leaves members in theirs.
 
@@ -31,6 +30,11 @@ Prints:
 - A print is in one meeting at a time, and its first result is known before it's entered again.
 - A result is what the judge marked, and never changes once the meeting has closed.
 
+Dates:
+- No meeting closes under a date that's still to come, so a member's awards and promotions read in the order that they happened.
+- A meeting that's closed before its date takes the day of its closing, by the club's time zone, and so do its promotions. Any other keeps its date, and a closed one's never changes.
+- Only closed meetings share a date. They count as earlier and later in the order that they closed.
+
 Grades:
 - An award counts only toward the grade that its maker held on the night. Spare points never carry upward.
 - Promotion takes the next grade's points, and awards from at least two judges, all won in the present grade.
@@ -39,7 +43,8 @@ Grades:
 - Nor does one change once a meeting's date is over and until it closes, apart from the promotions won at an earlier meeting that's closed meanwhile.
 
 ## Other rules
-- The club has at most one meeting on a date. A new date can't be in the past, or before a meeting that's being judged.
+- A meeting can't be planned or moved onto a date that has one, into the past, or before a meeting that's being judged.
+- Before closing a meeting early, the secretary is shown its planned date and today's. If they answer after midnight, it takes the new day. The planned date is then free again.
 - Prints can be entered and withdrawn until a meeting's date is over, by the server's time zone, or until the secretary starts the judging, which they may do early. After that, a print that didn't come is marked "Not here".
 - The secretary sets how many prints each member may bring to a meeting. Lowering that removes no entry.
 - Prints are numbered in the order of their titles, and each meeting draws lots for those that tie. So a number says nothing about who entered a print, or when.

@@ -23,7 +23,8 @@ The proofs take Stet's word for how its store and sign-in work, and say nothing 
 - Only a print's maker enters or withdraws it, and only before the judging, unless its meeting is canceled. Only the meeting's judge gives a mark or a remark, and only during the judging. Reopening the entries wipes them all.
 - No print is entered in a past meeting, or withdrawn from one, though the secretary can move or cancel it.
 - Nobody judges their own print, and no print is left waiting for a meeting that has closed or been canceled.
-- No two meetings share a date, and one is only judged while every earlier one has closed. So they're judged one at a time.
+- Only closed meetings share a date, and the one that closed later counts as later. A meeting is only judged while every earlier one has closed, so they're judged one at a time.
+- A meeting closes under its own date, or under today's if that's sooner, and a promotion that's won there has the same date. Here "today" is the date in some time zone.
 - A result has the judge's mark and remark, and the grade that its maker held just before the meeting closed. It never changes afterward, and neither does a closed meeting.
 - No grade or target changes while a meeting is being judged. Nor does one change while a past meeting awaits its judging, except by a promotion as an earlier one closes. The rules don't know the club's time zone, so in this list a date is past from noon UTC on the next day.
 - A promotion is by one grade, takes that grade's points and awards from two judges, all won in the grade below, and is never taken back. The only other change to a member's grade is to their starting one, before their first award.
@@ -34,6 +35,7 @@ The proofs take Stet's word for how its store and sign-in work, and say nothing 
 Some of those proofs build on the rows that are there. So the server tests what another build saved, and doesn't start if the meetings are out of order, or a print is stranded or has its own maker as judge.
 
 **Proved of today's code:**
+- A meeting that's closed early takes the day of its closing in the club's own time zone, and any other keeps its date. Meetings are handed out by date, and then in the order that they closed. The order on a member's page, "Latest results" and the dates in the secretary's question are only tested.
 - The secretary's changes to the targets and to a starting grade are refused from the club's own midnight after a meeting's date, until it closes.
 - Entering and withdrawing are refused from that same midnight, and an entry comes from a member. Past those checks, an entry is accepted exactly when the meeting takes entries, the title can be seen, the member isn't its judge and has a place left, and they have at most one print with that title, which has a try left and isn't entered. It then goes on that same print.
 - "The same title" in these proofs means the same `title_key`. That this ignores case, spacing, smart punctuation and unseen characters, and still tells different words apart, is only tested, on generated spellings.
@@ -70,5 +72,5 @@ For a hosting service, run `stet release --verify --target x86_64-linux-gnu` and
 - STET_BEHIND_PROXY=https says that a proxy in front of it handles TLS. With no proxy, as on a local network, set it to `none`. Passwords and cookies then travel unencrypted.
 - DATA is the folder that it saves in, which has to be on a disk that lasts. After the first start, set DATA_THERE=1, so that it won't start empty if that disk is missing. Back it up with `out/backup --from FOLDER --to NEW_FOLDER`, and never with cp.
 - ADMIN_EMAIL and ADMIN_PASSWORD add the first secretary. Use an address that's yours, since its mail can reset the password. If no secretary can sign in, a new address adds another.
-- TZ is the club's time zone, such as Europe/London. It decides when a meeting's day is over.
+- TZ is the club's time zone, such as Europe/London. It decides when a meeting's day is over, and the date of one that's closed early. Meetings can't be closed while it gives a date that no real zone has.
 - SMTP is the mail relay's HOST:PORT, and SMTP_LOGIN is user:password@HOST if it needs a login. MAIL_FROM is the sender's address, and SITE_URL is where a mail's links lead.

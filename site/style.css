@@ -143,6 +143,9 @@ cite { font-family: var(--font-heading); overflow-wrap: anywhere }
 .judge-slots { display: flex; flex-wrap: wrap; gap: 0.375rem; margin: 0; padding: 0; list-style: none }
 .judge-slots > li { margin: 0; padding: 0.2rem 0.75rem; border: 1px solid #ee8a3a; border-radius: 1rem }
 .judge-slots > .vacant { border: 1px dashed #857a6f; color: #b3a99e }
+/* The dates sort by a number, which the table would otherwise align as one. */
+.outings .numeric { padding-inline-end: 0; text-align: start }
+.outings .numeric .table-sort { flex-direction: row }
 .standings td { padding-block: 0.5rem }
 .standings-search { max-width: 16rem }
 .who { display: inline-flex; align-items: center; gap: 0.625rem }

@@ -30,12 +30,16 @@ fn Viewer.may_see(self, meeting: Meeting) -> Bool { @is_member or @judges(meetin
 
 fn Viewer.judges(self, meeting: Meeting) -> Bool { not @is_member and meeting.judge_id == @id }
 
-// By id, in date order.
+// By id, in date order. Those that share a date are in the order that they closed.
 pub fn State.meetings_for(self, who: Viewer) -> List<(Text, Meeting)> {
   claim every (_, meeting) in result { who.is_member or meeting.judge_id == who.id }
+  claim every i in 1..result.size {
+    (earlier, later) = (result[i - 1].1, result[i].1)
+    earlier.date < later.date or (earlier.date == later.date and earlier.turn <= later.turn)
+  }
 
   visible = @meetings.all().to_list().filter(((_, meeting)) => who.may_see(meeting))
-  visible.sorted_by(((_, meeting)) => meeting.date)
+  visible.sorted_by(((_, meeting)) => (meeting.date, meeting.turn))
 }
 
 pub fn State.meeting_for(self, who: Viewer, id: Str) -> Meeting {

@@ -7,7 +7,7 @@ import ./account
 import ./prints { Print }
 import ./promotion { Showing }
 import ./standings { Standing }
-import ./state { State, viewer }
+import ./state { Meeting, State, viewer }
 
 // `date` is none for the grade that they started in.
 pub data Milestone { grade_name: Text, date: Date? }
@@ -15,11 +15,13 @@ pub data Milestone { grade_name: Text, date: Date? }
 // What can still be done with a print.
 pub type Future = may_try_again | is_entered_again | is_retired
 
-// One showing of a print. `future` is none if a later showing has it.
+// One showing of a print. `future` is none if a later showing has it. `meeting_order` is its
+// meeting's place in the calendar, since a date may have several.
 pub data Outing {
   key id: Text,
   title: Text,
   meeting_id: Text,
+  meeting_order: Int,
   date: Date,
   judge: Text,
   award: Award,
@@ -41,33 +43,36 @@ pub data Record {
 export query of_member(user: User, db: State, member_id: Text) -> Record {
   claim if succeeds { result.standing.is_true_of(db, member_id) }
 
-  shown = db.prints_on_record(viewer(user), member_id)
+  who = viewer(user)
+  shown = db.prints_on_record(who, member_id)
   Record {
     standing: standings.standing(db, member_id),
     has_won: db.has_won(member_id),
     milestones: milestones(db, member_id),
-    outings: outings(db, shown),
+    outings: outings(db, db.meetings_for(who), shown),
   }
 }
 
 // The latest come first.
-fn outings(db: State, shown: [Print]) -> List<Outing> {
+fn outings(db: State, calendar: [(Text, Meeting)], shown: [Print]) -> List<Outing> {
   var all = List<Outing>()
   for print in shown {
-    for position, _ in print.showings { all.push(outing(db, print, position)) }
+    for position, _ in print.showings { all.push(outing(db, calendar, print, position)) }
   }
 
-  all.sorted_by(it => (-it.date.day_number(), -it.award.points))
+  all.sorted_by(it => (-it.meeting_order, -it.award.points))
 }
 
-fn outing(db: State, print: Print, position: Size) -> Outing {
+fn outing(db: State, calendar: [(Text, Meeting)], print: Print, position: Size) -> Outing {
   Showing { meeting_id, judge_id, grade, award, remark } = print.showings[position]
-  meeting = db.meetings.get(meeting_id) else panic("a closed meeting is never removed")
+  meeting_order = calendar.find_where(((id, _)) => id == meeting_id)
+    else panic("a closed meeting is never removed")
   Outing {
     id: "{meeting_id} {print.title}",
     title: print.title,
     meeting_id,
-    date: meeting.date,
+    meeting_order,
+    date: calendar[meeting_order].1.date,
     judge: account.name_of(db, judge_id),
     award,
     remark,

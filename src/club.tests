@@ -53,7 +53,9 @@ pub fn in_2027(month: Int, day: Int = 10) -> Date {
 // Sets the clock to that long after the date begins in UTC. A session lasts 30 days, so everyone
 // signs in again.
 pub fn Club.skip_to(edit self, date: Date, time_of_day: Duration = 9h) {
-  move_clock(date.start_of_day() + time_of_day - (Moment.epoch() + Duration.from_ms(checkpoint().at)))
+  move_clock(
+    date.start_of_day() + time_of_day - (Moment.epoch() + Duration.from_ms(checkpoint().at))
+  )
   @sue.client = signed_in("admin")
   @ann.client = signed_in("Ann")
   @bo.client = signed_in("Bo")

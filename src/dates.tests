@@ -5,7 +5,6 @@ import time { Date }
 import server/scenarios { kill, start, start_build }
 import ./careers
 import ./club { Club, in_2027, new_club }
-import ./judging
 import ./main { play, play_in }
 import ./meetings
 import ./night

@@ -51,9 +51,21 @@ export mutation reopen(
   db.meetings.put(seen.value.id, Meeting { ..meeting, stage: :entering, round: meeting.round + 1 })
 }
 
+// The date that the meeting would have if it were closed now.
+export query closing_date(
+  staff: Staff,
+  db: State,
+  now: Now,
+  zone: ServerZone,
+  id: Text,
+) -> time.Date {
+  db.meeting_to_run(staff, id).date_if_closed(today(now, zone))
+}
+
 export mutation close(
   staff: Staff,
   edit db: State,
+  edit tx: Tx,
   now: Now,
   zone: ServerZone,
   seen: Seen<Heading>,
@@ -66,5 +78,5 @@ export mutation close(
   }
 
   _ = as_seen(db, staff, seen, today(now, zone))
-  db.close_meeting(seen.value.id)
+  db.close_meeting(tx, seen.value.id, today(now, zone))
 }

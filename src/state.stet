@@ -34,7 +34,8 @@ pub type PrintLimit = Int where 1 <= it <= 20, "Choose a number from 1 to 20."
 pub type Stage = entering | judging | closed
 
 // `round` counts the times that its entries have been reopened. It tells one judging from the next,
-// in which a number may be another print's.
+// in which a number may be another print's. `turn` is set as it closes, and puts it after any
+// others that have closed under the same date.
 pub data Meeting {
   date: Date,
   theme: Theme,
@@ -42,6 +43,7 @@ pub data Meeting {
   prints_each: PrintLimit,
   stage: Stage = :entering,
   round: Int = 0,
+  turn: Int = 0,
 }
 
 pub data MeetingIndexes { stage: store.Index<Int> }

@@ -129,6 +129,45 @@ test "no meeting closes under a date that's still to come" {
     .contains("closes under its date")
 }
 
+// Returns the rule that's broken if April closes under this date and turn, on March's night.
+fn broken_by_closing_as(date: Str, turn: Int) -> Text {
+  var after = sample_state()
+  close_april(edit after)
+  closed = Meeting { ..meeting_on(date, "kit", :closed), turn }
+  after.meetings.put("april", closed)
+  after.careers.put("ann", Career {
+    promotions: [Promotion { date: closed.date, meeting_id: "april" }],
+  })
+
+  march_night = time.parse("2027-03-10T20:00:00Z") else panic("not a time")
+  broken_between(sample_state(), after, "sue", now: march_night)
+}
+
+test "a meeting that closes early takes that day, after any that closed under it before" {
+  expect broken_by_closing_as("2027-03-10", 1) == ""
+  expect broken_by_closing_as(each("2027-03-09", "2027-03-12"), 1).contains("closes under its date")
+  expect broken_by_closing_as("2027-03-10", each(0, -1)).contains("the order that they closed")
+}
+
+test "no meeting closes on a day that it isn't anywhere" {
+  var db = sample_state()
+  day = time.date(april_night + each(-24h, 48h))
+  expect db.close_meeting(saved_state.fake_tx("sue", april_night), "april", day) fails e
+    and e.message.contains("time zone")
+}
+
+test "only closed meetings share a date" {
+  var db = sample_state()
+  db.meetings.put("extra", Meeting { ..meeting_on("2027-03-10", "jo", :closed), turn: 1 })
+  expect db.is_calendar_in_order()
+  db.meetings.put("extra", each(meeting_on("2027-03-10", "jo", :closed), Meeting {
+    ..meeting_on("2027-03-10", "jo", :entering),
+    turn: 1,
+  }))
+
+  expect not db.is_calendar_in_order()
+}
+
 test "meetings are judged one at a time, in date order" {
   expect broken_rule("sue", db => set_stage(edit db, "may", :judging)).contains("date order")
   extra = meeting_on(each("2027-02-10", "2027-04-01", "2027-05-12"), "jo", :entering)
@@ -380,7 +419,7 @@ test "whoever has earned a promotion gets it, at a meeting or when a target is l
   // With 7 points to get, Ann stays a Novice as April closes.
   var before = sample_state()
   before.ladder.steps[0].points = 7
-  before.close_meeting("april")
+  before.close_meeting(saved_state.fake_tx("sue", april_night), "april", time.date(april_night))
   is_promoted = each(true, false)
   var after = copy before
   after.ladder.steps[0].points = 6

@@ -57,7 +57,7 @@ table future_text(future: Future?) -> Str {
 view Outings(outings: List<Outing>) {
   live columns = [
     data_table.column("title", "Print", cell_class: "wrap"),
-    data_table.column("date", "Meeting", width: 130),
+    data_table.column("meeting_order", "Meeting", width: 130),
     data_table.column("judge", "Judge", width: 170),
     data_table.column("award", "Award", width: 110),
     data_table.column("counts_now", "Points", sortable: false, width: 170),
@@ -65,14 +65,19 @@ view Outings(outings: List<Outing>) {
   ]
   live table = data_table.table(outings, outing => outing.id, @columns, is_paged: false)
 
-  <data_table.Table table={@table} label="Prints shown" empty="No prints have been judged yet.">
+  <data_table.Table
+    table={@table}
+    label="Prints shown"
+    class="outings"
+    empty="No prints have been judged yet."
+  >
     view cell(outing, field) {
       match field {
         "title" => <div>
           <cite>{outing.title}</cite>
           if not outing.remark.is_blank() { <q class="remark">{outing.remark}</q> }
         </div>
-        "date" => <a href="/meetings/{outing.meeting_id}">{locale.date(outing.date)}</a>
+        "meeting_order" => <a href="/meetings/{outing.meeting_id}">{locale.date(outing.date)}</a>
         "award" => <AwardLabel award={outing.award}/>
         "counts_now" => <Worth outing={outing}/>
         "future" => <span class="muted future">{future_text(outing.future)}</span>

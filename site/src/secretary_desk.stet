@@ -76,11 +76,20 @@ fn start_warning(date: time.Date) -> Text {
   }
 }
 
+fn close_warning(planned: time.Date, closing: time.Date) -> Text {
+  effect = "Check that the judge has finished. Everyone will see the makers, awards and promotions, and this can't be undone."
+  if closing == planned { return effect }
+  "This meeting is planned for {locale.date(planned, :long)}. If you close it today, it will be dated {locale.date(closing, :long)} instead. {effect}"
+}
+
 view DuringJudging(meeting: Summary) {
   live decision = calls.deciding_on(meeting.heading)
 
   fn close() {
-    detail = "Check that the judge has finished. Everyone will see the makers, awards and promotions, and this can't be undone."
+    // This is asked now, since the screen may be days old, and the browser's day may not be the
+    // club's.
+    closing_date = await Server.night.closing_date(meeting.heading.id)
+    detail = close_warning(meeting.heading.date, closing_date)
     if await dialog.confirm("Close the meeting?", detail: detail, accept: "Close it") {
       await Server.night.close(@decision.seen)
     }

@@ -1,13 +1,21 @@
 // Closing a meeting, which turns its marks into results and promotes whoever has earned it.
 part of state
 
-pub fn State.close_meeting(edit self, meeting_id: Str) {
+// The date that it has for good, if it's closed on this day.
+pub fn Meeting.date_if_closed(self, day: Date) -> Date { min(@date, day) }
+
+pub fn State.close_meeting(edit self, tx: saved_state.Tx, meeting_id: Str, day: Date) {
   claim if succeeds and (old self).has_sound_prints() { @has_sound_prints() }
   claim if succeeds { @only_empties(old self, meeting_id) }
 
   meeting = @meetings.get(meeting_id) else fail no_such_meeting()
   if meeting.stage is not :judging { fail calls.invalid("This meeting isn't being judged.") }
   judge_id = meeting.judge_id else panic("the judging doesn't start without a judge")
+
+  // TZ can name any offset, and a wrong date could never be corrected.
+  if not (earliest_date(tx.now) <= day <= latest_date(tx.now)) {
+    fail calls.invalid("The server's time zone isn't a real one. Have its TZ setting corrected.")
+  }
 
   // Every result is recorded before anyone is promoted, so that all of tonight's awards count
   // toward tonight's grade.
@@ -24,8 +32,14 @@ pub fn State.close_meeting(edit self, meeting_id: Str) {
     @record_result(id, print, meeting_id, judge_id)
   }
 
-  @meetings.put(meeting_id, Meeting { ..meeting, stage: :closed })
-  @promote_all(Promotion { date: meeting.date, meeting_id })
+  date = meeting.date_if_closed(day)
+  @meetings.put(meeting_id, Meeting { ..meeting, date, turn: @next_turn(date), stage: :closed })
+  @promote_all(Promotion { date, meeting_id })
+}
+
+fn State.next_turn(self, date: Date) -> Int {
+  closed = @meetings.all().values().filter(it => it.date == date and it.stage is :closed)
+  closed.map(it => it.turn + 1).max() else 0
 }
 
 fn State.record_result(edit self, id: Str, print: Print, meeting_id: Str, judge_id: Str) {

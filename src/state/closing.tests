@@ -97,7 +97,7 @@ fn hold(edit db: State, edit model: Model, number: Int, night: Night) {
     model.record(night.judge, attempt)
   }
 
-  expect change(edit db, "sue", :secretary, (after, _) => after.close_meeting(id))
+  expect change(edit db, "sue", :secretary, (after, tx) => after.close_meeting(tx, id, today))
   model.promote()
   if night.new_target is some(points) {
     expect change(

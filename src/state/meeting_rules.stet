@@ -19,6 +19,11 @@ fn check_meeting_rules(before: State, after: State, edit tx: saved_state.Tx) {
     tx.keeps_rule("a meeting closes under its date, or today's if that's sooner", truly_dated)
   proved require kept_dated
 
+  in_turn =
+    after.meetings.all_changes(before.meetings, (_, was, now) => closes_in_turn(before, was, now))
+  kept_in_turn = tx.keeps_rule("meetings on one date are in the order that they closed", in_turn)
+  proved require kept_in_turn
+
   in_order =
     after.meetings.all_changes(before.meetings, (id, _, now) => is_in_date_order(after, id, now))
   tx.guard_rule("meetings are judged one at a time, in date order", in_order)
@@ -33,14 +38,15 @@ fn check_meeting_rules(before: State, after: State, edit tx: saved_state.Tx) {
   tx.guard_rule("no print is left waiting for a meeting that's over", none_stranded)
 }
 
-// No two meetings share a date, and every meeting before one that's being judged has closed.
+// Only closed meetings share a date, and each has its own turn on it. Every meeting before one
+// that's being judged has closed.
 spec fn State.has_orderly_calendar(self) -> Bool {
   every one_id: Text {
     every other_id: Text {
       if one_id != other_id
           and @meetings.row(one_id) is some(one)
           and @meetings.row(other_id) is some(other) {
-        one.date != other.date
+        (one.date != other.date or (one.stage is :closed and one.turn != other.turn))
           and (if one.date < other.date and other.stage is :judging { one.stage is :closed })
       }
     }
@@ -65,7 +71,9 @@ fn moves_by_stages(old_meeting: Meeting?, new_meeting: Meeting?) -> Bool {
     :entering => now.stage is not :closed and now.round == was.round
     :judging if now.stage is :entering =>
       now == Meeting { ..was, stage: :entering, round: now.round } and now.round > was.round
-    :judging => now == Meeting { ..was, stage: now.stage }
+    :judging if now.stage is :closed => now
+      == Meeting { ..was, stage: :closed, date: now.date, turn: now.turn }
+    :judging => now == was
     :closed => now == was
   }
 }
@@ -79,7 +87,15 @@ fn is_truly_dated(old_meeting: Meeting?, new_meeting: Meeting?, time_of_change: 
     <= min(was.date, latest_date(time_of_change))
 }
 
-// No two meetings share a date, and one is only judged once every earlier one has closed.
+fn closes_in_turn(before: State, old_meeting: Meeting?, new_meeting: Meeting?) -> Bool {
+  now = new_meeting else return true
+  if old_meeting?.stage == :closed or now.stage is not :closed { return true }
+  before.meetings.all().values().all(other => {
+    other.stage is not :closed or other.date != now.date or other.turn < now.turn
+  })
+}
+
+// Only closed meetings share a date, and one is only judged once every earlier one has closed.
 fn is_in_date_order(db: State, id: Str, meeting: Meeting?) -> Bool {
   one = meeting else return true
   db.meetings.all().to_list().all(((other_id, other)) => {
@@ -88,5 +104,9 @@ fn is_in_date_order(db: State, id: Str, meeting: Meeting?) -> Bool {
 }
 
 fn may_precede(earlier: Meeting, later: Meeting) -> Bool {
+  if earlier.date == later.date {
+    return earlier.stage is :closed and later.stage is :closed and earlier.turn < later.turn
+  }
+
   earlier.date < later.date and (earlier.stage is :closed or later.stage is not :judging)
 }
