@@ -1,4 +1,4 @@
-import test_tabs { css }
+import test_tabs { BrowserTab, css }
 import server/scenarios { wait }
 import ../share/ladder { Step }
 import ./club { Club, in_2027, new_club }
@@ -224,5 +224,119 @@ test "if two meetings are overdue, a promotion at the first counts for the secon
     club.judge(second, club.jo, [("Barn", :silver)])
     mine = club.ann.send(Server.standings.mine())
     expect (mine.grade_name, mine.points) == ("Intermediate", 1)
+  })
+}
+
+// ## Moving a grade's name
+
+type Names = [ladder.GradeName]
+
+const with_beginner: List<ladder.GradeName> = [
+  "Beginner", "Novice", "Intermediate", "Advanced", "Salon", "Master",
+]
+
+fn named(names: Names, points: ladder.Target = 9) -> Ladder {
+  Ladder { lowest: names[0], steps: names[1..].map(name => Step { name, points }) }
+}
+
+// What the secretary is told on saving these, as a page would that didn't first ask who's promoted.
+fn refusal_of(club: Club, names: Names) -> Text {
+  change = Edit.of(club.sue.send(Server.grades.all()), named(names))
+  club.sue.refusal(Server.grades.set(Seen.of([]), change))
+}
+
+// Ann is an Intermediate, and Bo has 2 points from two judges. Returns Ann's first meeting too.
+fn club_with_an_intermediate() -> (Club, Text) {
+  club = new_club()
+  march = club.hold(3, club.jo, club.ann, [("Owl", :gold), ("Fox", :gold)])
+  _ = club.hold(4, club.kit, club.ann, [("Pier", :gold)])
+  _ = club.hold(5, club.jo, club.bo, [("Barn", :silver)])
+  _ = club.hold(6, club.kit, club.bo, [("Hay", :silver)])
+  (club, march)
+}
+
+fn retype(tab: BrowserTab, names: Names) {
+  for i, name in names { tab.type("Grade {i + 1}", name) }
+}
+
+test "making room for a grade at the bottom is refused, before any question about promotions"
+    with test_tabs {
+  play(() => {
+    (club, _) = club_with_an_intermediate()
+    tab = club.sue.client.open_tab("/grades")
+    tab.click("Change the grades")
+    tab.click("Add a higher grade")
+    retype(tab, with_beginner)
+    tab.type("Points to reach grade 2", each("6", "2"))
+    tab.type("Points to reach grade 6", "20")
+    tab.click("Save")
+    expect club.sue.send(Server.grades.all()) == ladder.usual()
+    expect not tab.is_visible("Save and promote")
+    expect tab.has_text(css("form"), "“Novice” can't be moved.")
+    expect club.sue.send(Server.standings.everyone()).map(it => it.grade_name)
+      == ["Intermediate", "Novice", "Novice"]
+  })
+}
+
+test "no name is moved to or from a settled grade" {
+  play(() => {
+    (club, _) = club_with_an_intermediate()
+    why = "Someone holds that grade or a higher one, or has shown a print in one."
+    expect refusal_of(club, with_beginner) == "“Novice” can't be moved. {why}"
+    expect refusal_of(club, ["intermediate", "novice", "Advanced", "Salon", "Master"])
+      == "“Novice” can't be moved. {why}"
+    expect refusal_of(club, ["Novice", "Advanced", "Salon", "Master"])
+      == "“Advanced” can't take the place of “Intermediate”. {why}"
+    expect club.sue.send(Server.grades.all()) == ladder.usual()
+  })
+}
+
+test "a grade is added above the settled ones, and a settled one takes a new name" with test_tabs {
+  play(() => {
+    (club, march) = club_with_an_intermediate()
+    expect refusal_of(club, ["Novice", "Intermediate", "Senior", "Advanced", "Salon", "Master"])
+      == ""
+    ann = club.ann.send(Server.standings.mine())
+    expect (ann.grade_name, ann.goal?.grade_name) == ("Intermediate", "Senior")
+
+    tab = club.sue.client.open_tab("/grades")
+    tab.click("Change the grades")
+    expect tab.has_text(
+      css("form"),
+      "A new name also shows for the grade's holders, and in old results.",
+    )
+    retype(tab, ["Beginner"])
+    tab.click("Save")
+    expect club.bo.send(Server.standings.mine()).grade_name == "Beginner"
+    expect club.bo.send(Server.results.of_meeting(march)).placings[0].maker?.grade == "Beginner"
+  })
+}
+
+type Start = nothing_yet | entered | absent | placed_and_put_back | placed | shown
+
+test "a new club sets up its grades freely, until someone has a higher one or has shown a print" {
+  start = each(Start.all)
+  play(() => {
+    club = new_club()
+    match start {
+      :nothing_yet => {}
+      :entered => club.ann.enter(club.plan(3, club.jo), ["Fog"])
+      :absent => _ = club.hold(3, club.jo, club.ann, [("Fog", :absent)])
+      :shown => _ = club.hold(3, club.jo, club.ann, [("Fog", :nothing)])
+      :placed | :placed_and_put_back =>
+        _ = club.sue.send(Server.grades.set_starting_grade(club.ann.id, Edit.of(0, 1)))
+    }
+
+    if start is :placed_and_put_back {
+      _ = club.sue.send(Server.grades.set_starting_grade(club.ann.id, Edit.of(1, 0)))
+    }
+
+    refusal = refusal_of(club, with_beginner)
+    if start is :placed | :shown {
+      expect refusal.starts_with("“Novice” can't be moved.")
+    } else {
+      expect refusal == ""
+      expect club.sue.send(Server.standings.everyone()).all(it => it.grade_name == "Beginner")
+    }
   })
 }
