@@ -13,6 +13,7 @@ part state/privacy_lemmas
 import calls
 import sha256
 import time { Date }
+import unicode
 import extra/text_order
 import server/backend { Staff, User }
 import server/members
@@ -144,9 +145,41 @@ pub fn State.tally_of(self, member_id: Str) -> promotion.Tally {
 
 // The highest grade that anyone holds, or that a result refers to.
 pub fn State.highest_grade_used(self) -> Size {
+  claim every grade: Size {
+    if grade > 0 { (grade <= result) == @is_settled(grade) }
+  }
+
   held = @careers.all().values().map(career => career.grade())
   shown_in = @prints.all().values().flat_map(print => print.showings).map(showing => showing.grade)
-  (held + shown_in).max() else 0
+  prove every grade in held {
+    any id: Text { @careers.row(id) is some(it) and it.grade() == grade }
+  }
+
+  prove every grade in shown_in {
+    any id: Text {
+      @prints.row(id) is some(print) and any it in print.showings { it.grade == grade }
+    }
+  }
+
+  max(held.max() else 0, shown_in.max() else 0)
+}
+
+// Whether a print has been shown in this grade or a higher one, or someone has risen that far.
+pub spec fn State.is_settled(self, grade: Size) -> Bool {
+  is_shown_in = any id: Text {
+    @prints.row(id) is some(print) and any it in print.showings { it.grade >= grade }
+  }
+
+  is_shown_in or any id: Text { @careers.row(id) is some(it) and it.grade() >= max(grade, 1) }
+}
+
+// How many grades are settled, from the lowest up.
+pub fn State.settled_count(self) -> Int {
+  claim every grade: Size { (grade < result) == @is_settled(grade) }
+
+  highest = @highest_grade_used()
+  if highest == 0 and @prints.all().values().all(print => print.showings.is_empty()) { return 0 }
+  highest + 1
 }
 
 pub fn State.has_won(self, member_id: Str) -> Bool {

@@ -433,3 +433,21 @@ test "every grade that's in use is one of the club's" {
   expect broken_at_close(db => db.careers.put("bo", Career { starting_grade: 5 }))
     .contains("the club's")
 }
+
+test "no name moves to or from a settled grade" {
+  // Ann is then an Intermediate.
+  var before = sample_state()
+  close_april(edit before)
+  (position, name, is_allowed) = each(
+    (0, "Senior", true),
+    (0, "INTERMEDIATE", true),
+    (1, "Salon", true),
+    (0, "Advanced", false),
+    (1, "intermediate", false),
+    (3, "Novice", false),
+  )
+  var after = copy before
+  after.ladder.steps[position].name = ladder.GradeName.of(name) else never
+  expect broken_between(before, after, "sue")
+    == if is_allowed { "" } else { "no name moves to or from a settled grade" }
+}

@@ -41,8 +41,38 @@ fn check_grade_rules(before: State, after: State, edit tx: saved_state.Tx) {
   kept_none_passed_over = tx.keeps_rule("whoever has earned a promotion gets it", none_passed_over)
   proved require kept_none_passed_over
 
+  names_stay = after.ladder == before.ladder or before.settled_move(after.ladder) is none
+  kept_names_stay = tx.keeps_rule("no name moves to or from a settled grade", names_stay)
+  proved require kept_names_stay
+
   grades_exist = is_untouched or after.highest_grade_used() <= after.ladder.top()
   tx.guard_rule("every grade that's in use is one of the club's", grades_exist)
+}
+
+// A name that would go from one position to another.
+pub data Move { from: Size, to: Size }
+
+// The lowest name that these grades would move to or from a settled one.
+pub fn State.settled_move(self, proposed: Ladder) -> Move? {
+  claim (result is none) == every from in 0..=@ladder.top() {
+    every to in 0..=proposed.top() {
+      if unicode.name_key(@ladder.name_of(from)) == unicode.name_key(proposed.name_of(to)) {
+        from == to or not (@is_settled(from) or @is_settled(to))
+      }
+    }
+  }
+
+  settled = @settled_count()
+  for from in 0..=@ladder.top() {
+    key = unicode.name_key(@ladder.name_of(from))
+    for to in 0..=proposed.top() {
+      if from != to and min(from, to) < settled and unicode.name_key(proposed.name_of(to)) == key {
+        return Move { from, to }
+      }
+    }
+  }
+
+  none
 }
 
 fn has_moved_fairly(before: State, after: State, member_id: Str) -> Bool {
