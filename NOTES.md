@@ -9,7 +9,6 @@ The brief leaves these open. Each says what the app does today.
 4. **What about members who had a grade before the app?** The secretary can set a member's starting grade until their first award. It's the only way up that isn't earned here, and their page says so.
 5. **May the secretary compete?** Yes, so they see no more of makers or marks than any other member does. There are two exceptions. If they make a member a judge and try to book them, they're told if that person has a print in the meeting. And a grade that can't be removed may tell them that an unnamed print was once shown in it. A secretary can also invite a second address of their own as a judge, so the club has to trust them.
 7. **May the secretary undo a night?** They can move or cancel a past meeting that hasn't closed, or reopen one on the night, since the app can't tell whether it took place. If it did, prints that won nothing can then be withdrawn with their tries unused, and grades can change before the marks are put in. The alternative is to need a second secretary's agreement.
-8. **Can a grade be added below or between others?** No. Grades go by position, so retyping the names to make room renames everyone's grade, in old results too, with no warning. The alternative is a step that inserts a grade and leaves members in theirs.
 
 ## Rules that always hold
 Who may do what:
@@ -39,6 +38,7 @@ Grades:
 - An award counts only toward the grade that its maker held on the night. Spare points never carry upward.
 - Promotion takes the next grade's points, and awards from at least two judges, all won in the present grade.
 - Whoever has those is promoted at once, by one grade. Nobody loses a promotion.
+- No save moves a name to or from a settled grade. That's one at or below the highest that anyone holds or has shown a print in. While no print has been shown and everybody is in the lowest grade, none is settled.
 - Meetings are judged one at a time, each only once every earlier one has closed. No grade or target changes while one is being judged.
 - Nor does one change once a meeting's date is over and until it closes, apart from the promotions won at an earlier meeting that's closed meanwhile.
 
@@ -54,6 +54,8 @@ Grades:
 - Until it closes, the secretary can go back to taking entries, which wipes the marks and remarks. A mark, a remark or a decision from a screen that still shows the earlier judging is then refused. Only then can the meeting be edited or canceled. Canceling gives its prints back untried.
 - Lowering a grade's points promotes whoever then has enough, and the secretary is shown who before it's saved. Raising them demotes nobody.
 - Moving a past meeting to a later date makes that its night, so the grades can change again until that's over.
-- A grade can be added or removed only at the top, and one can't be removed if somebody holds it or has shown a print in it.
+- Grades can be added, removed and reordered above the settled ones. One can't be removed if somebody holds it or has shown a print in it. Someone who has left the standings still holds their grade.
+- Two grade names are the same if they differ only in case, or in the spaces around them. Any grade can take a name that no grade has, which then shows for its holders and in old results.
+- A save with a moved or repeated name is refused before any question about promotions.
 - A judge's invitation can't be withdrawn while they're booked. Nor can that of a member who has been given a starting grade, while grades can't change.
 - Someone who is disabled, or is no longer a member, leaves the standings. Their results stay.

@@ -9,11 +9,15 @@ A web app for a camera club's monthly print contest. Members enter the titles of
 Open http://127.0.0.1:8081 and sign in with those, as the club's secretary. It needs Node 22.15 or later, and prints the mail that it would send. It also starts with no settings, but then there's no secretary to let anyone in.
 
 1. Under **People**, invite the members and the judges, or let in those who have joined by themselves.
-2. Under **Grades**, set the club's grades and points. If a member has a grade already, open their page from **Standings** and set it.
+2. Under **Grades**, set the club's grades and points. Do that first, since no grade can be added below a settled one (see Limits). If a member has a grade already, open their page from **Standings** and set it.
 3. Under **Meetings**, plan a meeting and book its judge. Members then enter prints from their home screen.
 4. On the night, start the judging. When the judge has marked every print, close the meeting.
 
 Any secretary can demote or disable any other.
+
+## Limits
+
+- **No grade can be added below a settled one,** which is any grade at or below the highest that someone holds or has shown a print in. Until a print has been shown or someone is above the lowest grade, none is settled. A settled grade can take a name that no grade has, so a secretary who shifts the names along in several saves isn't stopped, and renames everyone's grade.
 
 ## What's proved, and what's tested
 
@@ -30,6 +34,7 @@ The proofs take Stet's word for how its store and sign-in work, and say nothing 
 - A promotion is by one grade, takes that grade's points and awards from two judges, all won in the grade below, and is never taken back. The only other change to a member's grade is to their starting one, before their first award.
 - When a meeting closes or the targets change, everyone who has earned a promotion gets it. Every result of theirs is counted, and nobody else's.
 - A new print never has the title of one that its maker has already. The type of a saved print has no room for an entry once it has won or been shown twice.
+- No save moves a name to or from a settled grade. That other saves are accepted, and that the refusal comes before any question about promotions, are only tested.
 - Only the secretary changes meetings and grades.
 
 Some of those proofs build on the rows that are there. So the server tests what another build saved, and doesn't start if the meetings are out of order, or a print is stranded or has its own maker as judge.

@@ -7,7 +7,7 @@ import ../share/ladder { Ladder }
 import ./account
 import ./meetings { today }
 import ./roles
-import ./state { Career, State, viewer }
+import ./state { Career, Move, State, viewer }
 
 export query all(user: User, db: State) -> Ladder {
   viewer(user).check_is_member()
@@ -17,8 +17,10 @@ export query all(user: User, db: State) -> Ladder {
 // Someone whom a change to the grades would promote.
 pub data Mover { id: Text, name: Text, grade_name: Text }
 
+// It refuses bad names, so that the secretary isn't first asked about promotions to them.
 // allow(mass-assignment): this only tries the ladder out.
 export query would_promote(_: Staff, db: State, proposed: Ladder) -> List<Mover> {
+  check_names(db, proposed)
   movers(db, proposed)
 }
 
@@ -45,7 +47,8 @@ export mutation set(
 
   db.check_grades_may_change(tx, today(now, zone))
   proposed = change.over(db.ladder)
-  check_ladder(db, proposed)
+  check_names(db, proposed)
+  check_removals(db, proposed)
   promoting.check_unchanged(
     movers(db, proposed),
     message: "Who this would promote has changed. Save again to see.",
@@ -97,7 +100,7 @@ fn is_just_starting(db: State, member_id: Str) -> Bool {
   not db.has_won(member_id) and db.career_of(member_id).promotions.is_empty()
 }
 
-fn check_ladder(db: State, proposed: Ladder) {
+fn check_names(db: State, proposed: Ladder) {
   var names = Set<Text>()
   for grade in 0..=proposed.top() {
     name = proposed.name_of(grade)
@@ -106,6 +109,14 @@ fn check_ladder(db: State, proposed: Ladder) {
     }
   }
 
+  Move { from, to } = db.settled_move(proposed) else return
+  name = db.ladder.name_of(from)
+  why = "Someone holds that grade or a higher one, or has shown a print in one."
+  if from < db.settled_count() { fail calls.invalid("“{name}” can't be moved. {why}") }
+  fail calls.invalid("“{name}” can't take the place of “{db.ladder.name_of(to)}”. {why}")
+}
+
+fn check_removals(db: State, proposed: Ladder) {
   used = db.highest_grade_used()
   if used > proposed.top() {
     name = db.ladder.name_of(used)

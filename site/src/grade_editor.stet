@@ -24,6 +24,7 @@ pub view GradeEditor(saved: Ladder, on.close) {
   }
 
   <form class="grade-editor" edits={edit @draft} key={1} on.submit={save(form)}>
+    <p class="muted">"A new name also shows for the grade's holders, and in old results."</p>
     <div class="grade-fields"><Field label="Grade 1" value={edit @draft.lowest} required/></div>
     for i, _ in @draft.steps key i {
       <div class="grade-fields">
