@@ -25,6 +25,10 @@ fn OwnPrint.new(id: Str, print: Print, meeting: Meeting) -> OwnPrint {
 }
 
 export query mine(user: User, db: State, meeting_id: Text) -> OwnEntries {
+  claim if succeeds {
+    every offered in result.second_tries { db.title_has_a_try(user.id, offered.title) }
+  }
+
   who = viewer(user)
   meeting = db.meeting_to_enter(who, meeting_id)
   own_entries(db.own_prints(who), meeting_id, meeting)

@@ -8,10 +8,10 @@ import server/store
 import ../share/awards { Award }
 import ../share/ladder { Ladder }
 import ./careers
-import ./club { in_2027, secretary, someone }
+import ./club { in_2027, secretary, Someone, someone }
 import ./entries
 import ./main { play_on_saved }
-import ./prints { Print, Title }
+import ./prints { Entry, Print, Title }
 import ./promotion { Showing }
 import ./results
 import ./roles { Role }
@@ -37,7 +37,8 @@ OldState is saved_state.Stored {
   fn rules(_before: OldState, _after: OldState, edit _tx: saved_state.Tx) {}
 }
 
-// Saves a club whose secretary has these prints. March has closed, and April is taking entries.
+// Saves a club whose secretary has these prints. February and March have closed, and April and May
+// are taking entries.
 fn save(own: [Print]) {
   database = saved_state.Database<OldState>.new()
   with saved_state.Store = database.open(state.store_options) {
@@ -52,7 +53,9 @@ fn save(own: [Print]) {
         db.names.insert(ann.id, "Ann")
         april = Meeting { date: in_2027(4), theme: "", judge_id: "jo", prints_each: 20 }
         db.meetings.insert("april", april)
+        db.meetings.insert("may", Meeting { ..april, date: in_2027(5) })
         db.meetings.insert("march", Meeting { ..april, date: in_2027(3, 1), stage: :closed })
+        db.meetings.insert("february", Meeting { ..april, date: in_2027(2), stage: :closed })
         for i, print in own {
           db.prints.insert("print {i}", Print { ..print, maker_id: ann.id })
         }
@@ -62,6 +65,8 @@ fn save(own: [Print]) {
     database.close()
   }
 }
+
+fn play_with(own: [Print], scene: fn()) { play_on_saved(() => save(own), scene) }
 
 fn shown(title: Title, award: Award) -> Print {
   Print {
@@ -77,19 +82,76 @@ test "a print has no try left once another with its title has been shown" with t
     shown("Fog", :nothing),
     shown("Winter’s End", each(Award.gold, Award.nothing)),
   ]
-  play_on_saved(
-    () => save(own),
-    () => {
-      (ann, bo) = (secretary(), someone("Bo"))
-      expect ann.client.open_tab("/").texts(css("#second-tries cite")) == ["Fog"]
-      for reader in [copy ann, copy bo] {
-        tab = reader.client.open_tab("/members/{ann.id}")
-        tab.click("Print")
-        expect tab.texts(css("td cite"))[0] == "Fog"
-        expect tab.texts(css(".future")) == ["Has one try left", "Retired", "Retired"]
-      }
+  play_with(own, () => {
+    (ann, bo) = (secretary(), someone("Bo"))
+    expect ann.client.open_tab("/").texts(css("#second-tries cite")) == ["Fog"]
+    for reader in [copy ann, copy bo] {
+      tab = reader.client.open_tab("/members/{ann.id}")
+      tab.click("Print")
+      expect tab.texts(css("td cite"))[0] == "Fog"
+      expect tab.texts(css(".future")) == ["Has one try left", "Retired", "Retired"]
+    }
 
-      expect bo.send(Server.results.of_meeting("march")).placings.size == 3
-    },
+    expect bo.send(Server.results.of_meeting("march")).placings.size == 3
+  })
+}
+
+type Past = won_nothing | won | shown_twice | waiting | waiting_again
+
+fn with_past(title: Title, past: Past) -> Print {
+  once = shown(title, :nothing)
+  entry = Entry { meeting_id: "may" }
+  match past {
+    :won_nothing => once
+    :won => shown(title, :gold)
+    :shown_twice => Print {
+      ..once,
+      showings: [Showing { ..once.showings[0], meeting_id: "february" }, once.showings[0]],
+    }
+    :waiting => Print { ..once, showings: [], entry }
+    :waiting_again => Print { ..once, entry }
+  }
+}
+
+// The titles that have a try left, by the maker's page as this reader sees it.
+fn tries_on_page(reader: Someone, maker: Someone) -> List<Text> {
+  outings = reader.send(Server.careers.of_member(maker.id)).outings
+  outings.filter(it => it.future == :may_try_again).map(it => it.title).sorted()
+}
+
+// Prints with these pasts, whose titles differ only in how many unseen characters they end in.
+fn sharing_a_title(pasts: [Past]) -> List<Print> {
+  words = pasts.map(past => past.name).join(" ")
+  List.filled_by(
+    pasts.size,
+    i => with_past(Title.of(words + "\u{200e}".repeat(i)) else never, pasts[i]),
   )
+}
+
+test "whatever was saved, a member is offered just the second tries that would be accepted" {
+  set_time_limit(5m)
+  var own: List<Print> = [shown("\u{200e}", :nothing)]
+  for first in Past.all {
+    own += sharing_a_title([first]) + sharing_a_title([first, first, first])
+    for second in Past.all { own += sharing_a_title([first, second]) }
+  }
+
+  play_with(own, () => {
+    ann = secretary()
+    offered = ann.send(Server.entries.mine("april")).second_tries.map(it => Text(it.title)).sorted()
+    expect tries_on_page(ann, ann) == offered
+    accepted = own.filter(print => ann.refusal(Server.entries.enter("april", print.title)) == "")
+    expect accepted.map(print => Text(print.title)).sorted() == offered
+    expect offered == ["won_nothing"]
+  })
+}
+
+test "a print that's waiting retires another with its title, but only its maker can tell" {
+  past = each(Past.waiting, Past.waiting_again)
+  own = [shown("Winter's End", :nothing), with_past("Winter’s End", past)]
+  play_with(own, () => {
+    ann = secretary()
+    expect tries_on_page(someone("Bo"), ann) == ["Winter's End"]
+    expect tries_on_page(ann, ann).is_empty()
+  })
 }

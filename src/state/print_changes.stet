@@ -67,9 +67,14 @@ pub fn State.enter(edit self, edit tx: saved_state.Tx, meeting_id: Str, title: T
 spec fn State.takes_entry(self, member_id: Str, meeting_id: Str, title: Title) -> Bool {
   meeting = @meetings.row(meeting_id) else return false
   meeting.stage is :entering
-    and prints.title_key(title) != ""
     and meeting.judge_id != member_id
     and @entries_of(member_id, meeting_id) < meeting.prints_each
+    and @title_has_a_try(member_id, title)
+}
+
+// Whether the member could enter this title, in a meeting that has room for it.
+pub spec fn State.title_has_a_try(self, member_id: Str, title: Title) -> Bool {
+  prints.title_key(title) != ""
     and @rows_titled(member_id, title).size <= 1
     and every id: Text {
       if @prints.row(id) is some(print) and print.is_titled(member_id, title) {
