@@ -25,6 +25,7 @@ What stays hidden:
 
 Prints:
 - A print that has won, or has been shown twice, is never entered again. One that won nothing may be tried once more.
+- A print is offered for a second try only if its title has one left.
 - Once a meeting's date is over, nobody enters a print in it or withdraws one.
 - A print is in one meeting at a time, and its first result is known before it's entered again.
 - A result is what the judge marked, and never changes once the meeting has closed.
@@ -48,7 +49,7 @@ Grades:
 - Prints can be entered and withdrawn until a meeting's date is over, by the server's time zone, or until the secretary starts the judging, which they may do early. After that, a print that didn't come is marked "Not here".
 - The secretary sets how many prints each member may bring to a meeting. Lowering that removes no entry.
 - Prints are numbered in the order of their titles, and each meeting draws lots for those that tie. So a number says nothing about who entered a print, or when.
-- If a member has two saved prints whose titles now count as one, both keep their results and entries, and that title can't be entered again.
+- If a member has two saved prints whose titles now count as one, both keep their results and entries. That title can't be entered again, and shows as retired, as does an old one of which nothing can be seen. While one of the two is waiting, others see the other as if it were the only one.
 - A judge can mark a print "Not here". That doesn't use up a try.
 - A meeting closes only when every print has a mark.
 - Until it closes, the secretary can go back to taking entries, which wipes the marks and remarks. A mark, a remark or a decision from a screen that still shows the earlier judging is then refused. Only then can the meeting be edited or canceled. Canceling gives its prints back untried.

@@ -43,6 +43,7 @@ Some of those proofs build on the rows that are there. So the server tests what 
 - A meeting that's closed early takes the day of its closing in the club's own time zone, and any other keeps its date. Meetings are handed out by date, and then in the order that they closed. The order on a member's page, "Latest results" and the dates in the secretary's question are only tested.
 - The secretary's changes to the targets and to a starting grade are refused from the club's own midnight after a meeting's date, until it closes.
 - Entering and withdrawing are refused from that same midnight, and an entry comes from a member. Past those checks, an entry is accepted exactly when the meeting takes entries, the title can be seen, the member isn't its judge and has a place left, and they have at most one print with that title, which has a try left and isn't entered. It then goes on that same print.
+- A print is only offered for a second try if its title would pass those same checks. That every such print is offered, and that a member's page agrees, are only tested.
 - "The same title" in these proofs means the same `title_key`. That this ignores case, spacing, smart punctuation and unseen characters, and still tells different words apart, is only tested, on generated spellings.
 - A member's standing has their grade, all of their points in it, and just the points and the number of judges that they still lack. A gold is 2 points and a silver 1. The names in it, who is listed, and the page's wording are only tested.
 - The wall has as many prints as are entered, numbered from 1, and calls one "yours" only if a print of that title is. That the numbers follow the titles, that a tie is drawn by lot, and that a mark goes to the print whose maker was told that number, are only tested.

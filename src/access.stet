@@ -67,7 +67,25 @@ fn no_such_meeting() -> calls.CallError {
 
 // The viewer's own prints, by id, in the order of their titles.
 pub fn State.own_prints(self, who: Viewer) -> List<(Text, Print)> {
-  by_title(@known_prints(who, who.id))
+  claim every (_, print) in result {
+    if print.may_try_again(result.map(((_, it)) => it)) { @title_has_a_try(who.id, print.title) }
+  }
+
+  own = by_title(@known_prints(who, who.id))
+  prove every (id, print) in own {
+    @prints.row(id) is some(saved)
+      and saved.maker_id == who.id
+      and identical(print, who.known(saved))
+  }
+
+  prove every (id, print) in own {
+    if print.may_try_again(own.map(((_, it)) => it)) { @title_has_a_try(who.id, print.title) }
+  } by {
+    same_title_count(self, who, own, print.title)
+    only_row_titled(self, id, who.id, print.title)
+  }
+
+  own
 }
 
 // A print in a meeting that hasn't closed. It has nothing that leads to its maker, and not even an
@@ -225,8 +243,8 @@ fn Viewer.shown(self, print: Print, meeting_id: Str) -> Shown? {
   }
 }
 
-// The prints that a member has shown, apart from any whose maker the viewer mustn't know.
-// Only the maker gets their remarks.
+// A member's prints in the order of their titles, apart from any whose maker the viewer mustn't
+// know. Only the maker gets their remarks.
 pub fn State.prints_on_record(self, who: Viewer, member_id: Str) -> List<Print> {
   claim if succeeds {
     every print in result { print.entry is none or print.maker_id == who.id }
@@ -234,11 +252,7 @@ pub fn State.prints_on_record(self, who: Viewer, member_id: Str) -> List<Print> 
 
   who.check_is_member()
   if not @names.has(member_id) { fail calls.not_found("There's no such member.") }
-  shown_only(@known_prints(who, member_id))
-}
-
-fn shown_only(rows: [(Text, Print)]) -> List<Print> {
-  by_title(rows).map(((_, print)) => print).filter(print => not print.showings.is_empty())
+  by_title(@known_prints(who, member_id)).map(((_, print)) => print)
 }
 
 // A member's prints, by id, as far as the viewer may know them.

@@ -44,26 +44,35 @@ export query of_member(user: User, db: State, member_id: Text) -> Record {
   claim if succeeds { result.standing.is_true_of(db, member_id) }
 
   who = viewer(user)
-  shown = db.prints_on_record(who, member_id)
+  known = db.prints_on_record(who, member_id)
   Record {
     standing: standings.standing(db, member_id),
     has_won: db.has_won(member_id),
     milestones: milestones(db, member_id),
-    outings: outings(db, db.meetings_for(who), shown),
+    outings: outings(db, db.meetings_for(who), known),
   }
 }
 
-// The latest come first.
-fn outings(db: State, calendar: [(Text, Meeting)], shown: [Print]) -> List<Outing> {
+// The latest come first. A waiting print that's hidden from the viewer isn't in `known`, so it
+// can't show by retiring another that has its title.
+fn outings(db: State, calendar: [(Text, Meeting)], known: [Print]) -> List<Outing> {
+  open_titles = prints.titles_to_try_again(known)
   var all = List<Outing>()
-  for print in shown {
-    for position, _ in print.showings { all.push(outing(db, calendar, print, position)) }
+  for print in known {
+    future = future_of(print, open_titles)
+    for position, _ in print.showings { all.push(outing(db, calendar, print, position, future)) }
   }
 
   all.sorted_by(it => (-it.meeting_order, -it.award.points))
 }
 
-fn outing(db: State, calendar: [(Text, Meeting)], print: Print, position: Size) -> Outing {
+fn outing(
+  db: State,
+  calendar: [(Text, Meeting)],
+  print: Print,
+  position: Size,
+  future: Future,
+) -> Outing {
   Showing { meeting_id, judge_id, grade, award, remark } = print.showings[position]
   meeting_order = calendar.find_where(((id, _)) => id == meeting_id)
     else panic("a closed meeting is never removed")
@@ -78,13 +87,13 @@ fn outing(db: State, calendar: [(Text, Meeting)], print: Print, position: Size) 
     remark,
     grade_name: db.ladder.name_of(grade),
     counts_now: award is not :nothing and grade == db.grade_of(print.maker_id),
-    future: if position == print.showings.size - 1 { some(future_of(print)) } else { none },
+    future: if position == print.showings.size - 1 { some(future) } else { none },
   }
 }
 
-fn future_of(print: Print) -> Future {
+fn future_of(print: Print, open_titles: Set<Text>) -> Future {
   if print.entry is not none { return :is_entered_again }
-  if prints.has_a_try_left(print.showings) { :may_try_again } else { :is_retired }
+  if open_titles.has(print.title) { :may_try_again } else { :is_retired }
 }
 
 fn milestones(db: State, member_id: Str) -> List<Milestone> {

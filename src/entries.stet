@@ -35,11 +35,18 @@ export query mine(user: User, db: State, meeting_id: Text) -> OwnEntries {
 }
 
 fn own_entries(own: [(Text, Print)], meeting_id: Str, meeting: Meeting) -> OwnEntries {
+  claim every offered in result.second_tries {
+    any (_, print) in own {
+      print.title == offered.title and print.may_try_again(own.map(((_, it)) => it))
+    }
+  }
+
+  open_titles = prints.titles_to_try_again(own.map(((_, print)) => print))
   var entered = List<OwnPrint>(), second_tries = List<OwnPrint>()
   for (id, print) in own {
     if print.is_entered_in(meeting_id) {
       entered.push(OwnPrint(id, print, meeting))
-    } else if print.entry is none and prints.has_a_try_left(print.showings) {
+    } else if open_titles.has(print.title) {
       second_tries.push(OwnPrint(id, print, meeting))
     }
   }

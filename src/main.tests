@@ -5,9 +5,12 @@ import ./account { joined }  // so that stet eval has it
 // Starts the server and runs a scene.
 pub fn play(scene: fn()) { play_in("UTC0", scene) }
 
-pub fn play_in(time_zone: Str, scene: fn()) { scenarios.run(main, settings: settings_in(time_zone), scene) }
+pub fn play_in(time_zone: Str, scene: fn()) {
+  scenarios.run(main, settings: settings_in(time_zone), scene)
+}
 
-// Runs `save` on the server's machine, with its settings, and then starts the server on what's there.
+// Runs `save` on the server's machine, with its settings, and then starts the server on what's
+// there.
 pub fn play_on_saved(save: concurrent fn(), scene: fn()) {
   scenarios.run(() => {
     save()

@@ -27,6 +27,44 @@ pub fn has_a_try_left(showings: [Showing]) -> Bool {
   }
 }
 
+// The titles that their maker may try again, given all of that maker's prints. An earlier build may
+// have saved several that now count as one title, or one that can't be seen, and those have no try.
+pub fn titles_to_try_again(own: [Print]) -> Set<Text> {
+  claim every title: Text {
+    result.has(title) == any print in own { print.title == title and print.may_try_again(own) }
+  }
+
+  keys = own.map(print => title_key(print.title))
+  var uses = Map<Text, Int>(), titles = Set<Text>()
+  for done, key in keys {
+    invariant every other: Text {
+      (uses.get(other) else 0) == own[..done].count(it => title_key(it.title) == other)
+    }
+
+    uses.get_or_insert(key, 0) += 1
+  }
+
+  for i, print in own {
+    invariant every title: Text {
+      titles.has(title) == any it in own[..i] { it.title == title and it.may_try_again(own) }
+    }
+
+    is_only_one = keys[i] != "" and uses.get(keys[i]) == 1
+    if is_only_one and print.entry is none and has_a_try_left(print.showings) {
+      _ = titles.add(print.title)
+    }
+  }
+
+  titles
+}
+
+pub spec fn Print.may_try_again(self, own: [Print]) -> Bool {
+  @entry is none
+    and has_a_try_left(@showings)
+    and title_key(@title) != ""
+    and own.count(it => title_key(it.title) == title_key(@title)) == 1
+}
+
 // These are the harms that the type is meant to rule out.
 pub proof fn no_print_is_used_again(print: Print) {
   claim print.showings.size + (if print.entry is none { 0 } else { 1 }) <= 2

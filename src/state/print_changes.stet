@@ -74,15 +74,15 @@ spec fn State.takes_entry(self, member_id: Str, meeting_id: Str, title: Title) -
 
 // Whether the member could enter this title, in a meeting that has room for it.
 pub spec fn State.title_has_a_try(self, member_id: Str, title: Title) -> Bool {
-  prints.title_key(title) != ""
-    and @rows_titled(member_id, title).size <= 1
-    and every id: Text {
-      if @prints.row(id) is some(print) and print.is_titled(member_id, title) {
-        print.entry is none
-          and print.showings.size < 2
-          and every it in print.showings { it.award is :nothing }
-      }
+  opaque
+
+  prints.title_key(title) != "" and @rows_titled(member_id, title).size <= 1 and every id: Text {
+    if @prints.row(id) is some(print) and print.is_titled(member_id, title) {
+      print.entry is none
+        and print.showings.size < 2
+        and every it in print.showings { it.award is :nothing }
     }
+  }
 }
 
 fn check_can_try_again(print: Print, meeting_id: Str) {

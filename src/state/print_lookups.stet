@@ -102,3 +102,19 @@ proof fn same_rows(found: [(Text, Print)], all: [(Text, Print)], is_wanted: fn(P
 
   same_members_sorted(found, all.filter(((_, print)) => is_wanted(print)), (a, b) => a.0 < b.0)
 }
+
+// A maker knows all of their own prints, so they can count those that have a title.
+proof fn same_title_count(db: State, who: Viewer, own: [(Text, Print)], title: Title) {
+  require is_permutation(own, db.rows_known_to(who, who.id))
+  claim own.map(((_, it)) => it).count(it => prints.title_key(it.title) == prints.title_key(title))
+    == db.rows_titled(who.id, title).size
+}
+
+proof fn only_row_titled(db: State, id: Text, member_id: Str, title: Title) {
+  require db.prints.row(id) is some(print) and print.is_titled(member_id, title)
+  claim if db.rows_titled(member_id, title).size <= 1 {
+    every other: Text {
+      if db.prints.row(other) is some(print) and print.is_titled(member_id, title) { other == id }
+    }
+  }
+}
