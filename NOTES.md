@@ -1,14 +1,7 @@
 # Notes
 
 ## Open questions
-The brief leaves these open. Each says what the app does today.
-
-1. **What is an award worth?** A gold is 2 points and a silver 1. The secretary can't change that.
-2. **Can a judge recognize a second try?** Results name makers, so an old result would give a second try away. Its maker is therefore hidden again, in every old result, until the new meeting closes. A judge may still remember it. The app allows a second try before the same judge, who was told its maker after the first, and warns the maker. Refusing that would close the gap, but a club with few judges would wait longer for second tries.
-3. **When are two prints the same picture?** When one maker gives them the same title, apart from case, spacing, the style of quotes, dashes and dots, and characters that can't be seen. The app can't tell that a picture has come back under a new title, or that two judges' accounts are one person.
-4. **What about members who had a grade before the app?** The secretary can set a member's starting grade until their first award. It's the only way up that isn't earned here, and their page says so.
-5. **May the secretary compete?** Yes, so they see no more of makers or marks than any other member does. There are two exceptions. If they make a member a judge and try to book them, they're told if that person has a print in the meeting. And a grade that can't be removed may tell them that an unnamed print was once shown in it. A secretary can also invite a second address of their own as a judge, so the club has to trust them.
-7. **May the secretary undo a night?** They can move or cancel a past meeting that hasn't closed, or reopen one on the night, since the app can't tell whether it took place. If it did, prints that won nothing can then be withdrawn with their tries unused, and grades can change before the marks are put in. The alternative is to need a second secretary's agreement.
+None. README.md has the limits that the club has accepted.
 
 ## Rules that always hold
 Who may do what:
@@ -19,7 +12,7 @@ Who may do what:
 - Only a meeting's judge marks its prints, and only while it's being judged. Nobody judges their own print.
 
 What stays hidden:
-- While a print waits for a meeting to close, nobody but its maker is told whose it is.
+- While a print waits for a meeting to close, nobody but its maker is told whose it is. For a second try, that hides its maker in the first one's result too.
 - Nobody but the judge sees a mark until the meeting closes.
 - A judge's remark is only for that judge and the print's maker.
 
@@ -36,6 +29,7 @@ Dates:
 - Only closed meetings share a date. They count as earlier and later in the order that they closed.
 
 Grades:
+- A gold is 2 points and a silver 1, and the secretary can't change that.
 - An award counts only toward the grade that its maker held on the night. Spare points never carry upward.
 - Promotion takes the next grade's points, and awards from at least two judges, all won in the present grade.
 - Whoever has those is promoted at once, by one grade. Nobody loses a promotion.
@@ -49,12 +43,16 @@ Grades:
 - Prints can be entered and withdrawn until a meeting's date is over, by the server's time zone, or until the secretary starts the judging, which they may do early. After that, a print that didn't come is marked "Not here".
 - The secretary sets how many prints each member may bring to a meeting. Lowering that removes no entry.
 - Prints are numbered in the order of their titles, and each meeting draws lots for those that tie. So a number says nothing about who entered a print, or when.
+- Two prints are the same picture if one maker gives them the same title, apart from case, spacing, the style of quotes, dashes and dots, and characters that can't be seen.
+- A second try may go before the judge who saw the first, and its maker is warned of that.
 - If a member has two saved prints whose titles now count as one, both keep their results and entries. That title can't be entered again, and shows as retired, as does an old one of which nothing can be seen. While one of the two is waiting, others see the other as if it were the only one.
 - A judge can mark a print "Not here". That doesn't use up a try.
 - A meeting closes only when every print has a mark.
 - Until it closes, the secretary can go back to taking entries, which wipes the marks and remarks. A mark, a remark or a decision from a screen that still shows the earlier judging is then refused. Only then can the meeting be edited or canceled. Canceling gives its prints back untried.
+- The secretary may compete, and sees no more of makers or marks than any other member does, apart from what README.md's limits say.
+- The secretary can set a member's starting grade until their first award. It's the only way up that isn't earned here, and their page says so.
 - Lowering a grade's points promotes whoever then has enough, and the secretary is shown who before it's saved. Raising them demotes nobody.
-- Moving a past meeting to a later date makes that its night, so the grades can change again until that's over.
+- The secretary can move or cancel a past meeting that hasn't closed. Moving it to a later date makes that its night, so the grades can change again until that's over.
 - Grades can be added, removed and reordered above the settled ones. One can't be removed if somebody holds it or has shown a print in it. Someone who has left the standings still holds their grade.
 - Two grade names are the same if they differ only in case, or in the spaces around them. Any grade can take a name that no grade has, which then shows for its holders and in old results.
 - A save with a moved or repeated name is refused before any question about promotions.

@@ -1,6 +1,6 @@
 # Camera Club
 
-A web app for a camera club's monthly print contest. Members enter the titles of their prints, a visiting judge marks them without knowing whose they are, and the secretary closes the meeting. The app then counts the awards, promotes whoever has earned it, and shows everyone what they still need. SPEC.md is the brief, and NOTES.md has the rules and the open questions.
+A web app for a camera club's monthly print contest. Members enter the titles of their prints, a visiting judge marks them without knowing whose they are, and the secretary closes the meeting. The app then counts the awards, promotes whoever has earned it, and shows everyone what they still need. SPEC.md is the brief, and NOTES.md has the rules.
 
 ## Starting it
 
@@ -18,6 +18,12 @@ Any secretary can demote or disable any other.
 ## Limits
 
 - **No grade can be added below a settled one,** which is any grade at or below the highest that someone holds or has shown a print in. Until a print has been shown or someone is above the lowest grade, none is settled. A settled grade can take a name that no grade has, so a secretary who shifts the names along in several saves isn't stopped, and renames everyone's grade.
+- **A closed meeting's date never changes.** If an earlier release closed one under a date that's still to come, it's listed after meetings that have closed since, and is the latest results until one closes under that date or a later one.
+- **A judge may remember a second try.** Its maker is hidden again in old results, but it may go before the judge who was told their name after the first.
+- **The app goes by titles and accounts.** It can't tell that a picture has come back under a new title, or that two judges' accounts are one person.
+- **The club trusts its secretary,** who may also compete.
+  - They can invite a second address of their own as a judge. If they make a member a judge and try to book them, they're told if that person has a print in the meeting. A grade that can't be removed or moved may tell them that an unnamed print was once shown in it, or above it.
+  - They can move or cancel a past meeting that hasn't closed, or reopen one on the night, since the app can't tell whether it took place. If it did, prints that won nothing can then be withdrawn with their tries unused, and grades can change before the marks are put in.
 
 ## What's proved, and what's tested
 
@@ -53,7 +59,7 @@ Some of those proofs build on the rows that are there. So the server tests what 
 **Proved about secrets** (src/state/privacy.stet). A reply or a refusal stays exactly the same if a print has another maker while it's entered, or another mark or remark, unless the user may know that.
 - That covers the calendar, a meeting, its wall with its numbers, its results, giving a mark or a remark, a member's own entries, a member's page, and each row of the standings.
 - It doesn't cover entering, withdrawing, the secretary's own calls, or a query that's added later. Nor does it cover how long a reply takes, or what someone remembers from an earlier one. How many prints have a mark isn't secret.
-- Those calls are tested instead, by playing a scene twice with a different maker, mark or remark, and comparing all that others are sent (src/secrets.tests). Each write is sent there, but during the judging, closing and the changes to grades are only seen to be refused. NOTES.md says what a secretary can find out.
+- Those calls are tested instead, by playing a scene twice with a different maker, mark or remark, and comparing all that others are sent (src/secrets.tests). Each write is sent there, but during the judging, closing and the changes to grades are only seen to be refused. Limits, above, says what a secretary can find out.
 
 **Checked on every change,** but not proved: no grade that's in use is removed, and one change doesn't add two prints with the same maker and title.
 
