@@ -58,6 +58,7 @@ fn set_up_users(name: Str) -> Customer {
   club = Club { sue, ann: member, bo: member, jo: judge, kit: judge }
   turn = if name == access_test.names[0] { 0 } else { 1 }
   _ = sue.send(Server.grades.set_starting_grade(member.id, calls.Edit.of(0, 1)))
+  _ = sue.send(Server.grades.would_promote(sue.send(Server.grades.all())))
   make_and_undo_mistakes(club, in_2027(3, 1 + turn))
   hold_with_remark(club, in_2027(3, 1 + turn), "A study of the {name}")
   next = club.plan(8 + turn, judge)

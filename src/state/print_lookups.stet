@@ -110,6 +110,7 @@ proof fn same_title_count(db: State, who: Viewer, own: [(Text, Print)], title: T
     == db.rows_titled(who.id, title).size
 }
 
+// If only one row has a title, then any that has it is that row.
 proof fn only_row_titled(db: State, id: Text, member_id: Str, title: Title) {
   require db.prints.row(id) is some(print) and print.is_titled(member_id, title)
   claim if db.rows_titled(member_id, title).size <= 1 {
