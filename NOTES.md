@@ -8,12 +8,13 @@ Who may do what:
 - Someone who has just joined sees nothing of the club until the secretary lets them in, as a member or as a judge.
 - Members see the meetings, the results, the grades and everyone's progress. They enter and withdraw only their own prints.
 - A judge sees only the meetings that they're booked for, and enters nothing.
-- Only the secretary plans, starts and closes meetings, sets the grades, and gives roles.
-- Only a meeting's judge marks its prints, and only while it's being judged. Nobody judges their own print.
+- Only the secretary plans, starts and closes meetings, sets the grades, gives roles, and keeps the list of guest judges.
+- Prints are only marked while their meeting is being judged: on screen by its judge alone, and on paper by its copier alone. Nobody judges their own print, though a copier copies its mark.
 
 What stays hidden:
 - While a print waits for a meeting to close, nobody but its maker is told whose it is. For a second try, that hides its maker in the first one's result too.
-- Nobody but the judge sees a mark until the meeting closes.
+- Until a meeting closes, nobody sees a mark but its judge and, on paper, its copier and its checker.
+- The sheet has no marks, and is the same whoever made the prints and whoever prints it.
 - A judge's remark is only for that judge and the print's maker.
 
 Prints:
@@ -22,6 +23,19 @@ Prints:
 - Once a meeting's date is over, nobody enters a print in it or withdraws one.
 - A print is in one meeting at a time, and its first result is known before it's entered again.
 - A result is what the judge marked, and never changes once the meeting has closed.
+
+Guest judges:
+- A guest has no account, always judges on paper, and is one judge on every visit.
+- A guest is never given a name that another guest or anyone under People has. Nobody is invited as a judge, or made one, under a guest's name.
+- No guest is removed while any meeting, open or closed, has them as its judge.
+
+Paper:
+- A meeting that's judged on paper closes only with exactly the marks that a member other than the copier has confirmed.
+- The choice of screen or paper stands until the entries are reopened. The copier is the secretary who started the judging. There are no remarks on paper.
+- Only the copier names a checker, and only once every print has a mark. Only the checker confirms, and only a full set of marks that's the same as their screen showed.
+- Any change to a mark undoes the check, even if it's changed back. So does naming another checker.
+- A copier who is no longer a secretary, or a checker who is no longer a member, can't act as one or see the marks. A check that's been given stands.
+- Reopening wipes the marks, the copier, the checker and the check. Anything that's sent from a screen of the earlier judging is refused.
 
 Dates:
 - No meeting closes under a date that's still to come, so a member's awards and promotions read in the order that they happened.
@@ -48,6 +62,15 @@ Grades:
 - If a member has two saved prints whose titles now count as one, both keep their results and entries. That title can't be entered again, and shows as retired, as does an old one of which nothing can be seen. While one of the two is waiting, others see the other as if it were the only one.
 - A judge can mark a print "Not here". That doesn't use up a try.
 - A meeting closes only when every print has a mark.
+- Whoever marks can give every unmarked print no award, after a question that says how many. That never replaces a mark, and is refused if the unmarked prints are no longer those that were asked about.
+- A paper judging's sheet is "Sheet 1", and one higher after each reopening, even of a judging on screen. Any secretary can print it until the meeting closes.
+- The checker is any other member or secretary who isn't disabled, whether or not they've entered, or have accepted their invitation yet. If that's withdrawn, there's no checker.
+- Giving a print the mark that it has, or naming the same checker again, changes nothing, so the check stands.
+- A copier or a checker who gets their role back during the same judging has their part again. Nobody can take over from a copier, except by reopening.
+- Until the meeting closes, only secretaries and the checker are told who is copying and checking. Then the results tell everyone.
+- The copier and the checker are shown which prints are their own, as any member is.
+- A guest's name is compared as a title is, and one of which nothing can be seen is blank. It's compared with everyone under People, even if they're invited, waiting or disabled. A guest's new name shows in old results too.
+- People may join under a guest's name, or rename themselves to it. Lists of judges to book say which are guests.
 - Until it closes, the secretary can go back to taking entries, which wipes the marks and remarks. A mark, a remark or a decision from a screen that still shows the earlier judging is then refused. Only then can the meeting be edited or canceled. Canceling gives its prints back untried.
 - The secretary may compete, and sees no more of makers or marks than any other member does, apart from what README.md's limits say.
 - The secretary can set a member's starting grade until their first award. It's the only way up that isn't earned here, and their page says so.
