@@ -1,8 +1,8 @@
 // A print and its tries. The type has no room for a third showing, or for a second after a win, so
 // neither can be saved.
-import unicode
 import ../share/awards { Mark }
 import ./promotion { Showing }
+import ./spelling
 
 pub type Title = Text
   where not it.is_blank() and it.char_count() <= 80, "Enter a title of up to 80 characters."
@@ -87,37 +87,11 @@ pub fn Print.without_remarks(self) -> Print {
 
 // Trims a title, and leaves one space between its words.
 pub fn tidy(title: Title) -> Title {
-  Title.of(single_spaced(title.chars.list())) else panic("only spaces were removed")
+  Title.of(spelling.single_spaced(title.chars.list())) else panic("only spaces were removed")
 }
 
-// Two of a maker's titles are the same print if they have the same key. It leaves out characters
-// that can't be seen, which a pasted title may bring along, and undoes a keyboard's smart
-// punctuation.
-pub fn title_key(title: Title) -> Text {
-  seen = single_spaced(title.chars.list().filter(c => not is_unseen(c)))
-  unicode.name_key(seen.chars.list().map(c => plainly_typed(c)).join("").replace("--", "-"))
-}
-
-// U+FFFC is left where a picture or a dictation was.
-fn is_unseen(c: Char) -> Bool {
-  is_control = unicode.category(c) is :control and not c.is_space()
-  is_control or unicode.is_default_ignorable(c) or c == '\u{fffc}'
-}
-
-fn plainly_typed(c: Char) -> Text {
-  match c {
-    '‘' | '’' | '‚' | '\u{2bc}' => "'"
-    '“' | '”' | '„' => "\""
-    '\u{2010}'..='\u{2015}' => "-"  // hyphens and dashes
-    '…' => "..."
-    else => "{c}"
-  }
-}
-
-fn single_spaced(chars: [Char]) -> Text {
-  spaced = chars.map(c => if c.is_space() { " " } else { "{c}" }).join("")
-  unicode.trim(spaced).words().list().join(" ")
-}
+// Two of a maker's titles are the same print if they have the same key.
+pub fn title_key(title: Title) -> Text { spelling.key(title) }
 
 expect tidy(" Low \t tide\u{a0}") == "Low tide"
 expect title_key("ÉTÉ  à\u{a0}Paris ") == title_key("été à paris")
