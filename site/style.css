@@ -150,6 +150,11 @@ cite { font-family: var(--font-heading); overflow-wrap: anywhere }
 .standings-search { max-width: 16rem }
 .who { display: inline-flex; align-items: center; gap: 0.625rem }
 
+/* People */
+#guests > li { align-items: center }
+.guest-name { overflow-wrap: anywhere }
+#guests + form { max-width: 28rem }
+
 /* Grades */
 .rung {
   display: grid; place-items: center; flex: none; width: 2.25rem; height: 2.25rem; border-radius: 50%;

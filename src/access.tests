@@ -5,6 +5,7 @@ import ./account { joined, signed_in }
 import ./club { Club, in_2027, secretary, someone }
 import ./entries
 import ./grades
+import ./guests
 import ./judging
 import ./main { play }
 import ./night
@@ -59,6 +60,7 @@ fn set_up_users(name: Str) -> Customer {
   turn = if name == access_test.names[0] { 0 } else { 1 }
   _ = sue.send(Server.grades.set_starting_grade(member.id, calls.Edit.of(0, 1)))
   _ = sue.send(Server.grades.would_promote(sue.send(Server.grades.all())))
+  add_and_remove_a_guest(club)
   make_and_undo_mistakes(club, in_2027(3, 1 + turn))
   hold_with_remark(club, in_2027(3, 1 + turn), "A study of the {name}")
   next = club.plan(8 + turn, judge)
@@ -70,6 +72,7 @@ fn set_up_users(name: Str) -> Customer {
     staff: [sue.client],
     staff_only: [
       "/_calls/people/*",
+      "/_calls/guests/*",
       "/_calls/planning/*",
       "/_calls/night/*",
       "/_calls/grades/* except /_calls/grades/all",
@@ -108,4 +111,10 @@ fn make_and_undo_mistakes(club: Club, date: time.Date) {
   club.sue.send(Server.night.reopen(club.seen(id)))
   club.ann.send(Server.entries.withdraw(id, club.ann.send(Server.entries.mine(id)).entered[0].id))
   club.sue.send(Server.planning.cancel(club.seen(id)))
+}
+
+fn add_and_remove_a_guest(club: Club) {
+  id = club.add_guest("Max")
+  name = club.sue.send(Server.guests.rename(id, calls.Edit.of("Max", "Max Roe")))
+  club.sue.send(Server.guests.remove(calls.Seen.of(guests.Guest { id, name })))
 }

@@ -5,6 +5,7 @@ import server/scenarios { checkpoint, move_clock, TestClient }
 import ../share/awards { Mark }
 import ./account { signed_in }
 import ./entries
+import ./guests { GuestName }
 import ./judging { Place }
 import ./meetings { Heading }
 import ./night
@@ -62,6 +63,9 @@ pub fn Club.skip_to(edit self, date: Date, time_of_day: Duration = 9h) {
   @jo.client = signed_in("Jo")
   @kit.client = signed_in("Kit")
 }
+
+// Returns the guest's id.
+pub fn Club.add_guest(self, name: GuestName) -> Text { @sue.send(Server.guests.add(name)) }
 
 // Plans a meeting on the tenth of that month, and returns its id.
 pub fn Club.plan(self, month: Int, judge: Someone) -> Text { @plan_on(in_2027(month), judge) }

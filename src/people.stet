@@ -81,7 +81,7 @@ export mutation withdraw(
   id: Text,
 ) {
   members.withdraw_invitation(edit tx, id, members.as_staff(staff), database)
-  if db.meetings.all().values().any(meeting => meeting.judge_id == id) {
+  if db.is_a_meetings_judge(id) {
     fail calls.invalid("They're booked to judge a meeting. Book someone else first.")
   }
 

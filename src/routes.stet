@@ -6,6 +6,7 @@ import ./account_mail
 import ./careers
 import ./entries
 import ./grades
+import ./guests
 import ./judging
 import ./meetings
 import ./night
@@ -29,6 +30,7 @@ pub fn add(edit router: backend.Router) {
   careers.add_routes(edit router)
   entries.add_routes(edit router)
   grades.add_routes(edit router)
+  guests.add_routes(edit router)
   judging.add_routes(edit router)
   meetings.add_routes(edit router)
   night.add_routes(edit router)

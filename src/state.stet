@@ -3,6 +3,7 @@
 part access
 part state/closing
 part state/grade_rules
+part state/guest_rules
 part state/meeting_rules
 part state/print_changes
 part state/print_lookups
@@ -24,6 +25,7 @@ import ../share/ladder { Ladder }
 import ./prints { Entry, Print, Remark, Title }
 import ./promotion { Showing }
 import ./roles { Role }
+import ./spelling
 
 // A form shows the message that follows each `where`.
 pub type UserName = Text
@@ -83,6 +85,9 @@ pub type State {
 
   // By user id. Show these to others, and not email addresses.
   pub names: store.Table<Text, UserName> = store.Table(),
+
+  // The names of the judges who have no account, by an id that's booked as an account's is.
+  pub guests: store.Table<Text, UserName> = store.Table(),
 
   // By id.
   pub meetings: store.Table<Text, Meeting, store.InMemory, MeetingIndexes> = store.Table(),
@@ -209,7 +214,7 @@ pub State is saved_state.Stored {
   // nothing is saved.
   fn rules(before: State, after: State, edit tx: saved_state.Tx) {
     // A new table won't compile until it's listed here, as a reminder to give it rules.
-    State { names, ladder: _, meetings: _, careers: _, prints: _ } = after
+    State { names, ladder: _, guests: _, meetings: _, careers: _, prints: _ } = after
 
     only_own_name = names.all_changes(before.names, (id, _, _) => id == tx.user_id)
     kept_names = tx.keeps_rule(
@@ -218,6 +223,7 @@ pub State is saved_state.Stored {
     )
     proved require kept_names
 
+    check_guest_rules(before, after, edit tx)
     check_meeting_rules(before, after, edit tx)
     check_print_rules(before, after, edit tx)
     check_grade_rules(before, after, edit tx)

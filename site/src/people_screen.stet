@@ -1,4 +1,4 @@
-// The secretary's list of accounts. For anyone else the query is refused, and they get the error
+// The secretary's list of accounts and guests. For anyone else the query is refused, and they get the error
 // page.
 import avatar { Avatar }
 import icons { Icon }
@@ -6,8 +6,10 @@ import extra/data_table
 import widgets/dialog
 import widgets/menus
 import widgets/toasts
+import ../../src/guests
 import ../../src/people { Person }
 import ../../src/roles { Role }
+import ./guest_list { GuestList }
 import ./layout { Field, Shell }
 
 const given_roles: List<Role> = [:member, :judge, :secretary]
@@ -21,6 +23,7 @@ table role_label(role: Role) -> Str {
 
 view PeopleScreen() at "/people" in Shell {
   live everyone = await Server.people.list()
+  live guest_judges = await Server.guests.list()
   live waiting = @everyone.filter(is_waiting)
   var is_inviting = false
 
@@ -41,6 +44,7 @@ view PeopleScreen() at "/people" in Shell {
     </section>
   }
   <PeopleTable people={@everyone.filter(person => not is_waiting(person))}/>
+  <GuestList all={@guest_judges}/>
   if @is_inviting { <InviteDialog on.close={@is_inviting = false}/> }
 }
 
