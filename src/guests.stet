@@ -54,3 +54,15 @@ fn check_name(db: State, id: Str, name: GuestName) {
     fail calls.invalid("Someone under People already has that name.", field: "name")
   }
 }
+
+// For someone who is to be a judge with an account, and would count as a second one.
+pub fn check_is_no_guests_name(db: State, name: Str) {
+  claim fails == any id: Text {
+    db.guests.row(id) is some(it) and spelling.key(it) == spelling.key(name)
+  }
+
+  key = spelling.key(name)
+  if db.guests.all().values().any(it => spelling.key(it) == key) {
+    fail calls.invalid("“{name}” is a guest judge's name, so it can't be another judge's.")
+  }
+}

@@ -4,7 +4,7 @@ import server/scenarios
 import ./account { joined }
 import ./club { Club, new_club }
 import ./main { play }
-import ./people
+import ./people { id_of }
 import ./standings
 
 with scenarios
@@ -100,5 +100,35 @@ test "a guest who is added several times at once is one guest" {
       refusals = tasks.map_index(typed.size, i => club.sue.refusal(Server.guests.add(typed[i])))
       expect refusals.sorted() == ["", taken, taken] and names(club).size == 1
     })
+  })
+}
+
+test "nobody is invited as a judge, or made one, under a guest's name" {
+  play(() => {
+    club = new_club()
+    _ = club.add_guest("Pat Lee")
+    refusal = "“pat  lee” is a guest judge's name, so it can't be another judge's."
+    expect club.sue.refusal(Server.people.invite("pat  lee", "pat@example.com", :judge)) == refusal
+
+    // People may call themselves anything, and be members under that name.
+    _ = joined("wyn").send(Server.account.rename(Edit.of("wyn", "pat  lee")))
+    newcomer = id_of(club.sue.client, "wyn")
+    expect club.sue.refusal(Server.people.set_role(newcomer, :judge)) == refusal
+    expect club.sue.refusal(Server.people.set_role(newcomer, :member)) == ""
+    expect club.sue.refusal(Server.people.set_role(newcomer, :judge)) == refusal
+    expect club.sue.refusal(Server.people.invite("pat  lee", "pat@example.com", :member)) == ""
+    expect club.sue.refusal(Server.people.invite("pat  lee", "pat@example.com", :judge)) == refusal
+    expect club.jo.refusal(Server.account.rename(Edit.of("Jo", "Pat Lee"))) == ""
+  })
+}
+
+test "someone who joins under a guest's name isn't let in as a judge" with test_tabs {
+  play(() => {
+    club = new_club()
+    _ = (club.add_guest("Pat"), joined("pat"))
+    tab = club.sue.client.open_tab("/people")
+    tab.click("Let pat@example.com in as a judge")
+    expect tab.has_text(css("body"), "“pat” is a guest judge's name")
+    expect tab.is_visible("Waiting to be let in")
   })
 }

@@ -12,6 +12,7 @@ import ./account
 import ./account { UserName }
 import ./account_mail
 import ./grades
+import ./guests
 import ./meetings { today }
 import ./roles
 import ./roles { Role }
@@ -65,6 +66,7 @@ data Invitation { name: UserName, email: Text, role: Role }
 
 Invitation is backend.Change {
   fn save(self, staff: Staff, edit db: State, edit tx: Tx) {
+    if @role is :judge { guests.check_is_no_guests_name(db, @name) }
     member = password_reset.invite(edit tx, @email, members.as_staff(staff), database)
     members.set_role(edit tx, member.id, @role.rank(), members.as_staff(staff), database)
     db.names.put(member.id, @name)
@@ -89,7 +91,8 @@ export mutation withdraw(
   db.names.remove(id)
 }
 
-export mutation set_role(staff: Staff, edit _db: State, edit tx: Tx, id: Text, role: Role) {
+export mutation set_role(staff: Staff, edit db: State, edit tx: Tx, id: Text, role: Role) {
+  if role is :judge { guests.check_is_no_guests_name(db, account.name_of(db, id)) }
   members.set_role(edit tx, id, role.rank(), members.as_staff(staff), database)
 }
 
