@@ -55,6 +55,16 @@ pub fn State.meeting_to_enter(self, who: Viewer, id: Str) -> Meeting {
   @meeting_for(who, id)
 }
 
+pub fn State.meeting_to_mark(self, who: Viewer, id: Str) -> Meeting {
+  meeting = @meeting_for(who, id)
+  if not who.judges(meeting) {
+    fail calls.forbidden("Only this meeting's judge can mark its prints.")
+  }
+
+  if meeting.stage is not :judging { fail calls.invalid("This meeting isn't being judged now.") }
+  meeting
+}
+
 pub fn State.meeting_to_run(self, _staff: Staff, id: Str) -> Meeting {
   @meetings.get(id) else fail no_such_meeting()
 }
@@ -184,12 +194,7 @@ pub fn State.print_to_judge(self, who: Viewer, place: Place) -> Text {
   }
 
   Place { meeting_id, round, number, title } = place
-  meeting = @meeting_for(who, meeting_id)
-  if not who.judges(meeting) {
-    fail calls.forbidden("Only this meeting's judge can mark its prints.")
-  }
-
-  if meeting.stage is not :judging { fail calls.invalid("This meeting isn't being judged now.") }
+  meeting = @meeting_to_mark(who, meeting_id)
   order = @running_order(who, meeting_id, meeting)
   if round == meeting.round and 1 <= number <= order.size and order[number - 1].title == title {
     return order[number - 1].id

@@ -93,6 +93,7 @@ fn hold_with_remark(club: Club, date: time.Date, title: entries.Title) {
   _ = club.jo.send(
     Server.judging.remark(club.jo.place_of(id, title), calls.Edit.of("", "Well seen."))
   )
+  club.jo.send(Server.judging.mark_the_rest(club.jo.unmarked(id)))
   club.jo.mark(id, title, :silver)
   club.sue.send(Server.night.close(club.seen(id)))
 }

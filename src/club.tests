@@ -6,7 +6,7 @@ import ../share/awards { Mark }
 import ./account { signed_in }
 import ./entries
 import ./guests { GuestName }
-import ./judging { Place }
+import ./judging { Place, Unmarked }
 import ./meetings { Heading }
 import ./night
 import ./people { id_of, invited }
@@ -99,6 +99,13 @@ pub fn Someone.mark(self, meeting_id: Str, title: Str, given: Mark) {
 // The marks that they can see, in the order of the wall.
 pub fn Someone.marks(self, meeting_id: Str) -> List<Mark?> {
   @send(Server.judging.wall(meeting_id)).map(print => print.mark)
+}
+
+// What they'd be asked about, if they pressed for the rest now.
+pub fn Someone.unmarked(self, meeting_id: Str) -> Seen<Unmarked> {
+  wall = @send(Server.judging.wall(meeting_id))
+  numbers = wall.filter(print => print.mark is none).map(print => print.number)
+  Seen.of(Unmarked { meeting_id, round: wall[0].round, numbers })
 }
 
 pub type Marks = [(entries.Title, Mark)]

@@ -1,5 +1,5 @@
 // The prints as they hang on the night, and the judge's marks.
-import calls { Edit }
+import calls { Edit, Seen }
 import server/backend { User }
 import ../share/awards { Mark }
 import ./prints
@@ -16,6 +16,21 @@ export query wall(user: User, db: State, meeting_id: Text) -> List<Hung> {
 export mutation mark(user: User, edit db: State, place: Place, given: Mark?) {
   id = db.print_to_judge(viewer(user), place)
   db.set_mark(id, given)
+}
+
+// The numbers of the prints that have no mark, in one judging of a meeting.
+pub data Unmarked { meeting_id: Text, round: Int, numbers: List<Int> }
+
+// Gives them all no award, if they're still the ones that were asked about.
+export mutation mark_the_rest(user: User, edit db: State, seen: Seen<Unmarked>) {
+  (who, meeting_id) = (viewer(user), seen.value.meeting_id)
+  round = db.meeting_to_mark(who, meeting_id).round
+  numbers = db.wall_for(who, meeting_id).filter(it => it.mark is none).map(it => it.number)
+  seen.check_unchanged(
+    Unmarked { meeting_id, round, numbers },
+    message: "The prints that are left to mark have changed. Check them again.",
+  )
+  db.mark_the_rest(meeting_id)
 }
 
 export mutation remark(user: User, edit db: State, place: Place, change: Edit<Remark>) -> Remark {

@@ -70,6 +70,43 @@ test "a member sees the numbers of their own prints, and nobody's marks" with te
   })
 }
 
+test "one press gives the unmarked prints no award, and keeps marks and remarks" with test_tabs {
+  play(() => {
+    club = new_club()
+    march = march_under_way(club)
+    _ = club.jo.send(Server.judging.remark(club.jo.place_of(march, "Pier"), Edit.of("", "Flat.")))
+    tab = club.jo.client.open_tab("/meetings/{march}")
+
+    // The question doesn't count a mark that's still on its way.
+    tab.set_network(each(:ok, :late_request(5s)))
+    tab.click("Not here: number 2")
+    tab.click("No award for the rest")
+    expect tab.has_text(css("dialog"), "Give 2 unmarked prints no award?")
+    tab.click("Give no award")
+    wait(30s)
+    expect club.jo.marks(march) == [:nothing, :absent, :nothing]
+    expect tab.texts(css(".remark")) == ["Flat."] and tab.is_disabled("No award for the rest")
+  })
+}
+
+test "the rest get no award only from the judge, and only if they're those that were asked about" {
+  play(() => {
+    club = new_club()
+    march = march_under_way(club)
+    all_three = Server.judging.mark_the_rest(club.jo.unmarked(march))
+    expect club.sue.refusal(all_three) == "Only this meeting's judge can mark its prints."
+    expect club.kit.send(all_three) fails e and e.kind is :not_found
+
+    club.jo.mark(march, "Pier", :gold)
+    expect club.jo.refusal(all_three).contains("left to mark have changed")
+    other_two = Server.judging.mark_the_rest(club.jo.unmarked(march))
+    club.jo.send(Server.judging.mark(club.jo.place_of(march, "Pier"), none))
+    club.jo.mark(march, "barn", :gold)
+    expect club.jo.refusal(other_two).contains("left to mark have changed")
+    expect club.jo.marks(march) == [:gold, none, none]
+  })
+}
+
 // The numbers that Ann's Fog gets in 20 meetings, in each of which she enters just before Bo.
 fn anns_numbers(club: Club, bos_title: entries.Title) -> List<Int> {
   var numbers = Set<Int>()

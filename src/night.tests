@@ -50,14 +50,16 @@ test "the secretary is reminded of what the next meeting needs" with test_tabs {
 }
 
 // Everything that the judge or the secretary can ask for during the judging.
-type Request = mark | remark | reopen | close
+type Request = mark | mark_the_rest | remark | reopen | close
 
 // Sends each of those as it would be made now, but only after `meanwhile`. Returns the refusal.
 fn ask_after(club: Club, meeting_id: Str, request: Request, meanwhile: fn()) -> Text {
   (place, seen) = (club.jo.place_of(meeting_id, "Fog"), club.seen(meeting_id))
+  unmarked = club.jo.unmarked(meeting_id)
   meanwhile()
   match request {
     :mark => club.jo.refusal(Server.judging.mark(place, :gold))
+    :mark_the_rest => club.jo.refusal(Server.judging.mark_the_rest(unmarked))
     :remark => club.jo.refusal(Server.judging.remark(place, Edit.of("", "Sharp.")))
     :reopen => club.sue.refusal(Server.night.reopen(seen))
     :close => club.sue.refusal(Server.night.close(seen))
@@ -113,5 +115,20 @@ test "a request works in the judging that it was made in, and in no later one" (
     expect club.jo.send(Server.judging.wall(march))
       .all(it => it.mark == :silver and it.remark == "")
     expect ask_after(club, march, request, () => {}) == ""
+  })
+}
+
+test "a press for the rest doesn't reach a later judging, though the same prints have no mark" {
+  play(() => {
+    club = new_club()
+    march = club.plan(3, club.jo)
+    club.ann.enter(march, ["Fog"])
+    club.start(march)
+    late = ask_after(club, march, :mark_the_rest, () => {
+      club.sue.send(Server.night.reopen(club.seen(march)))
+      club.start(march)
+    })
+
+    expect late != "" and club.jo.marks(march) == [none]
   })
 }

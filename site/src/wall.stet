@@ -1,6 +1,8 @@
 // The prints of a meeting that hasn't closed, by title alone.
+import calls { Seen }
+import widgets/dialog
 import ../../share/awards { Mark }
-import ../../src/judging { Place }
+import ../../src/judging { Place, Unmarked }
 import ../../src/meetings { Summary }
 import ../../src/state { Hung }
 import ./mount { Mount }
@@ -64,6 +66,7 @@ pub view JudgingSheet(meeting: Summary, prints: List<Hung>) {
         </span>
       }
     </span>
+    <MarkTheRest meeting_id={meeting.heading.id} prints={prints}/>
   </aside>
   <ul class="wall sheet">
     for print in prints {
@@ -72,15 +75,37 @@ pub view JudgingSheet(meeting: Summary, prints: List<Hung>) {
   </ul>
 }
 
-view PrintToJudge(meeting_id: Text, print: Hung) {
-  live place = Place { meeting_id, round: print.round, number: print.number, title: print.title }
+fn place_of(meeting_id: Str, print: Hung) -> Place {
+  Place { meeting_id, round: print.round, number: print.number, title: print.title }
+}
 
-  // A mark shows at once, and goes back if it can't be saved.
-  live shown = if Server.judging.mark.pending_for(@place) is some(call) {
-    call.given
-  } else {
-    print.mark
+// A mark shows at once, and goes back if it can't be saved.
+fn shown_mark(meeting_id: Str, print: Hung) -> Mark? {
+  call = Server.judging.mark.pending_for(place_of(meeting_id, print)) else return print.mark
+  call.given
+}
+
+view MarkTheRest(meeting_id: Text, prints: List<Hung>) {
+  live rest = prints.filter(print => shown_mark(meeting_id, print) is none)
+
+  fn ask() {
+    first = @rest.first() else return
+    asked = Unmarked { meeting_id, round: first.round, numbers: @rest.map(print => print.number) }
+    if await dialog.confirm(
+      "Give {asked.numbers.size.with_noun("unmarked print", "unmarked prints")} no award?",
+      detail: "The marks that are there will stay. If a print didn't come, mark it “Not here” first.",
+      accept: "Give no award",
+    ) {
+      await Server.judging.mark_the_rest(Seen.of(asked))
+    }
   }
+
+  <button disabled={@rest.is_empty()} on.click={await ask()}>"No award for the rest"</button>
+}
+
+view PrintToJudge(meeting_id: Text, print: Hung) {
+  live place = place_of(meeting_id, print)
+  live shown = shown_mark(meeting_id, print)
 
   <li>
     <Mount title={print.title} award={@shown?.award()} number={print.number}/>

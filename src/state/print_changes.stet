@@ -157,6 +157,26 @@ pub fn State.set_mark(edit self, id: Str, given: Mark?) {
   @prints.put(id, Print { ..print, entry: Entry { ..entry, mark: given } })
 }
 
+// Gives no award to each of the meeting's prints that has no mark.
+pub fn State.mark_the_rest(edit self, meeting_id: Str) {
+  claim every id: Text {
+    identical(@prints.row(id), with_the_rest_marked((old @prints).row(id), meeting_id))
+  }
+
+  for id in @prints.all_with_key(it => it.entered_in, meeting_id).keys() {
+    if @prints.get(id) is some(print) and print.entry is some(entry) and entry.mark is none {
+      @prints.put(id, Print { ..print, entry: Entry { ..entry, mark: :nothing } })
+    }
+  }
+}
+
+spec fn with_the_rest_marked(row: Print?, meeting_id: Str) -> Print? {
+  print = try row
+  entry = print.entry else return row
+  if entry.meeting_id != meeting_id or entry.mark is not none { return row }
+  Print { ..print, entry: Entry { ..entry, mark: :nothing } }
+}
+
 // Returns the remark as it's saved.
 pub fn State.set_remark(edit self, id: Str, change: calls.Edit<Remark>) -> Remark {
   (print, entry) = @entered_print(id)
