@@ -117,6 +117,11 @@ cite { font-family: var(--font-heading); overflow-wrap: anywhere }
   background: linear-gradient(var(--shine), var(--metal)); color: #1f1b19; border-color: var(--metal);
 }
 
+/* Judging on paper */
+.print-table td { padding-block: 0.375rem }
+.print-table cite { margin-inline-end: 0.5rem; font-size: 1.05rem }
+.print-table .marks { margin: 0 }
+
 /* Progress */
 .progress-card { overflow: hidden; border-radius: calc(var(--radius) * 1.5); background: #1f1b19; color: #f6efe4 }
 .film {

@@ -4,19 +4,25 @@ part of state
 
 // Someone who has been let in, as a member or as a judge. Only this module can make one, so a query
 // can't skip the check, or ask as someone else.
-pub check Viewer { pub readonly id: Text, is_member: Bool }
+pub check Viewer { pub readonly id: Text, is_member: Bool, is_secretary: Bool }
 
 pub fn viewer(user: User) -> Viewer {
   claim succeeds == (user.role > Role.waiting.rank())
   claim if succeeds {
-    result.id == user.id and result.is_member == (user.role > Role.judge.rank())
+    result.id == user.id
+      and result.is_member == (user.role > Role.judge.rank())
+      and result.is_secretary == (user.role >= Role.secretary.rank())
   }
 
   if not roles.is_member(user.role) and not roles.is_judge(user.role) {
     fail calls.forbidden("The secretary hasn't let you in yet.")
   }
 
-  Viewer { id: user.id, is_member: roles.is_member(user.role) }
+  Viewer {
+    id: user.id,
+    is_member: roles.is_member(user.role),
+    is_secretary: roles.is_secretary(user.role),
+  }
 }
 
 pub fn Viewer.check_is_member(self) {
@@ -29,6 +35,19 @@ pub fn Viewer.check_is_member(self) {
 fn Viewer.may_see(self, meeting: Meeting) -> Bool { @is_member or @judges(meeting) }
 
 fn Viewer.judges(self, meeting: Meeting) -> Bool { not @is_member and meeting.judge_id == @id }
+
+// What someone does in a judging. Only those who have a part see the marks.
+pub type Part = judge_on_screen | judge_on_paper | copier
+
+pub fn State.part_in(self, who: Viewer, meeting_id: Str, meeting: Meeting) -> Part? {
+  paper = @papers.get(meeting_id)
+  if who.judges(meeting) {
+    return if paper is none { :judge_on_screen } else { :judge_on_paper }
+  }
+
+  if who.is_secretary and paper?.copier_id == who.id { return :copier }
+  none
+}
 
 // By id, in date order. Those that share a date are in the order that they closed.
 pub fn State.meetings_for(self, who: Viewer) -> List<(Text, Meeting)> {
@@ -57,7 +76,11 @@ pub fn State.meeting_to_enter(self, who: Viewer, id: Str) -> Meeting {
 
 pub fn State.meeting_to_mark(self, who: Viewer, id: Str) -> Meeting {
   meeting = @meeting_for(who, id)
-  if not who.judges(meeting) {
+  if @part_in(who, id, meeting) is not some(:judge_on_screen | :copier) {
+    if @papers.has(id) {
+      fail calls.forbidden("Only this meeting's copier can put in its marks.")
+    }
+
     fail calls.forbidden("Only this meeting's judge can mark its prints.")
   }
 
@@ -109,7 +132,9 @@ pub data Hung {
   remark: Remark,
 }
 
-// Which print the judge means. A number is only one print's for as long as the round lasts.
+pub Hung is fields.Fields
+
+// Which print a mark is for. A number is only one print's for as long as the round lasts.
 pub data Place { meeting_id: Text, round: Int, number: Int, title: Text }
 
 pub fn State.wall_for(self, who: Viewer, meeting_id: Str) -> List<Hung> {
@@ -151,18 +176,20 @@ fn State.running_order(self, who: Viewer, meeting_id: Str, meeting: Meeting) -> 
 fn State.glimpses(self, who: Viewer, meeting_id: Str, meeting: Meeting) -> List<Glimpse> {
   claim identical(result[..], @rows_glimpsed(who, meeting_id, meeting))
 
-  @entered_in(meeting_id).map(((id, print)) => who.glimpse(meeting, id, print))
+  sees_marks = @part_in(who, meeting_id, meeting) is not none
+  @entered_in(meeting_id).map(((id, print)) => who.glimpse(sees_marks, id, print))
 }
 
 spec fn State.rows_glimpsed(self, who: Viewer, meeting_id: Str, meeting: Meeting) -> [Glimpse] {
-  @rows_entered_in(meeting_id).map(((id, print)) => who.glimpse(meeting, id, print))
+  sees_marks = @part_in(who, meeting_id, meeting) is not none
+  @rows_entered_in(meeting_id).map(((id, print)) => who.glimpse(sees_marks, id, print))
 }
 
-fn Viewer.glimpse(self, meeting: Meeting, id: Str, print: Print) -> Glimpse {
+fn Viewer.glimpse(self, sees_marks: Bool, id: Str, print: Print) -> Glimpse {
   claim result.title == print.title and result.is_mine == (print.maker_id == @id)
-  claim if result.mark is not none or result.remark != "" { meeting.judge_id == @id }
+  claim if result.mark is not none or result.remark != "" { sees_marks }
 
-  entry = if @judges(meeting) { print.entry } else { none }
+  entry = if sees_marks { print.entry } else { none }
   Glimpse {
     id,
     title: print.title,
@@ -201,6 +228,12 @@ pub fn State.print_to_judge(self, who: Viewer, place: Place) -> Text {
   }
 
   fail calls.invalid("The prints have changed since you saw them. Check the numbers again.")
+}
+
+pub fn State.print_to_remark_on(self, who: Viewer, place: Place) -> Text {
+  id = @print_to_judge(who, place)
+  if @papers.has(place.meeting_id) { fail calls.invalid("There are no remarks on paper.") }
+  id
 }
 
 // Whose a print is, and the grade that they held when it was shown.

@@ -83,7 +83,12 @@ pub fn Someone.enter(self, meeting_id: Str, titles: [entries.Title]) {
 }
 
 pub fn Club.start(self, meeting_id: Str) {
-  @sue.send(Server.night.start_judging(@seen(meeting_id)))
+  @sue.send(Server.night.start_judging(@seen(meeting_id), :screen))
+}
+
+pub fn Someone.start_on_paper(self, meeting_id: Str) {
+  seen = Seen.of(@send(Server.meetings.one(meeting_id)).heading)
+  @send(Server.night.start_judging(seen, :paper))
 }
 
 pub fn Someone.place_of(self, meeting_id: Str, title: Str) -> Place {

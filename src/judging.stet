@@ -1,4 +1,4 @@
-// The prints as they hang on the night, and the judge's marks.
+// The prints as they hang on the night, and the marks that the judge gives or the copier copies.
 import calls { Edit, Seen }
 import server/backend { User }
 import ../share/awards { Mark }
@@ -34,6 +34,6 @@ export mutation mark_the_rest(user: User, edit db: State, seen: Seen<Unmarked>) 
 }
 
 export mutation remark(user: User, edit db: State, place: Place, change: Edit<Remark>) -> Remark {
-  id = db.print_to_judge(viewer(user), place)
+  id = db.print_to_remark_on(viewer(user), place)
   db.set_remark(id, change)
 }

@@ -255,11 +255,13 @@ test "the judging needs a judge and a print, and waits for earlier meetings" {
     club = new_club()
     march = club.sue.send(Server.planning.schedule(Plan { date: in_2027(3) }))
     april = club.plan(4, club.jo)
-    expect club.sue.refusal(Server.night.start_judging(club.seen(march))) == "Book a judge first."
-    expect club.sue.refusal(Server.night.start_judging(club.seen(april))).contains("date order")
+    expect club.sue.refusal(Server.night.start_judging(club.seen(march), :screen))
+      == "Book a judge first."
+    expect club.sue.refusal(Server.night.start_judging(club.seen(april), :screen))
+      .contains("date order")
 
     club.sue.send(Server.planning.cancel(club.seen(march)))
-    starting = Server.night.start_judging(club.seen(april))
+    starting = Server.night.start_judging(club.seen(april), :screen)
     expect club.sue.refusal(starting) == "Nobody has entered a print yet."
     club.ann.enter(april, ["Fog"])
     expect club.jo.send(starting) fails e and e.kind is :forbidden

@@ -2,7 +2,7 @@
 import time { Date }
 import server/backend { Now, ServerZone, User }
 import ./account
-import ./state { Meeting, State, viewer }
+import ./state { Meeting, Part, State, Viewer, viewer }
 
 // A meeting is overdue if its date has passed and its judging hasn't started.
 pub type Status = open | overdue | judging | closed
@@ -10,7 +10,14 @@ pub type Status = open | overdue | judging | closed
 // What the secretary goes by in starting, reopening, closing or canceling a meeting.
 pub data Heading { id: Text, date: Date, theme: Text, judge: Text?, status: Status, round: Int }
 
-pub data Summary { heading: Heading, prints_each: Int, print_count: Int, marked_count: Int }
+// `part` is the viewer's own.
+pub data Summary {
+  heading: Heading,
+  prints_each: Int,
+  print_count: Int,
+  marked_count: Int,
+  part: Part?,
+}
 
 pub fn today(now: Moment, zone: ServerZone) -> Date { zone.to_local(now).date }
 
@@ -32,20 +39,23 @@ pub fn heading(db: State, id: Str, meeting: Meeting, day: Date) -> Heading {
   }
 }
 
-fn summary(db: State, id: Str, meeting: Meeting, day: Date) -> Summary {
+fn summary(db: State, who: Viewer, id: Str, meeting: Meeting, day: Date) -> Summary {
   Summary {
     heading: heading(db, id, meeting, day),
     prints_each: meeting.prints_each,
     print_count: if meeting.stage is :closed { db.shown_count(id) } else { db.entry_count(id) },
     marked_count: db.marked_count(id),
+    part: db.part_in(who, id, meeting),
   }
 }
 
 // In date order.
 export query list(user: User, db: State, now: Now, zone: ServerZone) -> List<Summary> {
-  db.meetings_for(viewer(user)).map(((id, meeting)) => summary(db, id, meeting, today(now, zone)))
+  who = viewer(user)
+  db.meetings_for(who).map(((id, meeting)) => summary(db, who, id, meeting, today(now, zone)))
 }
 
 export query one(user: User, db: State, now: Now, zone: ServerZone, id: Text) -> Summary {
-  summary(db, id, db.meeting_for(viewer(user), id), today(now, zone))
+  who = viewer(user)
+  summary(db, who, id, db.meeting_for(who, id), today(now, zone))
 }

@@ -6,6 +6,8 @@ import ./meetings { Heading, today }
 import ./planning
 import ./state { Meeting, State }
 
+pub type Medium = state.Medium
+
 // Returns the meeting, if it's still as the secretary saw it.
 fn as_seen(db: State, staff: Staff, seen: Seen<Heading>, day: time.Date) -> Meeting {
   meeting = db.meeting_to_run(staff, seen.value.id)
@@ -13,6 +15,7 @@ fn as_seen(db: State, staff: Staff, seen: Seen<Heading>, day: time.Date) -> Meet
   meeting
 }
 
+// On paper, the secretary who starts it is the copier.
 export mutation start_judging(
   staff: Staff,
   edit db: State,
@@ -20,6 +23,7 @@ export mutation start_judging(
   now: Now,
   zone: ServerZone,
   seen: Seen<Heading>,
+  medium: Medium,
 ) {
   id = seen.value.id
   meeting = as_seen(db, staff, seen, today(now, zone))
@@ -34,7 +38,7 @@ export mutation start_judging(
   }
 
   if db.entry_count(id) == 0 { fail calls.invalid("Nobody has entered a print yet.") }
-  db.meetings.put(id, Meeting { ..meeting, stage: :judging })
+  db.start_judging(tx, id, meeting, medium)
 }
 
 // This is the way out if the judging was started by mistake, or the judge can't finish.
@@ -47,8 +51,7 @@ export mutation reopen(
 ) {
   meeting = as_seen(db, staff, seen, today(now, zone))
   if meeting.stage is not :judging { fail calls.invalid("This meeting isn't being judged.") }
-  db.wipe_marks(seen.value.id)
-  db.meetings.put(seen.value.id, Meeting { ..meeting, stage: :entering, round: meeting.round + 1 })
+  db.reopen(seen.value.id, meeting)
 }
 
 // The date that the meeting would have if it were closed now.

@@ -5,6 +5,8 @@ part state/closing
 part state/grade_rules
 part state/guest_rules
 part state/meeting_rules
+part state/paper
+part state/paper_rules
 part state/print_changes
 part state/print_lookups
 part state/print_rules
@@ -12,6 +14,7 @@ part state/privacy
 part state/privacy_lemmas
 
 import calls
+import fields
 import sha256
 import time { Date }
 import unicode
@@ -92,6 +95,9 @@ pub type State {
   // By id.
   pub meetings: store.Table<Text, Meeting, store.InMemory, MeetingIndexes> = store.Table(),
   pub careers: store.Table<Text, Career> = store.Table(),  // by user id, once they've moved up
+
+  // By meeting id, for those that are being judged on paper, or were when they closed.
+  papers: store.Table<Text, Paper> = store.Table(),
 
   // This says who made what, so it's private to this module and its parts.
   prints: store.Table<Text, Print, store.InMemory, PrintIndexes> = store.Table(),  // by id
@@ -214,7 +220,7 @@ pub State is saved_state.Stored {
   // nothing is saved.
   fn rules(before: State, after: State, edit tx: saved_state.Tx) {
     // A new table won't compile until it's listed here, as a reminder to give it rules.
-    State { names, ladder: _, guests: _, meetings: _, careers: _, prints: _ } = after
+    State { names, ladder: _, guests: _, meetings: _, careers: _, papers: _, prints: _ } = after
 
     only_own_name = names.all_changes(before.names, (id, _, _) => id == tx.user_id)
     kept_names = tx.keeps_rule(
@@ -226,6 +232,7 @@ pub State is saved_state.Stored {
     check_guest_rules(before, after, edit tx)
     check_meeting_rules(before, after, edit tx)
     check_print_rules(before, after, edit tx)
+    check_paper_rules(before, after, edit tx)
     check_grade_rules(before, after, edit tx)
   }
 

@@ -48,7 +48,7 @@ fn broken_rule(user_id: Str, make_edit: fn(edit State)) -> Text {
 
 fn broken_between(before: State, after: State, user_id: Str, now: Moment = april_night) -> Text {
   role: Role = match user_id {
-    "sue" => :secretary
+    "sue" | "tom" => :secretary
     "jo" | "kit" => :judge
     else => :member
   }
@@ -367,6 +367,61 @@ test "a start refuses a saved print that's stranded, or is before its own maker 
     ),
   )
   expect not db.are_prints_sound()
+}
+
+// ## Paper
+
+const sues_copy = Paper { copier_id: "sue" }
+const bo_asked = Paper { copier_id: "sue", checker_id: "bo" }
+const bo_checked = Paper { copier_id: "sue", checker_id: "bo", is_checked: true }
+
+// The same as `broken_rule`, if April is being judged on paper.
+fn broken_on_paper(paper: Paper, user_id: Str, make_edit: fn(edit State)) -> Text {
+  var before = sample_state()
+  before.papers.put("april", paper)
+  var after = copy before
+  make_edit(edit after)
+  broken_between(before, after, user_id)
+}
+
+test "whoever starts on paper is the copier, until a reopening" {
+  var before = sample_state()
+  reopen_april(edit before)
+  var after = copy before
+  set_stage(edit after, "april", :judging)
+  paper = each(sues_copy, bo_asked, bo_checked, Paper { copier_id: "tom" })
+  after.papers.put("april", paper)
+  expect broken_between(before, after, "sue").contains("is the copier") == (paper != sues_copy)
+
+  for id in ["march", "april", "may"] {
+    expect broken_rule("sue", db => db.papers.put(id, sues_copy)).contains("is the copier")
+  }
+
+  expect broken_on_paper(sues_copy, "sue", db => db.papers.remove("april"))
+    .contains("is the copier")
+  expect broken_on_paper(sues_copy, "tom", db => db.papers.put("april", Paper { copier_id: "tom" }))
+    .contains("is the copier")
+}
+
+test "no copier, checker or check outlasts a reopening" {
+  expect broken_on_paper(bo_checked, "tom", db => reopen_april(edit db)).contains("outlasts")
+}
+
+test "on paper only the copier marks, while they're a secretary, and nobody remarks" {
+  expect broken_on_paper(bo_asked, "sue", db => mark(edit db, "pier", :silver)) == ""
+  expect broken_on_paper(bo_asked, each("kit", "tom", "bo"), db => mark(edit db, "pier", :silver))
+    .contains("its copier")
+  expect broken_on_paper(Paper { copier_id: "ann" }, "ann", db => mark(edit db, "pier", :silver))
+    .contains("its copier")
+  remarked = anns("Pier", entry: Entry { meeting_id: "april", mark: :gold, remark: "Sharp." })
+  expect broken_on_paper(bo_asked, "sue", db => db.prints.put("pier", remarked))
+    .contains("its copier")
+}
+
+test "a meeting on paper closes only once it's checked" {
+  expect broken_on_paper(bo_checked, "tom", db => close_april(edit db)) == ""
+  expect broken_on_paper(each(sues_copy, bo_asked), "sue", db => close_april(edit db))
+    .contains("once it's checked")
 }
 
 // ## Grades

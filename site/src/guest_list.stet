@@ -56,7 +56,9 @@ view GuestRow(guest: Guest) {
     <button class="ghost small" aria-label="Remove {guest.name}" on.click={await remove()}>
       "Remove"
     </button>
-    if @is_renaming { <RenameDialog guest={guest} on.close={@is_renaming = false}/> }
+    if @is_renaming {
+      <RenameDialog guest={guest} on.close={@is_renaming = false}/>
+    }
   </li>
 }
 

@@ -6,6 +6,7 @@ import ../../src/meetings
 import ./entry_panel { EntryPanel }
 import ./layout { Shell }
 import ./meeting_parts { DateTile, judge_line, meeting_name, StatusBadge }
+import ./paper_views { CopyingView, WatchingView }
 import ./results_view { ResultsView }
 import ./secretary_desk { SecretaryDesk }
 import ./wall { JudgingSheet, RunningOrder, TitlesSoFar }
@@ -33,7 +34,7 @@ view MeetingScreen(id: Text) at "/meetings/{id}" in Shell {
     :open | :overdue => {
       if @me.role is :judge {
         <p class="alert">
-          "You can give your marks here as soon as the secretary starts the judging."
+          "Unless you're judging on paper, you can give your marks here as soon as the secretary starts the judging."
         </p>
       } else {
         <section>
@@ -43,10 +44,11 @@ view MeetingScreen(id: Text) at "/meetings/{id}" in Shell {
       }
       <TitlesSoFar prints={@wall}/>
     }
-    :judging => if @me.role is :judge {
-      <JudgingSheet meeting={@meeting} prints={@wall}/>
-    } else {
-      <RunningOrder prints={@wall}/>
+    :judging => match @meeting.part {
+      some(:judge_on_screen) => <JudgingSheet meeting={@meeting} prints={@wall}/>
+      some(:judge_on_paper) => <WatchingView prints={@wall}/>
+      some(:copier) => <CopyingView meeting_id={id} prints={@wall}/>
+      none => <RunningOrder prints={@wall}/>
     }
     :closed => <ResultsView meeting_id={id} links_makers={@me.role is not :judge}/>
   }

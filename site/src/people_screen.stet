@@ -1,5 +1,5 @@
-// The secretary's list of accounts and guests. For anyone else the query is refused, and they get the error
-// page.
+// The secretary's list of accounts and guests. For anyone else the query is refused, and they get
+// the error page.
 import avatar { Avatar }
 import icons { Icon }
 import extra/data_table

@@ -8,6 +8,7 @@ import ../../src/meetings { Summary }
 import ../../src/night
 import ../../src/planning
 import ./plan_dialogs { EditMeetingDialog }
+import ./start_dialog { StartDialog }
 
 pub view SecretaryDesk(meeting: Summary) {
   <aside class="desk" aria-label="Secretary's desk">
@@ -22,6 +23,7 @@ pub view SecretaryDesk(meeting: Summary) {
 view BeforeJudging(meeting: Summary) {
   live decision = calls.deciding_on(meeting.heading)
   var is_editing = false
+  var is_starting = false
 
   fn cancel() {
     detail = "Every print that's entered goes back to its maker, untried."
@@ -37,16 +39,6 @@ view BeforeJudging(meeting: Summary) {
     }
   }
 
-  fn start() {
-    if await dialog.confirm(
-      "Start the judging?",
-      detail: start_warning(meeting.heading.date),
-      accept: "Start",
-    ) {
-      await Server.night.start_judging(@decision.seen)
-    }
-  }
-
   <p>
     if meeting.heading.judge is none {
       "This meeting needs a judge. Edit it to book one."
@@ -57,22 +49,19 @@ view BeforeJudging(meeting: Summary) {
   <div class="row">
     <button class="ghost" on.click={await cancel()}>"Cancel meeting"</button>
     <button on.click={@is_editing = true}>"Edit"</button>
-    <button disabled={meeting.heading.judge is none} on.click={await start()}>
+    <button disabled={meeting.heading.judge is none} on.click={@is_starting = true}>
       "Start the judging"
     </button>
   </div>
   if @is_editing {
     <EditMeetingDialog id={meeting.heading.id} on.close={@is_editing = false}/>
   }
-}
-
-fn start_warning(date: time.Date) -> Text {
-  effect = "Members will no longer be able to enter or withdraw prints."
-  is_early = locale.local_date(Clock.now()) is some(today) and today < date
-  if is_early {
-    "This meeting isn't until {locale.date(date, :long)}. {effect}"
-  } else {
-    effect
+  if @is_starting {
+    <StartDialog
+      meeting={meeting.heading}
+      on.start={await Server.night.start_judging(@decision.seen, value)}
+      on.close={@is_starting = false}
+    />
   }
 }
 

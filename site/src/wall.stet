@@ -8,7 +8,7 @@ import ../../src/state { Hung }
 import ./mount { Mount }
 import ./remark_editor { RemarkEditor }
 
-table mark_label(mark: Mark) -> Str {
+pub table mark_label(mark: Mark) -> Str {
   :gold    => "Gold"
   :silver  => "Silver"
   :nothing => "No award"
@@ -49,12 +49,25 @@ pub view RunningOrder(prints: List<Hung>) {
 }
 
 pub view JudgingSheet(meeting: Summary, prints: List<Hung>) {
+  <MarksSoFar
+    meeting_id={meeting.heading.id}
+    prints={prints}
+    when_done="Every print has a mark. You can change them until the secretary closes the meeting."
+  />
+  <ul class="wall sheet">
+    for print in prints {
+      <PrintToJudge meeting_id={meeting.heading.id} print={print}/>
+    }
+  </ul>
+}
+
+pub view MarksSoFar(meeting_id: Text, prints: List<Hung>, when_done: Str) {
   live unmarked = prints.count(print => print.mark is none)
 
   <aside class="desk" aria-label="Your marks so far">
     <p role="status">
       if @unmarked == 0 {
-        "Every print has a mark. You can change them until the secretary closes the meeting."
+        {when_done}
       } else {
         "{@unmarked.with_noun("print", "prints")} left to mark. Each mark is saved as you give it."
       }
@@ -66,13 +79,8 @@ pub view JudgingSheet(meeting: Summary, prints: List<Hung>) {
         </span>
       }
     </span>
-    <MarkTheRest meeting_id={meeting.heading.id} prints={prints}/>
+    <MarkTheRest meeting_id={meeting_id} prints={prints}/>
   </aside>
-  <ul class="wall sheet">
-    for print in prints {
-      <PrintToJudge meeting_id={meeting.heading.id} print={print}/>
-    }
-  </ul>
 }
 
 fn place_of(meeting_id: Str, print: Hung) -> Place {
@@ -96,6 +104,7 @@ view MarkTheRest(meeting_id: Text, prints: List<Hung>) {
       detail: "The marks that are there will stay. If a print didn't come, mark it “Not here” first.",
       accept: "Give no award",
     ) {
+      // allow(unchecked-edit): this is what the question counted, which no refresh changes.
       await Server.judging.mark_the_rest(Seen.of(asked))
     }
   }
@@ -104,23 +113,29 @@ view MarkTheRest(meeting_id: Text, prints: List<Hung>) {
 }
 
 view PrintToJudge(meeting_id: Text, print: Hung) {
-  live place = place_of(meeting_id, print)
   live shown = shown_mark(meeting_id, print)
 
   <li>
     <Mount title={print.title} award={@shown?.award()} number={print.number}/>
-    <div class="marks" role="group" aria-label="Mark for number {print.number}">
-      for mark in Mark.all key mark {
-        <button
-          class="small {mark.name}"
-          aria-label="{mark_label(mark)}: number {print.number}"
-          aria-pressed={@shown == mark}
-          on.click={Server.judging.mark(@place, if @shown == mark { none } else { some(mark) })}
-        >
-          {mark_label(mark)}
-        </button>
-      }
-    </div>
-    <RemarkEditor place={@place} remark={print.remark}/>
+    <MarkButtons meeting_id={meeting_id} print={print}/>
+    <RemarkEditor place={place_of(meeting_id, print)} remark={print.remark}/>
   </li>
+}
+
+pub view MarkButtons(meeting_id: Text, print: Hung) {
+  live place = place_of(meeting_id, print)
+  live shown = shown_mark(meeting_id, print)
+
+  <div class="marks" role="group" aria-label="Mark for number {print.number}">
+    for mark in Mark.all key mark {
+      <button
+        class="small {mark.name}"
+        aria-label="{mark_label(mark)}: number {print.number}"
+        aria-pressed={@shown == mark}
+        on.click={Server.judging.mark(@place, if @shown == mark { none } else { some(mark) })}
+      >
+        {mark_label(mark)}
+      </button>
+    }
+  </div>
 }

@@ -12,6 +12,10 @@ pub fn State.close_meeting(edit self, tx: saved_state.Tx, meeting_id: Str, day: 
   if meeting.stage is not :judging { fail calls.invalid("This meeting isn't being judged.") }
   judge_id = meeting.judge_id else panic("the judging doesn't start without a judge")
 
+  if @papers.get(meeting_id)?.is_checked == false {
+    fail calls.invalid("The marks haven't been checked against the paper yet.")
+  }
+
   // TZ can name any offset, and a wrong date could never be corrected.
   if not (earliest_date(tx.now) <= day <= latest_date(tx.now)) {
     fail calls.invalid("The server's time zone isn't a real one. Have its TZ setting corrected.")

@@ -190,7 +190,7 @@ fn State.entered_print(self, id: Str) -> (Print, Entry) {
   (print, print.entry else fail calls.not_found())
 }
 
-pub fn State.wipe_marks(edit self, meeting_id: Str) {
+fn State.wipe_marks(edit self, meeting_id: Str) {
   claim every id: Text {
     meeting_in(@prints.row(id)) == meeting_in((old @prints).row(id))
   }

@@ -50,9 +50,12 @@ fn check_print_rules(before: State, after: State, edit tx: saved_state.Tx) {
 
   by_judge = after.prints.all_changes(
     before.prints,
-    (_, was, now) => is_marked_by_judge(after, tx.user_id, was, now),
+    (_, was, now) => is_marked_by_judge(after, tx.user_id, tx.role, was, now),
   )
-  kept_by_judge = tx.keeps_rule("only the judge marks a print, during the judging", by_judge)
+  kept_by_judge = tx.keeps_rule(
+    "only the judge marks a print, or on paper its copier, during the judging",
+    by_judge,
+  )
   proved require kept_by_judge
 
   // Another judge may be booked then, and would be credited with the first one's marks.
@@ -178,14 +181,24 @@ fn State.is_overdue(self, meeting_id: Text?, day: Date) -> Bool {
 }
 
 // Marks are wiped if a meeting goes back to taking entries.
-fn is_marked_by_judge(after: State, user_id: Str, old_print: Print?, new_print: Print?) -> Bool {
+fn is_marked_by_judge(
+  after: State,
+  user_id: Str,
+  role: Int,
+  old_print: Print?,
+  new_print: Print?,
+) -> Bool {
   was = entry_in(old_print) else return true
   entry = entry_in(new_print) else return true
   if entry == was { return true }
   meeting = after.meetings.get(entry.meeting_id) else return false
   match meeting.stage {
     :entering => entry == Entry { meeting_id: entry.meeting_id }
-    :judging => meeting.judge_id == user_id
+    :judging => match after.papers.get(entry.meeting_id) {
+      none => meeting.judge_id == user_id
+      some(paper) =>
+        paper.copier_id == user_id and roles.is_secretary(role) and entry.remark == was.remark
+    }
     :closed => false
   }
 }

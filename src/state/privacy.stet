@@ -12,17 +12,23 @@ import ../meetings
 import ../results
 import ../standings
 
+// Whether the user is its judge, or is copying it and is still a secretary.
+spec fn State.may_know_marks(self, user: User, meeting_id: Str) -> Bool {
+  @meetings.row(meeting_id)?.judge_id == user.id
+    or (@papers.row(meeting_id)?.copier_id == user.id and user.role >= Role.secretary.rank())
+}
+
 // Whether two versions of a print differ only in what's kept from this user. While it's entered,
 // that's its maker, and the grade that they held at its first try. Others may know that it has a
 // mark, but not which.
-spec fn State.differ_in_secret(self, user_id: Str, one: Print, other: Print) -> Bool {
-  is_anonymous = one.entry is not none and one.maker_id != user_id and other.maker_id != user_id
+spec fn State.differ_in_secret(self, user: User, one: Print, other: Print) -> Bool {
+  is_anonymous = one.entry is not none and one.maker_id != user.id and other.maker_id != user.id
   one.title == other.title
     and (is_anonymous or one.maker_id == other.maker_id)
     and match (one.entry, other.entry) {
       (some(a), some(b)) => a.meeting_id == b.meeting_id
         and (a.mark is none) == (b.mark is none)
-        and (@meetings.row(a.meeting_id)?.judge_id != user_id or a == b)
+        and (not @may_know_marks(user, a.meeting_id) or a == b)
       (a, b) => a == b
     }
     and one.showings.size == other.showings.size
@@ -32,19 +38,14 @@ spec fn State.differ_in_secret(self, user_id: Str, one: Print, other: Print) -> 
         and a.judge_id == b.judge_id
         and a.award == b.award
         and (is_anonymous or a.grade == b.grade)
-        and (a.remark == b.remark or (user_id != one.maker_id and user_id != a.judge_id))
+        and (a.remark == b.remark or (user.id != one.maker_id and user.id != a.judge_id))
     }
 }
 
 // A definition that let nothing differ would make every proof below pass.
-pub proof fn makers_marks_and_remarks_are_secret(
-  db: State,
-  user_id: Str,
-  one: Print,
-  other: Print,
-) {
-  spec is_secret = db.differ_in_secret(user_id, one, other)
-  spec is_outsider = user_id != one.maker_id and user_id != other.maker_id
+pub proof fn makers_marks_and_remarks_are_secret(db: State, user: User, one: Print, other: Print) {
+  spec is_secret = db.differ_in_secret(user, one, other)
+  spec is_outsider = user.id != one.maker_id and user.id != other.maker_id
   claim if is_outsider
       and one.entry is not none
       and other == Print { ..one, maker_id: other.maker_id } {
@@ -53,12 +54,12 @@ pub proof fn makers_marks_and_remarks_are_secret(
 
   claim if one.entry is some(a) and other.entry is some(b) and other == Print { ..one, entry: b } {
     if a.meeting_id == b.meeting_id and a.mark is not none and b.mark is not none {
-      is_secret or db.meetings.row(a.meeting_id)?.judge_id == user_id
+      is_secret or db.may_know_marks(user, a.meeting_id)
     }
   }
 
   claim if is_outsider and other == one.without_remarks() {
-    is_secret or any it in one.showings { it.judge_id == user_id }
+    is_secret or any it in one.showings { it.judge_id == user.id }
   }
 }
 
@@ -66,7 +67,7 @@ pub proof fn makers_marks_and_remarks_are_secret(
 pub data Swap { id: Text, print: Print }
 
 spec fn State.hides(self, user: User, swap: Swap) -> Bool {
-  @prints.row(swap.id) is some(print) and @differ_in_secret(user.id, print, swap.print)
+  @prints.row(swap.id) is some(print) and @differ_in_secret(user, print, swap.print)
 }
 
 type Outcome<T, E> = replied(T) | refused(E)
@@ -81,7 +82,7 @@ pub fn wall_keeps_secrets(db: State, user: User, swap: Swap, meeting_id: Text) -
   claim result
 
   twin = db.twin(user, swap)
-  proof same_glimpses(db, twin, as_viewer(user), meeting_id)
+  proof same_glimpses(db, twin, user, meeting_id)
   real = outcome(() => judging.wall(user, db, meeting_id))
   other = outcome(() => judging.wall(user, twin, meeting_id))
   proof_only(identical(real, other))
@@ -98,7 +99,7 @@ pub fn marking_keeps_secrets(
   claim result
 
   var club = copy db, twin = db.twin(user, swap)
-  proof same_glimpses(db, twin, as_viewer(user), place.meeting_id)
+  proof same_glimpses(db, twin, user, place.meeting_id)
 
   // allow(lost-edit): only the reply is compared.
   real = outcome(() => judging.mark(user, edit club, place, given))
@@ -119,7 +120,7 @@ pub fn remarking_keeps_secrets(
   claim result
 
   var club = copy db, twin = db.twin(user, swap)
-  proof same_glimpses(db, twin, as_viewer(user), place.meeting_id)
+  proof same_glimpses(db, twin, user, place.meeting_id)
 
   // allow(lost-edit): only the reply is compared.
   real = outcome(() => judging.remark(user, edit club, place, change))
@@ -135,7 +136,7 @@ pub fn results_keep_secrets(db: State, user: User, swap: Swap, meeting_id: Text)
   claim result
 
   twin = db.twin(user, swap)
-  proof same_results(db, twin, as_viewer(user), meeting_id)
+  proof same_results(db, twin, user, meeting_id)
   shown = outcome(() => db.results_for(viewer(user), meeting_id))
   shown_in_twin = outcome(() => twin.results_for(viewer(user), meeting_id))
   prove identical(shown, shown_in_twin)
@@ -156,7 +157,7 @@ pub fn meeting_keeps_secrets(
   claim result
 
   twin = db.twin(user, swap)
-  proof same_marks_given(db, twin, user.id, meeting_id)
+  proof same_marks_given(db, twin, user, meeting_id)
   real = outcome(() => meetings.one(user, db, now, zone, meeting_id))
   other = outcome(() => meetings.one(user, twin, now, zone, meeting_id))
   proof_only(identical(real, other))
@@ -174,7 +175,7 @@ pub fn calendar_keeps_secrets(
 
   twin = db.twin(user, swap)
   prove every id: Text { db.marks_given(id) == twin.marks_given(id) } by {
-    same_marks_given(db, twin, user.id, id)
+    same_marks_given(db, twin, user, id)
   }
 
   real = outcome(() => meetings.list(user, db, now, zone))
@@ -192,7 +193,7 @@ pub fn own_entries_keep_secrets(
   claim result
 
   twin = db.twin(user, swap)
-  proof same_known_prints(db, twin, as_viewer(user), user.id)
+  proof same_known_prints(db, twin, user, user.id)
   real = outcome(() => entries.mine(user, db, meeting_id))
   other = outcome(() => entries.mine(user, twin, meeting_id))
   proof_only(identical(real, other))
@@ -208,8 +209,8 @@ pub fn member_page_keeps_secrets(
   claim result
 
   twin = db.twin(user, swap)
-  proof same_known_prints(db, twin, as_viewer(user), member_id)
-  proof same_awards(db, twin, user.id, member_id)
+  proof same_known_prints(db, twin, user, member_id)
+  proof same_awards(db, twin, user, member_id)
   shown = outcome(() => db.prints_on_record(viewer(user), member_id))
   shown_in_twin = outcome(() => twin.prints_on_record(viewer(user), member_id))
   prove identical(shown, shown_in_twin)
@@ -227,7 +228,7 @@ pub fn standing_keeps_secrets(db: State, user: User, swap: Swap, member_id: Text
   claim result
 
   twin = db.twin(user, swap)
-  proof same_awards(db, twin, user.id, member_id)
+  proof same_awards(db, twin, user, member_id)
   real = standings.standing(db, member_id)
   other = standings.standing(twin, member_id)
   proof_only(identical(real, other))

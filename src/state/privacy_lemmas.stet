@@ -6,7 +6,7 @@ fn State.twin(self, user: User, swap: Swap) -> State {
   proved require @hides(user, swap)
   claim identical(result, State { ..self, prints: result.prints })
   claim result.prints.row(swap.id) == swap.print and result.prints.differs_only_at(@prints, swap.id)
-  claim @looks_like(result, user.id)
+  claim @looks_like(result, user)
   claim every id: Text {
     if @entry_count(id) returns a and result.entry_count(id) returns b { a == b }
   }
@@ -28,53 +28,59 @@ fn State.twin(self, user: User, swap: Swap) -> State {
   twin
 }
 
-spec fn State.looks_like(self, twin: State, user_id: Str) -> Bool {
+spec fn State.looks_like(self, twin: State, user: User) -> Bool {
   (a, b) = (@prints.entries(), twin.prints.entries())
-  a.size == b.size and every i in 0..a.size {
-    a[i].0 == b[i].0 and @differ_in_secret(user_id, a[i].1, b[i].1)
-  }
+  a.size == b.size
+    and every i in 0..a.size { a[i].0 == b[i].0 and @differ_in_secret(user, a[i].1, b[i].1) }
 }
 
 spec fn as_viewer(user: User) -> Viewer {
-  Viewer { id: user.id, is_member: roles.is_member(user.role) }
+  Viewer {
+    id: user.id,
+    is_member: roles.is_member(user.role),
+    is_secretary: roles.is_secretary(user.role),
+  }
 }
 
-proof fn same_glimpses(db: State, twin: State, who: Viewer, meeting_id: Str) {
-  require db.looks_like(twin, who.id)
+proof fn same_glimpses(db: State, twin: State, user: User, meeting_id: Str) {
+  require db.looks_like(twin, user) and identical(db.papers, twin.papers)
   claim if db.meetings.row(meeting_id) is some(meeting) {
     identical(
-      db.rows_glimpsed(who, meeting_id, meeting),
-      twin.rows_glimpsed(who, meeting_id, meeting),
+      db.rows_glimpsed(as_viewer(user), meeting_id, meeting),
+      twin.rows_glimpsed(as_viewer(user), meeting_id, meeting),
     )
   }
 
   if db.meetings.row(meeting_id) is some(meeting) {
+    sees_marks = db.part_in(as_viewer(user), meeting_id, meeting) is not none
     same_view(
       db.prints.entries(),
       twin.prints.entries(),
       print => print.entry?.meeting_id == meeting_id,
-      (id, print) => who.glimpse(meeting, id, print),
+      (id, print) => as_viewer(user).glimpse(sees_marks, id, print),
     )
   }
 }
 
-proof fn same_results(db: State, twin: State, who: Viewer, meeting_id: Str) {
-  require db.looks_like(twin, who.id)
+proof fn same_results(db: State, twin: State, user: User, meeting_id: Str) {
+  require db.looks_like(twin, user)
   claim identical(
-    db.rows_shown_in(meeting_id).map(((id, print)) => (id, who.shown(print, meeting_id))),
-    twin.rows_shown_in(meeting_id).map(((id, print)) => (id, who.shown(print, meeting_id))),
+    db.rows_shown_in(meeting_id)
+      .map(((id, print)) => (id, as_viewer(user).shown(print, meeting_id))),
+    twin.rows_shown_in(meeting_id)
+      .map(((id, print)) => (id, as_viewer(user).shown(print, meeting_id))),
   )
 
   same_view(
     db.prints.entries(),
     twin.prints.entries(),
     print => print.showings.any(it => it.meeting_id == meeting_id),
-    (id, print) => (id, who.shown(print, meeting_id)),
+    (id, print) => (id, as_viewer(user).shown(print, meeting_id)),
   )
 }
 
-proof fn same_marks_given(db: State, twin: State, user_id: Str, meeting_id: Str) {
-  require db.looks_like(twin, user_id)
+proof fn same_marks_given(db: State, twin: State, user: User, meeting_id: Str) {
+  require db.looks_like(twin, user)
   claim db.marks_given(meeting_id) == twin.marks_given(meeting_id)
 
   same_view(
@@ -85,33 +91,36 @@ proof fn same_marks_given(db: State, twin: State, user_id: Str, meeting_id: Str)
   )
 }
 
-proof fn same_known_prints(db: State, twin: State, who: Viewer, member_id: Str) {
-  require db.looks_like(twin, who.id)
-  claim identical(db.rows_known_to(who, member_id), twin.rows_known_to(who, member_id))
+proof fn same_known_prints(db: State, twin: State, user: User, member_id: Str) {
+  require db.looks_like(twin, user)
+  claim identical(
+    db.rows_known_to(as_viewer(user), member_id),
+    twin.rows_known_to(as_viewer(user), member_id),
+  )
 
   same_view(
     db.prints.entries(),
     twin.prints.entries(),
-    print => print.maker_id == member_id and who.may_know_maker(print),
-    (id, print) => (id, who.known(print)),
+    print => print.maker_id == member_id and as_viewer(user).may_know_maker(print),
+    (id, print) => (id, as_viewer(user).known(print)),
   )
 }
 
-proof fn same_awards(db: State, twin: State, user_id: Str, member_id: Str) {
-  require db.looks_like(twin, user_id)
+proof fn same_awards(db: State, twin: State, user: User, member_id: Str) {
+  require db.looks_like(twin, user)
   claim identical(awards_in(db.results_of(member_id)), awards_in(twin.results_of(member_id)))
 
-  same_awards_in(db, db.prints.entries(), twin.prints.entries(), user_id, member_id)
+  same_awards_in(db, db.prints.entries(), twin.prints.entries(), user, member_id)
 }
 
 proof fn same_awards_in(
   db: State,
   a: [(Text, Print)],
   b: [(Text, Print)],
-  user_id: Str,
+  user: User,
   member_id: Str,
 ) {
-  require a.size == b.size and every i in 0..a.size { db.differ_in_secret(user_id, a[i].1, b[i].1) }
+  require a.size == b.size and every i in 0..a.size { db.differ_in_secret(user, a[i].1, b[i].1) }
   claim identical(
     awards_in(
       a.filter(((_, print)) => print.maker_id == member_id).flat_map(((_, print)) => print.showings)
@@ -125,7 +134,7 @@ proof fn same_awards_in(
     (one, other) = (a[a.size - 1].1, b[a.size - 1].1)
     prove identical(awards_in(one.showings), awards_in(other.showings))
     prove one.maker_id == other.maker_id or awards_in(one.showings).is_empty()
-    same_awards_in(db, a[..a.size - 1], b[..b.size - 1], user_id, member_id)
+    same_awards_in(db, a[..a.size - 1], b[..b.size - 1], user, member_id)
   }
 }
 
