@@ -37,7 +37,7 @@ fn Viewer.may_see(self, meeting: Meeting) -> Bool { @is_member or @judges(meetin
 fn Viewer.judges(self, meeting: Meeting) -> Bool { not @is_member and meeting.judge_id == @id }
 
 // What someone does in a judging. Only those who have a part see the marks.
-pub type Part = judge_on_screen | judge_on_paper | copier
+pub type Part = judge_on_screen | judge_on_paper | copier | checker
 
 pub fn State.part_in(self, who: Viewer, meeting_id: Str, meeting: Meeting) -> Part? {
   paper = @papers.get(meeting_id)
@@ -46,6 +46,7 @@ pub fn State.part_in(self, who: Viewer, meeting_id: Str, meeting: Meeting) -> Pa
   }
 
   if who.is_secretary and paper?.copier_id == who.id { return :copier }
+  if who.is_member and paper?.checker_id == who.id { return :checker }
   none
 }
 
@@ -86,6 +87,24 @@ pub fn State.meeting_to_mark(self, who: Viewer, id: Str) -> Meeting {
 
   if meeting.stage is not :judging { fail calls.invalid("This meeting isn't being judged now.") }
   meeting
+}
+
+// For whoever has that part, while it's being judged on paper.
+pub fn State.paper_to_work_on(self, who: Viewer, id: Str, part: Part) -> (Meeting, Paper) {
+  meeting = @meeting_for(who, id)
+  if meeting.stage is not :judging { fail calls.invalid("This meeting isn't being judged now.") }
+  if @part_in(who, id, meeting) == part and @papers.get(id) is some(paper) {
+    return (meeting, paper)
+  }
+
+  fail calls.forbidden("Only this meeting's {part.name} can do that.")
+}
+
+// Secretaries and the checker are told who is copying and checking, and everyone once it has
+// closed.
+pub fn State.paper_for(self, who: Viewer, id: Str, meeting: Meeting) -> Paper? {
+  may_know = meeting.stage is :closed or who.is_secretary or @part_in(who, id, meeting) == :checker
+  if may_know { @papers.get(id) } else { none }
 }
 
 pub fn State.meeting_to_run(self, _staff: Staff, id: Str) -> Meeting {

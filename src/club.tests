@@ -9,6 +9,7 @@ import ./guests { GuestName }
 import ./judging { Place, Unmarked }
 import ./meetings { Heading }
 import ./night
+import ./paper { Copied }
 import ./people { id_of, invited }
 import ./planning { Plan }
 import ./roles { Role }
@@ -111,6 +112,23 @@ pub fn Someone.unmarked(self, meeting_id: Str) -> Seen<Unmarked> {
   wall = @send(Server.judging.wall(meeting_id))
   numbers = wall.filter(print => print.mark is none).map(print => print.number)
   Seen.of(Unmarked { meeting_id, round: wall[0].round, numbers })
+}
+
+// Names a checker from a screen that's up to date. Returns the refusal, or "".
+pub fn Someone.name_checker(self, meeting_id: Str, checker: Someone) -> Text {
+  round = @send(Server.meetings.one(meeting_id)).heading.round
+  @refusal(Server.paper.name_checker(meeting_id, round, checker.id))
+}
+
+// The marks that their screen would show now.
+pub fn Someone.copied(self, meeting_id: Str) -> Seen<Copied> {
+  round = @send(Server.meetings.one(meeting_id)).heading.round
+  Seen.of(Copied { meeting_id, round, marks: @marks(meeting_id) })
+}
+
+// Returns the refusal, or "".
+pub fn Someone.confirm(self, meeting_id: Str) -> Text {
+  @refusal(Server.paper.confirm(@copied(meeting_id)))
 }
 
 pub type Marks = [(entries.Title, Mark)]

@@ -10,13 +10,17 @@ pub type Status = open | overdue | judging | closed
 // What the secretary goes by in starting, reopening, closing or canceling a meeting.
 pub data Heading { id: Text, date: Date, theme: Text, judge: Text?, status: Status, round: Int }
 
-// `part` is the viewer's own.
+// Who copies and checks a meeting that's judged on paper.
+pub data Copying { copier: Text, checker: Text?, is_checked: Bool }
+
+// `part` is the viewer's own. `copying` is none on screen, and for those who aren't told of it.
 pub data Summary {
   heading: Heading,
   prints_each: Int,
   print_count: Int,
   marked_count: Int,
   part: Part?,
+  copying: Copying?,
 }
 
 pub fn today(now: Moment, zone: ServerZone) -> Date { zone.to_local(now).date }
@@ -46,7 +50,14 @@ fn summary(db: State, who: Viewer, id: Str, meeting: Meeting, day: Date) -> Summ
     print_count: if meeting.stage is :closed { db.shown_count(id) } else { db.entry_count(id) },
     marked_count: db.marked_count(id),
     part: db.part_in(who, id, meeting),
+    copying: db.paper_for(who, id, meeting).map(paper => copying(db, paper)),
   }
+}
+
+fn copying(db: State, paper: state.Paper) -> Copying {
+  // A checker whose invitation has been withdrawn has no name, and counts as none.
+  checker: Text? = if paper.checker_id is some(id) { db.names.get(id) } else { none }
+  Copying { copier: account.name_of(db, paper.copier_id), checker, is_checked: paper.is_checked }
 }
 
 // In date order.

@@ -10,6 +10,7 @@ import ./guests
 import ./judging
 import ./meetings
 import ./night
+import ./paper
 import ./people
 import ./planning
 import ./reset
@@ -34,6 +35,7 @@ pub fn add(edit router: backend.Router) {
   judging.add_routes(edit router)
   meetings.add_routes(edit router)
   night.add_routes(edit router)
+  paper.add_routes(edit router)
   people.add_routes(edit router)
   planning.add_routes(edit router)
   reset.add_routes(edit router)

@@ -418,6 +418,47 @@ test "on paper only the copier marks, while they're a secretary, and nobody rema
     .contains("its copier")
 }
 
+test "only the copier names a checker, of a full copy" {
+  ann_asked = Paper { ..bo_asked, checker_id: "ann" }
+  was = each(sues_copy, bo_checked)
+  expect broken_on_paper(was, "sue", db => db.papers.put("april", ann_asked)) == ""
+  expect broken_on_paper(was, each("tom", "ann"), db => db.papers.put("april", ann_asked))
+    .contains("names a checker")
+  with_the_check = Paper { ..ann_asked, is_checked: true }
+  expect broken_on_paper(was, "sue", db => db.papers.put("april", with_the_check))
+    .contains("names a checker")
+  too_soon = broken_on_paper(was, "sue", db => {
+    mark(edit db, "pier", none)
+    db.papers.put("april", ann_asked)
+  })
+
+  expect too_soon.contains("names a checker")
+}
+
+test "only the checker confirms, a full copy" {
+  expect broken_on_paper(bo_asked, "bo", db => db.papers.put("april", bo_checked)) == ""
+  expect broken_on_paper(
+    bo_asked,
+    each("sue", "tom", "kit"),
+    db => db.papers.put("april", bo_checked),
+  ).contains("checker confirms")
+
+  // Jo is no longer a member, and Bo's copy lacks a mark.
+  (checker_id, given) = each(("jo", some(Mark.gold)), ("bo", none))
+  var before = sample_state()
+  mark(edit before, "pier", given)
+  before.papers.put("april", Paper { ..bo_asked, checker_id })
+  var after = copy before
+  after.papers.put("april", Paper { ..bo_checked, checker_id })
+  expect broken_between(before, after, checker_id).contains("checker confirms")
+}
+
+test "any change to a mark undoes the check" {
+  given = each(some(Mark.silver), none)
+  expect broken_on_paper(bo_checked, "sue", db => mark(edit db, "pier", given))
+    .contains("undoes the check")
+}
+
 test "a meeting on paper closes only once it's checked" {
   expect broken_on_paper(bo_checked, "tom", db => close_april(edit db)) == ""
   expect broken_on_paper(each(sues_copy, bo_asked), "sue", db => close_april(edit db))

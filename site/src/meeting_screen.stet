@@ -48,7 +48,7 @@ view MeetingScreen(id: Text) at "/meetings/{id}" in Shell {
       some(:judge_on_screen) => <JudgingSheet meeting={@meeting} prints={@wall}/>
       some(:judge_on_paper) => <WatchingView prints={@wall}/>
       some(:copier) => <CopyingView meeting_id={id} prints={@wall}/>
-      none => <RunningOrder prints={@wall}/>
+      some(:checker) | none => <RunningOrder prints={@wall}/>
     }
     :closed => <ResultsView meeting_id={id} links_makers={@me.role is not :judge}/>
   }

@@ -23,3 +23,34 @@ pub fn State.reopen(edit self, id: Str, meeting: Meeting) {
   @papers.remove(id)
   @meetings.put(id, Meeting { ..meeting, stage: :entering, round: meeting.round + 1 })
 }
+
+pub fn State.name_checker(edit self, meeting_id: Str, paper: Paper, checker_id: Str) {
+  @check_is_all_marked(meeting_id)
+  if paper.checker_id == checker_id { return }
+  @papers.put(meeting_id, Paper { ..paper, checker_id, is_checked: false })
+}
+
+pub fn State.confirm_marks(edit self, meeting_id: Str, paper: Paper) {
+  @check_is_all_marked(meeting_id)
+  @papers.put(meeting_id, Paper { ..paper, is_checked: true })
+}
+
+fn State.undo_check(edit self, meeting_id: Str) {
+  if @papers.get(meeting_id) is some(paper) and paper.is_checked {
+    @papers.put(meeting_id, Paper { ..paper, is_checked: false })
+  }
+}
+
+fn State.check_is_all_marked(self, meeting_id: Str) {
+  if not @is_all_marked(meeting_id) { fail calls.invalid("Every print needs a mark first.") }
+}
+
+fn State.is_all_marked(self, meeting_id: Str) -> Bool {
+  claim result == every id: Text {
+    if entry_in(@prints.row(id)) is some(entry) and entry.meeting_id == meeting_id {
+      entry.mark is not none
+    }
+  }
+
+  @entered_in(meeting_id).all(((_, print)) => print.entry?.mark is not none)
+}

@@ -154,6 +154,7 @@ pub fn State.cancel_meeting(edit self, meeting_id: Str) {
 
 pub fn State.set_mark(edit self, id: Str, given: Mark?) {
   (print, entry) = @entered_print(id)
+  if given != entry.mark { @undo_check(entry.meeting_id) }
   @prints.put(id, Print { ..print, entry: Entry { ..entry, mark: given } })
 }
 
@@ -163,6 +164,8 @@ pub fn State.mark_the_rest(edit self, meeting_id: Str) {
     identical(@prints.row(id), with_the_rest_marked((old @prints).row(id), meeting_id))
   }
 
+  if @is_all_marked(meeting_id) { return }
+  @undo_check(meeting_id)
   for id in @prints.all_with_key(it => it.entered_in, meeting_id).keys() {
     if @prints.get(id) is some(print) and print.entry is some(entry) and entry.mark is none {
       @prints.put(id, Print { ..print, entry: Entry { ..entry, mark: :nothing } })

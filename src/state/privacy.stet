@@ -12,10 +12,12 @@ import ../meetings
 import ../results
 import ../standings
 
-// Whether the user is its judge, or is copying it and is still a secretary.
+// Whether the user is its judge, its copier and still a secretary, or its checker and still a
+// member.
 spec fn State.may_know_marks(self, user: User, meeting_id: Str) -> Bool {
   @meetings.row(meeting_id)?.judge_id == user.id
     or (@papers.row(meeting_id)?.copier_id == user.id and user.role >= Role.secretary.rank())
+    or (@papers.row(meeting_id)?.checker_id == user.id and user.role >= Role.member.rank())
 }
 
 // Whether two versions of a print differ only in what's kept from this user. While it's entered,

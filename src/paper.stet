@@ -1,0 +1,62 @@
+// Judging on paper: the check that the copier's marks are the judge's.
+import calls { Seen }
+import extra/text_order
+import server/backend { Staff, Tx, User }
+import server/members { Member }
+import ../share/awards { Mark }
+import ./account
+import ./roles
+import ./state { database, State, viewer }
+
+pub data Checker { key id: Text, name: Text }
+
+// Who has entered mustn't matter, or the copier could tell.
+fn can_check(person: Member?) -> Bool {
+  person is some(found) and roles.is_member(found.role) and not found.disabled
+}
+
+// Those whom this secretary could name.
+export query checkers(staff: Staff) -> List<Checker> {
+  var found = database.members()
+    .list().items
+    .filter(person => can_check(person) and person.id != staff.id)
+    .map(person => Checker { id: person.id, name: account.name_of(database.state(), person.id) })
+  text_order.sort_by(edit found, checker => checker.name)
+  found
+}
+
+export mutation name_checker(
+  user: User,
+  edit db: State,
+  edit tx: Tx,
+  meeting_id: Text,
+  round: Int,
+  checker_id: Text,
+) {
+  claim if succeeds { db.meetings.row(meeting_id)?.round == round }
+
+  (meeting, paper) = db.paper_to_work_on(viewer(user), meeting_id, :copier)
+  if round != meeting.round {
+    fail calls.invalid("The entries have been reopened since then.")
+  }
+
+  if checker_id == paper.copier_id or not can_check(tx.members.get(checker_id)) {
+    fail calls.invalid("Choose another of the club's members.", field: "checker_id")
+  }
+
+  db.name_checker(meeting_id, paper, checker_id)
+}
+
+// The marks in the order of their numbers, in one judging of a meeting.
+pub data Copied { meeting_id: Text, round: Int, marks: List<Mark?> }
+
+export mutation confirm(user: User, edit db: State, seen: Seen<Copied>) {
+  (who, meeting_id) = (viewer(user), seen.value.meeting_id)
+  (meeting, paper) = db.paper_to_work_on(who, meeting_id, :checker)
+  marks = db.wall_for(who, meeting_id).map(print => print.mark)
+  seen.check_unchanged(
+    Copied { meeting_id, round: meeting.round, marks },
+    message: "The marks have changed since you saw them. Check them again.",
+  )
+  db.confirm_marks(meeting_id, paper)
+}
