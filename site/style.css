@@ -121,6 +121,7 @@ cite { font-family: var(--font-heading); overflow-wrap: anywhere }
 .print-table td { padding-block: 0.375rem }
 .print-table cite { margin-inline-end: 0.5rem; font-size: 1.05rem }
 .print-table .marks { margin: 0 }
+.checker-form { display: flex; flex-flow: row wrap; align-items: end; gap: 0.5rem }
 
 /* Progress */
 .progress-card { overflow: hidden; border-radius: calc(var(--radius) * 1.5); background: #1f1b19; color: #f6efe4 }

@@ -1,9 +1,10 @@
 import calls { Edit }
 import tasks
-import test_tabs { css }
-import server/scenarios { kill, start }
+import test_tabs { BrowserTab, css }
+import server/scenarios { kill, start, wait }
 import ../share/awards { Award }
 import ./club { Club, new_club, Someone, someone }
+import ./entries
 import ./judging
 import ./main { play }
 import ./night
@@ -289,5 +290,91 @@ test "nothing that's sent from an earlier judging counts, though the marks are t
     expect club.sue.name_checker(march, club.bo) == ""
     expect club.bo.refusal(confirming) == marks_changed
     expect club.sue.refusal(Server.night.close(club.seen(march))) == not_checked
+  })
+}
+
+fn tasks_of(person: Someone) -> List<Text> { person.client.open_tab("/").texts(css(".tasks p")) }
+
+fn desk_of(tab: BrowserTab) -> Text {
+  tab.reload()
+  tab.texts(css(".desk p"))[0]
+}
+
+test "the checker is asked on their home screen, and secretaries see how far it has got"
+    with test_tabs {
+  set_time_limit(2m)
+  play(() => {
+    (club, tom) = (new_club(), someone("Tom", :secretary))
+    march = march_on_paper(club)
+    (copying, office) =
+      (club.sue.client.open_tab("/meetings/{march}"), tom.client.open_tab("/meetings/{march}"))
+    expect not copying.is_visible("Ask them to check")
+    copy_marks(club, march)
+    expect desk_of(copying) == "Club Secretary has copied 5 of 5 marks. There's no checker yet."
+    expect copying.texts(css("option")) == ["Choose a member", "Ann", "Bo", "Tom"]
+    copying.type("Who will compare this with the paper?", "Bo")
+    copying.click("Ask them to check")
+    expect desk_of(office).ends_with("Bo is the checker, and hasn't confirmed them.")
+    expect office.is_disabled("Close the meeting") and office.count(css(".marks, .copied")) == 0
+    expect tasks_of(tom) == ["The marks from Mar 10 haven't been checked."]
+    expect tasks_of(club.ann).is_empty()
+    expect club.ann.send(Server.meetings.one(march)).copying is none
+
+    checking = club.bo.client.open_tab("/")
+    checking.click("Check the marks")
+    expect checking.texts(css("main h2")) == ["Check Sheet 1"]
+    expect checking.texts(css("td b")) == ["1", "2", "3", "4", "5"]
+    expect checking.texts(css("td cite")) == ["Barn", "Fog", "Owl", "Pier", "Wren"]
+    expect checking.texts(css(".copied")) == ["No award", "No award", "Gold", "Not here", "Silver"]
+    expect checking.texts(css("main button")) == ["Confirm the marks"]
+    checking.click("Confirm the marks")
+    expect checking.has_text(css("#check"), "You've confirmed") and tasks_of(club.bo).is_empty()
+    expect tasks_of(tom) == ["The marks from Mar 10 have been checked."]
+    expect desk_of(office).ends_with("Bo has confirmed them.")
+    office.click("Close the meeting")
+    office.click("Close it")
+    expect club.jo.client.open_tab("/meetings/{march}").texts(css("#copied-by"))
+      == ["Judged on paper. Club Secretary copied the marks, and Bo checked them."]
+  })
+}
+
+test "a checker isn't taken to have read a mark that changed on their screen" with test_tabs {
+  play(() => {
+    club = new_club()
+    march = march_checked_by_bo(club)
+    tab = club.bo.client.open_tab("/meetings/{march}")
+    club.sue.mark(march, "Wren", :gold)
+    wait(10s)
+    expect tab.texts(css(".copied")).last() == "Gold" and tasks_of(club.bo).size == 1
+    tab.click("Confirm the marks")
+    expect club.sue.refusal(Server.night.close(club.seen(march))) == not_checked
+    tab.click("Confirm the marks")
+    expect club.sue.refusal(Server.night.close(club.seen(march))) == ""
+  })
+}
+
+test "if the copier is demoted, another secretary starts again on Sheet 2" with test_tabs {
+  play(() => {
+    (club, tom) = (new_club(), someone("Tom", :secretary))
+    march = march_on_paper(club)
+    copy_marks(club, march)
+    expect club.sue.name_checker(march, club.bo) == ""
+    from_sheet_1 = Server.paper.confirm(club.bo.copied(march))
+    tom.send(Server.people.set_role(club.sue.id, :member))
+    for person in [copy club.sue, copy tom] {
+      expect sees_no_mark(person, march)
+      expect person.refusal(Server.judging.mark(tom.place_of(march, "Owl"), :gold))
+        == only_the_copier
+    }
+
+    tom.send(Server.night.reopen(club.seen(march)))
+    club.ann.enter(march, ["Arch"])
+    tom.start_on_paper(march)
+    tab = tom.client.open_tab("/meetings/{march}")
+    expect tab.texts(css("main h2")) == ["Copy Sheet 2"] and tab.texts(css("td cite"))[0] == "Arch"
+    expect desk_of(tab) == "Tom has copied 0 of 6 marks. There's no checker yet."
+    tom.send(Server.judging.mark_the_rest(tom.unmarked(march)))
+    expect tom.name_checker(march, club.bo) == "" and club.bo.refusal(from_sheet_1) == marks_changed
+    expect club.bo.client.open_tab("/meetings/{march}").texts(css("main h2")) == ["Check Sheet 2"]
   })
 }

@@ -6,7 +6,7 @@ import ../../src/meetings
 import ./entry_panel { EntryPanel }
 import ./layout { Shell }
 import ./meeting_parts { DateTile, judge_line, meeting_name, StatusBadge }
-import ./paper_views { CopyingView, WatchingView }
+import ./paper_views { CheckingView, CopyingView, WatchingView }
 import ./results_view { ResultsView }
 import ./secretary_desk { SecretaryDesk }
 import ./wall { JudgingSheet, RunningOrder, TitlesSoFar }
@@ -48,8 +48,16 @@ view MeetingScreen(id: Text) at "/meetings/{id}" in Shell {
       some(:judge_on_screen) => <JudgingSheet meeting={@meeting} prints={@wall}/>
       some(:judge_on_paper) => <WatchingView prints={@wall}/>
       some(:copier) => <CopyingView meeting_id={id} prints={@wall}/>
-      some(:checker) | none => <RunningOrder prints={@wall}/>
+      some(:checker) => <CheckingView meeting={@meeting} prints={@wall}/>
+      none => <RunningOrder prints={@wall}/>
     }
-    :closed => <ResultsView meeting_id={id} links_makers={@me.role is not :judge}/>
+    :closed => {
+      if @meeting.copying is some(copying) and copying.checker is some(checker) {
+        <p class="muted" id="copied-by">
+          "Judged on paper. {copying.copier} copied the marks, and {checker} checked them."
+        </p>
+      }
+      <ResultsView meeting_id={id} links_makers={@me.role is not :judge}/>
+    }
   }
 }

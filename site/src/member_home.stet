@@ -7,7 +7,7 @@ import ../../src/standings
 import ./entry_panel { EntryPanel }
 import ./meeting_parts { DateTile, judge_line, meeting_name, MeetingList }
 import ./progress { ProgressCard }
-import ./secretary_tasks { SecretaryTasks }
+import ./secretary_tasks { SecretaryTasks, Task }
 
 pub view MemberHome(me: account.Me) {
   live standing = Server.standings.mine()
@@ -16,10 +16,23 @@ pub view MemberHome(me: account.Me) {
 
   if @standing is some(standing) and @ladder is some(ladder) and @calendar is some(calendar) {
     <hgroup><h1>"Hello, {me.name}"</h1><p>"Your grade is {standing.grade_name}."</p></hgroup>
+    if calendar.first_where(awaits_my_check) is some(meeting) { <CheckRequest meeting={meeting}/> }
     if me.role is :secretary { <SecretaryTasks calendar={calendar}/> }
     <ProgressCard standing={standing} grades={ladder}/>
     <Meetings calendar={calendar}/>
   }
+}
+
+fn awaits_my_check(meeting: Summary) -> Bool {
+  meeting.part == :checker and meeting.copying?.is_checked == false
+}
+
+view CheckRequest(meeting: Summary) {
+  <ul class="tasks" aria-label="For the checker">
+    <Task href="/meetings/{meeting.heading.id}" label="Check the marks">
+      "You've been asked to check the marks from {locale.date(meeting.heading.date, :month_and_day)} against the judge's paper."
+    </Task>
+  </ul>
 }
 
 view Meetings(calendar: List<Summary>) {

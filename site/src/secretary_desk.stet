@@ -4,7 +4,7 @@ import locale
 import router
 import time
 import widgets/dialog
-import ../../src/meetings { Summary }
+import ../../src/meetings { Copying, Summary }
 import ../../src/night
 import ../../src/planning
 import ./plan_dialogs { EditMeetingDialog }
@@ -71,6 +71,11 @@ fn close_warning(planned: time.Date, closing: time.Date) -> Text {
   "This meeting is planned for {locale.date(planned, :long)}. If you close it today, it will be dated {locale.date(closing, :long)} instead. {effect}"
 }
 
+fn check_status(copying: Copying) -> Text {
+  checker = copying.checker else return "There's no checker yet."
+  if copying.is_checked { "{checker} has confirmed them." } else { "{checker} is the checker, and hasn't confirmed them." }
+}
+
 view DuringJudging(meeting: Summary) {
   live decision = calls.deciding_on(meeting.heading)
 
@@ -85,7 +90,12 @@ view DuringJudging(meeting: Summary) {
   }
 
   fn reopen() {
-    detail = "The judge's marks and remarks will be wiped, and the prints may get new numbers."
+    detail = if meeting.copying is none {
+      "The judge's marks and remarks will be wiped, and the prints may get new numbers."
+    } else {
+      "The marks and any check will be wiped. The prints may get new numbers, so this sheet will be out of date."
+    }
+
     if await dialog.confirm(
       "Reopen the entries?",
       detail: detail,
@@ -97,7 +107,11 @@ view DuringJudging(meeting: Summary) {
   }
 
   <p>
-    "{meeting.heading.judge else "The judge"} has marked {meeting.marked_count} of {meeting.print_count.with_noun("print", "prints")}."
+    if meeting.copying is some(copying) {
+      "{copying.copier} has copied {meeting.marked_count} of {meeting.print_count.with_noun("mark", "marks")}. {check_status(copying)}"
+    } else {
+      "{meeting.heading.judge else "The judge"} has marked {meeting.marked_count} of {meeting.print_count.with_noun("print", "prints")}."
+    }
     <progress
       aria-label="Prints marked"
       value={meeting.marked_count}
@@ -108,7 +122,7 @@ view DuringJudging(meeting: Summary) {
     <button class="ghost" on.click={await reopen()}>"Reopen entries"</button>
     <button
       class="primary"
-      disabled={meeting.marked_count < meeting.print_count}
+      disabled={meeting.marked_count < meeting.print_count or meeting.copying?.is_checked == false}
       on.click={await close()}
     >
       "Close the meeting"
