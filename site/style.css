@@ -118,10 +118,19 @@ cite { font-family: var(--font-heading); overflow-wrap: anywhere }
 }
 
 /* Judging on paper */
+.print-table { max-width: 52rem }
 .print-table td { padding-block: 0.375rem }
+.print-table :is(td, th):first-child { width: 2.5rem; padding-inline-end: 0.5rem }
 .print-table cite { margin-inline-end: 0.5rem; font-size: 1.05rem }
 .print-table .marks { margin: 0 }
-.checker-form { display: flex; flex-flow: row wrap; align-items: end; gap: 0.5rem }
+.print-table .marks > button { padding-inline: 0.625rem }
+.boxes { display: flex; justify-content: end; gap: 0.25rem 1rem }
+.box { display: inline-flex; align-items: center; gap: 0.375rem; white-space: nowrap }
+.box::before { content: ""; width: 1.25rem; height: 1.25rem; border: 1px solid currentColor }
+.paper hgroup { overflow-wrap: anywhere }
+@media print { .screen-only { display: none } }
+.checker-form { display: flex; flex-flow: row wrap; gap: 0.5rem }
+.checker-form > button { align-self: end }
 
 /* Progress */
 .progress-card { overflow: hidden; border-radius: calc(var(--radius) * 1.5); background: #1f1b19; color: #f6efe4 }
@@ -172,6 +181,8 @@ cite { font-family: var(--font-heading); overflow-wrap: anywhere }
 
 @media (width < 40rem) {
   .welcome .wall { display: none }
+  .print-table .marks { grid-template-columns: 1fr 1fr; min-width: max-content }
+  .boxes { display: grid; grid-template-columns: auto auto }
   .sheet .mount { min-height: 6rem }
   .film > li { min-height: 2.75rem; font-size: 0.95rem }
 }

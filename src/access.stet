@@ -174,6 +174,28 @@ pub fn State.wall_for(self, who: Viewer, meeting_id: Str) -> List<Hung> {
   numbered(@running_order(who, meeting_id, meeting), meeting.round)
 }
 
+// The wall as it's printed for a judge on paper, which is the same whoever prints it.
+pub fn State.sheet_for(self, staff: Staff, meeting_id: Str) -> List<Hung> {
+  claim if succeeds { result.size == @rows_entered_in(meeting_id).size }
+  claim if succeeds {
+    every i, it in result {
+      it.number == i + 1 and not it.is_mine and it.mark is none and it.remark == ""
+    }
+  }
+
+  meeting = @meeting_to_run(staff, meeting_id)
+  if meeting.stage is not :judging or not @papers.has(meeting_id) {
+    fail calls.not_found("This meeting isn't being judged on paper, so it has no sheet.")
+  }
+
+  titles = @entered_in(meeting_id).map(((id, print)) => title_only(id, print))
+  numbered(as_hung(meeting_id, titles), meeting.round)
+}
+
+fn title_only(id: Str, print: Print) -> Glimpse {
+  Glimpse { id, title: print.title, is_mine: false, mark: none, remark: "" }
+}
+
 fn numbered(order: [Glimpse], round: Int) -> List<Hung> {
   var wall = List<Hung>()
   for i, print in order {

@@ -73,6 +73,8 @@ fn set_up_users(name: Str) -> Customer {
     staff_only: [
       "/_calls/people/*",
       "/_calls/guests/*",
+      "/_calls/paper/sheet",
+      "/_calls/paper/checkers",
       "/_calls/planning/*",
       "/_calls/night/*",
       "/_calls/grades/* except /_calls/grades/all",

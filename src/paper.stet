@@ -1,12 +1,23 @@
-// Judging on paper: the check that the copier's marks are the judge's.
+// Judging on paper: the judge's sheet, and the check that the copier's marks are those on it.
 import calls { Seen }
 import extra/text_order
-import server/backend { Staff, Tx, User }
+import server/backend { Now, ServerZone, Staff, Tx, User }
 import server/members { Member }
 import ../share/awards { Mark }
 import ./account
+import ./meetings { Heading, today }
 import ./roles
-import ./state { database, State, viewer }
+import ./state { database, Hung, State, viewer }
+
+pub data Sheet { heading: Heading, prints: List<Hung> }
+
+export query sheet(staff: Staff, db: State, now: Now, zone: ServerZone, meeting_id: Text) -> Sheet {
+  meeting = db.meeting_to_run(staff, meeting_id)
+  Sheet {
+    heading: meetings.heading(db, meeting_id, meeting, today(now, zone)),
+    prints: db.sheet_for(staff, meeting_id),
+  }
+}
 
 pub data Checker { key id: Text, name: Text }
 

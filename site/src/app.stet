@@ -11,6 +11,7 @@ import ./meetings_screen
 import ./member_screen
 import ./people_screen
 import ./reset_screens
+import ./sheet_screen
 import ./sign_in { Welcome }
 import ./standings_screen
 

@@ -73,7 +73,11 @@ fn close_warning(planned: time.Date, closing: time.Date) -> Text {
 
 fn check_status(copying: Copying) -> Text {
   checker = copying.checker else return "There's no checker yet."
-  if copying.is_checked { "{checker} has confirmed them." } else { "{checker} is the checker, and hasn't confirmed them." }
+  if copying.is_checked {
+    "{checker} has confirmed them."
+  } else {
+    "{checker} is the checker, and hasn't confirmed them."
+  }
 }
 
 view DuringJudging(meeting: Summary) {
@@ -120,6 +124,9 @@ view DuringJudging(meeting: Summary) {
   </p>
   <div class="row">
     <button class="ghost" on.click={await reopen()}>"Reopen entries"</button>
+    if meeting.copying is not none {
+      <a class="button" href="/meetings/{meeting.heading.id}/sheet">"Print the sheet"</a>
+    }
     <button
       class="primary"
       disabled={meeting.marked_count < meeting.print_count or meeting.copying?.is_checked == false}

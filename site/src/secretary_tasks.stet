@@ -36,8 +36,12 @@ view MeetingTask(meeting: Summary) {
     <Task href={link} label="Open it">"The meeting on {day} hasn't been judged."</Task>
   } else if heading.status is :judging and meeting.marked_count == meeting.print_count {
     match meeting.copying?.is_checked {
-      none => <Task href={link} label="Close it">"Every print at the meeting on {day} has a mark."</Task>
-      some(true) => <Task href={link} label="Close it">"The marks from {day} have been checked."</Task>
+      none => <Task href={link} label="Close it">
+        "Every print at the meeting on {day} has a mark."
+      </Task>
+      some(true) => <Task href={link} label="Close it">
+        "The marks from {day} have been checked."
+      </Task>
       some(false) => if meeting.part != :checker {
         <Task href={link} label="Open it">"The marks from {day} haven't been checked."</Task>
       }
