@@ -308,7 +308,7 @@ test "the checker is asked on their home screen, and secretaries see how far it 
     march = march_on_paper(club)
     (copying, office) =
       (club.sue.client.open_tab("/meetings/{march}"), tom.client.open_tab("/meetings/{march}"))
-    expect not copying.is_visible("Ask them to check")
+    expect copying.is_disabled("Ask them to check")
     copy_marks(club, march)
     expect desk_of(copying) == "Club Secretary has copied 5 of 5 marks. There's no checker yet."
     expect copying.texts(css("option")) == ["Choose a member", "Ann", "Bo", "Tom"]

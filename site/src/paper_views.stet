@@ -19,8 +19,9 @@ pub view CopyingView(meeting_id: Text, prints: List<Hung>) {
       prints={prints}
       when_done="Every print has a mark. Changing one undoes any check."
     />
-    if prints.first() is some(first) and prints.all(print => print.mark is not none) {
-      <CheckerForm meeting_id={meeting_id} round={first.round}/>
+    if prints.first() is some(first) {
+      is_full = prints.all(print => print.mark is not none)
+      <CheckerForm meeting_id={meeting_id} round={first.round} is_full={is_full}/>
     }
     <PrintTable prints={prints}>
       view mark(print) { <MarkButtons meeting_id={meeting_id} print={print}/> }
@@ -28,7 +29,8 @@ pub view CopyingView(meeting_id: Text, prints: List<Hung>) {
   </section>
 }
 
-view CheckerForm(meeting_id: Text, round: Int) {
+// It's there from the start, so that the last mark doesn't move the rows under the pointer.
+view CheckerForm(meeting_id: Text, round: Int, is_full: Bool) {
   live found = Server.paper.checkers()
 
   choices = @found else return
@@ -41,13 +43,13 @@ view CheckerForm(meeting_id: Text, round: Int) {
     <div>
       <label>
         "Who will compare this with the paper?"
-        <select name="checker_id" required>
+        <select name="checker_id" required disabled={not is_full}>
           <option value="">"Choose a member"</option>
           for choice in choices { <option value={choice.id}>{choice.name}</option> }
         </select>
       </label>
     </div>
-    <button>"Ask them to check"</button>
+    <button disabled={not is_full}>"Ask them to check"</button>
   </form>
 }
 
