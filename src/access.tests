@@ -117,7 +117,7 @@ fn make_and_undo_mistakes(club: Club, date: time.Date) {
 }
 
 fn add_and_remove_a_guest(club: Club) {
-  id = club.add_guest("Max")
+  id = club.add_guest("Max").id
   name = club.sue.send(Server.guests.rename(id, calls.Edit.of("Max", "Max Roe")))
   club.sue.send(Server.guests.remove(calls.Seen.of(guests.Guest { id, name })))
 }

@@ -8,7 +8,8 @@ import ./state { database, State }
 
 pub type UserName = state.UserName
 
-pub fn name_of(db: State, user_id: Str) -> Text { db.names.get(user_id) else "" }
+// The id is an account's or a guest judge's.
+pub fn name_of(db: State, id: Str) -> Text { db.names.get(id) else db.guests.get(id) else "" }
 
 pub data Me { id: Text, name: UserName, role: Role }
 

@@ -1,7 +1,7 @@
 // A small club for scenes to use.
 import calls { Seen }
 import time { Date }
-import server/scenarios { checkpoint, move_clock, TestClient }
+import server/scenarios { anonymous, checkpoint, move_clock, TestClient }
 import ../share/awards { Mark }
 import ./account { signed_in }
 import ./entries
@@ -65,8 +65,10 @@ pub fn Club.skip_to(edit self, date: Date, time_of_day: Duration = 9h) {
   @kit.client = signed_in("Kit")
 }
 
-// Returns the guest's id.
-pub fn Club.add_guest(self, name: GuestName) -> Text { @sue.send(Server.guests.add(name)) }
+// A guest can't sign in, so their client is a stranger's.
+pub fn Club.add_guest(self, name: GuestName) -> Someone {
+  Someone { client: anonymous(), id: @sue.send(Server.guests.add(name)) }
+}
 
 // Plans a meeting on the tenth of that month, and returns its id.
 pub fn Club.plan(self, month: Int, judge: Someone) -> Text { @plan_on(in_2027(month), judge) }
@@ -141,6 +143,14 @@ pub fn Someone.mark_all(self, meeting_id: Str, marks: Marks) {
 pub fn Club.judge(self, meeting_id: Str, judge: Someone, marks: Marks) {
   @start(meeting_id)
   judge.mark_all(meeting_id, marks)
+  @sue.send(Server.night.close(@seen(meeting_id)))
+}
+
+// The same on paper, where Sue copies the marks and Bo checks them.
+pub fn Club.judge_on_paper(self, meeting_id: Str, marks: Marks) {
+  @sue.start_on_paper(meeting_id)
+  @sue.mark_all(meeting_id, marks)
+  expect @sue.name_checker(meeting_id, @bo) == "" and @bo.confirm(meeting_id) == ""
   @sue.send(Server.night.close(@seen(meeting_id)))
 }
 

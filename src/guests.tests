@@ -2,9 +2,14 @@ import tasks
 import test_tabs { css }
 import server/scenarios
 import ./account { joined }
-import ./club { Club, new_club }
+import ./careers
+import ./club { Club, in_2027, Marks, new_club, secretary, Someone }
+import ./entries
 import ./main { play }
+import ./night
+import ./paper { march_meeting }
 import ./people { id_of }
+import ./planning
 import ./standings
 
 with scenarios
@@ -42,7 +47,7 @@ test "the secretary adds, renames and removes guests, who aren't in the standing
 test "a guest isn't given the name of another, or of anyone under People" {
   play(() => {
     club = new_club()
-    (_, max) = (club.add_guest("Pat Lee"), club.add_guest("Max Roe"))
+    (_, max) = (club.add_guest("Pat Lee"), club.add_guest("Max Roe").id)
     _ = joined("wyn")
     club.sue.send(Server.people.invite("Di O'Hara", "di@example.com", :member))
     club.sue.send(Server.people.set_disabled(club.kit.id, true))
@@ -69,7 +74,7 @@ test "a guest's name isn't blank" {
   expect GuestName.of(each("", " \t", "\u{a0}\u{200b}")) is none
   play(() => {
     club = new_club()
-    (max, unseen) = (club.add_guest("Max Roe"), GuestName.of("\u{fffc}") else never)
+    (max, unseen) = (club.add_guest("Max Roe").id, GuestName.of("\u{fffc}") else never)
     expect club.sue.refusal(Server.guests.add(unseen)) == "Enter a name that can be seen."
     expect club.sue.refusal(Server.guests.rename(max, Edit.of("Max Roe", unseen)))
       == "Enter a name that can be seen."
@@ -79,7 +84,7 @@ test "a guest's name isn't blank" {
 test "only a secretary adds, renames or removes a guest" {
   play(() => {
     club = new_club()
-    id = club.add_guest("Max Roe")
+    id = club.add_guest("Max Roe").id
     for other in [copy club.ann, copy club.jo] {
       expect other.send(Server.guests.add("Pat Lee")) fails e and e.kind is :forbidden
       expect other.send(Server.guests.rename(id, Edit.of("Max Roe", "Max"))) fails e
@@ -130,5 +135,124 @@ test "someone who joins under a guest's name isn't let in as a judge" with test_
     tab.click("Let pat@example.com in as a judge")
     expect tab.has_text(css("body"), "“pat” is a guest judge's name")
     expect tab.is_visible("Waiting to be let in")
+  })
+}
+
+// ## Booking
+
+test "a guest is booked like any judge, and their night is recorded from paper" with test_tabs {
+  set_time_limit(2m)
+  play(() => {
+    club = new_club()
+    _ = club.sue.send(Server.account.rename(Edit.of("Club Secretary", "Sue")))
+    _ = club.add_guest("Pat Lee")
+    march = march_meeting(club, club.jo)
+    tab = club.sue.client.open_tab("/meetings/{march}")
+    tab.click("Edit")
+    expect tab.texts(css("option")) == ["Not booked yet", "Jo", "Kit", "Pat Lee (guest)"]
+    tab.type("Judge", "Pat Lee (guest)")
+    tab.click("Save")
+    expect club.sue.refusal(Server.night.start_judging(club.seen(march), :screen))
+      == "A guest always judges on paper."
+    tab.click("Start the judging")
+    expect not tab.is_visible("On screen")
+    tab.click("Start")
+    expect club.sue.send(Server.paper.sheet(march)).prints.map(it => "{it.number} {it.title}")
+      == ["1 Barn", "2 Fog", "3 Owl", "4 Pier", "5 Wren"]
+
+    for button in ["Gold: number 3", "Silver: number 5", "Not here: number 4"] { tab.click(button) }
+    tab.click("No award for the rest")
+    expect tab.has_text(css("dialog"), "Give 2 unmarked prints no award?")
+    tab.click("Give no award")
+    expect club.sue.refusal(Server.night.close(club.seen(march))).contains("haven't been checked")
+    tab.type("Who will compare this with the paper?", "Bo")
+    tab.click("Ask them to check")
+    checking = club.bo.client.open_tab("/")
+    for target in ["Check the marks", "Confirm the marks"] { checking.click(target) }
+    tab.reload()
+    for button in ["Close the meeting", "Close it"] { tab.click(button) }
+
+    expect tab.has_text(css(".meeting-header"), "Judged by Pat Lee")
+    expect tab.has_text(css("#copied-by"), "Sue copied the marks, and Bo checked them.")
+    expect club.bo.send(Server.standings.everyone()).map(it => (it.name, it.points))
+      == [("Ann", 2), ("Sue", 1), ("Bo", 0)]
+
+    // Pier was never shown, so it starts afresh.
+    april = club.plan(4, club.jo)
+    expect second_tries(club.ann, april) == [("Fog", false)]
+    expect second_tries(club.bo, april) == [("Barn", false)]
+    club.bo.enter(april, ["Pier"])
+    expect not club.bo.send(Server.entries.mine(april)).entered[0].is_second_try
+  })
+}
+
+// Each one's title, and whether its maker is warned that this meeting's judge has seen it.
+fn second_tries(maker: Someone, meeting_id: Str) -> List<(Text, Bool)> {
+  offered = maker.send(Server.entries.mine(meeting_id)).second_tries
+  offered.map(it => (Text(it.title), it.is_known_to_judge))
+}
+
+fn hold_on_paper(club: Club, month: Int, judge: Someone, maker: Someone, marks: Marks) -> Text {
+  id = club.plan(month, judge)
+  maker.enter(id, marks.map(((title, _)) => title))
+  club.judge_on_paper(id, marks)
+  id
+}
+
+fn progress(member: Someone) -> (Text, Int, List<Text>) {
+  standing = member.send(Server.standings.mine())
+  (standing.grade_name, standing.points, standing.judges)
+}
+
+test "a judge is one judge on every visit, under any name, on screen or on paper" {
+  play(() => {
+    club = new_club()
+    (pat, max) = (club.add_guest("Pat Lee"), club.add_guest("Max Roe"))
+    march =
+      hold_on_paper(club, 3, pat, club.ann, [("Owl", :gold), ("Fox", :gold), ("Fog", :nothing)])
+    _ = club.sue.send(Server.guests.rename(pat.id, Edit.of("Pat Lee", "Patricia Lee")))
+    expect club.seen(march).value.judge == "Patricia Lee"
+    expect club.bo.send(Server.careers.of_member(club.ann.id)).outings.map(it => it.judge)
+      == ["Patricia Lee", "Patricia Lee", "Patricia Lee"]
+
+    _ = hold_on_paper(club, 4, pat, club.ann, [("Hare", :gold)])
+    expect progress(club.ann) == ("Novice", 6, ["Patricia Lee"])
+    _ = hold_on_paper(club, 5, max, club.ann, [("Stag", :silver)])
+    expect progress(club.ann) == ("Intermediate", 0, [])
+
+    _ = club.hold(6, club.jo, club.bo, [("Barn", :gold), ("Pier", :gold)])
+    _ = hold_on_paper(club, 7, club.jo, club.bo, [("Arch", :gold)])
+    expect progress(club.bo) == ("Novice", 6, ["Jo"])
+    expect club.bo.send(Server.standings.mine()).goal?.needs.judges == 1
+
+    expect second_tries(club.ann, club.plan(8, pat)) == [("Fog", true)]
+    expect second_tries(club.ann, club.plan(9, max)) == [("Fog", false)]
+  })
+}
+
+test "a guest can be removed only if no meeting, open or closed, has them as its judge" {
+  play(() => {
+    club = new_club()
+    (pat, max) = (club.add_guest("Pat Lee"), club.add_guest("Max Roe"))
+    removing_pat = Server.guests.remove(Seen.of(Guest { id: pat.id, name: "Pat Lee" }))
+    refusal = "Pat Lee is the judge of a meeting, so they can't be removed."
+    march = club.plan(3, pat)
+    expect club.sue.refusal(removing_pat) == refusal
+    club.ann.enter(march, ["Owl"])
+    club.judge_on_paper(march, [("Owl", :absent)])
+    expect club.sue.refusal(removing_pat) == refusal
+
+    club.sue.send(Server.planning.cancel(club.seen(club.plan(4, max))))
+    club.sue.send(Server.guests.remove(Seen.of(Guest { id: max.id, name: "Max Roe" })))
+    booking = Server.planning.schedule(planning.Plan { date: in_2027(4), judge_id: max.id })
+    expect club.sue.refusal(booking) == "That person isn't one of the club's judges."
+  })
+}
+
+test "a club that has a guest isn't told that it has no judges" with test_tabs {
+  play(() => {
+    sue = secretary()
+    _ = sue.send(Server.guests.add("Pat Lee"))
+    expect sue.client.open_tab("/").texts(css(".tasks p")) == ["No meeting is planned."]
   })
 }

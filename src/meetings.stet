@@ -8,7 +8,15 @@ import ./state { Meeting, Part, State, Viewer, viewer }
 pub type Status = open | overdue | judging | closed
 
 // What the secretary goes by in starting, reopening, closing or canceling a meeting.
-pub data Heading { id: Text, date: Date, theme: Text, judge: Text?, status: Status, round: Int }
+pub data Heading {
+  id: Text,
+  date: Date,
+  theme: Text,
+  judge: Text?,
+  has_guest_judge: Bool,
+  status: Status,
+  round: Int,
+}
 
 // Who copies and checks a meeting that's judged on paper.
 pub data Copying { copier: Text, checker: Text?, is_checked: Bool }
@@ -38,6 +46,7 @@ pub fn heading(db: State, id: Str, meeting: Meeting, day: Date) -> Heading {
     date: meeting.date,
     theme: meeting.theme,
     judge: meeting.judge_id.map(judge_id => account.name_of(db, judge_id)),
+    has_guest_judge: meeting.judge_id is some(judge_id) and db.guests.has(judge_id),
     status: status_of(meeting.stage, is_past: meeting.date < day),
     round: meeting.round,
   }

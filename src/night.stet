@@ -33,8 +33,12 @@ export mutation start_judging(
   }
 
   judge_id = meeting.judge_id else fail calls.invalid("Book a judge first.")
-  if not planning.can_judge(tx.members.get(judge_id)) {
+  if not planning.can_judge(db, tx, judge_id) {
     fail calls.invalid("The person who is booked is no longer a judge. Book another.")
+  }
+
+  if db.guests.has(judge_id) and medium is :screen {
+    fail calls.invalid("A guest always judges on paper.")
   }
 
   if db.entry_count(id) == 0 { fail calls.invalid("Nobody has entered a print yet.") }

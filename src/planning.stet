@@ -10,7 +10,7 @@ import ./roles
 import ./state { database, Meeting, PrintLimit, State, Theme }
 
 pub data Plan { date: Date, theme: Theme = "", judge_id: Text? = none, prints_each: PrintLimit = 3 }
-pub data Judge { key id: Text, name: Text }
+pub data Judge { key id: Text, name: Text, is_guest: Bool = false }
 
 fn Plan.new(meeting: Meeting) -> Plan {
   Meeting { date, theme, judge_id, prints_each, .. } = meeting
@@ -21,15 +21,23 @@ fn Plan.to_meeting(self, round: Int = 0) -> Meeting {
   Meeting { date: @date, theme: @theme, judge_id: @judge_id, prints_each: @prints_each, round }
 }
 
-pub fn can_judge(person: Member?) -> Bool {
+pub fn can_judge(db: State, tx: Tx, id: Str) -> Bool {
+  db.guests.has(id) or is_judges_account(tx.members.get(id))
+}
+
+fn is_judges_account(person: Member?) -> Bool {
   person is some(found) and roles.is_judge(found.role) and not found.disabled
 }
 
 export query judges(_: Staff) -> List<Judge> {
   var found = database.members()
     .list().items
-    .filter(person => can_judge(person))
+    .filter(person => is_judges_account(person))
     .map(person => Judge { id: person.id, name: account.name_of(database.state(), person.id) })
+  found += database.state().guests
+    .all()
+    .to_list()
+    .map(((id, name)) => Judge { id, name, is_guest: true })
   text_order.sort_by(edit found, judge => judge.name)
   found
 }
@@ -118,7 +126,7 @@ fn check_date(db: State, date: Date, day: Date) {
 
 fn check_judge(db: State, tx: Tx, meeting_id: Str, chosen: Text?) {
   judge_id = chosen else return
-  if not can_judge(tx.members.get(judge_id)) {
+  if not can_judge(db, tx, judge_id) {
     fail calls.invalid("That person isn't one of the club's judges.", field: "judge_id")
   }
 

@@ -403,6 +403,17 @@ test "whoever starts on paper is the copier, until a reopening" {
     .contains("is the copier")
 }
 
+test "a guest judges on paper" {
+  var before = sample_state()
+  reopen_april(edit before)
+  before.guests.put("kit", "Kit")
+  var after = copy before
+  set_stage(edit after, "april", :judging)
+  expect broken_between(before, after, "sue") == "a guest judges on paper"
+  after.papers.put("april", sues_copy)
+  expect broken_between(before, after, "sue") == ""
+}
+
 test "no copier, checker or check outlasts a reopening" {
   expect broken_on_paper(bo_checked, "tom", db => reopen_april(edit db)).contains("outlasts")
 }

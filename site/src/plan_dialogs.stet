@@ -67,13 +67,17 @@ view PlanFields(edit plan: Draft<Plan>, judges: List<Judge>, booked_id: Text? = 
       "Judge"
       <select value={edit @plan.judge_id}>
         <option value="">"Not booked yet"</option>
-        for judge in judges { <option value={judge.id}>{judge.name}</option> }
+        for judge in judges {
+          <option value={judge.id}>
+            {judge.name} if judge.is_guest { " (guest)" }
+          </option>
+        }
         if booked_id is some(id) and not judges.any(judge => judge.id == id) {
           <option value={id}>"Someone who is no longer a judge"</option>
         }
       </select>
     </label>
-    <small class="muted">"To add a judge, invite them on the People screen."</small>
+    <small class="muted">"Invite a judge, or add a guest, on the People screen."</small>
   </div>
   <Field label="Prints per member" type="number" value={edit @plan.prints_each} required/>
 }

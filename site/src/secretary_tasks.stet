@@ -1,12 +1,15 @@
 // What's waiting for the secretary, at the top of their home.
 import locale
+import ../../src/guests
 import ../../src/meetings { Summary }
 import ../../src/people
 
 pub view SecretaryTasks(calendar: List<Summary>) {
   live accounts = Server.people.list()
+  live guest_judges = Server.guests.list()
 
   everyone = @accounts else return
+  has_guests = not (@guest_judges else return).is_empty()
   waiting = everyone.count(person => person.role is :waiting and not person.is_disabled)
 
   <ul class="tasks" aria-label="For the secretary">
@@ -15,8 +18,9 @@ pub view SecretaryTasks(calendar: List<Summary>) {
         "{waiting.with_noun("person is", "people are")} waiting to join."
       </Task>
     }
-    if not everyone.any(person => person.role is :judge and not person.is_disabled) {
-      <Task href="/people" label="Invite a judge">"The club has no judges yet."</Task>
+    if not has_guests
+        and not everyone.any(person => person.role is :judge and not person.is_disabled) {
+      <Task href="/people" label="Add a judge">"The club has no judges yet."</Task>
     }
     match calendar.first_where(it => it.heading.status is not :closed) {
       none => <Task href="/meetings" label="Plan one">"No meeting is planned."</Task>

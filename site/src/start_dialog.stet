@@ -13,13 +13,18 @@ pub view StartDialog(meeting: Heading, on.start: Medium, on.close) {
       <h2>"Start the judging?"</h2>
       <p>{start_warning(meeting.date, @today)}</p>
       <fieldset>
-        <legend>"How will the marks be given?"</legend>
-        <label><input type="radio" name="value" value="screen" checked/> "On screen"</label>
-        <label><input type="radio" name="value" value="paper"/> "On paper"</label>
+        <legend>"Until the entries are reopened, the judging will be"</legend>
+        if meeting.has_guest_judge {
+          <label>
+            <input type="radio" name="value" value="paper" checked/>
+            "On paper, as a guest always judges"
+          </label>
+        } else {
+          <label><input type="radio" name="value" value="screen" checked/> "On screen"</label>
+          <label><input type="radio" name="value" value="paper"/> "On paper"</label>
+        }
       </fieldset>
-      <p class="muted">
-        "On paper, you alone copy in the marks, and another member checks them. To change this choice, you'd have to reopen the entries."
-      </p>
+      <p class="muted">"On paper, you alone copy in the marks, and another member checks them."</p>
       <footer>
         <button type="button" on.click={on.close()}>"Cancel"</button>
         <button class="primary">"Start"</button>

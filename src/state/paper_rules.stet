@@ -10,6 +10,15 @@ fn check_paper_rules(before: State, after: State, edit tx: saved_state.Tx) {
     tx.keeps_rule("whoever starts on paper is the copier, until a reopening", choice_stands)
   proved require kept_choice
 
+  guests_on_paper = after.meetings.all_changes(before.meetings, (id, was, now) => {
+    starts = was?.stage == :entering and now?.stage == :judging
+    is_guests = now?.judge_id is some(judge_id) and after.guests.has(judge_id)
+    not (starts and is_guests) or after.papers.has(id)
+  })
+
+  kept_on_paper = tx.keeps_rule("a guest judges on paper", guests_on_paper)
+  proved require kept_on_paper
+
   starts_afresh = after.meetings.all_changes(before.meetings, (id, was, now) => {
     was?.stage != :judging or now?.stage != :entering or not after.papers.has(id)
   })
