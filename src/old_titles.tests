@@ -20,7 +20,7 @@ import ./state { Career, Meeting, UserName }
 with scenarios
 
 // The saved data, without its rules.
-type OldState {
+pub data OldState {
   ladder: Ladder = ladder.usual(),
   names: store.Table<Text, UserName> = store.Table(),
   meetings: store.Table<Text, Meeting> = store.Table(),
@@ -28,9 +28,9 @@ type OldState {
   prints: store.Table<Text, Print> = store.Table(),
 }
 
-OldState is store.Tables
+pub OldState is store.Tables
 
-OldState is saved_state.Stored {
+pub OldState is saved_state.Stored {
   keeps_members = true
   keeps_jobs = true
 

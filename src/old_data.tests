@@ -1,0 +1,86 @@
+// The saved data of a release that had no guests and no judging on paper.
+import test_tabs { css }
+import server/members
+import server/password_reset
+import server/saved_state
+import server/scenarios
+import ./club { Club, in_2027, new_club }
+import ./main { play_on_saved }
+import ./meetings
+import ./night
+import ./old_titles { OldState }
+import ./prints { Entry, Print }
+import ./promotion { Showing }
+import ./results
+import ./roles { Role }
+import ./standings
+import ./state { Meeting }
+
+with scenarios
+
+// Ann won a gold from Jo in February. In March, Jo has marked her Fog and not her Pier. The two are
+// saved as invited, so that a scene's invitations give them these same accounts.
+fn save() {
+  database = saved_state.Database<OldState>.new()
+  with saved_state.Store = database.open(state.store_options) {
+    rank = Role.secretary.rank()
+    members.add_admin_from_env_with(
+      "ADMIN_EMAIL",
+      "ADMIN_PASSWORD",
+      database,
+      rank,
+      (draft, sue) => {
+        by_app = members.allowed_by_app()
+        ann = password_reset.invite(edit draft.tx, "ann@example.com", by_app, database).id
+        jo = password_reset.invite(edit draft.tx, "jo@example.com", by_app, database).id
+        edit db = draft.state
+        db.names.insert(sue.id, "Sue")
+        march = Meeting {
+          date: in_2027(3, 1),
+          theme: "",
+          judge_id: jo,
+          prints_each: 3,
+          stage: :judging,
+        }
+
+        db.meetings.insert("february", Meeting { ..march, date: in_2027(2), stage: :closed })
+        db.meetings.insert("march", march)
+        gold = Showing { meeting_id: "february", judge_id: jo, grade: 0, award: :gold }
+        db.prints.insert("owl", Print { maker_id: ann, title: "Owl", showings: [gold] })
+        marked = Entry { meeting_id: "march", mark: :silver, remark: "Moody." }
+        db.prints.insert("fog", Print { maker_id: ann, title: "Fog", entry: marked })
+        db.prints.insert("pier", Print {
+          maker_id: ann,
+          title: "Pier",
+          entry: Entry { meeting_id: "march" },
+        })
+      },
+    )
+
+    database.close()
+  }
+}
+
+fn placings(club: Club, meeting_id: Str) -> List<Text> {
+  club.ann.send(Server.results.of_meeting(meeting_id)).placings
+    .map(it => "{it.title}, {it.maker?.name else ""}, {it.award.name}: {it.remark}")
+}
+
+test "a half-marked meeting is finished on screen, and closes with no check" with test_tabs {
+  play_on_saved(
+    () => save(),
+    () => {
+      club = new_club()
+      expect placings(club, "february") == ["Owl, Ann, gold: "]
+      standing = club.ann.send(Server.standings.mine())
+      expect (standing.grade_name, standing.points, standing.judges) == ("Novice", 2, ["Jo"])
+
+      tab = club.jo.client.open_tab("/meetings/march")
+      expect tab.texts(css(".remark")) == ["Moody."] and club.jo.marks("march") == [:silver, none]
+      tab.click("Gold: number 2")
+      club.sue.send(Server.night.close(club.seen("march")))
+      expect placings(club, "march") == ["Pier, Ann, gold: ", "Fog, Ann, silver: Moody."]
+      expect club.sue.send(Server.meetings.list()).all(it => it.copying is none)
+    },
+  )
+}
