@@ -9,6 +9,7 @@ import ./guests
 import ./judging
 import ./main { play }
 import ./night
+import ./paper
 import ./people { invited }
 import ./planning
 
@@ -73,8 +74,7 @@ fn set_up_users(name: Str) -> Customer {
     staff_only: [
       "/_calls/people/*",
       "/_calls/guests/*",
-      "/_calls/paper/sheet",
-      "/_calls/paper/checkers",
+      "/_calls/paper/* except /_calls/paper/confirm",
       "/_calls/planning/*",
       "/_calls/night/*",
       "/_calls/grades/* except /_calls/grades/all",
@@ -110,7 +110,10 @@ fn make_and_undo_mistakes(club: Club, date: time.Date) {
   })))
 
   club.ann.enter(id, ["Owl", "Fox"])
-  club.start(id)
+  club.sue.start_on_paper(id)
+  _ = club.sue.send(Server.paper.sheet(id))
+  club.sue.send(Server.judging.mark_the_rest(club.sue.unmarked(id)))
+  expect club.sue.name_checker(id, club.ann) == "" and club.ann.confirm(id) == ""
   club.sue.send(Server.night.reopen(club.seen(id)))
   club.ann.send(Server.entries.withdraw(id, club.ann.send(Server.entries.mine(id)).entered[0].id))
   club.sue.send(Server.planning.cancel(club.seen(id)))

@@ -37,7 +37,7 @@ export query checkers(staff: Staff) -> List<Checker> {
 }
 
 export mutation name_checker(
-  user: User,
+  staff: Staff,
   edit db: State,
   edit tx: Tx,
   meeting_id: Text,
@@ -46,7 +46,7 @@ export mutation name_checker(
 ) {
   claim if succeeds { db.meetings.row(meeting_id)?.round == round }
 
-  (meeting, paper) = db.paper_to_work_on(viewer(user), meeting_id, :copier)
+  (meeting, paper) = db.paper_to_work_on(viewer(User.of_staff(staff)), meeting_id, :copier)
   if round != meeting.round {
     fail calls.invalid("The entries have been reopened since then.")
   }

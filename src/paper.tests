@@ -219,7 +219,8 @@ test "the copier names any other member as checker, once every print has a mark"
     expect sees_no_mark(club.ann, march) and sees_no_mark(tom, march)
     for other in [copy club.ann, copy tom, copy club.bo] {
       expect other.refusal(marking) == only_the_copier
-      expect other.name_checker(march, club.ann) == "Only this meeting's copier can do that."
+      expect other.send(Server.paper.name_checker(march, 0, club.ann.id)) fails e
+        and e.kind is :forbidden
     }
 
     for other in [copy club.ann, copy tom, copy club.sue, copy club.jo] {

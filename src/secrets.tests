@@ -9,11 +9,14 @@ import ./careers
 import ./club { Club, in_2027, new_club, secretary, Someone, someone }
 import ./entries
 import ./grades
+import ./guests { Guest }
 import ./judging { Place }
 import ./main { play }
 import ./night
+import ./paper { Copied }
 import ./people
 import ./planning { Plan }
+import ./meetings
 
 with scenarios
 
@@ -62,7 +65,27 @@ fn change_another_meeting(club: Club, member: Someone) {
   plan = club.sue.send(Server.planning.plan(id))
   _ = club.sue.send(Server.planning.change(id, Edit.of(plan, Plan { ..plan, theme: "Water" })))
   enter_and_withdraw(member, id, "Pier")
+  guest = club.add_guest("Max").id
+  name = club.sue.send(Server.guests.rename(guest, Edit.of("Max", "Max Roe")))
+  club.sue.send(Server.guests.remove(Seen.of(Guest { id: guest, name })))
   club.sue.send(Server.planning.cancel(club.seen(id)))
+}
+
+// Sue copies a judging on paper, and names each possible maker as its checker before Cy.
+fn copy_and_check(club: Club, cy: Someone, meeting_id: Str, outsiders: [TestClient]) {
+  club.sue.start_on_paper(meeting_id)
+  club.sue.send(Server.judging.mark_the_rest(club.sue.unmarked(meeting_id)))
+  for checker in [copy club.ann, copy club.bo, copy cy] {
+    expect club.sue.name_checker(meeting_id, checker) == ""
+  }
+
+  expect cy.confirm(meeting_id) == ""
+  for outsider in outsiders {
+    _ = outsider.post_call(Server.paper.sheet(meeting_id))
+    _ = outsider.post_call(Server.paper.checkers())
+    _ = outsider.post_call(Server.judging.wall(meeting_id))
+    _ = outsider.post_call(Server.meetings.one(meeting_id))
+  }
 }
 
 // Takes a meeting on March 3 through every stage short of its close, with the other writes that
@@ -84,6 +107,8 @@ fn probe_each_stage(
   wait(64h)
   probe(club, meeting_id, title, outsiders)
 
+  copy_and_check(club, cy, meeting_id, outsiders)
+  club.sue.send(Server.night.reopen(club.seen(meeting_id)))
   club.start(meeting_id)
   club.sue.send(Server.night.reopen(club.seen(meeting_id)))
   club.start(meeting_id)
@@ -181,6 +206,39 @@ test "nobody but the judge can tell a print's mark before the meeting closes" {
       () => club.jo.client.post_call(Server.judging.mark(place, :gold)),
       () => club.jo.client.post_call(Server.judging.mark(place, other_mark)),
     )
+    probe_judging(club, march, outsiders)
+  })
+}
+
+test "on paper, nobody but the copier, the checker and the judge can tell a print's mark" {
+  set_time_limit(10m)
+  two_worlds.run(play, worlds => {
+    (club, tom, cy) = (new_club(), someone("Tom", :secretary), someone("Cy"))
+    march = club.plan(3, club.jo)
+    club.ann.enter(march, ["Owl", "Fox"])
+    club.sue.start_on_paper(march)
+    club.sue.send(Server.judging.mark_the_rest(club.sue.unmarked(march)))
+    expect club.sue.name_checker(march, cy) == "" and club.sue.name_checker(march, club.bo) == ""
+
+    // Cy was the checker until Bo was named.
+    place = club.sue.place_of(march, "Owl")
+    outsiders = [club.ann.client, tom.client, cy.client, club.kit.client]
+    _ = worlds.secretly_either(
+      owner: club.sue.client,
+      outsiders: outsiders,
+      () => club.sue.client.post_call(Server.judging.mark(place, :gold)),
+      () => club.sue.client.post_call(Server.judging.mark(place, :silver)),
+    )
+
+    // This guess is right in one world, and would be answered differently if it were compared.
+    guess = Seen.of(Copied { meeting_id: march, round: 0, marks: [:nothing, :gold] })
+    for outsider in outsiders {
+      _ = outsider.post_call(Server.paper.confirm(guess))
+      _ = outsider.post_call(Server.paper.name_checker(march, 0, club.ann.id))
+      _ = outsider.post_call(Server.judging.mark(place, :gold))
+      _ = outsider.post_call(Server.judging.mark_the_rest(club.sue.unmarked(march)))
+    }
+
     probe_judging(club, march, outsiders)
   })
 }
