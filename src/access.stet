@@ -85,19 +85,29 @@ pub fn State.meeting_to_mark(self, who: Viewer, id: Str) -> Meeting {
     fail calls.forbidden("Only this meeting's judge can mark its prints.")
   }
 
-  if meeting.stage is not :judging { fail calls.invalid("This meeting isn't being judged now.") }
+  meeting.check_is_being_judged()
   meeting
 }
 
-// For whoever has that part, while it's being judged on paper.
-pub fn State.paper_to_work_on(self, who: Viewer, id: Str, part: Part) -> (Meeting, Paper) {
+pub fn State.meeting_to_copy(self, staff: Staff, tx: saved_state.Tx, id: Str) -> (Meeting, Paper) {
+  meeting = @meeting_to_run(staff, id)
+  meeting.check_is_being_judged()
+  if @papers.get(id) is some(paper) and paper.copier_id == tx.user_id { return (meeting, paper) }
+  fail calls.forbidden("Only this meeting's copier can name its checker.")
+}
+
+pub fn State.meeting_to_check(self, who: Viewer, id: Str) -> (Meeting, Paper) {
   meeting = @meeting_for(who, id)
-  if meeting.stage is not :judging { fail calls.invalid("This meeting isn't being judged now.") }
-  if @part_in(who, id, meeting) == part and @papers.get(id) is some(paper) {
+  meeting.check_is_being_judged()
+  if @part_in(who, id, meeting) == :checker and @papers.get(id) is some(paper) {
     return (meeting, paper)
   }
 
-  fail calls.forbidden("Only this meeting's {part.name} can do that.")
+  fail calls.forbidden("Only this meeting's checker can confirm its marks.")
+}
+
+fn Meeting.check_is_being_judged(self) {
+  if @stage is not :judging { fail calls.invalid("This meeting isn't being judged now.") }
 }
 
 // Secretaries and the checker are told who is copying and checking, and everyone once it has
@@ -165,7 +175,11 @@ pub fn State.wall_for(self, who: Viewer, meeting_id: Str) -> List<Hung> {
   claim if succeeds {
     every hung in result {
       any (_, print) in @rows_entered_in(meeting_id) {
-        hung.title == print.title and hung.is_mine == (print.maker_id == who.id)
+        hung.title == print.title
+          and hung.is_mine == (print.maker_id == who.id)
+          and (@meetings.row(meeting_id) is not some(it)
+            or @part_in(who, meeting_id, it) is none
+            or hung.mark == print.entry?.mark)
       }
     }
   }

@@ -23,6 +23,10 @@ pub data Unmarked { meeting_id: Text, round: Int, numbers: List<Int> }
 
 // Gives them all no award, if they're still the ones that were asked about.
 export mutation mark_the_rest(user: User, edit db: State, seen: Seen<Unmarked>) {
+  claim if succeeds {
+    db.meetings.row(seen.value.meeting_id)?.round == seen.value.round
+  }
+
   (who, meeting_id) = (viewer(user), seen.value.meeting_id)
   round = db.meeting_to_mark(who, meeting_id).round
   numbers = db.wall_for(who, meeting_id).filter(it => it.mark is none).map(it => it.number)

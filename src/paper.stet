@@ -46,7 +46,7 @@ export mutation name_checker(
 ) {
   claim if succeeds { db.meetings.row(meeting_id)?.round == round }
 
-  (meeting, paper) = db.paper_to_work_on(viewer(User.of_staff(staff)), meeting_id, :copier)
+  (meeting, paper) = db.meeting_to_copy(staff, tx, meeting_id)
   if round != meeting.round {
     fail calls.invalid("The entries have been reopened since then.")
   }
@@ -62,8 +62,15 @@ export mutation name_checker(
 pub data Copied { meeting_id: Text, round: Int, marks: List<Mark?> }
 
 export mutation confirm(user: User, edit db: State, seen: Seen<Copied>) {
+  claim if succeeds {
+    db.meetings.row(seen.value.meeting_id)?.round == seen.value.round
+      and viewer(user) returns asker
+      and (old db).wall_for(asker, seen.value.meeting_id) returns wall
+      and seen.value.marks == wall.map(print => print.mark)
+  }
+
   (who, meeting_id) = (viewer(user), seen.value.meeting_id)
-  (meeting, paper) = db.paper_to_work_on(who, meeting_id, :checker)
+  (meeting, paper) = db.meeting_to_check(who, meeting_id)
   marks = db.wall_for(who, meeting_id).map(print => print.mark)
   seen.check_unchanged(
     Copied { meeting_id, round: meeting.round, marks },

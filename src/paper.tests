@@ -52,7 +52,7 @@ fn wrens_award(club: Club, march: Str) -> Award? {
 }
 
 const marks_changed = "The marks have changed since you saw them. Check them again."
-const only_the_checker = "Only this meeting's checker can do that."
+const only_the_checker = "Only this meeting's checker can confirm its marks."
 const only_the_copier = "Only this meeting's copier can put in its marks."
 const not_checked = "The marks haven't been checked against the paper yet."
 

@@ -15,7 +15,7 @@ pub fn State.start_judging(
   medium: Medium,
 ) {
   @meetings.put(id, Meeting { ..meeting, stage: :judging })
-  if medium is :paper { @papers.put(id, Paper { copier_id: tx.user_id }) }
+  if medium is :paper { @papers.insert(id, Paper { copier_id: tx.user_id }) }
 }
 
 pub fn State.reopen(edit self, id: Str, meeting: Meeting) {

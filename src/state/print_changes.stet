@@ -166,7 +166,16 @@ pub fn State.mark_the_rest(edit self, meeting_id: Str) {
 
   if @is_all_marked(meeting_id) { return }
   @undo_check(meeting_id)
-  for id in @prints.all_with_key(it => it.entered_in, meeting_id).keys() {
+  ids = @prints.all_with_key(it => it.entered_in, meeting_id).keys()
+  for done, id in ids {
+    invariant every other: Text {
+      was = (old @prints).row(other)
+      identical(
+        @prints.row(other),
+        if ids[..done].has(other) { with_the_rest_marked(was, meeting_id) } else { was },
+      )
+    }
+
     if @prints.get(id) is some(print) and print.entry is some(entry) and entry.mark is none {
       @prints.put(id, Print { ..print, entry: Entry { ..entry, mark: :nothing } })
     }

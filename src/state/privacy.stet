@@ -9,6 +9,7 @@ import ../careers
 import ../entries
 import ../judging
 import ../meetings
+import ../paper
 import ../results
 import ../standings
 
@@ -129,6 +130,71 @@ pub fn remarking_keeps_secrets(
 
   // allow(lost-edit): only the reply is compared.
   other = outcome(() => judging.remark(user, edit twin, place, change))
+  proof_only(identical(real, other))
+}
+
+pub fn marking_the_rest_keeps_secrets(
+  db: State,
+  user: User,
+  swap: Swap,
+  seen: calls.Seen<judging.Unmarked>,
+) -> ProofOnly<Bool> fails nothing {
+  proved require db.hides(user, swap)
+  claim result
+
+  var club = copy db, twin = db.twin(user, swap)
+  proof same_glimpses(db, twin, user, seen.value.meeting_id)
+
+  // allow(lost-edit): only the reply is compared.
+  real = outcome(() => judging.mark_the_rest(user, edit club, seen))
+
+  // allow(lost-edit): only the reply is compared.
+  other = outcome(() => judging.mark_the_rest(user, edit twin, seen))
+  proof_only(identical(real, other))
+}
+
+pub fn confirming_keeps_secrets(
+  db: State,
+  user: User,
+  swap: Swap,
+  seen: calls.Seen<paper.Copied>,
+) -> ProofOnly<Bool> fails nothing {
+  proved require db.hides(user, swap)
+  claim result
+
+  var club = copy db, twin = db.twin(user, swap)
+  proof same_glimpses(db, twin, user, seen.value.meeting_id)
+
+  // allow(lost-edit): only the reply is compared.
+  real = outcome(() => paper.confirm(user, edit club, seen))
+
+  // allow(lost-edit): only the reply is compared.
+  other = outcome(() => paper.confirm(user, edit twin, seen))
+  proof_only(identical(real, other))
+}
+
+// The sheet is handed around, so whoever prints it, it keeps what's secret from any reader at all.
+pub fn sheet_keeps_secrets(
+  db: State,
+  staff: Staff,
+  reader: User,
+  swap: Swap,
+  now: Now,
+  zone: ServerZone,
+  meeting_id: Text,
+) -> ProofOnly<Bool> fails nothing {
+  proved require db.hides(reader, swap)
+  claim result
+
+  twin = db.twin(reader, swap)
+  proof same_view(
+    db.prints.entries(),
+    twin.prints.entries(),
+    print => print.entry?.meeting_id == meeting_id,
+    (id, print) => title_only(id, print),
+  )
+  real = outcome(() => paper.sheet(staff, db, now, zone, meeting_id))
+  other = outcome(() => paper.sheet(staff, twin, now, zone, meeting_id))
   proof_only(identical(real, other))
 }
 
