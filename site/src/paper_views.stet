@@ -4,7 +4,7 @@ import ../../src/meetings { Summary }
 import ../../src/paper { Copied }
 import ../../src/state { Hung }
 import ./print_table { PrintTable, sheet_name }
-import ./wall { mark_label, MarkButtons, MarksSoFar }
+import ./wall { MarksSoFar }
 
 pub view CopyingView(meeting_id: Text, prints: List<Hung>) {
   <section>
@@ -23,9 +23,7 @@ pub view CopyingView(meeting_id: Text, prints: List<Hung>) {
       is_full = prints.all(print => print.mark is not none)
       <CheckerForm meeting_id={meeting_id} round={first.round} is_full={is_full}/>
     }
-    <PrintTable prints={prints}>
-      view mark(print) { <MarkButtons meeting_id={meeting_id} print={print}/> }
-    </PrintTable>
+    <PrintTable prints={prints} marks={:buttons(meeting_id)}/>
   </section>
 }
 
@@ -65,7 +63,7 @@ pub view CheckingView(meeting: Summary, prints: List<Hung>) {
         "Make sure that the judge's paper is headed “{sheet_name(prints)}”, and compare every row with it."
       </p>
     </hgroup>
-    <CopiedMarks prints={prints}/>
+    <PrintTable prints={prints} marks={:words}/>
     <aside class="desk" id="check" aria-label="Your check">
       <p role="status">
         if @is_checked {
@@ -103,18 +101,6 @@ pub view WatchingView(prints: List<Hung>) {
       <h2>{sheet_name(prints)}</h2>
       <p>"You're judging on paper. Your marks show here as a secretary copies them in."</p>
     </hgroup>
-    <CopiedMarks prints={prints}/>
+    <PrintTable prints={prints} marks={:words}/>
   </section>
-}
-
-view CopiedMarks(prints: List<Hung>) {
-  <PrintTable prints={prints}>
-    view mark(print) {
-      if print.mark is some(given) {
-        <span class="copied award {given.name}">{mark_label(given)}</span>
-      } else {
-        <span class="copied muted">"Not marked"</span>
-      }
-    }
-  </PrintTable>
 }

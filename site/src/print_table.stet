@@ -1,13 +1,18 @@
 // A meeting's prints, one to a row, so that the sheet and its copy can be read side by side.
 import extra/data_table
+import ../../share/awards { Mark }
 import ../../src/state { Hung }
+import ./wall { mark_label, MarkButtons }
+
+// The judge has boxes to tick, the copier has buttons, and the others read what was copied.
+pub type MarkColumn = boxes | buttons(meeting_id: Text) | words
 
 pub fn sheet_name(prints: [Hung]) -> Text {
   first = prints.first() else return "Sheet"
   "Sheet {first.round + 1}"
 }
 
-pub view PrintTable(prints: List<Hung>, mark: view(Hung)) {
+pub view PrintTable(prints: List<Hung>, marks: MarkColumn) {
   live columns = [
     data_table.column("number", "No.", sortable: false),
     data_table.column("title", "Title", sortable: false, cell_class: "wrap"),
@@ -26,8 +31,22 @@ pub view PrintTable(prints: List<Hung>, mark: view(Hung)) {
           <cite>{print.title}</cite>
           if print.is_mine { <span class="badge primary">"Yours"</span> }
         }
-        else => mark(print)
+        else => <MarkCell print={print} marks={marks}/>
       }
     }
   </data_table.Table>
+}
+
+view MarkCell(print: Hung, marks: MarkColumn) {
+  match marks {
+    :boxes => <span class="boxes">
+      for choice in Mark.all key choice { <span class="box">{mark_label(choice)}</span> }
+    </span>
+    :buttons(meeting_id) => <MarkButtons meeting_id={meeting_id} print={print}/>
+    :words => if print.mark is some(given) {
+      <span class="copied award {given.name}">{mark_label(given)}</span>
+    } else {
+      <span class="copied muted">"Not marked"</span>
+    }
+  }
 }

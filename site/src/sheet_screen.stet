@@ -2,12 +2,10 @@
 import icons { Icon }
 import locale
 import page { Window }
-import ../../share/awards { Mark }
 import ../../src/paper
 import ./layout { Layout }
 import ./meeting_parts { judge_line, meeting_name }
 import ./print_table { PrintTable, sheet_name }
-import ./wall { mark_label }
 
 view SheetScreen(id: Text) at "/meetings/{id}/sheet" in Layout {
   live sheet = await Server.paper.sheet(id)
@@ -31,12 +29,6 @@ view SheetScreen(id: Text) at "/meetings/{id}/sheet" in Layout {
         </button>
       </div>
     </header>
-    <PrintTable prints={@sheet.prints}>
-      view mark(_) {
-        <span class="boxes">
-          for choice in Mark.all key choice { <span class="box">{mark_label(choice)}</span> }
-        </span>
-      }
-    </PrintTable>
+    <PrintTable prints={@sheet.prints} marks={:boxes}/>
   </main>
 }
