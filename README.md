@@ -1,6 +1,6 @@
 # Camera Club
 
-A web app for a camera club's monthly print contest. Members enter the titles of their prints, a visiting judge marks them without knowing whose they are, and the secretary closes the meeting. The app then counts the awards, promotes whoever has earned it, and shows everyone what they still need. SPEC.md is the brief, and NOTES.md has the rules.
+A web app for a camera club's monthly print contest. Members enter the titles of their prints, a visiting judge marks them on screen or on paper without knowing whose they are, and the secretary closes the meeting. The app then counts the awards, promotes whoever has earned it, and shows everyone what they still need. SPEC.md is the brief, and NOTES.md has the rules.
 
 ## Starting it
 
@@ -8,10 +8,12 @@ A web app for a camera club's monthly print contest. Members enter the titles of
 
 Open http://127.0.0.1:8081 and sign in with those, as the club's secretary. It needs Node 22.15 or later, and prints the mail that it would send. It also starts with no settings, but then there's no secretary to let anyone in.
 
-1. Under **People**, invite the members and the judges, or let in those who have joined by themselves.
+1. Under **People**, invite the members and the judges, or let in those who have joined by themselves. A judge who needs no account can be added as a guest, by name alone.
 2. Under **Grades**, set the club's grades and points. Do that first, since no grade can be added below a settled one (see Limits). If a member has a grade already, open their page from **Standings** and set it.
 3. Under **Meetings**, plan a meeting and book its judge. Members then enter prints from their home screen.
-4. On the night, start the judging. When the judge has marked every print, close the meeting.
+4. On the night, start the judging, on screen or on paper. A guest always judges on paper.
+   - On screen, close the meeting when the judge has marked every print.
+   - On paper, print the sheet for the judge. Whoever started the judging copies in its marks, and names another member to check them. Once they've confirmed, any secretary can close the meeting.
 
 Any secretary can demote or disable any other.
 
@@ -20,9 +22,12 @@ Any secretary can demote or disable any other.
 - **No grade can be added below a settled one,** which is any grade at or below the highest that someone holds or has shown a print in. Until a print has been shown or someone is above the lowest grade, none is settled. A settled grade can take a name that no grade has, so a secretary who shifts the names along in several saves isn't stopped, and renames everyone's grade.
 - **A closed meeting's date never changes.** If an earlier release closed one under a date that's still to come, it's listed after meetings that have closed since, and is the latest results until one closes under that date or a later one.
 - **A judge may remember a second try.** Its maker is hidden again in old results, but it may go before the judge who was told their name after the first.
-- **The app goes by titles and accounts.** It can't tell that a picture has come back under a new title, or that two judges' accounts are one person.
+- **The app goes by titles, accounts and guests' names.** It can't tell that a picture has come back under a new title. One person under two names, or with two accounts, counts as two judges.
+- **A guest can't become an account.** Someone who judges as a guest, and with an account under another name, counts as two judges.
+- **The app never sees the paper.** It knows only that the checker confirmed the copy, so keep the sheet. If the copier can't finish, the entries have to be reopened and the marks copied again, from a sheet whose numbers may be out of date.
+- **How many prints have a mark isn't secret.** Someone who watches that count can tell how many got no award from one press, and if that's all of them, that nothing has won.
 - **The club trusts its secretary,** who may also compete.
-  - They can invite a second address of their own as a judge. If they make a member a judge and try to book them, they're told if that person has a print in the meeting. A grade that can't be removed or moved may tell them that an unnamed print was once shown in it, or above it.
+  - They can invite a second address of their own as a judge or a checker, or make up a guest. As copier they choose the checker, and whoever they name sees the marks. If they make a member a judge and try to book them, they're told if that person has a print in the meeting. A grade that can't be removed or moved may tell them that an unnamed print was once shown in it, or above it.
   - They can move or cancel a past meeting that hasn't closed, or reopen one on the night, since the app can't tell whether it took place. If it did, prints that won nothing can then be withdrawn with their tries unused, and grades can change before the marks are put in.
 
 ## What's proved, and what's tested
@@ -30,18 +35,21 @@ Any secretary can demote or disable any other.
 The proofs take Stet's word for how its store and sign-in work, and say nothing of a call that panics.
 
 **Proved for every mutation,** including any that's added later (`State.rules`). No change may skip these proofs.
-- Only a print's maker enters or withdraws it, and only before the judging, unless its meeting is canceled. Only the meeting's judge gives a mark or a remark, and only during the judging. Reopening the entries wipes them all.
+- Only a print's maker enters or withdraws it, and only before the judging, unless its meeting is canceled. Marks and remarks are only given during the judging, and on screen only by the meeting's judge. Reopening the entries wipes them all.
+- On paper, only the secretary who started the judging puts in marks or names a checker, and only while they're a secretary. Nobody gives a remark. The choice of screen or paper stands until a reopening, which wipes the copier, the checker and the check.
+- A meeting on paper closes only with the marks that it had when its checker confirmed them. Only the checker confirms, while they're a member and every print has a mark. Any change to a mark undoes that, and so does naming another checker. The type of a saved check has no room for the copier as checker.
+- A guest's judging starts on paper. No guest is given a name that another guest or an account has, or is removed while a meeting has them as its judge.
 - No print is entered in a past meeting, or withdrawn from one, though the secretary can move or cancel it.
-- Nobody judges their own print, and no print is left waiting for a meeting that has closed or been canceled.
+- Nobody is the judge of their own print, though a copier may copy its mark, and no print is left waiting for a meeting that has closed or been canceled.
 - Only closed meetings share a date, and the one that closed later counts as later. A meeting is only judged while every earlier one has closed, so they're judged one at a time.
 - A meeting closes under its own date, or under today's if that's sooner, and a promotion that's won there has the same date. Here "today" is the date in some time zone.
-- A result has the judge's mark and remark, and the grade that its maker held just before the meeting closed. It never changes afterward, and neither does a closed meeting.
+- A result has the print's last mark and remark, the meeting's judge, and the grade that its maker held just before the meeting closed. It never changes afterward, and neither does a closed meeting.
 - No grade or target changes while a meeting is being judged. Nor does one change while a past meeting awaits its judging, except by a promotion as an earlier one closes. The rules don't know the club's time zone, so in this list a date is past from noon UTC on the next day.
 - A promotion is by one grade, takes that grade's points and awards from two judges, all won in the grade below, and is never taken back. The only other change to a member's grade is to their starting one, before their first award.
 - When a meeting closes or the targets change, everyone who has earned a promotion gets it. Every result of theirs is counted, and nobody else's.
 - A new print never has the title of one that its maker has already. The type of a saved print has no room for an entry once it has won or been shown twice.
 - No save moves a name to or from a settled grade. That other saves are accepted, and that the refusal comes before any question about promotions, are only tested.
-- Only the secretary changes meetings and grades.
+- Only the secretary changes meetings, guests and grades.
 
 Some of those proofs build on the rows that are there. So the server tests what another build saved, and doesn't start if the meetings are out of order, or a print is stranded or has its own maker as judge.
 
@@ -50,20 +58,23 @@ Some of those proofs build on the rows that are there. So the server tests what 
 - The secretary's changes to the targets and to a starting grade are refused from the club's own midnight after a meeting's date, until it closes.
 - Entering and withdrawing are refused from that same midnight, and an entry comes from a member. Past those checks, an entry is accepted exactly when the meeting takes entries, the title can be seen, the member isn't its judge and has a place left, and they have at most one print with that title, which has a try left and isn't entered. It then goes on that same print.
 - A print is only offered for a second try if its title would pass those same checks. That every such print is offered, and that a member's page agrees, are only tested.
-- "The same title" in these proofs means the same `title_key`. That this ignores case, spacing, smart punctuation and unseen characters, and still tells different words apart, is only tested, on generated spellings.
+- "The same title" or guest's name in these proofs means the same `spelling.key`. That this ignores case, spacing, smart punctuation and unseen characters, and still tells different words apart, is only tested, on generated spellings.
 - A member's standing has their grade, all of their points in it, and just the points and the number of judges that they still lack. A gold is 2 points and a silver 1. The names in it, who is listed, and the page's wording are only tested.
 - The wall has as many prints as are entered, numbered from 1, and calls one "yours" only if a print of that title is. That the numbers follow the titles, that a tie is drawn by lot, and that a mark goes to the print whose maker was told that number, are only tested.
-- A mark or a remark is refused unless it names the meeting's present round, and every reopening starts a new one. That the page sends the round that it showed, and that a stale Close or Reopen is refused, are only tested.
+- A confirmation is refused unless it has the marks that the checker would now be sent, each of which is that of a print with its title. That the page sends the marks that it showed, that the sheet has the wall's numbers, who can be named as checker, and that a proper check is accepted, are only tested.
+- The press for the rest gives no award to each of the meeting's unmarked prints, and changes no other print. The count in its question is only tested.
+- A mark, a remark, the press for the rest, naming a checker or confirming is refused unless it names the meeting's present round, and every reopening starts a new one. That the page sends the round that it showed, and that a stale Close or Reopen is refused, are only tested.
 - The functions that hand out meetings give a judge only those that they're booked for, and someone who is waiting to be let in can't call them. That each export asks them is only tested.
 
 **Proved about secrets** (src/state/privacy.stet). A reply or a refusal stays exactly the same if a print has another maker while it's entered, or another mark or remark, unless the user may know that.
-- That covers the calendar, a meeting, its wall with its numbers, its results, giving a mark or a remark, a member's own entries, a member's page, and each row of the standings.
-- It doesn't cover entering, withdrawing, the secretary's own calls, or a query that's added later. Nor does it cover how long a reply takes, or what someone remembers from an earlier one. How many prints have a mark isn't secret.
+- Only a meeting's judge may know its marks before it closes, and on paper its copier and its checker, while they have their roles. The sheet keeps makers and marks even from whoever prints it.
+- That covers the calendar, a meeting, its wall with its numbers, its sheet, its results, giving a mark or a remark, the press for the rest, confirming, a member's own entries, a member's page, and each row of the standings.
+- It doesn't cover entering, withdrawing, the secretary's other calls, such as naming a checker, or a query that's added later. Nor does it cover how long a reply takes, or what someone remembers from an earlier one. How many prints have a mark isn't secret.
 - Those calls are tested instead, by playing a scene twice with a different maker, mark or remark, and comparing all that others are sent (src/secrets.tests). Each write is sent there, but during the judging, closing and the changes to grades are only seen to be refused. Limits, above, says what a secretary can find out.
 
 **Checked on every change,** but not proved: no grade that's in use is removed, and one change doesn't add two prints with the same maker and title.
 
-**The rest is only tested,** including everything about the page. Generated seasons are compared with a plain model, and scenes cover stale screens, races, lost replies and crashes. The search for a request that breaks a rule can't make up the calls that run a meeting, which `stet test` lists.
+**The rest is only tested,** including everything about the page, and that nobody is made a judge under a guest's name. Generated seasons and evenings on paper are compared with plain models, and scenes cover stale screens, races, lost replies and crashes. The search for a request that breaks a rule can't make up the calls that run a meeting, which `stet test` lists.
 
 ## Working on it
 
@@ -74,7 +85,7 @@ Some of those proofs build on the rows that are there. So the server tests what 
 
 - Start at src/state.stet, which has the saved data. The rules, every change to a print, and the proofs about secrets are in src/state/. src/access.stet says who may see what, and is the only way for a query to get at a print.
 - src/promotion.stet and src/prints.stet have the contest's rules as plain functions. Most other files in src/ export what the screens in site/src/ call.
-- The page uses Stet's look, data table, dialogs, menus, toasts, avatars and icons. It leaves out the combobox, since a club has few enough judges for a plain select, and sortable lists, since results refer to grades by position and prints hang in the order of their titles.
+- The page uses Stet's look, data table, dialogs, menus, toasts, avatars and icons. It leaves out the combobox, since a club has few enough judges and members for a plain select, and sortable lists, since results refer to grades by position and prints hang in the order of their titles.
 
 ## Putting it online
 Stet's pages are experimental, and `stet doc KNOWN.pages` lists their known bugs.
