@@ -155,7 +155,14 @@ test "any change to a mark undoes the check, even if it's changed back" {
   })
 }
 
+// A mark that's sent with no lag wins every simulated race.
+fn refusal_after(lag: Duration, person: Someone, call: calls.ExportCall<()>) -> Text {
+  if lag > 0ms { _ = tasks.sleep(lag) }
+  person.refusal(call)
+}
+
 test "a change that races the closing is refused, or leaves the meeting open and unchecked" {
+  lag = each(0ms, 1ms, 50ms)
   play(() => {
     simulate(only: [], () => {
       (club, tom) = (new_club(), someone("Tom", :secretary))
@@ -163,7 +170,7 @@ test "a change that races the closing is refused, or leaves the meeting open and
       marking = Server.judging.mark(club.sue.place_of(march, "Wren"), :gold)
       closing = Server.night.close(club.seen(march))
       refusals = tasks.map_index(2, i => if i == 0 {
-        club.sue.refusal(marking)
+        refusal_after(lag, club.sue, marking)
       } else {
         tom.refusal(closing)
       })
@@ -180,6 +187,7 @@ test "a change that races the closing is refused, or leaves the meeting open and
 }
 
 test "a change that races the confirming leaves the marks unchecked" {
+  lag = each(0ms, 1ms, 50ms)
   play(() => {
     simulate(only: [], () => {
       club = new_club()
@@ -189,7 +197,7 @@ test "a change that races the confirming leaves the marks unchecked" {
       marking = Server.judging.mark(club.sue.place_of(march, "Wren"), :gold)
       confirming = Server.paper.confirm(club.bo.copied(march))
       _ = tasks.map_index(2, i => if i == 0 {
-        club.sue.refusal(marking)
+        refusal_after(lag, club.sue, marking)
       } else {
         club.bo.refusal(confirming)
       })
