@@ -1,12 +1,15 @@
 # Notes
 
 ## Open questions
-None. README.md has the limits that the club has accepted.
+- Should a corrected print's old title be free for another picture? The ticket doesn't say. The app knows a picture only by its title, so a winner could then be corrected out of the way and entered again under the title that it won with. For now, a print that has been shown keeps its old titles, and its maker can't enter or correct another print under one. The cost is that a title given to the wrong print by mistake stays that print's.
+
+README.md has the limits that the club has accepted.
 
 ## Rules that always hold
 Who may do what:
 - Someone who has just joined sees nothing of the club until the secretary lets them in, as a member or as a judge.
 - Members see the meetings, the results, the grades and everyone's progress. They enter and withdraw only their own prints.
+- Only its maker changes a print's title, and never while it's entered in a meeting that's being judged, or whose date is over.
 - A judge sees only the meetings that they're booked for, and enters nothing.
 - Only the secretary plans, starts and closes meetings, sets the grades, gives roles, and keeps the list of guest judges.
 - Prints are only marked while their meeting is being judged: on screen by its judge alone, and on paper by its copier alone. Nobody judges their own print, though a copier copies its mark.
@@ -19,10 +22,12 @@ What stays hidden:
 
 Prints:
 - A print that has won, or has been shown twice, is never entered again. One that won nothing may be tried once more.
+- A correction gives no picture another try. A print keeps every title that it has had since it was first shown, and no other print of its maker's is given one of them.
 - A print is offered for a second try only if its title has one left.
 - Once a meeting's date is over, nobody enters a print in it or withdraws one.
 - A print is in one meeting at a time, and its first result is known before it's entered again.
-- A result is what the judge marked, and never changes once the meeting has closed.
+- A result is what the judge marked, and never changes once the meeting has closed, apart from its print's title.
+- A correction changes nobody's awards, points or grade, and no entry.
 
 Guest judges:
 - A guest has no account, always judges on paper, and is one judge on every visit.
@@ -58,14 +63,18 @@ Grades:
 - The secretary sets how many prints each member may bring to a meeting. Lowering that removes no entry.
 - Prints are numbered in the order of their titles, and each meeting draws lots for those that tie. So a number says nothing about who entered a print, or when.
 - Two prints are the same picture if one maker gives them the same title, apart from case, spacing, the style of quotes, dashes and dots, and characters that can't be seen.
+- A member corrects a title from My prints, or from among their entries. It's tidied and limited as a new one is, and shows wherever the print does. The wall and old results are in the order of the new titles.
+- A correction is refused if the title isn't the one that the screen showed, or if another of the maker's prints has the new one or has kept it. A print can go back to an old title of its own.
+- Entering a print's old title enters that print, under its present one, if it has a try left. A print that has never been shown keeps no old title.
 - A second try may go before the judge who saw the first, and its maker is warned of that.
-- If a member has two saved prints whose titles now count as one, both keep their results and entries. That title can't be entered again, and shows as retired, as does an old one of which nothing can be seen. While one of the two is waiting, others see the other as if it were the only one.
+- If a member has two saved prints whose titles now count as one, both keep their results and entries. Neither can be entered again, even once it's corrected, and they show as retired. So does an old one of which nothing can be seen, until it's corrected. While one of the two is waiting, others see the other as if it were the only one.
 - A judge can mark a print "Not here". That doesn't use up a try.
 - A meeting closes only when every print has a mark.
 - Whoever marks can give every unmarked print no award, after a question that says how many. That never replaces a mark, and is refused if the unmarked prints are no longer those that were asked about.
 - A paper judging's sheet is "Sheet 1", and one higher after each reopening, even of a judging on screen. Any secretary can print it until the meeting closes.
 - The checker is any other member or secretary who isn't disabled, whether or not they've entered, or have accepted their invitation yet. If that's withdrawn, there's no checker.
 - Giving a print the mark that it has, or naming the same checker again, changes nothing, so the check stands.
+- The checker's screen points out each number whose mark has changed on it since it was opened, or since they last confirmed there, even if it has changed back. If a new sheet has taken the old one's place, that's every number.
 - A copier or a checker who gets their role back during the same judging has their part again. Nobody can take over from a copier, except by reopening.
 - Until the meeting closes, only secretaries and the checker are told who is copying and checking. Then the results tell everyone.
 - The copier and the checker are shown which prints are their own, as any member is.
