@@ -150,6 +150,13 @@ pub fn State.own_prints(self, who: Viewer) -> List<(Text, Print)> {
   own
 }
 
+// A secretary has no more say in someone else's print than any member has.
+fn State.print_to_correct(self, who: Viewer, id: Str) -> Print {
+  who.check_is_member()
+  if @prints.get(id) is some(print) and print.maker_id == who.id { return print }
+  fail calls.not_found("That print isn't one of yours. It may have been withdrawn.")
+}
+
 // A print in a meeting that hasn't closed. It has nothing that leads to its maker, and not even an
 // id, since ids show the order in which prints were entered.
 pub data Hung {
@@ -337,15 +344,18 @@ fn Viewer.shown(self, print: Print, meeting_id: Str) -> Shown? {
 }
 
 // A member's prints in the order of their titles, apart from any whose maker the viewer mustn't
-// know. Only the maker gets their remarks.
-pub fn State.prints_on_record(self, who: Viewer, member_id: Str) -> List<Print> {
+// know. Only the maker gets their ids and remarks.
+pub fn State.prints_on_record(self, who: Viewer, member_id: Str) -> List<(Text?, Print)> {
   claim if succeeds {
-    every print in result { print.entry is none or print.maker_id == who.id }
+    every (id, print) in result {
+      (id is none and print.entry is none) or print.maker_id == who.id
+    }
   }
 
   who.check_is_member()
   if not @names.has(member_id) { fail calls.not_found("There's no such member.") }
-  by_title(@known_prints(who, member_id)).map(((_, print)) => print)
+  by_title(@known_prints(who, member_id))
+    .map(((id, print)) => (if member_id == who.id { some(id) } else { none }, print))
 }
 
 // A member's prints, by id, as far as the viewer may know them.

@@ -66,7 +66,9 @@ fn set_up_users(name: Str) -> Customer {
   hold_with_remark(club, in_2027(3, 1 + turn), "A study of the {name}")
   next = club.plan(8 + turn, judge)
   member.enter(next, ["The {name} at dawn"])
-  _ = member.send(Server.entries.mine(next))
+  entered = member.send(Server.entries.mine(next)).entered[0]
+  correction = calls.Edit.of(entered.title, "The {name} at dusk")
+  _ = member.send(Server.entries.correct_title(entered.id, correction))
 
   Customer {
     people: [member.client, judge.client],

@@ -4,7 +4,7 @@ import time { Date }
 import server/backend { User }
 import ../share/awards { Award }
 import ./account
-import ./prints { Print }
+import ./prints { Print, Title }
 import ./promotion { Showing }
 import ./standings { Standing }
 import ./state { Meeting, State, viewer }
@@ -16,10 +16,11 @@ pub data Milestone { grade_name: Text, date: Date? }
 pub type Future = may_try_again | is_entered_again | is_retired
 
 // One showing of a print. `future` is none if a later showing has it. `meeting_order` is its
-// meeting's place in the calendar, since a date may have several.
+// meeting's place in the calendar, since a date may have several. Only the maker gets `print_id`.
 pub data Outing {
   key id: Text,
-  title: Text,
+  print_id: Text?,
+  title: Title,
   meeting_id: Text,
   meeting_order: Int,
   date: Date,
@@ -55,12 +56,14 @@ export query of_member(user: User, db: State, member_id: Text) -> Record {
 
 // The latest come first. A waiting print that's hidden from the viewer isn't in `known`, so it
 // can't show by retiring another that has its title.
-fn outings(db: State, calendar: [(Text, Meeting)], known: [Print]) -> List<Outing> {
-  open_titles = prints.titles_to_try_again(known)
+fn outings(db: State, calendar: [(Text, Meeting)], known: [(Text?, Print)]) -> List<Outing> {
+  open_titles = prints.titles_to_try_again(known.map(((_, print)) => print))
   var all = List<Outing>()
-  for print in known {
+  for (id, print) in known {
     future = future_of(print, open_titles)
-    for position, _ in print.showings { all.push(outing(db, calendar, print, position, future)) }
+    for position, _ in print.showings {
+      all.push(outing(db, calendar, id, print, position, future))
+    }
   }
 
   all.sorted_by(it => (-it.meeting_order, -it.award.points))
@@ -69,6 +72,7 @@ fn outings(db: State, calendar: [(Text, Meeting)], known: [Print]) -> List<Outin
 fn outing(
   db: State,
   calendar: [(Text, Meeting)],
+  print_id: Text?,
   print: Print,
   position: Size,
   future: Future,
@@ -77,7 +81,8 @@ fn outing(
   meeting_order = calendar.find_where(((id, _)) => id == meeting_id)
     else panic("a closed meeting is never removed")
   Outing {
-    id: "{meeting_id} {print.title}",
+    id: "{meeting_id} {print_id else print.title}",
+    print_id,
     title: print.title,
     meeting_id,
     meeting_order,

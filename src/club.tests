@@ -1,5 +1,5 @@
 // A small club for scenes to use.
-import calls { Seen }
+import calls { Edit, Seen }
 import time { Date }
 import server/scenarios { anonymous, checkpoint, move_clock, TestClient }
 import ../share/awards { Mark }
@@ -13,6 +13,7 @@ import ./paper { Copied }
 import ./people { id_of, invited }
 import ./planning { Plan }
 import ./roles { Role }
+import ./careers
 
 pub data Someone { client: TestClient, id: Text }
 
@@ -83,6 +84,20 @@ pub fn Club.seen(self, meeting_id: Str) -> Seen<Heading> {
 
 pub fn Someone.enter(self, meeting_id: Str, titles: [entries.Title]) {
   for title in titles { @send(Server.entries.enter(meeting_id, title)) }
+}
+
+// The id of a print of their own that's on their page, or entered in any meeting.
+pub fn Someone.print_id(self, title: Str) -> Text {
+  outings = @send(Server.careers.of_member(@id)).outings
+  if outings.first_where(it => it.title == title)?.print_id is some(id) { return id }
+  entered = @send(Server.meetings.list())
+    .flat_map(meeting => @send(Server.entries.mine(meeting.heading.id)).entered)
+  copy (entered.first_where(it => it.title == title) else panic("they have no such print")).id
+}
+
+// Corrects a title from a screen that's up to date. Returns the refusal, or "".
+pub fn Someone.correct(self, was: entries.Title, title: entries.Title) -> Text {
+  @refusal(Server.entries.correct_title(@print_id(was), Edit.of(was, title)))
 }
 
 pub fn Club.start(self, meeting_id: Str) {

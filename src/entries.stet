@@ -1,5 +1,5 @@
-// How members enter their prints in a meeting, and withdraw them.
-import calls
+// How members enter their prints in a meeting, withdraw them, and correct their titles.
+import calls { Edit }
 import server/backend { Now, ServerZone, Tx, User }
 import ./meetings { today }
 import ./prints { Print }
@@ -93,4 +93,15 @@ export mutation withdraw(
   meeting = db.meeting_to_enter(viewer(user), meeting_id)
   meeting.check_not_overdue(tx, today(now, zone))
   db.withdraw(tx, meeting_id, print_id)
+}
+
+export mutation correct_title(
+  user: User,
+  edit db: State,
+  now: Now,
+  zone: ServerZone,
+  print_id: Text,
+  title: Edit<Title>,
+) -> Title {
+  db.correct_title(viewer(user), now, today(now, zone), print_id, title)
 }

@@ -221,14 +221,58 @@ test "no print is left waiting for a meeting that's over" {
 // ## Prints
 
 test "a result never changes" {
-  changed = each(
-    anns("Owl", [in_march(:silver)]),
-    anns("Owl"),
-    anns("Barn owl", [in_march(:gold)]),
-    Print { ..anns("Owl", [in_march(:gold)]), maker_id: "sue" },
-  )
+  changed = each(anns("Owl", [in_march(:silver)]), anns("Owl"), Print {
+    ..anns("Owl", [in_march(:gold)]),
+    maker_id: "sue",
+  })
+
   expect broken_rule("sue", db => db.prints.put("owl", changed)) == "a result never changes"
   expect broken_rule("ann", db => db.prints.remove("fog")) == "a result never changes"
+}
+
+fn retitle(edit db: State, id: Str, title: prints.Title) {
+  _ = db.prints.update(id, print => { print.title = title })
+}
+
+test "only its maker corrects a title, while they're a member" {
+  id = each("owl", "barn")
+  expect broken_rule("ann", db => retitle(edit db, id, "Barn owl")) == ""
+  expect broken_rule(each("sue", "bo", "jo"), db => retitle(edit db, id, "Barn owl"))
+    .contains("its maker corrects")
+
+  var before = sample_state()
+  before.prints.put("hare", Print { ..anns("Hair", [in_march(:gold)]), maker_id: "kit" })
+  var after = copy before
+  retitle(edit after, "hare", "Hare")
+  expect broken_between(before, after, "kit").contains("its maker corrects")
+}
+
+test "a correction changes nothing else about its print" {
+  entered_too = broken_rule("ann", db => {
+    db.prints.put("fog", anns("Fog", [in_march(:nothing)], entry: in_may))
+    retitle(edit db, "fog", "Mist")
+  })
+
+  expect entered_too.contains("and nothing else")
+}
+
+test "no title changes while the judge may have it" {
+  expect broken_rule("ann", db => retitle(edit db, "pier", "PIER")).contains("judge may have it")
+  var after = sample_state()
+  retitle(edit after, "barn", "Shed")
+  expect broken_between(sample_state(), after, "ann", now: after_may - 1s) == ""
+  expect broken_between(sample_state(), after, "ann", now: after_may).contains("judge may have it")
+}
+
+test "a correction doesn't give a print the title of another" {
+  expect broken_rule("ann", db => retitle(edit db, "owl", "OWL")) == ""
+  expect broken_rule("ann", db => retitle(edit db, each("fog", "barn"), "OWL"))
+    .contains("a second print")
+  both_at_once = broken_rule("ann", db => {
+    for id in ["fog", "barn"] { retitle(edit db, id, "Hare") }
+  })
+
+  expect both_at_once.contains("a second print")
 }
 
 test "a maker's title is never given to a second print" {

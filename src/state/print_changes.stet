@@ -37,11 +37,7 @@ pub fn State.enter(edit self, edit tx: saved_state.Tx, meeting_id: Str, title: T
     fail calls.forbidden("You're booked to judge this meeting, so you can't enter it.")
   }
 
-  // Title's own `where` can't say this, since saved titles have to go on passing it.
-  if prints.title_key(title) == "" {
-    fail calls.invalid("Enter a title that can be seen.", field: "title")
-  }
-
+  check_can_be_seen(title)
   found = @titled(tx.user_id, title)
   if found.first() is some((_, print)) { check_can_try_again(print, meeting_id) }
 
@@ -85,6 +81,13 @@ pub spec fn State.title_has_a_try(self, member_id: Str, title: Title) -> Bool {
   }
 }
 
+// Title's own `where` can't say this, since saved titles have to go on passing it.
+fn check_can_be_seen(title: Title) {
+  if prints.title_key(title) == "" {
+    fail calls.invalid("Enter a title that can be seen.", field: "title")
+  }
+}
+
 fn check_can_try_again(print: Print, meeting_id: Str) {
   claim succeeds == (print.entry is none and prints.has_a_try_left(print.showings))
 
@@ -101,6 +104,46 @@ fn check_can_try_again(print: Print, meeting_id: Str) {
   }
 
   fail calls.invalid(reason, field: "title")
+}
+
+// Returns the title as it's saved.
+pub fn State.correct_title(
+  edit self,
+  who: Viewer,
+  now: Moment,
+  day: Date,
+  id: Str,
+  change: calls.Edit<Title>,
+) -> Title {
+  print = @print_to_correct(who, id)
+  @check_is_not_with_judge(print, max(day, earliest_date(now)))
+  title = prints.tidy(change.over(print.title))
+  check_can_be_seen(title)
+  namesakes = @titled(who.id, title)
+
+  // A print can keep a title that an earlier build let it share.
+  if namesakes.first() is some((_, other)) and not namesakes.any(row => row.0 == id) {
+    fail calls.invalid("You already have a print called “{other.title}”.", field: "title")
+  }
+
+  @prints.put(id, Print { ..print, title })
+  title
+}
+
+// The judge may have its title on paper.
+fn State.check_is_not_with_judge(self, print: Print, day: Date) {
+  entry = print.entry else return
+  reason: Str = if @stage_of(entry.meeting_id) == :judging {
+    "that's being judged"
+  } else if @is_overdue(entry.meeting_id, day) {
+    "whose date is over"
+  } else {
+    return
+  }
+
+  fail calls.invalid(
+    "“{print.title}” is in a meeting {reason}. You can correct it once that meeting has closed."
+  )
 }
 
 pub fn State.withdraw(edit self, tx: saved_state.Tx, meeting_id: Str, id: Str) {

@@ -7,6 +7,23 @@ fn check_print_rules(before: State, after: State, edit tx: saved_state.Tx) {
   kept_fixed = tx.keeps_rule("a result never changes", is_fixed)
   proved require kept_fixed
 
+  day = earliest_date(tx.now)
+  by_its_maker = after.prints.all_changes(before.prints, (_, was, now) => {
+    is_corrected_by_maker(tx.user_id, tx.role, was, now)
+  })
+
+  kept_by_its_maker =
+    tx.keeps_rule("only its maker corrects a title, and nothing else", by_its_maker)
+  proved require kept_by_its_maker
+
+  not_with_judge = after.prints.all_changes(before.prints, (_, was, now) => {
+    not is_retitled(was, now) or (before.is_at_home(was, day) and after.is_at_home(now, day))
+  })
+
+  kept_not_with_judge =
+    tx.keeps_rule("no title changes while the judge may have it", not_with_judge)
+  proved require kept_not_with_judge
+
   // A second row would start with no past, and so give a picture two more tries.
   no_twin =
     after.prints.all_changes(before.prints, (_, was, now) => has_a_new_title(before, was, now))
@@ -14,10 +31,11 @@ fn check_print_rules(before: State, after: State, edit tx: saved_state.Tx) {
   proved require kept_no_twin
 
   one_each = after.prints.all_changes(before.prints, (_, was, now) => {
-    was is not none or (now is some(print) and after.titled(print.maker_id, print.title).size == 1)
+    print = now else return true
+    not gains_a_title(was, print) or after.titled(print.maker_id, print.title).size == 1
   })
 
-  tx.guard_rule("one change doesn't add a print and a second print with its title", one_each)
+  tx.guard_rule("one change doesn't give a title to a print and to a second print", one_each)
 
   true_results = after.prints.all_changes(
     before.prints,
@@ -42,7 +60,6 @@ fn check_print_rules(before: State, after: State, edit tx: saved_state.Tx) {
   proved require kept_stays_in
 
   // Otherwise a print that won nothing on the night could be taken out before its mark is put in.
-  day = earliest_date(tx.now)
   in_time =
     after.prints.all_changes(before.prints, (_, was, now) => moves_in_time(after, day, was, now))
   kept_in_time = tx.keeps_rule("a past meeting keeps the prints that it had on the night", in_time)
@@ -106,19 +123,41 @@ fn showings_in(print: Print?) -> List<Showing> { print?.showings else [] }
 fn entry_in(print: Print?) -> Entry? { (try print).entry }
 fn meeting_in(print: Print?) -> Text? { entry_in(print)?.meeting_id }
 
-// A print keeps its maker, its title and its results. One that was never shown may be removed.
+// A print keeps its maker and its results. One that was never shown may be removed.
 fn keeps_its_record(old_print: Print?, new_print: Print?) -> Bool {
   was = old_print else return true
   now = new_print else return was.showings.is_empty()
   now.maker_id == was.maker_id
-    and now.title == was.title
     and now.showings.size >= was.showings.size
     and now.showings[..was.showings.size] == was.showings
 }
 
+fn is_retitled(old_print: Print?, new_print: Print?) -> Bool {
+  old_print is some(was) and new_print is some(now) and was.title != now.title
+}
+
+fn is_corrected_by_maker(user_id: Str, role: Int, old_print: Print?, new_print: Print?) -> Bool {
+  not is_retitled(old_print, new_print)
+    or (old_print?.maker_id == user_id
+      and roles.is_member(role)
+      and showings_in(new_print) == showings_in(old_print)
+      and entry_in(new_print) == entry_in(old_print))
+}
+
+// Whether the print is in no meeting that's being judged, or whose date is over.
+fn State.is_at_home(self, print: Print?, day: Date) -> Bool {
+  id = meeting_in(print) else return true
+  @stage_of(id) != :judging and not @is_overdue(id, day)
+}
+
+fn gains_a_title(old_print: Print?, now: Print) -> Bool {
+  was = old_print else return true
+  was.title != now.title and prints.title_key(was.title) != prints.title_key(now.title)
+}
+
 fn has_a_new_title(before: State, old_print: Print?, new_print: Print?) -> Bool {
   now = new_print else return true
-  old_print is not none or before.titled(now.maker_id, now.title).is_empty()
+  not gains_a_title(old_print, now) or before.titled(now.maker_id, now.title).is_empty()
 }
 
 // A new result is the mark and remark that the print had as its meeting closed, under that

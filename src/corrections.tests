@@ -1,0 +1,212 @@
+// Members correct the titles of their prints.
+import calls { Edit }
+import tasks
+import server/scenarios { kill, start, wait }
+import ./club { Club, in_2027, new_club, Someone }
+import ./entries { Title }
+import ./main { play, play_in }
+import ./judging
+import ./night
+import ./results
+import ./careers
+import ./standings
+import ./paper
+import ./people
+
+with scenarios
+
+// Jo gives Ann's Herron a gold and a remark, Ann's Fgo no award, and Bo's Barn a silver. Returns
+// the ids of that meeting, and of April's, for which Kit is booked.
+fn after_march(club: Club) -> (Text, Text) {
+  march = club.plan(3, club.jo)
+  club.ann.enter(march, ["Herron", "Fgo"])
+  club.bo.enter(march, ["Barn"])
+  club.start(march)
+  club.jo.mark_all(march, [("Herron", :gold), ("Fgo", :nothing), ("Barn", :silver)])
+  _ = club.jo.send(Server.judging.remark(club.jo.place_of(march, "Herron"), Edit.of("", "Sharp.")))
+  club.sue.send(Server.night.close(club.seen(march)))
+  (march, club.plan(4, club.kit))
+}
+
+fn placings(reader: Someone, meeting_id: Str) -> List<Text> {
+  reader.send(Server.results.of_meeting(meeting_id)).placings
+    .map(it => "{it.title}, {it.maker?.name else "unnamed"}, {it.award.name}")
+}
+
+fn titles_on_page(reader: Someone, maker: Someone) -> List<Title> {
+  reader.send(Server.careers.of_member(maker.id)).outings.map(it => it.title)
+}
+
+fn score(member: Someone) -> (Text, Int, List<Text>) {
+  standing = member.send(Server.standings.mine())
+  (standing.grade_name, standing.points, standing.judges)
+}
+
+const being_judged =
+  "“Avocet” is in a meeting that's being judged. You can correct it once that meeting has closed."
+
+const date_is_over =
+  "“Wrn” is in a meeting whose date is over. You can correct it once that meeting has closed."
+
+test "a corrected title shows in old results, and changes nothing else there" {
+  play(() => {
+    club = new_club()
+    (march, _) = after_march(club)
+    standings = club.bo.send(Server.standings.everyone())
+    expect club.ann.correct("Herron", "  Grey   Heron ") == ""
+    kill()
+    start([])
+    for reader in [copy club.ann, copy club.bo, copy club.jo] {
+      expect placings(reader, march)
+        == ["Grey Heron, Ann, gold", "Barn, Bo, silver", "Fgo, Ann, nothing"]
+    }
+
+    expect titles_on_page(club.bo, club.ann) == ["Grey Heron", "Fgo"]
+    outing = club.ann.send(Server.careers.of_member(club.ann.id)).outings[0]
+    expect (outing.title, outing.award, outing.remark) == ("Grey Heron", :gold, "Sharp.")
+    expect score(club.ann) == ("Novice", 2, ["Jo"])
+    expect club.bo.send(Server.standings.everyone()) == standings
+
+    expect club.ann.correct("Grey Heron", "Grey heron") == ""
+    expect club.ann.correct("Grey heron", "Herron") == ""
+    expect placings(club.bo, march)[0] == "Herron, Ann, gold"
+  })
+}
+
+test "a corrected print has its second try under its new title" {
+  play(() => {
+    club = new_club()
+    (_, april) = after_march(club)
+    expect club.ann.correct("Fgo", "Fog") == ""
+    expect club.ann.send(Server.entries.mine(april)).second_tries.map(it => it.title) == ["Fog"]
+    club.ann.enter(april, ["Fog"])
+    club.judge(april, club.kit, [("Fog", :silver)])
+    expect club.bo.send(Server.results.of_meeting(april)).placings.map(it => it.is_second_try)
+      == [true]
+    expect titles_on_page(club.ann, club.ann) == ["Fog", "Herron", "Fog"]
+    expect score(club.ann) == ("Novice", 3, ["Jo", "Kit"])
+  })
+}
+
+test "an entry hangs by its new title, which is fixed while it's being judged" {
+  play(() => {
+    club = new_club()
+    (_, april) = after_march(club)
+    club.ann.enter(april, ["Wrn"])
+    club.bo.enter(april, ["Owl", "Pier"])
+    expect club.ann.correct("Wrn", "Avocet") == ""
+    expect club.ann.send(Server.entries.mine(april)).places_left == 2
+    from_before =
+      Server.entries.correct_title(club.ann.print_id("Avocet"), Edit.of("Avocet", "Stilt"))
+    club.sue.start_on_paper(april)
+    expect club.sue.send(Server.paper.sheet(april)).prints.map(it => "{it.number} {it.title}")
+      == ["1 Avocet", "2 Owl", "3 Pier"]
+    expect club.ann.refusal(from_before) == being_judged
+    expect club.ann.correct("Avocet", "AVOCET") == being_judged
+    expect club.ann.correct("Herron", "Heron") == ""
+    club.sue.send(Server.night.reopen(club.seen(april)))
+    expect club.ann.refusal(from_before) == ""
+  })
+}
+
+test "a title is fixed from the end of its meeting's date until that closes" {
+  play(() => {
+    var club = new_club()
+    (_, april) = after_march(club)
+    club.ann.enter(april, ["Wrn"])
+    club.skip_to(in_2027(4, 11))
+    expect club.ann.correct("Wrn", "Wren") == date_is_over
+    club.start(april)
+    club.sue.send(Server.night.reopen(club.seen(april)))
+    expect club.ann.correct("Wrn", "Wren") == date_is_over
+    club.judge(april, club.kit, [("Wrn", :nothing)])
+    expect club.ann.correct("Wrn", "Wren") == ""
+    expect placings(club.bo, april) == ["Wren, Ann, nothing"]
+  })
+}
+
+test "that date ends at the club's own midnight" {
+  play_in("EST5", () => {
+    club = new_club()
+    club.ann.enter(club.plan_on(in_2027(3, 1), club.jo), ["Rwn"])
+    wait(19h)
+    expect club.ann.correct("Rwn", "Wrn") == ""
+    wait(1h)
+    expect club.ann.correct("Wrn", "Wren") == date_is_over
+  })
+}
+
+test "nobody but its maker corrects a print, or is told its id" {
+  play(() => {
+    club = new_club()
+    (march, _) = after_march(club)
+    correcting =
+      Server.entries.correct_title(club.ann.print_id("Herron"), Edit.of("Herron", "Heron"))
+    for other in [copy club.bo, copy club.sue] {
+      expect other.send(correcting) fails e and e.kind is :not_found
+      expect other.send(Server.careers.of_member(club.ann.id)).outings
+        .all(it => it.print_id is none)
+    }
+
+    expect club.jo.send(correcting) fails e and e.kind is :forbidden
+    club.sue.send(Server.people.set_role(club.ann.id, :judge))
+    expect club.ann.send(correcting) fails e and e.kind is :forbidden
+    expect placings(club.bo, march)[0] == "Herron, Ann, gold"
+  })
+}
+
+test "a new title can be seen, and may be someone else's but not another of the maker's" {
+  play(() => {
+    club = new_club()
+    (march, april) = after_march(club)
+    club.ann.enter(april, ["Wren"])
+    expect club.ann.correct("Herron", "\u{200e}") == "Enter a title that can be seen."
+    expect club.ann.correct("Fgo", " HERRON") == "You already have a print called “Herron”."
+    expect club.ann.correct("Wren", "fgo") == "You already have a print called “Fgo”."
+    expect club.ann.correct("Herron", "Wren") == "You already have a print called “Wren”."
+    expect club.ann.correct("Fgo", "Barn") == ""
+    expect placings(club.bo, march)
+      == ["Herron, Ann, gold", "Barn, Bo, silver", "Barn, Ann, nothing"]
+  })
+}
+
+test "of corrections that are sent at once from the same title, just one is accepted" {
+  play(() => {
+    simulate(only: [], () => {
+      club = new_club()
+      _ = after_march(club)
+      id = club.ann.print_id("Herron")
+      titles: List<Title> = ["Heron", "Egret", "Crane"]
+      refusals = tasks.map_index(
+        titles.size,
+        i => club.ann.refusal(Server.entries.correct_title(id, Edit.of("Herron", titles[i]))),
+      )
+      expect refusals.count(it => it == "") == 1
+      expect titles_on_page(club.ann, club.ann)[0] == titles[refusals.find("") else never]
+    })
+  })
+}
+
+test "a correction that races the start of the judging is on the sheet, or is refused" {
+  lag = each(0ms, 1ms, 50ms)
+  play(() => {
+    simulate(only: [], () => {
+      club = new_club()
+      march = club.plan(3, club.jo)
+      club.ann.enter(march, ["Avocet"])
+      correcting =
+        Server.entries.correct_title(club.ann.print_id("Avocet"), Edit.of("Avocet", "Stilt"))
+      starting = Server.night.start_judging(club.seen(march), :paper)
+      seen = tasks.map_index(2, i => if i == 0 {
+        if lag > 0ms { _ = tasks.sleep(lag) }
+        club.ann.refusal(correcting)
+      } else {
+        club.sue.send(starting)
+        club.sue.send(Server.paper.sheet(march)).prints[0].title
+      })
+
+      expect seen == ["", "Stilt"] or seen == [being_judged, "Avocet"]
+      expect club.jo.send(Server.judging.wall(march))[0].title == seen[1]
+    })
+  })
+}
