@@ -59,19 +59,21 @@ export query of_member(user: User, db: State, member_id: Text) -> Record {
 fn outings(db: State, calendar: [(Text, Meeting)], known: [(Text?, Print)]) -> List<Outing> {
   open_titles = prints.titles_to_try_again(known.map(((_, print)) => print))
   var all = List<Outing>()
-  for (id, print) in known {
+  for i, (id, print) in known {
     future = future_of(print, open_titles)
     for position, _ in print.showings {
-      all.push(outing(db, calendar, id, print, position, future))
+      all.push(outing(db, calendar, id else "{i}", id, print, position, future))
     }
   }
 
   all.sorted_by(it => (-it.meeting_order, -it.award.points))
 }
 
+// `row_key` tells prints apart, which their titles may not.
 fn outing(
   db: State,
   calendar: [(Text, Meeting)],
+  row_key: Str,
   print_id: Text?,
   print: Print,
   position: Size,
@@ -81,7 +83,7 @@ fn outing(
   meeting_order = calendar.find_where(((id, _)) => id == meeting_id)
     else panic("a closed meeting is never removed")
   Outing {
-    id: "{meeting_id} {print_id else print.title}",
+    id: "{meeting_id} {row_key}",
     print_id,
     title: print.title,
     meeting_id,

@@ -170,6 +170,55 @@ test "a new title can be seen, and may be someone else's but not another of the 
   })
 }
 
+test "a winner isn't entered again under any title that it has had" {
+  play(() => {
+    club = new_club()
+    (_, april) = after_march(club)
+    expect club.ann.correct("Herron", "Heron") == "" and club.ann.correct("Heron", "Egret") == ""
+    kill()
+    start([])
+    club.ann.enter(april, ["Wren"])
+    old_titles: List<Title> = ["Herron", "HERON"]
+    for title in old_titles {
+      expect club.ann.refusal(Server.entries.enter(april, title))
+        == "“{title}” (now “Egret”) has already won an award, so it can't be entered again."
+      expect club.ann.correct("Wren", title)
+        == "You already have a print called “{title}” (now “Egret”)."
+    }
+
+    club.bo.enter(april, ["Herron"])
+  })
+}
+
+test "a second try that's sent under the old title is that print's, and its last" {
+  play(() => {
+    club = new_club()
+    (_, april) = after_march(club)
+    expect club.ann.correct("Fgo", "Fog") == ""
+    club.ann.enter(april, ["Fgo"])
+    expect club.ann.send(Server.entries.mine(april)).entered.map(it => (it.title, it.is_second_try))
+      == [("Fog", true)]
+    club.judge(april, club.kit, [("Fog", :nothing)])
+    may = club.plan(5, club.jo)
+    titles: List<Title> = ["Fog", "Fgo"]
+    for title in titles {
+      expect club.ann.refusal(Server.entries.enter(may, title)).contains("has been shown twice")
+    }
+  })
+}
+
+test "a print that was never shown leaves its old title free" {
+  play(() => {
+    club = new_club()
+    march = club.plan(3, club.jo)
+    club.ann.enter(march, ["Wren"])
+    expect club.ann.correct("Wren", "Avocet") == ""
+    club.ann.enter(march, ["Wren"])
+    expect club.ann.send(Server.entries.mine(march)).entered.map(it => it.title)
+      == ["Avocet", "Wren"]
+  })
+}
+
 test "of corrections that are sent at once from the same title, just one is accepted" {
   play(() => {
     simulate(only: [], () => {

@@ -1,4 +1,4 @@
-// The saved data of a release that had no guests and no judging on paper.
+// The saved data of a release that had no guests, no judging on paper and no corrections.
 import test_tabs { css }
 import server/members
 import server/password_reset
@@ -8,8 +8,8 @@ import ./club { Club, in_2027, new_club }
 import ./main { play_on_saved }
 import ./meetings
 import ./night
-import ./old_titles { OldState }
-import ./prints { Entry, Print }
+import ./old_titles { OldPrint, OldState }
+import ./prints { Entry }
 import ./promotion { Showing }
 import ./results
 import ./roles { Role }
@@ -46,10 +46,10 @@ fn save() {
         db.meetings.insert("february", Meeting { ..march, date: in_2027(2), stage: :closed })
         db.meetings.insert("march", march)
         gold = Showing { meeting_id: "february", judge_id: jo, grade: 0, award: :gold }
-        db.prints.insert("owl", Print { maker_id: ann, title: "Owl", showings: [gold] })
+        db.prints.insert("owl", OldPrint { maker_id: ann, title: "Owl", showings: [gold] })
         marked = Entry { meeting_id: "march", mark: :silver, remark: "Moody." }
-        db.prints.insert("fog", Print { maker_id: ann, title: "Fog", entry: marked })
-        db.prints.insert("pier", Print {
+        db.prints.insert("fog", OldPrint { maker_id: ann, title: "Fog", entry: marked })
+        db.prints.insert("pier", OldPrint {
           maker_id: ann,
           title: "Pier",
           entry: Entry { meeting_id: "march" },
@@ -81,6 +81,22 @@ test "a half-marked meeting is finished on screen, and closes with no check" wit
       club.sue.send(Server.night.close(club.seen("march")))
       expect placings(club, "march") == ["Pier, Ann, gold: ", "Fog, Ann, silver: Moody."]
       expect club.sue.send(Server.meetings.list()).all(it => it.copying is none)
+    },
+  )
+}
+
+test "a title that was saved then is corrected, and the results and standings stay the same" {
+  play_on_saved(
+    () => save(),
+    () => {
+      club = new_club()
+      standings = club.bo.send(Server.standings.everyone())
+      expect placings(club, "february") == ["Owl, Ann, gold: "]
+      expect club.ann.correct("Owl", "Barn Owl") == ""
+      expect placings(club, "february") == ["Barn Owl, Ann, gold: "]
+      expect club.bo.send(Server.standings.everyone()) == standings
+      expect club.ann.send(Server.standings.mine()).points == 2
+      expect club.ann.correct("Fog", "Mist").contains("being judged")
     },
   )
 }

@@ -11,7 +11,7 @@ import ./careers
 import ./club { in_2027, secretary, Someone, someone }
 import ./entries
 import ./main { play_on_saved }
-import ./prints { Entry, Print, Title }
+import ./prints { Entry, Title }
 import ./promotion { Showing }
 import ./results
 import ./roles { Role }
@@ -19,13 +19,21 @@ import ./state { Career, Meeting, UserName }
 
 with scenarios
 
+// A print as it was saved before titles could be corrected.
+pub data OldPrint {
+  maker_id: Text,
+  title: Title,
+  showings: List<Showing> = [],
+  entry: Entry? = none,
+}
+
 // The saved data, without its rules.
 pub data OldState {
   ladder: Ladder = ladder.usual(),
   names: store.Table<Text, UserName> = store.Table(),
   meetings: store.Table<Text, Meeting> = store.Table(),
   careers: store.Table<Text, Career> = store.Table(),
-  prints: store.Table<Text, Print> = store.Table(),
+  prints: store.Table<Text, OldPrint> = store.Table(),
 }
 
 pub OldState is store.Tables
@@ -39,7 +47,7 @@ pub OldState is saved_state.Stored {
 
 // Saves a club whose secretary has these prints. February and March have closed, and April and May
 // are taking entries.
-fn save(own: [Print]) {
+fn save(own: [OldPrint]) {
   database = saved_state.Database<OldState>.new()
   with saved_state.Store = database.open(state.store_options) {
     rank = Role.secretary.rank()
@@ -57,7 +65,7 @@ fn save(own: [Print]) {
         db.meetings.insert("march", Meeting { ..april, date: in_2027(3, 1), stage: :closed })
         db.meetings.insert("february", Meeting { ..april, date: in_2027(2), stage: :closed })
         for i, print in own {
-          db.prints.insert("print {i}", Print { ..print, maker_id: ann.id })
+          db.prints.insert("print {i}", OldPrint { ..print, maker_id: ann.id })
         }
       },
     )
@@ -66,10 +74,10 @@ fn save(own: [Print]) {
   }
 }
 
-fn play_with(own: [Print], scene: fn()) { play_on_saved(() => save(own), scene) }
+fn play_with(own: [OldPrint], scene: fn()) { play_on_saved(() => save(own), scene) }
 
-fn shown(title: Title, award: Award) -> Print {
-  Print {
+fn shown(title: Title, award: Award) -> OldPrint {
+  OldPrint {
     maker_id: "",
     title,
     showings: [Showing { meeting_id: "march", judge_id: "jo", grade: 0, award }],
@@ -98,18 +106,18 @@ test "a print has no try left once another with its title has been shown" with t
 
 type Past = won_nothing | won | shown_twice | waiting | waiting_again
 
-fn with_past(title: Title, past: Past) -> Print {
+fn with_past(title: Title, past: Past) -> OldPrint {
   once = shown(title, :nothing)
   entry = Entry { meeting_id: "may" }
   match past {
     :won_nothing => once
     :won => shown(title, :gold)
-    :shown_twice => Print {
+    :shown_twice => OldPrint {
       ..once,
       showings: [Showing { ..once.showings[0], meeting_id: "february" }, once.showings[0]],
     }
-    :waiting => Print { ..once, showings: [], entry }
-    :waiting_again => Print { ..once, entry }
+    :waiting => OldPrint { ..once, showings: [], entry }
+    :waiting_again => OldPrint { ..once, entry }
   }
 }
 
@@ -120,7 +128,7 @@ fn tries_on_page(reader: Someone, maker: Someone) -> List<Text> {
 }
 
 // Prints with these pasts, whose titles differ only in how many unseen characters they end in.
-fn sharing_a_title(pasts: [Past]) -> List<Print> {
+fn sharing_a_title(pasts: [Past]) -> List<OldPrint> {
   words = pasts.map(past => past.name).join(" ")
   List.filled_by(
     pasts.size,
@@ -130,7 +138,7 @@ fn sharing_a_title(pasts: [Past]) -> List<Print> {
 
 test "whatever was saved, a member is offered just the second tries that would be accepted" {
   set_time_limit(5m)
-  var own: List<Print> = [shown("\u{200e}", :nothing)]
+  var own: List<OldPrint> = [shown("\u{200e}", :nothing)]
   for first in Past.all {
     own += sharing_a_title([first]) + sharing_a_title([first, first, first])
     for second in Past.all { own += sharing_a_title([first, second]) }
@@ -153,5 +161,38 @@ test "a print that's waiting retires another with its title, but only its maker 
     ann = secretary()
     expect tries_on_page(someone("Bo"), ann) == ["Winter's End"]
     expect tries_on_page(ann, ann).is_empty()
+  })
+}
+
+test "correcting one of two prints that share a title gives neither a try" {
+  own = [shown("Winter's End", :nothing), shown("Winter’s End", each(Award.gold, Award.nothing))]
+  corrected = own[each(0, 1)].title
+  play_with(own, () => {
+    ann = secretary()
+    expect ann.correct(corrected, "Thaw") == ""
+    expect ann.send(Server.entries.mine("april")).second_tries.is_empty()
+    expect tries_on_page(someone("Bo"), ann).is_empty()
+    titles: List<Title> = ["Thaw", "Winter's End"]
+    for title in titles {
+      expect ann.refusal(Server.entries.enter("april", title)).contains("can't be entered again")
+    }
+  })
+}
+
+test "two prints that share a title can be spelled the same, and are both listed" with test_tabs {
+  play_with([shown("Winter's End", :gold), shown("Winter’s End", :silver)], () => {
+    ann = secretary()
+    expect ann.correct("Winter’s End", "Winter's End") == ""
+    tab = someone("Bo").client.open_tab("/members/{ann.id}")
+    expect tab.texts(css("td cite")) == ["Winter's End", "Winter's End"]
+    expect tab.texts(css(".worth")) == ["+2", "+1"]
+  })
+}
+
+test "a title of which nothing can be seen is corrected, and its print then has its second try" {
+  play_with([shown("\u{200e}", :nothing)], () => {
+    ann = secretary()
+    expect ann.correct("\u{200e}", "Fog") == "" and tries_on_page(ann, ann) == ["Fog"]
+    ann.enter("april", ["Fog"])
   })
 }

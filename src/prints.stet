@@ -13,7 +13,15 @@ pub type Remark = Text where it.char_count() <= 500, "Keep the remark to 500 cha
 // A print's place in a meeting that hasn't closed. Closing turns it into a Showing.
 pub data Entry { meeting_id: Text, mark: Mark? = none, remark: Remark = "" }
 
-pub data Print { maker_id: Text, title: Title, showings: List<Showing> = [], entry: Entry? = none }
+// `old_titles` are those that it has had since it was first shown. They still mean this print, or a
+// winner could be corrected out of the way and entered again.
+pub data Print {
+  maker_id: Text,
+  title: Title,
+  showings: List<Showing> = [],
+  entry: Entry? = none,
+  old_titles: List<Title> = [],
+}
   where (showings.size < 2 or (showings.size == 2 and showings[0].award is :nothing))
     and (entry is none or has_a_try_left(showings))
 
@@ -28,20 +36,20 @@ pub fn has_a_try_left(showings: [Showing]) -> Bool {
 }
 
 // The titles that their maker may try again, given all of that maker's prints. An earlier build may
-// have saved several that now count as one title, or one that can't be seen, and those have no try.
+// have saved several that now share a title, or one that can't be seen, and those have no try.
 pub fn titles_to_try_again(own: [Print]) -> Set<Text> {
   claim every title: Text {
     result.has(title) == any print in own { print.title == title and print.may_try_again(own) }
   }
 
-  keys = own.map(print => title_key(print.title))
+  keys = own.map(print => print.title_keys())
   var uses = Map<Text, Int>(), titles = Set<Text>()
-  for done, key in keys {
+  for done, its_keys in keys {
     invariant every other: Text {
-      (uses.get(other) else 0) == own[..done].count(it => title_key(it.title) == other)
+      (uses.get(other) else 0) == own[..done].count(it => it.goes_by(other))
     }
 
-    uses.get_or_insert(key, 0) += 1
+    for key in its_keys { uses.get_or_insert(key, 0) += 1 }
   }
 
   for i, print in own {
@@ -49,8 +57,8 @@ pub fn titles_to_try_again(own: [Print]) -> Set<Text> {
       titles.has(title) == any it in own[..i] { it.title == title and it.may_try_again(own) }
     }
 
-    is_only_one = keys[i] != "" and uses.get(keys[i]) == 1
-    if is_only_one and print.entry is none and has_a_try_left(print.showings) {
+    if print.entry is not none or not has_a_try_left(print.showings) { continue }
+    if title_key(print.title) != "" and keys[i].all(key => uses.get(key) == 1) {
       _ = titles.add(print.title)
     }
   }
@@ -59,10 +67,9 @@ pub fn titles_to_try_again(own: [Print]) -> Set<Text> {
 }
 
 pub spec fn Print.may_try_again(self, own: [Print]) -> Bool {
-  @entry is none
-    and has_a_try_left(@showings)
-    and title_key(@title) != ""
-    and own.count(it => title_key(it.title) == title_key(@title)) == 1
+  @entry is none and has_a_try_left(@showings) and title_key(@title) != "" and every key: Text {
+    if @goes_by(key) { own.count(it => it.goes_by(key)) == 1 }
+  }
 }
 
 // These are the harms that the type is meant to rule out.
@@ -78,7 +85,26 @@ pub fn Print.is_entered_in(self, meeting_id: Str) -> Bool {
 }
 
 pub spec fn Print.is_titled(self, maker_id: Str, title: Title) -> Bool {
-  @maker_id == maker_id and title_key(@title) == title_key(title)
+  @maker_id == maker_id and @goes_by(title_key(title))
+}
+
+// Whether its title has this key, or one of its old titles has.
+pub fn Print.goes_by(self, key: Str) -> Bool {
+  title_key(@title) == key or @old_titles.any(it => title_key(it) == key)
+}
+
+pub fn Print.title_keys(self) -> Set<Text> {
+  claim every key: Text { result.has(key) == @goes_by(key) }
+
+  var keys = Set.of(@old_titles.map(it => title_key(it)))
+  _ = keys.add(title_key(@title))
+  keys
+}
+
+// One that was never shown keeps no old title, since it could as well be withdrawn without a trace.
+pub fn Print.retitled(self, title: Title) -> Print {
+  if title == @title or @showings.is_empty() { return Print { ..self, title } }
+  Print { ..self, title, old_titles: @old_titles + [@title] }
 }
 
 pub fn Print.without_remarks(self) -> Print {

@@ -231,7 +231,7 @@ test "a result never changes" {
 }
 
 fn retitle(edit db: State, id: Str, title: prints.Title) {
-  _ = db.prints.update(id, print => { print.title = title })
+  _ = db.prints.update(id, print => { print = print.retitled(title) })
 }
 
 test "only its maker corrects a title, while they're a member" {
@@ -273,6 +273,25 @@ test "a correction doesn't give a print the title of another" {
   })
 
   expect both_at_once.contains("a second print")
+}
+
+test "a print that has been shown keeps its old titles, and no other is given one" {
+  forgetful = anns("Barn owl", [in_march(:gold)])
+  expect broken_rule("ann", db => db.prints.put("owl", forgetful)).contains("its old titles")
+  made_up = Print { ..anns("Hare", entry: in_may), old_titles: ["Owl"] }
+  expect broken_rule("ann", db => db.prints.put("hare", made_up)).contains("its old titles")
+
+  var before = sample_state()
+  retitle(edit before, "owl", "Barn owl")
+  expect broken_between(before, sample_state(), "ann").contains("its old titles")
+  var after = copy before
+  if each(true, false) {
+    after.prints.put("twin", anns("Owl", entry: in_may))
+  } else {
+    retitle(edit after, "fog", "Owl")
+  }
+
+  expect broken_between(before, after, "ann").contains("a second print")
 }
 
 test "a maker's title is never given to a second print" {

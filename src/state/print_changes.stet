@@ -39,10 +39,10 @@ pub fn State.enter(edit self, edit tx: saved_state.Tx, meeting_id: Str, title: T
 
   check_can_be_seen(title)
   found = @titled(tx.user_id, title)
-  if found.first() is some((_, print)) { check_can_try_again(print, meeting_id) }
+  if found.first() is some((_, print)) { check_can_try_again(print, title, meeting_id) }
 
   // Each of them has had a try, or is having one.
-  if found.size > 1 {
+  if found.first() is some((id, print)) and @shares_a_title(id, print) {
     fail calls.invalid(
       "“{title}” has had its two tries, so it can't be entered again.",
       field: "title",
@@ -88,22 +88,29 @@ fn check_can_be_seen(title: Title) {
   }
 }
 
-fn check_can_try_again(print: Print, meeting_id: Str) {
+fn check_can_try_again(print: Print, typed: Title, meeting_id: Str) {
   claim succeeds == (print.entry is none and prints.has_a_try_left(print.showings))
 
+  name = name_for(print, typed)
   reason: Text = if print.is_entered_in(meeting_id) {
-    "You've already entered “{print.title}” in this meeting."
+    "You've already entered {name} in this meeting."
   } else if print.entry is not none {
-    "“{print.title}” is entered in another meeting."
+    "{name} is entered in another meeting."
   } else if prints.has_a_try_left(print.showings) {
     return
   } else if print.showings.any(showing => showing.award is not :nothing) {
-    "“{print.title}” has already won an award, so it can't be entered again."
+    "{name} has already won an award, so it can't be entered again."
   } else {
-    "“{print.title}” has been shown twice, so it can't be entered again."
+    "{name} has been shown twice, so it can't be entered again."
   }
 
   fail calls.invalid(reason, field: "title")
+}
+
+// How a refusal names the print that a typed title means.
+fn name_for(print: Print, typed: Title) -> Text {
+  if prints.title_key(typed) == prints.title_key(print.title) { return "“{print.title}”" }
+  "“{typed}” (now “{print.title}”)"
 }
 
 // Returns the title as it's saved.
@@ -119,14 +126,14 @@ pub fn State.correct_title(
   @check_is_not_with_judge(print, max(day, earliest_date(now)))
   title = prints.tidy(change.over(print.title))
   check_can_be_seen(title)
-  namesakes = @titled(who.id, title)
 
   // A print can keep a title that an earlier build let it share.
-  if namesakes.first() is some((_, other)) and not namesakes.any(row => row.0 == id) {
-    fail calls.invalid("You already have a print called “{other.title}”.", field: "title")
+  if not print.goes_by(prints.title_key(title))
+      and @titled(who.id, title).first() is some((_, other)) {
+    fail calls.invalid("You already have a print called {name_for(other, title)}.", field: "title")
   }
 
-  @prints.put(id, Print { ..print, title })
+  @prints.put(id, print.retitled(title))
   title
 }
 

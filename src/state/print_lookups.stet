@@ -42,18 +42,27 @@ spec fn State.rows_shown_in(self, meeting_id: Str) -> [(Text, Print)] {
   @prints.entries().filter(((_, print)) => print.showings.any(it => it.meeting_id == meeting_id))
 }
 
-// There's more than one only if an earlier build told their titles apart.
+// Those that have this title, or have kept it. There's more than one only if an earlier build told
+// their titles apart.
 fn State.titled(self, member_id: Str, title: Title) -> List<(Text, Print)> {
   claim identical(result[..], @rows_titled(member_id, title))
 
   key = prints.title_key(title)
-  rows = @made_by(member_id).filter(((_, print)) => prints.title_key(print.title) == key)
+  rows = @made_by(member_id).filter(((_, print)) => print.goes_by(key))
   proof same_rows(rows, @prints.entries(), print => print.is_titled(member_id, title))
   rows
 }
 
 spec fn State.rows_titled(self, member_id: Str, title: Title) -> [(Text, Print)] {
   @prints.entries().filter(((_, print)) => print.is_titled(member_id, title))
+}
+
+// Whether an earlier build gave another of its maker's prints a title that this one goes by.
+fn State.shares_a_title(self, id: Str, print: Print) -> Bool {
+  keys = print.title_keys()
+  @made_by(print.maker_id).any(((other_id, other)) => {
+    other_id != id and other.title_keys().any(key => keys.has(key))
+  })
 }
 
 // Every result that a member has had. Claims may use this, and code can't.
@@ -106,7 +115,7 @@ proof fn same_rows(found: [(Text, Print)], all: [(Text, Print)], is_wanted: fn(P
 // A maker knows all of their own prints, so they can count those that have a title.
 proof fn same_title_count(db: State, who: Viewer, own: [(Text, Print)], title: Title) {
   require is_permutation(own, db.rows_known_to(who, who.id))
-  claim own.map(((_, it)) => it).count(it => prints.title_key(it.title) == prints.title_key(title))
+  claim own.map(((_, it)) => it).count(it => it.goes_by(prints.title_key(title)))
     == db.rows_titled(who.id, title).size
 }
 

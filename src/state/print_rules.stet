@@ -24,6 +24,10 @@ fn check_print_rules(before: State, after: State, edit tx: saved_state.Tx) {
     tx.keeps_rule("no title changes while the judge may have it", not_with_judge)
   proved require kept_not_with_judge
 
+  remembered = after.prints.all_changes(before.prints, (_, was, now) => keeps_its_titles(was, now))
+  kept_remembered = tx.keeps_rule("a print that has been shown keeps its old titles", remembered)
+  proved require kept_remembered
+
   // A second row would start with no past, and so give a picture two more tries.
   no_twin =
     after.prints.all_changes(before.prints, (_, was, now) => has_a_new_title(before, was, now))
@@ -150,9 +154,16 @@ fn State.is_at_home(self, print: Print?, day: Date) -> Bool {
   @stage_of(id) != :judging and not @is_overdue(id, day)
 }
 
+fn keeps_its_titles(old_print: Print?, new_print: Print?) -> Bool {
+  now = new_print else return true
+  was = old_print else return now.old_titles.is_empty()
+  if now.title == was.title or was.showings.is_empty() { return now.old_titles == was.old_titles }
+  now.old_titles == was.old_titles + [was.title]
+}
+
 fn gains_a_title(old_print: Print?, now: Print) -> Bool {
   was = old_print else return true
-  was.title != now.title and prints.title_key(was.title) != prints.title_key(now.title)
+  was.title != now.title and not was.goes_by(prints.title_key(now.title))
 }
 
 fn has_a_new_title(before: State, old_print: Print?, new_print: Print?) -> Bool {

@@ -27,6 +27,7 @@ spec fn State.may_know_marks(self, user: User, meeting_id: Str) -> Bool {
 spec fn State.differ_in_secret(self, user: User, one: Print, other: Print) -> Bool {
   is_anonymous = one.entry is not none and one.maker_id != user.id and other.maker_id != user.id
   one.title == other.title
+    and one.old_titles == other.old_titles
     and (is_anonymous or one.maker_id == other.maker_id)
     and match (one.entry, other.entry) {
       (some(a), some(b)) => a.meeting_id == b.meeting_id
