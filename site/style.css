@@ -77,6 +77,7 @@ cite { font-family: var(--font-heading); overflow-wrap: anywhere }
 .tone-3 { --tone: #664653 }
 .mount cite { font-size: 1.1rem; line-height: 1.25 }
 .caption { display: flex; align-items: center; justify-content: space-between; gap: 0.5rem; font-size: 0.9rem }
+.correct-button { justify-self: start; margin: -0.375rem -0.5rem 0 }
 .entry-panel { display: grid; gap: 1.25rem; margin-top: 0.25rem }
 .entry-panel .columns { column-gap: 3rem }
 .entry-panel .stack { --gap: 0.5rem }
@@ -161,6 +162,7 @@ cite { font-family: var(--font-heading); overflow-wrap: anywhere }
 /* The dates sort by a number, which the table would otherwise align as one. */
 .outings .numeric { padding-inline-end: 0; text-align: start }
 .outings .numeric .table-sort { flex-direction: row }
+.outings cite + button { margin-inline-start: 0.25rem; vertical-align: middle }
 .standings td { padding-block: 0.5rem }
 .standings-search { max-width: 16rem }
 .who { display: inline-flex; align-items: center; gap: 0.625rem }

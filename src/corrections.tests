@@ -1,7 +1,8 @@
 // Members correct the titles of their prints.
 import calls { Edit }
 import tasks
-import server/scenarios { kill, start, wait }
+import test_tabs { BrowserTab, css }
+import server/scenarios { becomes_true, kill, start, wait }
 import ./club { Club, in_2027, new_club, Someone }
 import ./entries { Title }
 import ./main { play, play_in }
@@ -257,5 +258,108 @@ test "a correction that races the start of the judging is on the sheet, or is re
       expect seen == ["", "Stilt"] or seen == [being_judged, "Avocet"]
       expect club.jo.send(Server.judging.wall(march))[0].title == seen[1]
     })
+  })
+}
+
+// ## The page
+
+fn send_correction(tab: BrowserTab, title: Str) {
+  tab.type("Its title", title)
+  tab.click("Save")
+}
+
+test "a member corrects a title from My prints, where nobody else is offered that" with test_tabs {
+  play(() => {
+    club = new_club()
+    (march, _) = after_march(club)
+    tab = club.ann.client.open_tab("/")
+    tab.click("My prints")
+    tab.click("Correct the title of Herron")
+    expect tab.value("Its title") == "Herron"
+    for unfit in ["  ", "W".repeat(81)] {
+      send_correction(tab, unfit)
+      expect tab.is_visible("Save") and titles_on_page(club.ann, club.ann) == ["Herron", "Fgo"]
+    }
+
+    expect tab.has_text(css("dialog"), "Enter a title of up to 80 characters.")
+    send_correction(tab, "fgo")
+    expect tab.has_text(css("dialog"), "You already have a print called “Fgo”.")
+    send_correction(tab, "W".repeat(80))
+    expect tab.texts(css("td cite")) == ["W".repeat(80), "Fgo"]
+    tab.click("Correct the title of {"W".repeat(80)}")
+    send_correction(tab, "  Grey   Heron ")
+    expect tab.texts(css("td cite")) == ["Grey Heron", "Fgo"] and not tab.is_visible("Save")
+    expect tab.texts(css(".remark")) == ["Sharp."]
+    expect club.jo.client.open_tab("/meetings/{march}").texts(css("#winners .gold cite"))
+      == ["Grey Heron"]
+    for other in [copy club.bo, copy club.sue] {
+      expect other.client.open_tab("/members/{club.ann.id}").count(css("td button")) == 0
+    }
+  })
+}
+
+test "a member corrects a title from among their entries, until the date is over" with test_tabs {
+  play(() => {
+    club = new_club()
+    tonight = club.plan_on(in_2027(3, 1), club.jo)
+    club.ann.enter(tonight, ["Wrn", "Fox"])
+    wait(14h + 50m)
+    tab = club.ann.client.open_tab("/meetings/{tonight}")
+    tab.click("Correct the title of Wrn")
+    tab.set_network(each(:ok, :lost_reply(1)))
+    send_correction(tab, "Avocet")
+    wait(45s)
+    expect not tab.is_visible("Save") and tab.texts(css("#own-entries cite")) == ["Avocet", "Fox"]
+    expect tab.texts(css(".titles cite")) == ["Avocet", "Fox"]
+    expect tab.has_text(css("#places-left"), "room for 1 more print.")
+
+    tab.click("Correct the title of Fox")
+    wait(10m)
+    send_correction(tab, "Vixen")
+    expect tab.has_text(css("dialog"), "You can correct it once that meeting has closed.")
+    tab.click("Cancel")
+    tab.reload()
+    expect tab.texts(css("#own-entries cite")) == ["Avocet", "Fox"]
+    expect not tab.is_visible("Correct the title of Fox")
+  })
+}
+
+test "a screen from before the judging says when the title can be corrected" with test_tabs {
+  play(() => {
+    club = new_club()
+    march = club.plan(3, club.jo)
+    club.ann.enter(march, ["Avocet"])
+    tab = club.ann.client.open_tab(each("/", "/meetings/{march}"))
+    tab.click("Correct the title of Avocet")
+    tab.set_network(:offline)
+    club.sue.start_on_paper(march)
+    send_correction(tab, "Stilt")
+    tab.set_network(:ok)
+    expect becomes_true(30s, () => tab.screen().contains(being_judged))
+    wait(2s)
+    expect tab.screen().contains(being_judged)
+    expect club.sue.send(Server.paper.sheet(march)).prints[0].title == "Avocet"
+  })
+}
+
+test "a correction is refused if the title has changed since the screen showed it" with test_tabs {
+  has_heard = each(false, true)
+  play(() => {
+    club = new_club()
+    _ = after_march(club)
+    stale = Server.entries.correct_title(club.ann.print_id("Herron"), Edit.of("Herron", "Egret"))
+    tab = club.ann.client.open_tab("/members/{club.ann.id}")
+    tab.click("Correct the title of Herron")
+    tab.type("Its title", "Egret")
+    if not has_heard { tab.set_network(:offline) }
+    expect club.ann.correct("Herron", "Heron") == ""
+    wait(10s)
+    expect tab.texts(css("td cite"))[0] == if has_heard { "Heron" } else { "Herron" }
+    tab.click("Save")
+    tab.set_network(:ok)
+    wait(45s)
+    expect tab.has_text(css("dialog"), "Heron") and tab.value("Its title") == "Egret"
+    expect club.ann.refusal(stale) != ""
+    expect titles_on_page(club.ann, club.ann) == ["Heron", "Fgo"]
   })
 }

@@ -3,6 +3,7 @@ import icons { Icon }
 import ../../src/entries { OwnPrint }
 import ../../src/meetings { Heading, Summary }
 import ./mount { Mount }
+import ./title_dialog { TitleDialog }
 
 pub view EntryPanel(meeting: Summary) {
   live own = Server.entries.mine(meeting.heading.id)
@@ -17,7 +18,7 @@ pub view EntryPanel(meeting: Summary) {
         </ul>
       }
       if meeting.heading.status is :overdue {
-        <p class="muted">"This meeting's date has passed, so its entries can't change."</p>
+        <p class="muted">"This meeting's date has passed, so its entries can't change. You can correct a title once it has closed."</p>
       } else if own.places_left == 0 {
         <p class="muted">"You've entered as many prints as this meeting allows."</p>
       } else {
@@ -31,6 +32,8 @@ pub view EntryPanel(meeting: Summary) {
 }
 
 view EnteredPrint(meeting: Heading, print: OwnPrint) {
+  var is_correcting = false
+
   <li tabindex="-1">
     <Mount title={print.title}/>
     <div class="caption">
@@ -48,6 +51,18 @@ view EnteredPrint(meeting: Heading, print: OwnPrint) {
       }
     </div>
     <KnownToJudge print={print}/>
+    if meeting.status is :open {
+      <button
+        class="ghost small correct-button"
+        aria-label="Correct the title of {print.title}"
+        on.click={@is_correcting = true}
+      >
+        <Icon name={icons.pencil}/> "Correct the title"
+      </button>
+    }
+    if @is_correcting {
+      <TitleDialog print_id={print.id} title={print.title} on.close={@is_correcting = false}/>
+    }
   </li>
 }
 

@@ -1,4 +1,5 @@
 // One member's progress, promotions and prints.
+import icons { Icon }
 import locale
 import extra/data_table
 import ../../src/account
@@ -8,6 +9,7 @@ import ./layout { Shell }
 import ./mount { AwardLabel }
 import ./progress { ProgressCard }
 import ./starting_grade { StartingGradeDialog }
+import ./title_dialog { TitleDialog }
 
 view MemberScreen(id: Text) at "/members/{id}" in Shell {
   live record = await Server.careers.of_member(id)
@@ -65,6 +67,9 @@ view Outings(outings: List<Outing>) {
   ]
   live table = data_table.table(outings, outing => outing.id, @columns, is_paged: false)
 
+  // The dialog is outside the table, which draws only the rows that are in view.
+  var correcting: Text? = none
+
   <data_table.Table
     table={@table}
     label="Prints shown"
@@ -75,6 +80,15 @@ view Outings(outings: List<Outing>) {
       match field {
         "title" => <div>
           <cite>{outing.title}</cite>
+          if outing.print_id is not none {
+            <button
+              class="ghost small icon"
+              aria-label="Correct the title of {outing.title}"
+              on.click={@correcting = outing.print_id}
+            >
+              <Icon name={icons.pencil}/>
+            </button>
+          }
           if not outing.remark.is_blank() { <q class="remark">{outing.remark}</q> }
         </div>
         "meeting_order" => <a href="/meetings/{outing.meeting_id}">{locale.date(outing.date)}</a>
@@ -85,6 +99,9 @@ view Outings(outings: List<Outing>) {
       }
     }
   </data_table.Table>
+  if @correcting is some(id) and outings.first_where(it => it.print_id == id) is some(chosen) {
+    <TitleDialog print_id={id} title={chosen.title} on.close={@correcting = none}/>
+  }
 }
 
 view Worth(outing: Outing) {
