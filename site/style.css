@@ -125,6 +125,8 @@ cite { font-family: var(--font-heading); overflow-wrap: anywhere }
 .print-table cite { margin-inline-end: 0.5rem; font-size: 1.05rem }
 .print-table .marks { margin: 0 }
 .print-table .marks > button { padding-inline: 0.625rem }
+.print-table .changed { margin-inline-start: 0.5rem }
+.print-table tr:has(.changed) { --row-background: rgb(217 165 33 / 0.14) }
 .boxes { display: flex; justify-content: end; gap: 0.25rem 1rem }
 .box { display: inline-flex; align-items: center; gap: 0.375rem; white-space: nowrap }
 .box::before { content: ""; width: 1.25rem; height: 1.25rem; border: 1px solid currentColor }

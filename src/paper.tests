@@ -2,7 +2,7 @@ import calls { Edit }
 import tasks
 import test_tabs { BrowserTab, css }
 import server/scenarios { kill, start, wait }
-import ../share/awards { Award }
+import ../share/awards { Award, Mark }
 import ./club { Club, in_2027, new_club, Someone, someone }
 import ./judging
 import ./main { play }
@@ -359,6 +359,73 @@ test "a checker isn't taken to have read a mark that changed on their screen" wi
     expect club.sue.refusal(Server.night.close(club.seen(march))) == not_checked
     tab.click("Confirm the marks")
     expect club.sue.refusal(Server.night.close(club.seen(march))) == ""
+  })
+}
+
+// The numbers of the rows that a checker's screen points out.
+fn pointed_out(tab: BrowserTab) -> List<Text> { tab.texts(css("tr:has(.changed) td b")) }
+
+fn is_checked(club: Club, march: Str) -> Bool {
+  club.sue.send(Server.meetings.one(march)).copying?.is_checked == true
+}
+
+// Returns the meeting's id, and Bo's screen, which has been open since before he could see a mark.
+fn bo_checking(club: Club) -> (Text, BrowserTab) {
+  march = march_on_paper(club)
+  tab = club.bo.client.open_tab("/meetings/{march}")
+  copy_marks(club, march)
+  wait(10s)
+  expect club.sue.name_checker(march, club.bo) == ""
+  wait(10s)
+  (march, tab)
+}
+
+test "a checker's screen points out the numbers whose marks changed, and no other" with test_tabs {
+  has_heard = each(true, false)
+  play(() => {
+    club = new_club()
+    (march, tab) = bo_checking(club)
+    expect pointed_out(tab).is_empty() and tab.count(css("#changed")) == 0
+    if not has_heard { tab.set_network(:offline) }
+    club.sue.mark_all(march, [("Wren", :gold), ("Fog", :silver), ("Owl", :gold)])
+    wait(10s)
+    tab.click("Confirm the marks")
+    tab.set_network(:ok)
+    wait(30s)
+    expect not is_checked(club, march) and pointed_out(tab) == ["2", "5"]
+    expect tab.texts(css("#changed"))
+      == ["The marks of numbers 2 and 5 have changed. Compare them with the paper again."]
+    tab.click("Confirm the marks")
+    expect is_checked(club, march) and pointed_out(tab).is_empty()
+
+    club.sue.mark(march, "Barn", :silver)
+    wait(10s)
+    expect pointed_out(tab) == ["1"]
+    expect tab.texts(css("#changed"))
+      == ["The mark of number 1 has changed. Compare it with the paper again."]
+  })
+}
+
+test "a mark that's changed back is still pointed out, and so is all of a new sheet"
+    with test_tabs {
+  play(() => {
+    club = new_club()
+    (march, tab) = bo_checking(club)
+    for given in [Mark.silver, Mark.gold] {
+      club.sue.mark(march, "Owl", given)
+      wait(10s)
+      expect pointed_out(tab) == ["3"]
+    }
+
+    tab.set_network(:offline)
+    club.sue.send(Server.night.reopen(club.seen(march)))
+    expect club.ann.correct("Fog", "Mist") == ""
+    club.sue.start_on_paper(march)
+    copy_marks(club, march)
+    expect club.sue.name_checker(march, club.bo) == ""
+    tab.set_network(:ok)
+    wait(1m)
+    expect tab.is_visible("Check Sheet 2") and pointed_out(tab) == ["1", "2", "3", "4", "5"]
   })
 }
 

@@ -1,5 +1,6 @@
 // A judging on paper, as those who have a part in it see it.
 import calls
+import locale
 import ../../src/meetings { Summary }
 import ../../src/paper { Copied }
 import ../../src/state { Hung }
@@ -52,9 +53,29 @@ view CheckerForm(meeting_id: Text, round: Int, is_full: Bool) {
 }
 
 pub view CheckingView(meeting: Summary, prints: List<Hung>) {
-  live decision = calls.deciding_on(as_copied(meeting, prints))
+  live copied = as_copied(meeting, prints)
+  live decision = calls.deciding_on(@copied)
   live is_checked = meeting.copying?.is_checked == true
   live is_full = prints.all(print => print.mark is not none)
+
+  // The marks as they were when this screen opened, or as they were last confirmed on it.
+  var compared = as_copied(meeting, prints)
+
+  // A number stays here if its mark is changed back, since they may have read the other one.
+  var changed = Set<Int>()
+
+  task note_changes {
+    restart on @copied
+
+    for number in changed_numbers(@compared, @copied) { _ = @changed.add(number) }
+  }
+
+  fn confirm() {
+    sent = copy @copied
+    await Server.paper.confirm(@decision.seen)
+    @compared = sent
+    @changed = Set.of(changed_numbers(sent, @copied))
+  }
 
   <section>
     <hgroup>
@@ -63,7 +84,10 @@ pub view CheckingView(meeting: Summary, prints: List<Hung>) {
         "Make sure that the judge's paper is headed “{sheet_name(prints)}”, and compare every row with it."
       </p>
     </hgroup>
-    <PrintTable prints={prints} marks={:words}/>
+    <PrintTable prints={prints} marks={:words} changed={@changed}/>
+    if not @changed.is_empty() {
+      <p class="alert warning" id="changed" role="status">{changes_text(@changed)}</p>
+    }
     <aside class="desk" id="check" aria-label="Your check">
       <p role="status">
         if @is_checked {
@@ -77,12 +101,31 @@ pub view CheckingView(meeting: Summary, prints: List<Hung>) {
       <button
         class="primary"
         disabled={@is_checked or not @is_full}
-        on.click={await Server.paper.confirm(@decision.seen)}
+        on.click={await confirm()}
       >
         "Confirm the marks"
       </button>
     </aside>
   </section>
+}
+
+// On another sheet, any number may be another print's.
+fn changed_numbers(was: Copied, now: Copied) -> List<Int> {
+  var numbers = List<Int>()
+  for i, mark in now.marks {
+    if now.round != was.round or was.marks.get(i) != some(mark) { numbers.push(i + 1) }
+  }
+
+  numbers
+}
+
+fn changes_text(changed: Set<Int>) -> Text {
+  numbers = locale.list(changed.keys().sorted().map(number => "{number}"))
+  if changed.size == 1 {
+    "The mark of number {numbers} has changed. Compare it with the paper again."
+  } else {
+    "The marks of numbers {numbers} have changed. Compare them with the paper again."
+  }
 }
 
 // The round is that of the rows on the screen, which may be fetched later than the meeting is.

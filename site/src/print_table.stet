@@ -12,7 +12,8 @@ pub fn sheet_name(prints: [Hung]) -> Text {
   "Sheet {first.round + 1}"
 }
 
-pub view PrintTable(prints: List<Hung>, marks: MarkColumn) {
+// `changed` has the numbers to point out.
+pub view PrintTable(prints: List<Hung>, marks: MarkColumn, changed: Set<Int> = Set()) {
   live columns = [
     data_table.column("number", "No.", sortable: false),
     data_table.column("title", "Title", sortable: false, cell_class: "wrap"),
@@ -31,7 +32,10 @@ pub view PrintTable(prints: List<Hung>, marks: MarkColumn) {
           <cite>{print.title}</cite>
           if print.is_mine { <span class="badge primary">"Yours"</span> }
         }
-        else => <MarkCell print={print} marks={marks}/>
+        else => {
+          <MarkCell print={print} marks={marks}/>
+          if changed.has(print.number) { <span class="badge warning changed">"Changed"</span> }
+        }
       }
     }
   </data_table.Table>
