@@ -31,6 +31,7 @@ fn probe(club: Club, meeting_id: Str, title: entries.Title, outsiders: [TestClie
     _ = outsider.post_call(Server.planning.change(meeting_id, Edit.of(plan, stricter)))
     probe_grades(club, outsider)
     _ = outsider.post_call(Server.judging.remark(place, Edit.of("A guess.", "Another.")))
+    _ = outsider.post_call(Server.entries.correct_title(print_id, Edit.of(title, "Another")))
     _ = outsider.post_call(Server.entries.withdraw(meeting_id, print_id))
   }
 }
@@ -54,9 +55,12 @@ fn id_of_entry(club: Club, meeting_id: Str, title: entries.Title) -> Text {
   copy (entered.first_where(print => print.title == title) else panic("that isn't entered")).id
 }
 
+// On the way, they correct their print from that title and back to it.
 fn enter_and_withdraw(member: Someone, meeting_id: Str, title: entries.Title) {
   member.enter(meeting_id, [title])
   print_id = member.send(Server.entries.mine(meeting_id)).entered[0].id
+  _ = member.send(Server.entries.correct_title(print_id, Edit.of(title, "Another")))
+  _ = member.send(Server.entries.correct_title(print_id, Edit.of("Another", title)))
   member.send(Server.entries.withdraw(meeting_id, print_id))
 }
 
@@ -168,6 +172,31 @@ test "nothing from a print's first try says who is trying it again" {
       () => try_twice(club, club.bo, first, second, later),
     )
     club.sue.send(Server.planning.cancel(club.seen(later)))
+    probe_each_stage(club, cy, second, "Fog", outsiders)
+  })
+}
+
+// The maker shows a print that wins nothing, enters it again, and then corrects its title.
+fn correct_second_try(club: Club, maker: Someone, first_id: Str, second_id: Str) -> Reply {
+  maker.enter(first_id, ["Fgo"])
+  club.judge(first_id, club.jo, [("Fgo", :nothing)])
+  maker.enter(second_id, ["Fgo"])
+  print_id = id_of_entry(club, second_id, "Fgo")
+  maker.client.post_call(Server.entries.correct_title(print_id, Edit.of("Fgo", "Fog")))
+}
+
+test "correcting a second try doesn't say whose it is" {
+  set_time_limit(10m)
+  two_worlds.run(play, worlds => {
+    (club, cy) = (new_club(), someone("Cy"))
+    (first, second) = (club.plan_on(in_2027(3, 1), club.jo), club.plan_on(in_2027(3, 3), club.jo))
+    outsiders = [club.jo.client, club.sue.client, cy.client]
+    _ = worlds.secretly_either(
+      owner: club.ann.client,
+      outsiders: outsiders,
+      () => correct_second_try(club, club.ann, first, second),
+      () => correct_second_try(club, club.bo, first, second),
+    )
     probe_each_stage(club, cy, second, "Fog", outsiders)
   })
 }

@@ -18,7 +18,9 @@ pub view EntryPanel(meeting: Summary) {
         </ul>
       }
       if meeting.heading.status is :overdue {
-        <p class="muted">"This meeting's date has passed, so its entries can't change. You can correct a title once it has closed."</p>
+        <p class="muted">
+          "This meeting's date has passed, so its entries can't change. You can correct a title once it has closed."
+        </p>
       } else if own.places_left == 0 {
         <p class="muted">"You've entered as many prints as this meeting allows."</p>
       } else {

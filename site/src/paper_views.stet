@@ -98,11 +98,7 @@ pub view CheckingView(meeting: Summary, prints: List<Hung>) {
           "You can confirm once every print has a mark."
         }
       </p>
-      <button
-        class="primary"
-        disabled={@is_checked or not @is_full}
-        on.click={await confirm()}
-      >
+      <button class="primary" disabled={@is_checked or not @is_full} on.click={await confirm()}>
         "Confirm the marks"
       </button>
     </aside>
