@@ -140,11 +140,21 @@ pub fn State.own_prints(self, who: Viewer) -> List<(Text, Print)> {
       and identical(print, who.known(saved))
   }
 
+  prove every key: Text {
+    own.map(((_, it)) => it).count(it => it.goes_by(key)) == @rows_going_by(who.id, key).size
+  } by {
+    same_title_count(self, who, own, key)
+  }
+
   prove every (id, print) in own {
     if print.may_try_again(own.map(((_, it)) => it)) { @title_has_a_try(who.id, print.title) }
   } by {
-    same_title_count(self, who, own, print.title)
-    only_row_titled(self, id, who.id, print.title)
+    if @prints.row(id) is some(saved) {
+      prove saved.title == print.title and identical(saved.old_titles, print.old_titles)
+      prove every key: Text { saved.goes_by(key) == print.goes_by(key) }
+      prove @has_no_namesake(saved)
+      has_a_try_if_alone(self, id, saved, print.title)
+    }
   }
 
   own

@@ -103,5 +103,9 @@ export mutation correct_title(
   print_id: Text,
   title: Edit<Title>,
 ) -> Title {
+  claim if succeeds {
+    roles.is_member(user.role) and db.is_with_maker(print_id, user.id, zone.to_local(now).date)
+  }
+
   db.correct_title(viewer(user), now, today(now, zone), print_id, title)
 }

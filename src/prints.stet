@@ -42,31 +42,60 @@ pub fn titles_to_try_again(own: [Print]) -> Set<Text> {
     result.has(title) == any print in own { print.title == title and print.may_try_again(own) }
   }
 
-  keys = own.map(print => print.title_keys())
-  var uses = Map<Text, Int>(), titles = Set<Text>()
-  for done, its_keys in keys {
-    invariant every other: Text {
-      (uses.get(other) else 0) == own[..done].count(it => it.goes_by(other))
-    }
-
-    for key in its_keys { uses.get_or_insert(key, 0) += 1 }
-  }
-
+  uses = title_uses(own)
+  var titles = Set<Text>()
   for i, print in own {
     invariant every title: Text {
       titles.has(title) == any it in own[..i] { it.title == title and it.may_try_again(own) }
     }
 
-    if print.entry is not none or not has_a_try_left(print.showings) { continue }
-    if title_key(print.title) != "" and keys[i].all(key => uses.get(key) == 1) {
-      _ = titles.add(print.title)
-    }
+    may_try = print.entry is none
+      and has_a_try_left(print.showings)
+      and title_key(print.title) != ""
+      and print.is_only_one(uses)
+    prove may_try == print.may_try_again(own) by { unfold print.may_try_again(own) }
+    if may_try { _ = titles.add(print.title) }
   }
 
   titles
 }
 
+// How many of these prints go by each key.
+pub fn title_uses(own: [Print]) -> Map<Text, Int> {
+  claim every key: Text { (result.get(key) else 0) == own.count(it => it.goes_by(key)) }
+
+  var uses = Map<Text, Int>()
+  for done, keys in own.map(print => print.title_keys()) {
+    invariant every key: Text {
+      (uses.get(key) else 0) == own[..done].count(it => it.goes_by(key))
+    }
+
+    for key in keys {
+      invariant every other: Text {
+        is_counted = keys.has(other) and not _rest.has(other)
+        (uses.get(other) else 0)
+          == own[..done].count(it => it.goes_by(other)) + (if is_counted { 1 } else { 0 })
+      }
+
+      uses.get_or_insert(key, 0) += 1
+    }
+  }
+
+  uses
+}
+
+// Whether no other print goes by any of its titles.
+pub fn Print.is_only_one(self, uses: Map<Text, Int>) -> Bool {
+  claim result == every key: Text {
+    if @goes_by(key) { uses.get(key) == 1 }
+  }
+
+  @title_keys().keys().all(key => uses.get(key) == 1)
+}
+
 pub spec fn Print.may_try_again(self, own: [Print]) -> Bool {
+  opaque
+
   @entry is none and has_a_try_left(@showings) and title_key(@title) != "" and every key: Text {
     if @goes_by(key) { own.count(it => it.goes_by(key)) == 1 }
   }
@@ -89,8 +118,8 @@ pub spec fn Print.is_titled(self, maker_id: Str, title: Title) -> Bool {
 }
 
 // Whether its title has this key, or one of its old titles has.
-pub fn Print.goes_by(self, key: Str) -> Bool {
-  title_key(@title) == key or @old_titles.any(it => title_key(it) == key)
+pub spec fn Print.goes_by(self, key: Str) -> Bool {
+  title_key(@title) == key or any it in @old_titles { title_key(it) == key }
 }
 
 pub fn Print.title_keys(self) -> Set<Text> {

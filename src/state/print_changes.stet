@@ -37,27 +37,58 @@ pub fn State.enter(edit self, edit tx: saved_state.Tx, meeting_id: Str, title: T
     fail calls.forbidden("You're booked to judge this meeting, so you can't enter it.")
   }
 
+  found = @print_to_enter(tx.user_id, meeting_id, title)
+  if @entries_by(tx.user_id, meeting_id) >= meeting.prints_each {
+    fail calls.invalid("You've entered as many prints as this meeting allows.")
+  }
+
+  entry = Entry { meeting_id }
+  match found {
+    some((id, print)) => @prints.put(id, Print { ..print, entry })
+    none => @prints.insert(tx.new_id(), Print { maker_id: tx.user_id, title, entry })
+  }
+}
+
+// The print that has this title and a try left, or none if the title is a new one.
+fn State.print_to_enter(self, member_id: Str, meeting_id: Str, title: Title) -> (Text, Print)? {
+  claim succeeds == @title_has_a_try(member_id, title)
+  claim if succeeds {
+    (result is none) == @rows_titled(member_id, title).is_empty()
+  }
+
+  claim if succeeds and result is some((id, print)) {
+    identical(@prints.row(id), some(print))
+      and print.is_titled(member_id, title)
+      and print.entry is none
+      and prints.has_a_try_left(print.showings)
+      and every other: Text {
+        if @prints.row(other) is some(it) and it.is_titled(member_id, title) { other == id }
+      }
+  }
+
   check_can_be_seen(title)
-  found = @titled(tx.user_id, title)
-  if found.first() is some((_, print)) { check_can_try_again(print, title, meeting_id) }
+  found = @titled(member_id, title)
+  (id, print) = try found.first()
+  prove identical(@prints.row(id), some(print)) and print.is_titled(member_id, title)
+  check_can_try_again(print, title, meeting_id)
 
   // Each of them has had a try, or is having one.
-  if found.first() is some((id, print)) and @shares_a_title(id, print) {
+  if not @is_only_one(print) {
     fail calls.invalid(
       "“{title}” has had its two tries, so it can't be entered again.",
       field: "title",
     )
   }
 
-  if @entries_by(tx.user_id, meeting_id) >= meeting.prints_each {
-    fail calls.invalid("You've entered as many prints as this meeting allows.")
+  proof has_a_try_if_alone(self, id, print, title)
+  prove @rows_titled(member_id, title).size == 1
+  prove every other: Text {
+    if @prints.row(other) is some(it) and it.is_titled(member_id, title) { other == id }
+  } by {
+    only_row_titled(self, other, member_id, title)
   }
 
-  entry = Entry { meeting_id }
-  match found.first() {
-    some((id, print)) => @prints.put(id, Print { ..print, entry })
-    none => @prints.insert(tx.new_id(), Print { maker_id: tx.user_id, title, entry })
-  }
+  (id, print)
 }
 
 spec fn State.takes_entry(self, member_id: Str, meeting_id: Str, title: Title) -> Bool {
@@ -75,6 +106,7 @@ pub spec fn State.title_has_a_try(self, member_id: Str, title: Title) -> Bool {
   prints.title_key(title) != "" and @rows_titled(member_id, title).size <= 1 and every id: Text {
     if @prints.row(id) is some(print) and print.is_titled(member_id, title) {
       print.entry is none
+        and @has_no_namesake(print)
         and print.showings.size < 2
         and every it in print.showings { it.award is :nothing }
     }
@@ -122,19 +154,89 @@ pub fn State.correct_title(
   id: Str,
   change: calls.Edit<Title>,
 ) -> Title {
+  // The rules would all hold if every correction were refused, so this says when one is accepted.
+  claim succeeds
+    == ((old @prints).row(id) is some(was)
+      and who.is_member
+      and (old self).is_with_maker(id, who.id, max(day, earliest_date(now)))
+      and change.over(was.title) returns typed
+      and (old self).is_free_for(was, prints.tidy(typed)))
+
+  claim if succeeds {
+    (old @prints).row(id) is some(was)
+      and change.over(was.title) returns typed
+      and result == prints.tidy(typed)
+      and @prints.row(id) is some(it)
+      and it == Print { ..was, title: result, old_titles: it.old_titles }
+  }
+
+  claim @prints.differs_only_at(old @prints, id)
+
+  // These are the harms: that a score would change, or a picture get another try.
+  claim identical(self, State { ..old self, prints: @prints })
+  claim every member_id: Text {
+    identical(@results_of(member_id), (old self).results_of(member_id))
+  }
+
+  claim every title: Title {
+    if (old self).has_had_its_tries(who.id, title) { not @title_has_a_try(who.id, title) }
+  }
+
   print = @print_to_correct(who, id)
   @check_is_not_with_judge(print, max(day, earliest_date(now)))
   title = prints.tidy(change.over(print.title))
   check_can_be_seen(title)
 
   // A print can keep a title that an earlier build let it share.
-  if not print.goes_by(prints.title_key(title))
+  if not print.title_keys().has(prints.title_key(title))
       and @titled(who.id, title).first() is some((_, other)) {
     fail calls.invalid("You already have a print called {name_for(other, title)}.", field: "title")
   }
 
+  spec earlier = @prints.entries()
   @prints.put(id, print.retitled(title))
+  spec later = @prints.entries()
+  prove earlier.size == later.size
+  prove every i in 0..later.size { earlier[i].0 == later[i].0 }
+  prove every member_id: Text {
+    identical(@results_of(member_id), (old self).results_of(member_id))
+  } by {
+    same_showings(earlier, later, member_id)
+  }
+
+  prove every other: Title {
+    if (old self).has_had_its_tries(who.id, other) { @has_had_its_tries(who.id, other) }
+  }
+
+  prove every other: Title {
+    if @has_had_its_tries(who.id, other) { not @title_has_a_try(who.id, other) }
+  } by {
+    has_no_try_left(self, who.id, other)
+  }
+
   title
+}
+
+// Whether the print is theirs, and isn't waiting in a meeting that's being judged or is past.
+pub spec fn State.is_with_maker(self, id: Str, member_id: Str, day: Date) -> Bool {
+  @prints.row(id) is some(print)
+    and print.maker_id == member_id
+    and if print.entry is some(entry) and @meetings.row(entry.meeting_id) is some(meeting) {
+      meeting.stage is not :judging and (meeting.stage is :closed or meeting.date >= day)
+    }
+}
+
+spec fn State.is_free_for(self, print: Print, title: Title) -> Bool {
+  prints.title_key(title) != ""
+    and (print.is_titled(print.maker_id, title) or @rows_titled(print.maker_id, title).is_empty())
+}
+
+spec fn State.has_had_its_tries(self, member_id: Str, title: Title) -> Bool {
+  any id: Text {
+    @prints.row(id) is some(print)
+      and print.is_titled(member_id, title)
+      and (print.showings.size == 2 or any it in print.showings { it.award is :gold | :silver })
+  }
 }
 
 // The judge may have its title on paper.

@@ -163,7 +163,7 @@ fn keeps_its_titles(old_print: Print?, new_print: Print?) -> Bool {
 
 fn gains_a_title(old_print: Print?, now: Print) -> Bool {
   was = old_print else return true
-  was.title != now.title and not was.goes_by(prints.title_key(now.title))
+  was.title != now.title and not was.title_keys().has(prints.title_key(now.title))
 }
 
 fn has_a_new_title(before: State, old_print: Print?, new_print: Print?) -> Bool {

@@ -174,6 +174,33 @@ pub fn confirming_keeps_secrets(
   proof_only(identical(real, other))
 }
 
+pub fn correcting_keeps_secrets(
+  db: State,
+  user: User,
+  swap: Swap,
+  now: Now,
+  zone: ServerZone,
+  print_id: Text,
+  title: calls.Edit<Title>,
+) -> ProofOnly<Bool> fails nothing {
+  proved require db.hides(user, swap)
+  claim result
+
+  var club = copy db, twin = db.twin(user, swap)
+  prove every key: Text {
+    db.first_title_by(user.id, key) == twin.first_title_by(user.id, key)
+  } by {
+    same_first_title(db, twin, user, key)
+  }
+
+  // allow(lost-edit): only the reply is compared.
+  real = outcome(() => entries.correct_title(user, edit club, now, zone, print_id, title))
+
+  // allow(lost-edit): only the reply is compared.
+  other = outcome(() => entries.correct_title(user, edit twin, now, zone, print_id, title))
+  proof_only(identical(real, other))
+}
+
 // The sheet is handed around, so whoever prints it, it keeps what's secret from any reader at all.
 pub fn sheet_keeps_secrets(
   db: State,

@@ -106,6 +106,22 @@ proof fn same_known_prints(db: State, twin: State, user: User, member_id: Str) {
   )
 }
 
+spec fn State.first_title_by(self, member_id: Str, key: Str) -> Title? {
+  @rows_going_by(member_id, key).first()?.1.title
+}
+
+proof fn same_first_title(db: State, twin: State, user: User, key: Str) {
+  require db.looks_like(twin, user)
+  claim db.first_title_by(user.id, key) == twin.first_title_by(user.id, key)
+
+  same_view(
+    db.prints.entries(),
+    twin.prints.entries(),
+    print => print.maker_id == user.id and print.goes_by(key),
+    (_, print) => Text(print.title),
+  )
+}
+
 proof fn same_awards(db: State, twin: State, user: User, member_id: Str) {
   require db.looks_like(twin, user)
   claim identical(awards_in(db.results_of(member_id)), awards_in(twin.results_of(member_id)))
