@@ -17,7 +17,8 @@ fn check_print_rules(before: State, after: State, edit tx: saved_state.Tx) {
   proved require kept_by_its_maker
 
   not_with_judge = after.prints.all_changes(before.prints, (_, was, now) => {
-    not is_retitled(was, now) or (before.is_at_home(was, day) and after.is_at_home(now, day))
+    not is_retitled(was, now)
+      or (before.is_correctable(was, day) and after.is_correctable(now, day))
   })
 
   kept_not_with_judge =
@@ -149,7 +150,7 @@ fn is_corrected_by_maker(user_id: Str, role: Int, old_print: Print?, new_print: 
 }
 
 // Whether the print is in no meeting that's being judged, or whose date is over.
-fn State.is_at_home(self, print: Print?, day: Date) -> Bool {
+fn State.is_correctable(self, print: Print?, day: Date) -> Bool {
   id = meeting_in(print) else return true
   @stage_of(id) != :judging and not @is_overdue(id, day)
 }
