@@ -42,7 +42,9 @@ pub fn titles_to_try_again(own: [Print]) -> Set<Text> {
     result.has(title) == any print in own { print.title == title and print.may_try_again(own) }
   }
 
-  uses = title_uses(own)
+  // Keys are slow to work out, so a title's is only done again if one of the print's is blank.
+  keys = own.map(print => print.title_keys())
+  uses = title_uses(own, keys)
   var titles = Set<Text>()
   for i, print in own {
     invariant every title: Text {
@@ -51,8 +53,8 @@ pub fn titles_to_try_again(own: [Print]) -> Set<Text> {
 
     may_try = print.entry is none
       and has_a_try_left(print.showings)
-      and title_key(print.title) != ""
-      and print.is_only_one(uses)
+      and (not keys[i].has("") or title_key(print.title) != "")
+      and print.is_only_one(keys[i], uses)
     prove may_try == print.may_try_again(own) by { unfold print.may_try_again(own) }
     if may_try { _ = titles.add(print.title) }
   }
@@ -61,11 +63,12 @@ pub fn titles_to_try_again(own: [Print]) -> Set<Text> {
 }
 
 // How many of these prints go by each key.
-pub fn title_uses(own: [Print]) -> Map<Text, Int> {
+pub fn title_uses(own: [Print], own_keys: [Set<Text>]) -> Map<Text, Int> {
+  proved require own_keys.size == own.size and every i, it in own { it.has_keys(own_keys[i]) }
   claim every key: Text { (result.get(key) else 0) == own.count(it => it.goes_by(key)) }
 
   var uses = Map<Text, Int>()
-  for done, keys in own.map(print => print.title_keys()) {
+  for done, keys in own_keys {
     invariant every key: Text {
       (uses.get(key) else 0) == own[..done].count(it => it.goes_by(key))
     }
@@ -85,12 +88,13 @@ pub fn title_uses(own: [Print]) -> Map<Text, Int> {
 }
 
 // Whether no other print goes by any of its titles.
-pub fn Print.is_only_one(self, uses: Map<Text, Int>) -> Bool {
+pub fn Print.is_only_one(self, keys: Set<Text>, uses: Map<Text, Int>) -> Bool {
+  proved require @has_keys(keys)
   claim result == every key: Text {
     if @goes_by(key) { uses.get(key) == 1 }
   }
 
-  @title_keys().keys().all(key => uses.get(key) == 1)
+  keys.keys().all(key => uses.get(key) == 1)
 }
 
 pub spec fn Print.may_try_again(self, own: [Print]) -> Bool {
@@ -122,8 +126,12 @@ pub spec fn Print.goes_by(self, key: Str) -> Bool {
   title_key(@title) == key or any it in @old_titles { title_key(it) == key }
 }
 
+pub spec fn Print.has_keys(self, keys: Set<Text>) -> Bool {
+  every key: Text { keys.has(key) == @goes_by(key) }
+}
+
 pub fn Print.title_keys(self) -> Set<Text> {
-  claim every key: Text { result.has(key) == @goes_by(key) }
+  claim @has_keys(result)
 
   var keys = Set.of(@old_titles.map(it => title_key(it)))
   _ = keys.add(title_key(@title))

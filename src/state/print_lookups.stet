@@ -70,7 +70,7 @@ fn State.is_only_one(self, print: Print) -> Bool {
     own.count(it => it.goes_by(key)) == @rows_going_by(print.maker_id, key).size
   }
 
-  print.is_only_one(prints.title_uses(own))
+  print.is_only_one(print.title_keys(), prints.title_uses(own, own.map(it => it.title_keys())))
 }
 
 spec fn State.has_no_namesake(self, print: Print) -> Bool {
