@@ -15,7 +15,7 @@ Open http://127.0.0.1:8081 and sign in with those, as the club's secretary. It n
    - On screen, close the meeting when the judge has marked every print.
    - On paper, print the sheet for the judge. Whoever started the judging copies in its marks, and names another member to check them. Once they've confirmed, any secretary can close the meeting.
 
-Any secretary can demote or disable any other.
+A member can correct a title of their own, from **My prints** or from among their entries. Any secretary can demote or disable any other.
 
 ## Limits
 
@@ -23,6 +23,8 @@ Any secretary can demote or disable any other.
 - **A closed meeting's date never changes.** If an earlier release closed one under a date that's still to come, it's listed after meetings that have closed since, and is the latest results until one closes under that date or a later one.
 - **A judge may remember a second try.** Its maker is hidden again in old results, but it may go before the judge who was told their name after the first.
 - **The app goes by titles, accounts and guests' names.** It can't tell that a picture has come back under a new title. One person under two names, or with two accounts, counts as two judges.
+- **A print that has been shown keeps its old titles,** even one that it was given by mistake, so its maker can't use those for another picture. NOTES.md asks whether the club wants that.
+- **A correction can be any title.** The app can't tell a mended slip from a different picture's name, and shows nobody what a print used to be called.
 - **A guest can't become an account.** Someone who judges as a guest, and with an account under another name, counts as two judges.
 - **The app never sees the paper.** It knows only that the checker confirmed the copy, so keep the sheet. If the copier can't finish, the entries have to be reopened and the marks copied again, from a sheet whose numbers may be out of date.
 - **How many prints have a mark isn't secret.** Someone who watches that count can tell how many got no award from one press, and if that's all of them, that nothing has won.
@@ -36,6 +38,7 @@ The proofs take Stet's word for how its store and sign-in work, and say nothing 
 
 **Proved for every mutation,** including any that's added later (`State.rules`). No change may skip these proofs.
 - Only a print's maker enters or withdraws it, and only before the judging, unless its meeting is canceled. Marks and remarks are only given during the judging, and on screen only by the meeting's judge. Reopening the entries wipes them all.
+- Only its maker changes a print's title, while they're a member, and never while it's entered in a meeting that's being judged or is past. That leaves the print's results and its entry as they were.
 - On paper, only the secretary who started the judging puts in marks or names a checker, and only while they're a secretary. Nobody gives a remark. The choice of screen or paper stands until a reopening, which wipes the copier, the checker and the check.
 - A meeting on paper closes only with the marks that it had when its checker confirmed them. Only the checker confirms, while they're a member and every print has a mark. Any change to a mark undoes that, and so does naming another checker. The type of a saved check has no room for the copier as checker.
 - A guest's judging starts on paper. No guest is given a name that another guest or an account has, or is removed while a meeting has them as its judge.
@@ -43,11 +46,11 @@ The proofs take Stet's word for how its store and sign-in work, and say nothing 
 - Nobody is the judge of their own print, though a copier may copy its mark, and no print is left waiting for a meeting that has closed or been canceled.
 - Only closed meetings share a date, and the one that closed later counts as later. A meeting is only judged while every earlier one has closed, so they're judged one at a time.
 - A meeting closes under its own date, or under today's if that's sooner, and a promotion that's won there has the same date. Here "today" is the date in some time zone.
-- A result has the print's last mark and remark, the meeting's judge, and the grade that its maker held just before the meeting closed. It never changes afterward, and neither does a closed meeting.
+- A result has the print's last mark and remark, the meeting's judge, and the grade that its maker held just before the meeting closed. It never changes afterward, apart from its print's title, and neither does a closed meeting.
 - No grade or target changes while a meeting is being judged. Nor does one change while a past meeting awaits its judging, except by a promotion as an earlier one closes. The rules don't know the club's time zone, so in this list a date is past from noon UTC on the next day.
 - A promotion is by one grade, takes that grade's points and awards from two judges, all won in the grade below, and is never taken back. The only other change to a member's grade is to their starting one, before their first award.
 - When a meeting closes or the targets change, everyone who has earned a promotion gets it. Every result of theirs is counted, and nobody else's.
-- A new print never has the title of one that its maker has already. The type of a saved print has no room for an entry once it has won or been shown twice.
+- A print keeps every title that it has had since it was first shown. No print, new or corrected, gains a title that another of its maker's has or has kept. The type of a saved print has no room for an entry once it has won or been shown twice.
 - No save moves a name to or from a settled grade. That other saves are accepted, and that the refusal comes before any question about promotions, are only tested.
 - Only the secretary changes meetings, guests and grades.
 
@@ -56,8 +59,10 @@ Some of those proofs build on the rows that are there. So the server tests what 
 **Proved of today's code:**
 - A meeting that's closed early takes the day of its closing in the club's own time zone, and any other keeps its date. Meetings are handed out by date, and then in the order that they closed. The order on a member's page, "Latest results" and the dates in the secretary's question are only tested.
 - The secretary's changes to the targets and to a starting grade are refused from the club's own midnight after a meeting's date, until it closes.
-- Entering and withdrawing are refused from that same midnight, and an entry comes from a member. Past those checks, an entry is accepted exactly when the meeting takes entries, the title can be seen, the member isn't its judge and has a place left, and they have at most one print with that title, which has a try left and isn't entered. It then goes on that same print.
-- A print is only offered for a second try if its title would pass those same checks. That every such print is offered, and that a member's page agrees, are only tested.
+- Entering and withdrawing are refused from that same midnight, and an entry comes from a member. Past those checks, an entry is accepted exactly when the meeting takes entries, the title can be seen, the member isn't its judge and has a place left, and they have at most one print that has or has kept that title, which has a try left, isn't entered, and shares no title with another. It then goes on that same print.
+- A correction is accepted exactly when it comes from a member who made the print, that isn't in a meeting that's being judged or is past the club's own midnight, Stet's check finds the title as it was sent, and the new one can be seen and is the print's own or free. The print then has it, tidied. How it's tidied, that the page sends the title that it showed, that each screen shows the new one, and the refusals' wording, are only tested.
+- A correction changes nothing but that print's title and its old ones, so nobody's results, points or grade. A title whose print has won or been shown twice still can't be entered afterward.
+- A print is only offered for a second try if its title would pass an entry's checks. That every such print is offered, and that a member's page agrees, are only tested.
 - "The same title" or guest's name in these proofs means the same `spelling.key`. That this ignores case, spacing, smart punctuation and unseen characters, and still tells different words apart, is only tested, on generated spellings.
 - A member's standing has their grade, all of their points in it, and just the points and the number of judges that they still lack. A gold is 2 points and a silver 1. The names in it, who is listed, and the page's wording are only tested.
 - The wall has as many prints as are entered, numbered from 1, and calls one "yours" only if a print of that title is. That the numbers follow the titles, that a tie is drawn by lot, and that a mark goes to the print whose maker was told that number, are only tested.
@@ -68,13 +73,13 @@ Some of those proofs build on the rows that are there. So the server tests what 
 
 **Proved about secrets** (src/state/privacy.stet). A reply or a refusal stays exactly the same if a print has another maker while it's entered, or another mark or remark, unless the user may know that.
 - Only a meeting's judge may know its marks before it closes, and on paper its copier and its checker, while they have their roles. The sheet keeps makers and marks even from whoever prints it.
-- That covers the calendar, a meeting, its wall with its numbers, its sheet, its results, giving a mark or a remark, the press for the rest, confirming, a member's own entries, a member's page, and each row of the standings.
+- That covers the calendar, a meeting, its wall with its numbers, its sheet, its results, giving a mark or a remark, the press for the rest, confirming, correcting a title, a member's own entries, a member's page, and each row of the standings.
 - It doesn't cover entering, withdrawing, the secretary's other calls, such as naming a checker, or a query that's added later. Nor does it cover how long a reply takes, or what someone remembers from an earlier one. How many prints have a mark isn't secret.
 - Those calls are tested instead, by playing a scene twice with a different maker, mark or remark, and comparing all that others are sent (src/secrets.tests). Each write is sent there, but during the judging, closing and the changes to grades are only seen to be refused. Limits, above, says what a secretary can find out.
 
-**Checked on every change,** but not proved: no grade that's in use is removed, and one change doesn't add two prints with the same maker and title.
+**Checked on every change,** but not proved: no grade that's in use is removed, and one change doesn't give two of a maker's prints the same new title.
 
-**The rest is only tested,** including everything about the page, and that nobody is made a judge under a guest's name. Generated seasons and evenings on paper are compared with plain models, and scenes cover stale screens, races, lost replies and crashes. The search for a request that breaks a rule can't make up the calls that run a meeting, which `stet test` lists.
+**The rest is only tested,** including everything about the page, such as which changed marks it points out to a checker, and that nobody is made a judge under a guest's name. Generated seasons and evenings on paper are compared with plain models, and scenes cover stale screens, races, lost replies and crashes. The search for a request that breaks a rule can't make up the calls that run a meeting, which `stet test` lists.
 
 ## Working on it
 
