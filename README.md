@@ -34,52 +34,75 @@ A member can correct a title of their own, from **My prints** or from among thei
 
 ## What's proved, and what's tested
 
-The proofs take Stet's word for how its store and sign-in work, and say nothing of a call that panics.
+These gaps apply to all of the proofs:
+- They're about the server. Everything on the page is only tested, such as that it sends what it showed, and which changed marks it points out to a checker.
+- They take Stet's word for how its store and sign-in work, and say nothing of a call that panics.
+- Deciding whether two titles, or two people's names, are the same is only tested. It misses some styles of quotes, dashes and dots, so a winner can be entered again as `The «Ark»` after `The "Ark"` (REVIEWS.md).
 
-**Proved for every mutation,** including any that's added later (`State.rules`). No change may skip these proofs.
-- Only a print's maker enters or withdraws it, and only before the judging, unless its meeting is canceled. Marks and remarks are only given during the judging, and on screen only by the meeting's judge. Reopening the entries wipes them all.
-- Only its maker changes a print's title, while they're a member, and never while it's entered in a meeting that's being judged or is past. That leaves the print's results and its entry as they were.
-- On paper, only the secretary who started the judging puts in marks or names a checker, and only while they're a secretary. Nobody gives a remark. The choice of screen or paper stands until a reopening, which wipes the copier, the checker and the check.
-- A meeting on paper closes only with the marks that it had when its checker confirmed them. Only the checker confirms, while they're a member and every print has a mark. Any change to a mark undoes that, and so does naming another checker. The type of a saved check has no room for the copier as checker.
-- A guest's judging starts on paper. No guest is given a name that another guest or an account has, or is removed while a meeting has them as its judge.
-- No print is entered in a past meeting, or withdrawn from one, though the secretary can move or cancel it.
-- Nobody is the judge of their own print, though a copier may copy its mark, and no print is left waiting for a meeting that has closed or been canceled.
-- Only closed meetings share a date, and the one that closed later counts as later. A meeting is only judged while every earlier one has closed, so they're judged one at a time.
-- A meeting closes under its own date, or under today's if that's sooner, and a promotion that's won there has the same date. Here "today" is the date in some time zone.
-- A result has the print's last mark and remark, the meeting's judge, and the grade that its maker held just before the meeting closed. It never changes afterward, apart from its print's title, and neither does a closed meeting.
-- No grade or target changes while a meeting is being judged. Nor does one change while a past meeting awaits its judging, except by a promotion as an earlier one closes. The rules don't know the club's time zone, so in this list a date is past from noon UTC on the next day.
-- A promotion is by one grade, takes that grade's points and awards from two judges, all won in the grade below, and is never taken back. The only other change to a member's grade is to their starting one, before their first award.
-- When a meeting closes or the targets change, everyone who has earned a promotion gets it. Every result of theirs is counted, and nobody else's.
-- A print keeps every title that it has had since it was first shown. No print, new or corrected, gains a title that another of its maker's has or has kept. The type of a saved print has no room for an entry once it has won or been shown twice.
-- No save moves a name to or from a settled grade. That other saves are accepted, and that the refusal comes before any question about promotions, are only tested.
+### Proved for every change to the saved data
+
+These rules (`State.rules`) also bind any call that's added later. They say what can't happen, and not that a proper request is accepted. They don't know the club's time zone, so here a meeting is "past" from noon UTC on the day after its date, and "today" is the date in some time zone.
+
+Prints:
+- A print that has won, or has been shown twice, is never entered again.
+- Only its maker enters or withdraws a print, and only before the judging starts and before the meeting is past. The secretary can still move or cancel its meeting, even a past one.
+- Only its maker changes a print's title, while they're a member, and never while it's entered in a meeting that's being judged or is past. Its results and its entry stay as they were.
+- A print keeps every title that it has had since it was first shown. No print is given a title that another of its maker's has, or has kept.
+- No print is left waiting for a meeting that has closed or been canceled.
+
+Judging:
+- Marks and remarks are only given during the judging, and on screen only by the meeting's judge. Nobody is the judge of their own print, though a copier may copy its mark.
+- A guest judges on paper. The choice of screen or paper stands until the entries are reopened.
+- On paper there are no remarks. Only the secretary who started the judging puts in marks or names a checker, and only while they're a secretary.
+- Only the checker confirms the marks, while they're a member and every print has a mark. The checker is never the copier.
+- A meeting on paper closes only with the marks that its checker confirmed. Changing a mark, or naming another checker, undoes the check.
+- Reopening the entries wipes the marks, the remarks, the copier, the checker and the check.
+
+Meetings and results:
 - Only the secretary changes meetings, guests and grades.
+- No guest is given a name that another guest or an account has, or is removed while a meeting has them as its judge.
+- Meetings are judged one at a time, each only once every earlier one has closed. Only closed meetings share a date, and the one that closed later counts as later.
+- A meeting closes under its own date, or under today's if that's sooner. A promotion that's won there has the same date.
+- A result is saved with the print's last mark and remark, the meeting's judge, and the grade that its maker held just before the meeting closed. It never changes, apart from its print's title, and neither does a closed meeting. That the results and a member's page report what was saved is only tested.
 
-Some of those proofs build on the rows that are there. So the server tests what another build saved, and doesn't start if the meetings are out of order, or a print is stranded or has its own maker as judge.
+Grades:
+- A promotion is by one grade, and is never taken back. It takes the new grade's points and awards from two judges, all won by that member in the grade below.
+- Whoever has earned a promotion gets it when a meeting closes, or when the points that it takes are changed.
+- The only other change to a member's grade is to their starting one, before their first award.
+- No grade, or the points that it takes, changes while a meeting is being judged. Nor does one change while a past meeting awaits its judging, except by a promotion as an earlier one closes.
+- No save moves a name to or from a settled grade (see Limits).
 
-**Proved of today's code:**
-- A meeting that's closed early takes the day of its closing in the club's own time zone, and any other keeps its date. Meetings are handed out by date, and then in the order that they closed. The order on a member's page, "Latest results" and the dates in the secretary's question are only tested.
-- The secretary's changes to the targets and to a starting grade are refused from the club's own midnight after a meeting's date, until it closes.
-- Entering and withdrawing are refused from that same midnight, and an entry comes from a member. Past those checks, an entry is accepted exactly when the meeting takes entries, the title can be seen, the member isn't its judge and has a place left, and they have at most one print that has or has kept that title, which has a try left, isn't entered, and shares no title with another. It then goes on that same print.
-- A correction is accepted exactly when it comes from a member who made the print, that isn't in a meeting that's being judged or is past the club's own midnight, Stet's check finds the title as it was sent, and the new one can be seen and is the print's own or free. The print then has it, tidied. How it's tidied, that the page sends the title that it showed, that each screen shows the new one, and the refusals' wording, are only tested.
-- A correction changes nothing but that print's title and its old ones, so nobody's results, points or grade. A title whose print has won or been shown twice still can't be entered afterward.
-- A print is only offered for a second try if its title would pass an entry's checks. That every such print is offered, and that a member's page agrees, are only tested.
-- "The same title" or guest's name in these proofs means the same `spelling.key`. That this ignores case, spacing, smart punctuation and unseen characters, and still tells different words apart, is only tested, on generated spellings.
-- A member's standing has their grade, all of their points in it, and just the points and the number of judges that they still lack. A gold is 2 points and a silver 1. The names in it, who is listed, and the page's wording are only tested.
-- The wall has as many prints as are entered, numbered from 1, and calls one "yours" only if a print of that title is. That the numbers follow the titles, that a tie is drawn by lot, and that a mark goes to the print whose maker was told that number, are only tested.
-- A confirmation is refused unless it has the marks that the checker would now be sent, each of which is that of a print with its title. That the page sends the marks that it showed, that the sheet has the wall's numbers, who can be named as checker, and that a proper check is accepted, are only tested.
-- The press for the rest gives no award to each of the meeting's unmarked prints, and changes no other print. The count in its question is only tested.
-- A mark, a remark, the press for the rest, naming a checker or confirming is refused unless it names the meeting's present round, and every reopening starts a new one. That the page sends the round that it showed, and that a stale Close or Reopen is refused, are only tested.
-- The functions that hand out meetings give a judge only those that they're booked for, and someone who is waiting to be let in can't call them. That each export asks them is only tested.
+Some of these proofs need the saved data to be sound to begin with. So the server checks what another build saved, and doesn't start if the meetings are out of order, or if a print waits for a meeting that's over or has its own maker as judge.
 
-**Proved about secrets** (src/state/privacy.stet). A reply or a refusal stays exactly the same if a print has another maker while it's entered, or another mark or remark, unless the user may know that.
-- Only a meeting's judge may know its marks before it closes, and on paper its copier and its checker, while they have their roles. The sheet keeps makers and marks even from whoever prints it.
-- That covers the calendar, a meeting, its wall with its numbers, its sheet, its results, giving a mark or a remark, the press for the rest, confirming, correcting a title, a member's own entries, a member's page, and each row of the standings.
-- It doesn't cover entering, withdrawing, the secretary's other calls, such as naming a checker, or a query that's added later. Nor does it cover how long a reply takes, or what someone remembers from an earlier one. How many prints have a mark isn't secret.
-- Those calls are tested instead, by playing a scene twice with a different maker, mark or remark, and comparing all that others are sent (src/secrets.tests). Each write is sent there, but during the judging, closing and the changes to grades are only seen to be refused. Limits, above, says what a secretary can find out.
+### Proved of today's calls
 
-**Checked on every change,** but not proved: no grade that's in use is removed, and one change doesn't give two of a maker's prints the same new title.
+- **Dates go by the club's own time zone.** From its midnight after a meeting's date until that meeting closes, its prints can't be entered, withdrawn or corrected, and the secretary can't change the grades or a starting grade. A meeting that's closed early takes the day of its closing, and any other keeps its date.
+- **Entering.** Only a member enters a print. Until that midnight, their entry is accepted exactly when the meeting takes entries, they aren't its judge, they have a place left, and the title can be seen and is free to enter. It's free if it's new, or if it's that of a print of theirs that has a try left, isn't entered, and shares no title with another. The entry then goes on that same print.
+- **Second tries.** A print is only offered for one if its title is free to enter. That every such print is offered, and that a member's page agrees, are only tested.
+- **Correcting a title.** A correction is accepted exactly when it comes from the member who made the print, the title is still the one that they saw, the print isn't entered in a meeting that's being judged or is past that midnight, and the new title can be seen and is free. It's free if this print has or has kept it, or if none of their prints has. The print then has the new title, tidied. How it's tidied is only tested.
+- **A correction changes nothing but that print's title** and its list of old ones, so nobody's results, points or grade. A title whose print has won or been shown twice still can't be entered afterward.
+- **Standings.** A member's standing has their grade, all of their points in it, and just the points and the number of judges that they still lack. A gold is 2 points and a silver 1. The names in it, and who is listed, are only tested.
+- **The wall** has as many prints as are entered, numbered from 1, and calls one "yours" only if a print of that title is. That each print is there once, in the order of the titles and by lot for a tie, and that the sheet matches the wall, are only tested.
+- **Marking.** "No award for the rest" gives no award to each of the meeting's unmarked prints, and changes no other. That a single mark is saved as it was given, on the print whose maker was told that number, is only tested.
+- **Confirming** is refused unless it brings the marks that the checker would now be sent, each of which is that of a print with its title. Who can be named as checker, and that a proper check is accepted, are only tested.
+- **After a reopening,** a mark, a remark, "No award for the rest", naming a checker or confirming is refused if it was sent for the earlier judging. That a stale Close or Reopen is refused is only tested.
+- **The calendar** is in the order of the dates, and then the order in which meetings closed. It gives a judge only the meetings that they're booked for, and someone who is waiting to be let in gets none. That every call gets its meetings that way is only tested, and so is the order on a member's page.
 
-**The rest is only tested,** including everything about the page, such as which changed marks it points out to a checker, and that nobody is made a judge under a guest's name. Generated seasons and evenings on paper are compared with plain models, and scenes cover stale screens, races, lost replies and crashes. The search for a request that breaks a rule can't make up the calls that run a meeting, which `stet test` lists.
+### Proved about secrets
+
+What someone is sent, even as a refusal, would be exactly the same if an entered print had another maker, or if a print had another mark or remark, unless they may know that (src/state/privacy.stet).
+- While a print is entered, only its maker may know whose it is. A remark is only for its judge and, once the meeting has closed, the print's maker.
+- Until a meeting closes, only its judge may know its marks, and on paper its copier and its checker, while those two have their roles. The sheet keeps makers and marks even from whoever prints it.
+- That covers the calendar, a meeting, its wall with its numbers, its sheet, its results, giving a mark or a remark, "No award for the rest", confirming, correcting a title, a member's own entries, a member's page, and each row of the standings.
+- It doesn't cover entering, withdrawing, the secretary's other calls, such as naming a checker, or a call that's added later. Today's are tested, by playing a scene twice with a different maker, mark or remark, and comparing all that others are sent (src/secrets.tests). During the judging, closing and the changes to grades are only seen to be refused there. Limits, above, says what a secretary can find out.
+- It doesn't hide which prints have been marked so far, which could give away the winners if those are marked first. Today others are sent only how many.
+- It doesn't cover how long a reply takes, or what someone remembers from an earlier one.
+
+### Not proved
+
+**Checked on every change:** no grade that's in use is removed, and one change doesn't give two of a maker's prints the same new title.
+
+**The rest is only tested,** such as that nobody is made a judge under a guest's name. Generated seasons and evenings on paper are compared with plain models, and scenes cover stale screens, races, lost replies and crashes. The search for a request that breaks a rule can't make up the calls that run a meeting, which `stet test` lists.
 
 ## Working on it
 
