@@ -8,6 +8,7 @@ import ./night
 import ./people
 import ./planning { Plan }
 import ./results
+import ./standings
 
 with scenarios
 
@@ -42,6 +43,27 @@ test "the judge marks numbered titles, and can change their mind" with test_tabs
     for button in ["No award: number 1", "Not here: number 3"] { tab.click(button) }
     expect tab.texts(css("#given .award")) == ["0 gold", "1 silver"]
     expect tab.has_text(css(".desk"), "Every print has a mark.")
+  })
+}
+
+test "a double click on Gold gives a gold, which lasts to the close" with test_tabs {
+  play(() => {
+    club = new_club()
+    march = club.plan(3, club.jo)
+    club.ann.enter(march, ["Heron", "Owl"])
+    club.start(march)
+    tab = club.jo.client.open_tab("/meetings/{march}")
+    tab.double_click("Gold: number 1")
+    expect club.jo.marks(march) == [:gold, none]
+    wait(1m)
+    tab.click("Gold: number 1")
+    expect club.jo.marks(march) == [:gold, none]
+
+    tab.click("No award for the rest")
+    expect tab.has_text(css("dialog"), "Give 1 unmarked print no award?")
+    tab.click("Give no award")
+    club.sue.send(Server.night.close(club.seen(march)))
+    expect club.ann.send(Server.standings.mine()).points == 2
   })
 }
 

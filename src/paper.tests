@@ -362,6 +362,23 @@ test "a checker isn't taken to have read a mark that changed on their screen" wi
   })
 }
 
+test "the copier's double clicks give their marks, and a later press leaves the check"
+    with test_tabs {
+  play(() => {
+    club = new_club()
+    march = club.plan(3, club.jo)
+    club.ann.enter(march, ["Heron", "Owl"])
+    club.sue.start_on_paper(march)
+    tab = club.sue.client.open_tab("/meetings/{march}")
+    for button in ["Gold: number 1", "No award: number 2"] { tab.double_click(button) }
+    expect club.sue.marks(march) == [:gold, :nothing]
+    expect club.sue.name_checker(march, club.bo) == "" and club.bo.confirm(march) == ""
+    wait(10s)
+    tab.click("Gold: number 1")
+    expect club.sue.marks(march) == [:gold, :nothing] and is_checked(club, march)
+  })
+}
+
 // The numbers of the rows that a checker's screen points out.
 fn pointed_out(tab: BrowserTab) -> List<Text> { tab.texts(css("tr:has(.changed) td b")) }
 
