@@ -14,6 +14,12 @@ export query wall(user: User, db: State, meeting_id: Text) -> List<Hung> {
 
 // A mark of none takes back the one that was given.
 export mutation mark(user: User, edit db: State, place: Place, given: Mark?) {
+  claim if succeeds {
+    viewer(user) returns who
+      and (old db).print_to_judge(who, place) returns print_id
+      and db.gives_only(old db, print_id, given)
+  }
+
   id = db.print_to_judge(viewer(user), place)
   db.set_mark(id, given)
 }

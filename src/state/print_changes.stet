@@ -310,6 +310,13 @@ pub fn State.set_mark(edit self, id: Str, given: Mark?) {
   @prints.put(id, Print { ..print, entry: Entry { ..entry, mark: given } })
 }
 
+// Whether that print now has this mark, whichever it had before, and no other print has changed.
+pub spec fn State.gives_only(self, before: State, id: Str, given: Mark?) -> Bool {
+  entry_in(@prints.row(id)) is some(entry)
+    and entry.mark == given
+    and @prints.differs_only_at(before.prints, id)
+}
+
 // Gives no award to each of the meeting's prints that has no mark.
 pub fn State.mark_the_rest(edit self, meeting_id: Str) {
   claim every id: Text {
