@@ -26,6 +26,7 @@ Prints:
 - A print is offered for a second try only if its title has one left.
 - Once a meeting's date is over, nobody enters a print in it or withdraws one.
 - A print is in one meeting at a time, and its first result is known before it's entered again.
+- Pressing a mark never leaves a print unmarked. It gives that mark, however often it's pressed.
 - A result is what the judge marked, and never changes once the meeting has closed, apart from its print's title.
 - A correction changes nobody's awards, points or grade, and no entry.
 
@@ -69,6 +70,7 @@ Grades:
 - A second try may go before the judge who saw the first, and its maker is warned of that.
 - If a member has two saved prints whose titles now count as one, both keep their results and entries. Neither can be entered again, even once it's corrected, and they show as retired. So does an old one of which nothing can be seen, until it's corrected. While one of the two is waiting, others see the other as if it were the only one.
 - A judge can mark a print "Not here". That doesn't use up a try.
+- Whoever marks can leave a print unmarked again with its "Take back" button.
 - A meeting closes only when every print has a mark.
 - Whoever marks can give every unmarked print no award, after a question that says how many. That never replaces a mark, and is refused if the unmarked prints are no longer those that were asked about.
 - A paper judging's sheet is "Sheet 1", and one higher after each reopening, even of a judging on screen. Any secretary can print it until the meeting closes.

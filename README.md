@@ -83,7 +83,7 @@ Some of these proofs need the saved data to be sound to begin with. So the serve
 - **A correction changes nothing but that print's title** and its list of old ones, so nobody's results, points or grade. A title whose print has won or been shown twice still can't be entered afterward.
 - **Standings.** A member's standing has their grade, all of their points in it, and just the points and the number of judges that they still lack. A gold is 2 points and a silver 1. The names in it, and who is listed, are only tested.
 - **The wall** has as many prints as are entered, numbered from 1, and calls one "yours" only if a print of that title is. That each print is there once, in the order of the titles and by lot for a tie, and that the sheet matches the wall, are only tested.
-- **Marking.** "No award for the rest" gives no award to each of the meeting's unmarked prints, and changes no other. That a single mark is saved as it was given, on the print whose maker was told that number, is only tested.
+- **Marking.** "No award for the rest" gives no award to each of the meeting's unmarked prints, and changes no other. A single mark that's accepted is saved as it was sent, whatever the print had before, on a print of that title in that meeting, and changes no other print. That it's the print whose maker was told that number is only tested.
 - **Confirming** is refused unless it brings the marks that the checker would now be sent, each of which is that of a print with its title. Who can be named as checker, and that a proper check is accepted, are only tested.
 - **After a reopening,** a mark, a remark, "No award for the rest", naming a checker or confirming is refused if it was sent for the earlier judging. That a stale Close or Reopen is refused is only tested.
 - **The calendar** is in the order of the dates, and then the order in which meetings closed. It gives a judge only the meetings that they're booked for, and someone who is waiting to be let in gets none. That every call gets its meetings that way is only tested, and so is the order on a member's page.

@@ -111,8 +111,8 @@ cite { font-family: var(--font-heading); overflow-wrap: anywhere }
 .remark { display: block; font-size: 0.9rem; color: var(--muted-foreground); overflow-wrap: anywhere; white-space: pre-line }
 .remark-button { justify-self: start }
 .print-number { position: absolute; top: 0.25rem; left: 0.5rem; font-size: 0.95rem }
-.marks { display: grid; grid-template-columns: repeat(4, auto); gap: 0.25rem; margin-top: 0.25rem }
-.marks > button { min-height: 2.5rem; padding-inline: 0.25rem }
+.marks { display: grid; grid-template-columns: repeat(4, auto) min-content; gap: 0.25rem; margin-top: 0.25rem }
+.marks > button { min-height: 2.5rem; padding-inline: 0.25rem; line-height: 1.1; white-space: normal }
 .marks > [aria-pressed=true] { background: var(--foreground); color: var(--background) }
 .marks > [aria-pressed=true]:is(.gold, .silver) {
   background: linear-gradient(var(--shine), var(--metal)); color: #1f1b19; border-color: var(--metal);
@@ -185,7 +185,11 @@ cite { font-family: var(--font-heading); overflow-wrap: anywhere }
 
 @media (width < 40rem) {
   .welcome .wall { display: none }
-  .print-table .marks { grid-template-columns: 1fr 1fr; min-width: max-content }
+  .print-table .marks { grid-template-columns: 1fr 1fr min-content; min-width: max-content }
+  .print-table .marks > button { padding-inline: 0.25rem }
+  .print-table .take-back { grid-area: 1 / 3 / 3 }
+  .print-table:has(.marks) :is(td, th) { min-width: 0; padding-inline-end: 0.25rem }
+  .print-table:has(.marks) :is(td, th):not(:first-child) { padding-inline-start: 0.25rem }
   .boxes { display: grid; grid-template-columns: auto auto }
   .sheet .mount { min-height: 6rem }
   .film > li { min-height: 2.75rem; font-size: 0.95rem }

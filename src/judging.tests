@@ -37,7 +37,7 @@ test "the judge marks numbered titles, and can change their mind" with test_tabs
 
     expect tab.texts(css("#given .award")) == ["2 gold", "1 silver"]
     expect tab.has_text(css(".desk"), "Every print has a mark.")
-    tab.click("Gold: number 1")
+    tab.click("Take back the mark: number 1")
     expect tab.has_text(css(".desk"), "1 print left to mark.")
     expect club.jo.marks(march) == [none, :silver, :gold]
     for button in ["No award: number 1", "Not here: number 3"] { tab.click(button) }
@@ -59,6 +59,9 @@ test "a double click on Gold gives a gold, which lasts to the close" with test_t
     tab.click("Gold: number 1")
     expect club.jo.marks(march) == [:gold, none]
 
+    expect tab.is_disabled("Take back the mark: number 2")
+    for button in ["Silver: number 2", "Take back the mark: number 2"] { tab.click(button) }
+    expect club.jo.marks(march) == [:gold, none]
     tab.click("No award for the rest")
     expect tab.has_text(css("dialog"), "Give 1 unmarked print no award?")
     tab.click("Give no award")

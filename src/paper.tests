@@ -376,6 +376,18 @@ test "the copier's double clicks give their marks, and a later press leaves the 
     wait(10s)
     tab.click("Gold: number 1")
     expect club.sue.marks(march) == [:gold, :nothing] and is_checked(club, march)
+    tab.click("Take back the mark: number 2")
+    expect club.sue.marks(march) == [:gold, none] and not is_checked(club, march)
+  })
+}
+
+test "all of the copier's buttons fit on a phone" with test_tabs {
+  play(() => {
+    club = new_club()
+    tab = club.sue.client.open_tab("/meetings/{march_on_paper(club)}")
+    tab.resize(360, 800)
+    buttons = tab.bounding_boxes(css(".marks button"))
+    expect buttons.size == 25 and buttons.all(button => button.x + button.width <= 360.0)
   })
 }
 

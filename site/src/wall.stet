@@ -132,10 +132,20 @@ pub view MarkButtons(meeting_id: Text, print: Hung) {
         class="small {mark.name}"
         aria-label="{mark_label(mark)}: number {print.number}"
         aria-pressed={@shown == mark}
-        on.click={Server.judging.mark(@place, if @shown == mark { none } else { some(mark) })}
+        on.click={Server.judging.mark(@place, some(mark))}
       >
         {mark_label(mark)}
       </button>
     }
+
+    // It's always there, so that giving a mark moves no button.
+    <button
+      class="small ghost take-back"
+      aria-label="Take back the mark: number {print.number}"
+      disabled={@shown is none}
+      on.click={Server.judging.mark(@place, none)}
+    >
+      "Take back"
+    </button>
   </div>
 }
