@@ -70,11 +70,25 @@ test "a guest isn't given the name of another, or of anyone under People" {
   })
 }
 
-test "a guest's name isn't blank" {
-  expect GuestName.of(each("", " \t", "\u{a0}\u{200b}")) is none
+test "a guest doesn't become a second judge with their quotes in another style" {
   play(() => {
     club = new_club()
-    (max, unseen) = (club.add_guest("Max Roe").id, GuestName.of("\u{fffc}") else never)
+    _ = (club.add_guest("Pat O'Neil"), club.add_guest("Sam \"Lens\" Roe"))
+    retyped: List<GuestName> = ["Pat O´Neil", "Sam «Lens» Roe"]
+    for name in retyped {
+      expect club.sue.refusal(Server.guests.add(name)) == taken
+      expect club.sue.refusal(Server.people.invite(name, "pat@example.com", :judge))
+        .contains("is a guest judge's name")
+    }
+  })
+}
+
+test "a guest's name isn't blank" {
+  expect GuestName.of(each("", " \t", "\u{a0}\u{200b}")) is none
+  unseen: GuestName = each("\u{fffc}", "\u{2800}")
+  play(() => {
+    club = new_club()
+    max = club.add_guest("Max Roe").id
     expect club.sue.refusal(Server.guests.add(unseen)) == "Enter a name that can be seen."
     expect club.sue.refusal(Server.guests.rename(max, Edit.of("Max Roe", unseen)))
       == "Enter a name that can be seen."
