@@ -21,7 +21,7 @@ What stays hidden:
 - A judge's remark is only for that judge and the print's maker.
 
 Prints:
-- A print that has won, or has been shown twice, is never entered again. One that won nothing may be tried once more.
+- A print that has won, or has been shown twice, is never entered again, however its quotes, dashes or dots are typed. One that won nothing may be tried once more.
 - A correction gives no picture another try. A print keeps every title that it has had since it was first shown, and no other print of its maker's is given one of them.
 - A print is offered for a second try only if its title has one left.
 - Once a meeting's date is over, nobody enters a print in it or withdraws one.
@@ -63,7 +63,11 @@ Grades:
 - Prints can be entered and withdrawn until a meeting's date is over, by the server's time zone, or until the secretary starts the judging, which they may do early. After that, a print that didn't come is marked "Not here".
 - The secretary sets how many prints each member may bring to a meeting. Lowering that removes no entry.
 - Prints are numbered in the order of their titles, and each meeting draws lots for those that tie. So a number says nothing about who entered a print, or when.
-- Two prints are the same picture if one maker gives them the same title, apart from case, spacing, the style of quotes, dashes and dots, and characters that can't be seen.
+- Two prints are the same picture if one maker gives them the same title, apart from case, the size of a gap, and characters that can't be seen. A title still shows as it was typed. In comparing titles:
+  - All quotation marks and apostrophes are one mark, single or double. That includes ´, ` and primes.
+  - All dashes and the minus sign are one mark, and so are several in a row. An ellipsis is three dots.
+  - Spaces beside either mark, or beside a dot, count for nothing. U+2800 counts as a space.
+  - I, i, İ and ı are one letter.
 - A member corrects a title from My prints, or from among their entries. It's tidied and limited as a new one is, and shows wherever the print does. The wall and old results are in the order of the new titles.
 - A correction is refused if the title isn't the one that the screen showed, or if another of the maker's prints has the new one or has kept it. A print can go back to an old title of its own.
 - Entering a print's old title enters that print, under its present one, if it has a try left. A print that has never been shown keeps no old title.
@@ -81,6 +85,7 @@ Grades:
 - Until the meeting closes, only secretaries and the checker are told who is copying and checking. Then the results tell everyone.
 - The copier and the checker are shown which prints are their own, as any member is.
 - A guest's name is compared as a title is, and one of which nothing can be seen is blank. It's compared with everyone under People, even if they're invited, waiting or disabled. A guest's new name shows in old results too.
+- Saved guests whose names now count as one, or as blank, stay as they are. Each is a judge of their own, and can be booked.
 - People may join under a guest's name, or rename themselves to it. Lists of judges to book say which are guests.
 - Until it closes, the secretary can go back to taking entries, which wipes the marks and remarks. A mark, a remark or a decision from a screen that still shows the earlier judging is then refused. Only then can the meeting be edited or canceled. Canceling gives its prints back untried.
 - The secretary may compete, and sees no more of makers or marks than any other member does, apart from what README.md's limits say.

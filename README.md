@@ -23,6 +23,7 @@ A member can correct a title of their own, from **My prints** or from among thei
 - **A closed meeting's date never changes.** If an earlier release closed one under a date that's still to come, it's listed after meetings that have closed since, and is the latest results until one closes under that date or a later one.
 - **A judge may remember a second try.** Its maker is hidden again in old results, but it may go before the judge who was told their name after the first.
 - **The app goes by titles, accounts and guests' names.** It can't tell that a picture has come back under a new title. One person under two names, or with two accounts, counts as two judges.
+- **Any difference that NOTES.md doesn't list makes another title,** or another guest's name. Case, spacing and the style of quotes, dashes and dots don't, but a dropped apostrophe, dash or accent does, and so do two apostrophes typed for one double quote. So `Jacks Pier` can be entered after `Jack's Pier` has won.
 - **A print that has been shown keeps its old titles,** even one that it was given by mistake, so its maker can't use those for another picture. NOTES.md asks whether the club wants that.
 - **A correction can be any title.** The app can't tell a mended slip from a different picture's name, and shows nobody what a print used to be called.
 - **A guest can't become an account.** Someone who judges as a guest, and with an account under another name, counts as two judges.
@@ -37,7 +38,7 @@ A member can correct a title of their own, from **My prints** or from among thei
 These gaps apply to all of the proofs:
 - They're about the server. Everything on the page is only tested, such as that it sends what it showed, and which changed marks it points out to a checker.
 - They take Stet's word for how its store and sign-in work, and say nothing of a call that panics.
-- Deciding whether two titles, or two people's names, are the same is only tested. It misses some styles of quotes, dashes and dots, so a winner can be entered again as `The «Ark»` after `The "Ark"` (REVIEWS.md).
+- Deciding whether two titles, or two people's names, are the same is only tested. The tests try every quotation mark, dash and space that Unicode lists.
 
 ### Proved for every change to the saved data
 

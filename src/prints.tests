@@ -61,9 +61,20 @@ test "case, spacing, smart punctuation and unseen characters don't make another 
   expect title_key(tidy(typed_out(typing))) == title_key(plain)
 }
 
+// Single and double quotes are one mark, and so is a row of dashes.
+fn words_in(typing: Typing) -> List<Word> {
+  var words = List<Word>()
+  for it in typing {
+    if it.word is :dash and words.last() == :dash { continue }
+    words.push(if it.word is :double { :single } else { it.word })
+  }
+
+  words
+}
+
 test "titles are the same print only if they have the same words" (one: Typing, other: Typing) {
   expect (title_key(typed_out(one)) == title_key(typed_out(other)))
-    == (one.map(it => it.word) == other.map(it => it.word))
+    == (words_in(one) == words_in(other))
 }
 
 test "a title that was pasted with a zero-width space is the same print" {

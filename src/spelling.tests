@@ -23,10 +23,10 @@ fn having(property: Str) -> List<Text> {
 }
 
 // The apostrophes, primes and ornaments that Unicode doesn't count as quotation marks.
-const other_quotes =
-  "´`\u{2b9}\u{2ba}\u{2bb}\u{2bc}\u{2bd}\u{2ca}\u{2cb}\u{2ee}\u{55a}\u{5f3}\u{5f4}"
-    + "\u{7f4}\u{7f5}\u{1fef}\u{1ffd}\u{2032}\u{2033}\u{2035}\u{2036}\u{275b}\u{275c}\u{275d}\u{275e}"
-    + "\u{275f}\u{2760}\u{276e}\u{276f}\u{a78b}\u{a78c}\u{ff40}\u{1f676}\u{1f677}\u{1f678}"
+const other_quotes = "´`\u{2b9}\u{2ba}\u{2bb}\u{2bc}\u{2bd}\u{2ca}\u{2cb}\u{2ee}\u{374}\u{55a}"
+  + "\u{5f3}\u{5f4}\u{7f4}\u{7f5}\u{1fef}\u{1ffd}\u{2032}\u{2033}\u{2035}\u{2036}\u{275b}"
+  + "\u{275c}\u{275d}\u{275e}\u{275f}\u{2760}\u{276e}\u{276f}\u{a78b}\u{a78c}\u{ff40}"
+  + "\u{1f676}\u{1f677}\u{1f678}"
 
 // Each list has the ways to type one thing.
 fn styles() -> List<List<Text>> {
