@@ -229,13 +229,13 @@ test "if two meetings are overdue, a promotion at the first counts for the secon
 
 // ## Moving a grade's name
 
-type Names = [ladder.GradeName]
+pub type Names = [ladder.GradeName]
 
 const with_beginner: List<ladder.GradeName> = [
   "Beginner", "Novice", "Intermediate", "Advanced", "Salon", "Master",
 ]
 
-fn named(names: Names, points: ladder.Target = 9) -> Ladder {
+pub fn named(names: Names, points: ladder.Target = 9) -> Ladder {
   Ladder { lowest: names[0], steps: names[1..].map(name => Step { name, points }) }
 }
 

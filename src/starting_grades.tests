@@ -2,9 +2,9 @@
 import calls { Edit, Seen }
 import test_tabs { BrowserTab, css }
 import server/scenarios { wait }
-import ../share/ladder { Ladder, Step }
+import ../share/ladder { Ladder }
 import ./club { Club, new_club, Someone, someone }
-import ./grades
+import ./grades { named }
 import ./main { play }
 import ./standings
 
@@ -12,11 +12,9 @@ with scenarios
 
 const grades_changed = "The grades have changed"
 
-fn with_improver() -> Ladder {
-  var proposed = ladder.usual()
-  proposed.steps.insert(0, Step { name: "Improver", points: 4 })
-  proposed
-}
+const usual_names: List<ladder.GradeName> = [
+  "Novice", "Intermediate", "Advanced", "Salon", "Master",
+]
 
 fn save_grades(secretary: Someone, proposed: Ladder) {
   _ = secretary.send(Server.grades.set(Seen.of([]), Edit.of(ladder.usual(), proposed)))
@@ -53,7 +51,12 @@ test "a starting grade is refused if a grade was added meanwhile, and can be cho
     (club, dee) = (new_club(), someone("Dee", :secretary))
     tab = club.sue.client.open_tab("/members/{club.bo.id}")
     choose(tab, "Advanced")
-    save_after(tab, dee, with_improver(), timing)
+    save_after(
+      tab,
+      dee,
+      named(["Novice", "Improver", "Intermediate", "Advanced", "Salon", "Master"]),
+      timing,
+    )
     expect bos_grade(club) == "Novice" and tab.has_text(css("dialog"), grades_changed)
     tab.click("Save")
     expect bos_grade(club) == "Novice" and tab.has_text(css("dialog"), grades_changed)
@@ -62,5 +65,41 @@ test "a starting grade is refused if a grade was added meanwhile, and can be cho
     choose(tab, "Advanced")
     tab.click("Save")
     expect tab.texts(css("#milestones")) == ["Started as Advanced"]
+  })
+}
+
+type Position = Int where 0 <= it <= 3
+type Change = add_below(Position) | remove(Position) | swap_up(Position) | rename(Position) | points
+
+fn names_after(change: Change) -> List<ladder.GradeName> {
+  var names = usual_names
+  match change {
+    :add_below(at) => names.insert(at, "Improver")
+    :remove(at) => _ = names.remove(at)
+    :swap_up(at) => names.swap(at, at + 1)
+    :rename(at) => names[at] = "Improver"
+    :points => {}
+  }
+
+  names
+}
+
+test "whatever is done to the grades meanwhile, Bo starts in the one that was chosen or in none" (
+  change: Change,
+  chosen: Position,
+  timing: Timing,
+) with test_tabs {
+  set_time_limit(5m)
+  play(() => {
+    (club, dee) = (new_club(), someone("Dee", :secretary))
+    tab = club.sue.client.open_tab("/members/{club.bo.id}")
+    choose(tab, usual_names[chosen + 1])
+    names = names_after(change)
+    save_after(tab, dee, named(names), timing)
+    if names == usual_names {
+      expect bos_grade(club) == usual_names[chosen + 1] and tab.count(css("dialog")) == 0
+    } else {
+      expect bos_grade(club) == names[0] and tab.has_text(css("dialog"), grades_changed)
+    }
   })
 }
