@@ -53,6 +53,7 @@ Grades:
 - An award counts only toward the grade that its maker held on the night. Spare points never carry upward.
 - Promotion takes the next grade's points, and awards from at least two judges, all won in the present grade.
 - Whoever has those is promoted at once, by one grade. Nobody loses a promotion.
+- A starting grade that's saved is the one whose name the secretary chose.
 - No save moves a name to or from a settled grade. That's one at or below the highest that anyone holds or has shown a print in. While no print has been shown and everybody is in the lowest grade, none is settled.
 - Meetings are judged one at a time, each only once every earlier one has closed. No grade or target changes while one is being judged.
 - Nor does one change once a meeting's date is over and until it closes, apart from the promotions won at an earlier meeting that's closed meanwhile.
@@ -90,6 +91,7 @@ Grades:
 - Until it closes, the secretary can go back to taking entries, which wipes the marks and remarks. A mark, a remark or a decision from a screen that still shows the earlier judging is then refused. Only then can the meeting be edited or canceled. Canceling gives its prints back untried.
 - The secretary may compete, and sees no more of makers or marks than any other member does, apart from what README.md's limits say.
 - The secretary can set a member's starting grade until their first award. It's the only way up that isn't earned here, and their page says so.
+- A starting grade is refused if the grades' names or order aren't as they were when its dialog was opened, until it's opened again. A change to their points doesn't matter.
 - Lowering a grade's points promotes whoever then has enough, and the secretary is shown who before it's saved. Raising them demotes nobody.
 - The secretary can move or cancel a past meeting that hasn't closed. Moving it to a later date makes that its night, so the grades can change again until that's over.
 - Grades can be added, removed and reordered above the settled ones. One can't be removed if somebody holds it or has shown a print in it. Someone who has left the standings still holds their grade.

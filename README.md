@@ -82,6 +82,7 @@ Some of these proofs need the saved data to be sound to begin with. So the serve
 - **Second tries.** A print is only offered for one if its title is free to enter. That every such print is offered, and that a member's page agrees, are only tested.
 - **Correcting a title.** A correction is accepted exactly when it comes from the member who made the print, the title is still the one that they saw, the print isn't entered in a meeting that's being judged or is past that midnight, and the new title can be seen and is free. It's free if this print has or has kept it, or if none of their prints has. The print then has the new title, tidied. How it's tidied is only tested.
 - **A correction changes nothing but that print's title** and its list of old ones, so nobody's results, points or grade. A title whose print has won or been shown twice still can't be entered afterward.
+- **A starting grade** that's accepted puts the member in the grade whose name stood at the chosen place, in the list of names that was sent with it. That a proper one is accepted, and that any other change to the names gets it refused, are only tested.
 - **Standings.** A member's standing has their grade, all of their points in it, and just the points and the number of judges that they still lack. A gold is 2 points and a silver 1. The names in it, and who is listed, are only tested.
 - **The wall** has as many prints as are entered, numbered from 1, and calls one "yours" only if a print of that title is. That each print is there once, in the order of the titles and by lot for a tie, and that the sheet matches the wall, are only tested.
 - **Marking.** "No award for the rest" gives no award to each of the meeting's unmarked prints, and changes no other. A single mark that's accepted is saved as it was sent, whatever the print had before, on a print of that title in that meeting, and changes no other print. That it's the print whose maker was told that number is only tested.

@@ -37,6 +37,9 @@ pub fn Ladder.name_of(self, grade: Size) -> Text {
   if grade == 0 { @lowest } else { @steps[grade - 1].name }
 }
 
+// From the lowest up.
+pub fn Ladder.names(self) -> List<GradeName> { [@lowest] + @steps.map(step => step.name) }
+
 // The step that leads up from this grade. The top one has none.
 pub fn Ladder.step_from(self, grade: Size) -> Step? { @steps.get(grade) }
 

@@ -59,7 +59,7 @@ fn set_up_users(name: Str) -> Customer {
   // so these take the first days, ahead of any that the test plans by itself.
   club = Club { sue, ann: member, bo: member, jo: judge, kit: judge }
   turn = if name == access_test.names[0] { 0 } else { 1 }
-  _ = sue.send(Server.grades.set_starting_grade(member.id, calls.Edit.of(0, 1)))
+  _ = sue.send(sue.placing(member.id, 0, 1))
   _ = sue.send(Server.grades.would_promote(sue.send(Server.grades.all())))
   add_and_remove_a_guest(club)
   make_and_undo_mistakes(club, in_2027(3, 1 + turn))

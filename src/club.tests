@@ -5,6 +5,7 @@ import server/scenarios { anonymous, checkpoint, move_clock, TestClient }
 import ../share/awards { Mark }
 import ./account { signed_in }
 import ./entries
+import ./grades
 import ./guests { GuestName }
 import ./judging { Place, Unmarked }
 import ./meetings { Heading }
@@ -80,6 +81,12 @@ pub fn Club.plan_on(self, date: Date, judge: Someone) -> Text {
 
 pub fn Club.seen(self, meeting_id: Str) -> Seen<Heading> {
   Seen.of(@sue.send(Server.meetings.one(meeting_id)).heading)
+}
+
+// The call that changes a starting grade, from a dialog that they've just opened.
+pub fn Someone.placing(self, member_id: Str, from: Int, to: Int) -> calls.ExportCall<Int> {
+  offered = Seen.of(@send(Server.grades.all()).names())
+  Server.grades.set_starting_grade(member_id, offered, Edit.of(from, to))
 }
 
 pub fn Someone.enter(self, meeting_id: Str, titles: [entries.Title]) {

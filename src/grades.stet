@@ -3,7 +3,7 @@ import calls { Edit, Seen }
 import time { Date }
 import unicode
 import server/backend { Now, ServerZone, Staff, Tx, User }
-import ../share/ladder { Ladder }
+import ../share/ladder { GradeName, Ladder }
 import ./account
 import ./meetings { today }
 import ./roles
@@ -57,7 +57,8 @@ export mutation set(
   proposed
 }
 
-// For a member who earned a grade before the club used this app.
+// For a member who earned a grade before the club used this app. `grade` is a position among the
+// names that were `offered`.
 export mutation set_starting_grade(
   _: Staff,
   edit db: State,
@@ -65,9 +66,16 @@ export mutation set_starting_grade(
   now: Now,
   zone: ServerZone,
   member_id: Text,
+  offered: Seen<List<GradeName>>,
   grade: Edit<Int>,
 ) -> Int {
   claim if succeeds { not (old db).awaits_results(zone.to_local(now).date) }
+
+  // The member is then in the grade whose name was chosen.
+  claim if succeeds {
+    grade.over((old db).career_of(member_id).starting_grade) returns position
+      and offered.value.get(position) == db.ladder.name_of(db.grade_of(member_id))
+  }
 
   db.check_grades_may_change(tx, today(now, zone))
   if not roles.is_member(tx.members.get(member_id)?.role else 0) {
@@ -78,6 +86,10 @@ export mutation set_starting_grade(
     fail calls.invalid("They've won an award, so their grade now changes only by promotion.")
   }
 
+  offered.check_unchanged(
+    db.ladder.names(),
+    message: "The grades have changed since you opened this. Cancel, and choose again.",
+  )
   career = db.career_of(member_id)
   chosen = grade.over(career.starting_grade)
   if not (0 <= chosen <= db.ladder.top()) {

@@ -44,7 +44,7 @@ fn probe_grades(club: Club, outsider: TestClient) {
   _ = outsider.post_call(Server.grades.set(Seen.of([]), Edit.of(grades, easier)))
   for id in [club.ann.id, club.bo.id] {
     held = club.sue.send(Server.careers.of_member(id)).standing.grade
-    _ = outsider.post_call(Server.grades.set_starting_grade(id, Edit.of(held, 1 - held)))
+    _ = outsider.post_call(club.sue.placing(id, held, 1 - held))
   }
 }
 
@@ -163,7 +163,7 @@ test "nothing from a print's first try says who is trying it again" {
     (club, cy) = (new_club(), someone("Cy"))
     (first, second) = (club.plan_on(in_2027(3, 1), club.jo), club.plan_on(in_2027(3, 3), club.jo))
     later = club.plan(4, club.jo)
-    _ = club.sue.send(Server.grades.set_starting_grade(club.bo.id, Edit.of(0, 1)))
+    _ = club.sue.send(club.sue.placing(club.bo.id, 0, 1))
     outsiders = [club.jo.client, club.sue.client, cy.client]
     _ = worlds.secretly_either(
       owner: club.ann.client,

@@ -1,4 +1,5 @@
 // The secretary's form for a member who came to the app with a grade already.
+import calls { Seen }
 import editing { Draft }
 import widgets/dialog
 import ../../share/ladder { Ladder }
@@ -8,12 +9,15 @@ import ../../src/standings { Standing }
 pub view StartingGradeDialog(member: Standing, club_ladder: Ladder, on.close) {
   var draft = Draft<Int>.of(member.grade)
 
+  // These stay as they were when it opened, so that a choice never turns into another grade.
+  var offered = club_ladder.names()
+
   <dialog.Dialog aria-label="Starting grade" on.close={on.close()}>
     <form
       edits={edit @draft}
       key={member.id}
       on.submit={
-        await Server.grades.set_starting_grade(member.id, form)
+        await Server.grades.set_starting_grade(member.id, Seen.of(@offered), form)
         await on.close()
       }
     >
@@ -24,8 +28,8 @@ pub view StartingGradeDialog(member: Standing, club_ladder: Ladder, on.close) {
       <label>
         "{member.name} starts as"
         <select value={edit @draft}>
-          for grade in 0..=club_ladder.top() {
-            <option value={grade}>{club_ladder.name_of(grade)}</option>
+          for grade, name in @offered key grade {
+            <option value={grade}>{name}</option>
           }
         </select>
       </label>
