@@ -1,35 +1,40 @@
 // On a phone, a control is tapped and then the same spot is, whatever is there by then.
-import test_tabs { BrowserTab, css }
+import test_tabs { BoundingBox, BrowserTab, css }
 import server/scenarios { wait }
 import ./account { joined }
-import ./club { Club, new_club, Someone }
+import ./club { Club, in_2027, new_club, Someone }
 import ./entries
+import ./guests
+import ./judging
 import ./main { play }
 import ./people
+import ./planning { Plan }
 
 with scenarios
 
-fn on_phone(person: Someone, address: Str) -> BrowserTab {
+fn on_phone(person: Someone, address: Str, height: Int = 800) -> BrowserTab {
   tab = person.client.open_tab(address)
-  tab.resize(390, 800)
+  tab.resize(390, height)
   tab
 }
 
-fn tap_twice(tab: BrowserTab, target: Str, gap: Duration = 600ms) {
-  tab.hover(target)  // This brings it into view.
-  spot = tab.bounding_box(target)
+// Stet itself drops a second tap that comes within half a second.
+fn tap_twice_at(tab: BrowserTab, spot: BoundingBox, gap: Duration = 600ms) {
+  (x, y) = (spot.x + spot.width / 2.0, spot.y + spot.height / 2.0)
   for _ in 0..2 {
-    page = tab.bounding_box(css("html"))
-    tab.finger_down(
-      css("html"),
-      spot.x + spot.width / 2.0 - page.x,
-      spot.y + spot.height / 2.0 - page.y,
-    )
+    top = if tab.is_visible(css("dialog")) { css("dialog") } else { css("html") }
+    corner = tab.bounding_box(top)
+    tab.finger_down(top, x - corner.x, y - corner.y)
     tab.finger_up()
     wait(gap)
   }
 
   wait(2s)
+}
+
+fn tap_twice(tab: BrowserTab, target: Str, gap: Duration = 600ms) {
+  tab.hover(target)  // This brings it into view.
+  tap_twice_at(tab, tab.bounding_box(target), gap: gap)
 }
 
 fn waiting(club: Club) -> List<Text> {
@@ -76,5 +81,118 @@ test "a second tap doesn't give the next print its second try" with test_tabs {
     tab = on_phone(club.ann, "/meetings/{april}")
     tap_twice(tab, "Try Heron again")
     expect entered(club.ann, april).filter(title => title != "Heron") == ["Barn"]
+  })
+}
+
+// ## Any list
+
+// Every list has three rows or more, and only its first has a name that begins with A. Returns the
+// meeting that's being judged, and the one that's taking entries.
+fn fill_lists(club: Club) -> (Text, Text) {
+  for name in ["abe", "di", "ed"] { _ = joined(name) }
+  _ = (club.add_guest("Al"), club.add_guest("Max"), club.add_guest("Pat"))
+  _ = club.hold(3, club.jo, club.ann, [("Ash", :nothing), ("Elm", :nothing), ("Oak", :nothing)])
+  april = club.plan(4, club.kit)
+  may = club.sue.send(Server.planning.schedule(Plan { date: in_2027(5), prints_each: 10 }))
+  club.bo.enter(april, ["Arch", "Barn", "Pier"])
+  club.ann.enter(may, ["Auk", "Owl", "Wren"])
+  club.start(april)
+  club.kit.mark_all(april, [("Arch", :gold), ("Barn", :gold)])
+  (april, may)
+}
+
+fn other_rows(club: Club, april: Str, may: Str) -> List<Text> {
+  rows = club.sue.send(Server.people.list()).map(it => "{it.name} {it.role.name} {it.is_disabled}")
+    + club.sue.send(Server.guests.list()).map(it => Text(it.name))
+    + club.kit.send(Server.judging.wall(april)).map(it => "{it.title} {it.mark?.name else ""}")
+    + entered(club.ann, may)
+  rows.filter(row => not row.lower_ascii().starts_with("a"))
+}
+
+type Screen = people | entries | judging
+
+const most_buttons = 6
+
+// The buttons are found on the page, so that one that's added later is tried too.
+test "two taps on any button of a list's first row, or on its answer, change no other row"
+    with test_tabs {
+  set_time_limit(5m)
+  (screen, index) = (each(Screen.all), each(0..most_buttons))
+  play(() => {
+    club = new_club()
+    (april, may) = fill_lists(club)
+    before = other_rows(club, april, may)
+    tab = match screen {
+      :people => on_phone(club.sue, "/people", height: 2000)
+      :entries => on_phone(club.ann, "/meetings/{may}", height: 2000)
+      :judging => on_phone(club.kit, "/meetings/{april}", height: 2000)
+    }
+
+    buttons = tab.bounding_boxes(css("main li:first-child button"))
+    expect 1 <= buttons.size <= most_buttons
+    tap_twice_at(tab, buttons.get(index) else return)
+    answer = css("footer button:last-child")
+    if tab.is_visible(answer) { tap_twice(tab, answer) }
+    expect other_rows(club, april, may) == before
+  })
+}
+
+// ## The marks
+
+test "a second tap marks no other print as a remark's form closes, however tall that was"
+    with test_tabs {
+  set_time_limit(5m)
+  button = each("Save", "Cancel")
+  play(() => {
+    club = new_club()
+    (april, _) = fill_lists(club)
+    tab = on_phone(club.kit, "/meetings/{april}", height: 2000)
+    for lines in 2..=14 by 2 {
+      tab.click("Remark on number 1")
+      tab.type("For the maker's eyes only", "!\n".repeat(lines))
+      tap_twice(tab, button, gap: 900ms)
+      expect club.kit.marks(april) == [:gold, :gold, none]
+    }
+  })
+}
+
+test "a second tap changes no mark as the question about the rest closes, wherever that was"
+    with test_tabs {
+  set_time_limit(5m)
+  play(() => {
+    club = new_club()
+    (april, _) = fill_lists(club)
+    tab = on_phone(club.kit, "/meetings/{april}")
+    for height in 600..=1000 by 50 {
+      tab.resize(390, height)
+      tab.click("No award for the rest")
+      tap_twice(tab, "Give no award", gap: 900ms)
+      expect club.kit.marks(april) == [:gold, :gold, :nothing]
+      tab.reload()
+      tab.click("Take back the mark: number 3")
+    }
+  })
+}
+
+test "the count of prints that are left moves no mark's button, on a screen of any width"
+    with test_tabs {
+  set_time_limit(5m)
+  is_on_paper = each(false, true)
+  play(() => {
+    club = new_club()
+    march = club.plan(3, club.jo)
+    club.ann.enter(march, ["Heron", "Owl"])
+    if is_on_paper { club.sue.start_on_paper(march) } else { club.start(march) }
+    tab = on_phone(if is_on_paper { club.sue } else { club.jo }, "/meetings/{march}")
+    for width in 320..=620 by 10 {
+      tab.resize(width, 2000)
+      first = tab.bounding_box("Gold: number 1")
+      for button in ["Gold", "Take back the mark"] {
+        for number in 1..=2 {
+          tab.click("{button}: number {number}")
+          expect tab.bounding_box("Gold: number 1") == first
+        }
+      }
+    }
   })
 }
