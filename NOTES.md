@@ -58,7 +58,11 @@ Grades:
 - Meetings are judged one at a time, each only once every earlier one has closed. No grade or target changes while one is being judged.
 - Nor does one change once a meeting's date is over and until it closes, apart from the promotions won at an earlier meeting that's closed meanwhile.
 
+Taps:
+- In a list whose rows move up, a second tap on the same spot within a second never acts on another person or print.
+
 ## Other rules
+- Letting someone in, turning them away, withdrawing a print and "Try again" each ask first, by name.
 - A meeting can't be planned or moved onto a date that has one, into the past, or before a meeting that's being judged.
 - Before closing a meeting early, the secretary is shown its planned date and today's. If they answer after midnight, it takes the new day. The planned date is then free again.
 - Prints can be entered and withdrawn until a meeting's date is over, by the server's time zone, or until the secretary starts the judging, which they may do early. After that, a print that didn't come is marked "Not here".

@@ -87,7 +87,8 @@ test "someone joins, waits to be let in, changes their name and signs out"
     tab = open_tab("/")
     join_by_form(tab, "ann")
     expect tab.has_text(css("main"), "as soon as the secretary lets you in")
-    signed_in("admin").open_tab("/people").click("Let ann@example.com in as a member")
+    office = signed_in("admin").open_tab("/people")
+    for button in ["Let ann@example.com in as a member", "Let them in"] { office.click(button) }
     expect becomes_true(30s, () => tab.is_visible("Meetings"))
 
     tab.visit("/account")

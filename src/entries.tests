@@ -29,6 +29,8 @@ test "a member enters prints up to the meeting's limit, and withdraws one" with 
       == "You've entered as many prints as this meeting allows."
 
     tab.click("Withdraw Heron")
+    expect tab.has_text(css("dialog"), "Withdraw “Heron”?")
+    tab.click("Withdraw it")
     expect tab.texts(css("#own-entries cite")) == ["Low tide", "Pier"] and tab.is_visible("Enter")
   })
 }

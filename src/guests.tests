@@ -147,6 +147,7 @@ test "someone who joins under a guest's name isn't let in as a judge" with test_
     _ = (club.add_guest("Pat"), joined("pat"))
     tab = club.sue.client.open_tab("/people")
     tab.click("Let pat@example.com in as a judge")
+    tab.click("Let them in")
     expect tab.has_text(css("body"), "“pat” is a guest judge's name")
     expect tab.is_visible("Waiting to be let in")
   })

@@ -79,6 +79,8 @@ test "a print that won nothing gets one more try, and one that won gets none" wi
     tab = club.ann.client.open_tab("/meetings/{april}")
     expect tab.texts(css("#second-tries cite")) == ["Barn", "Fog"]
     tab.click("Try Fog again")
+    expect tab.has_text(css("dialog"), "Give “Fog” its second try?")
+    tab.click("Enter it")
     expect tab.texts(css("#second-tries cite")) == ["Barn"]
     expect tab.has_text(css("#own-entries"), "Second try")
     expect tab.has_text(css("#own-entries"), "This judge has seen it before.")

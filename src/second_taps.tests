@@ -2,12 +2,12 @@
 import test_tabs { BoundingBox, BrowserTab, css }
 import server/scenarios { wait }
 import ./account { joined }
-import ./club { Club, in_2027, new_club, Someone }
+import ./club { Club, in_2027, new_club, secretary, Someone, someone }
 import ./entries
 import ./guests
 import ./judging
 import ./main { play }
-import ./people
+import ./people { id_of }
 import ./planning { Plan }
 
 with scenarios
@@ -54,6 +54,57 @@ test "a second tap doesn't let in or turn away the next person" with test_tabs {
     tab = on_phone(club.sue, "/people")
     tap_twice(tab, button)
     expect waiting(club).filter(name => name != "cy") == ["di", "ed"]
+  })
+}
+
+test "the secretary is asked about each person by name, and can go on to let in all three"
+    with test_tabs {
+  play(() => {
+    club = new_club()
+    for name in ["cy", "di", "ed"] { _ = joined(name) }
+    tab = on_phone(club.sue, "/people")
+    tab.tap("Turn cy@example.com away")
+    expect tab.texts(css("dialog :is(h2, p)")) == ["Turn cy away?", "cy@example.com"]
+    tab.tap("Cancel")
+    for name in ["cy", "di", "ed"] {
+      expect waiting(club).first() == name
+      tab.tap("Let {name}@example.com in as a member")
+      expect tab.texts(css("dialog :is(h2, p)"))
+        == ["Let {name} in as a member?", "{name}@example.com"]
+      tap_twice(tab, "Let them in")
+      tab.press("escape")
+    }
+
+    expect club.sue.send(Server.people.list()).count(it => it.role is :member) == 5
+  })
+}
+
+test "a question about a newcomer goes if another secretary has dealt with them" with test_tabs {
+  button = each("Let cy@example.com in as a member", "Turn cy@example.com away")
+  play(() => {
+    (club, dee) = (new_club(), someone("Dee", :secretary))
+    for name in ["cy", "di"] { _ = joined(name) }
+    tab = club.sue.client.open_tab("/people")
+    tab.click(button)
+    expect tab.is_visible(css("dialog"))
+    dee.send(Server.people.set_role(id_of(dee.client, "cy"), :judge))
+    wait(10s)
+    expect not tab.is_visible(css("dialog"))
+  })
+}
+
+test "a second tap doesn't withdraw the next invitation" with test_tabs {
+  play(() => {
+    sue = secretary()
+    for name in ["cy", "di", "ed"] {
+      sue.send(Server.people.invite(name, "{name}@example.com", :member))
+    }
+
+    tab = on_phone(sue, "/people")
+    tab.tap("Change cy@example.com")
+    tap_twice(tab, "Withdraw the invitation")
+    expect sue.send(Server.people.list()).filter(it => it.is_invited).map(it => it.name).sorted()
+      == ["di", "ed"]
   })
 }
 

@@ -1,6 +1,8 @@
 // Where a member enters their prints in a meeting. It's on the meeting's screen, and on their home.
+// A button that takes a print off a list asks first, since the next moves up under a second tap.
 import icons { Icon }
-import ../../src/entries { OwnPrint }
+import widgets/dialog
+import ../../src/entries { OwnPrint, Title }
 import ../../src/meetings { Heading, Summary }
 import ./mount { Mount }
 import ./title_dialog { TitleDialog }
@@ -36,6 +38,12 @@ pub view EntryPanel(meeting: Summary) {
 view EnteredPrint(meeting: Heading, print: OwnPrint) {
   var is_correcting = false
 
+  fn withdraw() {
+    if await dialog.confirm("Withdraw “{print.title}”?", accept: "Withdraw it", is_destructive: true) {
+      await Server.entries.withdraw(meeting.id, print.id)
+    }
+  }
+
   <li tabindex="-1">
     <Mount title={print.title}/>
     <div class="caption">
@@ -46,7 +54,7 @@ view EnteredPrint(meeting: Heading, print: OwnPrint) {
         <button
           class="ghost small"
           aria-label="Withdraw {print.title}"
-          on.click={await Server.entries.withdraw(meeting.id, print.id)}
+          on.click={await withdraw()}
         >
           "Withdraw"
         </button>
@@ -103,6 +111,12 @@ view EntryForm(meeting_id: Text, places_left: Int) {
 }
 
 view SecondTries(meeting_id: Text, prints: List<OwnPrint>) {
+  fn try_again(title: Title) {
+    if await dialog.confirm("Give “{title}” its second try?", accept: "Enter it") {
+      await Server.entries.enter(meeting_id, title)
+    }
+  }
+
   <div class="stack">
     if not prints.is_empty() {
       <h3>"Or give one a second try"</h3>
@@ -113,7 +127,7 @@ view SecondTries(meeting_id: Text, prints: List<OwnPrint>) {
             <button
               class="small"
               aria-label="Try {print.title} again"
-              on.click={await Server.entries.enter(meeting_id, print.title)}
+              on.click={await try_again(print.title)}
             >
               "Try again"
             </button>

@@ -50,14 +50,29 @@ view PeopleScreen() at "/people" in Shell {
 
 fn is_waiting(person: Person) -> Bool { person.role is :waiting and not person.is_disabled }
 
+// Each button asks first, since the next row moves up under a second tap.
 view Newcomer(person: Person) {
+  fn let_in(role: Role) {
+    question = "Let {person.name} in as a {role.name}?"
+    if await dialog.confirm(question, detail: person.email, accept: "Let them in") {
+      await Server.people.set_role(person.id, role)
+    }
+  }
+
+  fn turn_away() {
+    question = "Turn {person.name} away?"
+    if await dialog.confirm(question, detail: person.email, accept: "Turn them away", is_destructive: true) {
+      await Server.people.set_disabled(person.id, true)
+    }
+  }
+
   <li tabindex="-1">
     <Avatar name={person.name}/>
     <div>{person.name} <small>{person.email}</small></div>
     for role in [Role.member, Role.judge] key role {
       <button
         aria-label="Let {person.email} in as a {role.name}"
-        on.click={await Server.people.set_role(person.id, role)}
+        on.click={await let_in(role)}
       >
         "Let in as a {role.name}"
       </button>
@@ -65,7 +80,7 @@ view Newcomer(person: Person) {
     <button
       class="ghost"
       aria-label="Turn {person.email} away"
-      on.click={await Server.people.set_disabled(person.id, true)}
+      on.click={await turn_away()}
     >
       "Turn away"
     </button>
