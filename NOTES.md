@@ -80,6 +80,7 @@ Taps:
 - If a member has two saved prints whose titles now count as one, both keep their results and entries. Neither can be entered again, even once it's corrected, and they show as retired. So does an old one of which nothing can be seen, until it's corrected. While one of the two is waiting, others see the other as if it were the only one.
 - A judge can mark a print "Not here". That doesn't use up a try.
 - Whoever marks can leave a print unmarked again with its "Take back" button.
+- For a second after a remark's form closes, the other prints' buttons are off. After the question about the rest, every print's are.
 - A meeting closes only when every print has a mark.
 - Whoever marks can give every unmarked print no award, after a question that says how many. That never replaces a mark, and is refused if the unmarked prints are no longer those that were asked about.
 - A paper judging's sheet is "Sheet 1", and one higher after each reopening, even of a judging on screen. Any secretary can print it until the meeting closes.

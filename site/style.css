@@ -51,6 +51,10 @@ fieldset[name=code] { display: contents }
   padding: 0.875rem 1.125rem; border-radius: var(--radius); background: var(--muted);
 }
 .desk > p { flex: 1 1 18rem; margin: 0 }
+.steady { display: grid; align-items: center }
+.steady > span, .steady::before, .steady::after { grid-area: 1 / 1 }
+.steady::before { content: attr(data-first); visibility: hidden }
+.steady::after { content: attr(data-last); visibility: hidden }
 .desk :is(button, .button):not(.primary, .ghost) { background: var(--card); box-shadow: 0 0 0 1px var(--border) }
 .tasks { display: grid; gap: 0.375rem; margin-inline: 0; padding: 0; list-style: none }
 .tasks:empty { display: none }

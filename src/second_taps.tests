@@ -207,6 +207,19 @@ test "a second tap marks no other print as a remark's form closes, however tall 
   })
 }
 
+test "after a remark, its own print can be marked at once, and the others a second later"
+    with test_tabs {
+  play(() => {
+    club = new_club()
+    (april, _) = fill_lists(club)
+    tab = club.kit.client.open_tab("/meetings/{april}")
+    for button in ["Remark on number 1", "Cancel", "Silver: number 1"] { tab.click(button) }
+    wait(1s)
+    tab.click("Silver: number 3")
+    expect club.kit.marks(april) == [:silver, :gold, :silver]
+  })
+}
+
 test "a second tap changes no mark as the question about the rest closes, wherever that was"
     with test_tabs {
   set_time_limit(5m)

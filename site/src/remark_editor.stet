@@ -3,11 +3,18 @@ import editing { Draft }
 import icons { Icon }
 import ../../src/judging { Place, Remark }
 
-pub view RemarkEditor(place: Place, remark: Remark) {
+pub view RemarkEditor(place: Place, remark: Remark, on.close) {
   var is_editing = false
 
   if @is_editing {
-    <RemarkForm place={place} remark={remark} on.close={@is_editing = false}/>
+    <RemarkForm
+      place={place}
+      remark={remark}
+      on.close={
+        @is_editing = false
+        on.close()
+      }
+    />
   } else {
     if not remark.is_blank() { <q class="remark">{remark}</q> }
     <button

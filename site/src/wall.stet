@@ -65,12 +65,11 @@ pub view MarksSoFar(meeting_id: Text, prints: List<Hung>, when_done: Str) {
   live unmarked = prints.count(print => print.mark is none)
 
   <aside class="desk" aria-label="Your marks so far">
-    <p role="status">
-      if @unmarked == 0 {
-        {when_done}
-      } else {
-        "{@unmarked.with_noun("print", "prints")} left to mark. Each mark is saved as you give it."
-      }
+    // It keeps room for its longest words, so that a mark doesn't move the rows under the pointer.
+    <p role="status" class="steady" data-first={left_to_mark(prints.size)} data-last={when_done}>
+      <span>
+        if @unmarked == 0 { {when_done} } else { {left_to_mark(@unmarked)} }
+      </span>
     </p>
     <span class="row" id="given">
       for mark in [Mark.gold, Mark.silver] key mark {
@@ -83,6 +82,10 @@ pub view MarksSoFar(meeting_id: Text, prints: List<Hung>, when_done: Str) {
   </aside>
 }
 
+fn left_to_mark(count: Int) -> Text {
+  "{count.with_noun("print", "prints")} left to mark. Each mark is saved as you give it."
+}
+
 fn place_of(meeting_id: Str, print: Hung) -> Place {
   Place { meeting_id, round: print.round, number: print.number, title: print.title }
 }
@@ -93,17 +96,32 @@ fn shown_mark(meeting_id: Str, print: Hung) -> Mark? {
   call.given
 }
 
+// As a form or a question closes, a second tap on its button would land on whichever print is now
+// there. So for a second the prints take no taps, apart from the one whose form it was.
+var unpaused: Int? = none
+
+action pause_prints(apart_from: Int? = none) {
+  restart if running
+
+  @unpaused = apart_from
+  await sleep(1s)
+}
+
+fn is_paused(print: Hung) -> Bool { pause_prints.running and @unpaused != print.number }
+
 view MarkTheRest(meeting_id: Text, prints: List<Hung>) {
   live rest = prints.filter(print => shown_mark(meeting_id, print) is none)
 
   fn ask() {
     first = @rest.first() else return
     asked = Unmarked { meeting_id, round: first.round, numbers: @rest.map(print => print.number) }
-    if await dialog.confirm(
+    is_accepted = await dialog.confirm(
       "Give {asked.numbers.size.with_noun("unmarked print", "unmarked prints")} no award?",
       detail: "The marks that are there will stay. If a print didn't come, mark it “Not here” first.",
       accept: "Give no award",
-    ) {
+    )
+    pause_prints()
+    if is_accepted {
       // allow(unchecked-edit): this is what the question counted, which no refresh changes.
       await Server.judging.mark_the_rest(Seen.of(asked))
     }
@@ -115,10 +133,14 @@ view MarkTheRest(meeting_id: Text, prints: List<Hung>) {
 view PrintToJudge(meeting_id: Text, print: Hung) {
   live shown = shown_mark(meeting_id, print)
 
-  <li>
+  <li inert={is_paused(print)}>
     <Mount title={print.title} award={@shown?.award()} number={print.number}/>
     <MarkButtons meeting_id={meeting_id} print={print}/>
-    <RemarkEditor place={place_of(meeting_id, print)} remark={print.remark}/>
+    <RemarkEditor
+      place={place_of(meeting_id, print)}
+      remark={print.remark}
+      on.close={pause_prints(apart_from: print.number)}
+    />
   </li>
 }
 
@@ -132,6 +154,7 @@ pub view MarkButtons(meeting_id: Text, print: Hung) {
         class="small {mark.name}"
         aria-label="{mark_label(mark)}: number {print.number}"
         aria-pressed={@shown == mark}
+        disabled={is_paused(print)}
         on.click={Server.judging.mark(@place, some(mark))}
       >
         {mark_label(mark)}
@@ -142,7 +165,7 @@ pub view MarkButtons(meeting_id: Text, print: Hung) {
     <button
       class="small ghost take-back"
       aria-label="Take back the mark: number {print.number}"
-      disabled={@shown is none}
+      disabled={@shown is none or is_paused(print)}
       on.click={Server.judging.mark(@place, none)}
     >
       "Take back"
