@@ -12,6 +12,7 @@
 .brand { font-family: var(--font-heading); font-size: 1.2rem }
 h1 { font-size: 2rem }
 h2 { font-family: var(--font-heading); font-size: 1.4rem }
+dialog h2 { overflow-wrap: anywhere }
 form.card { align-content: start }
 
 /* Signing in */

@@ -2,7 +2,6 @@ import calls
 import test_tabs { css }
 import server/scenarios { becomes_true }
 import ./club { in_2027, new_club }
-import ./grades
 import ./main { play }
 import ./results
 

@@ -39,7 +39,11 @@ view EnteredPrint(meeting: Heading, print: OwnPrint) {
   var is_correcting = false
 
   fn withdraw() {
-    if await dialog.confirm("Withdraw “{print.title}”?", accept: "Withdraw it", is_destructive: true) {
+    if await dialog.confirm(
+      "Withdraw “{print.title}”?",
+      accept: "Withdraw it",
+      is_destructive: true,
+    ) {
       await Server.entries.withdraw(meeting.id, print.id)
     }
   }
@@ -51,11 +55,7 @@ view EnteredPrint(meeting: Heading, print: OwnPrint) {
         if print.is_second_try { "Second try" } else { "First try" }
       </span>
       if meeting.status is :open {
-        <button
-          class="ghost small"
-          aria-label="Withdraw {print.title}"
-          on.click={await withdraw()}
-        >
+        <button class="ghost small" aria-label="Withdraw {print.title}" on.click={await withdraw()}>
           "Withdraw"
         </button>
       }

@@ -61,7 +61,12 @@ view Newcomer(person: Person) {
 
   fn turn_away() {
     question = "Turn {person.name} away?"
-    if await dialog.confirm(question, detail: person.email, accept: "Turn them away", is_destructive: true) {
+    if await dialog.confirm(
+      question,
+      detail: person.email,
+      accept: "Turn them away",
+      is_destructive: true,
+    ) {
       await Server.people.set_disabled(person.id, true)
     }
   }
@@ -70,18 +75,11 @@ view Newcomer(person: Person) {
     <Avatar name={person.name}/>
     <div>{person.name} <small>{person.email}</small></div>
     for role in [Role.member, Role.judge] key role {
-      <button
-        aria-label="Let {person.email} in as a {role.name}"
-        on.click={await let_in(role)}
-      >
+      <button aria-label="Let {person.email} in as a {role.name}" on.click={await let_in(role)}>
         "Let in as a {role.name}"
       </button>
     }
-    <button
-      class="ghost"
-      aria-label="Turn {person.email} away"
-      on.click={await turn_away()}
-    >
+    <button class="ghost" aria-label="Turn {person.email} away" on.click={await turn_away()}>
       "Turn away"
     </button>
   </li>

@@ -17,6 +17,7 @@ pub view StartingGradeDialog(member: Standing, club_ladder: Ladder, on.close) {
       edits={edit @draft}
       key={member.id}
       on.submit={
+        // allow(unchecked-edit): no refresh changes `offered`, which is what the select shows.
         await Server.grades.set_starting_grade(member.id, Seen.of(@offered), form)
         await on.close()
       }
