@@ -102,5 +102,6 @@ Taps:
 - Grades can be added, removed and reordered above the settled ones. One can't be removed if somebody holds it or has shown a print in it. Someone who has left the standings still holds their grade.
 - Two grade names are the same if they differ only in case, or in the spaces around them. Any grade can take a name that no grade has, which then shows for its holders and in old results.
 - A save with a moved or repeated name is refused before any question about promotions.
+- Inviting someone again sends a new link only under the role that they have, even if the last has lapsed. Under another it's refused with that role's name, and changes nothing. Their role can be changed under People.
 - A judge's invitation can't be withdrawn while they're booked. Nor can that of a member who has been given a starting grade, while grades can't change.
 - Someone who is disabled, or is no longer a member, leaves the standings. Their results stay.

@@ -54,9 +54,9 @@ export query list(staff: Staff) -> List<Person> {
   })
 }
 
-// Adds a member, and mails them a link. Until they've used it, inviting them again sends a new one.
-// Checking the mail settings needs a port, which a transaction can't use. So this returns `After`,
-// and Invitation's `save` is the transaction.
+// Adds a member, and mails them a link. Until they've used it, inviting them again under the same
+// role sends a new one. Checking the mail settings needs a port, which a transaction can't use. So
+// this returns `After`, and Invitation's `save` is the transaction.
 export mutation invite(_: Staff, name: UserName, email: Text, role: Role) -> After<Invitation, ()> {
   account_mail.check_can_send()
   After(Invitation { name, email, role })
@@ -68,6 +68,16 @@ Invitation is backend.Change {
   fn save(self, staff: Staff, edit db: State, edit tx: Tx) {
     if @role is :judge { guests.check_is_no_guests_name(db, @name) }
     member = password_reset.invite(edit tx, @email, members.as_staff(staff), database)
+
+    // Only someone who was invited before has a name yet. Failing also undoes the new link.
+    held = roles.with_rank(member.role)
+    if db.names.get(member.id) is some(name) and held != @role {
+      fail calls.invalid(
+        "{name} is invited as a {held.name}. Choose that role to send a new link, or change theirs under People.",
+        field: "role",
+      )
+    }
+
     members.set_role(edit tx, member.id, @role.rank(), members.as_staff(staff), database)
     db.names.put(member.id, @name)
   }
