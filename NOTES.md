@@ -1,8 +1,5 @@
 # Notes
 
-## Open questions
-- Should a corrected print's old title be free for another picture? The ticket doesn't say. The app knows a picture only by its title, so a winner could then be corrected out of the way and entered again under the title that it won with. For now, a print that has been shown keeps its old titles, and its maker can't enter or correct another print under one. The cost is that a title given to the wrong print by mistake stays that print's.
-
 README.md has the limits that the club has accepted.
 
 ## Rules that always hold

@@ -24,7 +24,7 @@ A member can correct a title of their own, from **My prints** or from among thei
 - **A judge may remember a second try.** Its maker is hidden again in old results, but it may go before the judge who was told their name after the first.
 - **The app goes by titles, accounts and guests' names.** It can't tell that a picture has come back under a new title. One person under two names, or with two accounts, counts as two judges.
 - **Any difference that NOTES.md doesn't list makes another title,** or another guest's name. Case, spacing and the style of quotes, dashes and dots don't, but a dropped apostrophe, dash or accent does, and so do two apostrophes typed for one double quote. So `Jacks Pier` can be entered after `Jack's Pier` has won.
-- **A print that has been shown keeps its old titles,** even one that it was given by mistake, so its maker can't use those for another picture. NOTES.md asks whether the club wants that.
+- **A print that has been shown keeps its old titles,** even one that it was given by mistake, so its maker can't use those for another picture.
 - **A correction can be any title.** The app can't tell a mended slip from a different picture's name, and shows nobody what a print used to be called.
 - **A guest can't become an account.** Someone who judges as a guest, and with an account under another name, counts as two judges.
 - **The app never sees the paper.** It knows only that the checker confirmed the copy, so keep the sheet. If the copier can't finish, the entries have to be reopened and the marks copied again, from a sheet whose numbers may be out of date.
