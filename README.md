@@ -8,7 +8,7 @@ A web app for a camera club's monthly print contest. Members enter the titles of
 
 Open http://127.0.0.1:8081 and sign in with those, as the club's secretary. It needs Node 22.15 or later, and prints the mail that it would send. It also starts with no settings, but then there's no secretary to let anyone in.
 
-1. Under **People**, invite the members and the judges, or let in those who have joined by themselves. A judge who needs no account can be added as a guest, by name alone.
+1. Under **People**, invite the members and the judges, or let in those who have joined by themselves. To send someone a new link, invite them again under the same role. A judge who needs no account can be added as a guest, by name alone.
 2. Under **Grades**, set the club's grades and points. Do that first, since no grade can be added below a settled one (see Limits). If a member has a grade already, open their page from **Standings** and set it.
 3. Under **Meetings**, plan a meeting and book its judge. Members then enter prints from their home screen.
 4. On the night, start the judging, on screen or on paper. A guest always judges on paper.
@@ -36,7 +36,7 @@ A member can correct a title of their own, from **My prints** or from among thei
 ## What's proved, and what's tested
 
 These gaps apply to all of the proofs:
-- They're about the server. Everything on the page is only tested, such as that it sends what it showed, and which changed marks it points out to a checker.
+- They're about the server. Everything on the page is only tested, such as that it sends what it showed, that pressing a mark gives it, that a second tap acts on no other row, and which changed marks it points out to a checker.
 - They take Stet's word for how its store and sign-in work, and say nothing of a call that panics.
 - Deciding whether two titles, or two people's names, are the same is only tested. The tests try every quotation mark, dash and space that Unicode lists.
 
@@ -104,7 +104,7 @@ What someone is sent, even as a refusal, would be exactly the same if an entered
 
 **Checked on every change:** no grade that's in use is removed, and one change doesn't give two of a maker's prints the same new title.
 
-**The rest is only tested,** such as that nobody is made a judge under a guest's name. Generated seasons and evenings on paper are compared with plain models, and scenes cover stale screens, races, lost replies and crashes. The search for a request that breaks a rule can't make up the calls that run a meeting, which `stet test` lists.
+**The rest is only tested,** such as that nobody is made a judge under a guest's name, and that inviting someone again doesn't change their role. Generated seasons, evenings on paper, presses of the marks and invitations are compared with plain models, and scenes cover stale screens, races, lost replies and crashes. The search for a request that breaks a rule can't make up the calls that run a meeting, which `stet test` lists.
 
 ## Working on it
 
