@@ -135,6 +135,20 @@ test "a second tap doesn't give the next print its second try" with test_tabs {
   })
 }
 
+test "a question about a second try goes if another meeting becomes the next" with test_tabs {
+  play(() => {
+    club = new_club()
+    _ = club.hold(3, club.jo, club.ann, [("Heron", :nothing)])
+    (april, _) = (club.plan(4, club.kit), club.plan(5, club.kit))
+    tab = club.ann.client.open_tab("/")
+    tab.click("Try Heron again")
+    expect tab.is_visible(css("dialog"))
+    club.sue.send(Server.planning.cancel(club.seen(april)))
+    wait(10s)
+    expect tab.has_text(css("#next h2"), "May meeting") and not tab.is_visible(css("dialog"))
+  })
+}
+
 // ## Any list
 
 // Every list has three rows or more, and only its first has a name that begins with A. Returns the
