@@ -220,6 +220,22 @@ test "a print that was never shown leaves its old title free" {
   })
 }
 
+test "a slip that's entered again under its right title is a new print, which then has that title" {
+  play(() => {
+    club = new_club()
+    _ = club.hold(3, club.jo, club.ann, [("Fgo", :nothing)])
+    april = club.plan(4, club.kit)
+    club.ann.enter(april, ["Fog"])
+    expect club.ann.send(Server.entries.mine(april)).entered.map(it => (it.title, it.is_second_try))
+      == [("Fog", false)]
+    club.judge(april, club.kit, [("Fog", :nothing)])
+    expect club.ann.send(Server.careers.of_member(club.ann.id)).outings
+        .map(it => (it.title, it.future))
+      == [("Fog", some(:may_try_again)), ("Fgo", some(:may_try_again))]
+    expect club.ann.correct("Fgo", "Fog") == "You already have a print called “Fog”."
+  })
+}
+
 test "of corrections that are sent at once from the same title, just one is accepted" {
   play(() => {
     simulate(only: [], () => {

@@ -2,6 +2,7 @@ import tasks
 import test_tabs { css }
 import server/scenarios { kill, start, wait }
 import ./club { in_2027, new_club }
+import ./judging
 import ./main { play, play_in }
 import ./people
 import ./planning { Plan }
@@ -32,6 +33,49 @@ test "a member enters prints up to the meeting's limit, and withdraws one" with 
     expect tab.has_text(css("dialog"), "Withdraw “Heron”?")
     tab.click("Withdraw it")
     expect tab.texts(css("#own-entries cite")) == ["Low tide", "Pier"] and tab.is_visible("Enter")
+  })
+}
+
+test "lowering a meeting's limit removes no entry, and takes no more until there's room" {
+  play(() => {
+    club = new_club()
+    march = club.plan(3, club.jo)
+    club.ann.enter(march, ["Heron", "Owl", "Wren"])
+    was = club.sue.send(Server.planning.plan(march))
+    _ = club.sue.send(Server.planning.change(march, Edit.of(was, Plan { ..was, prints_each: 1 })))
+    expect club.ann.send(Server.entries.mine(march)).entered.map(it => it.title)
+      == ["Heron", "Owl", "Wren"]
+
+    no_room = "You've entered as many prints as this meeting allows."
+    club.ann.send(Server.entries.withdraw(march, club.ann.print_id("Wren")))
+    expect club.ann.refusal(Server.entries.enter(march, "Wren")) == no_room
+    club.bo.enter(march, ["Barn"])
+    expect club.bo.refusal(Server.entries.enter(march, "Pier")) == no_room
+    expect club.bo.send(Server.judging.wall(march)).map(it => it.title) == ["Barn", "Heron", "Owl"]
+  })
+}
+
+test "saying no to withdrawing, trying again or canceling the meeting changes nothing"
+    with test_tabs {
+  play(() => {
+    club = new_club()
+    _ = club.hold(3, club.jo, club.ann, [("Heron", :nothing)])
+    april = club.plan(4, club.kit)
+    club.ann.enter(april, ["Owl"])
+    tab = club.ann.client.open_tab("/meetings/{april}")
+    tab.click("Withdraw Owl")
+    expect tab.texts(css("dialog h2")) == ["Withdraw “Owl”?"]
+    tab.click("Cancel")
+    tab.click("Try Heron again")
+    expect tab.texts(css("dialog h2")) == ["Give “Heron” its second try?"]
+    tab.click("Cancel")
+    office = club.sue.client.open_tab("/meetings/{april}")
+    for button in ["Cancel meeting", "Keep it"] { office.click(button) }
+
+    tab.reload()
+    expect tab.texts(css(".titles cite")) == ["Owl"]
+    expect tab.texts(css("#own-entries cite")) == ["Owl"]
+    expect tab.texts(css("#second-tries cite")) == ["Heron"]
   })
 }
 

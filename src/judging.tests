@@ -318,3 +318,19 @@ test "a remark reaches the maker when the meeting closes, and nobody else" with 
     expect club.sue.send(Server.careers.of_member(club.ann.id)).outings.all(it => it.remark == "")
   })
 }
+
+test "a remark has up to 500 characters" with test_tabs {
+  play(() => {
+    club = new_club()
+    march = march_under_way(club)
+    tab = club.jo.client.open_tab("/meetings/{march}")
+    tab.click("Remark on number 1")
+    tab.type("For the maker's eyes only", "é".repeat(501))
+    tab.click("Save")
+    expect tab.is_visible("Keep the remark to 500 characters.")
+    expect club.jo.send(Server.judging.wall(march))[0].remark == ""
+    tab.type("For the maker's eyes only", "é".repeat(500))
+    tab.click("Save")
+    expect club.jo.send(Server.judging.wall(march))[0].remark == "é".repeat(500)
+  })
+}

@@ -33,6 +33,30 @@ test "the secretary plans a meeting, books its judge, and cancels it" with test_
   })
 }
 
+test "a meeting has a theme of up to 60 characters, and takes up to 20 prints a member"
+    with test_tabs {
+  play(() => {
+    club = new_club()
+    tab = club.sue.client.open_tab("/meetings")
+    tab.click("Plan a meeting")
+    tab.type("Date", "2027-03-10")
+    for (letters, prints_each, refusal) in [
+      (61, 20, "Keep the theme to 60 characters."),
+      (60, 21, "Choose a number from 1 to 20."),
+    ] {
+      tab.type("Theme (optional)", "é".repeat(letters))
+      tab.type("Prints per member", "{prints_each}")
+      tab.click("Add to the calendar")
+      expect tab.is_visible(refusal) and club.sue.send(Server.meetings.list()).is_empty()
+    }
+
+    tab.type("Prints per member", "20")
+    tab.click("Add to the calendar")
+    expect club.sue.send(Server.meetings.list()).map(it => (it.heading.theme, it.prints_each))
+      == [("é".repeat(60), 20)]
+  })
+}
+
 test "a date has one meeting, and today is allowed" {
   play(() => {
     club = new_club()

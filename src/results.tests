@@ -170,6 +170,24 @@ test "being absent or withdrawn doesn't use up a try, or give one back" {
   })
 }
 
+test "a meeting at which every print was absent closes with no results" with test_tabs {
+  play(() => {
+    club = new_club()
+    march = club.hold(3, club.jo, club.ann, [("Heron", :absent), ("Owl", :absent)])
+    tab = club.ann.client.open_tab("/meetings/{march}")
+    expect tab.is_visible("No prints were shown.")
+    tab.click("Meetings")
+    expect tab.texts(css("#past small")) == ["Mar 1, 2027 · Judged by Jo · 0 prints"]
+    tab.click("My prints")
+    expect tab.is_visible("No prints have been judged yet.")
+
+    april = club.plan(4, club.kit)
+    club.ann.enter(april, ["Heron"])
+    tab.visit("/meetings/{april}")
+    expect tab.texts(css("#own-entries :is(cite, .caption .muted)")) == ["Heron", "First try"]
+  })
+}
+
 test "an old result doesn't name the maker of a print that's waiting for its second try" {
   play(() => {
     club = new_club()

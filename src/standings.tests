@@ -1,10 +1,12 @@
+import calls
 import test_tabs { BrowserTab, css }
 import server/scenarios
-import ./account { joined }
+import ./account { joined, signed_in }
 import ./club { in_2027, new_club, someone }
 import ./entries
 import ./main { play }
 import ./people
+import ./results
 
 with scenarios
 
@@ -110,5 +112,39 @@ test "the standings show each present member's grade, points, judges and needs" 
       "6 points, with awards from two judges",
     ]
     expect club.jo.refusal(Server.standings.everyone()) == "That's only for the club's members."
+  })
+}
+
+test "a disabled member leaves the standings, and is as they were once they're enabled"
+    with test_tabs {
+  play(() => {
+    var club = new_club()
+    march = club.hold(3, club.jo, club.ann, [("Heron", :gold), ("Owl", :gold)])
+    office = club.sue.client.open_tab("/people")
+    for button in ["Change ann@example.com", "Disable"] { office.click(button) }
+    expect club.bo.send(Server.standings.everyone()).map(it => it.name) == ["Bo", "Club Secretary"]
+    expect club.bo.send(Server.results.of_meeting(march)).placings.map(it => it.maker?.name)
+      == ["Ann", "Ann"]
+
+    for button in ["Change ann@example.com", "Enable"] { office.click(button) }
+    ann = club.bo.send(Server.standings.everyone())[0]
+    expect (ann.name, ann.grade_name, ann.points, ann.judges) == ("Ann", "Novice", 4, ["Jo"])
+    club.ann.client = signed_in("Ann")
+    expect club.ann.refusal(Server.entries.enter(club.plan(4, club.kit), "Heron"))
+      == "“Heron” has already won an award, so it can't be entered again."
+  })
+}
+
+test "two judges who have one name are still two judges" {
+  play(() => {
+    club = new_club()
+    _ = club.hold(3, club.jo, club.ann, [("Heron", :gold), ("Owl", :gold)])
+    _ = club.kit.send(Server.account.rename(calls.Edit.of("Kit", "Jo")))
+    _ = club.hold(4, club.kit, club.ann, [("Wren", :silver)])
+    april = club.ann.send(Server.standings.mine())
+    expect (april.grade_name, april.points, april.judges) == ("Novice", 5, ["Jo", "Jo"])
+    _ = club.hold(5, club.jo, club.ann, [("Fox", :silver)])
+    may = club.ann.send(Server.standings.mine())
+    expect (may.grade_name, may.points, may.judges) == ("Intermediate", 0, [])
   })
 }

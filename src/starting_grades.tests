@@ -16,8 +16,13 @@ const usual_names: List<ladder.GradeName> = [
   "Novice", "Intermediate", "Advanced", "Salon", "Master",
 ]
 
+fn with_improver() -> Ladder {
+  named(["Novice", "Improver", "Intermediate", "Advanced", "Salon", "Master"])
+}
+
 fn save_grades(secretary: Someone, proposed: Ladder) {
-  _ = secretary.send(Server.grades.set(Seen.of([]), Edit.of(ladder.usual(), proposed)))
+  change = Edit.of(secretary.send(Server.grades.all()), proposed)
+  _ = secretary.send(Server.grades.set(Seen.of([]), change))
 }
 
 fn choose(tab: BrowserTab, grade_name: Str) {
@@ -51,12 +56,7 @@ test "a starting grade is refused if a grade was added meanwhile, and can be cho
     (club, dee) = (new_club(), someone("Dee", :secretary))
     tab = club.sue.client.open_tab("/members/{club.bo.id}")
     choose(tab, "Advanced")
-    save_after(
-      tab,
-      dee,
-      named(["Novice", "Improver", "Intermediate", "Advanced", "Salon", "Master"]),
-      timing,
-    )
+    save_after(tab, dee, with_improver(), timing)
     expect bos_grade(club) == "Novice" and tab.has_text(css("dialog"), grades_changed)
     tab.click("Save")
     expect bos_grade(club) == "Novice" and tab.has_text(css("dialog"), grades_changed)
@@ -64,6 +64,19 @@ test "a starting grade is refused if a grade was added meanwhile, and can be cho
     tab.click("Cancel")
     choose(tab, "Advanced")
     tab.click("Save")
+    expect tab.texts(css("#milestones")) == ["Started as Advanced"]
+  })
+}
+
+test "a starting grade is accepted if the grades were changed meanwhile, and changed back"
+    with test_tabs {
+  play(() => {
+    (club, dee) = (new_club(), someone("Dee", :secretary))
+    tab = club.sue.client.open_tab("/members/{club.bo.id}")
+    choose(tab, "Advanced")
+    save_grades(dee, with_improver())
+    wait(1m)
+    save_after(tab, dee, ladder.usual(), :while_it_is_open)
     expect tab.texts(css("#milestones")) == ["Started as Advanced"]
   })
 }
