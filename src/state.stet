@@ -1,13 +1,16 @@
 // What the server saves. Rows are held in memory, and each change is synced to a log on disk before
 // the reply is sent.
 part access
+part state/canceling
 part state/closing
+part state/correcting
+part state/entering
 part state/grade_rules
 part state/guest_rules
+part state/marking
 part state/meeting_rules
 part state/paper
 part state/paper_rules
-part state/print_changes
 part state/print_lookups
 part state/print_rules
 part state/privacy
