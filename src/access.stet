@@ -134,29 +134,7 @@ pub fn State.own_prints(self, who: Viewer) -> List<(Text, Print)> {
   }
 
   own = by_title(@known_prints(who, who.id))
-  prove every (id, print) in own {
-    @prints.row(id) is some(saved)
-      and saved.maker_id == who.id
-      and identical(print, who.known(saved))
-  }
-
-  prove every key: Text {
-    own.map(((_, it)) => it).count(it => it.goes_by(key)) == @rows_going_by(who.id, key).size
-  } by {
-    same_title_count(self, who, own, key)
-  }
-
-  prove every (id, print) in own {
-    if print.may_try_again(own.map(((_, it)) => it)) { @title_has_a_try(who.id, print.title) }
-  } by {
-    if @prints.row(id) is some(saved) {
-      prove saved.title == print.title and identical(saved.old_titles, print.old_titles)
-      prove every key: Text { saved.goes_by(key) == print.goes_by(key) }
-      prove @has_no_namesake(saved)
-      has_a_try_if_alone(self, id, saved, print.title)
-    }
-  }
-
+  proof own_list_shows_the_tries(self, who, own)
   own
 }
 

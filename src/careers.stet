@@ -55,7 +55,7 @@ export query of_member(user: User, db: State, member_id: Text) -> Record {
 }
 
 // The latest come first. A waiting print that's hidden from the viewer isn't in `known`, so it
-// can't show by retiring another that has its title.
+// can't show by retiring a namesake.
 fn outings(db: State, calendar: [(Text, Meeting)], known: [(Text?, Print)]) -> List<Outing> {
   open_titles = prints.titles_to_try_again(known.map(((_, print)) => print))
   var all = List<Outing>()

@@ -1,5 +1,5 @@
-// A print and its tries. The type has no room for a third showing, or for a second after a win, so
-// neither can be saved.
+// A print, its tries and its titles. The type has no room for a third showing, or for a second
+// after a win, so neither can be saved.
 import ../share/awards { Mark }
 import ./promotion { Showing }
 import ./spelling
@@ -35,8 +35,80 @@ pub fn has_a_try_left(showings: [Showing]) -> Bool {
   }
 }
 
-// The titles that their maker may try again, given all of that maker's prints. An earlier build may
-// have saved several that now share a title, or one that can't be seen, and those have no try.
+// These are the harms that the type is meant to rule out.
+pub proof fn no_print_is_used_again(print: Print) {
+  claim print.showings.size + (if print.entry is none { 0 } else { 1 }) <= 2
+  claim every i, showing in print.showings {
+    if showing.award.points > 0 { i == print.showings.size - 1 and print.entry is none }
+  }
+}
+
+pub fn Print.is_entered_in(self, meeting_id: Str) -> Bool {
+  @entry is some(entry) and entry.meeting_id == meeting_id
+}
+
+pub fn Print.without_remarks(self) -> Print {
+  Print { ..self, showings: @showings.map(showing => Showing { ..showing, remark: "" }) }
+}
+
+// ## Titles
+
+// Trims a title, and leaves one space between its words.
+pub fn tidy(title: Title) -> Title {
+  Title.of(spelling.single_spaced(title.chars.list())) else panic("only spaces were removed")
+}
+
+// Two of a maker's titles are the same print if they have the same key.
+pub fn title_key(title: Title) -> Text { spelling.key(title) }
+
+// One that was never shown keeps no old title, since it could as well be withdrawn without a trace.
+pub fn Print.retitled(self, title: Title) -> Print {
+  if title == @title or @showings.is_empty() { return Print { ..self, title } }
+  Print { ..self, title, old_titles: @old_titles + [@title] }
+}
+
+pub fn Print.title_keys(self) -> Set<Text> {
+  claim @has_keys(result)
+
+  var keys = Set.of(@old_titles.map(it => title_key(it)))
+  _ = keys.add(title_key(@title))
+  keys
+}
+
+// Whether its title has this key, or one of its old titles has.
+pub spec fn Print.goes_by(self, key: Str) -> Bool {
+  title_key(@title) == key or any it in @old_titles { title_key(it) == key }
+}
+
+pub spec fn Print.has_keys(self, keys: Set<Text>) -> Bool {
+  every key: Text { keys.has(key) == @goes_by(key) }
+}
+
+pub spec fn Print.is_titled(self, maker_id: Str, title: Title) -> Bool {
+  @maker_id == maker_id and @goes_by(title_key(title))
+}
+
+expect tidy(" Low \t tide\u{a0}") == "Low tide"
+expect title_key("ÉTÉ  à\u{a0}Paris ") == title_key("été à paris")
+expect title_key("Heron") != title_key("Heron II")
+
+test "a title is the same print once it has been tidied" (title: Title) {
+  expect title_key(tidy(title)) == title_key(title)
+}
+
+expect title_key("\u{feff} \u{feff}Heron") == title_key("Heron")
+
+// ## Namesakes
+//
+// Two prints of one maker's are namesakes if they go by the same key, now or in an old title. No
+// change can give a print a namesake. But `title_key` has come to ignore more differences, so
+// titles that were two when they were saved may be one today. Then:
+// - Both prints load and keep their results and entries, so titles can have no unique index.
+// - Neither is entered again. Each has had a try or is having one, which makes the picture's two.
+// - Either can be corrected, even to the title that they share. That gives neither a try.
+
+// The titles that their maker may try again, given all of that maker's prints. A print has no try
+// if it has a namesake, or while nothing of its title can be seen.
 pub fn titles_to_try_again(own: [Print]) -> Set<Text> {
   claim every title: Text {
     result.has(title) == any print in own { print.title == title and print.may_try_again(own) }
@@ -54,12 +126,20 @@ pub fn titles_to_try_again(own: [Print]) -> Set<Text> {
     may_try = print.entry is none
       and has_a_try_left(print.showings)
       and (not keys[i].has("") or title_key(print.title) != "")
-      and print.is_only_one(keys[i], uses)
+      and print.has_no_namesake_in(keys[i], uses)
     prove may_try == print.may_try_again(own) by { unfold print.may_try_again(own) }
     if may_try { _ = titles.add(print.title) }
   }
 
   titles
+}
+
+pub spec fn Print.may_try_again(self, own: [Print]) -> Bool {
+  opaque
+
+  @entry is none and has_a_try_left(@showings) and title_key(@title) != "" and every key: Text {
+    if @goes_by(key) { own.count(it => it.goes_by(key)) == 1 }
+  }
 }
 
 // How many of these prints go by each key.
@@ -87,8 +167,8 @@ pub fn title_uses(own: [Print], own_keys: [Set<Text>]) -> Map<Text, Int> {
   uses
 }
 
-// Whether no other print goes by any of its titles.
-pub fn Print.is_only_one(self, keys: Set<Text>, uses: Map<Text, Int>) -> Bool {
+// `uses` is the `title_uses` of all of its maker's prints, this one among them.
+pub fn Print.has_no_namesake_in(self, keys: Set<Text>, uses: Map<Text, Int>) -> Bool {
   proved require @has_keys(keys)
   claim result == every key: Text {
     if @goes_by(key) { uses.get(key) == 1 }
@@ -96,72 +176,3 @@ pub fn Print.is_only_one(self, keys: Set<Text>, uses: Map<Text, Int>) -> Bool {
 
   keys.keys().all(key => uses.get(key) == 1)
 }
-
-pub spec fn Print.may_try_again(self, own: [Print]) -> Bool {
-  opaque
-
-  @entry is none and has_a_try_left(@showings) and title_key(@title) != "" and every key: Text {
-    if @goes_by(key) { own.count(it => it.goes_by(key)) == 1 }
-  }
-}
-
-// These are the harms that the type is meant to rule out.
-pub proof fn no_print_is_used_again(print: Print) {
-  claim print.showings.size + (if print.entry is none { 0 } else { 1 }) <= 2
-  claim every i, showing in print.showings {
-    if showing.award.points > 0 { i == print.showings.size - 1 and print.entry is none }
-  }
-}
-
-pub fn Print.is_entered_in(self, meeting_id: Str) -> Bool {
-  @entry is some(entry) and entry.meeting_id == meeting_id
-}
-
-pub spec fn Print.is_titled(self, maker_id: Str, title: Title) -> Bool {
-  @maker_id == maker_id and @goes_by(title_key(title))
-}
-
-// Whether its title has this key, or one of its old titles has.
-pub spec fn Print.goes_by(self, key: Str) -> Bool {
-  title_key(@title) == key or any it in @old_titles { title_key(it) == key }
-}
-
-pub spec fn Print.has_keys(self, keys: Set<Text>) -> Bool {
-  every key: Text { keys.has(key) == @goes_by(key) }
-}
-
-pub fn Print.title_keys(self) -> Set<Text> {
-  claim @has_keys(result)
-
-  var keys = Set.of(@old_titles.map(it => title_key(it)))
-  _ = keys.add(title_key(@title))
-  keys
-}
-
-// One that was never shown keeps no old title, since it could as well be withdrawn without a trace.
-pub fn Print.retitled(self, title: Title) -> Print {
-  if title == @title or @showings.is_empty() { return Print { ..self, title } }
-  Print { ..self, title, old_titles: @old_titles + [@title] }
-}
-
-pub fn Print.without_remarks(self) -> Print {
-  Print { ..self, showings: @showings.map(showing => Showing { ..showing, remark: "" }) }
-}
-
-// Trims a title, and leaves one space between its words.
-pub fn tidy(title: Title) -> Title {
-  Title.of(spelling.single_spaced(title.chars.list())) else panic("only spaces were removed")
-}
-
-// Two of a maker's titles are the same print if they have the same key.
-pub fn title_key(title: Title) -> Text { spelling.key(title) }
-
-expect tidy(" Low \t tide\u{a0}") == "Low tide"
-expect title_key("ÉTÉ  à\u{a0}Paris ") == title_key("été à paris")
-expect title_key("Heron") != title_key("Heron II")
-
-test "a title is the same print once it has been tidied" (title: Title) {
-  expect title_key(tidy(title)) == title_key(title)
-}
-
-expect title_key("\u{feff} \u{feff}Heron") == title_key("Heron")

@@ -15,6 +15,8 @@ part state/print_lookups
 part state/print_rules
 part state/privacy
 part state/privacy_lemmas
+part state/title_lemmas
+part state/titles
 
 import calls
 import fields
@@ -69,8 +71,7 @@ pub data Career { starting_grade: Size = 0, promotions: List<Promotion> = [] }
 
 pub fn Career.grade(self) -> Size { @starting_grade + @promotions.size }
 
-// Titles have no unique index, since an earlier build's `title_key` may have told two saved ones
-// apart, and the server then wouldn't start.
+// A unique index of titles would keep the server from starting on namesakes (see prints.stet).
 pub data PrintIndexes {
   maker: store.Index<Text>,
   entered_in: store.Index<Text>,

@@ -286,7 +286,7 @@ test "a print that has been shown keeps its old titles, and no other is given on
   expect broken_between(before, sample_state(), "ann").contains("its old titles")
   var after = copy before
   if each(true, false) {
-    after.prints.put("twin", anns("Owl", entry: in_may))
+    after.prints.put("namesake", anns("Owl", entry: in_may))
   } else {
     retitle(edit after, "fog", "Owl")
   }
@@ -295,19 +295,20 @@ test "a print that has been shown keeps its old titles, and no other is given on
 }
 
 test "a maker's title is never given to a second print" {
-  twin = anns(each("Owl", " OWL", "Fog"), entry: in_may)
-  expect broken_rule("ann", db => db.prints.put("twin", twin)).contains("a second print")
-  expect broken_rule("bo", db => db.prints.put("twin", Print { ..twin, maker_id: "bo" })) == ""
+  namesake = anns(each("Owl", " OWL", "Fog"), entry: in_may)
+  expect broken_rule("ann", db => db.prints.put("namesake", namesake)).contains("a second print")
+  expect broken_rule("bo", db => db.prints.put("namesake", Print { ..namesake, maker_id: "bo" }))
+    == ""
   both_at_once = broken_rule("ann", db => {
-    for id in ["hare", "twin"] { db.prints.put(id, anns("Hare", entry: in_may)) }
+    for id in ["hare", "namesake"] { db.prints.put(id, anns("Hare", entry: in_may)) }
   })
 
   expect both_at_once.contains("a second print")
 }
 
 test "a start accepts two titles that an earlier build told apart" {
-  twin = anns("Owl\u{200b}", [in_march(:silver)])
-  expect not sample_state().prints.has_conflict("twin", twin)
+  namesake = anns("Owl\u{200b}", [in_march(:silver)])
+  expect not sample_state().prints.has_conflict("namesake", namesake)
 }
 
 // However title_key changes, the rows that it comes to call one picture must load, and share its

@@ -1,7 +1,7 @@
 // Correcting a print's title.
 part of state
 
-// Returns the title as it's saved.
+// `day` is today in the club's time zone. Returns the title as it's saved.
 pub fn State.correct_title(
   edit self,
   who: Viewer,
@@ -41,35 +41,10 @@ pub fn State.correct_title(
   print = @print_to_correct(who, id)
   @check_is_not_with_judge(print, max(day, earliest_date(now)))
   title = prints.tidy(change.over(print.title))
-  check_can_be_seen(title)
-
-  // A print can keep a title that an earlier build let it share.
-  if not print.title_keys().has(prints.title_key(title))
-      and @titled(who.id, title).first() is some((_, other)) {
-    fail calls.invalid("You already have a print called {name_for(other, title)}.", field: "title")
-  }
-
-  spec earlier = @prints.entries()
+  @check_is_free_for(print, title)
   @prints.put(id, print.retitled(title))
-  spec later = @prints.entries()
-  prove earlier.size == later.size
-  prove every i in 0..later.size { earlier[i].0 == later[i].0 }
-  prove every member_id: Text {
-    identical(@results_of(member_id), (old self).results_of(member_id))
-  } by {
-    same_showings(earlier, later, member_id)
-  }
-
-  prove every other: Title {
-    if (old self).has_had_its_tries(who.id, other) { @has_had_its_tries(who.id, other) }
-  }
-
-  prove every other: Title {
-    if @has_had_its_tries(who.id, other) { not @title_has_a_try(who.id, other) }
-  } by {
-    has_no_try_left(self, who.id, other)
-  }
-
+  proof retitling_keeps_results(old self, self, id)
+  proof retitling_gives_no_try(old self, self, who.id)
   title
 }
 
@@ -109,4 +84,13 @@ fn State.check_is_not_with_judge(self, print: Print, day: Date) {
   fail calls.invalid(
     "“{print.title}” is in a meeting {reason}. You can correct it once that meeting has closed."
   )
+}
+
+// A title that the print goes by already is free for it, even if a namesake goes by that too.
+fn State.check_is_free_for(self, print: Print, title: Title) {
+  check_can_be_seen(title)
+  if print.title_keys().has(prints.title_key(title)) { return }
+  if @print_titled(print.maker_id, title) is some((_, other)) {
+    fail calls.invalid("You already have a print called {name_for(other, title)}.", field: "title")
+  }
 }

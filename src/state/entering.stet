@@ -67,13 +67,9 @@ fn State.print_to_enter(self, member_id: Str, meeting_id: Str, title: Title) -> 
   }
 
   check_can_be_seen(title)
-  found = @titled(member_id, title)
-  (id, print) = try found.first()
-  prove identical(@prints.row(id), some(print)) and print.is_titled(member_id, title)
+  (id, print) = try @print_titled(member_id, title)
   check_can_try_again(print, title, meeting_id)
-
-  // Each of them has had a try, or is having one.
-  if not @is_only_one(print) {
+  if @has_namesake(print) {
     fail calls.invalid(
       "“{title}” has had its two tries, so it can't be entered again.",
       field: "title",
@@ -81,13 +77,6 @@ fn State.print_to_enter(self, member_id: Str, meeting_id: Str, title: Title) -> 
   }
 
   proof has_a_try_if_alone(self, id, print, title)
-  prove @rows_titled(member_id, title).size == 1
-  prove every other: Text {
-    if @prints.row(other) is some(it) and it.is_titled(member_id, title) { other == id }
-  } by {
-    only_row_titled(self, other, member_id, title)
-  }
-
   (id, print)
 }
 
@@ -97,27 +86,6 @@ spec fn State.takes_entry(self, member_id: Str, meeting_id: Str, title: Title) -
     and meeting.judge_id != member_id
     and @entries_of(member_id, meeting_id) < meeting.prints_each
     and @title_has_a_try(member_id, title)
-}
-
-// Whether the member could enter this title, in a meeting that has room for it.
-pub spec fn State.title_has_a_try(self, member_id: Str, title: Title) -> Bool {
-  opaque
-
-  prints.title_key(title) != "" and @rows_titled(member_id, title).size <= 1 and every id: Text {
-    if @prints.row(id) is some(print) and print.is_titled(member_id, title) {
-      print.entry is none
-        and @has_no_namesake(print)
-        and print.showings.size < 2
-        and every it in print.showings { it.award is :nothing }
-    }
-  }
-}
-
-// Title's own `where` can't say this, since saved titles have to go on passing it.
-fn check_can_be_seen(title: Title) {
-  if prints.title_key(title) == "" {
-    fail calls.invalid("Enter a title that can be seen.", field: "title")
-  }
 }
 
 fn check_can_try_again(print: Print, typed: Title, meeting_id: Str) {
@@ -137,12 +105,6 @@ fn check_can_try_again(print: Print, typed: Title, meeting_id: Str) {
   }
 
   fail calls.invalid(reason, field: "title")
-}
-
-// How a refusal names the print that a typed title means.
-fn name_for(print: Print, typed: Title) -> Text {
-  if prints.title_key(typed) == prints.title_key(print.title) { return "“{print.title}”" }
-  "“{typed}” (now “{print.title}”)"
 }
 
 pub fn State.withdraw(edit self, tx: saved_state.Tx, meeting_id: Str, id: Str) {

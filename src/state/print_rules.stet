@@ -30,10 +30,10 @@ fn check_print_rules(before: State, after: State, edit tx: saved_state.Tx) {
   proved require kept_remembered
 
   // A second row would start with no past, and so give a picture two more tries.
-  no_twin =
+  no_namesake =
     after.prints.all_changes(before.prints, (_, was, now) => has_a_new_title(before, was, now))
-  kept_no_twin = tx.keeps_rule("a maker's title is never given to a second print", no_twin)
-  proved require kept_no_twin
+  kept_no_namesake = tx.keeps_rule("a maker's title is never given to a second print", no_namesake)
+  proved require kept_no_namesake
 
   one_each = after.prints.all_changes(before.prints, (_, was, now) => {
     print = now else return true
