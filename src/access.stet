@@ -1,5 +1,6 @@
 // Who may see and do what. Queries and mutations get their rows from these functions, and don't
-// test the user themselves. What's only for the secretary takes `Staff` instead.
+// test the user themselves. What's only for the secretary takes `Staff` instead. state/wall.stet and
+// state/shown.stet arrange what these allow.
 part of state
 
 // Someone who has been let in, as a member or as a judge. Only this module can make one, so a query
@@ -127,101 +128,20 @@ fn no_such_meeting() -> calls.CallError {
 
 // ## Prints
 
-// The viewer's own prints, by id, in the order of their titles.
-pub fn State.own_prints(self, who: Viewer) -> List<(Text, Print)> {
-  claim every (_, print) in result {
-    if print.may_try_again(result.map(((_, it)) => it)) { @title_has_a_try(who.id, print.title) }
-  }
-
-  own = by_title(@known_prints(who, who.id))
-  proof own_list_shows_the_tries(self, who, own)
-  own
+// A second try has the same title as the first, so the first one's result would give it away.
+fn Viewer.may_know_maker(self, print: Print) -> Bool {
+  print.entry is none or print.maker_id == @id
 }
 
-// A secretary has no more say in someone else's print than any member has.
-fn State.print_to_correct(self, who: Viewer, id: Str) -> Print {
-  who.check_is_member()
-  if @prints.get(id) is some(print) and print.maker_id == who.id { return print }
-  fail calls.not_found("That print isn't one of yours. It may have been withdrawn.")
+// This is for a result. Before the meeting closes, a remark goes with the marks.
+fn Viewer.may_read_remark(self, print: Print, judge_id: Str) -> Bool {
+  @id == print.maker_id or @id == judge_id
 }
 
-// A print in a meeting that hasn't closed. It has nothing that leads to its maker, and not even an
-// id, since ids show the order in which prints were entered.
-pub data Hung {
-  key number: Int,
-  round: Int,
-  title: Text,
-  is_mine: Bool,
-  mark: Mark?,
-  remark: Remark,
-}
-
-pub Hung is fields.Fields
-
-// Which print a mark is for. A number is only one print's for as long as the round lasts.
-pub data Place { meeting_id: Text, round: Int, number: Int, title: Text }
-
-pub fn State.wall_for(self, who: Viewer, meeting_id: Str) -> List<Hung> {
-  claim if succeeds { result.size == @rows_entered_in(meeting_id).size }
-  claim if succeeds {
-    every i, hung in result { hung.number == i + 1 }
-  }
-
-  claim if succeeds {
-    every hung in result {
-      any (_, print) in @rows_entered_in(meeting_id) {
-        hung.title == print.title
-          and hung.is_mine == (print.maker_id == who.id)
-          and (@meetings.row(meeting_id) is not some(it)
-            or @part_in(who, meeting_id, it) is none
-            or hung.mark == print.entry?.mark)
-      }
-    }
-  }
-
-  meeting = @meeting_for(who, meeting_id)
-  numbered(@running_order(who, meeting_id, meeting), meeting.round)
-}
-
-// The wall as it's printed for a judge on paper, which is the same whoever prints it.
-pub fn State.sheet_for(self, staff: Staff, meeting_id: Str) -> List<Hung> {
-  claim if succeeds { result.size == @rows_entered_in(meeting_id).size }
-  claim if succeeds {
-    every i, it in result {
-      it.number == i + 1 and not it.is_mine and it.mark is none and it.remark == ""
-    }
-  }
-
-  meeting = @meeting_to_run(staff, meeting_id)
-  if meeting.stage is not :judging or not @papers.has(meeting_id) {
-    fail calls.not_found("This meeting isn't being judged on paper, so it has no sheet.")
-  }
-
-  titles = @entered_in(meeting_id).map(((id, print)) => title_only(id, print))
-  numbered(as_hung(meeting_id, titles), meeting.round)
-}
-
-fn title_only(id: Str, print: Print) -> Glimpse {
-  Glimpse { id, title: print.title, is_mine: false, mark: none, remark: "" }
-}
-
-fn numbered(order: [Glimpse], round: Int) -> List<Hung> {
-  var wall = List<Hung>()
-  for i, print in order {
-    Glimpse { title, is_mine, mark, remark, .. } = print
-    wall.push(Hung { number: i + 1, round, title, is_mine, mark, remark })
-  }
-
-  wall
-}
+// ## Prints that are entered
 
 // All that a viewer may know of a print that's entered, and its id.
 data Glimpse { id: Text, title: Text, is_mine: Bool, mark: Mark?, remark: Remark }
-
-// The makers are left out before the prints are put in order, so a number can't depend on one.
-fn State.running_order(self, who: Viewer, meeting_id: Str, meeting: Meeting) -> List<Glimpse> {
-  as_hung(meeting_id, @glimpses(who, meeting_id, meeting))
-}
 
 fn State.glimpses(self, who: Viewer, meeting_id: Str, meeting: Meeting) -> List<Glimpse> {
   claim identical(result[..], @rows_glimpsed(who, meeting_id, meeting))
@@ -249,86 +169,29 @@ fn Viewer.glimpse(self, sees_marks: Bool, id: Str, print: Print) -> Glimpse {
   }
 }
 
-fn as_hung(meeting_id: Str, glimpses: [Glimpse]) -> List<Glimpse> {
-  glimpses.sorted_by(print => place_on_wall(meeting_id, print.id, print.title))
+// The sheet is handed around, so it has no more than this, whoever prints it.
+fn title_only(id: Str, print: Print) -> Glimpse {
+  Glimpse { id, title: print.title, is_mine: false, mark: none, remark: "" }
 }
 
-// Prints hang in the order of their titles, and lots are drawn for a tie, which would otherwise be
-// in the order that they were entered. Part of a print's id is random, and only its maker is told
-// it, so nobody can work out a draw. Each meeting has a new one, or a first try's result would say
-// which of two second tries is whose.
-fn place_on_wall(meeting_id: Str, print_id: Str, title: Str) -> (Text, [u8; 32]) {
-  (text_order.sort_key(title), sha256.sha256("{meeting_id} {print_id}"))
-}
+// ## A member's prints
 
-// Returns the id of the print that's in this place.
-pub fn State.print_to_judge(self, who: Viewer, place: Place) -> Text {
-  claim if succeeds {
-    @prints.row(result) is some(print)
-      and print.entry?.meeting_id == place.meeting_id
-      and print.title == place.title
-      and @meetings.row(place.meeting_id)?.round == place.round
+// The viewer's own prints, by id, in the order of their titles.
+pub fn State.own_prints(self, who: Viewer) -> List<(Text, Print)> {
+  claim every (_, print) in result {
+    if print.may_try_again(result.map(((_, it)) => it)) { @title_has_a_try(who.id, print.title) }
   }
 
-  Place { meeting_id, round, number, title } = place
-  meeting = @meeting_to_mark(who, meeting_id)
-  order = @running_order(who, meeting_id, meeting)
-  if round == meeting.round and 1 <= number <= order.size and order[number - 1].title == title {
-    return order[number - 1].id
-  }
-
-  fail calls.invalid("The prints have changed since you saw them. Check the numbers again.")
+  own = by_title(@known_prints(who, who.id))
+  proof own_list_shows_the_tries(self, who, own)
+  own
 }
 
-pub fn State.print_to_remark_on(self, who: Viewer, place: Place) -> Text {
-  id = @print_to_judge(who, place)
-  if @papers.has(place.meeting_id) { fail calls.invalid("There are no remarks on paper.") }
-  id
-}
-
-// Whose a print is, and the grade that they held when it was shown.
-pub data Credit { maker_id: Text, grade: Size }
-
-// A print's result at one meeting.
-pub data Shown { title: Text, award: Award, is_second_try: Bool, credit: Credit?, remark: Text }
-
-// In the order of their titles. There are none until the meeting has closed.
-pub fn State.results_for(self, who: Viewer, meeting_id: Str) -> List<Shown> {
-  _ = @meeting_for(who, meeting_id)
-  as_shown(
-    meeting_id,
-    @shown_in(meeting_id).map(((id, print)) => (id, who.shown(print, meeting_id))),
-  )
-}
-
-fn as_shown(meeting_id: Str, rows: [(Text, Shown?)]) -> List<Shown> {
-  rows
-    .sorted_by(((id, shown)) => place_on_wall(meeting_id, id, shown?.title else ""))
-    .filter_map(row => row.1)
-}
-
-fn Viewer.shown(self, print: Print, meeting_id: Str) -> Shown? {
-  claim if result?.credit is not none { print.entry is none or print.maker_id == @id }
-  claim if result is some(seen) and seen.remark != "" {
-    print.maker_id == @id
-      or any it in print.showings { it.meeting_id == meeting_id and it.judge_id == @id }
-  }
-
-  position = try print.showings.find_where(it => it.meeting_id == meeting_id)
-  Showing { award, grade, judge_id, remark, .. } = print.showings[position]
-  credit = if @may_know_maker(print) {
-    some(Credit { maker_id: print.maker_id, grade })
-  } else {
-    none
-  }
-
-  Shown {
-    title: print.title,
-    award,
-    is_second_try: position > 0,
-    credit,
-    remark: if @id == print.maker_id or @id == judge_id { remark } else { "" },
-  }
+// A secretary has no more say in someone else's print than any member has.
+fn State.print_to_correct(self, who: Viewer, id: Str) -> Print {
+  who.check_is_member()
+  if @prints.get(id) is some(print) and print.maker_id == who.id { return print }
+  fail calls.not_found("That print isn't one of yours. It may have been withdrawn.")
 }
 
 // A member's prints in the order of their titles, apart from any whose maker the viewer mustn't
@@ -373,13 +236,4 @@ fn Viewer.known(self, print: Print) -> Print {
   }
 
   if print.maker_id == @id { unmarked } else { unmarked.without_remarks() }
-}
-
-// A second try has the same title as the first, so the first one's result would give it away.
-fn Viewer.may_know_maker(self, print: Print) -> Bool {
-  print.entry is none or print.maker_id == @id
-}
-
-fn by_title(rows: [(Text, Print)]) -> List<(Text, Print)> {
-  rows.sorted_by(((_, print)) => text_order.sort_key(print.title))
 }

@@ -15,8 +15,10 @@ part state/print_lookups
 part state/print_rules
 part state/privacy
 part state/privacy_lemmas
+part state/shown
 part state/title_lemmas
 part state/titles
+part state/wall
 
 import calls
 import fields

@@ -78,3 +78,7 @@ fn name_for(print: Print, typed: Title) -> Text {
   if prints.title_key(typed) == prints.title_key(print.title) { return "“{print.title}”" }
   "“{typed}” (now “{print.title}”)"
 }
+
+fn by_title(rows: [(Text, Print)]) -> List<(Text, Print)> {
+  rows.sorted_by(((_, print)) => text_order.sort_key(print.title))
+}
