@@ -21,3 +21,5 @@ pub table Mark.award(self) -> Award? {
 
 // Closing a meeting and the rule that checks it both use that table, so it has a claim of its own.
 claim every mark: Mark { (mark.award()?.name else "absent") == mark.name }
+
+pub fn Mark.label(self) -> Text { @award()?.label else "Not here" }

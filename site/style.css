@@ -111,8 +111,8 @@ cite { font-family: var(--font-heading); overflow-wrap: anywhere }
   font: 1.15rem var(--font-heading); background: linear-gradient(100deg, #fbe9a6, #e9c45a); color: #1f1b19;
 }
 
-/* The judge's sheet */
-.wall.sheet { grid-template-columns: repeat(auto-fill, minmax(19rem, 1fr)); gap: 1.75rem 1.5rem }
+/* Judging on screen */
+.wall.judging { grid-template-columns: repeat(auto-fill, minmax(19rem, 1fr)); gap: 1.75rem 1.5rem }
 .remark { display: block; font-size: 0.9rem; color: var(--muted-foreground); overflow-wrap: anywhere; white-space: pre-line }
 .remark-button { justify-self: start }
 .print-number { position: absolute; top: 0.25rem; left: 0.5rem; font-size: 0.95rem }
@@ -196,6 +196,6 @@ cite { font-family: var(--font-heading); overflow-wrap: anywhere }
   .print-table:has(.marks) :is(td, th) { min-width: 0; padding-inline-end: 0.25rem }
   .print-table:has(.marks) :is(td, th):not(:first-child) { padding-inline-start: 0.25rem }
   .boxes { display: grid; grid-template-columns: auto auto }
-  .sheet .mount { min-height: 6rem }
+  .judging .mount { min-height: 6rem }
   .film > li { min-height: 2.75rem; font-size: 0.95rem }
 }

@@ -1,6 +1,6 @@
 // Who may see and do what. Queries and mutations get their rows from these functions, and don't
-// test the user themselves. What's only for the secretary takes `Staff` instead. state/wall.stet and
-// state/shown.stet arrange what these allow.
+// test the user themselves. What's only for the secretary takes `Staff` instead. state/wall.stet
+// and state/shown.stet arrange what these allow.
 part of state
 
 // Someone who has been let in, as a member or as a judge. Only this module can make one, so a query

@@ -4,12 +4,13 @@ import ../../src/account
 import ../../src/judging
 import ../../src/meetings
 import ./entry_panel { EntryPanel }
+import ./judging_view { JudgingView }
 import ./layout { Shell }
 import ./meeting_parts { DateTile, judge_line, meeting_name, StatusBadge }
 import ./paper_views { CheckingView, CopyingView, WatchingView }
 import ./results_view { ResultsView }
 import ./secretary_desk { SecretaryDesk }
-import ./wall { JudgingSheet, RunningOrder, TitlesSoFar }
+import ./wall { RunningOrder, TitlesSoFar }
 
 view MeetingScreen(id: Text) at "/meetings/{id}" in Shell {
   live me = await Server.account.me()
@@ -45,7 +46,7 @@ view MeetingScreen(id: Text) at "/meetings/{id}" in Shell {
       <TitlesSoFar prints={@wall}/>
     }
     :judging => match @meeting.part {
-      some(:judge_on_screen) => <JudgingSheet meeting={@meeting} prints={@wall}/>
+      some(:judge_on_screen) => <JudgingView meeting={@meeting} prints={@wall}/>
       some(:judge_on_paper) => <WatchingView prints={@wall}/>
       some(:copier) => <CopyingView meeting_id={id} prints={@wall}/>
       some(:checker) => <CheckingView meeting={@meeting} prints={@wall}/>

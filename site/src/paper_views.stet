@@ -4,8 +4,8 @@ import locale
 import ../../src/meetings { Summary }
 import ../../src/paper { Copied }
 import ../../src/state { Hung }
+import ./mark_controls { MarksSoFar }
 import ./print_table { PrintTable, sheet_name }
-import ./wall { MarksSoFar }
 
 pub view CopyingView(meeting_id: Text, prints: List<Hung>) {
   <section>

@@ -2,7 +2,7 @@
 import extra/data_table
 import ../../share/awards { Mark }
 import ../../src/state { Hung }
-import ./wall { mark_label, MarkButtons }
+import ./mark_controls { MarkButtons }
 
 // The judge has boxes to tick, the copier has buttons, and the others read what was copied.
 pub type MarkColumn = boxes | buttons(meeting_id: Text) | words
@@ -44,11 +44,11 @@ pub view PrintTable(prints: List<Hung>, marks: MarkColumn, changed: Set<Int> = S
 view MarkCell(print: Hung, marks: MarkColumn) {
   match marks {
     :boxes => <span class="boxes">
-      for choice in Mark.all key choice { <span class="box">{mark_label(choice)}</span> }
+      for choice in Mark.all key choice { <span class="box">{choice.label()}</span> }
     </span>
     :buttons(meeting_id) => <MarkButtons meeting_id={meeting_id} print={print}/>
     :words => if print.mark is some(given) {
-      <span class="copied award {given.name}">{mark_label(given)}</span>
+      <span class="copied award {given.name}">{given.label()}</span>
     } else {
       <span class="copied muted">"Not marked"</span>
     }
