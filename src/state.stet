@@ -18,6 +18,7 @@ part state/privacy_lemmas
 part state/shown
 part state/title_lemmas
 part state/titles
+part state/today
 part state/wall
 
 import calls
@@ -224,6 +225,11 @@ pub State is saved_state.Stored {
 
   // This runs after every change, whichever mutation, job or sign-up made it. If a rule is broken,
   // nothing is saved.
+  //
+  // Each `proved require` has to be proved of every change. The tests that break a rule on purpose
+  // have to be let off, so `run_rules` sets `skips_proof` for them. `keeps_rule` allows for that by
+  // itself, and any other `proved require` goes inside `if not tx.skips_proof`. No real change is
+  // let off, since package.stet forbids `skip_proof`.
   fn rules(before: State, after: State, edit tx: saved_state.Tx) {
     // A new table won't compile until it's listed here, as a reminder to give it rules.
     State { names, ladder: _, guests: _, meetings: _, careers: _, papers: _, prints: _ } = after

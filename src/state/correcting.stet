@@ -39,7 +39,7 @@ pub fn State.correct_title(
   }
 
   print = @print_to_correct(who, id)
-  @check_is_not_with_judge(print, max(day, earliest_date(now)))
+  @check_is_not_with_judge(print, first_date_not_past(day, now))
   title = prints.tidy(change.over(print.title))
   @check_is_free_for(print, title)
   @prints.put(id, print.retitled(title))

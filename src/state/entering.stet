@@ -5,7 +5,7 @@ part of state
 pub fn Meeting.check_not_overdue(self, tx: saved_state.Tx, day: Date) {
   claim fails == (@stage is :entering and (@date < day or @date < earliest_date(tx.now)))
 
-  if @stage is :entering and @date < max(day, earliest_date(tx.now)) {
+  if @stage is :entering and @date < first_date_not_past(day, tx.now) {
     fail calls.invalid("That meeting's date has passed, so its entries can't change.")
   }
 }

@@ -12,6 +12,8 @@ fn check_grade_rules(before: State, after: State, edit tx: saved_state.Tx) {
   // night.
   not_mid_judging = is_untouched or not after.is_judging()
   tx.guard_rule("no grade changes during the judging", not_mid_judging)
+
+  // That guard never fails on an orderly calendar. `State.rules` explains the `if`.
   if not tx.skips_proof {
     proved require if before.has_orderly_calendar() { not_mid_judging }
   }
@@ -107,10 +109,6 @@ fn only_promotes_at_close(before: State, after: State) -> Bool {
     )
 }
 
-// The rules aren't given the club's time zone, so they only know that its date is between these.
-fn earliest_date(now: Moment) -> Date { time.date(now - 12h) }
-fn latest_date(now: Moment) -> Date { time.date(now + 14h) }
-
 fn State.has_overdue_meeting(self, day: Date) -> Bool {
   claim result == any id: Text {
     @meetings.row(id) is some(it) and it.stage is :entering and it.date < day
@@ -136,8 +134,7 @@ pub fn State.check_grades_may_change(self, tx: saved_state.Tx, day: Date) {
     fail calls.invalid("Grades can't change while a meeting is being judged. Close it first.")
   }
 
-  // No real time zone is behind `earliest_date`, but TZ can name any.
-  if @has_overdue_meeting(max(day, earliest_date(tx.now))) {
+  if @has_overdue_meeting(first_date_not_past(day, tx.now)) {
     fail calls.invalid("A past meeting hasn't been judged. Close, move or cancel it first.")
   }
 }

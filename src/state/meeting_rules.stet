@@ -24,9 +24,13 @@ fn check_meeting_rules(before: State, after: State, edit tx: saved_state.Tx) {
   kept_in_turn = tx.keeps_rule("meetings on one date are in the order that they closed", in_turn)
   proved require kept_in_turn
 
-  in_order =
-    after.meetings.all_changes(before.meetings, (id, _, now) => is_in_date_order(after, id, now))
+  in_order = after.meetings.all_changes(before.meetings, (id, _, now) => {
+    now is not some(meeting) or is_in_date_order(after.meetings.all().to_list(), id, meeting)
+  })
+
   tx.guard_rule("meetings are judged one at a time, in date order", in_order)
+
+  // The calendar stays orderly. `State.rules` explains the `if`.
   if not tx.skips_proof {
     proved require if before.has_orderly_calendar() { after.has_orderly_calendar() }
   }
@@ -59,9 +63,7 @@ fn State.is_calendar_in_order(self) -> Bool {
   claim if result { @has_orderly_calendar() }
 
   rows = @meetings.all().to_list()
-  rows.all(((one_id, one)) => rows.all(((other_id, other)) => {
-    other_id == one_id or may_precede(one, other) or may_precede(other, one)
-  }))
+  rows.all(((id, meeting)) => is_in_date_order(rows, id, meeting))
 }
 
 fn moves_by_stages(old_meeting: Meeting?, new_meeting: Meeting?) -> Bool {
@@ -96,9 +98,8 @@ fn closes_in_turn(before: State, old_meeting: Meeting?, new_meeting: Meeting?) -
 }
 
 // Only closed meetings share a date, and one is only judged once every earlier one has closed.
-fn is_in_date_order(db: State, id: Str, meeting: Meeting?) -> Bool {
-  one = meeting else return true
-  db.meetings.all().to_list().all(((other_id, other)) => {
+fn is_in_date_order(calendar: [(Text, Meeting)], id: Str, one: Meeting) -> Bool {
+  calendar.all(((other_id, other)) => {
     other_id == id or may_precede(one, other) or may_precede(other, one)
   })
 }

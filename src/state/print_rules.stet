@@ -90,6 +90,8 @@ fn check_print_rules(before: State, after: State, edit tx: saved_state.Tx) {
 
   impartial = after.prints.all_changes(before.prints, (_, _, now) => is_not_self_judged(now))
   tx.guard_rule("nobody judges their own print", impartial)
+
+  // The prints stay sound. `State.rules` explains the `if`.
   if not tx.skips_proof {
     proved require if before.has_sound_prints() { after.has_sound_prints() }
   }
