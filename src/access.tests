@@ -8,7 +8,6 @@ import ./grades
 import ./guests
 import ./judging
 import ./main { play }
-import ./night
 import ./paper
 import ./people { invited }
 import ./planning
@@ -59,7 +58,7 @@ fn set_up_users(name: Str) -> Customer {
   // so these take the first days, ahead of any that the test plans by itself.
   club = Club { sue, ann: member, bo: member, jo: judge, kit: judge }
   turn = if name == access_test.names[0] { 0 } else { 1 }
-  _ = sue.send(sue.placing(member.id, 0, 1))
+  _ = sue.send(sue.setting_starting_grade(member.id, 0, 1))
   _ = sue.send(Server.grades.would_promote(sue.send(Server.grades.all())))
   add_and_remove_a_guest(club)
   make_and_undo_mistakes(club, in_2027(3, 1 + turn))
@@ -99,7 +98,7 @@ fn hold_with_remark(club: Club, date: time.Date, title: entries.Title) {
   )
   club.jo.send(Server.judging.mark_the_rest(club.jo.unmarked(id)))
   club.jo.mark(id, title, :silver)
-  club.sue.send(Server.night.close(club.seen(id)))
+  club.close(id)
 }
 
 // The search finds these calls only if the set-up has made them.
@@ -115,8 +114,8 @@ fn make_and_undo_mistakes(club: Club, date: time.Date) {
   club.sue.start_on_paper(id)
   _ = club.sue.send(Server.paper.sheet(id))
   club.sue.send(Server.judging.mark_the_rest(club.sue.unmarked(id)))
-  expect club.sue.name_checker(id, club.ann) == "" and club.ann.confirm(id) == ""
-  club.sue.send(Server.night.reopen(club.seen(id)))
+  expect club.sue.try_name_checker(id, club.ann) == "" and club.ann.try_confirm(id) == ""
+  club.reopen(id)
   club.ann.send(Server.entries.withdraw(id, club.ann.send(Server.entries.mine(id)).entered[0].id))
   club.sue.send(Server.planning.cancel(club.seen(id)))
 }

@@ -48,7 +48,7 @@ test "promotions from a later starting grade are named rightly, on screens that 
     with test_tabs {
   play(() => {
     var club = new_club()
-    _ = club.sue.send(club.sue.placing(club.ann.id, 0, 1))
+    _ = club.sue.send(club.sue.setting_starting_grade(club.ann.id, 0, 1))
     _ = club.hold(3, club.jo, club.ann, [("Owl", :gold), ("Fox", :gold), ("Hare", :gold)])
     club.skip_to(in_2027(4))
     (page, table) =

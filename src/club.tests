@@ -1,4 +1,8 @@
-// A small club for scenes to use.
+// A small club for scenes to use. A helper's name says what it does with a call:
+// - `close` sends it, and the test fails if it's refused.
+// - `try_close` sends it, and returns the refusal, or "" if there's none.
+// - `closing` only makes it, for a test to send later or as someone else.
+// Each is made as a screen that's up to date would make it, and Sue sends a Club's.
 import calls { Edit, Seen }
 import time { Date }
 import server/scenarios { anonymous, checkpoint, move_clock, TestClient }
@@ -83,8 +87,12 @@ pub fn Club.seen(self, meeting_id: Str) -> Seen<Heading> {
   Seen.of(@sue.send(Server.meetings.one(meeting_id)).heading)
 }
 
-// The call that changes a starting grade, from a dialog that they've just opened.
-pub fn Someone.placing(self, member_id: Str, from: Int, to: Int) -> calls.ExportCall<Int> {
+pub fn Someone.setting_starting_grade(
+  self,
+  member_id: Str,
+  from: Int,
+  to: Int,
+) -> calls.ExportCall<Int> {
   offered = Seen.of(@send(Server.grades.all()).names())
   Server.grades.set_starting_grade(member_id, offered, Edit.of(from, to))
 }
@@ -102,8 +110,7 @@ pub fn Someone.print_id(self, title: Str) -> Text {
   copy (entered.first_where(it => it.title == title) else panic("they have no such print")).id
 }
 
-// Corrects a title from a screen that's up to date. Returns the refusal, or "".
-pub fn Someone.correct(self, was: entries.Title, title: entries.Title) -> Text {
+pub fn Someone.try_correct(self, was: entries.Title, title: entries.Title) -> Text {
   @refusal(Server.entries.correct_title(@print_id(was), Edit.of(was, title)))
 }
 
@@ -115,6 +122,16 @@ pub fn Someone.start_on_paper(self, meeting_id: Str) {
   seen = Seen.of(@send(Server.meetings.one(meeting_id)).heading)
   @send(Server.night.start_judging(seen, :paper))
 }
+
+pub fn Club.reopen(self, meeting_id: Str) { @sue.send(Server.night.reopen(@seen(meeting_id))) }
+
+pub fn Club.closing(self, meeting_id: Str) -> calls.ExportCall<()> {
+  Server.night.close(@seen(meeting_id))
+}
+
+pub fn Club.close(self, meeting_id: Str) { @sue.send(@closing(meeting_id)) }
+
+pub fn Club.try_close(self, meeting_id: Str) -> Text { @sue.refusal(@closing(meeting_id)) }
 
 pub fn Someone.place_of(self, meeting_id: Str, title: Str) -> Place {
   wall = @send(Server.judging.wall(meeting_id))
@@ -138,8 +155,7 @@ pub fn Someone.unmarked(self, meeting_id: Str) -> Seen<Unmarked> {
   Seen.of(Unmarked { meeting_id, round: wall[0].round, numbers })
 }
 
-// Names a checker from a screen that's up to date. Returns the refusal, or "".
-pub fn Someone.name_checker(self, meeting_id: Str, checker: Someone) -> Text {
+pub fn Someone.try_name_checker(self, meeting_id: Str, checker: Someone) -> Text {
   round = @send(Server.meetings.one(meeting_id)).heading.round
   @refusal(Server.paper.name_checker(meeting_id, round, checker.id))
 }
@@ -150,8 +166,7 @@ pub fn Someone.copied(self, meeting_id: Str) -> Seen<Copied> {
   Seen.of(Copied { meeting_id, round, marks: @marks(meeting_id) })
 }
 
-// Returns the refusal, or "".
-pub fn Someone.confirm(self, meeting_id: Str) -> Text {
+pub fn Someone.try_confirm(self, meeting_id: Str) -> Text {
   @refusal(Server.paper.confirm(@copied(meeting_id)))
 }
 
@@ -165,15 +180,15 @@ pub fn Someone.mark_all(self, meeting_id: Str, marks: Marks) {
 pub fn Club.judge(self, meeting_id: Str, judge: Someone, marks: Marks) {
   @start(meeting_id)
   judge.mark_all(meeting_id, marks)
-  @sue.send(Server.night.close(@seen(meeting_id)))
+  @close(meeting_id)
 }
 
 // The same on paper, where Sue copies the marks and Bo checks them.
 pub fn Club.judge_on_paper(self, meeting_id: Str, marks: Marks) {
   @sue.start_on_paper(meeting_id)
   @sue.mark_all(meeting_id, marks)
-  expect @sue.name_checker(meeting_id, @bo) == "" and @bo.confirm(meeting_id) == ""
-  @sue.send(Server.night.close(@seen(meeting_id)))
+  expect @sue.try_name_checker(meeting_id, @bo) == "" and @bo.try_confirm(meeting_id) == ""
+  @close(meeting_id)
 }
 
 // Holds a whole meeting at which one member shows these prints, and returns its id.

@@ -25,7 +25,7 @@ fn after_march(club: Club) -> (Text, Text) {
   club.start(march)
   club.jo.mark_all(march, [("Herron", :gold), ("Fgo", :nothing), ("Barn", :silver)])
   _ = club.jo.send(Server.judging.remark(club.jo.place_of(march, "Herron"), Edit.of("", "Sharp.")))
-  club.sue.send(Server.night.close(club.seen(march)))
+  club.close(march)
   (march, club.plan(4, club.kit))
 }
 
@@ -54,7 +54,7 @@ test "a corrected title shows in old results, and changes nothing else there" {
     club = new_club()
     (march, _) = after_march(club)
     standings = club.bo.send(Server.standings.everyone())
-    expect club.ann.correct("Herron", "  Grey   Heron ") == ""
+    expect club.ann.try_correct("Herron", "  Grey   Heron ") == ""
     kill()
     start([])
     for reader in [copy club.ann, copy club.bo, copy club.jo] {
@@ -68,8 +68,8 @@ test "a corrected title shows in old results, and changes nothing else there" {
     expect score(club.ann) == ("Novice", 2, ["Jo"])
     expect club.bo.send(Server.standings.everyone()) == standings
 
-    expect club.ann.correct("Grey Heron", "Grey heron") == ""
-    expect club.ann.correct("Grey heron", "Herron") == ""
+    expect club.ann.try_correct("Grey Heron", "Grey heron") == ""
+    expect club.ann.try_correct("Grey heron", "Herron") == ""
     expect placings(club.bo, march)[0] == "Herron, Ann, gold"
   })
 }
@@ -78,7 +78,7 @@ test "a corrected print has its second try under its new title" {
   play(() => {
     club = new_club()
     (_, april) = after_march(club)
-    expect club.ann.correct("Fgo", "Fog") == ""
+    expect club.ann.try_correct("Fgo", "Fog") == ""
     expect club.ann.send(Server.entries.mine(april)).second_tries.map(it => it.title) == ["Fog"]
     club.ann.enter(april, ["Fog"])
     club.judge(april, club.kit, [("Fog", :silver)])
@@ -95,7 +95,7 @@ test "an entry hangs by its new title, which is fixed while it's being judged" {
     (_, april) = after_march(club)
     club.ann.enter(april, ["Wrn"])
     club.bo.enter(april, ["Owl", "Pier"])
-    expect club.ann.correct("Wrn", "Avocet") == ""
+    expect club.ann.try_correct("Wrn", "Avocet") == ""
     expect club.ann.send(Server.entries.mine(april)).places_left == 2
     from_before =
       Server.entries.correct_title(club.ann.print_id("Avocet"), Edit.of("Avocet", "Stilt"))
@@ -103,9 +103,9 @@ test "an entry hangs by its new title, which is fixed while it's being judged" {
     expect club.sue.send(Server.paper.sheet(april)).prints.map(it => "{it.number} {it.title}")
       == ["1 Avocet", "2 Owl", "3 Pier"]
     expect club.ann.refusal(from_before) == being_judged
-    expect club.ann.correct("Avocet", "AVOCET") == being_judged
-    expect club.ann.correct("Herron", "Heron") == ""
-    club.sue.send(Server.night.reopen(club.seen(april)))
+    expect club.ann.try_correct("Avocet", "AVOCET") == being_judged
+    expect club.ann.try_correct("Herron", "Heron") == ""
+    club.reopen(april)
     expect club.ann.refusal(from_before) == ""
   })
 }
@@ -116,12 +116,12 @@ test "a title is fixed from the end of its meeting's date until that closes" {
     (_, april) = after_march(club)
     club.ann.enter(april, ["Wrn"])
     club.skip_to(in_2027(4, 11))
-    expect club.ann.correct("Wrn", "Wren") == date_is_over
+    expect club.ann.try_correct("Wrn", "Wren") == date_is_over
     club.start(april)
-    club.sue.send(Server.night.reopen(club.seen(april)))
-    expect club.ann.correct("Wrn", "Wren") == date_is_over
+    club.reopen(april)
+    expect club.ann.try_correct("Wrn", "Wren") == date_is_over
     club.judge(april, club.kit, [("Wrn", :nothing)])
-    expect club.ann.correct("Wrn", "Wren") == ""
+    expect club.ann.try_correct("Wrn", "Wren") == ""
     expect placings(club.bo, april) == ["Wren, Ann, nothing"]
   })
 }
@@ -131,9 +131,9 @@ test "that date ends at the club's own midnight" {
     club = new_club()
     club.ann.enter(club.plan_on(in_2027(3, 1), club.jo), ["Rwn"])
     wait(19h)
-    expect club.ann.correct("Rwn", "Wrn") == ""
+    expect club.ann.try_correct("Rwn", "Wrn") == ""
     wait(1h)
-    expect club.ann.correct("Wrn", "Wren") == date_is_over
+    expect club.ann.try_correct("Wrn", "Wren") == date_is_over
   })
 }
 
@@ -161,11 +161,11 @@ test "a new title can be seen, and may be someone else's but not another of the 
     club = new_club()
     (march, april) = after_march(club)
     club.ann.enter(april, ["Wren"])
-    expect club.ann.correct("Herron", "\u{200e}") == "Enter a title that can be seen."
-    expect club.ann.correct("Fgo", " HERRON") == "You already have a print called “Herron”."
-    expect club.ann.correct("Wren", "fgo") == "You already have a print called “Fgo”."
-    expect club.ann.correct("Herron", "Wren") == "You already have a print called “Wren”."
-    expect club.ann.correct("Fgo", "Barn") == ""
+    expect club.ann.try_correct("Herron", "\u{200e}") == "Enter a title that can be seen."
+    expect club.ann.try_correct("Fgo", " HERRON") == "You already have a print called “Herron”."
+    expect club.ann.try_correct("Wren", "fgo") == "You already have a print called “Fgo”."
+    expect club.ann.try_correct("Herron", "Wren") == "You already have a print called “Wren”."
+    expect club.ann.try_correct("Fgo", "Barn") == ""
     expect placings(club.bo, march)
       == ["Herron, Ann, gold", "Barn, Bo, silver", "Barn, Ann, nothing"]
   })
@@ -175,7 +175,8 @@ test "a winner isn't entered again under any title that it has had" {
   play(() => {
     club = new_club()
     (_, april) = after_march(club)
-    expect club.ann.correct("Herron", "Heron") == "" and club.ann.correct("Heron", "Egret") == ""
+    expect club.ann.try_correct("Herron", "Heron") == ""
+      and club.ann.try_correct("Heron", "Egret") == ""
     kill()
     start([])
     club.ann.enter(april, ["Wren"])
@@ -183,7 +184,7 @@ test "a winner isn't entered again under any title that it has had" {
     for title in old_titles {
       expect club.ann.refusal(Server.entries.enter(april, title))
         == "“{title}” (now “Egret”) has already won an award, so it can't be entered again."
-      expect club.ann.correct("Wren", title)
+      expect club.ann.try_correct("Wren", title)
         == "You already have a print called “{title}” (now “Egret”)."
     }
 
@@ -195,7 +196,7 @@ test "a second try that's sent under the old title is that print's, and its last
   play(() => {
     club = new_club()
     (_, april) = after_march(club)
-    expect club.ann.correct("Fgo", "Fog") == ""
+    expect club.ann.try_correct("Fgo", "Fog") == ""
     club.ann.enter(april, ["Fgo"])
     expect club.ann.send(Server.entries.mine(april)).entered.map(it => (it.title, it.is_second_try))
       == [("Fog", true)]
@@ -213,7 +214,7 @@ test "a print that was never shown leaves its old title free" {
     club = new_club()
     march = club.plan(3, club.jo)
     club.ann.enter(march, ["Wren"])
-    expect club.ann.correct("Wren", "Avocet") == ""
+    expect club.ann.try_correct("Wren", "Avocet") == ""
     club.ann.enter(march, ["Wren"])
     expect club.ann.send(Server.entries.mine(march)).entered.map(it => it.title)
       == ["Avocet", "Wren"]
@@ -232,7 +233,7 @@ test "a slip that's entered again under its right title is a new print, which th
     expect club.ann.send(Server.careers.of_member(club.ann.id)).outings
         .map(it => (it.title, it.future))
       == [("Fog", some(:may_try_again)), ("Fgo", some(:may_try_again))]
-    expect club.ann.correct("Fgo", "Fog") == "You already have a print called “Fog”."
+    expect club.ann.try_correct("Fgo", "Fog") == "You already have a print called “Fog”."
   })
 }
 
@@ -368,7 +369,7 @@ test "a correction is refused if the title has changed since the screen showed i
     tab.click("Correct the title of Herron")
     tab.type("Its title", "Egret")
     if not has_heard { tab.set_network(:offline) }
-    expect club.ann.correct("Herron", "Heron") == ""
+    expect club.ann.try_correct("Herron", "Heron") == ""
     wait(10s)
     expect tab.texts(css("td cite"))[0] == if has_heard { "Heron" } else { "Herron" }
     tab.click("Save")

@@ -7,7 +7,6 @@ import ./careers
 import ./club { Club, in_2027, new_club }
 import ./main { play, play_in }
 import ./meetings
-import ./night
 import ./planning { Plan }
 import ./entries
 
@@ -104,7 +103,7 @@ test "a meeting keeps its date while it's judged, and when it's closed from the 
     club.skip_to(in_2027(3, 3))
     id = marked(club, in_2027(3, 10), club.jo, "Owl")
     expect club.seen(id).value.date == in_2027(3, 10)
-    club.sue.send(Server.night.reopen(club.seen(id)))
+    club.reopen(id)
     expect club.seen(id).value.date == in_2027(3, 10)
     club.start(id)
     club.jo.mark(id, "Owl", :gold)

@@ -106,7 +106,7 @@ test "a title has something in it that can be seen" {
     unseen: List<Title> = ["\u{200e}", "\u{ad} \u{fffc}", "\u{2800}"]
     club.ann.enter(march, ["Fog"])
     for title in unseen {
-      expect club.ann.correct("Fog", title) == "Enter a title that can be seen."
+      expect club.ann.try_correct("Fog", title) == "Enter a title that can be seen."
       expect club.ann.refusal(Server.entries.enter(march, title))
         == "Enter a title that can be seen."
     }

@@ -132,7 +132,8 @@ test "the secretary sets a member's starting grade, until their first award" wit
     tab.reload()
     expect tab.texts(css(".points .number")) == ["1 of 12"]
       and not tab.is_visible("Set starting grade")
-    expect club.sue.refusal(club.sue.placing(club.ann.id, 2, 3)).contains("only by promotion")
+    expect club.sue.refusal(club.sue.setting_starting_grade(club.ann.id, 2, 3))
+      .contains("only by promotion")
   })
 }
 
@@ -140,26 +141,27 @@ test "a starting grade is one of the club's, for a member, and isn't set during 
   play(() => {
     club = new_club()
     for grade in [-1, 5] {
-      expect club.sue.refusal(club.sue.placing(club.ann.id, 0, grade))
+      expect club.sue.refusal(club.sue.setting_starting_grade(club.ann.id, 0, grade))
         == "That isn't one of the club's grades."
     }
 
-    expect club.sue.refusal(club.sue.placing(club.jo.id, 0, 1)) == "There's no such member."
-    placing = club.sue.placing(club.ann.id, 0, 4)
-    expect club.ann.send(placing) fails e and e.kind is :forbidden
+    expect club.sue.refusal(club.sue.setting_starting_grade(club.jo.id, 0, 1))
+      == "There's no such member."
+    as_master = club.sue.setting_starting_grade(club.ann.id, 0, 4)
+    expect club.ann.send(as_master) fails e and e.kind is :forbidden
     march = club.plan(3, club.jo)
     club.ann.enter(march, ["Owl"])
     club.start(march)
-    expect club.sue.refusal(placing).contains("while a meeting is being judged")
+    expect club.sue.refusal(as_master).contains("while a meeting is being judged")
   })
 }
 
 test "a grade that a result refers to isn't removed, even if nobody holds it now" {
   play(() => {
     club = new_club()
-    _ = club.sue.send(club.sue.placing(club.ann.id, 0, 4))
+    _ = club.sue.send(club.sue.setting_starting_grade(club.ann.id, 0, 4))
     _ = club.hold(3, club.jo, club.ann, [("Fog", :nothing)])
-    _ = club.sue.send(club.sue.placing(club.ann.id, 4, 0))
+    _ = club.sue.send(club.sue.setting_starting_grade(club.ann.id, 4, 0))
     expect club.sue.refusal(setting(club, two_grades(3))).starts_with("“Master” can't be removed.")
   })
 }
@@ -184,13 +186,13 @@ test "a starting grade doesn't change between a meeting's night and its results"
 
     // Bo has no print in it, but to treat him differently would tell the secretary who has.
     for member_id in [club.ann.id, club.bo.id] {
-      expect club.sue.refusal(club.sue.placing(member_id, 0, 2))
+      expect club.sue.refusal(club.sue.setting_starting_grade(member_id, 0, 2))
         == "A past meeting hasn't been judged. Close, move or cancel it first."
     }
 
     club.judge(tonight, club.jo, [("Owl", :gold)])
     expect club.bo.send(Server.results.of_meeting(tonight)).placings[0].maker?.grade == "Novice"
-    expect club.sue.refusal(club.sue.placing(club.bo.id, 0, 2)) == ""
+    expect club.sue.refusal(club.sue.setting_starting_grade(club.bo.id, 0, 2)) == ""
   })
 }
 
@@ -202,10 +204,11 @@ test "the grades are fixed from the club's midnight, and not from Greenwich's" {
     _ = club.plan_on(in_2027(3, 1), club.jo)
     wait(until_midnight - 10m)
     _ = club.sue.send(setting(club, two_grades(9)))
-    _ = club.sue.send(club.sue.placing(club.ann.id, 0, 1))
+    _ = club.sue.send(club.sue.setting_starting_grade(club.ann.id, 0, 1))
     wait(10m)
     expect club.sue.refusal(setting(club, two_grades(1))).starts_with("A past meeting")
-    expect club.sue.refusal(club.sue.placing(club.ann.id, 1, 0)).starts_with("A past meeting")
+    expect club.sue.refusal(club.sue.setting_starting_grade(club.ann.id, 1, 0))
+      .starts_with("A past meeting")
   })
 }
 
@@ -309,7 +312,7 @@ test "a grade is added above the settled ones, and a settled one takes a new nam
   })
 }
 
-type Start = nothing_yet | entered | absent | placed_and_put_back | placed | shown
+type Start = nothing_yet | entered | absent | started_higher_and_put_back | started_higher | shown
 
 test "a new club sets up its grades freely, until someone has a higher one or has shown a print" {
   start = each(Start.all)
@@ -320,13 +323,16 @@ test "a new club sets up its grades freely, until someone has a higher one or ha
       :entered => club.ann.enter(club.plan(3, club.jo), ["Fog"])
       :absent => _ = club.hold(3, club.jo, club.ann, [("Fog", :absent)])
       :shown => _ = club.hold(3, club.jo, club.ann, [("Fog", :nothing)])
-      :placed | :placed_and_put_back => _ = club.sue.send(club.sue.placing(club.ann.id, 0, 1))
+      :started_higher | :started_higher_and_put_back =>
+        _ = club.sue.send(club.sue.setting_starting_grade(club.ann.id, 0, 1))
     }
 
-    if start is :placed_and_put_back { _ = club.sue.send(club.sue.placing(club.ann.id, 1, 0)) }
+    if start is :started_higher_and_put_back {
+      _ = club.sue.send(club.sue.setting_starting_grade(club.ann.id, 1, 0))
+    }
 
     refusal = refusal_of(club, with_beginner)
-    if start is :placed | :shown {
+    if start is :started_higher | :shown {
       expect refusal.starts_with("“Novice” can't be moved.")
     } else {
       expect refusal == ""

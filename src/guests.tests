@@ -179,7 +179,7 @@ test "a guest is booked like any judge, and their night is recorded from paper" 
     tab.click("No award for the rest")
     expect tab.has_text(css("dialog"), "Give 2 unmarked prints no award?")
     tab.click("Give no award")
-    expect club.sue.refusal(Server.night.close(club.seen(march))).contains("haven't been checked")
+    expect club.try_close(march).contains("haven't been checked")
     tab.type("Who will compare this with the paper?", "Bo")
     tab.click("Ask them to check")
     checking = club.bo.client.open_tab("/")

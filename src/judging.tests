@@ -65,7 +65,7 @@ test "a double click on Gold gives a gold, which lasts to the close" with test_t
     tab.click("No award for the rest")
     expect tab.has_text(css("dialog"), "Give 1 unmarked print no award?")
     tab.click("Give no award")
-    club.sue.send(Server.night.close(club.seen(march)))
+    club.close(march)
     expect club.ann.send(Server.standings.mine()).points == 2
   })
 }
@@ -166,7 +166,7 @@ test "two second tries whose titles tie don't keep the order of their first" {
       )
     }
 
-    club.sue.send(Server.night.close(club.seen(march)))
+    club.close(march)
     expect anns_numbers(club, "Fog") == [1, 2]
   })
 }
@@ -189,7 +189,7 @@ test "a mark goes to the print whose maker was told that number, though others h
       club.jo.send(Server.judging.mark(place, given))
     }
 
-    club.sue.send(Server.night.close(club.seen(march)))
+    club.close(march)
     expect club.jo.send(Server.results.of_meeting(march)).placings.map(it => it.maker?.name)
       == ["Ann", "Bo", "Club Secretary"]
   })
@@ -264,7 +264,7 @@ test "a late mark doesn't land on another member's print that has the same title
     club.ann.enter(march, ["Fog"])
     club.start(march)
     late = Server.judging.mark(club.jo.place_of(march, "Fog"), :gold)
-    club.sue.send(Server.night.reopen(club.seen(march)))
+    club.reopen(march)
     club.ann.send(
       Server.entries.withdraw(march, club.ann.send(Server.entries.mine(march)).entered[0].id)
     )
@@ -309,7 +309,7 @@ test "a remark reaches the maker when the meeting closes, and nobody else" with 
     forged = Server.judging.remark(club.ann.place_of(march, "barn"), Edit.of("", "A triumph."))
     expect club.ann.send(forged) fails e and e.kind is :forbidden
 
-    club.sue.send(Server.night.close(club.seen(march)))
+    club.close(march)
     for address in ["/meetings/{march}", "/members/{club.ann.id}"] {
       expect club.ann.client.open_tab(address).texts(css(".remark")) == ["The horizon tilts."]
     }

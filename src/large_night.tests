@@ -5,7 +5,6 @@ import ./club { Club, new_club, secretary, someone }
 import ./entries { Title }
 import ./judging { Place }
 import ./main { play }
-import ./night
 import ./results
 
 with scenarios
@@ -54,7 +53,7 @@ test "a judge on screen gives 30 awards, and the other 150 prints none with one 
     place = Place { meeting_id: march, round: 0, number: 1, title: "001" }
     expect club.sue.send(Server.judging.mark(place, :gold)) fails e and e.kind is :forbidden
     expect club.sue.marks(march).all(mark => mark is none)
-    club.sue.send(Server.night.close(club.seen(march)))
+    club.close(march)
     placings = club.ann.send(Server.results.of_meeting(march)).placings
     expect placings.size == 180
     expect placings.filter(it => it.award is not :nothing).map(it => it.title)

@@ -80,7 +80,7 @@ fn act_out(club: Club, meeting_id: Str, interlude: Interlude) {
     }
     :false_start => {
       club.start(meeting_id)
-      club.sue.send(Server.night.reopen(club.seen(meeting_id)))
+      club.reopen(meeting_id)
     }
   }
 }
@@ -96,7 +96,7 @@ test "a request works in the judging that it was made in, and in no later one" (
     club.ann.enter(march, ["Fog"])
     club.start(march)
     late = ask_after(club, march, request, () => {
-      club.sue.send(Server.night.reopen(club.seen(march)))
+      club.reopen(march)
       for interlude in interludes { act_out(club, march, interlude) }
       club.start(march)
       for print in club.jo.send(Server.judging.wall(march)) {
@@ -125,7 +125,7 @@ test "a press for the rest doesn't reach a later judging, though the same prints
     club.ann.enter(march, ["Fog"])
     club.start(march)
     late = ask_after(club, march, :mark_the_rest, () => {
-      club.sue.send(Server.night.reopen(club.seen(march)))
+      club.reopen(march)
       club.start(march)
     })
 

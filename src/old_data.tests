@@ -7,7 +7,6 @@ import server/scenarios
 import ./club { Club, in_2027, new_club }
 import ./main { play_on_saved }
 import ./meetings
-import ./night
 import ./old_titles { OldPrint, OldState }
 import ./prints { Entry }
 import ./promotion { Showing }
@@ -78,7 +77,7 @@ test "a half-marked meeting is finished on screen, and closes with no check" wit
       tab = club.jo.client.open_tab("/meetings/march")
       expect tab.texts(css(".remark")) == ["Moody."] and club.jo.marks("march") == [:silver, none]
       tab.click("Gold: number 2")
-      club.sue.send(Server.night.close(club.seen("march")))
+      club.close("march")
       expect placings(club, "march") == ["Pier, Ann, gold: ", "Fog, Ann, silver: Moody."]
       expect club.sue.send(Server.meetings.list()).all(it => it.copying is none)
     },
@@ -92,11 +91,11 @@ test "a title that was saved then is corrected, and the results and standings st
       club = new_club()
       standings = club.bo.send(Server.standings.everyone())
       expect placings(club, "february") == ["Owl, Ann, gold: "]
-      expect club.ann.correct("Owl", "Barn Owl") == ""
+      expect club.ann.try_correct("Owl", "Barn Owl") == ""
       expect placings(club, "february") == ["Barn Owl, Ann, gold: "]
       expect club.bo.send(Server.standings.everyone()) == standings
       expect club.ann.send(Server.standings.mine()).points == 2
-      expect club.ann.correct("Fog", "Mist").contains("being judged")
+      expect club.ann.try_correct("Fog", "Mist").contains("being judged")
     },
   )
 }

@@ -95,7 +95,7 @@ test "saved prints that now count as one, or as blank, keep their results and re
         expect ann.refusal(Server.entries.enter(march, title)).contains("has had its two tries")
       }
 
-      expect ann.correct("\u{2800}", "Fog") == ""
+      expect ann.try_correct("\u{2800}", "Fog") == ""
       expect ann.send(Server.entries.mine(march)).second_tries.map(it => it.title) == ["Fog"]
     },
   )

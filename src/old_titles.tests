@@ -169,7 +169,7 @@ test "correcting one of two prints that share a title gives neither a try" {
   corrected = own[each(0, 1)].title
   play_with(own, () => {
     ann = secretary()
-    expect ann.correct(corrected, "Thaw") == ""
+    expect ann.try_correct(corrected, "Thaw") == ""
     expect ann.send(Server.entries.mine("april")).second_tries.is_empty()
     expect tries_on_page(someone("Bo"), ann).is_empty()
     titles: List<Title> = ["Thaw", "Winter's End"]
@@ -182,7 +182,7 @@ test "correcting one of two prints that share a title gives neither a try" {
 test "two prints that share a title can be spelled the same, and are both listed" with test_tabs {
   play_with([shown("Winter's End", :gold), shown("Winter’s End", :silver)], () => {
     ann = secretary()
-    expect ann.correct("Winter’s End", "Winter's End") == ""
+    expect ann.try_correct("Winter’s End", "Winter's End") == ""
     tab = someone("Bo").client.open_tab("/members/{ann.id}")
     expect tab.texts(css("td cite")) == ["Winter's End", "Winter's End"]
     expect tab.texts(css(".worth")) == ["+2", "+1"]
@@ -192,7 +192,7 @@ test "two prints that share a title can be spelled the same, and are both listed
 test "a title of which nothing can be seen is corrected, and its print then has its second try" {
   play_with([shown("\u{200e}", :nothing)], () => {
     ann = secretary()
-    expect ann.correct("\u{200e}", "Fog") == "" and tries_on_page(ann, ann) == ["Fog"]
+    expect ann.try_correct("\u{200e}", "Fog") == "" and tries_on_page(ann, ann) == ["Fog"]
     ann.enter("april", ["Fog"])
   })
 }

@@ -38,7 +38,7 @@ fn copy_marks(club: Club, march: Str) {
 fn march_checked_by_bo(club: Club) -> Text {
   march = march_on_paper(club)
   copy_marks(club, march)
-  expect club.sue.name_checker(march, club.bo) == "" and club.bo.confirm(march) == ""
+  expect club.sue.try_name_checker(march, club.bo) == "" and club.bo.try_confirm(march) == ""
   march
 }
 
@@ -79,7 +79,7 @@ test "the secretary who starts on paper copies the marks, and the judge can only
     expect tab.has_text(css("dialog"), "Give 2 unmarked prints no award?")
     tab.click("Give no award")
     expect club.sue.marks(march) == [:nothing, :nothing, :gold, :absent, :silver]
-    expect club.sue.refusal(Server.night.close(club.seen(march))) == not_checked
+    expect club.try_close(march) == not_checked
   })
 }
 
@@ -124,13 +124,13 @@ test "the choice of screen or paper stands until the entries are reopened" {
     march = march_on_paper(club)
     expect club.sue.refusal(Server.night.start_judging(club.seen(march), :screen))
       == "The judging has already started."
-    club.sue.send(Server.night.reopen(club.seen(march)))
+    club.reopen(march)
     club.start(march)
     expect club.sue.refusal(Server.night.start_judging(club.seen(march), :paper))
       == "The judging has already started."
     club.jo.send(Server.judging.mark_the_rest(club.jo.unmarked(march)))
     expect sees_no_mark(club.sue, march)
-    expect club.sue.refusal(Server.night.close(club.seen(march))) == ""
+    expect club.try_close(march) == ""
   })
 }
 
@@ -138,7 +138,7 @@ test "any change to a mark undoes the check, even if it's changed back" {
   play(() => {
     (club, tom) = (new_club(), someone("Tom", :secretary))
     march = march_checked_by_bo(club)
-    closing = Server.night.close(club.seen(march))
+    closing = club.closing(march)
     club.sue.mark(march, "Wren", :gold)
     expect tom.refusal(closing) == not_checked
     with_the_gold = club.bo.copied(march)
@@ -148,10 +148,10 @@ test "any change to a mark undoes the check, even if it's changed back" {
     start([])
     expect tom.refusal(closing) == not_checked
     expect club.bo.refusal(Server.paper.confirm(with_the_gold)) == marks_changed
-    expect club.bo.confirm(march) == "" and tom.refusal(closing) == ""
+    expect club.bo.try_confirm(march) == "" and tom.refusal(closing) == ""
     expect wrens_award(club, march) == :silver
-    expect club.bo.confirm(march) == "This meeting isn't being judged now."
-    expect club.sue.name_checker(march, club.ann) == "This meeting isn't being judged now."
+    expect club.bo.try_confirm(march) == "This meeting isn't being judged now."
+    expect club.sue.try_name_checker(march, club.ann) == "This meeting isn't being judged now."
   })
 }
 
@@ -168,7 +168,7 @@ test "a change that races the closing is refused, or leaves the meeting open and
       (club, tom) = (new_club(), someone("Tom", :secretary))
       march = march_checked_by_bo(club)
       marking = Server.judging.mark(club.sue.place_of(march, "Wren"), :gold)
-      closing = Server.night.close(club.seen(march))
+      closing = club.closing(march)
       refusals = tasks.map_index(2, i => if i == 0 {
         refusal_after(lag, club.sue, marking)
       } else {
@@ -193,7 +193,7 @@ test "a change that races the confirming leaves the marks unchecked" {
       club = new_club()
       march = march_on_paper(club)
       copy_marks(club, march)
-      expect club.sue.name_checker(march, club.bo) == ""
+      expect club.sue.try_name_checker(march, club.bo) == ""
       marking = Server.judging.mark(club.sue.place_of(march, "Wren"), :gold)
       confirming = Server.paper.confirm(club.bo.copied(march))
       _ = tasks.map_index(2, i => if i == 0 {
@@ -202,7 +202,7 @@ test "a change that races the confirming leaves the marks unchecked" {
         club.bo.refusal(confirming)
       })
 
-      expect club.sue.refusal(Server.night.close(club.seen(march))) == not_checked
+      expect club.try_close(march) == not_checked
     })
   })
 }
@@ -213,14 +213,14 @@ test "the copier names any other member as checker, once every print has a mark"
     (gone, newcomer) = (someone("Di"), someone("Wyn", :waiting))
     club.sue.send(Server.people.set_disabled(gone.id, true))
     march = march_on_paper(club)
-    expect club.sue.name_checker(march, club.bo) == "Every print needs a mark first."
+    expect club.sue.try_name_checker(march, club.bo) == "Every print needs a mark first."
     copy_marks(club, march)
     expect club.sue.send(Server.paper.checkers()).map(it => it.name) == ["Ann", "Bo", "Tom"]
     for unfit in [copy club.sue, copy club.jo, gone, newcomer] {
-      expect club.sue.name_checker(march, unfit) == "Choose another of the club's members."
+      expect club.sue.try_name_checker(march, unfit) == "Choose another of the club's members."
     }
 
-    expect club.sue.name_checker(march, club.bo) == ""
+    expect club.sue.try_name_checker(march, club.bo) == ""
     expect club.bo.marks(march) == [:nothing, :nothing, :gold, :absent, :silver]
     marking = Server.judging.mark(club.sue.place_of(march, "Fog"), :gold)
     confirming = Server.paper.confirm(club.bo.copied(march))
@@ -236,11 +236,11 @@ test "the copier names any other member as checker, once every print has a mark"
     }
 
     club.bo.send(confirming)
-    expect club.sue.name_checker(march, club.ann) == "" and sees_no_mark(club.bo, march)
-    closing = Server.night.close(club.seen(march))
+    expect club.sue.try_name_checker(march, club.ann) == "" and sees_no_mark(club.bo, march)
+    closing = club.closing(march)
     expect club.bo.refusal(confirming) == only_the_checker
       and club.sue.refusal(closing) == not_checked
-    expect club.ann.confirm(march) == "" and club.sue.refusal(closing) == ""
+    expect club.ann.try_confirm(march) == "" and club.sue.refusal(closing) == ""
   })
 }
 
@@ -249,9 +249,9 @@ test "a copy that lacks a mark can't be confirmed" {
     club = new_club()
     march = march_checked_by_bo(club)
     club.sue.send(Server.judging.mark(club.sue.place_of(march, "Fog"), none))
-    expect club.bo.confirm(march) == "Every print needs a mark first."
+    expect club.bo.try_confirm(march) == "Every print needs a mark first."
     club.sue.send(Server.judging.mark_the_rest(club.sue.unmarked(march)))
-    expect club.sue.refusal(Server.night.close(club.seen(march))) == not_checked
+    expect club.try_close(march) == not_checked
   })
 }
 
@@ -260,10 +260,9 @@ test "a check stands if nothing changes, and whatever becomes of the copier and 
   play(() => {
     (club, tom) = (new_club(), someone("Tom", :secretary))
     march = march_checked_by_bo(club)
-    (closing, confirming) =
-      (Server.night.close(club.seen(march)), Server.paper.confirm(club.bo.copied(march)))
+    (closing, confirming) = (club.closing(march), Server.paper.confirm(club.bo.copied(march)))
     copy_marks(club, march)
-    expect club.sue.name_checker(march, club.bo) == ""
+    expect club.sue.try_name_checker(march, club.bo) == ""
     tom.send(Server.people.set_role(club.sue.id, :member))
     tom.send(Server.people.set_role(club.bo.id, role))
     expect club.bo.refusal(Server.judging.wall(march)) != "" and club.bo.refusal(confirming) != ""
@@ -282,7 +281,7 @@ test "a checker whose invitation is withdrawn counts as none" {
     expect club.sue.send(Server.meetings.one(march)).copying?.checker == "Cy"
     club.sue.send(Server.people.withdraw(cy_id))
     expect club.sue.send(Server.meetings.one(march)).copying?.checker is none
-    expect club.sue.name_checker(march, club.bo) == ""
+    expect club.sue.try_name_checker(march, club.bo) == ""
   })
 }
 
@@ -291,14 +290,14 @@ test "nothing that's sent from an earlier judging counts, though the marks are t
     club = new_club()
     march = march_checked_by_bo(club)
     confirming = Server.paper.confirm(club.bo.copied(march))
-    club.sue.send(Server.night.reopen(club.seen(march)))
+    club.reopen(march)
     club.sue.start_on_paper(march)
     copy_marks(club, march)
     expect sees_no_mark(club.bo, march)
     expect club.sue.refusal(Server.paper.name_checker(march, 0, club.bo.id)).contains("reopened")
-    expect club.sue.name_checker(march, club.bo) == ""
+    expect club.sue.try_name_checker(march, club.bo) == ""
     expect club.bo.refusal(confirming) == marks_changed
-    expect club.sue.refusal(Server.night.close(club.seen(march))) == not_checked
+    expect club.try_close(march) == not_checked
   })
 }
 
@@ -356,9 +355,9 @@ test "a checker isn't taken to have read a mark that changed on their screen" wi
     wait(10s)
     expect tab.texts(css(".copied")).last() == "Gold" and tasks_of(club.bo).size == 1
     tab.click("Confirm the marks")
-    expect club.sue.refusal(Server.night.close(club.seen(march))) == not_checked
+    expect club.try_close(march) == not_checked
     tab.click("Confirm the marks")
-    expect club.sue.refusal(Server.night.close(club.seen(march))) == ""
+    expect club.try_close(march) == ""
   })
 }
 
@@ -372,7 +371,7 @@ test "the copier's double clicks give their marks, and a later press leaves the 
     tab = club.sue.client.open_tab("/meetings/{march}")
     for button in ["Gold: number 1", "No award: number 2"] { tab.double_click(button) }
     expect club.sue.marks(march) == [:gold, :nothing]
-    expect club.sue.name_checker(march, club.bo) == "" and club.bo.confirm(march) == ""
+    expect club.sue.try_name_checker(march, club.bo) == "" and club.bo.try_confirm(march) == ""
     wait(10s)
     tab.click("Gold: number 1")
     expect club.sue.marks(march) == [:gold, :nothing] and is_checked(club, march)
@@ -404,7 +403,7 @@ fn bo_checking(club: Club) -> (Text, BrowserTab) {
   tab = club.bo.client.open_tab("/meetings/{march}")
   copy_marks(club, march)
   wait(10s)
-  expect club.sue.name_checker(march, club.bo) == ""
+  expect club.sue.try_name_checker(march, club.bo) == ""
   wait(10s)
   (march, tab)
 }
@@ -447,11 +446,11 @@ test "a mark that's changed back is still pointed out, and so is all of a new sh
     }
 
     tab.set_network(:offline)
-    club.sue.send(Server.night.reopen(club.seen(march)))
-    expect club.ann.correct("Fog", "Mist") == ""
+    club.reopen(march)
+    expect club.ann.try_correct("Fog", "Mist") == ""
     club.sue.start_on_paper(march)
     copy_marks(club, march)
-    expect club.sue.name_checker(march, club.bo) == ""
+    expect club.sue.try_name_checker(march, club.bo) == ""
     tab.set_network(:ok)
     wait(1m)
     expect tab.is_visible("Check Sheet 2") and pointed_out(tab) == ["1", "2", "3", "4", "5"]
@@ -463,7 +462,7 @@ test "if the copier is demoted, another secretary starts again on Sheet 2" with 
     (club, tom) = (new_club(), someone("Tom", :secretary))
     march = march_on_paper(club)
     copy_marks(club, march)
-    expect club.sue.name_checker(march, club.bo) == ""
+    expect club.sue.try_name_checker(march, club.bo) == ""
     from_sheet_1 = Server.paper.confirm(club.bo.copied(march))
     tom.send(Server.people.set_role(club.sue.id, :member))
     for person in [copy club.sue, copy tom] {
@@ -479,7 +478,8 @@ test "if the copier is demoted, another secretary starts again on Sheet 2" with 
     expect tab.texts(css("main h2")) == ["Copy Sheet 2"] and tab.texts(css("td cite"))[0] == "Arch"
     expect desk_of(tab) == "Tom has copied 0 of 6 marks. There's no checker yet."
     tom.send(Server.judging.mark_the_rest(tom.unmarked(march)))
-    expect tom.name_checker(march, club.bo) == "" and club.bo.refusal(from_sheet_1) == marks_changed
+    expect tom.try_name_checker(march, club.bo) == ""
+      and club.bo.refusal(from_sheet_1) == marks_changed
     expect club.bo.client.open_tab("/meetings/{march}").texts(css("main h2")) == ["Check Sheet 2"]
   })
 }
@@ -520,7 +520,7 @@ test "only a secretary gets a sheet, only on paper, and each reopening gives it 
     expect club.sue.refusal(asking).contains("has no sheet")
     club.start(march)
     expect club.sue.refusal(asking).contains("has no sheet")
-    club.sue.send(Server.night.reopen(club.seen(march)))
+    club.reopen(march)
     club.ann.enter(march, ["Arch"])
     club.sue.start_on_paper(march)
     tab = club.sue.client.open_tab("/meetings/{march}/sheet")

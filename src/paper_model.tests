@@ -6,7 +6,6 @@ import ../share/awards { Mark }
 import ./club { Club, new_club, Someone }
 import ./judging
 import ./main { play }
-import ./night
 import ./paper { Copied }
 import ./results
 import ./meetings
@@ -83,14 +82,14 @@ fn send_step(club: Club, march: Str, model: Model, step: Step) -> Text {
       club.sue.refusal(Server.judging.mark(place, given))
     }
     :mark_the_rest => club.sue.refusal(Server.judging.mark_the_rest(club.sue.unmarked(march)))
-    :name(person) => club.sue.name_checker(march, named(club, person))
+    :name(person) => club.sue.try_name_checker(march, named(club, person))
     :confirm(person) => {
       Screen { sheet, marks } = model.screen_of(person)
       seen = Seen.of(Copied { meeting_id: march, round: sheet - 1, marks })
       named(club, person).refusal(Server.paper.confirm(seen))
     }
     :start_again => {
-      club.sue.send(Server.night.reopen(club.seen(march)))
+      club.reopen(march)
       club.sue.start_on_paper(march)
       ""
     }
@@ -128,8 +127,7 @@ test "any evening closes with just the marks that were confirmed, or doesn't clo
         == (model.confirmed is not none)
     }
 
-    expect (club.sue.refusal(Server.night.close(club.seen(march))) == "")
-      == (model.confirmed is not none)
+    expect (club.try_close(march) == "") == (model.confirmed is not none)
     placings = club.ann.send(Server.results.of_meeting(march)).placings.sorted_by(it => it.title)
     expect placings.map(it => it.award.name)
       == (model.confirmed else [])

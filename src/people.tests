@@ -73,7 +73,7 @@ test "withdrawing an invitation leaves no meeting or grade with a nameless perso
     _ = sue.send(Server.planning.schedule(planning.Plan { date: club.in_2027(3), judge_id: jo_id }))
     expect sue.refusal(Server.people.withdraw(jo_id)).contains("booked to judge")
 
-    _ = sue.send(sue.placing(cy_id, 0, 4))
+    _ = sue.send(sue.setting_starting_grade(cy_id, 0, 4))
     sue.send(Server.people.withdraw(cy_id))
     shorter = ladder.Ladder { lowest: "Novice", steps: [ladder.Step { name: "Expert", points: 5 }] }
     expect sue.refusal(Server.grades.set(calls.Seen.of([]), calls.Edit.of(ladder.usual(), shorter)))
@@ -90,7 +90,7 @@ test "an invitation that has a grade isn't withdrawn while a past meeting awaits
     }
 
     (cy_id, di_id) = (id_of(sue.client, "cy"), id_of(sue.client, "di"))
-    _ = sue.send(sue.placing(cy_id, 0, 4))
+    _ = sue.send(sue.setting_starting_grade(cy_id, 0, 4))
     _ = sue.send(Server.planning.schedule(planning.Plan { date: club.in_2027(3, 1) }))
     wait(16h)
     expect sue.refusal(Server.people.withdraw(cy_id)).starts_with("A past meeting")

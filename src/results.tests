@@ -50,11 +50,10 @@ test "a meeting closes once, when every print has a mark, and then nothing chang
     club = new_club()
     march = club.plan(3, club.jo)
     club.ann.enter(march, ["Owl", "Fox"])
-    expect club.sue.refusal(Server.night.close(club.seen(march)))
-      == "This meeting isn't being judged."
+    expect club.try_close(march) == "This meeting isn't being judged."
     club.start(march)
     club.jo.mark(march, "Fox", :gold)
-    closing = Server.night.close(club.seen(march))
+    closing = club.closing(march)
     expect club.sue.refusal(closing) == "The judge hasn't marked every print yet."
     expect club.ann.send(Server.results.of_meeting(march)).placings.is_empty()
 
@@ -145,7 +144,8 @@ test "a winner isn't entered again with its quotes, dashes or dots in another st
     club.ann.enter(april, ["Jacks Pier", "Dawn Loch", "5"])
     expect club.ann.send(Server.entries.mine(april)).entered.map(it => it.is_second_try)
       == [false, false, false]
-    expect club.ann.correct("5", "The «Ark»") == "You already have a print called “The \"Ark\"”."
+    expect club.ann.try_correct("5", "The «Ark»")
+      == "You already have a print called “The \"Ark\"”."
     club.bo.enter(april, ["The «Ark»"])
     expect club.bo.client.open_tab("/").texts(css("#own-entries cite")) == ["The «Ark»"]
   })
@@ -217,7 +217,7 @@ test "a mark that races the closing either counts or is refused" {
       club.start(march)
       club.jo.mark(march, "Owl", :silver)
       marking = Server.judging.mark(club.jo.place_of(march, "Owl"), :gold)
-      closing = Server.night.close(club.seen(march))
+      closing = club.closing(march)
       refusals = tasks.map_index(3, i => if i == 0 {
         club.jo.refusal(marking)
       } else {
@@ -241,7 +241,7 @@ test "a meeting closes once and in full, even if the server crashes or its disk 
     club.start(april)
     club.kit.mark_all(april, [("Pier", :gold), ("Barn", :silver)])
     same_call = club.sue.client.with_header("idempotency-key", "close-april")
-    closing = Server.night.close(club.seen(april))
+    closing = club.closing(april)
     _ = simulate(() => same_call.post_call(closing))
     same_call.send(closing)
     outcome = club.bo.send(Server.results.of_meeting(april))

@@ -12,7 +12,6 @@ import ./grades
 import ./guests { Guest }
 import ./judging { Place }
 import ./main { play }
-import ./night
 import ./paper { Copied }
 import ./people
 import ./planning { Plan }
@@ -44,7 +43,7 @@ fn probe_grades(club: Club, outsider: TestClient) {
   _ = outsider.post_call(Server.grades.set(Seen.of([]), Edit.of(grades, easier)))
   for id in [club.ann.id, club.bo.id] {
     held = club.sue.send(Server.careers.of_member(id)).standing.grade
-    _ = outsider.post_call(club.sue.placing(id, held, 1 - held))
+    _ = outsider.post_call(club.sue.setting_starting_grade(id, held, 1 - held))
   }
 }
 
@@ -80,10 +79,10 @@ fn copy_and_check(club: Club, cy: Someone, meeting_id: Str, outsiders: [TestClie
   club.sue.start_on_paper(meeting_id)
   club.sue.send(Server.judging.mark_the_rest(club.sue.unmarked(meeting_id)))
   for checker in [copy club.ann, copy club.bo, copy cy] {
-    expect club.sue.name_checker(meeting_id, checker) == ""
+    expect club.sue.try_name_checker(meeting_id, checker) == ""
   }
 
-  expect cy.confirm(meeting_id) == ""
+  expect cy.try_confirm(meeting_id) == ""
   for outsider in outsiders {
     _ = outsider.post_call(Server.paper.sheet(meeting_id))
     _ = outsider.post_call(Server.paper.checkers())
@@ -112,13 +111,11 @@ fn probe_each_stage(
   probe(club, meeting_id, title, outsiders)
 
   copy_and_check(club, cy, meeting_id, outsiders)
-  club.sue.send(Server.night.reopen(club.seen(meeting_id)))
+  club.reopen(meeting_id)
   club.start(meeting_id)
-  club.sue.send(Server.night.reopen(club.seen(meeting_id)))
+  club.reopen(meeting_id)
   club.start(meeting_id)
-  for outsider in outsiders {
-    _ = outsider.post_call(Server.night.close(club.seen(meeting_id)))
-  }
+  for outsider in outsiders { _ = outsider.post_call(club.closing(meeting_id)) }
 
   club.jo.mark(meeting_id, title, :gold)
   _ = club.jo.send(
@@ -163,7 +160,7 @@ test "nothing from a print's first try says who is trying it again" {
     (club, cy) = (new_club(), someone("Cy"))
     (first, second) = (club.plan_on(in_2027(3, 1), club.jo), club.plan_on(in_2027(3, 3), club.jo))
     later = club.plan(4, club.jo)
-    _ = club.sue.send(club.sue.placing(club.bo.id, 0, 1))
+    _ = club.sue.send(club.sue.setting_starting_grade(club.bo.id, 0, 1))
     outsiders = [club.jo.client, club.sue.client, cy.client]
     _ = worlds.secretly_either(
       owner: club.ann.client,
@@ -214,7 +211,7 @@ fn march_under_way(club: Club) -> Text {
 fn probe_judging(club: Club, meeting_id: Str, outsiders: [TestClient]) {
   probe(club, meeting_id, "Owl", outsiders)
   for outsider in outsiders {
-    _ = outsider.post_call(Server.night.close(club.seen(meeting_id)))
+    _ = outsider.post_call(club.closing(meeting_id))
     _ = outsider.post_call(Server.planning.cancel(club.seen(meeting_id)))
   }
 
@@ -247,7 +244,8 @@ test "on paper, nobody but the copier, the checker and the judge can tell a prin
     club.ann.enter(march, ["Owl", "Fox"])
     club.sue.start_on_paper(march)
     club.sue.send(Server.judging.mark_the_rest(club.sue.unmarked(march)))
-    expect club.sue.name_checker(march, cy) == "" and club.sue.name_checker(march, club.bo) == ""
+    expect club.sue.try_name_checker(march, cy) == ""
+      and club.sue.try_name_checker(march, club.bo) == ""
 
     // Cy was the checker until Bo was named.
     place = club.sue.place_of(march, "Owl")
@@ -308,7 +306,7 @@ test "only its maker and its judge can tell afterward, even if another judge has
     })
 
     club.jo.mark_all(first, [("Owl", :nothing), ("Fox", :gold)])
-    club.sue.send(Server.night.close(club.seen(first)))
+    club.close(first)
     second = club.plan_on(in_2027(3, 3), club.kit)
     club.ann.enter(second, ["Owl"])
     probe_each_stage(Club { ..club, jo: club.kit }, cy, second, "Owl", outsiders)

@@ -559,8 +559,9 @@ test "only the secretary changes grades, and not during the judging" {
   expect broken_rule("ann", db => promote(edit db, "ann")) == "only the secretary changes grades"
   expect broken_rule("ann", db => { db.ladder.steps[0].points = 1 }).contains("only the secretary")
   expect broken_rule("sue", db => { db.ladder.steps[0].points = 1 }).contains("during the judging")
-  placed = Career { starting_grade: 1 }
-  expect broken_rule("sue", db => db.careers.put("bo", placed)).contains("during the judging")
+  started_higher = Career { starting_grade: 1 }
+  expect broken_rule("sue", db => db.careers.put("bo", started_higher))
+    .contains("during the judging")
 }
 
 fn change_a_grade(edit db: State, is_target: Bool) {

@@ -15,7 +15,7 @@ view MemberScreen(id: Text) at "/members/{id}" in Shell {
   live record = await Server.careers.of_member(id)
   live ladder = await Server.grades.all()
   live me = await Server.account.me()
-  var is_placing = false
+  var is_setting_grade = false
 
   <title>{@record.standing.name}</title>
   <header>
@@ -23,14 +23,14 @@ view MemberScreen(id: Text) at "/members/{id}" in Shell {
       <h1>{@record.standing.name}</h1><p id="milestones">{story(@record.milestones)}</p>
     </hgroup>
     if @me.role is :secretary and not @record.has_won {
-      <button on.click={@is_placing = true}>"Set starting grade"</button>
+      <button on.click={@is_setting_grade = true}>"Set starting grade"</button>
     }
   </header>
-  if @is_placing {
+  if @is_setting_grade {
     <StartingGradeDialog
       member={@record.standing}
       club_ladder={@ladder}
-      on.close={@is_placing = false}
+      on.close={@is_setting_grade = false}
     />
   }
   <ProgressCard standing={@record.standing} grades={@ladder}/>
