@@ -8,17 +8,19 @@ import time { Date }
 import server/scenarios { anonymous, checkpoint, move_clock, TestClient }
 import ../share/awards { Mark }
 import ./account { signed_in }
+import ./careers
 import ./entries
 import ./grades
 import ./guests { GuestName }
 import ./judging { Place, Unmarked }
 import ./meetings { Heading }
-import ./night
+import ./night { Medium }
 import ./paper { Copied }
 import ./people { id_of, invited }
 import ./planning { Plan }
+import ./results
 import ./roles { Role }
-import ./careers
+import ./standings
 
 pub data Someone { client: TestClient, id: Text }
 
@@ -192,9 +194,40 @@ pub fn Club.judge_on_paper(self, meeting_id: Str, marks: Marks) {
 }
 
 // Holds a whole meeting at which one member shows these prints, and returns its id.
-pub fn Club.hold(self, month: Int, judge: Someone, maker: Someone, marks: Marks) -> Text {
+pub fn Club.hold(
+  self,
+  month: Int,
+  judge: Someone,
+  maker: Someone,
+  marks: Marks,
+  medium: Medium = :screen,
+) -> Text {
   id = @plan(month, judge)
   maker.enter(id, marks.map(((title, _)) => title))
-  @judge(id, judge, marks)
+  if medium is :paper { @judge_on_paper(id, marks) } else { @judge(id, judge, marks) }
   id
+}
+
+// Jo is judging these prints of Ann's and Bo's on screen. Returns the meeting's id.
+pub fn Club.march_under_way(self, anns: [entries.Title], bos: [entries.Title] = []) -> Text {
+  march = @plan(3, @jo)
+  @ann.enter(march, anns)
+  @bo.enter(march, bos)
+  @start(march)
+  march
+}
+
+// Their grade, their points in it, and the judges who gave those.
+pub fn Someone.score(self) -> (Text, Int, List<Text>) {
+  standing = @send(Server.standings.mine())
+  (standing.grade_name, standing.points, standing.judges)
+}
+
+// A meeting's results as they see them, such as "Owl, Ann, gold", or with a remark "Owl, Ann, gold:
+// Sharp."
+pub fn Someone.placings(self, meeting_id: Str) -> List<Text> {
+  @send(Server.results.of_meeting(meeting_id)).placings.map(it => {
+    line: Text = "{it.title}, {it.maker?.name else "unnamed"}, {it.award.name}"
+    if it.remark == "" { line } else { "{line}: {it.remark}" }
+  })
 }

@@ -29,18 +29,8 @@ fn after_march(club: Club) -> (Text, Text) {
   (march, club.plan(4, club.kit))
 }
 
-fn placings(reader: Someone, meeting_id: Str) -> List<Text> {
-  reader.send(Server.results.of_meeting(meeting_id)).placings
-    .map(it => "{it.title}, {it.maker?.name else "unnamed"}, {it.award.name}")
-}
-
 fn titles_on_page(reader: Someone, maker: Someone) -> List<Title> {
   reader.send(Server.careers.of_member(maker.id)).outings.map(it => it.title)
-}
-
-fn score(member: Someone) -> (Text, Int, List<Text>) {
-  standing = member.send(Server.standings.mine())
-  (standing.grade_name, standing.points, standing.judges)
 }
 
 const being_judged =
@@ -57,20 +47,24 @@ test "a corrected title shows in old results, and changes nothing else there" {
     expect club.ann.try_correct("Herron", "  Grey   Heron ") == ""
     kill()
     start([])
-    for reader in [copy club.ann, copy club.bo, copy club.jo] {
-      expect placings(reader, march)
-        == ["Grey Heron, Ann, gold", "Barn, Bo, silver", "Fgo, Ann, nothing"]
+    for (reader, remark) in [
+      (copy club.ann, ": Sharp."),
+      (copy club.bo, ""),
+      (copy club.jo, ": Sharp."),
+    ] {
+      expect reader.placings(march)
+        == ["Grey Heron, Ann, gold{remark}", "Barn, Bo, silver", "Fgo, Ann, nothing"]
     }
 
     expect titles_on_page(club.bo, club.ann) == ["Grey Heron", "Fgo"]
     outing = club.ann.send(Server.careers.of_member(club.ann.id)).outings[0]
     expect (outing.title, outing.award, outing.remark) == ("Grey Heron", :gold, "Sharp.")
-    expect score(club.ann) == ("Novice", 2, ["Jo"])
+    expect club.ann.score() == ("Novice", 2, ["Jo"])
     expect club.bo.send(Server.standings.everyone()) == standings
 
     expect club.ann.try_correct("Grey Heron", "Grey heron") == ""
     expect club.ann.try_correct("Grey heron", "Herron") == ""
-    expect placings(club.bo, march)[0] == "Herron, Ann, gold"
+    expect club.bo.placings(march)[0] == "Herron, Ann, gold"
   })
 }
 
@@ -85,7 +79,7 @@ test "a corrected print has its second try under its new title" {
     expect club.bo.send(Server.results.of_meeting(april)).placings.map(it => it.is_second_try)
       == [true]
     expect titles_on_page(club.ann, club.ann) == ["Fog", "Herron", "Fog"]
-    expect score(club.ann) == ("Novice", 3, ["Jo", "Kit"])
+    expect club.ann.score() == ("Novice", 3, ["Jo", "Kit"])
   })
 }
 
@@ -122,7 +116,7 @@ test "a title is fixed from the end of its meeting's date until that closes" {
     expect club.ann.try_correct("Wrn", "Wren") == date_is_over
     club.judge(april, club.kit, [("Wrn", :nothing)])
     expect club.ann.try_correct("Wrn", "Wren") == ""
-    expect placings(club.bo, april) == ["Wren, Ann, nothing"]
+    expect club.bo.placings(april) == ["Wren, Ann, nothing"]
   })
 }
 
@@ -152,7 +146,7 @@ test "nobody but its maker corrects a print, or is told its id" {
     expect club.jo.send(correcting) fails e and e.kind is :forbidden
     club.sue.send(Server.people.set_role(club.ann.id, :judge))
     expect club.ann.send(correcting) fails e and e.kind is :forbidden
-    expect placings(club.bo, march)[0] == "Herron, Ann, gold"
+    expect club.bo.placings(march)[0] == "Herron, Ann, gold"
   })
 }
 
@@ -166,7 +160,7 @@ test "a new title can be seen, and may be someone else's but not another of the 
     expect club.ann.try_correct("Wren", "fgo") == "You already have a print called “Fgo”."
     expect club.ann.try_correct("Herron", "Wren") == "You already have a print called “Wren”."
     expect club.ann.try_correct("Fgo", "Barn") == ""
-    expect placings(club.bo, march)
+    expect club.bo.placings(march)
       == ["Herron, Ann, gold", "Barn, Bo, silver", "Barn, Ann, nothing"]
   })
 }

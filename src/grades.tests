@@ -111,9 +111,7 @@ test "the highest grade has nothing to need, and can't be removed from under its
 test "the grades don't change while a meeting is being judged" {
   play(() => {
     club = new_club()
-    march = club.plan(3, club.jo)
-    club.ann.enter(march, ["Owl"])
-    club.start(march)
+    _ = club.march_under_way(["Owl"])
     expect club.sue.refusal(setting(club, two_grades(1)))
       .contains("while a meeting is being judged")
   })
@@ -149,9 +147,7 @@ test "a starting grade is one of the club's, for a member, and isn't set during 
       == "There's no such member."
     as_master = club.sue.setting_starting_grade(club.ann.id, 0, 4)
     expect club.ann.send(as_master) fails e and e.kind is :forbidden
-    march = club.plan(3, club.jo)
-    club.ann.enter(march, ["Owl"])
-    club.start(march)
+    _ = club.march_under_way(["Owl"])
     expect club.sue.refusal(as_master).contains("while a meeting is being judged")
   })
 }

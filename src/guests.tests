@@ -3,7 +3,7 @@ import test_tabs { css }
 import server/scenarios
 import ./account { joined }
 import ./careers
-import ./club { Club, in_2027, Marks, new_club, secretary, Someone }
+import ./club { Club, in_2027, new_club, secretary, Someone }
 import ./entries
 import ./main { play }
 import ./night
@@ -207,37 +207,30 @@ fn second_tries(maker: Someone, meeting_id: Str) -> List<(Text, Bool)> {
   offered.map(it => (Text(it.title), it.is_known_to_judge))
 }
 
-fn hold_on_paper(club: Club, month: Int, judge: Someone, maker: Someone, marks: Marks) -> Text {
-  id = club.plan(month, judge)
-  maker.enter(id, marks.map(((title, _)) => title))
-  club.judge_on_paper(id, marks)
-  id
-}
-
-fn progress(member: Someone) -> (Text, Int, List<Text>) {
-  standing = member.send(Server.standings.mine())
-  (standing.grade_name, standing.points, standing.judges)
-}
-
 test "a judge is one judge on every visit, under any name, on screen or on paper" {
   play(() => {
     club = new_club()
     (pat, max) = (club.add_guest("Pat Lee"), club.add_guest("Max Roe"))
-    march =
-      hold_on_paper(club, 3, pat, club.ann, [("Owl", :gold), ("Fox", :gold), ("Fog", :nothing)])
+    march = club.hold(
+      3,
+      pat,
+      club.ann,
+      [("Owl", :gold), ("Fox", :gold), ("Fog", :nothing)],
+      medium: :paper,
+    )
     _ = club.sue.send(Server.guests.rename(pat.id, Edit.of("Pat Lee", "Patricia Lee")))
     expect club.seen(march).value.judge == "Patricia Lee"
     expect club.bo.send(Server.careers.of_member(club.ann.id)).outings.map(it => it.judge)
       == ["Patricia Lee", "Patricia Lee", "Patricia Lee"]
 
-    _ = hold_on_paper(club, 4, pat, club.ann, [("Hare", :gold)])
-    expect progress(club.ann) == ("Novice", 6, ["Patricia Lee"])
-    _ = hold_on_paper(club, 5, max, club.ann, [("Stag", :silver)])
-    expect progress(club.ann) == ("Intermediate", 0, [])
+    _ = club.hold(4, pat, club.ann, [("Hare", :gold)], medium: :paper)
+    expect club.ann.score() == ("Novice", 6, ["Patricia Lee"])
+    _ = club.hold(5, max, club.ann, [("Stag", :silver)], medium: :paper)
+    expect club.ann.score() == ("Intermediate", 0, [])
 
     _ = club.hold(6, club.jo, club.bo, [("Barn", :gold), ("Pier", :gold)])
-    _ = hold_on_paper(club, 7, club.jo, club.bo, [("Arch", :gold)])
-    expect progress(club.bo) == ("Novice", 6, ["Jo"])
+    _ = club.hold(7, club.jo, club.bo, [("Arch", :gold)], medium: :paper)
+    expect club.bo.score() == ("Novice", 6, ["Jo"])
     expect club.bo.send(Server.standings.mine()).goal?.needs.judges == 1
 
     expect second_tries(club.ann, club.plan(8, pat)) == [("Fog", true)]

@@ -12,19 +12,13 @@ import ./standings
 
 with scenarios
 
-// Jo is judging Ann's Pier and Barn and Bo's Heron. Returns the meeting's id.
-fn march_under_way(club: Club) -> Text {
-  march = club.plan(3, club.jo)
-  club.ann.enter(march, ["Pier", "barn"])
-  club.bo.enter(march, ["Heron"])
-  club.start(march)
-  march
-}
+// They hang as barn, Heron and Pier.
+fn judging_three(club: Club) -> Text { club.march_under_way(["Pier", "barn"], bos: ["Heron"]) }
 
 test "the judge marks numbered titles, and can change their mind" with test_tabs {
   play(() => {
     club = new_club()
-    march = march_under_way(club)
+    march = judging_three(club)
     tab = club.jo.client.open_tab("/")
     tab.click("March meeting")
     expect tab.texts(css(".mount cite")) == ["barn", "Heron", "Pier"]
@@ -49,9 +43,7 @@ test "the judge marks numbered titles, and can change their mind" with test_tabs
 test "a double click on Gold gives a gold, which lasts to the close" with test_tabs {
   play(() => {
     club = new_club()
-    march = club.plan(3, club.jo)
-    club.ann.enter(march, ["Heron", "Owl"])
-    club.start(march)
+    march = club.march_under_way(["Heron", "Owl"])
     tab = club.jo.client.open_tab("/meetings/{march}")
     tab.double_click("Gold: number 1")
     expect club.jo.marks(march) == [:gold, none]
@@ -73,7 +65,7 @@ test "a double click on Gold gives a gold, which lasts to the close" with test_t
 test "a mark that can't be saved doesn't stay on the screen" with test_tabs {
   play(() => {
     club = new_club()
-    tab = club.jo.client.open_tab("/meetings/{march_under_way(club)}")
+    tab = club.jo.client.open_tab("/meetings/{judging_three(club)}")
     tab.set_network(:offline)
     tab.click("Gold: number 1")
     expect tab.attribute("Gold: number 1", "aria-pressed") == "true"
@@ -86,7 +78,7 @@ test "a mark that can't be saved doesn't stay on the screen" with test_tabs {
 test "a member sees the numbers of their own prints, and nobody's marks" with test_tabs {
   play(() => {
     club = new_club()
-    march = march_under_way(club)
+    march = judging_three(club)
     club.jo.mark(march, "Pier", :gold)
     tab = club.ann.client.open_tab("/meetings/{march}")
     expect tab.texts(css("#wall li:has(.badge) b")) == ["No. 1", "No. 3"]
@@ -98,7 +90,7 @@ test "a member sees the numbers of their own prints, and nobody's marks" with te
 test "one press gives the unmarked prints no award, and keeps marks and remarks" with test_tabs {
   play(() => {
     club = new_club()
-    march = march_under_way(club)
+    march = judging_three(club)
     _ = club.jo.send(Server.judging.remark(club.jo.place_of(march, "Pier"), Edit.of("", "Flat.")))
     tab = club.jo.client.open_tab("/meetings/{march}")
 
@@ -117,7 +109,7 @@ test "one press gives the unmarked prints no award, and keeps marks and remarks"
 test "the rest get no award only from the judge, and only if they're those that were asked about" {
   play(() => {
     club = new_club()
-    march = march_under_way(club)
+    march = judging_three(club)
     all_three = Server.judging.mark_the_rest(club.jo.unmarked(march))
     expect club.sue.refusal(all_three) == "Only this meeting's judge can mark its prints."
     expect club.kit.send(all_three) fails e and e.kind is :not_found
@@ -198,7 +190,7 @@ test "a mark goes to the print whose maker was told that number, though others h
 test "only the meeting's judge marks, and only while it's being judged" {
   play(() => {
     club = new_club()
-    (march, april) = (march_under_way(club), club.plan(4, club.jo))
+    (march, april) = (judging_three(club), club.plan(4, club.jo))
     gold =
       Server.judging.mark(Place { meeting_id: march, round: 0, number: 3, title: "Pier" }, :gold)
     expect club.ann.refusal(gold) == "Only this meeting's judge can mark its prints."
@@ -216,7 +208,7 @@ test "only the meeting's judge marks, and only while it's being judged" {
 test "once the judging starts, the entries and the meeting are fixed" {
   play(() => {
     club = new_club()
-    march = march_under_way(club)
+    march = judging_three(club)
     barn = club.ann.send(Server.entries.mine(march)).entered[0].id
     was = club.sue.send(Server.planning.plan(march))
     expect club.bo.refusal(Server.entries.enter(march, "Late"))
@@ -234,7 +226,7 @@ test "once the judging starts, the entries and the meeting are fixed" {
 test "reopening wipes the marks, and a late mark doesn't land on another print" with test_tabs {
   play(() => {
     club = new_club()
-    march = march_under_way(club)
+    march = judging_three(club)
     club.jo.mark(march, "barn", :gold)
     tab = club.sue.client.open_tab("/meetings/{march}")
     expect tab.has_text(css(".desk"), "Jo has marked 1 of 3 prints.")
@@ -260,9 +252,7 @@ test "reopening wipes the marks, and a late mark doesn't land on another print" 
 test "a late mark doesn't land on another member's print that has the same title and number" {
   play(() => {
     club = new_club()
-    march = club.plan(3, club.jo)
-    club.ann.enter(march, ["Fog"])
-    club.start(march)
+    march = club.march_under_way(["Fog"])
     late = Server.judging.mark(club.jo.place_of(march, "Fog"), :gold)
     club.reopen(march)
     club.ann.send(
@@ -298,7 +288,7 @@ test "the judging needs a judge and a print, and waits for earlier meetings" {
 test "a remark reaches the maker when the meeting closes, and nobody else" with test_tabs {
   play(() => {
     club = new_club()
-    march = march_under_way(club)
+    march = judging_three(club)
     tab = club.jo.client.open_tab("/meetings/{march}")
     tab.click("Remark on number 3")
     tab.type("For the maker's eyes only", "The horizon tilts.")
@@ -322,7 +312,7 @@ test "a remark reaches the maker when the meeting closes, and nobody else" with 
 test "a remark has up to 500 characters" with test_tabs {
   play(() => {
     club = new_club()
-    march = march_under_way(club)
+    march = judging_three(club)
     tab = club.jo.client.open_tab("/meetings/{march}")
     tab.click("Remark on number 1")
     tab.type("For the maker's eyes only", "é".repeat(501))

@@ -92,9 +92,7 @@ test "a request works in the judging that it was made in, and in no later one" (
   set_time_limit(5m)
   play(() => {
     club = new_club()
-    march = club.plan(3, club.jo)
-    club.ann.enter(march, ["Fog"])
-    club.start(march)
+    march = club.march_under_way(["Fog"])
     late = ask_after(club, march, request, () => {
       club.reopen(march)
       for interlude in interludes { act_out(club, march, interlude) }
@@ -121,9 +119,7 @@ test "a request works in the judging that it was made in, and in no later one" (
 test "a press for the rest doesn't reach a later judging, though the same prints have no mark" {
   play(() => {
     club = new_club()
-    march = club.plan(3, club.jo)
-    club.ann.enter(march, ["Fog"])
-    club.start(march)
+    march = club.march_under_way(["Fog"])
     late = ask_after(club, march, :mark_the_rest, () => {
       club.reopen(march)
       club.start(march)

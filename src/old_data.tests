@@ -10,7 +10,6 @@ import ./meetings
 import ./old_titles { OldPrint, OldState }
 import ./prints { Entry }
 import ./promotion { Showing }
-import ./results
 import ./roles { Role }
 import ./standings
 import ./state { Meeting }
@@ -60,25 +59,19 @@ fn save() {
   }
 }
 
-fn placings(club: Club, meeting_id: Str) -> List<Text> {
-  club.ann.send(Server.results.of_meeting(meeting_id)).placings
-    .map(it => "{it.title}, {it.maker?.name else ""}, {it.award.name}: {it.remark}")
-}
-
 test "a half-marked meeting is finished on screen, and closes with no check" with test_tabs {
   play_on_saved(
     () => save(),
     () => {
       club = new_club()
-      expect placings(club, "february") == ["Owl, Ann, gold: "]
-      standing = club.ann.send(Server.standings.mine())
-      expect (standing.grade_name, standing.points, standing.judges) == ("Novice", 2, ["Jo"])
+      expect club.ann.placings("february") == ["Owl, Ann, gold"]
+      expect club.ann.score() == ("Novice", 2, ["Jo"])
 
       tab = club.jo.client.open_tab("/meetings/march")
       expect tab.texts(css(".remark")) == ["Moody."] and club.jo.marks("march") == [:silver, none]
       tab.click("Gold: number 2")
       club.close("march")
-      expect placings(club, "march") == ["Pier, Ann, gold: ", "Fog, Ann, silver: Moody."]
+      expect club.ann.placings("march") == ["Pier, Ann, gold", "Fog, Ann, silver: Moody."]
       expect club.sue.send(Server.meetings.list()).all(it => it.copying is none)
     },
   )
@@ -90,9 +83,9 @@ test "a title that was saved then is corrected, and the results and standings st
     () => {
       club = new_club()
       standings = club.bo.send(Server.standings.everyone())
-      expect placings(club, "february") == ["Owl, Ann, gold: "]
+      expect club.ann.placings("february") == ["Owl, Ann, gold"]
       expect club.ann.try_correct("Owl", "Barn Owl") == ""
-      expect placings(club, "february") == ["Barn Owl, Ann, gold: "]
+      expect club.ann.placings("february") == ["Barn Owl, Ann, gold"]
       expect club.bo.send(Server.standings.everyone()) == standings
       expect club.ann.send(Server.standings.mine()).points == 2
       expect club.ann.try_correct("Fog", "Mist").contains("being judged")

@@ -15,7 +15,6 @@ import ./prints { Print, Title }
 import ./promotion { Showing }
 import ./results
 import ./roles { Role }
-import ./standings
 import ./state { Meeting, UserName }
 
 with scenarios
@@ -107,8 +106,7 @@ test "saved guests whose names now count as one are still two judges, and either
     () => {
       ann = secretary()
       both: List<Text> = ["Pat O'Neil", "Pat O´Neil"]
-      standing = ann.send(Server.standings.mine())
-      expect (standing.grade_name, standing.points, standing.judges.sorted()) == ("Novice", 3, both)
+      expect ann.score() == ("Novice", 3, both)
       listed = ann.send(Server.guests.list())
       expect listed.map(guest => Text(guest.name)).sorted() == both
       for i, guest in listed {

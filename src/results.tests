@@ -212,9 +212,7 @@ test "a mark that races the closing either counts or is refused" {
   play(() => {
     simulate(only: [], () => {
       club = new_club()
-      march = club.plan(3, club.jo)
-      club.ann.enter(march, ["Owl"])
-      club.start(march)
+      march = club.march_under_way(["Owl"])
       club.jo.mark(march, "Owl", :silver)
       marking = Server.judging.mark(club.jo.place_of(march, "Owl"), :gold)
       closing = club.closing(march)

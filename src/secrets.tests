@@ -198,14 +198,6 @@ test "correcting a second try doesn't say whose it is" {
   })
 }
 
-// Jo is judging Ann's Owl and Fox. Returns the meeting's id.
-fn march_under_way(club: Club) -> Text {
-  march = club.plan(3, club.jo)
-  club.ann.enter(march, ["Owl", "Fox"])
-  club.start(march)
-  march
-}
-
 // Fox has no mark, so the meeting doesn't close. That and the changes to grades can only be refused
 // here, which is why `stet test` says that it found no arguments for them.
 fn probe_judging(club: Club, meeting_id: Str, outsiders: [TestClient]) {
@@ -223,7 +215,7 @@ test "nobody but the judge can tell a print's mark before the meeting closes" {
   other_mark = each(Mark.nothing, Mark.absent)
   two_worlds.run(play, worlds => {
     club = new_club()
-    march = march_under_way(club)
+    march = club.march_under_way(["Owl", "Fox"])
     place = club.jo.place_of(march, "Owl")
     outsiders = [club.ann.client, club.sue.client, club.kit.client]
     _ = worlds.secretly_either(
@@ -279,7 +271,7 @@ test "nobody but the judge can tell that a print has a remark before the meeting
   set_time_limit(10m)
   two_worlds.run(play, worlds => {
     club = new_club()
-    march = march_under_way(club)
+    march = club.march_under_way(["Owl", "Fox"])
     place = club.jo.place_of(march, "Owl")
     outsiders = [club.ann.client, club.sue.client, club.kit.client]
     _ = worlds.secretly(

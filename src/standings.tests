@@ -69,8 +69,7 @@ test "an award counts toward the grade held on the night, and not when the print
     club.ann.enter(may, ["Early bird"])
     _ = club.hold(4, club.kit, club.ann, [("Pier", :gold)])
     club.judge(may, club.jo, [("Early bird", :gold)])
-    mine = club.ann.send(Server.standings.mine())
-    expect (mine.grade_name, mine.points, mine.judges) == ("Intermediate", 2, ["Jo"])
+    expect club.ann.score() == ("Intermediate", 2, ["Jo"])
   })
 }
 
@@ -141,10 +140,8 @@ test "two judges who have one name are still two judges" {
     _ = club.hold(3, club.jo, club.ann, [("Heron", :gold), ("Owl", :gold)])
     _ = club.kit.send(Server.account.rename(calls.Edit.of("Kit", "Jo")))
     _ = club.hold(4, club.kit, club.ann, [("Wren", :silver)])
-    april = club.ann.send(Server.standings.mine())
-    expect (april.grade_name, april.points, april.judges) == ("Novice", 5, ["Jo", "Jo"])
+    expect club.ann.score() == ("Novice", 5, ["Jo", "Jo"])
     _ = club.hold(5, club.jo, club.ann, [("Fox", :silver)])
-    may = club.ann.send(Server.standings.mine())
-    expect (may.grade_name, may.points, may.judges) == ("Intermediate", 0, [])
+    expect club.ann.score() == ("Intermediate", 0, [])
   })
 }
