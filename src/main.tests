@@ -11,7 +11,7 @@ pub fn play_in(time_zone: Str, scene: fn()) {
 
 // Runs `save` on the server's machine, with its settings, and then starts the server on what's
 // there.
-pub fn play_on_saved(save: concurrent fn(), scene: fn()) {
+pub fn play_after(save: concurrent fn(), scene: fn()) {
   scenarios.run(() => {
     save()
     main()

@@ -1,83 +1,40 @@
-// An earlier build told some titles apart that now count as one. No change can save such prints
-// today, so these scenes write them to the disk before the server starts.
+// Saved titles, and guests' names, that have come to count as one or as blank. prints.stet explains
+// namesakes.
 import test_tabs { css }
-import server/members
-import server/saved_state
+import server/saved_state { Tx }
 import server/scenarios
-import server/store
 import ../share/awards { Award }
-import ../share/ladder { Ladder }
 import ./careers
 import ./club { in_2027, secretary, Someone, someone }
+import ./earlier_data { EarlierPrint, EarlierState, play_on_saved }
 import ./entries
-import ./main { play_on_saved }
+import ./guests
+import ./planning { Plan }
 import ./prints { Entry, Title }
 import ./promotion { Showing }
 import ./results
-import ./roles { Role }
-import ./state { Career, Meeting, UserName }
+import ./state { Meeting, UserName }
 
 with scenarios
 
-// A print as it was saved before titles could be corrected.
-pub data OldPrint {
-  maker_id: Text,
-  title: Title,
-  showings: List<Showing> = [],
-  entry: Entry? = none,
+// Ann is the secretary, and has these prints. February and March have closed, and April and May are
+// taking entries.
+fn play_with(own: [EarlierPrint], scene: fn()) {
+  play_on_saved((db, _, ann) => {
+    db.names.insert(ann, "Ann")
+    april = Meeting { date: in_2027(4), theme: "", judge_id: "jo", prints_each: 20 }
+    db.meetings.insert("april", april)
+    db.meetings.insert("may", Meeting { ..april, date: in_2027(5) })
+    db.meetings.insert("march", Meeting { ..april, date: in_2027(3, 1), stage: :closed })
+    db.meetings.insert("february", Meeting { ..april, date: in_2027(2), stage: :closed })
+    for i, print in own {
+      db.prints.insert("print {i}", EarlierPrint { ..print, maker_id: ann })
+    }
+  }, scene)
 }
 
-// The saved data, without its rules.
-pub data OldState {
-  ladder: Ladder = ladder.usual(),
-  names: store.Table<Text, UserName> = store.Table(),
-  meetings: store.Table<Text, Meeting> = store.Table(),
-  careers: store.Table<Text, Career> = store.Table(),
-  prints: store.Table<Text, OldPrint> = store.Table(),
-}
-
-pub OldState is store.Tables
-
-pub OldState is saved_state.Stored {
-  keeps_members = true
-  keeps_jobs = true
-
-  fn rules(_before: OldState, _after: OldState, edit _tx: saved_state.Tx) {}
-}
-
-// Saves a club whose secretary has these prints. February and March have closed, and April and May
-// are taking entries.
-fn save(own: [OldPrint]) {
-  database = saved_state.Database<OldState>.new()
-  with saved_state.Store = database.open(state.store_options) {
-    rank = Role.secretary.rank()
-    members.add_admin_from_env_with(
-      "ADMIN_EMAIL",
-      "ADMIN_PASSWORD",
-      database,
-      rank,
-      (draft, ann) => {
-        edit db = draft.state
-        db.names.insert(ann.id, "Ann")
-        april = Meeting { date: in_2027(4), theme: "", judge_id: "jo", prints_each: 20 }
-        db.meetings.insert("april", april)
-        db.meetings.insert("may", Meeting { ..april, date: in_2027(5) })
-        db.meetings.insert("march", Meeting { ..april, date: in_2027(3, 1), stage: :closed })
-        db.meetings.insert("february", Meeting { ..april, date: in_2027(2), stage: :closed })
-        for i, print in own {
-          db.prints.insert("print {i}", OldPrint { ..print, maker_id: ann.id })
-        }
-      },
-    )
-
-    database.close()
-  }
-}
-
-fn play_with(own: [OldPrint], scene: fn()) { play_on_saved(() => save(own), scene) }
-
-fn shown(title: Title, award: Award) -> OldPrint {
-  OldPrint {
+fn shown(title: Title, award: Award) -> EarlierPrint {
+  EarlierPrint {
     maker_id: "",
     title,
     showings: [Showing { meeting_id: "march", judge_id: "jo", grade: 0, award }],
@@ -106,18 +63,18 @@ test "a print has no try left once another with its title has been shown" with t
 
 type Past = won_nothing | won | shown_twice | waiting | waiting_again
 
-fn with_past(title: Title, past: Past) -> OldPrint {
+fn with_past(title: Title, past: Past) -> EarlierPrint {
   once = shown(title, :nothing)
   entry = Entry { meeting_id: "may" }
   match past {
     :won_nothing => once
     :won => shown(title, :gold)
-    :shown_twice => OldPrint {
+    :shown_twice => EarlierPrint {
       ..once,
       showings: [Showing { ..once.showings[0], meeting_id: "february" }, once.showings[0]],
     }
-    :waiting => OldPrint { ..once, showings: [], entry }
-    :waiting_again => OldPrint { ..once, entry }
+    :waiting => EarlierPrint { ..once, showings: [], entry }
+    :waiting_again => EarlierPrint { ..once, entry }
   }
 }
 
@@ -128,7 +85,7 @@ fn tries_on_page(reader: Someone, maker: Someone) -> List<Text> {
 }
 
 // Prints with these pasts, whose titles differ only in how many unseen characters they end in.
-fn sharing_a_title(pasts: [Past]) -> List<OldPrint> {
+fn sharing_a_title(pasts: [Past]) -> List<EarlierPrint> {
   words = pasts.map(past => past.name).join(" ")
   List.filled_by(
     pasts.size,
@@ -138,7 +95,7 @@ fn sharing_a_title(pasts: [Past]) -> List<OldPrint> {
 
 test "whatever was saved, a member is offered just the second tries that would be accepted" {
   set_time_limit(5m)
-  var own: List<OldPrint> = [shown("\u{200e}", :nothing)]
+  var own: List<EarlierPrint> = [shown("\u{200e}", :nothing)]
   for first in Past.all {
     own += sharing_a_title([first]) + sharing_a_title([first, first, first])
     for second in Past.all { own += sharing_a_title([first, second]) }
@@ -194,5 +151,74 @@ test "a title of which nothing can be seen is corrected, and its print then has 
     ann = secretary()
     expect ann.try_correct("\u{200e}", "Fog") == "" and tries_on_page(ann, ann) == ["Fog"]
     ann.enter("april", ["Fog"])
+  })
+}
+
+// ## Quotes in two styles
+
+fn hold(
+  edit db: EarlierState,
+  month: Int,
+  guest: UserName,
+  maker_id: Str,
+  results: [(Title, Award)],
+) {
+  (meeting_id, judge_id) = ("meeting {month}", "guest {month}")
+  db.guests.insert(judge_id, guest)
+  meeting = Meeting { date: in_2027(month), theme: "", judge_id, prints_each: 10, stage: :closed }
+  db.meetings.insert(meeting_id, meeting)
+  for (title, award) in results {
+    showing = Showing { meeting_id, judge_id, grade: 0, award }
+    db.prints.insert(title, EarlierPrint { maker_id, title, showings: [showing] })
+  }
+}
+
+// Ann is the secretary. Her Ark was shown twice, before a guest whose name was also typed two ways.
+fn quoted_two_ways(edit db: EarlierState, edit _tx: Tx, ann: Str) {
+  db.names.insert(ann, "Ann")
+  hold(edit db, 1, "Pat O'Neil", ann, [("The \"Ark\"", :nothing), ("Owl", :gold)])
+  hold(edit db, 2, "Pat O´Neil", ann, [
+    ("The «Ark»", :nothing),
+    ("Fox", :silver),
+    ("\u{2800}", :nothing),
+  ])
+}
+
+test "saved prints that now count as one, or as blank, keep their results and retire"
+    with test_tabs {
+  play_on_saved(quoted_two_ways, () => {
+    ann = secretary()
+    expect ann.send(Server.results.of_meeting("meeting 1")).placings.map(it => (it.title, it.award))
+      == [("Owl", :gold), ("The \"Ark\"", :nothing)]
+    expect ann.send(Server.results.of_meeting("meeting 2")).placings.map(it => it.title).sorted()
+      == ["Fox", "The «Ark»", "\u{2800}"]
+    expect ann.client.open_tab("/members/{ann.id}").texts(css(".future"))
+      == List.filled(5, Text("Retired"))
+
+    march = ann.send(Server.planning.schedule(Plan { date: in_2027(3) }))
+    expect ann.send(Server.entries.mine(march)).second_tries.is_empty()
+    titles: List<Title> = ["The \"Ark\"", "The «Ark»"]
+    for title in titles {
+      expect ann.refusal(Server.entries.enter(march, title)).contains("has had its two tries")
+    }
+
+    expect ann.try_correct("\u{2800}", "Fog") == ""
+    expect ann.send(Server.entries.mine(march)).second_tries.map(it => it.title) == ["Fog"]
+  })
+}
+
+test "saved guests whose names now count as one are still two judges, and either can be booked" {
+  play_on_saved(quoted_two_ways, () => {
+    ann = secretary()
+    both: List<Text> = ["Pat O'Neil", "Pat O´Neil"]
+    expect ann.score() == ("Novice", 3, both)
+    listed = ann.send(Server.guests.list())
+    expect listed.map(guest => Text(guest.name)).sorted() == both
+    for i, guest in listed {
+      expect ann.refusal(Server.planning.schedule(Plan {
+        date: in_2027(3 + i),
+        judge_id: guest.id,
+      })) == ""
+    }
   })
 }
