@@ -41,8 +41,12 @@ pub EarlierState is saved_state.Stored {
 
 const database = saved_state.Database<EarlierState>.new()
 
-// Starts the server on what `fill` saves, and runs a scene. `fill` is given the first secretary's id.
-pub fn play_on_saved(fill: concurrent fn(edit EarlierState, edit Tx, Str) fails error.Error, scene: fn()) {
+// Starts the server on what `fill` saves, and runs a scene. `fill` is given the first secretary's
+// id.
+pub fn play_on_saved(
+  fill: concurrent fn(edit EarlierState, edit Tx, Str) fails error.Error,
+  scene: fn(),
+) {
   play_after(() => {
     with saved_state.Store = database.open(state.store_options) {
       members.add_admin_from_env_with(
@@ -57,7 +61,8 @@ pub fn play_on_saved(fill: concurrent fn(edit EarlierState, edit Tx, Str) fails 
   }, scene)
 }
 
-// Saves an account as invited, so that a scene's invitation gives them the same one. Returns its id.
+// Saves an account as invited, so that a scene's invitation gives them the same one. Returns its
+// id.
 pub fn invite(edit tx: Tx, email: Str) -> Text {
   password_reset.invite(edit tx, email, members.allowed_by_app(), database).id
 }
