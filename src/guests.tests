@@ -7,7 +7,8 @@ import ./club { Club, in_2027, new_club, secretary, Someone }
 import ./entries
 import ./main { play }
 import ./night
-import ./paper { march_meeting }
+import ./paper
+import ./paper_night { march_meeting }
 import ./people { id_of }
 import ./planning
 import ./standings

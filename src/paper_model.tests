@@ -1,5 +1,5 @@
-// Plays generated evenings on paper, and compares the club with a model that's kept from the
-// ticket's words.
+// Plays generated evenings on paper, and compares the club with a plain model of the rules
+// in NOTES.md about the check.
 import calls { Seen }
 import server/scenarios
 import ../share/awards { Mark }
