@@ -1,6 +1,7 @@
 import tasks
 import test_tabs { css }
 import server/scenarios { kill, start, wait }
+import ../share/awards { Mark }
 import ./club { in_2027, new_club }
 import ./judging
 import ./main { play, play_in }
@@ -96,6 +97,60 @@ test "a print is in one meeting at a time, however its title is typed" {
     club.sue.send(Server.planning.cancel(club.seen(march)))
     club.ann.enter(april, ["Low tide"])
     expect not club.ann.send(Server.entries.mine(april)).entered[0].is_second_try
+  })
+}
+
+test "a winner isn't entered again because a phone typed its title differently" {
+  play(() => {
+    club = new_club()
+    _ = club.hold(3, club.jo, club.ann, [("Winter's End", :gold)])
+    april = club.plan(4, club.kit)
+    retyped: List<Title> = ["Winter’s End", "Winter's End\u{fffc}"]
+    for title in retyped {
+      expect club.ann.refusal(Server.entries.enter(april, title)).contains("already won")
+    }
+  })
+}
+
+test "a winner isn't entered again with its quotes, dashes or dots in another style"
+    with test_tabs {
+  play(() => {
+    club = new_club()
+    march = club.sue.send(Server.planning.schedule(Plan {
+      date: in_2027(3),
+      judge_id: club.jo.id,
+      prints_each: 10,
+    }))
+
+    winners: List<Title> = [
+      "Jack's Pier", "The \"Ark\"", "'Owl'", "Dawn - Loch", "Wait...", "-5", "Işık",
+    ]
+    club.ann.enter(march, winners)
+    club.judge(march, club.jo, winners.map(title => (title, Mark.silver)))
+
+    april = club.plan(4, club.kit)
+    retyped: List<Title> = [
+      "Jack´s Pier",
+      "Jack`s Pier",
+      "The « Ark »",
+      "‹Owl›",
+      "\"Owl\"",
+      "Dawn—Loch",
+      "Wait . . .",
+      "\u{2212}5",
+      "IŞIK",
+    ]
+    for title in retyped {
+      expect club.ann.refusal(Server.entries.enter(april, title)).contains("has already won")
+    }
+
+    club.ann.enter(april, ["Jacks Pier", "Dawn Loch", "5"])
+    expect club.ann.send(Server.entries.mine(april)).entered.map(it => it.is_second_try)
+      == [false, false, false]
+    expect club.ann.try_correct("5", "The «Ark»")
+      == "You already have a print called “The \"Ark\"”."
+    club.bo.enter(april, ["The «Ark»"])
+    expect club.bo.client.open_tab("/").texts(css("#own-entries cite")) == ["The «Ark»"]
   })
 }
 

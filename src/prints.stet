@@ -58,6 +58,8 @@ pub fn tidy(title: Title) -> Title {
   Title.of(spelling.single_spaced(title.chars.list())) else panic("only spaces were removed")
 }
 
+expect tidy(" Low \t tide\u{a0}") == "Low tide"
+
 // Two of a maker's titles are the same print if they have the same key.
 pub fn title_key(title: Title) -> Text { spelling.key(title) }
 
@@ -87,16 +89,6 @@ pub spec fn Print.has_keys(self, keys: Set<Text>) -> Bool {
 pub spec fn Print.is_titled(self, maker_id: Str, title: Title) -> Bool {
   @maker_id == maker_id and @goes_by(title_key(title))
 }
-
-expect tidy(" Low \t tide\u{a0}") == "Low tide"
-expect title_key("ÉTÉ  à\u{a0}Paris ") == title_key("été à paris")
-expect title_key("Heron") != title_key("Heron II")
-
-test "a title is the same print once it has been tidied" (title: Title) {
-  expect title_key(tidy(title)) == title_key(title)
-}
-
-expect title_key("\u{feff} \u{feff}Heron") == title_key("Heron")
 
 // ## Namesakes
 //

@@ -97,60 +97,6 @@ test "a print that won nothing gets one more try, and one that won gets none" wi
   })
 }
 
-test "a winner isn't entered again because a phone typed its title differently" {
-  play(() => {
-    club = new_club()
-    _ = club.hold(3, club.jo, club.ann, [("Winter's End", :gold)])
-    april = club.plan(4, club.kit)
-    retyped: List<entries.Title> = ["Winter’s End", "Winter's End\u{fffc}"]
-    for title in retyped {
-      expect club.ann.refusal(Server.entries.enter(april, title)).contains("already won")
-    }
-  })
-}
-
-test "a winner isn't entered again with its quotes, dashes or dots in another style"
-    with test_tabs {
-  play(() => {
-    club = new_club()
-    march = club.sue.send(Server.planning.schedule(planning.Plan {
-      date: in_2027(3),
-      judge_id: club.jo.id,
-      prints_each: 10,
-    }))
-
-    winners: List<entries.Title> = [
-      "Jack's Pier", "The \"Ark\"", "'Owl'", "Dawn - Loch", "Wait...", "-5", "Işık",
-    ]
-    club.ann.enter(march, winners)
-    club.judge(march, club.jo, winners.map(title => (title, Mark.silver)))
-
-    april = club.plan(4, club.kit)
-    retyped: List<entries.Title> = [
-      "Jack´s Pier",
-      "Jack`s Pier",
-      "The « Ark »",
-      "‹Owl›",
-      "\"Owl\"",
-      "Dawn—Loch",
-      "Wait . . .",
-      "\u{2212}5",
-      "IŞIK",
-    ]
-    for title in retyped {
-      expect club.ann.refusal(Server.entries.enter(april, title)).contains("has already won")
-    }
-
-    club.ann.enter(april, ["Jacks Pier", "Dawn Loch", "5"])
-    expect club.ann.send(Server.entries.mine(april)).entered.map(it => it.is_second_try)
-      == [false, false, false]
-    expect club.ann.try_correct("5", "The «Ark»")
-      == "You already have a print called “The \"Ark\"”."
-    club.bo.enter(april, ["The «Ark»"])
-    expect club.bo.client.open_tab("/").texts(css("#own-entries cite")) == ["The «Ark»"]
-  })
-}
-
 test "being absent or withdrawn doesn't use up a try, or give one back" {
   play(() => {
     club = new_club()

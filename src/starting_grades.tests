@@ -1,14 +1,71 @@
-// Sue sets Bo's starting grade while Dee, another secretary, changes the grades.
+// The grade that a member starts in, if they earned it before the club used this app.
 import calls { Edit, Seen }
 import test_tabs { BrowserTab, css }
 import server/scenarios { wait }
 import ../share/ladder { Ladder }
-import ./club { Club, new_club, Someone, someone }
+import ./club { Club, in_2027, new_club, Someone, someone }
 import ./grades { named }
 import ./main { play }
+import ./results
 import ./standings
 
 with scenarios
+
+test "the secretary sets a member's starting grade, until their first award" with test_tabs {
+  play(() => {
+    club = new_club()
+    tab = club.sue.client.open_tab("/members/{club.ann.id}")
+    tab.click("Set starting grade")
+    tab.type("Ann starts as", "Advanced")
+    tab.click("Save")
+    expect tab.texts(css("#milestones, .points .number")) == ["Started as Advanced", "0 of 12"]
+
+    _ = club.hold(3, club.jo, club.ann, [("Owl", :silver)])
+    tab.reload()
+    expect tab.texts(css(".points .number")) == ["1 of 12"]
+      and not tab.is_visible("Set starting grade")
+    expect club.sue.refusal(club.sue.setting_starting_grade(club.ann.id, 2, 3))
+      .contains("only by promotion")
+  })
+}
+
+test "a starting grade is one of the club's, for a member, and isn't set during the judging" {
+  play(() => {
+    club = new_club()
+    for grade in [-1, 5] {
+      expect club.sue.refusal(club.sue.setting_starting_grade(club.ann.id, 0, grade))
+        == "That isn't one of the club's grades."
+    }
+
+    expect club.sue.refusal(club.sue.setting_starting_grade(club.jo.id, 0, 1))
+      == "There's no such member."
+    as_master = club.sue.setting_starting_grade(club.ann.id, 0, 4)
+    expect club.ann.send(as_master) fails e and e.kind is :forbidden
+    _ = club.march_under_way(["Owl"])
+    expect club.sue.refusal(as_master).contains("while a meeting is being judged")
+  })
+}
+
+test "a starting grade doesn't change between a meeting's night and its results" {
+  play(() => {
+    club = new_club()
+    tonight = club.plan_on(in_2027(3, 1), club.jo)
+    club.ann.enter(tonight, ["Owl"])
+    wait(16h)
+
+    // Bo has no print in it, but to treat him differently would tell the secretary who has.
+    for member_id in [club.ann.id, club.bo.id] {
+      expect club.sue.refusal(club.sue.setting_starting_grade(member_id, 0, 2))
+        == "A past meeting hasn't been judged. Close, move or cancel it first."
+    }
+
+    club.judge(tonight, club.jo, [("Owl", :gold)])
+    expect club.bo.send(Server.results.of_meeting(tonight)).placings[0].maker?.grade == "Novice"
+    expect club.sue.refusal(club.sue.setting_starting_grade(club.bo.id, 0, 2)) == ""
+  })
+}
+
+// ## While Dee, another secretary, changes the grades
 
 const grades_changed = "The grades have changed"
 
