@@ -20,7 +20,7 @@ Prints:
 - A print that has won, or has been shown twice, is never entered again, however its title is typed. One that won nothing may be tried once more, and is offered for that only if its title has a try left.
 - A correction gives no picture another try. A print keeps every title that it has had since it was first shown. Entering any of them means that print, under its present title, and no other print of its maker's is given one.
 - A correction changes nobody's awards, points or grade, and no entry.
-- Once a meeting's judging has started or its date is over, nobody enters a print in it or withdraws one, and no title in it is corrected until it closes.
+- While a meeting is being judged, and from the end of its date until it closes, nobody enters a print in it, withdraws one or corrects the title of one.
 - A print is in one meeting at a time, and its first result is known before it's entered again.
 - A result is what the judge marked, and never changes once the meeting has closed, apart from its print's title.
 

@@ -32,7 +32,7 @@ A meeting can be judged on paper instead, and always is if its judge is a guest,
 
 ## What's proved, and what's only tested
 
-In short, the server is proved to keep the contest's rules whenever it saves. No print is shown again after a win or a second try, a result is the mark that was given, and a promotion is earned. Its replies about meetings, results and members are also proved not to give away a hidden maker, mark or remark.
+In short, the server is proved to keep the contest's main rules whenever it saves. No print is shown again after a win or a second try, a result is the mark that was given, and a promotion is earned. The replies that are listed below are also proved not to depend on a hidden maker, mark or remark, though Limits says what can be worked out from the rest.
 
 Everything on the page is only tested, and so is deciding whether two titles or two names are the same. The proofs take Stet's word for its store and its sign-in, and say nothing of a call that panics.
 
@@ -46,7 +46,7 @@ These rules also bind any call that's added later. They say what can't happen, a
 - A meeting on paper closes only with the marks that its checker confirmed, and the checker is never the copier. Reopening wipes the marks and the check.
 - Meetings are judged one at a time, in date order. Each closes under its own date, or if that's sooner, under the date that it then is in some time zone.
 - A result is saved with the print's last mark, the meeting's judge and the grade that its maker then held. It never changes, apart from the print's title.
-- A promotion is by one grade, and takes the new grade's points and awards from two judges, all won in the grade below. Whoever has earned one gets it when a meeting closes or the grades are changed, and it's never taken back.
+- A promotion is by one grade, and takes the new grade's points and awards from two judges, all won in the grade below. Whoever has earned one gets it when a meeting closes or the club's grades are changed, and it's never taken back.
 - No grade or target changes while a meeting is being judged. Nor does one change while a past meeting awaits its judging, except by a promotion as an earlier one closes.
 - Only a secretary changes meetings, guests and grades. No guest is given a name that another guest or an account has.
 
@@ -54,8 +54,9 @@ Some of these proofs need sound data to begin with. So the server doesn't start 
 
 ### Proved of today's calls
 
-- A member's entry, or their correction of a title, is accepted whenever the rules allow it. A correction changes nobody's results, points or grade.
-- The deadlines for entering, withdrawing, correcting and changing the grades fall at the club's own midnight.
+- From the club's own midnight after a meeting's date until it closes, its prints can't be entered, withdrawn or corrected, and the secretary can't change the grades.
+- Until then, a member's entry is accepted exactly when the meeting takes entries, they aren't its judge, they have a place left, and the title can be seen and has a try left.
+- A correction is accepted exactly when the print's maker sends it in time, from the title that's saved, and the new title can be seen and is free. It changes nobody's results, points or grade.
 - A print is offered for a second try only if it has one left. That every such print is offered is only tested.
 - A mark that's accepted is saved as it was sent, on a print of that title in that meeting. That it's the print whose maker was told that number is only tested, as is the order of the wall.
 - A standing has the member's grade, their points in it, and just the points and the number of judges that they still lack. Its names, and who is listed, are only tested.
